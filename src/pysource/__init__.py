@@ -1,0 +1,1 @@
+"""Reads Python source with ast, and describes it in the types of outline.stet."""

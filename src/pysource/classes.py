@@ -1,0 +1,44 @@
+"""The modules, classes and functions in the source files."""
+import ast
+import warnings
+
+from .syntax import FUNCTIONS, last_name, walk_scope
+
+
+class Module:
+    def __init__(self, file, code):
+        self.file = file
+        with warnings.catch_warnings(action="ignore"):
+            tree = ast.parse(code)
+        nodes = list(ast.walk(tree))
+        self.renamed = {n.asname: n.name for n in nodes if isinstance(n, ast.alias) and n.asname}
+        definitions = sorted((n for n in nodes if isinstance(n, ast.ClassDef)), key=lambda n: n.lineno)
+        self.classes = [Class(node, self) for node in definitions]
+
+    def original_name(self, node):
+        """Returns the last name in an expression, as it was before any `import ... as`."""
+        name = last_name(node)
+        return self.renamed.get(name, name)
+
+
+class Function:
+    def __init__(self, node, module):
+        self.node = node
+        self.module = module
+        self.name = node.name
+        self.decorators = [module.original_name(each) for each in node.decorator_list]
+
+
+class Class:
+    def __init__(self, node, module):
+        self.node = node
+        self.module = module
+        self.name = node.name
+
+        # The keys are (name, role), where the role is "get", "setter" or "deleter".
+        self.members = {}
+        for child in walk_scope(node.body):
+            if isinstance(child, FUNCTIONS):
+                function = Function(child, module)
+                role = next((d for d in function.decorators if d in ("setter", "deleter")), "get")
+                self.members[function.name, role] = function

@@ -1,0 +1,24 @@
+"""Small questions about syntax trees."""
+import ast
+
+FUNCTIONS = (ast.FunctionDef, ast.AsyncFunctionDef)
+
+
+def last_name(node):
+    """Returns "c" for `c`, `a.b.c` and `a.b.c(1)`, and "" for what has no name."""
+    match node:
+        case ast.Name(id=name) | ast.Attribute(attr=name):
+            return name
+        case ast.Call(func=inner):
+            return last_name(inner)
+    return ""
+
+
+def walk_scope(nodes):
+    """Yields the nodes and all below them in source order, but doesn't enter functions or classes."""
+    pending = list(reversed(nodes))
+    while pending:
+        node = pending.pop()
+        yield node
+        if not isinstance(node, (*FUNCTIONS, ast.Lambda, ast.ClassDef)):
+            pending.extend(reversed(list(ast.iter_child_nodes(node))))
