@@ -1,9 +1,7 @@
 // What Python's ast finds in the source files. outline.py answers the port.
+import ./steps { Place }
 
 pub data Source { path: Text, code: List<u8> }
-
-// `file` is a position in the list of sources.
-pub data Place { file: Size, line: Size }
 
 // A remembered value. `kept_by` says how it's remembered, such as "@cached_property".
 pub data Figure { name: Text, kept_by: Text }
