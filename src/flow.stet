@@ -1,4 +1,5 @@
 // Turns a class's routines into a graph, whose paths are the ways that they can run.
+import graph
 import ./steps { Action, Ending, Handler, Jump, Place, Routine, Step }
 
 pub type Move =
@@ -35,6 +36,11 @@ pub fn Node.successors(self) -> List<Size> {
     :calls(callee, resumes) => [callee] + resumes.values()
     :ends(_) => []
   }
+}
+
+// Returns the nodes that may run from these on, including those of the routines that they call.
+pub fn reachable(nodes: [Node], starts: [Size]) -> Set<Size> {
+  graph.reachable(starts, at => nodes[at].successors())
 }
 
 fn collect_exceptions(steps: [Step], edit exceptions: Set<Ending>) {

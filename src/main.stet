@@ -4,6 +4,7 @@
 import cli
 import io
 import system
+import ./findings
 import ./outline { Python }
 import ./report
 import ./sources { Sources }
@@ -31,7 +32,8 @@ fn main() -> u8 {
     "{found.files[problem.place.file].path}:{problem.place.line}: {problem.message}"
   })
 
-  io.write_stdout(report.text(parsed.classes, found.files)) catch e {
+  checked = parsed.classes.map(class => findings.of(class))
+  io.write_stdout(report.text(checked, found.files)) catch e {
     complain("the output is incomplete: {e}")
     return 2
   }

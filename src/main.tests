@@ -39,9 +39,9 @@ test "a folder's Python files are each read once" {
   expect Stdout.out == """
     Member (plan/member.py:2)
 
-      Figure   Kept by
-      years    @cached_property
-      benefit  @lru_cache
+      Figure   Kept by           Built on       And through those
+      years    @cached_property  periods
+      benefit  @lru_cache        salary, years  periods
 
 
     """

@@ -1,7 +1,8 @@
 """The Python side of outline.stet. The sources are parsed, and never run."""
 from pysource.classes import Module
 from pysource.figures import find_figures
-from stet import Class, Figure, Outline, Place, Problem
+from pysource.tracer import Tracer
+from stet import Outline, Place, Problem
 
 
 def outline(sources):
@@ -19,7 +20,12 @@ def outline(sources):
     classes = []
     for module in modules:
         for cls in module.classes:
-            if figures := find_figures(cls):
-                place = Place(module.file, cls.node.lineno)
-                classes.append(Class(cls.name, place, [Figure(f.name, f.kept_by) for f in figures]))
+            place = Place(module.file, cls.node.lineno)
+            try:
+                if figures := find_figures(cls):
+                    classes.append(Tracer(cls, figures).describe())
+            except SyntaxError as error:
+                problems.append(Problem(place, f"class {cls.name} has {error.msg}"))
+            except RecursionError:
+                problems.append(Problem(place, f"class {cls.name} is nested too deeply"))
     return Outline(classes, problems)

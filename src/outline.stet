@@ -1,12 +1,13 @@
 // What Python's ast finds in the source files. outline.py answers the port.
-import ./steps { Place }
+import ./steps { Place, Routine }
 
 pub data Source { path: Text, code: List<u8> }
 
 // A remembered value. `kept_by` says how it's remembered, such as "@cached_property".
-pub data Figure { name: Text, kept_by: Text }
+// `calculations` are the positions of the routines that work it out.
+pub data Figure { name: Text, kept_by: Text, calculations: List<Size> }
 
-pub data Class { name: Text, place: Place, figures: List<Figure> }
+pub data Class { name: Text, place: Place, figures: List<Figure>, routines: List<Routine> }
 
 // A file, or a class in it, that couldn't be read.
 pub data Problem { place: Place, message: Text }

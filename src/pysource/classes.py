@@ -2,7 +2,13 @@
 import ast
 import warnings
 
-from .syntax import FUNCTIONS, last_name, walk_scope
+from .syntax import FUNCTIONS, last_name, parameters_of, walk_scope
+
+# These keep the answer in the object's __dict__, under the method's name.
+PROPERTY_CACHES = {
+    "cached_property", "threaded_cached_property", "lazy_property", "lazyproperty",
+    "memoized_property", "reify",
+}
 
 
 class Module:
@@ -27,6 +33,9 @@ class Function:
         self.module = module
         self.name = node.name
         self.decorators = [module.original_name(each) for each in node.decorator_list]
+        self.is_property = any(name.endswith("property") or name in PROPERTY_CACHES for name in self.decorators)
+        self.positional = [each.arg for each in node.args.posonlyargs + node.args.args]
+        self.parameters = parameters_of(node)
 
 
 class Class:
@@ -42,3 +51,6 @@ class Class:
                 function = Function(child, module)
                 role = next((d for d in function.decorators if d in ("setter", "deleter")), "get")
                 self.members[function.name, role] = function
+
+    def lookup(self, name, role="get"):
+        return self.members.get((name, role))

@@ -1,13 +1,8 @@
 """Recognizes the values that a class remembers."""
 from dataclasses import dataclass
 
-from .classes import Function
+from .classes import PROPERTY_CACHES, Function
 
-# These keep the answer in the object's __dict__, under the method's name.
-PROPERTY_CACHES = {
-    "cached_property", "threaded_cached_property", "lazy_property", "lazyproperty",
-    "memoized_property", "reify",
-}
 # These keep their answers with the function, until its cache_clear is called.
 FUNCTION_CACHES = {"cache", "lru_cache", "alru_cache"}
 
@@ -17,10 +12,14 @@ class Figure:
     name: str
     kept_by: str
     decorated: Function | None = None
+    index: int = 0  # its position among the class's figures
 
 
 def find_figures(cls):
-    return [figure for function in cls.members.values() for figure in _decorated(function)]
+    figures = [figure for function in cls.members.values() for figure in _decorated(function)]
+    for index, figure in enumerate(figures):
+        figure.index = index
+    return figures
 
 
 def _decorated(function):

@@ -22,3 +22,13 @@ def walk_scope(nodes):
         yield node
         if not isinstance(node, (*FUNCTIONS, ast.Lambda, ast.ClassDef)):
             pending.extend(reversed(list(ast.iter_child_nodes(node))))
+
+
+def quoted(node):
+    """Returns the code in backticks, cut short if it's long."""
+    code = ast.unparse(node).encode(errors="backslashreplace").decode()
+    return f"`{code}`" if len(code) <= 60 else f"`{code[:57]}...`"
+
+
+def parameters_of(function):
+    return [node.arg for node in ast.iter_child_nodes(function.args) if isinstance(node, ast.arg)]

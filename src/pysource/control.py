@@ -1,0 +1,245 @@
+"""Turns Python's control flow into steps. What each expression means is left to a subclass."""
+import ast
+from contextlib import contextmanager
+
+from stet import Action, Ending, Handler, Jump, Place, Step
+
+from .syntax import last_name, quoted
+from .values import UNKNOWN, Locals
+
+
+class ControlWalker:
+    def __init__(self, tracer, function, bound):
+        self.tracer = tracer
+        self.function = function
+        self.locals = Locals(bound)
+        self.steps = []
+        self.loops = []  # the labels for `break` and `continue`
+        self.handling = []  # the exception that a bare `raise` would raise again
+        self.is_quiet = False  # leaves out the remarks
+
+    def place(self, node):
+        return Place(self.function.module.file, node.lineno)
+
+    def act(self, node, action):
+        self.steps.append(Step.act(self.place(node), action))
+
+    def remark(self, node, text):
+        if not self.is_quiet:
+            self.act(node, Action.remark(text))
+
+    def leave(self, label):
+        self.steps.append(Step.jump(Jump.leaves_block(label)))
+
+    def end(self, node, ending):
+        self.steps.append(Step.jump(Jump.ends(self.place(node), ending)))
+
+    @contextmanager
+    def recording(self):
+        """Collects the steps of code that may not run to its end, and adds them to nothing."""
+        outer, self.steps = self.steps, []
+        with self.locals.maybe():
+            yield self.steps
+        self.steps = outer
+
+    @contextmanager
+    def block(self):
+        label = self.tracer.new_label()
+        with self.recording() as steps:
+            yield label
+        self.steps.append(Step.block(label, steps))
+
+    @contextmanager
+    def optional(self):
+        with self.recording() as steps:
+            yield
+        self.steps.append(Step.choice([[], steps]))
+
+    def may_fail(self, node):
+        with self.optional():
+            self.act(node, Action.remark(f"{quoted(node)} raises an exception"))
+            self.end(self.function.node, Ending.breaks_down)
+
+    def require(self, test, wanted, otherwise):
+        """Goes on if the test comes out as wanted, and leaves the block `otherwise` if not."""
+        match test:
+            case ast.UnaryOp(op=ast.Not()):
+                self.require(test.operand, not wanted, otherwise)
+            case ast.BoolOp() if isinstance(test.op, ast.And) == wanted:
+                for operand in test.values:
+                    self.require(operand, wanted, otherwise)
+            case ast.BoolOp():
+                with self.block() as settled:
+                    for operand in test.values[:-1]:
+                        self.require(operand, not wanted, settled)
+                    self.require(test.values[-1], wanted, otherwise)
+            case _:
+                branches = []
+                for outcome, findings in self.outcomes(test).items():
+                    with self.recording() as steps:
+                        self.remark(test, f"{quoted(test)} is {str(outcome).lower()}")
+                        for action in findings:
+                            self.act(test, action)
+                        if outcome != wanted:
+                            self.leave(otherwise)
+                    branches.append(steps)
+                self.steps.append(Step.choice(branches))
+
+    def branch(self, test, if_true, if_false):
+        with self.block() as done:
+            with self.block() as skip:
+                self.require(test, True, skip)
+                if_true()
+                self.leave(done)
+            if_false()
+
+    def repeat(self, go_round, finish):
+        """`go_round` adds one round, and is given a label by which to end the loop."""
+        with self.block() as broken:
+            with self.block() as finished:
+                # A round may see what the one before assigned, so go on until nothing is new.
+                before = None
+                while before != self.locals.values:
+                    before = dict(self.locals.values)
+                    with self.recording() as steps, self.round(broken):
+                        go_round(finished)
+                self.steps.append(Step.repeat(steps))
+            finish()
+
+    @contextmanager
+    def round(self, broken):
+        with self.block() as continued:
+            self.loops.append((broken, continued))
+            yield
+            self.loops.pop()
+
+    def for_each(self, target, iterable, body, finish):
+        item = self.item_of(iterable, self.evaluate(iterable))
+
+        def go_round(finished):
+            with self.optional():
+                self.remark(iterable, f"finds no more in {quoted(iterable)}")
+                self.leave(finished)
+            self.remark(iterable, f"takes an item from {quoted(iterable)}")
+            self.assign(target, item)
+            body()
+
+        self.repeat(go_round, finish)
+
+    def run(self, statements):
+        for statement in statements:
+            getattr(self, f"run_{type(statement).__name__}", self.run_other)(statement)
+
+    def run_other(self, node):
+        """Imports, declarations and nested classes do nothing to the object."""
+
+    def run_If(self, node):
+        self.branch(node.test, lambda: self.run(node.body), lambda: self.run(node.orelse))
+
+    def run_While(self, node):
+        def go_round(finished):
+            self.require(node.test, True, finished)
+            self.run(node.body)
+
+        self.repeat(go_round, lambda: self.run(node.orelse))
+
+    def run_For(self, node):
+        self.for_each(node.target, node.iter, lambda: self.run(node.body), lambda: self.run(node.orelse))
+
+    run_AsyncFor = run_For
+
+    def run_Break(self, node):
+        self.leave_round(node, "break", 0)
+
+    def run_Continue(self, node):
+        self.leave_round(node, "continue", 1)
+
+    def leave_round(self, node, keyword, which):
+        if not self.loops:
+            raise SyntaxError(f"'{keyword}' outside a loop")
+        self.remark(node, f"`{keyword}`")
+        self.leave(self.loops[-1][which])
+
+    def run_Return(self, node):
+        if node.value:
+            self.evaluate(node.value)
+        self.end(node, Ending.returns)
+
+    def run_Raise(self, node):
+        for part in filter(None, (node.exc, node.cause)):
+            self.evaluate_all(ast.iter_child_nodes(part))
+        name = last_name(node.exc) if node.exc else "".join(self.handling[-1:])
+        if name == "NotImplementedError":
+            # This stands for a subclass's code, which may well return.
+            self.end(node, Ending.returns)
+        else:
+            self.throw(node, name or "an exception")
+
+    def throw(self, node, name):
+        self.act(node, Action.remark(f"raises {name}"))
+        self.end(node, Ending.raises(name))
+
+    def run_Assert(self, node):
+        self.branch(node.test, lambda: None, lambda: self.throw(node, "AssertionError"))
+
+    def run_Try(self, node):
+        with self.recording() as steps, self.block() as handled:
+            with self.recording() as body:
+                self.run(node.body)
+            self.steps.append(Step.attempt(body, [self.handler(each, handled) for each in node.handlers]))
+            self.run(node.orelse)
+        with self.recording() as cleanup:
+            self.run(node.finalbody)
+        self.steps.append(Step.finally_(steps, cleanup))
+
+    run_TryStar = run_Try
+
+    def handler(self, node, handled):
+        types = getattr(node.type, "elts", [node.type])
+        names = [last_name(each) for each in types] if node.type else ["Exception"]
+        with self.recording() as steps:
+            self.act(node, Action.remark("catches it"))
+            self.handling.append(names[0] if len(names) == 1 else "")
+            self.run(node.body)
+            self.handling.pop()
+            self.leave(handled)
+        return self.catching(names, steps)
+
+    def catching(self, names, steps):
+        return Handler(names, "Exception" in names or "BaseException" in names, steps)
+
+    def run_With(self, node, entered=0):
+        if entered == len(node.items):
+            return self.run(node.body)
+        manager, target = node.items[entered].context_expr, node.items[entered].optional_vars
+
+        def body(value=UNKNOWN):
+            if target:
+                self.assign(target, value)
+            self.run_With(node, entered + 1)
+
+        if isinstance(manager, ast.Call) and self.function.module.original_name(manager) == "suppress":
+            with self.recording() as steps:
+                body()
+            caught = [Step.act(self.place(node), Action.remark("suppresses it"))]
+            self.steps.append(Step.attempt(steps, [self.catching(list(map(last_name, manager.args)), caught)]))
+        else:
+            body(self.evaluate(manager))
+
+    run_AsyncWith = run_With
+
+    def run_Match(self, node):
+        subject = self.evaluate(node.subject)
+        with self.block() as done:
+            for case in node.cases:
+                with self.block() as next_case:
+                    if not (isinstance(case.pattern, ast.MatchAs) and case.pattern.pattern is None):
+                        with self.optional():
+                            self.remark(case.pattern, f"{quoted(case.pattern)} doesn't match")
+                            self.leave(next_case)
+                    self.remark(case.pattern, f"{quoted(case.pattern)} matches")
+                    self.capture(case.pattern, subject)
+                    if case.guard:
+                        self.require(case.guard, True, next_case)
+                    self.run(case.body)
+                    self.leave(done)

@@ -1,0 +1,106 @@
+"""Follows expressions and assignments. What they do to the object is left to a subclass."""
+import ast
+
+from .control import ControlWalker
+from .values import UNKNOWN
+
+
+class ExpressionWalker(ControlWalker):
+    def evaluate(self, node):
+        """Adds the expression's steps, and returns its Value."""
+        return getattr(self, f"evaluate_{type(node).__name__}", self.evaluate_other)(node)
+
+    def evaluate_all(self, nodes):
+        return [self.evaluate(node) for node in nodes]
+
+    def evaluate_other(self, node):
+        self.evaluate_all(ast.iter_child_nodes(node))
+        if isinstance(node, (ast.BinOp, ast.Await, ast.Subscript)):
+            self.may_fail(node)
+        return UNKNOWN
+
+    def evaluate_Name(self, node):
+        return self.locals.values.get(node.id, UNKNOWN)
+
+    def evaluate_NamedExpr(self, node):
+        value = self.evaluate(node.value)
+        self.assign(node.target, value)
+        return value
+
+    def evaluate_IfExp(self, node):
+        self.branch(node.test, lambda: self.evaluate(node.body), lambda: self.evaluate(node.orelse))
+        return UNKNOWN
+
+    def evaluate_BoolOp(self, node):
+        with self.block() as settled:
+            for operand in node.values[:-1]:
+                self.require(operand, isinstance(node.op, ast.And), settled)
+            self.evaluate(node.values[-1])
+        return UNKNOWN
+
+    def evaluate_Lambda(self, node):
+        with self.optional():
+            self.evaluate(node.body)
+        return UNKNOWN
+
+    def evaluate_ListComp(self, node):
+        def nest(generators):
+            if not generators:
+                return self.evaluate_all([node.key, node.value] if isinstance(node, ast.DictComp) else [node.elt])
+
+            def body():
+                for test in generators[0].ifs:
+                    self.require(test, True, self.loops[-1][1])
+                nest(generators[1:])
+
+            self.for_each(generators[0].target, generators[0].iter, body, lambda: None)
+
+        was_quiet, self.is_quiet = self.is_quiet, True
+        nest(node.generators)
+        self.is_quiet = was_quiet
+        return UNKNOWN
+
+    evaluate_SetComp = evaluate_DictComp = evaluate_GeneratorExp = evaluate_ListComp
+
+    def outcomes(self, test):
+        """Evaluates a test, and returns each way that it may come out, with what's then known."""
+        if isinstance(test, ast.Constant):
+            return {bool(test.value): []}
+        self.evaluate(test)
+        return {True: [], False: []}
+
+    def item_of(self, node, container):
+        return UNKNOWN
+
+    def run_Expr(self, node):
+        self.evaluate(node.value)
+
+    def run_Assign(self, node):
+        value = self.evaluate(node.value)
+        for target in node.targets:
+            self.assign(target, value)
+
+    def run_AnnAssign(self, node):
+        if node.value:
+            self.assign(node.target, self.evaluate(node.value))
+
+    def run_AugAssign(self, node):
+        self.evaluate(node.value)
+        self.assign(node.target, UNKNOWN)
+
+    def assign(self, target, value):
+        match target:
+            case ast.Name():
+                self.locals.bind(target.id, value)
+            case ast.Tuple() | ast.List():
+                for inner in target.elts:
+                    self.assign(inner, UNKNOWN)
+            case ast.Starred():
+                self.assign(target.value, UNKNOWN)
+
+    def capture(self, pattern, subject):
+        for node in ast.walk(pattern):
+            if isinstance(node, ast.MatchValue):
+                self.evaluate(node.value)
+            elif name := getattr(node, "name", None) or getattr(node, "rest", None):
+                self.locals.bind(name, UNKNOWN)
