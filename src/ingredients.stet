@@ -8,6 +8,15 @@ import ./steps { Ingredient }
 // what's behind each figure among those, and so on.
 pub data Ingredients { direct: Set<Ingredient>, all: Set<Ingredient> }
 
+// Returns whether a change to `changed` makes the figure stale.
+pub fn Ingredients.include(self, changed: Ingredient) -> Bool {
+  match changed {
+    :field(_) => @all.has(changed) or @all.has(:any_field)
+    :figure(_) => @all.has(changed)
+    :any_field => not @all.is_empty()
+  }
+}
+
 pub fn of(figure: Figure, figures: [Figure], nodes: [Node]) -> Ingredients {
   Ingredients {
     direct: read_by(flow.reachable(nodes, figure.calculations), nodes),

@@ -43,6 +43,8 @@ test "a folder's Python files are each read once" {
       years    @cached_property  periods
       benefit  @lru_cache        salary, years  periods
 
+      No method changes an ingredient.
+
 
     """
 }

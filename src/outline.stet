@@ -7,7 +7,16 @@ pub data Source { path: Text, code: List<u8> }
 // `calculations` are the positions of the routines that work it out.
 pub data Figure { name: Text, kept_by: Text, calculations: List<Size> }
 
-pub data Class { name: Text, place: Place, figures: List<Figure>, routines: List<Routine> }
+// A method that outside code may call. `routine` is a position in its class's list.
+pub data Method { name: Text, routine: Size, is_constructor: Bool }
+
+pub data Class {
+  name: Text,
+  place: Place,
+  figures: List<Figure>,
+  methods: List<Method>,
+  routines: List<Routine>,
+}
 
 // A file, or a class in it, that couldn't be read.
 pub data Problem { place: Place, message: Text }

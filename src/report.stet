@@ -3,7 +3,7 @@ import printf
 import unicode
 import ./findings { Findings }
 import ./outline { Class, Source }
-import ./steps { Ingredient }
+import ./steps { Ingredient, Place }
 
 pub fn text(checked: [Findings], sources: [Source]) -> Text {
   var report = ""
@@ -11,7 +11,7 @@ pub fn text(checked: [Findings], sources: [Source]) -> Text {
     class = found.class
     path = sources[class.place.file].path
     report.add(printf.replace_control_chars("{class.name} ({path}:{class.place.line})"))
-    report.add("\n\n{figure_table(found)}\n")
+    report.add("\n\n{figure_table(found)}\n{change_table(found, sources)}\n")
   }
 
   report
@@ -29,13 +29,39 @@ fn figure_table(found: Findings) -> Text {
   indented(rows, "  ")
 }
 
+fn change_table(found: Findings, sources: [Source]) -> Text {
+  var rows: List<List<Text>> = [["Method", "Changes", "At", "Must clear"]]
+  for verdict in found.verdicts {
+    if verdict.method.is_constructor { continue }
+    for change in verdict.changes {
+      rows.push([
+        verdict.method.name,
+        name_of(change.ingredient, found.class),
+        location(change.place, found.class, sources),
+        figure_names(change.must_clear, found.class),
+      ])
+    }
+  }
+
+  if rows.size == 1 { "  No method changes an ingredient.\n" } else { indented(rows, "  ") }
+}
+
+fn location(place: Place, class: Class, sources: [Source]) -> Text {
+  if place.file == class.place.file { return "line {place.line}" }
+  "{sources[place.file].path}:{place.line}"
+}
+
+pub fn figure_names(figures: [Size], class: Class) -> Text {
+  figures.map(figure => class.figures[figure].name).join(", ")
+}
+
 // Lists the ingredients of a figure in alphabetical order, without the figure itself.
 pub fn ingredient_names(ingredients: [Ingredient], figure: Int, class: Class) -> Text {
   others = ingredients.filter(ingredient => not (ingredient is :figure(used) and used == figure))
   others.map(ingredient => name_of(ingredient, class)).sorted().join(", ")
 }
 
-fn name_of(ingredient: Ingredient, class: Class) -> Text {
+pub fn name_of(ingredient: Ingredient, class: Class) -> Text {
   match ingredient {
     :field(name) => name
     :figure(index) => class.figures[index].name

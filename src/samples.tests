@@ -21,3 +21,36 @@ pub fn built_on(code: Str) -> Text {
 
   entries.join(" ")
 }
+
+// A class whose benefit is built on its years, with these methods added from line 6 on.
+pub fn member(methods: Str) -> Text {
+  figures = """
+    class Member:
+        @cached_property
+        def years(self): return len(self.periods) + self.left - self.hired
+        @cached_property
+        def benefit(self): return self.years * self.salary
+    """
+  "{figures}\n{indent(methods)}"
+}
+
+// The same class with one method, f, whose body starts on line 7.
+pub fn method(body: Str) -> Text { member("def f(self, x):\n{indent(body)}") }
+
+fn indent(code: Str) -> Text { code.lines().map(line => "    {line}\n").join("") }
+
+// Lists each change with what it must clear, as in "hire: hired -> years, benefit".
+pub fn changes(code: Str) -> List<Text> {
+  var entries = List<Text>()
+  for found in check(code) {
+    for verdict in found.verdicts {
+      for change in verdict.changes {
+        changed = report.name_of(change.ingredient, found.class)
+        figures = report.figure_names(change.must_clear, found.class)
+        entries.push("{verdict.method.name}: {changed} -> {figures}")
+      }
+    }
+  }
+
+  entries
+}

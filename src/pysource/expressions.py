@@ -2,7 +2,7 @@
 import ast
 
 from .control import ControlWalker
-from .values import UNKNOWN
+from .values import UNKNOWN, Value
 
 
 class ExpressionWalker(ControlWalker):
@@ -10,12 +10,19 @@ class ExpressionWalker(ControlWalker):
         """Adds the expression's steps, and returns its Value."""
         return getattr(self, f"evaluate_{type(node).__name__}", self.evaluate_other)(node)
 
+    def refer(self, node):
+        """Evaluates what's about to be changed. Changing a field doesn't count as reading it, so a
+        calculation isn't built on a counter that it only adds to."""
+        if isinstance(node, (ast.Attribute, ast.Subscript)):
+            return getattr(self, f"evaluate_{type(node).__name__}")(node, is_read=False)
+        return self.evaluate(node)
+
     def evaluate_all(self, nodes):
         return [self.evaluate(node) for node in nodes]
 
     def evaluate_other(self, node):
         self.evaluate_all(ast.iter_child_nodes(node))
-        if isinstance(node, (ast.BinOp, ast.Await, ast.Subscript)):
+        if isinstance(node, (ast.BinOp, ast.Await)):
             self.may_fail(node)
         return UNKNOWN
 
@@ -70,10 +77,13 @@ class ExpressionWalker(ControlWalker):
         return {True: [], False: []}
 
     def item_of(self, node, container):
-        return UNKNOWN
+        return container.inside()
 
     def run_Expr(self, node):
-        self.evaluate(node.value)
+        if isinstance(node.value, ast.Call):
+            self.evaluate_Call(node.value, is_used=False)
+        else:
+            self.evaluate(node.value)
 
     def run_Assign(self, node):
         value = self.evaluate(node.value)
@@ -85,8 +95,24 @@ class ExpressionWalker(ControlWalker):
             self.assign(node.target, self.evaluate(node.value))
 
     def run_AugAssign(self, node):
+        before = self.refer(node.target)
         self.evaluate(node.value)
-        self.assign(node.target, UNKNOWN)
+        self.may_fail(node)
+        self.assign(node.target, Value(None, before.parts))
+
+    def run_Delete(self, node):
+        for target in node.targets:
+            self.delete(target)
+
+    def delete(self, target):
+        match target:
+            case ast.Tuple() | ast.List():
+                for inner in target.elts:
+                    self.delete(inner)
+            case ast.Attribute():
+                self.delete_attribute(target, self.refer(target.value), target.attr)
+            case ast.Subscript():
+                self.delete_item(target, self.refer(target.value), self.evaluate(target.slice))
 
     def assign(self, target, value):
         match target:
@@ -94,13 +120,17 @@ class ExpressionWalker(ControlWalker):
                 self.locals.bind(target.id, value)
             case ast.Tuple() | ast.List():
                 for inner in target.elts:
-                    self.assign(inner, UNKNOWN)
+                    self.assign(inner, value.inside())
             case ast.Starred():
                 self.assign(target.value, UNKNOWN)
+            case ast.Attribute():
+                self.set_attribute(target, self.refer(target.value), target.attr, value)
+            case ast.Subscript():
+                self.set_item(target, self.refer(target.value), self.evaluate(target.slice), value)
 
     def capture(self, pattern, subject):
         for node in ast.walk(pattern):
             if isinstance(node, ast.MatchValue):
                 self.evaluate(node.value)
             elif name := getattr(node, "name", None) or getattr(node, "rest", None):
-                self.locals.bind(name, UNKNOWN)
+                self.locals.bind(name, subject.inside())

@@ -1,9 +1,11 @@
 """Describes one class: its figures, and the routines that work them out."""
+import ast
 import itertools
 
 import stet
 
 from .calls import Walker
+from .library import CONSTRUCTORS
 from .values import SELF, TYPE, UNKNOWN
 
 
@@ -14,6 +16,7 @@ class Tracer:
         self.new_label = itertools.count().__next__
         self._routines = []
         self._positions = {}
+        self._followed = set()
 
     def figure_of(self, function):
         return next((figure for figure in self.figures if figure.decorated is function), None)
@@ -25,19 +28,38 @@ class Tracer:
         if key not in self._positions:
             self._positions[key] = position = len(self._routines)
             self._routines.append(None)
+            self._followed.add(function)
             walker = Walker(self, function, bound)
             walker.run(function.node.body)
             last_line = stet.Place(function.module.file, function.node.end_lineno)
             self._routines[position] = stet.Routine(function.name, walker.place(function.node), last_line, walker.steps)
         return self._positions[key]
 
+    def methods(self):
+        """Returns the methods that outside code calls. A private one that the class itself calls
+        is left out, since its callers may do its clearing."""
+        members = {function: role for (_, role), function in self.cls.members.items()}
+        mentioned = {n.attr for f in members for n in ast.walk(f.node) if isinstance(n, ast.Attribute)}
+        methods = {}
+        # Callers come first, so that their helpers have been followed by the time they come up.
+        for function in sorted(members, key=lambda f: (f.is_private, f.name in mentioned)):
+            if not function.is_private or function not in self._followed or self.figure_of(function):
+                role = members[function]
+                methods[function] = stet.Method(
+                    function.name if role == "get" else f"{function.name} ({role})",
+                    self.routine(function, _from_outside(function)),
+                    function.name in CONSTRUCTORS,
+                )
+        return [methods[function] for function in members if function in methods]
+
     def describe(self):
+        methods = self.methods()
         figures = [
             stet.Figure(figure.name, figure.kept_by, [self.routine(figure.decorated, _from_outside(figure.decorated))])
             for figure in self.figures
         ]
         place = stet.Place(self.cls.module.file, self.cls.node.lineno)
-        return stet.Class(self.cls.name, place, figures, self._routines)
+        return stet.Class(self.cls.name, place, figures, methods, self._routines)
 
 
 def _from_outside(function):

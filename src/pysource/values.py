@@ -20,10 +20,25 @@ class Method:
 @dataclass(frozen=True)
 class Value:
     exactly: object = None  # one of the classes above, if it's sure to be that
+    # Pairs of an ingredient that the value may share objects with, and how far down the sharing
+    # starts. That's 0 for `self.rows` or `self.rows[0]`, and 1 for `list(self.rows)`.
+    parts: frozenset = frozenset()
+
+    @staticmethod
+    def part_of(ingredient, exactly=None):
+        return Value(exactly, frozenset({(ingredient, 0)}))
+
+    def holders(self):
+        """Returns the ingredients that change if this value is changed in place."""
+        return sorted((ingredient for ingredient, depth in self.parts if depth == 0), key=repr)
+
+    def inside(self):
+        """Returns an item or an attribute of this value."""
+        return Value(None, frozenset((ingredient, max(depth - 1, 0)) for ingredient, depth in self.parts))
 
     def merge(self, other):
         """Returns a value that may be either of the two."""
-        return Value(self.exactly if self.exactly == other.exactly else None)
+        return Value(self.exactly if self.exactly == other.exactly else None, self.parts | other.parts)
 
 
 UNKNOWN = Value()
