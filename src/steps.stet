@@ -10,8 +10,11 @@ pub type Ingredient = field(Text) | figure(Size) | any_field
 pub type Action =
   | reads(Ingredient)
   | changes(Ingredient)
-  | remark(Text)  // does nothing, but tells a reader which way a path went
-  | passes        // does nothing
+  | clears(Size)       // throws that figure's stored answer away
+  | finds_empty(Size)  // has learned on this path that the figure has no stored answer
+  | stores(Size)       // stores an answer for the figure
+  | remark(Text)       // does nothing, but tells a reader which way a path went
+  | passes             // does nothing
 
 // `breaks_down` is an exception that the method doesn't raise itself, such as one from a library.
 pub type Ending = returns | raises(Text) | breaks_down
