@@ -2,12 +2,21 @@
 import ./flow { Node }
 import ./ingredients { Ingredients }
 import ./outline { Class, Method }
+import ./search { Entry }
 import ./steps { Ingredient, Place }
+import ./watch { Watch }
 
-// A line that changes an ingredient, and the figures that this makes stale.
-pub data Change { place: Place, ingredient: Ingredient, must_clear: List<Size> }
+// A line that changes an ingredient, and the figures that this makes stale. `forgets` has those
+// of them that some path leaves stale, or uses while they are.
+pub data Change {
+  place: Place,
+  ingredient: Ingredient,
+  must_clear: List<Size>,
+  forgets: List<Size> = [],
+}
 
-pub data Verdict { method: Method, changes: List<Change> }
+// `forgets` has the figures that any of the changes forgets.
+pub data Verdict { method: Method, forgets: List<Size>, changes: List<Change> }
 
 // `built_on` has an item for each of the class's figures, and `verdicts` for each of its methods.
 pub data Findings { class: Class, built_on: List<Ingredients>, verdicts: List<Verdict> }
@@ -15,29 +24,54 @@ pub data Findings { class: Class, built_on: List<Ingredients>, verdicts: List<Ve
 pub fn of(class: Class) -> Findings {
   nodes = flow.graph_of(class.routines)
   built_on = class.figures.map(figure => ingredients.of(figure, class.figures, nodes))
-  verdicts = class.methods.map(method => {
-    Verdict {
-      method,
-      changes: changes_in(flow.reachable(nodes, [method.routine]), nodes, built_on),
-    }
-  })
-
+  watches = List.filled_by(class.figures.size, figure => watch.of(figure, built_on))
+  verdicts = class.methods.map(method => judge(method, nodes, watches))
   Findings { class, built_on, verdicts }
 }
 
+pub fn Findings.faulty_methods(self) -> Int {
+  @verdicts.count(verdict => not verdict.forgets.is_empty())
+}
+
+// Unless the object is new, any figure may be remembered when a method starts.
+fn entry_of(method: Method) -> Entry {
+  Entry { routine: method.routine, state: if method.is_constructor { :empty } else { :fresh } }
+}
+
+fn judge(method: Method, nodes: [Node], watches: [Watch]) -> Verdict {
+  start = entry_of(method)
+  forgets = forgotten_figures(nodes, watches, start)
+  var changes = changes_in(flow.reachable(nodes, [method.routine]), nodes, watches)
+  for edit change in changes {
+    for figure in change.must_clear {
+      if not forgets.has(figure) { continue }
+      alone = Watch { ..watches[figure], only_change: (change.place, change.ingredient) }
+      if not search.is_safe(nodes, alone, start) { change.forgets.push(figure) }
+    }
+  }
+
+  Verdict { method, forgets, changes }
+}
+
+fn forgotten_figures(nodes: [Node], watches: [Watch], start: Entry) -> List<Size> {
+  var forgets = List<Size>()
+  for figure, watched in watches {
+    if not search.is_safe(nodes, watched, start) { forgets.push(figure) }
+  }
+
+  forgets
+}
+
 // Returns the changes that make some figure stale, in the order of their lines.
-fn changes_in(reached: Set<Size>, nodes: [Node], built_on: [Ingredients]) -> List<Change> {
+fn changes_in(reached: Set<Size>, nodes: [Node], watches: [Watch]) -> List<Change> {
   var changes = List<Change>(), seen = Set<(Place, Ingredient)>()
   for at in reached {
     :acts(:changes(ingredient), _) = nodes[at].move else continue
     place = nodes[at].place
     if not seen.add((place, ingredient)) { continue }
 
-    var must_clear = List<Size>()
-    for figure, behind in built_on {
-      if behind.include(ingredient) { must_clear.push(figure) }
-    }
-
+    outdated = watches.filter(watched => watched.effect_of(nodes[at]) == :outdates)
+    must_clear = outdated.map(watched => watched.figure)
     if not must_clear.is_empty() { changes.push(Change { place, ingredient, must_clear }) }
   }
 

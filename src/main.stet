@@ -39,5 +39,6 @@ fn main() -> u8 {
   }
 
   for failure in failures { complain(failure) }
-  if failures.is_empty() { 0 } else { 2 }
+  if not failures.is_empty() { return 2 }
+  if checked.any(class => class.faulty_methods() > 0) { 1 } else { 0 }
 }

@@ -17,6 +17,8 @@ fn project() -> FakeDisk {
   disk.files["plan/member.py"] = copy member.bytes
   disk.files["plan/README"] = copy "not Python".bytes
   disk.files["plan/.venv/broken.py"] = copy "(".bytes
+  disk.files["forgets.py"] =
+    concat([member.replace("class Plain:", "    def set(self): self.salary = 1\nclass Plain:")])
   disk.files["docs/README"] = []
   disk.files["broken.py"] = copy "x = 1\ndef f(:\n".bytes
   disk.files["binary.py"] = [0xff, 0xfe, 0]
@@ -52,6 +54,10 @@ test "a folder's Python files are each read once" {
 test "a file that can't be read fails the run, and the others are still checked" {
   expect run([each("broken.py", "binary.py", "missing.py"), "plan"]) == 2
   expect Log.lines.size == 1 and Stdout.out.contains("Member")
+}
+
+test "a method that forgets fails the run" {
+  expect run(["forgets.py"]) == 1 and run(["forgets.py", "missing.py"]) == 2
 }
 
 test "a syntax error is given with its line" {

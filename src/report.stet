@@ -30,15 +30,16 @@ fn figure_table(found: Findings) -> Text {
 }
 
 fn change_table(found: Findings, sources: [Source]) -> Text {
-  var rows: List<List<Text>> = [["Method", "Changes", "At", "Must clear"]]
+  var rows: List<List<Text>> = [["Method", "Changes", "At", "Must clear", "Forgets"]]
   for verdict in found.verdicts {
-    if verdict.method.is_constructor { continue }
     for change in verdict.changes {
+      if verdict.method.is_constructor and change.forgets.is_empty() { continue }
       rows.push([
         verdict.method.name,
         name_of(change.ingredient, found.class),
         location(change.place, found.class, sources),
         figure_names(change.must_clear, found.class),
+        if change.forgets.is_empty() { "-" } else { figure_names(change.forgets, found.class) },
       ])
     }
   }

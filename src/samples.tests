@@ -54,3 +54,18 @@ pub fn changes(code: Str) -> List<Text> {
 
   entries
 }
+
+// Lists the methods that forget a figure, as in "hire: years, benefit; promote: benefit".
+pub fn forgets(code: Str) -> Text {
+  var entries = List<Text>()
+  for found in check(code) {
+    for verdict in found.verdicts {
+      // The table has to tell the same story as the exit code.
+      expect Set.of(verdict.changes.flat_map(change => change.forgets)) == Set.of(verdict.forgets)
+      if verdict.forgets.is_empty() { continue }
+      entries.push("{verdict.method.name}: {report.figure_names(verdict.forgets, found.class)}")
+    }
+  }
+
+  entries.join("; ")
+}

@@ -5,7 +5,7 @@ from stet import Action, Ingredient, Step
 
 from .fields import FieldWalker
 from .library import GRADUAL_MUTATORS, MUTATING_FUNCTIONS, MUTATORS
-from .values import SELF, TYPE, UNKNOWN, Method
+from .values import SELF, TYPE, UNKNOWN, VARS, Constant, Method, Owner, Value
 
 
 class Walker(FieldWalker):
@@ -23,7 +23,66 @@ class Walker(FieldWalker):
 
         if isinstance(callee.exactly, Method):
             return self.call_method(node, callee.exactly, arguments, keywords)
+        if name == "cache_clear" and isinstance(receiver.exactly, Method):
+            figure = self.tracer.figure_of(receiver.exactly.function)
+            if figure and not figure.slot:
+                self.clear(node, figure)
+            return UNKNOWN
+        if isinstance(node.func, ast.Name) and arguments and isinstance(arguments[0].exactly, Owner):
+            if value := self.call_reflection(node, name, *arguments):
+                return value
+        if receiver == VARS:
+            return self.call_on_store(node, name, receiver, arguments, keywords, is_used)
         return self.call_library(node, name, receiver, arguments)
+
+    def call_reflection(self, node, name, owner, key=UNKNOWN, value=UNKNOWN, *_):
+        """Follows a built-in function that looks into the object, and returns None for any other."""
+        slot = self.entry(VARS, key)
+        match name:
+            case "type":
+                return TYPE
+            case "vars":
+                return self.attribute(node, owner, "__dict__")
+            case "getattr":
+                return self.attribute(node, owner, slot.attribute) if slot else self.item(node, VARS, key)
+            case "setattr" if slot:
+                self.set_attribute(node, owner, slot.attribute, value)
+            case "delattr" if slot:
+                self.delete_attribute(node, owner, slot.attribute)
+            case "setattr" | "delattr":
+                self.mutate(node, VARS)
+            case _:
+                return None
+        return UNKNOWN
+
+    def call_on_store(self, node, name, store, arguments, keywords, is_used):
+        """Follows a method of a dictionary in which figures may be stored."""
+        match name, arguments:
+            case "get", [key, *_]:
+                return self.item(node, store, key)
+            case "pop", [key, *default]:
+                value = self.item(node, store, key) if is_used else UNKNOWN
+                self.delete_item(node, store, key, may_be_missing=bool(default))
+                return value
+            case "setdefault", [key, *_]:
+                self.set_item(node, store, key, UNKNOWN)
+                return self.item(node, store, key, is_used)
+            case "update", [] if None not in keywords:
+                for key, value in keywords.items():
+                    self.set_item(node, store, Value(Constant(key)), value)
+            case "clear", []:
+                self.empty(node, store)
+            case _ if name in MUTATORS:
+                self.mutate(node, store)
+            case _:
+                return self.item(node, store, UNKNOWN)
+        return UNKNOWN
+
+    def empty(self, node, store):
+        self.mutate(node, store)
+        for figure in self.tracer.figures:
+            if figure.slot:
+                self.clear(node, figure)
 
     def call_library(self, node, name, receiver, arguments):
         self.may_fail(node)
@@ -40,7 +99,7 @@ class Walker(FieldWalker):
         if figure := self.tracer.figure_of(function):
             self.act(node, Action.reads(Ingredient.figure(figure.index)))
             self.may_fail(node)
-            return UNKNOWN
+            return Value(None, frozenset({(Ingredient.figure(figure.index), 0)}))
         if "classmethod" in function.decorators:
             arguments = [TYPE, *arguments]
         elif method.owner.is_instance and "staticmethod" not in function.decorators:

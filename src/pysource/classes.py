@@ -2,6 +2,7 @@
 import ast
 import warnings
 
+from .library import CONSTRUCTORS
 from .syntax import FUNCTIONS, last_name, parameters_of, walk_scope
 
 # These keep the answer in the object's __dict__, under the method's name.
@@ -34,6 +35,7 @@ class Function:
         self.name = node.name
         self.decorators = [module.original_name(each) for each in node.decorator_list]
         self.is_property = any(name.endswith("property") or name in PROPERTY_CACHES for name in self.decorators)
+        self.is_constructor = self.name in CONSTRUCTORS
         self.is_private = self.name.startswith("_") and not self.name.endswith("__")
         self.positional = [each.arg for each in node.args.posonlyargs + node.args.args]
         self.parameters = parameters_of(node)

@@ -2,7 +2,7 @@
 import ast
 
 from .control import ControlWalker
-from .values import UNKNOWN, Value
+from .values import UNKNOWN, Constant, Value
 
 
 class ExpressionWalker(ControlWalker):
@@ -27,7 +27,10 @@ class ExpressionWalker(ControlWalker):
         return UNKNOWN
 
     def evaluate_Name(self, node):
-        return self.locals.values.get(node.id, UNKNOWN)
+        return self.locals.values.get(node.id) or self.tracer.global_value(node.id)
+
+    def evaluate_Constant(self, node):
+        return Value(Constant(node.value))
 
     def evaluate_NamedExpr(self, node):
         value = self.evaluate(node.value)

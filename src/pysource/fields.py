@@ -1,32 +1,30 @@
-"""Follows what a method does to the object's fields and figures."""
+"""Follows the attributes and items that a method reads, sets and deletes."""
 from stet import Action, Ingredient
 
-from .expressions import ExpressionWalker
-from .values import Method, Owner, Value
+from .slots import entry_of
+from .stores import StoreWalker
+from .values import TYPE, UNKNOWN, VARS, Method, Owner, Slot, Value
 
 
-class FieldWalker(ExpressionWalker):
+class FieldWalker(StoreWalker):
     def evaluate_Attribute(self, node, is_read=True):
-        return self.attribute(node, self.evaluate(node.value) if is_read else self.refer(node.value), node.attr, is_read)
+        base = self.evaluate(node.value) if is_read else self.refer(node.value)
+        return self.attribute(node, base, node.attr, is_read)
 
     def attribute(self, node, base, name, is_read=True):
         owner = base.exactly
+        if isinstance(owner, Method) and name in ("fget", "__func__"):
+            return base
         if not isinstance(owner, Owner):
             return base.inside()
+        if name in ("__dict__", "__class__"):
+            return TYPE if name == "__class__" else VARS if owner.is_instance else UNKNOWN
         function = self.tracer.cls.lookup(name)
         if function is None:
-            if is_read:
-                self.act(node, Action.reads(Ingredient.field(name)))
-            return Value.part_of(Ingredient.field(name))
+            return self.load(node, Slot(name), is_read)
         if function.is_property and owner.is_instance:
             return self.call_method(node, Method(function, owner), [], {})
         return Value(Method(function, owner))
-
-    def evaluate_Subscript(self, node, is_read=True):
-        base = self.evaluate(node.value) if is_read else self.refer(node.value)
-        self.evaluate(node.slice)
-        self.may_fail(node)
-        return base.inside()
 
     def set_attribute(self, node, base, name, value):
         if not isinstance(base.exactly, Owner):
@@ -34,7 +32,7 @@ class FieldWalker(ExpressionWalker):
         elif setter := self.tracer.cls.lookup(name, "setter"):
             self.call_method(node, Method(setter, base.exactly), [value], {})
         else:
-            self.act(node, Action.changes(Ingredient.field(name)))
+            self.store(node, Slot(name), value)
 
     def delete_attribute(self, node, base, name):
         if not isinstance(base.exactly, Owner):
@@ -42,17 +40,39 @@ class FieldWalker(ExpressionWalker):
         elif deleter := self.tracer.cls.lookup(name, "deleter"):
             self.call_method(node, Method(deleter, base.exactly), [], {})
         else:
-            self.may_fail(node)
-            self.act(node, Action.changes(Ingredient.field(name)))
+            self.remove(node, Slot(name))
+
+    def evaluate_Subscript(self, node, is_read=True):
+        base = self.evaluate(node.value) if is_read else self.refer(node.value)
+        key = self.evaluate(node.slice)
+        self.may_fail(node)
+        return self.item(node, base, key, is_read)
+
+    def item(self, node, base, key, is_read=True):
+        if slot := self.entry(base, key):
+            return self.load(node, slot, is_read)
+        if base == VARS:
+            self.act(node, Action.reads(Ingredient.any_field))
+            return Value(None, frozenset({(Ingredient.any_field, 0)}))
+        return base.inside()
 
     def set_item(self, node, base, key, value):
+        if slot := self.entry(base, key):
+            self.store(node, slot, value)
+        else:
+            self.mutate(node, base)
+
+    def delete_item(self, node, base, key, may_be_missing=False):
+        if slot := self.entry(base, key):
+            return self.remove(node, slot, may_be_missing)
+        if not may_be_missing:
+            self.may_fail(node)
         self.mutate(node, base)
 
-    def delete_item(self, node, base, key):
-        self.may_fail(node)
-        self.mutate(node, base)
+    def entry(self, base, key):
+        return entry_of(base.exactly, key.exactly)
 
     def mutate(self, node, value):
         """Changes a value in place, and so every field that it's a part of."""
-        for ingredient in value.holders():
+        for ingredient in [Ingredient.any_field] if value == VARS else value.holders():
             self.act(node, Action.changes(ingredient))

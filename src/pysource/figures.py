@@ -2,6 +2,7 @@
 from dataclasses import dataclass
 
 from .classes import PROPERTY_CACHES, Function
+from .values import Slot
 
 # These keep their answers with the function, until its cache_clear is called.
 FUNCTION_CACHES = {"cache", "lru_cache", "alru_cache"}
@@ -11,6 +12,7 @@ FUNCTION_CACHES = {"cache", "lru_cache", "alru_cache"}
 class Figure:
     name: str
     kept_by: str
+    slot: Slot | None  # where it's stored, or None if it's kept with the function
     decorated: Function | None = None
     index: int = 0  # its position among the class's figures
 
@@ -25,5 +27,6 @@ def find_figures(cls):
 def _decorated(function):
     for name in function.decorators:
         if name in PROPERTY_CACHES | FUNCTION_CACHES:
-            return [Figure(function.name, f"@{name}", function)]
+            slot = Slot(function.name) if name in PROPERTY_CACHES else None
+            return [Figure(function.name, f"@{name}", slot, function)]
     return []

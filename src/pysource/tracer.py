@@ -5,7 +5,6 @@ import itertools
 import stet
 
 from .calls import Walker
-from .library import CONSTRUCTORS
 from .values import SELF, TYPE, UNKNOWN
 
 
@@ -21,6 +20,9 @@ class Tracer:
     def figure_of(self, function):
         return next((figure for figure in self.figures if figure.decorated is function), None)
 
+    def global_value(self, name):
+        return TYPE if name == self.cls.name else UNKNOWN
+
     def routine(self, function, bound):
         """Returns the position of the function's routine. A function has a routine for each set of
         things that are known about its arguments."""
@@ -30,6 +32,9 @@ class Tracer:
             self._routines.append(None)
             self._followed.add(function)
             walker = Walker(self, function, bound)
+            if (figure := self.figure_of(function)) and len(function.parameters) == 1:
+                # The function only runs when its one answer is missing.
+                walker.act(function.node, stet.Action.finds_empty(figure.index))
             walker.run(function.node.body)
             last_line = stet.Place(function.module.file, function.node.end_lineno)
             self._routines[position] = stet.Routine(function.name, walker.place(function.node), last_line, walker.steps)
@@ -48,7 +53,7 @@ class Tracer:
                 methods[function] = stet.Method(
                     function.name if role == "get" else f"{function.name} ({role})",
                     self.routine(function, _from_outside(function)),
-                    function.name in CONSTRUCTORS,
+                    function.is_constructor,
                 )
         return [methods[function] for function in members if function in methods]
 

@@ -18,15 +18,27 @@ class Method:
 
 
 @dataclass(frozen=True)
+class Namespace:
+    """The object's __dict__."""
+
+
+@dataclass(frozen=True)
+class Constant:
+    value: object
+
+
+@dataclass(frozen=True)
+class Slot:
+    """An attribute of the object."""
+    attribute: str
+
+
+@dataclass(frozen=True)
 class Value:
     exactly: object = None  # one of the classes above, if it's sure to be that
     # Pairs of an ingredient that the value may share objects with, and how far down the sharing
     # starts. That's 0 for `self.rows` or `self.rows[0]`, and 1 for `list(self.rows)`.
     parts: frozenset = frozenset()
-
-    @staticmethod
-    def part_of(ingredient, exactly=None):
-        return Value(exactly, frozenset({(ingredient, 0)}))
 
     def holders(self):
         """Returns the ingredients that change if this value is changed in place."""
@@ -44,12 +56,16 @@ class Value:
 UNKNOWN = Value()
 SELF = Value(Owner(is_instance=True))
 TYPE = Value(Owner(is_instance=False))
+VARS = Value(Namespace())
 
 
 class Locals:
     def __init__(self, values):
         self.values = dict(values)
         self._assignments = []
+
+    def get(self, name):
+        return self.values.get(name, UNKNOWN)
 
     def bind(self, name, value):
         self.values[name] = value
