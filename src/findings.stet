@@ -4,6 +4,7 @@ import ./ingredients { Ingredients }
 import ./outline { Class, Method }
 import ./search { Entry }
 import ./steps { Ingredient, Place }
+import ./story { Story }
 import ./watch { Watch }
 
 // A line that changes an ingredient, and the figures that this makes stale. `forgets` has those
@@ -15,8 +16,14 @@ pub data Change {
   forgets: List<Size> = [],
 }
 
-// `forgets` has the figures that any of the changes forgets.
-pub data Verdict { method: Method, forgets: List<Size>, changes: List<Change> }
+// `forgets` has the figures that any of the changes forgets, and `paths` says how, with the figures
+// that each path forgets.
+pub data Verdict {
+  method: Method,
+  forgets: List<Size>,
+  changes: List<Change>,
+  paths: Map<Story, List<Size>>,
+}
 
 // `built_on` has an item for each of the class's figures, and `verdicts` for each of its methods.
 pub data Findings { class: Class, built_on: List<Ingredients>, verdicts: List<Verdict> }
@@ -25,7 +32,7 @@ pub fn of(class: Class) -> Findings {
   nodes = flow.graph_of(class.routines)
   built_on = class.figures.map(figure => ingredients.of(figure, class.figures, nodes))
   watches = List.filled_by(class.figures.size, figure => watch.of(figure, built_on))
-  verdicts = class.methods.map(method => judge(method, nodes, watches))
+  verdicts = class.methods.map(method => judge(method, class, nodes, watches))
   Findings { class, built_on, verdicts }
 }
 
@@ -38,19 +45,22 @@ fn entry_of(method: Method) -> Entry {
   Entry { routine: method.routine, state: if method.is_constructor { :empty } else { :fresh } }
 }
 
-fn judge(method: Method, nodes: [Node], watches: [Watch]) -> Verdict {
+fn judge(method: Method, class: Class, nodes: [Node], watches: [Watch]) -> Verdict {
   start = entry_of(method)
   forgets = forgotten_figures(nodes, watches, start)
   var changes = changes_in(flow.reachable(nodes, [method.routine]), nodes, watches)
+  var paths = Map<Story, List<Size>>()
   for edit change in changes {
     for figure in change.must_clear {
       if not forgets.has(figure) { continue }
-      alone = Watch { ..watches[figure], only_change: (change.place, change.ingredient) }
-      if not search.is_safe(nodes, alone, start) { change.forgets.push(figure) }
+      alone = Watch { ..copy watches[figure], only_change: (change.place, change.ingredient) }
+      stories = story.of_each_harm(class, nodes, alone, start)
+      if not stories.is_empty() { change.forgets.push(figure) }
+      for told in stories { paths.get_or_insert(told, []).push_unique(figure) }
     }
   }
 
-  Verdict { method, forgets, changes }
+  Verdict { method, forgets, changes, paths }
 }
 
 fn forgotten_figures(nodes: [Node], watches: [Watch], start: Entry) -> List<Size> {

@@ -1,5 +1,5 @@
 // What Python's ast finds in the source files. outline.py answers the port.
-import ./steps { Place, Routine }
+import ./steps { Ingredient, Place, Routine }
 
 pub data Source { path: Text, code: List<u8> }
 
@@ -16,6 +16,14 @@ pub data Class {
   figures: List<Figure>,
   methods: List<Method>,
   routines: List<Routine>,
+}
+
+pub fn Class.name_of(self, ingredient: Ingredient) -> Text {
+  match ingredient {
+    :field(name) => name
+    :figure(index) => @figures[index].name
+    :any_field => "any field"
+  }
 }
 
 // A file, or a class in it, that couldn't be read.

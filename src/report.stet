@@ -9,12 +9,45 @@ pub fn text(checked: [Findings], sources: [Source]) -> Text {
   var report = ""
   for found in checked {
     class = found.class
-    path = sources[class.place.file].path
-    report.add(printf.replace_control_chars("{class.name} ({path}:{class.place.line})"))
-    report.add("\n\n{figure_table(found)}\n{change_table(found, sources)}\n")
+    report.add("{class.name} ({sources[class.place.file].path}:{class.place.line})\n\n")
+    report.add("{figure_table(found)}\n{change_table(found, sources)}\n")
+    report.add(section("Paths that forget", paths(found, sources)))
   }
 
-  report
+  report.add(summary(checked))
+  report.lines().map(line => "{printf.replace_control_chars(line)}\n").join("")
+}
+
+fn summary(checked: [Findings]) -> Text {
+  if checked.is_empty() { return "No remembered figures were found." }
+  figures = checked
+    .sum(found => found.class.figures.size)
+    .with_noun("remembered figure", "remembered figures")
+  faulty =
+    checked.sum(found => found.faulty_methods()).with_noun("method forgets", "methods forget")
+  "{figures} in {checked.size.with_noun("class", "classes")}: {faulty}."
+}
+
+fn section(title: Str, body: Str) -> Text {
+  if body.is_empty() { "" } else { "  {title}\n{body}\n" }
+}
+
+fn paths(found: Findings, sources: [Source]) -> Text {
+  var body = ""
+  for verdict in found.verdicts {
+    for story, figures in verdict.paths {
+      names = figure_names(figures, found.class)
+      fault = if story.ends_in_use { "uses the stale {names}" } else { "leaves {names} stale" }
+      body.add("    {verdict.method.name} {fault}:\n")
+      rows: List<List<Text>> = story.events.map(event => {
+        [location(event.place, found.class, sources), "{"  ".repeat(event.depth)}{event.text}"]
+      })
+
+      body.add(indented(rows, "      "))
+    }
+  }
+
+  body
 }
 
 fn figure_table(found: Findings) -> Text {
@@ -36,7 +69,7 @@ fn change_table(found: Findings, sources: [Source]) -> Text {
       if verdict.method.is_constructor and change.forgets.is_empty() { continue }
       rows.push([
         verdict.method.name,
-        name_of(change.ingredient, found.class),
+        found.class.name_of(change.ingredient),
         location(change.place, found.class, sources),
         figure_names(change.must_clear, found.class),
         if change.forgets.is_empty() { "-" } else { figure_names(change.forgets, found.class) },
@@ -59,15 +92,7 @@ pub fn figure_names(figures: [Size], class: Class) -> Text {
 // Lists the ingredients of a figure in alphabetical order, without the figure itself.
 pub fn ingredient_names(ingredients: [Ingredient], figure: Int, class: Class) -> Text {
   others = ingredients.filter(ingredient => not (ingredient is :figure(used) and used == figure))
-  others.map(ingredient => name_of(ingredient, class)).sorted().join(", ")
-}
-
-pub fn name_of(ingredient: Ingredient, class: Class) -> Text {
-  match ingredient {
-    :field(name) => name
-    :figure(index) => class.figures[index].name
-    :any_field => "any field"
-  }
+  others.map(ingredient => class.name_of(ingredient)).sorted().join(", ")
 }
 
 fn indented(rows: [List<Text>], margin: Str) -> Text {

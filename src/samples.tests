@@ -45,7 +45,7 @@ pub fn changes(code: Str) -> List<Text> {
   for found in check(code) {
     for verdict in found.verdicts {
       for change in verdict.changes {
-        changed = report.name_of(change.ingredient, found.class)
+        changed = found.class.name_of(change.ingredient)
         figures = report.figure_names(change.must_clear, found.class)
         entries.push("{verdict.method.name}: {changed} -> {figures}")
       }
@@ -68,4 +68,20 @@ pub fn forgets(code: Str) -> Text {
   }
 
   entries.join("; ")
+}
+
+// Lists each path that forgets, with the line of each event, after a > for each call that it's in.
+pub fn paths(code: Str) -> List<Text> {
+  var entries = List<Text>()
+  for found in check(code) {
+    for verdict in found.verdicts {
+      for story, figures in verdict.paths {
+        events =
+          story.events.map(event => "{">".repeat(event.depth)}{event.place.line} {event.text}")
+        entries.push("{report.figure_names(figures, found.class)}: {events.join(" / ")}")
+      }
+    }
+  }
+
+  entries
 }
