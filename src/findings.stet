@@ -3,6 +3,7 @@ import ./flow { Node }
 import ./ingredients { Ingredients }
 import ./outline { Class, Method }
 import ./search { Entry }
+import ./spare
 import ./steps { Ingredient, Place }
 import ./story { Story }
 import ./watch { Watch }
@@ -16,6 +17,10 @@ pub data Change {
   forgets: List<Size> = [],
 }
 
+// An unnecessary clearing. `routine` is the one that it's written in. `is_affected` says whether
+// the method changes anything that the figure is built on.
+pub data Spare { place: Place, figure: Size, routine: Size, is_affected: Bool }
+
 // `forgets` has the figures that any of the changes forgets, and `paths` says how, with the figures
 // that each path forgets.
 pub data Verdict {
@@ -23,6 +28,7 @@ pub data Verdict {
   forgets: List<Size>,
   changes: List<Change>,
   paths: Map<Story, List<Size>>,
+  unnecessary: List<Spare>,
 }
 
 // `built_on` has an item for each of the class's figures, and `verdicts` for each of its methods.
@@ -48,7 +54,8 @@ fn entry_of(method: Method) -> Entry {
 fn judge(method: Method, class: Class, nodes: [Node], watches: [Watch]) -> Verdict {
   start = entry_of(method)
   forgets = forgotten_figures(nodes, watches, start)
-  var changes = changes_in(flow.reachable(nodes, [method.routine]), nodes, watches)
+  reached = flow.reachable(nodes, [method.routine])
+  var changes = changes_in(reached, nodes, watches)
   var paths = Map<Story, List<Size>>()
   for edit change in changes {
     for figure in change.must_clear {
@@ -60,7 +67,17 @@ fn judge(method: Method, class: Class, nodes: [Node], watches: [Watch]) -> Verdi
     }
   }
 
-  Verdict { method, forgets, changes, paths }
+  var unnecessary = List<Spare>()
+  if not method.is_constructor and does_more_than_clear(reached, nodes) {
+    for watched in watches {
+      if not forgets.has(watched.figure) {
+        unnecessary.append(spare_in(reached, nodes, watched, start))
+      }
+    }
+  }
+
+  unnecessary.sort_by(clearing => (clearing.place.file, clearing.place.line))
+  Verdict { method, forgets, changes, paths, unnecessary }
 }
 
 fn forgotten_figures(nodes: [Node], watches: [Watch], start: Entry) -> List<Size> {
@@ -86,4 +103,29 @@ fn changes_in(reached: Set<Size>, nodes: [Node], watches: [Watch]) -> List<Chang
   }
 
   changes.sorted_by(change => (change.place.file, change.place.line))
+}
+
+// A method that only clears is there for callers that make their own changes.
+fn does_more_than_clear(reached: Set<Size>, nodes: [Node]) -> Bool {
+  reached.any(
+    at => nodes[at].move is :acts(:changes(:field(_) | :any_field) | :reads(:figure(_)), _)
+  )
+}
+
+fn spare_in(reached: Set<Size>, nodes: [Node], watched: Watch, start: Entry) -> List<Spare> {
+  var routines = Map<Place, Size>(), is_affected = false
+  for at in reached {
+    node = nodes[at]
+    if node.move is :acts(:clears(figure), _) and figure == watched.figure {
+      routines[node.place] = node.routine
+    }
+
+    if watched.effect_of(node) == :outdates { is_affected = true }
+  }
+
+  // A helper's lines are tried last, since other methods may need them.
+  lines = routines.keys().sorted_by(place => (routines[place] != start.routine, -place.line))
+  spare.clearings(nodes, watched, start, lines).map(place => {
+    Spare { place, figure: watched.figure, routine: routines[place], is_affected }
+  })
 }

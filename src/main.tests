@@ -47,7 +47,7 @@ test "a folder's Python files are each read once" {
 
       No method changes an ingredient.
 
-    2 remembered figures in 1 class: 0 methods forget.
+    2 remembered figures in 1 class: 0 methods forget, 0 clearings are unnecessary.
 
     """
 }

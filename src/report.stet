@@ -12,6 +12,7 @@ pub fn text(checked: [Findings], sources: [Source]) -> Text {
     report.add("{class.name} ({sources[class.place.file].path}:{class.place.line})\n\n")
     report.add("{figure_table(found)}\n{change_table(found, sources)}\n")
     report.add(section("Paths that forget", paths(found, sources)))
+    report.add(section("Unnecessary clearings", unnecessary(found, sources)))
   }
 
   report.add(summary(checked))
@@ -25,7 +26,9 @@ fn summary(checked: [Findings]) -> Text {
     .with_noun("remembered figure", "remembered figures")
   faulty =
     checked.sum(found => found.faulty_methods()).with_noun("method forgets", "methods forget")
-  "{figures} in {checked.size.with_noun("class", "classes")}: {faulty}."
+  spare = checked.sum(found => found.verdicts.sum(verdict => verdict.unnecessary.size))
+  classes = checked.size.with_noun("class", "classes")
+  "{figures} in {classes}: {faulty}, {spare.with_noun("clearing is", "clearings are")} unnecessary."
 }
 
 fn section(title: Str, body: Str) -> Text {
@@ -48,6 +51,28 @@ fn paths(found: Findings, sources: [Source]) -> Text {
   }
 
   body
+}
+
+fn unnecessary(found: Findings, sources: [Source]) -> Text {
+  var rows = List<List<Text>>()
+  for verdict in found.verdicts {
+    for clearing in verdict.unnecessary {
+      name = found.class.figures[clearing.figure].name
+      is_own = clearing.routine == verdict.method.routine
+      by = if is_own { "" } else { " through {found.class.routines[clearing.routine].name}" }
+      reason = if clearing.is_affected {
+        "but its other clearings are enough"
+      } else {
+        "but changes nothing that it's built on"
+      }
+
+      at = location(clearing.place, found.class, sources)
+      caution = if is_own { "" } else { " (other callers may need this line)" }
+      rows.push([at, "{verdict.method.name} clears {name}{by}, {reason}{caution}"])
+    }
+  }
+
+  indented(rows, "    ")
 }
 
 fn figure_table(found: Findings) -> Text {

@@ -85,3 +85,19 @@ pub fn paths(code: Str) -> List<Text> {
 
   entries
 }
+
+// Lists each unnecessary clearing with its line, as in "rename: 8 years, unaffected".
+pub fn unnecessary(code: Str) -> List<Text> {
+  var entries = List<Text>()
+  for found in check(code) {
+    for verdict in found.verdicts {
+      for spare in verdict.unnecessary {
+        name = found.class.figures[spare.figure].name
+        reason = if spare.is_affected { "" } else { ", unaffected" }
+        entries.push("{verdict.method.name}: {spare.place.line} {name}{reason}")
+      }
+    }
+  }
+
+  entries
+}

@@ -26,6 +26,7 @@ pub data Watch {
   built_on: Ingredients,
   users: Set<Int>,
   only_change: (Place, Ingredient)? = none,  // if it's set, other changes are ignored
+  left_out: List<Place> = [],                // the lines whose clearing of the figure is ignored
 }
 
 pub fn of(figure: Size, built_on: [Ingredients]) -> Watch {
@@ -45,7 +46,12 @@ pub fn Watch.effect_of(self, node: Node) -> Effect {
     } else {
       :nothing
     }
-    :clears(figure) | :finds_empty(figure) => if figure == @figure { :empties } else { :nothing }
+    :clears(figure) => if figure == @figure and not @left_out.has(node.place) {
+      :empties
+    } else {
+      :nothing
+    }
+    :finds_empty(figure) => if figure == @figure { :empties } else { :nothing }
     :stores(figure) => if figure == @figure { :fills } else { :nothing }
 
     // Working out one figure works out those that it's built on.
