@@ -82,6 +82,8 @@ test "a clearing has to be on every path" {
       "CHANGE\nCLEAR if x else None",
       "CHANGE\nmatch x:\n    case 1: CLEAR",
       "try:\n    CHANGE\n    save(x)\n    CLEAR\nexcept OSError: pass",
+      "CHANGE\ntry:\n    y = x.first\n    CLEAR\nexcept AttributeError: pass",
+      "try: import numpy\nexcept ImportError: CHANGE",
       "CHANGE\ntry:\n    del self.years\n    del self.benefit\nexcept AttributeError: pass",
     )
   )

@@ -37,7 +37,7 @@ pub fn member(methods: Str) -> Text {
 // The same class with one method, f, whose body starts on line 7.
 pub fn method(body: Str) -> Text { member("def f(self, x):\n{indent(body)}") }
 
-fn indent(code: Str) -> Text { code.lines().map(line => "    {line}\n").join("") }
+pub fn indent(code: Str) -> Text { code.lines().map(line => "    {line}\n").join("") }
 
 // Lists each change with what it must clear, as in "hire: hired -> years, benefit".
 pub fn changes(code: Str) -> List<Text> {

@@ -13,6 +13,7 @@ pub type Action =
   | clears(Size)       // throws that figure's stored answer away
   | finds_empty(Size)  // has learned on this path that the figure has no stored answer
   | stores(Size)       // stores an answer for the figure
+  | calculates(Size)   // works the figure out if need be, and ignores the answer
   | remark(Text)       // does nothing, but tells a reader which way a path went
   | passes             // does nothing
 

@@ -49,17 +49,18 @@ fn tell(stops: [Stop], can_clear: Bool, class: Class, nodes: [Node], watch: Watc
 fn describe(action: Action, stop: Stop, class: Class, node: Node, watch: Watch) -> Text? {
   name = class.figures[watch.figure].name
   effect = watch.effect_of(node)
+  matters = stop.state == :empty or (stop.state == :stale and effect == :uses)
   match action {
     _ if effect == :nothing => none
     :changes(ingredient) => "changes {class.name_of(ingredient)}"
     :clears(_) => "clears {name}"
     :stores(_) => "stores a value for {name}"
-    :reads(:figure(used)) if stop.state != :fresh => {
+    :reads(:figure(used)) | :calculates(used) if matters => {
       verb = if stop.state == :stale { "uses" } else { "recalculates" }
       if used == watch.figure { return "{verb} {name}" }
       "asks for {class.figures[used].name}, which {verb} {name}"
     }
-    :reads(:any_field) if stop.state == :empty => "may recalculate {name}"
+    :reads(:any_field) if matters => "may recalculate {name}"
     else => none
   }
 }

@@ -60,6 +60,8 @@ pub fn Watch.effect_of(self, node: Node) -> Effect {
     } else {
       :nothing
     }
+    :calculates(figure) if figure == @figure => :fills
+    :calculates(figure) => if @users.has(figure) { :uses } else { :nothing }
     :reads(:any_field) => :fills
     :reads(:field(_)) | :remark(_) | :passes => :nothing
   }

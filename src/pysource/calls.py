@@ -5,7 +5,8 @@ from stet import Action, Ingredient, Step
 
 from .fields import FieldWalker
 from .library import GRADUAL_MUTATORS, MUTATING_FUNCTIONS, MUTATORS
-from .values import SELF, TYPE, UNKNOWN, VARS, Constant, Method, Owner, Value
+from .slots import EMPTY, Mark
+from .values import SELF, TYPE, UNKNOWN, VARS, Constant, Method, Owner, Slot, Value
 
 
 class Walker(FieldWalker):
@@ -31,8 +32,14 @@ class Walker(FieldWalker):
         if isinstance(node.func, ast.Name) and arguments and isinstance(arguments[0].exactly, Owner):
             if value := self.call_reflection(node, name, *arguments):
                 return value
-        if receiver == VARS:
+        if self.is_store(receiver):
             return self.call_on_store(node, name, receiver, arguments, keywords, is_used)
+        if name == "clear" and isinstance(slot := receiver.exactly, Slot):
+            emptied = [f for f in self.figures_in(slot) if f.is_emptied_by(Mark(slot, frozenset({EMPTY})))]
+            for figure in emptied:
+                self.clear(node, figure)
+            if emptied:
+                return UNKNOWN
         return self.call_library(node, name, receiver, arguments)
 
     def call_reflection(self, node, name, owner, key=UNKNOWN, value=UNKNOWN, *_):
@@ -45,6 +52,14 @@ class Walker(FieldWalker):
                 return self.attribute(node, owner, "__dict__")
             case "getattr":
                 return self.attribute(node, owner, slot.attribute) if slot else self.item(node, VARS, key)
+            case "hasattr":
+                function = slot and self.tracer.cls.lookup(slot.attribute)
+                if figure := function and self.tracer.figure_of(function):
+                    self.act(node, Action.calculates(figure.index))
+                elif slot:
+                    self.attribute(node, owner, slot.attribute)
+                else:
+                    self.item(node, VARS, key)
             case "setattr" if slot:
                 self.set_attribute(node, owner, slot.attribute, value)
             case "delattr" if slot:
@@ -79,8 +94,9 @@ class Walker(FieldWalker):
         return UNKNOWN
 
     def empty(self, node, store):
-        self.mutate(node, store)
-        for figure in self.tracer.figures:
+        if store == VARS:
+            self.mutate(node, store)
+        for figure in self.tracer.figures if store == VARS else self.figures_in(store.exactly):
             if figure.slot:
                 self.clear(node, figure)
 
@@ -106,5 +122,6 @@ class Walker(FieldWalker):
             arguments = [SELF, *arguments]
         bound = dict.fromkeys(function.parameters, UNKNOWN) | dict(zip(function.positional, arguments))
         bound |= {name: value for name, value in keywords.items() if name in bound}
+        self.failure_count += 1
         self.steps.append(Step.call(self.place(node), self.tracer.routine(function, bound)))
         return UNKNOWN

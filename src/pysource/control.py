@@ -16,6 +16,8 @@ class ControlWalker:
         self.steps = []
         self.loops = []  # the labels for `break` and `continue`
         self.handling = []  # the exception that a bare `raise` would raise again
+        self.caught = []  # the exceptions that the handlers around this code name
+        self.failure_count = 0  # how many places so far may raise an exception
         self.is_quiet = False  # leaves out the remarks
 
     def place(self, node):
@@ -56,6 +58,7 @@ class ControlWalker:
         self.steps.append(Step.choice([[], steps]))
 
     def may_fail(self, node):
+        self.failure_count += 1
         with self.optional():
             self.act(node, Action.remark(f"{quoted(node)} raises an exception"))
             self.end(self.function.node, Ending.breaks_down)
@@ -176,6 +179,7 @@ class ControlWalker:
             self.throw(node, name or "an exception")
 
     def throw(self, node, name):
+        self.failure_count += 1
         self.act(node, Action.remark(f"raises {name}"))
         self.end(node, Ending.raises(name))
 
@@ -184,8 +188,7 @@ class ControlWalker:
 
     def run_Try(self, node):
         with self.recording() as steps, self.block() as handled:
-            with self.recording() as body:
-                self.run(node.body)
+            body = self.protected(node.body[0], [each.type for each in node.handlers], lambda: self.run(node.body))
             self.steps.append(Step.attempt(body, [self.handler(each, handled) for each in node.handlers]))
             self.run(node.orelse)
         with self.recording() as cleanup:
@@ -193,6 +196,20 @@ class ControlWalker:
         self.steps.append(Step.finally_(steps, cleanup))
 
     run_TryStar = run_Try
+
+    def protected(self, first, types, run_body):
+        """Returns the steps of code whose exceptions of these types are caught."""
+        outer, failures = self.caught, self.failure_count
+        self.caught = outer + [last_name(name) for each in types for name in getattr(each, "elts", [each])]
+        with self.recording() as body:
+            run_body()
+        self.caught = outer
+
+        # Whoever wrote the handler knew of some way to get there, even if it's not a call.
+        with self.recording() as opening:
+            if types and failures == self.failure_count:
+                self.may_fail(first)
+        return opening + body
 
     def handler(self, node, handled):
         types = getattr(node.type, "elts", [node.type])
@@ -219,8 +236,7 @@ class ControlWalker:
             self.run_With(node, entered + 1)
 
         if isinstance(manager, ast.Call) and self.function.module.original_name(manager) == "suppress":
-            with self.recording() as steps:
-                body()
+            steps = self.protected(node.body[0], manager.args, body)
             caught = [Step.act(self.place(node), Action.remark("suppresses it"))]
             self.steps.append(Step.attempt(steps, [self.catching(list(map(last_name, manager.args)), caught)]))
         else:

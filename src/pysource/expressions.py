@@ -1,5 +1,6 @@
 """Follows expressions and assignments. What they do to the object is left to a subclass."""
 import ast
+from dataclasses import replace
 
 from .control import ControlWalker
 from .values import UNKNOWN, Constant, Value
@@ -8,7 +9,8 @@ from .values import UNKNOWN, Constant, Value
 class ExpressionWalker(ControlWalker):
     def evaluate(self, node):
         """Adds the expression's steps, and returns its Value."""
-        return getattr(self, f"evaluate_{type(node).__name__}", self.evaluate_other)(node)
+        value = getattr(self, f"evaluate_{type(node).__name__}", self.evaluate_other)(node)
+        return replace(value, source=node)
 
     def refer(self, node):
         """Evaluates what's about to be changed. Changing a field doesn't count as reading it, so a

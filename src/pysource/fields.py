@@ -9,7 +9,14 @@ from .values import TYPE, UNKNOWN, VARS, Method, Owner, Slot, Value
 class FieldWalker(StoreWalker):
     def evaluate_Attribute(self, node, is_read=True):
         base = self.evaluate(node.value) if is_read else self.refer(node.value)
+        if is_read and "AttributeError" in self.caught and self.may_lack(base, node.attr):
+            self.may_fail(node)
         return self.attribute(node, base, node.attr, is_read)
+
+    def may_lack(self, base, name):
+        if isinstance(base.exactly, Owner):
+            return not (name in ("__dict__", "__class__") or self.tracer.cls.lookup(name) or self.is_keyed_store(Slot(name)))
+        return not isinstance(base.exactly, Method)
 
     def attribute(self, node, base, name, is_read=True):
         owner = base.exactly
@@ -70,9 +77,14 @@ class FieldWalker(StoreWalker):
         self.mutate(node, base)
 
     def entry(self, base, key):
-        return entry_of(base.exactly, key.exactly)
+        return entry_of(base.exactly, key.exactly) if self.is_store(base) else None
+
+    def is_store(self, value):
+        return value == VARS or self.is_keyed_store(value.exactly)
 
     def mutate(self, node, value):
         """Changes a value in place, and so every field that it's a part of."""
+        being_filled = [Ingredient.figure(f.index) for f in self.tracer.figures if self.function in f.fillers]
         for ingredient in [Ingredient.any_field] if value == VARS else value.holders():
-            self.act(node, Action.changes(ingredient))
+            if ingredient not in being_filled:
+                self.act(node, Action.changes(ingredient))

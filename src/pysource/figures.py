@@ -1,11 +1,16 @@
 """Recognizes the values that a class remembers."""
-from dataclasses import dataclass
+import ast
+import re
+from dataclasses import dataclass, field
 
 from .classes import PROPERTY_CACHES, Function
-from .values import Slot
+from .guards import Body, memos_in
+from .slots import FALSY, Mark
+from .values import ANY_KEY, Constant, Slot
 
 # These keep their answers with the function, until its cache_clear is called.
 FUNCTION_CACHES = {"cache", "lru_cache", "alru_cache"}
+CACHE_NAME = re.compile("cache|memo(?!r)|remember", re.IGNORECASE)
 
 
 @dataclass(eq=False)
@@ -14,19 +19,101 @@ class Figure:
     kept_by: str
     slot: Slot | None  # where it's stored, or None if it's kept with the function
     decorated: Function | None = None
+    marks: list = field(default_factory=list)  # any of these means that it has no answer
+    calculations: list = field(default_factory=list)  # pairs of a function and some of its statements
+    fillers: set = field(default_factory=set)  # the functions that store its answer by hand
+    formulas: set = field(default_factory=set)  # dumps of the expressions that are its answer
     index: int = 0  # its position among the class's figures
+    # True if it's built on no field. It's then an ingredient in its own right, which is only
+    # cleared because it may have changed.
+    is_standalone: bool = False
+
+    def is_emptied_by(self, mark):
+        if self.slot and self.slot.key and mark.slot == Slot(self.slot.attribute):
+            return mark.placeholders <= FALSY
+        # One key that's only known at run time leaves the other answers there. And a flag that's
+        # missing isn't set.
+        if mark.slot.key == ANY_KEY or not (mark.placeholders or mark.slot == self.slot):
+            return False
+        return any(own.slot == mark.slot and mark.placeholders <= own.placeholders for own in self.marks)
+
+    def has_flag(self, slot):
+        return slot != self.slot and any(mark.slot == slot for mark in self.marks)
+
+    def uses_object(self):
+        """Returns whether the calculation may read any field but the figure's own."""
+        own = {mark.slot.attribute for mark in self.marks}
+        for function, statements in self.calculations:
+            nodes = [node for statement in statements for node in ast.walk(statement)]
+            harmless = {node.value for node in nodes if isinstance(node, ast.Attribute) and node.attr in own}
+            names = [*function.positional[:1], "super"]
+            if any(isinstance(node, ast.Name) and node.id in names and node not in harmless for node in nodes):
+                return True
+        return False
 
 
 def find_figures(cls):
-    figures = [figure for function in cls.members.values() for figure in _decorated(function)]
-    for index, figure in enumerate(figures):
+    functions = list(cls.members.values())
+    figures = {}
+    for function in functions:
+        if figure := _decorated(function):
+            figures[function] = figure
+        elif not function.is_constructor:
+            for memo in memos_in(function, cls):
+                for user, slot in _users_of(memo, functions):
+                    _add_memo(figures, memo, user, slot)
+
+    found = [figure for figure in figures.values() if not _is_registry(figure)]
+    for index, figure in enumerate(found):
         figure.index = index
-    return figures
+        figure.is_standalone = not figure.uses_object()
+    return found
 
 
 def _decorated(function):
     for name in function.decorators:
         if name in PROPERTY_CACHES | FUNCTION_CACHES:
-            slot = Slot(function.name) if name in PROPERTY_CACHES else None
-            return [Figure(function.name, f"@{name}", slot, function)]
-    return []
+            figure = Figure(function.name, f"@{name}", None, function, calculations=[(function, function.node.body)])
+            if name in PROPERTY_CACHES:
+                figure.slot = Slot(function.name)
+                figure.marks = [Mark(figure.slot)]
+                if isinstance(only := function.node.body[-1], ast.Return) and only.value and len(function.node.body) == 1:
+                    figure.formulas = {ast.dump(only.value)}
+            return figure
+    return None
+
+
+def _users_of(memo, functions):
+    """Yields the function that the memo is for, with its slot. A helper that's handed the
+    calculation, as in `self._memo("years", lambda: ...)`, is for each of its callers."""
+    called = {node.func.id for node in Body(memo.function).nodes
+              if isinstance(node, ast.Call) and isinstance(node.func, ast.Name)}
+    if memo.slot.key != ANY_KEY or called.isdisjoint(memo.function.parameters):
+        yield memo.function, memo.slot
+        return
+    for function in functions:
+        body = Body(function)
+        for name, call in body.called_methods(body.nodes):
+            if name == memo.function.name and call.args:
+                key = body.of(call.args[0])
+                yield function, Slot(memo.slot.attribute, key if isinstance(key, Constant) else ANY_KEY)
+
+
+def _add_memo(figures, memo, user, slot):
+    flags = [mark for mark in memo.marks if mark.slot != memo.slot]
+    kept_by = " and ".join(f"self.{each}" for each in [slot, *(flag.slot for flag in flags)])
+    identity = (slot, user if slot.key == ANY_KEY else None)
+    figure = figures.setdefault(identity, Figure(str(slot), kept_by, slot))
+    if memo.is_returned and not figure.calculations:
+        figure.name = user.name
+    figure.marks += flags + [Mark(slot, mark.placeholders) for mark in memo.marks if mark.slot == memo.slot]
+    figure.calculations.append((user, memo.calculation if user is memo.function else user.node.body))
+    figure.fillers |= memo.fillers
+    figure.formulas |= set(map(ast.dump, memo.formulas))
+
+
+def _is_registry(figure):
+    """A public dictionary that's filled on demand from nothing but its keys is data."""
+    if not figure.slot or figure.slot.key != ANY_KEY or figure.uses_object():
+        return False
+    return not figure.slot.attribute.startswith("_") and not CACHE_NAME.search(figure.slot.attribute)

@@ -1,55 +1,91 @@
 """Tells what it means to read, set or remove an attribute, which may be where a figure is stored."""
+import ast
+
 from stet import Action, Ingredient
 
 from .expressions import ExpressionWalker
-from .slots import marks_of
-from .values import Value
+from .slots import Mark, marks_of, placeholder_of
+from .values import ANY_KEY, Constant, Slot, Value
 
 
 class StoreWalker(ExpressionWalker):
+    is_probing = False  # true in a test that only asks whether an answer is stored
+
+    def is_keyed_store(self, slot):
+        """Returns whether this is a dictionary whose entries are figures."""
+        return isinstance(slot, Slot) and slot.key is None and any(f.slot.key for f in self.figures_in(slot))
+
     def figures_in(self, slot):
-        return [figure for figure in self.tracer.figures if figure.slot == slot]
+        """Returns the figures whose answers the slot may hold."""
+        figures = [f for f in self.tracer.figures if f.slot and f.slot.attribute == slot.attribute]
+        if slot.key is None:
+            return figures
+        if slot.key != ANY_KEY and (exact := [f for f in figures if f.slot == slot]):
+            return exact
+        keyed = [f for f in figures if f.slot.key == ANY_KEY]
+        return [f for f in keyed if self.function in f.fillers] or (figures if slot.key == ANY_KEY else keyed)
+
+    def ingredients_in(self, slot):
+        if any(figure.has_flag(slot) for figure in self.tracer.figures):
+            return []
+        return [Ingredient.figure(f.index) for f in self.figures_in(slot)] or [Ingredient.field(slot.attribute)]
 
     def load(self, node, slot, is_read=True):
-        figures = self.figures_in(slot)
-        ingredients = [Ingredient.figure(f.index) for f in figures] or [Ingredient.field(slot.attribute)]
-        if is_read:
+        ingredients = self.ingredients_in(slot)
+        only_looks = self.is_keyed_store(slot) or (self.is_probing and self.figures_in(slot))
+        if is_read and not only_looks:
             for ingredient in ingredients:
                 self.act(node, Action.reads(ingredient))
         return Value(slot, frozenset((ingredient, 0) for ingredient in ingredients))
 
     def store(self, node, slot, value):
-        figures = self.figures_in(slot)
-        for figure in figures:
-            self.set_by_hand(node, figure)
-        if not figures:
-            self.act(node, Action.changes(Ingredient.field(slot.attribute)))
+        placeholder = repr(value.exactly.value) if isinstance(value.exactly, Constant) else placeholder_of(value.source)
+        mark = Mark(slot, frozenset({placeholder}))
+        for figure in self.tracer.figures:
+            if figure.is_emptied_by(mark):
+                self.clear(node, figure)
+            elif figure.has_flag(slot):
+                self.act(node, Action.stores(figure.index))
+            elif figure in self.figures_in(slot):
+                self.store_answer(node, figure, value)
+        self.change_field(node, slot)
 
-    def set_by_hand(self, node, figure):
-        """Nothing says that such an answer is right, so it doesn't count as a clearing."""
+    def store_answer(self, node, figure, value):
+        if self.function in figure.fillers or (value.source and ast.dump(value.source) in figure.formulas):
+            if figure.slot.key != ANY_KEY:
+                self.act(node, Action.finds_empty(figure.index))
+            self.act(node, Action.stores(figure.index))
+            return
+        # Nothing says that an answer from elsewhere is right, so it doesn't count as a clearing.
         if not self.function.is_constructor:
             self.act(node, Action.stores(figure.index))
         self.act(node, Action.changes(Ingredient.figure(figure.index)))
 
     def remove(self, node, slot, may_be_missing=False):
         """Removing fails if there's nothing there. A figure is then empty, and a field unchanged."""
-        figures = self.figures_in(slot)
-        for figure in figures:
-            self.clear(node, figure)
+        for figure in self.figures_in(slot):
+            if figure.is_emptied_by(Mark(slot)):
+                self.clear(node, figure)
         if not may_be_missing:
             self.may_fail(node)
-        if not figures:
+        self.change_field(node, slot)
+
+    def change_field(self, node, slot):
+        if Ingredient.field(slot.attribute) in self.ingredients_in(slot):
             self.act(node, Action.changes(Ingredient.field(slot.attribute)))
 
     def clear(self, node, figure):
         self.act(node, Action.clears(figure.index))
+        if figure.is_standalone:
+            self.act(node, Action.changes(Ingredient.figure(figure.index)))
 
     def outcomes(self, test):
+        marks = marks_of(test, lambda name: self.locals.get(name).exactly)
+        empties = [(outcome, f) for outcome, mark in marks for f in self.tracer.figures if f.is_emptied_by(mark)]
+        was_probing, self.is_probing = self.is_probing, bool(empties)
         outcomes = super().outcomes(test)
-        for outcome, mark in self.marks_of(test):
+        self.is_probing = was_probing
+        for outcome, figure in empties:
             if outcome in outcomes:
-                outcomes[outcome] += [Action.finds_empty(f.index) for f in self.figures_in(mark.slot)]
+                outcomes[outcome].append(Action.finds_empty(figure.index))
         return outcomes
-
-    def marks_of(self, test):
-        return marks_of(test, lambda name: self.locals.get(name).exactly)

@@ -23,10 +23,10 @@ class Tracer:
     def global_value(self, name):
         return TYPE if name == self.cls.name else UNKNOWN
 
-    def routine(self, function, bound):
+    def routine(self, function, bound, statements=None):
         """Returns the position of the function's routine. A function has a routine for each set of
-        things that are known about its arguments."""
-        key = function, tuple(bound.items())
+        things that are known about its arguments. `statements` are a part of its body to use instead."""
+        key = function, tuple(bound.items()), tuple(statements or function.node.body)
         if key not in self._positions:
             self._positions[key] = position = len(self._routines)
             self._routines.append(None)
@@ -35,7 +35,7 @@ class Tracer:
             if (figure := self.figure_of(function)) and len(function.parameters) == 1:
                 # The function only runs when its one answer is missing.
                 walker.act(function.node, stet.Action.finds_empty(figure.index))
-            walker.run(function.node.body)
+            walker.run(statements or function.node.body)
             last_line = stet.Place(function.module.file, function.node.end_lineno)
             self._routines[position] = stet.Routine(function.name, walker.place(function.node), last_line, walker.steps)
         return self._positions[key]
@@ -60,7 +60,10 @@ class Tracer:
     def describe(self):
         methods = self.methods()
         figures = [
-            stet.Figure(figure.name, figure.kept_by, [self.routine(figure.decorated, _from_outside(figure.decorated))])
+            stet.Figure(figure.name, figure.kept_by, [
+                self.routine(function, _from_outside(function), statements)
+                for function, statements in figure.calculations
+            ])
             for figure in self.figures
         ]
         place = stet.Place(self.cls.module.file, self.cls.node.lineno)

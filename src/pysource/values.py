@@ -1,6 +1,7 @@
 """What's known about the value of an expression, and of each local variable."""
+import ast
 from contextlib import contextmanager
-from dataclasses import dataclass
+from dataclasses import dataclass, field
 
 from .classes import Function
 
@@ -27,10 +28,19 @@ class Constant:
     value: object
 
 
+ANY_KEY = "any key"
+
+
 @dataclass(frozen=True)
 class Slot:
-    """An attribute of the object."""
+    """An attribute of the object, or an entry in one. The key is then a Constant or ANY_KEY."""
     attribute: str
+    key: object = None
+
+    def __str__(self):
+        if self.key is None:
+            return self.attribute
+        return f"{self.attribute}[{'...' if self.key == ANY_KEY else repr(self.key.value)}]"
 
 
 @dataclass(frozen=True)
@@ -39,6 +49,7 @@ class Value:
     # Pairs of an ingredient that the value may share objects with, and how far down the sharing
     # starts. That's 0 for `self.rows` or `self.rows[0]`, and 1 for `list(self.rows)`.
     parts: frozenset = frozenset()
+    source: ast.expr | None = field(default=None, compare=False)  # the expression that just gave it
 
     def holders(self):
         """Returns the ingredients that change if this value is changed in place."""

@@ -1,0 +1,133 @@
+// Figures that are remembered by hand-written code.
+import ./samples { built_on, forgets, indent, unnecessary }
+
+// Each way to remember a total, with a statement that clears it and one that only seems to.
+table Style | body: Str                                        | clearing: Str                                      | mistake: Str {
+  none_test | "if self._t is None: self._t = CALC\nreturn self._t" | "self._t = None"                               | "self._t = 0"
+  early     | "if self._t is not None: return self._t\nt = CALC\nself._t = t\nreturn t" | "self._t = None"          | "t = None"
+  falsy     | "if not self._t: self._t = CALC\nreturn self._t" | "self._t = 0"                                      | "self._t += 1"
+  sentinel  | "if self._t is _UNSET: self._t = CALC\nreturn self._t" | "self._t = _UNSET"                           | "self._t = None"
+  missing   | "if not hasattr(self, '_t'): self._t = CALC\nreturn self._t" | "if hasattr(self, '_t'): del self._t"  | "self._t = None"
+  fetched   | "if (t := getattr(self, '_t', None)) is None: t = self._t = CALC\nreturn t" | "if self._t is not None: self._t = None" | "if self._t: self._t = None"
+  caught    | "try: return self._t\nexcept AttributeError:\n    self._t = CALC\n    return self._t" | "vars(self).pop('_t', 0)" | "self._u = None"
+  named_key | "if 't' not in self._c: self._c['t'] = CALC\nreturn self._c['t']" | "self._c.pop('t', None)"          | "self._c.pop('u', None)"
+  any_key   | "if k not in self._c: self._c[k] = CALC\nreturn self._c[k]" | "self._c.clear()"                       | "self._c.pop(1, None)"
+  got_key   | "t = self._c.get(k)\nif t is None:\n    t = self._c[k] = CALC\nreturn t" | "self._c = \{}"            | "del self._c[k]"
+  dirty     | "if self._dirty:\n    self._t = CALC\n    self._dirty = False\nreturn self._t" | "self._dirty = True" | "self._t = None"
+  valid     | "if not self._valid: self._redo()\nreturn self._t" | "self._valid = False"                            | "self._valid = True"
+  filled    | "if self._t is None:\n    self._t = []\n    self._t.append(CALC)\nreturn list(self._t)" | "self._t = None" | "self._t.clear()"
+  helper    | "return self._memo('t', lambda: CALC)"           | "del self._c['t']"                                 | "self._c['t'] = None"
+}
+
+fn account(style: Style, change: Str) -> Text {
+  var code = """
+    def total(self, k=0):
+    {indent(style.body)}
+    def change(self, k):
+    {indent(change)}
+    """
+  if style is :valid {
+    code.add("def _redo(self):\n    self._t = CALC\n    self._valid = True\n")
+  }
+
+  if style is :helper {
+    code.add("def _memo(self, key, work):\n    if key not in self._c: self._c[key] = work()\n")
+    code.add("    return self._c[key]\n")
+  }
+
+  "class Account:\n{indent(code.replace("CALC", "sum(self.rows)"))}"
+}
+
+test "each style is recognized, with what clears it" {
+  style = each(Style.all)
+  grow = "self.rows.append(1)"
+  expect built_on(account(style, "pass")) == "total(rows)"
+  expect forgets(account(style, grow)) == "change: total"
+  expect forgets(account(style, "{grow}\n{style.mistake}")) == "change: total"
+  expect forgets(account(style, "{grow}\n{style.clearing}")) == ""
+  expect forgets(account(style, "{style.clearing}\n{grow}")) == ""
+  expect forgets(account(style, "{style.clearing}\nself.total()\n{grow}")) == "change: total"
+  expect unnecessary(account(style, "{grow}\n{style.clearing}")) == []
+  expect unnecessary(account(style, "self.name = 1\n{style.clearing}")).size == 1
+}
+
+test "working the figure out again by its own formula is as good as clearing it" {
+  expect forgets(account(:none_test, "self.rows = []\nself._t = sum(self.rows)")) == ""
+  expect forgets(account(:none_test, "self._t = sum(self.rows)\nself.rows = []")) == "change: total"
+  expect forgets(account(:valid, "self.rows = []\nself._redo()")) == ""
+}
+
+test "figures that share a dictionary are cleared one by one, or all at once" {
+  code = """
+    class Member:
+        def years(self):
+            if "years" not in self._cache: self._cache["years"] = len(self.periods)
+            return self._cache["years"]
+        def benefit(self):
+            cache = self._cache
+            if "benefit" in cache: return cache["benefit"]
+            cache["benefit"] = self.years() * self.salary
+            return cache["benefit"]
+        def one(self): self.periods.append(1); self._cache.pop("years", None)
+        def every(self): self.periods.append(1); self._cache.clear()
+        def pay(self): self.salary = 1; self._cache.pop("benefit", None)
+    """
+  expect built_on(code) == "years(periods) benefit(periods, salary, years)"
+  expect forgets(code) == "one: benefit"
+}
+
+test "what a method reads on every call isn't behind its stored answer" {
+  code = """
+    class Member:
+        def pay(self):
+            if self.is_closed: raise Closed
+            rate = self.rate
+            if self._base is None: self._base = rate * self.hours
+            return self._base * self.factor
+    """
+  expect built_on(code) == "pay(hours, rate)"
+}
+
+test "ordinary state isn't taken for a figure" {
+  code = """
+    class Member:
+        def retire(self, day):
+            if self.retired is None: self.retired = day
+            return self.retired
+        def bucket(self, year):
+            if year not in self._by_year: self._by_year[year] = []
+            return self._by_year[year]
+        def enroll(self, name):
+            if name not in self.members: self.members[name] = Member(name)
+            return self.members[name]
+        def next_id(self):
+            if self._id is None: self._id = self.first_id
+            self._id += 1
+            return self._id
+        def close(self):
+            if self.is_active:
+                self.is_active = False
+                self.pension = self.salary / 2
+            return self.pension
+    """
+  expect built_on(code) == ""
+}
+
+test "clearing a figure that's built on no field makes the others stale" {
+  code = """
+    class Plan:
+        def table(self):
+            if self._table is None: self._table = load()
+            return self._table
+        @cached_property
+        def factor(self): return self.table()[65]
+        def reload(self): self._table = None
+    """
+  expect forgets(code) == "reload: factor"
+}
+
+test "hasattr works a cached_property out, and so those that it's built on" {
+  drop = "if hasattr(self, 'benefit'): del self.benefit"
+  expect forgets(samples.method("self.salary = x\n{drop}")) == ""
+  expect forgets(samples.method("del self.years\n{drop}\nself.left = x")) == "f: years"
+}

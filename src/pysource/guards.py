@@ -1,0 +1,184 @@
+"""Finds hand-written memos, where a test guards the code that works out and stores a value."""
+import ast
+import re
+from dataclasses import dataclass
+
+from .classes import Function
+from .slots import FALSY, TRUTHY, Mark, entry_of, marks_of, meaning_of, placeholder_of
+from .syntax import last_name, walk_scope
+from .values import SELF, VARS, Constant, Slot
+
+# Any other Boolean field is taken to be the object's own state, such as `is_active`.
+FLAG_NAME = re.compile("dirty|stale|valid|fresh|cache|comput|calc|ready|loaded|up_?to_?date|outdated|changed")
+
+
+class Body:
+    """A method's code, with what its variables stand for."""
+
+    def __init__(self, function):
+        self.function = function
+        self.nodes = list(walk_scope(function.node.body))
+        self.variables = [n.id for n in self.nodes if isinstance(n, ast.Name) and isinstance(n.ctx, ast.Store)]
+        self._meanings = dict.fromkeys(function.positional[:1], SELF.exactly)
+        for target, value in _assignments(self.nodes):
+            if isinstance(target, ast.Name) and (known := self.of(value)):
+                if not isinstance(known, Constant) or self.variables.count(target.id) == 1:
+                    self._meanings.setdefault(target.id, known)
+
+    def of(self, node):
+        return meaning_of(node, self._meanings.get)
+
+    def marks(self, test, outcome):
+        """Returns the marks that would push the test toward this outcome."""
+        match test:
+            case ast.UnaryOp(op=ast.Not()):
+                return self.marks(test.operand, not outcome)
+            case ast.BoolOp():
+                return [mark for operand in test.values for mark in self.marks(operand, outcome)]
+        return [mark for when, mark in marks_of(test, self._meanings.get) if when == outcome]
+
+    def stores(self, nodes):
+        """Yields each slot that the nodes set, with the expression, or None if it's only added to."""
+        for target, value in _assignments(nodes):
+            if not isinstance(target, ast.Name) and isinstance(slot := self.of(target), Slot):
+                yield slot, value
+                if slot.key:
+                    yield Slot(slot.attribute), None
+        for node in nodes:
+            match node:
+                case ast.AugAssign(target=ast.Attribute() | ast.Subscript()) if slot := self.of(node.target):
+                    yield slot, None
+                case ast.Call(args=[base, name, value]) if last_name(node) in ("setattr", "__setattr__"):
+                    if self.of(base) == SELF.exactly and (slot := entry_of(VARS.exactly, self.of(name))):
+                        yield slot, value
+                case ast.Call(func=ast.Attribute(value=base, attr="append" | "extend" | "add" | "update")):
+                    if isinstance(slot := self.of(base), Slot):
+                        yield slot, None
+
+    def is_worked_out(self, value):
+        """Returns false for what's merely put there: a constant, an empty list or a parameter."""
+        if value is None or placeholder_of(value) is None:
+            return True
+        names = {node.id for node in ast.walk(value) if isinstance(node, ast.Name)}
+        return not names.isdisjoint(self.variables + self.function.positional[:1])
+
+    def returns(self, slot):
+        results = [node.value for node in self.nodes if isinstance(node, ast.Return) and node.value]
+        return any(self.of(node) == slot for node in walk_scope(results))
+
+    def called_methods(self, nodes):
+        """Yields the name and the node of each call such as `self.name()`."""
+        for node in nodes:
+            if isinstance(node, ast.Call) and isinstance(node.func, ast.Attribute):
+                if self.of(node.func.value) == SELF.exactly:
+                    yield node.func.attr, node
+
+
+def _assignments(nodes):
+    for node in nodes:
+        if isinstance(node, (ast.Assign, ast.AnnAssign, ast.NamedExpr)) and node.value:
+            for target in node.targets if isinstance(node, ast.Assign) else [node.target]:
+                for inner in getattr(target, "elts", [target]):
+                    yield inner, node.value
+
+
+@dataclass
+class Memo:
+    function: Function
+    slot: Slot
+    marks: list  # any of these makes the function work the value out again
+    calculation: list  # the statements whose reads end up in the stored value
+    fillers: set  # the functions that store it
+    formulas: list  # the expressions that they store
+    is_returned: bool
+
+
+def memos_in(function, cls):
+    body = Body(function)
+    for marks, miss in _guards(body):
+        if marks and miss:
+            yield from _memos(body, marks, miss, cls)
+
+
+def _guards(body):
+    """Yields the marks of each test, with the statements that run if they hold."""
+    for parent in [body.function.node, *body.nodes]:
+        is_nested = parent is not body.function.node and hasattr(parent, "decorator_list")
+        for name in () if is_nested else ("body", "orelse", "finalbody"):
+            block = getattr(parent, name, None)
+            for at, statement in enumerate(block if isinstance(block, list) else []):
+                for marks, miss, hit in _ways(body, statement):
+                    returns_early = hit and isinstance(hit[-1], ast.Return)
+                    yield marks, miss + block[at + 1:] if returns_early else miss
+
+
+def _ways(body, statement):
+    match statement:
+        case ast.If(test=test):
+            yield body.marks(test, True), statement.body, statement.orelse
+            yield body.marks(test, False), statement.orelse, statement.body
+        case ast.Try(body=[first, *_], handlers=[handler]):
+            yield _lookups(body, first, [handler.type]), handler.body, statement.body + statement.orelse
+        case ast.With(items=[ast.withitem(context_expr=ast.Call(args=caught))], body=[first]):
+            yield _lookups(body, first, caught), [], statement.body
+
+
+def _lookups(body, statement, caught):
+    """Returns the mark of a statement that fetches a slot, and fails if it's missing."""
+    names = {last_name(node) for node in walk_scope(list(filter(None, caught)))}
+    slot = body.of(getattr(statement, "value", None))
+    return [Mark(slot)] if isinstance(slot, Slot) and names & {"AttributeError", "KeyError"} else []
+
+
+def _memos(body, marks, miss, cls):
+    nodes = list(walk_scope(miss))
+    stores = [(body, slot, value) for slot, value in body.stores(nodes)]
+    for name, _ in body.called_methods(nodes):
+        if helper := cls.lookup(name):
+            inner = Body(helper)
+            stores += [(inner, slot, value) for slot, value in inner.stores(inner.nodes)]
+
+    def resets(mark):
+        opposite = {TRUTHY: "False", FALSY: "True", frozenset({"False"}): "True"}.get(mark.placeholders)
+        return opposite and any(slot == mark.slot and placeholder_of(value) == opposite for _, slot, value in stores)
+
+    flags = [mark for mark in marks if FLAG_NAME.search(mark.slot.attribute.lower()) and resets(mark)]
+    tested = [mark for mark in marks if mark not in flags and mark.placeholders != TRUTHY]
+    assigned = [slot for _, slot, value in stores if slot.key is None and value is not None]
+    outside = list(body.stores(set(body.nodes).difference(nodes)))
+
+    for slot in dict.fromkeys(assigned if flags else [mark.slot for mark in tested]):
+        own = [(where, value) for where, stored, value in stores if stored == slot]
+        if not any(where.is_worked_out(value) for where, value in own):
+            continue
+        # What's also changed outside the guard is state that starts lazily, such as a counter.
+        if any(stored == slot and body.is_worked_out(value) for stored, value in outside):
+            continue
+        is_returned = body.returns(slot)
+        is_read = any(body.of(node) == slot and node.lineno > miss[-1].end_lineno for node in body.nodes
+                      if isinstance(node, ast.expr))
+        is_helper = body.function.is_private
+        if is_returned or (slot.attribute.startswith("_") and (is_read or is_helper)) or (flags and is_helper):
+            yield Memo(
+                body.function, slot, flags + [mark for mark in tested if mark.slot == slot], _calculation(body, miss),
+                {body.function, *(where.function for where, _ in own)},
+                [value for where, value in own if value and _has_no_variables(where, value)], is_returned,
+            )
+
+
+def _has_no_variables(body, value):
+    variables = body.variables + body.function.parameters[1:]
+    return not any(isinstance(node, ast.Name) and node.id in variables for node in ast.walk(value))
+
+
+def _calculation(body, miss):
+    """Returns the guarded statements, and those before them that may feed them by a variable. The
+    rest run on every call, so nothing that they read is remembered."""
+    guarded = set(miss)
+    statements = body.function.node.body
+    last = max(at for at, statement in enumerate(statements) if not guarded.isdisjoint(ast.walk(statement)))
+    return [
+        statement for statement in statements[:last + 1]
+        if any(node in guarded or (isinstance(node, ast.Name) and node.id in body.variables)
+               for node in ast.walk(statement))
+    ]
