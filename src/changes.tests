@@ -72,3 +72,51 @@ test "a figure isn't built on what it only adds to" {
     """
   expect built_on(code) == "years(name, queue)"
 }
+
+test "a list's items are still its own in a copy, a selection or a method's result" {
+  statement = each(
+    "sorted(self.periods)[0].end = x",
+    "self.periods[1:][0].end = x",
+    "for i, period in enumerate(self.periods): period.end = x",
+    "for key, period in self.periods.items(): period.end = x",
+    "next(p for p in self.periods if p.is_open).end = x",
+    "max(self.periods).end = x",
+    "hits = []\nfor p in self.periods: hits.append(p)\nhits[0].end = x",
+    "(self.periods if x else []).append(x)",
+    "(self.periods or x).append(x)",
+    "rows, n = self.periods, 1\nrows.append(x)",
+    "rows = self.periods\nrows += [x]",
+    "setattr(self.periods[0], 'end', x)",
+    "self.history.append(x)",
+    "self.latest().end = x",
+  )
+  helpers = "    @property\n    def history(self): return self.periods\n"
+    + "    def latest(self): return self.history[-1]\n"
+  expect changes(method(statement) + helpers) == ["f: periods -> years, benefit"]
+}
+
+test "changing a copy leaves the list alone" {
+  statement = each(
+    "list(self.periods).append(x)",
+    "rows = self.periods[:]\nrows.sort()",
+    "rows = self.periods.copy()\nrows += [x]",
+    "rows = [p for p in self.periods]\nrows.pop()",
+    "rows = self.periods + [x]\nrows.reverse()",
+    "copy.deepcopy(self.periods)[0].end = x",
+    "[x for x in self.periods]\nx.end = 1",
+    "for p in self.periods: print(p)\nfor p in x: p.end = 1",
+  )
+  expect changes(method(statement)) == []
+}
+
+test "changing a remembered list makes the figures that are built on it stale" {
+  code = """
+    class Member:
+        @cached_property
+        def ordered(self): return sorted(self.periods)
+        @cached_property
+        def first(self): return self.ordered[0]
+        def flip(self): self.ordered.reverse()
+    """
+  expect changes(code) == ["flip: ordered -> first"]
+}

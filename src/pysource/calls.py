@@ -3,10 +3,10 @@ import ast
 
 from stet import Action, Ingredient, Step
 
+from . import library
 from .fields import FieldWalker
-from .library import GRADUAL_MUTATORS, MUTATING_FUNCTIONS, MUTATORS
 from .slots import EMPTY, Mark
-from .values import SELF, TYPE, UNKNOWN, VARS, Constant, Method, Owner, Slot, Value
+from .values import SELF, TYPE, UNKNOWN, VARS, Constant, Method, Owner, Slot, Value, any_of, from_outside
 
 
 class Walker(FieldWalker):
@@ -14,7 +14,7 @@ class Walker(FieldWalker):
         name, receiver = self.function.module.original_name(node.func), UNKNOWN
         if isinstance(node.func, ast.Attribute):
             name = node.func.attr
-            only_changes = name in MUTATORS and not is_used
+            only_changes = name in library.MUTATORS and not is_used
             receiver = self.refer(node.func.value) if only_changes else self.evaluate(node.func.value)
             callee = self.attribute(node.func, receiver, name)
         else:
@@ -87,7 +87,7 @@ class Walker(FieldWalker):
                     self.set_item(node, store, Value(Constant(key)), value)
             case "clear", []:
                 self.empty(node, store)
-            case _ if name in MUTATORS:
+            case _ if name in library.MUTATORS:
                 self.mutate(node, store)
             case _:
                 return self.item(node, store, UNKNOWN)
@@ -102,20 +102,30 @@ class Walker(FieldWalker):
 
     def call_library(self, node, name, receiver, arguments):
         self.may_fail(node)
-        if name in MUTATORS:
+        if name in library.MUTATORS and isinstance(node.func, ast.Attribute):
             self.mutate(node, receiver)
-            if name in GRADUAL_MUTATORS:
+            takes_many = name in library.GRADUAL_MUTATORS
+            self.put_into(node.func.value, any_of(arguments).copied() if takes_many else any_of(arguments).wrapped())
+            if takes_many:
                 self.may_fail(node)
-        elif name in MUTATING_FUNCTIONS and arguments:
+        elif name in library.MUTATING_FUNCTIONS and arguments:
             self.mutate(node, arguments[0])
-        return receiver.inside() if name in ("get", "setdefault") else UNKNOWN
+
+        if receiver.parts and name in library.PICKING_METHODS:
+            return receiver.inside()
+        if receiver.parts and name in library.COPYING_METHODS:
+            return receiver.copied()
+        if name in library.PICKING_FUNCTIONS:
+            return any_of(arguments).inside()
+        return any_of(arguments).copied() if name in library.COPYING_FUNCTIONS else UNKNOWN
 
     def call_method(self, node, method, arguments, keywords):
         function = method.function
         if figure := self.tracer.figure_of(function):
             self.act(node, Action.reads(Ingredient.figure(figure.index)))
             self.may_fail(node)
-            return Value(None, frozenset({(Ingredient.figure(figure.index), 0)}))
+            answer = self.tracer.results[self.tracer.routine(function, from_outside(function))]
+            return Value(None, answer.parts | {(Ingredient.figure(figure.index), 0)})
         if "classmethod" in function.decorators:
             arguments = [TYPE, *arguments]
         elif method.owner.is_instance and "staticmethod" not in function.decorators:
@@ -123,5 +133,6 @@ class Walker(FieldWalker):
         bound = dict.fromkeys(function.parameters, UNKNOWN) | dict(zip(function.positional, arguments))
         bound |= {name: value for name, value in keywords.items() if name in bound}
         self.failure_count += 1
-        self.steps.append(Step.call(self.place(node), self.tracer.routine(function, bound)))
-        return UNKNOWN
+        routine = self.tracer.routine(function, bound)
+        self.steps.append(Step.call(self.place(node), routine))
+        return self.tracer.results[routine]

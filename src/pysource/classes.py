@@ -3,7 +3,7 @@ import ast
 import warnings
 
 from .library import CONSTRUCTORS
-from .syntax import FUNCTIONS, last_name, parameters_of, walk_scope
+from .syntax import FUNCTIONS, last_name, makes_collection, parameters_of, walk_scope
 
 # These keep the answer in the object's __dict__, under the method's name.
 PROPERTY_CACHES = {
@@ -54,6 +54,14 @@ class Class:
                 function = Function(child, module)
                 role = next((d for d in function.decorators if d in ("setter", "deleter")), "get")
                 self.members[function.name, role] = function
+
+        # The names of the fields that are seen to hold a list, a set or a dictionary.
+        self.collections = set()
+        for child in ast.walk(node):
+            if isinstance(child, ast.Assign) and makes_collection(child.value):
+                self.collections.update(map(last_name, child.targets))
+            elif isinstance(child, ast.AnnAssign) and any(map(makes_collection, (child.annotation, child.value))):
+                self.collections.add(last_name(child.target))
 
     def lookup(self, name, role="get"):
         return self.members.get((name, role))

@@ -14,6 +14,7 @@ class ControlWalker:
         self.function = function
         self.locals = Locals(bound)
         self.steps = []
+        self.results = []  # the values that it returns
         self.loops = []  # the labels for `break` and `continue`
         self.handling = []  # the exception that a bare `raise` would raise again
         self.caught = []  # the exceptions that the handlers around this code name
@@ -165,7 +166,7 @@ class ControlWalker:
 
     def run_Return(self, node):
         if node.value:
-            self.evaluate(node.value)
+            self.results.append(self.evaluate(node.value))
         self.end(node, Ending.returns)
 
     def run_Raise(self, node):

@@ -3,10 +3,15 @@ import ast
 from dataclasses import replace
 
 from .control import ControlWalker
-from .values import UNKNOWN, Constant, Value
+from .syntax import makes_collection, names_in
+from .values import UNKNOWN, Constant, Slot, Value, any_of
 
 
 class ExpressionWalker(ControlWalker):
+    def __init__(self, *arguments):
+        super().__init__(*arguments)
+        self.tested = []  # the values of the tests so far, any of which `a or b` may give
+
     def evaluate(self, node):
         """Adds the expression's steps, and returns its Value."""
         value = getattr(self, f"evaluate_{type(node).__name__}", self.evaluate_other)(node)
@@ -24,7 +29,7 @@ class ExpressionWalker(ControlWalker):
 
     def evaluate_other(self, node):
         self.evaluate_all(ast.iter_child_nodes(node))
-        if isinstance(node, (ast.BinOp, ast.Await)):
+        if isinstance(node, ast.Await):
             self.may_fail(node)
         return UNKNOWN
 
@@ -39,16 +44,41 @@ class ExpressionWalker(ControlWalker):
         self.assign(node.target, value)
         return value
 
+    def evaluate_Tuple(self, node):
+        return any_of(self.evaluate_all(node.elts)).wrapped()
+
+    evaluate_List = evaluate_Set = evaluate_Tuple
+
+    def evaluate_Dict(self, node):
+        self.evaluate_all(filter(None, node.keys))
+        values = self.evaluate_all(node.values)
+        return any_of([value.wrapped() if key else value.copied() for key, value in zip(node.keys, values)]).copied()
+
+    def evaluate_Starred(self, node):
+        return self.item_of(node, self.evaluate(node.value))
+
+    def evaluate_BinOp(self, node):
+        operands = self.evaluate_all([node.left, node.right])
+        self.may_fail(node)
+        return any_of(operands).copied()
+
     def evaluate_IfExp(self, node):
-        self.branch(node.test, lambda: self.evaluate(node.body), lambda: self.evaluate(node.orelse))
-        return UNKNOWN
+        values = []
+        self.branch(
+            node.test,
+            lambda: values.append(self.evaluate(node.body)),
+            lambda: values.append(self.evaluate(node.orelse)),
+        )
+        return any_of(values)
 
     def evaluate_BoolOp(self, node):
+        outer, self.tested = self.tested, []
         with self.block() as settled:
             for operand in node.values[:-1]:
                 self.require(operand, isinstance(node.op, ast.And), settled)
-            self.evaluate(node.values[-1])
-        return UNKNOWN
+            last = self.evaluate(node.values[-1])
+        values, self.tested = self.tested, outer
+        return any_of([UNKNOWN, *values, last])
 
     def evaluate_Lambda(self, node):
         with self.optional():
@@ -56,9 +86,12 @@ class ExpressionWalker(ControlWalker):
         return UNKNOWN
 
     def evaluate_ListComp(self, node):
+        items = []
+
         def nest(generators):
             if not generators:
-                return self.evaluate_all([node.key, node.value] if isinstance(node, ast.DictComp) else [node.elt])
+                items.extend(self.evaluate_all([node.key, node.value] if isinstance(node, ast.DictComp) else [node.elt]))
+                return
 
             def body():
                 for test in generators[0].ifs:
@@ -68,9 +101,10 @@ class ExpressionWalker(ControlWalker):
             self.for_each(generators[0].target, generators[0].iter, body, lambda: None)
 
         was_quiet, self.is_quiet = self.is_quiet, True
-        nest(node.generators)
+        with self.locals.hiding(name for each in node.generators for name in names_in(each.target)):
+            nest(node.generators)
         self.is_quiet = was_quiet
-        return UNKNOWN
+        return any_of(items).wrapped()
 
     evaluate_SetComp = evaluate_DictComp = evaluate_GeneratorExp = evaluate_ListComp
 
@@ -78,7 +112,7 @@ class ExpressionWalker(ControlWalker):
         """Evaluates a test, and returns each way that it may come out, with what's then known."""
         if isinstance(test, ast.Constant):
             return {bool(test.value): []}
-        self.evaluate(test)
+        self.tested.append(self.evaluate(test))
         return {True: [], False: []}
 
     def item_of(self, node, container):
@@ -101,9 +135,13 @@ class ExpressionWalker(ControlWalker):
 
     def run_AugAssign(self, node):
         before = self.refer(node.target)
-        self.evaluate(node.value)
+        added = self.evaluate(node.value)
         self.may_fail(node)
-        self.assign(node.target, Value(None, before.parts))
+        # `rows += ...` changes a list in place, but `count += ...` leaves the old number alone.
+        is_collection = isinstance(before.exactly, Slot) and before.exactly.attribute in self.tracer.cls.collections
+        if isinstance(node.target, ast.Name) and (is_collection or makes_collection(node.value)):
+            self.mutate(node, before)
+        self.assign(node.target, Value(None, before.parts).merge(added.copied()))
 
     def run_Delete(self, node):
         for target in node.targets:
@@ -127,11 +165,18 @@ class ExpressionWalker(ControlWalker):
                 for inner in target.elts:
                     self.assign(inner, value.inside())
             case ast.Starred():
-                self.assign(target.value, UNKNOWN)
+                self.assign(target.value, value.wrapped())
             case ast.Attribute():
                 self.set_attribute(target, self.refer(target.value), target.attr, value)
             case ast.Subscript():
                 self.set_item(target, self.refer(target.value), self.evaluate(target.slice), value)
+                self.put_into(target.value, value.wrapped())
+
+    def put_into(self, collection, items):
+        """Records that a local collection now holds these items too."""
+        if isinstance(collection, ast.Name) and collection.id in self.locals.values:
+            before = self.locals.get(collection.id)
+            self.locals.bind(collection.id, replace(before.merge(items), exactly=before.exactly))
 
     def capture(self, pattern, subject):
         for node in ast.walk(pattern):

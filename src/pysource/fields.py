@@ -1,4 +1,6 @@
 """Follows the attributes and items that a method reads, sets and deletes."""
+import ast
+
 from stet import Action, Ingredient
 
 from .slots import entry_of
@@ -53,7 +55,7 @@ class FieldWalker(StoreWalker):
         base = self.evaluate(node.value) if is_read else self.refer(node.value)
         key = self.evaluate(node.slice)
         self.may_fail(node)
-        return self.item(node, base, key, is_read)
+        return base.copied() if isinstance(node.slice, ast.Slice) else self.item(node, base, key, is_read)
 
     def item(self, node, base, key, is_read=True):
         if slot := self.entry(base, key):

@@ -9,10 +9,20 @@ MUTATORS = {
 }
 # These may fail when they're partly done.
 GRADUAL_MUTATORS = {"extend", "extendleft", "sort", "update"}
-# Functions of bisect, heapq, operator and random that change their first argument.
+# Functions, mostly of bisect, heapq and operator, that change their first argument.
 MUTATING_FUNCTIONS = {
-    "delitem", "heapify", "heappop", "heappush", "heappushpop", "heapreplace", "insort",
+    "delattr", "setattr", "delitem", "heapify", "heappop", "heappush", "heappushpop", "heapreplace", "insort",
     "insort_left", "insort_right", "setitem", "shuffle",
 }
+COLLECTIONS = {"counter", "defaultdict", "deque", "dict", "list", "ordereddict", "set"}
+# Functions and methods whose result is a new collection of the same items.
+COPYING_FUNCTIONS = {
+    "chain", "copy", "deque", "dict", "enumerate", "filter", "frozenset", "groupby", "islice", "iter",
+    "list", "pairwise", "reversed", "set", "sorted", "tuple", "zip", "zip_longest",
+}
+COPYING_METHODS = {"copy", "items", "keys", "values"}
+# Functions and methods whose result is one of the items.
+PICKING_FUNCTIONS = {"choice", "getattr", "max", "min", "next"}
+PICKING_METHODS = {"get", "setdefault", "__getitem__"}
 # These run before the object has remembered anything.
 CONSTRUCTORS = {"__init__", "__new__", "__post_init__", "__attrs_post_init__", "__setstate__"}

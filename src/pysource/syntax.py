@@ -1,6 +1,8 @@
 """Small questions about syntax trees."""
 import ast
 
+from .library import COLLECTIONS
+
 FUNCTIONS = (ast.FunctionDef, ast.AsyncFunctionDef)
 
 
@@ -32,3 +34,15 @@ def quoted(node):
 
 def parameters_of(function):
     return [node.arg for node in ast.iter_child_nodes(function.args) if isinstance(node, ast.arg)]
+
+
+def names_in(node):
+    return [inner.id for inner in ast.walk(node) if isinstance(inner, ast.Name)]
+
+
+def makes_collection(node):
+    """Returns whether an expression gives a list, a set or a dictionary, or is the type of one."""
+    if isinstance(node, ast.Subscript):
+        node = node.value
+    displays = (ast.List, ast.Set, ast.Dict, ast.ListComp, ast.SetComp, ast.DictComp)
+    return isinstance(node, displays) or last_name(node).lower() in COLLECTIONS

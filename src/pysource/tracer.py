@@ -1,11 +1,12 @@
 """Describes one class: its figures, and the routines that work them out."""
 import ast
 import itertools
+from dataclasses import replace
 
 import stet
 
 from .calls import Walker
-from .values import SELF, TYPE, UNKNOWN
+from .values import TYPE, UNKNOWN, Owner, Slot, any_of, from_outside
 
 
 class Tracer:
@@ -13,6 +14,7 @@ class Tracer:
         self.cls = cls
         self.figures = figures
         self.new_label = itertools.count().__next__
+        self.results = []  # what each routine returns
         self._routines = []
         self._positions = {}
         self._followed = set()
@@ -30,12 +32,16 @@ class Tracer:
         if key not in self._positions:
             self._positions[key] = position = len(self._routines)
             self._routines.append(None)
+            self.results.append(UNKNOWN)
             self._followed.add(function)
             walker = Walker(self, function, bound)
             if (figure := self.figure_of(function)) and len(function.parameters) == 1:
                 # The function only runs when its one answer is missing.
                 walker.act(function.node, stet.Action.finds_empty(figure.index))
             walker.run(statements or function.node.body)
+            result = any_of(walker.results)
+            # A function may also run off its end, so what it returns is never sure to be a constant.
+            self.results[position] = result if isinstance(result.exactly, (Owner, Slot)) else replace(result, exactly=None)
             last_line = stet.Place(function.module.file, function.node.end_lineno)
             self._routines[position] = stet.Routine(function.name, walker.place(function.node), last_line, walker.steps)
         return self._positions[key]
@@ -52,7 +58,7 @@ class Tracer:
                 role = members[function]
                 methods[function] = stet.Method(
                     function.name if role == "get" else f"{function.name} ({role})",
-                    self.routine(function, _from_outside(function)),
+                    self.routine(function, from_outside(function)),
                     function.is_constructor,
                 )
         return [methods[function] for function in members if function in methods]
@@ -61,18 +67,10 @@ class Tracer:
         methods = self.methods()
         figures = [
             stet.Figure(figure.name, figure.kept_by, [
-                self.routine(function, _from_outside(function), statements)
+                self.routine(function, from_outside(function), statements)
                 for function, statements in figure.calculations
             ])
             for figure in self.figures
         ]
         place = stet.Place(self.cls.module.file, self.cls.node.lineno)
         return stet.Class(self.cls.name, place, figures, methods, self._routines)
-
-
-def _from_outside(function):
-    """Returns the arguments of a call that might come from anywhere."""
-    bound = dict.fromkeys(function.parameters, UNKNOWN)
-    if function.positional and "staticmethod" not in function.decorators:
-        bound[function.positional[0]] = TYPE if "classmethod" in function.decorators else SELF
-    return bound

@@ -1,5 +1,6 @@
 """What's known about the value of an expression, and of each local variable."""
 import ast
+import functools
 from contextlib import contextmanager
 from dataclasses import dataclass, field
 
@@ -57,7 +58,19 @@ class Value:
 
     def inside(self):
         """Returns an item or an attribute of this value."""
-        return Value(None, frozenset((ingredient, max(depth - 1, 0)) for ingredient, depth in self.parts))
+        return self._with_depths(lambda depth: max(depth - 1, 0))
+
+    def copied(self):
+        """Returns a new collection with the same items."""
+        return self._with_depths(lambda depth: max(depth, 1))
+
+    def wrapped(self):
+        """Returns a new collection with this among its items."""
+        # A loop may wrap a value again and again, so count deep sharing as if it were less deep.
+        return self._with_depths(lambda depth: min(depth + 1, 3))
+
+    def _with_depths(self, change):
+        return Value(None, frozenset((ingredient, change(depth)) for ingredient, depth in self.parts))
 
     def merge(self, other):
         """Returns a value that may be either of the two."""
@@ -68,6 +81,18 @@ UNKNOWN = Value()
 SELF = Value(Owner(is_instance=True))
 TYPE = Value(Owner(is_instance=False))
 VARS = Value(Namespace())
+
+
+def any_of(values):
+    return functools.reduce(Value.merge, values) if values else UNKNOWN
+
+
+def from_outside(function):
+    """Returns the arguments of a call that might come from anywhere."""
+    bound = dict.fromkeys(function.parameters, UNKNOWN)
+    if function.positional and "staticmethod" not in function.decorators:
+        bound[function.positional[0]] = TYPE if "classmethod" in function.decorators else SELF
+    return bound
 
 
 class Locals:
@@ -91,3 +116,11 @@ class Locals:
         for name, value in self._assignments[start:]:
             before[name] = before.get(name, value).merge(value)
         self.values = before
+
+    @contextmanager
+    def hiding(self, names):
+        """Surrounds code that has its own variables of these names."""
+        hidden, start = {name: self.values.get(name) for name in names}, len(self._assignments)
+        yield
+        self._assignments[start:] = [each for each in self._assignments[start:] if each[0] not in hidden]
+        self.values = {name: value for name, value in (self.values | hidden).items() if value}
