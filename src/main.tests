@@ -19,6 +19,7 @@ fn project() -> FakeDisk {
   disk.files["plan/.venv/broken.py"] = copy "(".bytes
   disk.files["forgets.py"] =
     concat([member.replace("class Plain:", "    def set(self): self.salary = 1\nclass Plain:")])
+  disk.files["officer.py"] = concat([member, "\nclass Officer(Member): pass"])
   disk.files["docs/README"] = []
   disk.files["broken.py"] = copy "x = 1\ndef f(:\n".bytes
   disk.files["binary.py"] = [0xff, 0xfe, 0]
@@ -59,6 +60,11 @@ test "a file that can't be read fails the run, and the others are still checked"
 
 test "a method that forgets fails the run" {
   expect run(["forgets.py"]) == 1 and run(["forgets.py", "missing.py"]) == 2
+}
+
+test "a subclass that adds nothing isn't spelled out again" {
+  expect run(["officer.py"]) == 0
+  expect Stdout.out.contains("Officer (officer.py:9)\n\n  The same as Member.\n")
 }
 
 test "a syntax error is given with its line" {

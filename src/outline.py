@@ -1,6 +1,7 @@
 """The Python side of outline.stet. The sources are parsed, and never run."""
 from pysource.classes import Module
 from pysource.figures import find_figures
+from pysource.project import Family, Project
 from pysource.tracer import Tracer
 from stet import Outline, Place, Problem
 
@@ -9,7 +10,7 @@ def outline(sources):
     modules, problems = [], []
     for file, source in enumerate(sources):
         try:
-            modules.append(Module(file, source.code))
+            modules.append(Module(file, source.path, source.code))
         except SyntaxError as error:
             problems.append(Problem(Place(file, max(error.lineno or 1, 1)), error.msg))
         except ValueError as error:
@@ -17,13 +18,14 @@ def outline(sources):
         except (RecursionError, MemoryError):
             problems.append(Problem(Place(file, 1), "the code is nested too deeply"))
 
-    classes = []
+    project, classes = Project(modules), []
     for module in modules:
         for cls in module.classes:
             place = Place(module.file, cls.node.lineno)
             try:
-                if figures := find_figures(cls):
-                    classes.append(Tracer(cls, figures).describe())
+                family = Family(cls, project)
+                if figures := find_figures(family):
+                    classes.append(Tracer(family, figures).describe())
             except SyntaxError as error:
                 problems.append(Problem(place, f"class {cls.name} has {error.msg}"))
             except RecursionError:

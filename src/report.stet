@@ -6,17 +6,30 @@ import ./outline { Class, Source }
 import ./steps { Ingredient, Place }
 
 pub fn text(checked: [Findings], sources: [Source]) -> Text {
-  var report = ""
+  var report = "", shown = Map<Text, Text>()
   for found in checked {
     class = found.class
-    report.add("{class.name} ({sources[class.place.file].path}:{class.place.line})\n\n")
-    report.add("{figure_table(found)}\n{change_table(found, sources)}\n")
-    report.add(section("Paths that forget", paths(found, sources)))
-    report.add(section("Unnecessary clearings", unnecessary(found, sources)))
+    path = sources[class.place.file].path
+    report.add("{class.name} ({path}:{class.place.line})\n\n")
+
+    // A subclass often adds nothing that matters.
+    body = class_text(found, sources)
+    if shown.get("{path}\n{body}") is some(name) {
+      report.add("  The same as {name}.\n\n")
+    } else {
+      report.add(body)
+      shown["{path}\n{body}"] = class.name
+    }
   }
 
   report.add(summary(checked))
   report.lines().map(line => "{printf.replace_control_chars(line)}\n").join("")
+}
+
+fn class_text(found: Findings, sources: [Source]) -> Text {
+  "{figure_table(found)}\n{change_table(found, sources)}\n"
+    + section("Paths that forget", paths(found, sources))
+    + section("Unnecessary clearings", unnecessary(found, sources))
 }
 
 fn summary(checked: [Findings]) -> Text {

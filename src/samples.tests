@@ -3,8 +3,10 @@ import ./findings { Findings }
 import ./outline { Python, Source }
 import ./report
 
-pub fn check(code: Str) -> List<Findings> {
-  parsed = Python.outline([Source { path: "sample.py", code: copy code.bytes }])
+fn check(code: Str) -> List<Findings> { check_files([("sample.py", code)]) }
+
+fn check_files(files: [(Str, Str)]) -> List<Findings> {
+  parsed = Python.outline(files.map(((path, code)) => Source { path, code: copy code.bytes }))
   expect parsed.problems == []
   parsed.classes.map(class => findings.of(class))
 }
@@ -56,9 +58,12 @@ pub fn changes(code: Str) -> List<Text> {
 }
 
 // Lists the methods that forget a figure, as in "hire: years, benefit; promote: benefit".
-pub fn forgets(code: Str) -> Text {
+pub fn forgets(code: Str) -> Text { forgets_in([("sample.py", code)]) }
+
+// The same, for files that are given by their paths and their code.
+pub fn forgets_in(files: [(Str, Str)]) -> Text {
   var entries = List<Text>()
-  for found in check(code) {
+  for found in check_files(files) {
     for verdict in found.verdicts {
       // The table has to tell the same story as the exit code.
       expect Set.of(verdict.changes.flat_map(change => change.forgets)) == Set.of(verdict.forgets)

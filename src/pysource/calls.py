@@ -1,12 +1,13 @@
 """Follows calls into the class's own methods."""
 import ast
+from dataclasses import replace
 
 from stet import Action, Ingredient, Step
 
 from . import library
 from .fields import FieldWalker
 from .slots import EMPTY, Mark
-from .values import SELF, TYPE, UNKNOWN, VARS, Constant, Method, Owner, Slot, Value, any_of, from_outside
+from .values import SELF, TYPE, UNKNOWN, VARS, Constant, Items, Method, Owner, Slot, Value, any_of, collection_of, constant_of, from_outside
 
 
 class Walker(FieldWalker):
@@ -19,11 +20,19 @@ class Walker(FieldWalker):
             callee = self.attribute(node.func, receiver, name)
         else:
             callee = self.evaluate(node.func)
-        arguments = self.evaluate_all(node.args)
+        arguments, is_complete = self.evaluate_spread(node.args)
         keywords = {each.arg: self.evaluate(each.value) for each in node.keywords}
+        if not is_complete:
+            keywords[None] = any_of([*arguments, keywords.get(None, UNKNOWN)]).wrapped()
+            arguments = arguments[:next(at for at, each in enumerate(node.args) if isinstance(each, ast.Starred))]
 
         if isinstance(callee.exactly, Method):
             return self.call_method(node, callee.exactly, arguments, keywords)
+        if name == "super" and self.function.owner:
+            lineage = self.tracer.family.lineage
+            is_instance = "classmethod" not in self.function.decorators
+            if self.function.owner in lineage:
+                return Value(Owner(is_instance, lineage.index(self.function.owner) + 1))
         if name == "cache_clear" and isinstance(receiver.exactly, Method):
             figure = self.tracer.figure_of(receiver.exactly.function)
             if figure and not figure.slot:
@@ -53,7 +62,7 @@ class Walker(FieldWalker):
             case "getattr":
                 return self.attribute(node, owner, slot.attribute) if slot else self.item(node, VARS, key)
             case "hasattr":
-                function = slot and self.tracer.cls.lookup(slot.attribute)
+                function = slot and self.tracer.family.lookup(slot.attribute)
                 if figure := function and self.tracer.figure_of(function):
                     self.act(node, Action.calculates(figure.index))
                 elif slot:
@@ -64,8 +73,10 @@ class Walker(FieldWalker):
                 self.set_attribute(node, owner, slot.attribute, value)
             case "delattr" if slot:
                 self.delete_attribute(node, owner, slot.attribute)
-            case "setattr" | "delattr":
-                self.mutate(node, VARS)
+            case "setattr":
+                self.set_item(node, VARS, key, value)
+            case "delattr":
+                self.delete_item(node, VARS, key)
             case _:
                 return None
         return UNKNOWN
@@ -76,7 +87,9 @@ class Walker(FieldWalker):
             case "get", [key, *_]:
                 return self.item(node, store, key)
             case "pop", [key, *default]:
-                value = self.item(node, store, key) if is_used else UNKNOWN
+                # Taking an old answer out isn't using it as the figure.
+                slot = self.entry(store, key)
+                value = self.item(node, store, key, is_used and not self.figures_in(slot)) if slot else UNKNOWN
                 self.delete_item(node, store, key, may_be_missing=bool(default))
                 return value
             case "setdefault", [key, *_]:
@@ -130,9 +143,30 @@ class Walker(FieldWalker):
             arguments = [TYPE, *arguments]
         elif method.owner.is_instance and "staticmethod" not in function.decorators:
             arguments = [SELF, *arguments]
-        bound = dict.fromkeys(function.parameters, UNKNOWN) | dict(zip(function.positional, arguments))
-        bound |= {name: value for name, value in keywords.items() if name in bound}
+        bound = _bind(function, arguments, keywords)
+        if function in self.tracer.in_progress:
+            # A recursion might build new constants without end.
+            bound = {name: _without_constants(value) for name, value in bound.items()}
         self.failure_count += 1
         routine = self.tracer.routine(function, bound)
         self.steps.append(Step.call(self.place(node), routine))
         return self.tracer.results[routine]
+
+
+def _bind(function, arguments, keywords):
+    """Returns each parameter's Value. `keywords[None]` holds the arguments whose places aren't known."""
+    signature = function.node.args
+    if None in keywords:
+        bound = dict.fromkeys(function.parameters, keywords[None].inside())
+    else:
+        defaults = [*zip(reversed(function.positional), reversed(signature.defaults)),
+                    *zip([each.arg for each in signature.kwonlyargs], signature.kw_defaults)]
+        bound = dict.fromkeys(function.parameters, UNKNOWN) | {name: constant_of(node) for name, node in defaults}
+        if signature.vararg and (rest := arguments[len(function.positional):]):
+            bound[signature.vararg.arg] = collection_of(rest)
+    bound |= zip(function.positional, arguments)
+    return bound | {name: value for name, value in keywords.items() if name in bound}
+
+
+def _without_constants(value):
+    return replace(value, exactly=None) if isinstance(value.exactly, (Constant, Items)) else value

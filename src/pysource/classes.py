@@ -1,8 +1,11 @@
 """The modules, classes and functions in the source files."""
 import ast
+import os
 import warnings
+from collections import Counter
+from pathlib import PurePath
 
-from .library import CONSTRUCTORS
+from .library import CONSTRUCTORS, MUTATORS
 from .syntax import FUNCTIONS, last_name, makes_collection, parameters_of, walk_scope
 
 # These keep the answer in the object's __dict__, under the method's name.
@@ -10,34 +13,92 @@ PROPERTY_CACHES = {
     "cached_property", "threaded_cached_property", "lazy_property", "lazyproperty",
     "memoized_property", "reify",
 }
+# These keep their answers with the function, until its cache_clear is called.
+FUNCTION_CACHES = {"cache", "lru_cache", "alru_cache"}
+ROLES = ("get", "setter", "deleter")
+
+
+def _constants(statements, nodes):
+    """Returns the expression for each name that the statements set, and that's never changed."""
+    changes = Counter()
+    for node in nodes:
+        match node:
+            case ast.Name() | ast.Attribute() if not isinstance(node.ctx, ast.Load):
+                changes[last_name(node)] += 1
+            case ast.Subscript(ctx=ast.Store() | ast.Del()):
+                changes[last_name(node.value)] += 1
+            case ast.Attribute() if node.attr in MUTATORS:
+                changes[last_name(node.value)] += 1
+
+    constants = {}
+    for statement in statements:
+        match statement:
+            case ast.Assign(targets=[ast.Name(id=name)]) | ast.AnnAssign(target=ast.Name(id=name)):
+                # Outside code may set a field that has a default, unless it's named as a constant.
+                if changes[name] == 1 and (name.isupper() or name.startswith("_")):
+                    constants[name] = statement.value
+    return constants
 
 
 class Module:
-    def __init__(self, file, code):
+    def __init__(self, file, path, code):
         self.file = file
+        self.path = PurePath(path)
+        # The names that it may be imported by. A package often passes on what its modules define.
+        self.names = {self.path.stem, *self.path.parts[:-1]}
         with warnings.catch_warnings(action="ignore"):
             tree = ast.parse(code)
         nodes = list(ast.walk(tree))
         self.renamed = {n.asname: n.name for n in nodes if isinstance(n, ast.alias) and n.asname}
+        self._imports = [node for node in nodes if isinstance(node, ast.ImportFrom)]
         definitions = sorted((n for n in nodes if isinstance(n, ast.ClassDef)), key=lambda n: n.lineno)
+        for node in reversed(definitions):
+            _mangle(node)
+        self.constants = _constants(tree.body, nodes)
         self.classes = [Class(node, self) for node in definitions]
+        self.functions = [Function(node, self) for node in walk_scope(tree.body) if isinstance(node, FUNCTIONS)]
 
     def original_name(self, node):
         """Returns the last name in an expression, as it was before any `import ... as`."""
         name = last_name(node)
         return self.renamed.get(name, name)
 
+    def homes_of(self, node):
+        """Returns the last names of the modules that a name may be imported from."""
+        if isinstance(node, ast.Attribute):
+            return {self.original_name(node.value).rpartition(".")[2]}
+        return {
+            (each.module or self.path.parent.name).rpartition(".")[2] for each in self._imports
+            if any((alias.asname or alias.name) in (last_name(node), "*") for alias in each.names)
+        }
+
+    def nearness(self, other):
+        return len(os.path.commonprefix([self.path.parts, other.path.parts]))
+
+
+def _mangle(cls):
+    """Renames `__name` to `_Class__name`, as Python does inside a class."""
+    for node in ast.walk(cls):
+        field = {ast.Attribute: "attr", ast.Name: "id", ast.arg: "arg"}.get(type(node))
+        field = "name" if isinstance(node, FUNCTIONS) else field
+        if field and (name := getattr(node, field)).startswith("__") and not name.endswith("__"):
+            setattr(node, field, f"_{cls.name.lstrip('_')}{name}")
+
 
 class Function:
-    def __init__(self, node, module):
+    def __init__(self, node, module, owner=None, name=None, wrappers=()):
         self.node = node
         self.module = module
-        self.name = node.name
-        self.decorators = [module.original_name(each) for each in node.decorator_list]
+        self.owner = owner  # the Class that it's written in
+        self.name = name or node.name
+        self.decorators = [*wrappers, *map(module.original_name, node.decorator_list)]
         self.is_property = any(name.endswith("property") or name in PROPERTY_CACHES for name in self.decorators)
         self.is_constructor = self.name in CONSTRUCTORS
         self.is_private = self.name.startswith("_") and not self.name.endswith("__")
         self.positional = [each.arg for each in node.args.posonlyargs + node.args.args]
+        self.shared_names = {
+            name for inner in ast.walk(node) if isinstance(inner, (ast.Global, ast.Nonlocal)) for name in inner.names
+        }
         self.parameters = parameters_of(node)
 
 
@@ -47,13 +108,22 @@ class Class:
         self.module = module
         self.name = node.name
 
-        # The keys are (name, role), where the role is "get", "setter" or "deleter".
+        # The keys are a name and one of ROLES.
         self.members = {}
         for child in walk_scope(node.body):
             if isinstance(child, FUNCTIONS):
-                function = Function(child, module)
-                role = next((d for d in function.decorators if d in ("setter", "deleter")), "get")
+                function = Function(child, module, self)
+                role = next((d for d in function.decorators if d in ROLES), "get")
                 self.members[function.name, role] = function
+
+        self.wrapped = set()  # the functions that other members are made from
+        starter = self.members.get(("__init__", "get"))
+        for child in walk_scope(node.body + (starter.node.body if starter else [])):
+            match child:
+                case ast.Assign(targets=[target], value=ast.Call() as call):
+                    self._add_wrapped(last_name(target), call)
+
+        self.constants = _constants(node.body, list(ast.walk(node)))
 
         # The names of the fields that are seen to hold a list, a set or a dictionary.
         self.collections = set()
@@ -63,5 +133,15 @@ class Class:
             elif isinstance(child, ast.AnnAssign) and any(map(makes_collection, (child.annotation, child.value))):
                 self.collections.add(last_name(child.target))
 
-    def lookup(self, name, role="get"):
-        return self.members.get((name, role))
+    def _add_wrapped(self, name, call):
+        """Adds a member that's made by a call, as in `years = cached_property(_years)`."""
+        wrapper = self.module.original_name(call)
+        if wrapper == "property":
+            keywords = {each.arg: each.value for each in call.keywords}
+            wrapped = dict(zip(ROLES, map(keywords.get, ("fget", "fset", "fdel")))) | dict(zip(ROLES, call.args))
+        else:
+            wrapped = {"get": call.args[0]} if wrapper in PROPERTY_CACHES | FUNCTION_CACHES and call.args else {}
+        for role, node in wrapped.items():
+            if function := self.members.get((last_name(node), "get")):
+                self.members[name, role] = Function(function.node, self.module, self, name, [wrapper])
+                self.wrapped.add(function)

@@ -5,14 +5,21 @@ from contextlib import contextmanager
 from stet import Action, Ending, Handler, Jump, Place, Step
 
 from .syntax import last_name, quoted
-from .values import UNKNOWN, Locals
+from .values import UNKNOWN, Constant, Items, Locals
+
+
+def _is_worth_a_round(value):
+    """A loop over names, stores or methods is written out, so that each round knows which it has."""
+    if isinstance(value.exactly, Constant):
+        return isinstance(value.exactly.value, str) and value.exactly.value.isidentifier()
+    return value.exactly is not None and not isinstance(value.exactly, Items)
 
 
 class ControlWalker:
     def __init__(self, tracer, function, bound):
         self.tracer = tracer
         self.function = function
-        self.locals = Locals(bound)
+        self.locals = Locals(bound, function.shared_names)
         self.steps = []
         self.results = []  # the values that it returns
         self.loops = []  # the labels for `break` and `continue`
@@ -118,7 +125,16 @@ class ControlWalker:
             self.loops.pop()
 
     def for_each(self, target, iterable, body, finish):
-        item = self.item_of(iterable, self.evaluate(iterable))
+        collection = self.evaluate(iterable)
+        if isinstance(collection.exactly, Items) and all(map(_is_worth_a_round, collection.exactly.values)):
+            with self.block() as broken:
+                for value in collection.exactly.values:
+                    with self.round(broken):
+                        self.assign(target, value)
+                        body()
+                finish()
+            return
+        item = self.item_of(iterable, collection)
 
         def go_round(finished):
             with self.optional():

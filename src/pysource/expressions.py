@@ -1,10 +1,21 @@
 """Follows expressions and assignments. What they do to the object is left to a subclass."""
 import ast
+import itertools
 from dataclasses import replace
 
 from .control import ControlWalker
 from .syntax import makes_collection, names_in
-from .values import UNKNOWN, Constant, Slot, Value, any_of
+from .values import UNKNOWN, Constant, Items, Slot, Value, any_of, collection_of
+
+
+def _joined(values):
+    """Returns the values as one string or one list, or None if they aren't all known."""
+    known = [value.exactly for value in values]
+    if all(isinstance(each, Constant) and isinstance(each.value, str) for each in known):
+        return Value(Constant("".join(each.value for each in known)))
+    if all(isinstance(each, Items) for each in known):
+        return collection_of([item for each in known for item in each.values])
+    return None
 
 
 class ExpressionWalker(ControlWalker):
@@ -34,7 +45,7 @@ class ExpressionWalker(ControlWalker):
         return UNKNOWN
 
     def evaluate_Name(self, node):
-        return self.locals.values.get(node.id) or self.tracer.global_value(node.id)
+        return self.locals.values.get(node.id) or self.tracer.global_value(self.function.module, node)
 
     def evaluate_Constant(self, node):
         return Value(Constant(node.value))
@@ -45,9 +56,30 @@ class ExpressionWalker(ControlWalker):
         return value
 
     def evaluate_Tuple(self, node):
-        return any_of(self.evaluate_all(node.elts)).wrapped()
+        values, is_complete = self.evaluate_spread(node.elts)
+        return collection_of(values) if is_complete and values else any_of(values).wrapped()
 
     evaluate_List = evaluate_Set = evaluate_Tuple
+
+    def evaluate_spread(self, nodes):
+        """Returns the Values of a list that may have `*rest` in it, and whether each is one item."""
+        values, is_complete = [], True
+        for node in nodes:
+            if not isinstance(node, ast.Starred):
+                values.append(self.evaluate(node))
+            elif isinstance((rest := self.evaluate(node.value)).exactly, Items):
+                values.extend(rest.exactly.values)
+            else:
+                values.append(self.item_of(node, rest))
+                is_complete = False
+        return values, is_complete
+
+    def evaluate_JoinedStr(self, node):
+        return _joined(self.evaluate_all(node.values)) or UNKNOWN
+
+    def evaluate_FormattedValue(self, node):
+        value, *_ = self.evaluate_all(filter(None, (node.value, node.format_spec)))
+        return value if node.conversion == -1 and not node.format_spec else UNKNOWN
 
     def evaluate_Dict(self, node):
         self.evaluate_all(filter(None, node.keys))
@@ -59,8 +91,21 @@ class ExpressionWalker(ControlWalker):
 
     def evaluate_BinOp(self, node):
         operands = self.evaluate_all([node.left, node.right])
+        if isinstance(node.op, ast.Add) and (joined := _joined(operands)):
+            return joined
         self.may_fail(node)
         return any_of(operands).copied()
+
+    def evaluate_Compare(self, node):
+        match node.ops, [value.exactly for value in self.evaluate_all([node.left, *node.comparators])]:
+            case [ast.Eq() | ast.NotEq() as operator], [Constant(left), Constant(right)]:
+                return Value(Constant((left == right) == isinstance(operator, ast.Eq)))
+            case [ast.Is() | ast.IsNot() as operator], [Constant(left), Constant(None)]:
+                return Value(Constant((left is None) == isinstance(operator, ast.Is)))
+            case [ast.In() | ast.NotIn() as operator], [Constant() as left, Items(values)]:
+                if all(isinstance(value.exactly, Constant) for value in values):
+                    return Value(Constant((Value(left) in values) == isinstance(operator, ast.In)))
+        return UNKNOWN
 
     def evaluate_IfExp(self, node):
         values = []
@@ -110,9 +155,10 @@ class ExpressionWalker(ControlWalker):
 
     def outcomes(self, test):
         """Evaluates a test, and returns each way that it may come out, with what's then known."""
-        if isinstance(test, ast.Constant):
-            return {bool(test.value): []}
-        self.tested.append(self.evaluate(test))
+        value = self.evaluate(test)
+        self.tested.append(value)
+        if isinstance(value.exactly, Constant):
+            return {bool(value.exactly.value): []}
         return {True: [], False: []}
 
     def item_of(self, node, container):
@@ -138,7 +184,7 @@ class ExpressionWalker(ControlWalker):
         added = self.evaluate(node.value)
         self.may_fail(node)
         # `rows += ...` changes a list in place, but `count += ...` leaves the old number alone.
-        is_collection = isinstance(before.exactly, Slot) and before.exactly.attribute in self.tracer.cls.collections
+        is_collection = isinstance(before.exactly, Slot) and before.exactly.attribute in self.tracer.family.collections
         if isinstance(node.target, ast.Name) and (is_collection or makes_collection(node.value)):
             self.mutate(node, before)
         self.assign(node.target, Value(None, before.parts).merge(added.copied()))
@@ -162,8 +208,10 @@ class ExpressionWalker(ControlWalker):
             case ast.Name():
                 self.locals.bind(target.id, value)
             case ast.Tuple() | ast.List():
-                for inner in target.elts:
-                    self.assign(inner, value.inside())
+                known = value.exactly.values if isinstance(value.exactly, Items) else ()
+                is_matched = len(known) == len(target.elts)
+                for inner, item in zip(target.elts, known if is_matched else itertools.repeat(value.inside())):
+                    self.assign(inner, item)
             case ast.Starred():
                 self.assign(target.value, value.wrapped())
             case ast.Attribute():
@@ -176,7 +224,8 @@ class ExpressionWalker(ControlWalker):
         """Records that a local collection now holds these items too."""
         if isinstance(collection, ast.Name) and collection.id in self.locals.values:
             before = self.locals.get(collection.id)
-            self.locals.bind(collection.id, replace(before.merge(items), exactly=before.exactly))
+            exactly = None if isinstance(before.exactly, Items) else before.exactly
+            self.locals.bind(collection.id, replace(before.merge(items), exactly=exactly))
 
     def capture(self, pattern, subject):
         for node in ast.walk(pattern):

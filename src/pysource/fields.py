@@ -1,11 +1,12 @@
 """Follows the attributes and items that a method reads, sets and deletes."""
 import ast
+from dataclasses import replace
 
 from stet import Action, Ingredient
 
 from .slots import entry_of
 from .stores import StoreWalker
-from .values import TYPE, UNKNOWN, VARS, Method, Owner, Slot, Value
+from .values import TYPE, UNKNOWN, VARS, Items, Method, Owner, Slot, Value, constant_of
 
 
 class FieldWalker(StoreWalker):
@@ -17,20 +18,25 @@ class FieldWalker(StoreWalker):
 
     def may_lack(self, base, name):
         if isinstance(base.exactly, Owner):
-            return not (name in ("__dict__", "__class__") or self.tracer.cls.lookup(name) or self.is_keyed_store(Slot(name)))
+            return not (name in ("__dict__", "__class__") or self.tracer.family.lookup(name) or self.is_keyed_store(Slot(name)))
         return not isinstance(base.exactly, Method)
 
     def attribute(self, node, base, name, is_read=True):
         owner = base.exactly
         if isinstance(owner, Method) and name in ("fget", "__func__"):
             return base
+        if isinstance(owner, Method) and name == "fset":
+            setter = self.tracer.family.lookup(owner.function.name, "setter", owner.owner.skip)
+            return Value(Method(setter, owner.owner)) if setter else UNKNOWN
         if not isinstance(owner, Owner):
             return base.inside()
         if name in ("__dict__", "__class__"):
             return TYPE if name == "__class__" else VARS if owner.is_instance else UNKNOWN
-        function = self.tracer.cls.lookup(name)
+        function = self.tracer.family.lookup(name, skip=owner.skip)
         if function is None:
-            return self.load(node, Slot(name), is_read)
+            value = self.load(node, Slot(name), is_read)
+            names = constant_of(self.tracer.family.constants.get(name)).exactly
+            return replace(value, exactly=names) if isinstance(names, Items) else value
         if function.is_property and owner.is_instance:
             return self.call_method(node, Method(function, owner), [], {})
         return Value(Method(function, owner))
@@ -38,7 +44,7 @@ class FieldWalker(StoreWalker):
     def set_attribute(self, node, base, name, value):
         if not isinstance(base.exactly, Owner):
             self.mutate(node, base)
-        elif setter := self.tracer.cls.lookup(name, "setter"):
+        elif setter := self.tracer.family.lookup(name, "setter"):
             self.call_method(node, Method(setter, base.exactly), [value], {})
         else:
             self.store(node, Slot(name), value)
@@ -46,7 +52,7 @@ class FieldWalker(StoreWalker):
     def delete_attribute(self, node, base, name):
         if not isinstance(base.exactly, Owner):
             self.mutate(node, base)
-        elif deleter := self.tracer.cls.lookup(name, "deleter"):
+        elif deleter := self.tracer.family.lookup(name, "deleter"):
             self.call_method(node, Method(deleter, base.exactly), [], {})
         else:
             self.remove(node, Slot(name))
@@ -76,7 +82,9 @@ class FieldWalker(StoreWalker):
             return self.remove(node, slot, may_be_missing)
         if not may_be_missing:
             self.may_fail(node)
-        self.mutate(node, base)
+        # A name that's only known at run time is nearly always a figure's, but there's no telling which.
+        if base != VARS:
+            self.mutate(node, base)
 
     def entry(self, base, key):
         return entry_of(base.exactly, key.exactly) if self.is_store(base) else None

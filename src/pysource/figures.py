@@ -3,13 +3,11 @@ import ast
 import re
 from dataclasses import dataclass, field
 
-from .classes import PROPERTY_CACHES, Function
+from .classes import FUNCTION_CACHES, PROPERTY_CACHES, Function
 from .guards import Body, memos_in
 from .slots import FALSY, Mark
 from .values import ANY_KEY, Constant, Slot
 
-# These keep their answers with the function, until its cache_clear is called.
-FUNCTION_CACHES = {"cache", "lru_cache", "alru_cache"}
 CACHE_NAME = re.compile("cache|memo(?!r)|remember", re.IGNORECASE)
 
 
@@ -52,14 +50,16 @@ class Figure:
         return False
 
 
-def find_figures(cls):
-    functions = list(cls.members.values())
+def find_figures(family):
+    functions = family.functions()
     figures = {}
     for function in functions:
         if figure := _decorated(function):
             figures[function] = figure
+            if function is not family.lookup(function.name):
+                figure.name = f"{function.owner.name}.{function.name}"
         elif not function.is_constructor:
-            for memo in memos_in(function, cls):
+            for memo in memos_in(function, family):
                 for user, slot in _users_of(memo, functions):
                     _add_memo(figures, memo, user, slot)
 

@@ -93,11 +93,11 @@ class Memo:
     is_returned: bool
 
 
-def memos_in(function, cls):
+def memos_in(function, family):
     body = Body(function)
     for marks, miss in _guards(body):
         if marks and miss:
-            yield from _memos(body, marks, miss, cls)
+            yield from _memos(body, marks, miss, family)
 
 
 def _guards(body):
@@ -130,11 +130,11 @@ def _lookups(body, statement, caught):
     return [Mark(slot)] if isinstance(slot, Slot) and names & {"AttributeError", "KeyError"} else []
 
 
-def _memos(body, marks, miss, cls):
+def _memos(body, marks, miss, family):
     nodes = list(walk_scope(miss))
     stores = [(body, slot, value) for slot, value in body.stores(nodes)]
     for name, _ in body.called_methods(nodes):
-        if helper := cls.lookup(name):
+        if helper := family.lookup(name):
             inner = Body(helper)
             stores += [(inner, slot, value) for slot, value in inner.stores(inner.nodes)]
 

@@ -39,10 +39,11 @@ class StoreWalker(ExpressionWalker):
         return Value(slot, frozenset((ingredient, 0) for ingredient in ingredients))
 
     def store(self, node, slot, value):
-        placeholder = repr(value.exactly.value) if isinstance(value.exactly, Constant) else placeholder_of(value.source)
-        mark = Mark(slot, frozenset({placeholder}))
+        spellings = [placeholder_of(value.source)]
+        if isinstance(value.exactly, Constant):
+            spellings.append(repr(value.exactly.value))
         for figure in self.tracer.figures:
-            if figure.is_emptied_by(mark):
+            if any(figure.is_emptied_by(Mark(slot, frozenset({each}))) for each in spellings):
                 self.clear(node, figure)
             elif figure.has_flag(slot):
                 self.act(node, Action.stores(figure.index))

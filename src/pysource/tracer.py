@@ -6,15 +6,16 @@ from dataclasses import replace
 import stet
 
 from .calls import Walker
-from .values import TYPE, UNKNOWN, Owner, Slot, any_of, from_outside
+from .values import UNKNOWN, Constant, Owner, Slot, Value, any_of, constant_of, from_outside
 
 
 class Tracer:
-    def __init__(self, cls, figures):
-        self.cls = cls
+    def __init__(self, family, figures):
+        self.family = family
         self.figures = figures
         self.new_label = itertools.count().__next__
         self.results = []  # what each routine returns
+        self.in_progress = []  # the functions that are being walked
         self._routines = []
         self._positions = {}
         self._followed = set()
@@ -22,8 +23,13 @@ class Tracer:
     def figure_of(self, function):
         return next((figure for figure in self.figures if figure.decorated is function), None)
 
-    def global_value(self, name):
-        return TYPE if name == self.cls.name else UNKNOWN
+    def global_value(self, module, node):
+        definition = self.family.project.resolve(module, node)
+        if definition in self.family.lineage:
+            return Value(Owner(is_instance=False, skip=self.family.lineage.index(definition)))
+        # A switch such as DEBUG may be set either way, so only names are taken as known.
+        value = constant_of(module.constants.get(node.id))
+        return UNKNOWN if isinstance(value.exactly, Constant) and not isinstance(value.exactly.value, str) else value
 
     def routine(self, function, bound, statements=None):
         """Returns the position of the function's routine. A function has a routine for each set of
@@ -38,7 +44,9 @@ class Tracer:
             if (figure := self.figure_of(function)) and len(function.parameters) == 1:
                 # The function only runs when its one answer is missing.
                 walker.act(function.node, stet.Action.finds_empty(figure.index))
+            self.in_progress.append(function)
             walker.run(statements or function.node.body)
+            self.in_progress.pop()
             result = any_of(walker.results)
             # A function may also run off its end, so what it returns is never sure to be a constant.
             self.results[position] = result if isinstance(result.exactly, (Owner, Slot)) else replace(result, exactly=None)
@@ -49,7 +57,8 @@ class Tracer:
     def methods(self):
         """Returns the methods that outside code calls. A private one that the class itself calls
         is left out, since its callers may do its clearing."""
-        members = {function: role for (_, role), function in self.cls.members.items()}
+        wrapped = {function for cls in self.family.lineage for function in cls.wrapped if function.is_private}
+        members = {function: role for (_, role), function in self.family.members.items() if function not in wrapped}
         mentioned = {n.attr for f in members for n in ast.walk(f.node) if isinstance(n, ast.Attribute)}
         methods = {}
         # Callers come first, so that their helpers have been followed by the time they come up.
@@ -61,7 +70,8 @@ class Tracer:
                     self.routine(function, from_outside(function)),
                     function.is_constructor,
                 )
-        return [methods[function] for function in members if function in methods]
+        in_order = sorted(methods, key=lambda f: (-self.family.lineage.index(f.owner), f.node.lineno))
+        return [methods[function] for function in in_order]
 
     def describe(self):
         methods = self.methods()
@@ -72,5 +82,6 @@ class Tracer:
             ])
             for figure in self.figures
         ]
-        place = stet.Place(self.cls.module.file, self.cls.node.lineno)
-        return stet.Class(self.cls.name, place, figures, methods, self._routines)
+        cls = self.family.lineage[0]
+        place = stet.Place(cls.module.file, cls.node.lineno)
+        return stet.Class(cls.name, place, figures, methods, self._routines)

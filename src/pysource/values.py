@@ -2,7 +2,7 @@
 import ast
 import functools
 from contextlib import contextmanager
-from dataclasses import dataclass, field
+from dataclasses import dataclass, field, replace
 
 from .classes import Function
 
@@ -11,6 +11,7 @@ from .classes import Function
 class Owner:
     """The object whose methods are being followed, or its class."""
     is_instance: bool
+    skip: int = 0  # how many classes of the lineage to pass over, as `super()` does
 
 
 @dataclass(frozen=True)
@@ -27,6 +28,12 @@ class Namespace:
 @dataclass(frozen=True)
 class Constant:
     value: object
+
+
+@dataclass(frozen=True)
+class Items:
+    """A tuple or a list whose Values are known one by one."""
+    values: tuple
 
 
 ANY_KEY = "any key"
@@ -87,6 +94,23 @@ def any_of(values):
     return functools.reduce(Value.merge, values) if values else UNKNOWN
 
 
+def collection_of(values):
+    return replace(any_of(values).wrapped(), exactly=Items(tuple(values)))
+
+
+def constant_of(node):
+    """Returns the Value of a constant, or of a collection of them, and otherwise UNKNOWN."""
+    match node:
+        case ast.Constant():
+            return Value(Constant(node.value))
+        case ast.Tuple(elts=[_, *_]) | ast.List(elts=[_, *_]) | ast.Set():
+            if all(isinstance(item, ast.Constant) for item in node.elts):
+                return collection_of([constant_of(item) for item in node.elts])
+        case ast.Call(func=ast.Name(id="frozenset"), args=[items]):
+            return constant_of(items)
+    return UNKNOWN
+
+
 def from_outside(function):
     """Returns the arguments of a call that might come from anywhere."""
     bound = dict.fromkeys(function.parameters, UNKNOWN)
@@ -96,14 +120,17 @@ def from_outside(function):
 
 
 class Locals:
-    def __init__(self, values):
-        self.values = dict(values)
+    def __init__(self, values, shared):
+        self._shared = shared  # the names that other functions may assign to
+        self.values = {name: replace(value, exactly=None) if name in shared else value for name, value in values.items()}
         self._assignments = []
 
     def get(self, name):
         return self.values.get(name, UNKNOWN)
 
     def bind(self, name, value):
+        if name in self._shared:
+            value = replace(value, exactly=None)
         self.values[name] = value
         self._assignments.append((name, value))
 

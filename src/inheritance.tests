@@ -1,0 +1,83 @@
+import ./samples { built_on, forgets, forgets_in, member }
+
+test "an inherited method forgets the figure that a subclass adds" {
+  code =
+    member("def pay(self, x): self.salary = x; self._forget()\ndef _forget(self): del self.benefit")
+  subclass =
+    "class Officer(Member):\n    @cached_property\n    def bonus(self): return self.benefit / 10\n"
+  mended = "    def _forget(self):\n        super()._forget()\n        del self.bonus\n"
+  expect forgets(code + subclass) == "pay: bonus"
+  expect forgets(code + subclass + mended) == ""
+  expect forgets(code + subclass + mended.replace("super()._forget()", "Member._forget(self)"))
+    == ""
+  expect forgets(code + subclass + mended.replace("super()._forget()", "pass")) == "pay: benefit"
+}
+
+test "methods are found in Python's order" {
+  code = """
+    class Base:
+        def rate(self): return self.base
+    class Left(Base):
+        def rate(self): return super().rate() + self.left
+    class Right(Base):
+        def rate(self): return self.right
+    class Both(Left, Right):
+        @cached_property
+        def pay(self): return self.rate()
+    """
+  expect built_on(code) == "pay(left, right)"
+}
+
+test "an overridden figure only counts if it's still used" {
+  base = "class Base:\n    @cache\n    def pay(self): return self.a\nclass Sub(Base):\n"
+  expect built_on("{base}    def pay(self): return self.b") == "pay(a)"
+  expect built_on("{base}    @cache\n    def pay(self): return super().pay() + self.b")
+    == "pay(a) pay(Base.pay, a, b) Base.pay(a)"
+}
+
+test "a base class is found in the module that it's imported from" {
+  header = each(
+    "from .member import Member\nclass Officer(Member):",
+    "from plan.member import Member as Base\nclass Officer(Base):",
+    "from plan import member\nclass Officer(member.Member):",
+    "from plan import Member\nclass Member(Member):",
+    "from .member import *\nclass Officer(Member):",
+  )
+  base = member("")
+  officer = "{header}\n    def promote(self): self.salary += 1"
+  files: [(Str, Str); 3] = [
+    ("other/member.py", "class Member: pass"),
+    ("plan/member.py", base),
+    ("plan/officer.py", officer),
+  ]
+  expect forgets_in(files) == "promote: benefit"
+}
+
+test "names that begin with two underscores belong to their own class" {
+  code = """
+    class Base:
+        def pay(self):
+            if self.__pay is None: self.__pay = self.salary * 2
+            return self.__pay
+        def own(self): self.salary = 1; self.__pay = None
+    class Sub(Base):
+        def other(self): self.salary = 1; self.__pay = None
+    """
+  expect forgets(code) == "other: pay"
+}
+
+test "a cache may be wrapped around a method by a call" {
+  code = """
+    class Member:
+        def __init__(self): self.factor = lru_cache(maxsize=8)(self._factor)
+        def _factor(self, age): return self.table[age]
+        def _years(self): return self.left
+        years = cached_property(_years)
+        def _set_left(self, x): self.left = x
+        last_day = property(None, _set_left)
+        def load(self, x): self.table = x; self.factor.cache_clear()
+        def leave(self): self.last_day = 1
+    """
+  expect built_on(code) == "years(left) factor(table)"
+  expect forgets(code) == "last_day (setter): years; leave: years"
+}

@@ -1,0 +1,86 @@
+"""What the source files know of each other: imports, and the classes that classes inherit from."""
+import ast
+
+from .syntax import last_name
+
+# These bases bring no fields, and no methods that change any.
+PLAIN_BASES = {"object", "ABC", "Generic", "Protocol"}
+
+
+class Project:
+    def __init__(self, modules):
+        self.classes = [cls for module in modules for cls in module.classes]
+        self._definitions = {}
+        for module in modules:
+            for definition in [*module.classes, *module.functions]:
+                self._definitions.setdefault(definition.name, []).append(definition)
+        self._lineages = {}
+
+    def resolve(self, module, node, before=None):
+        """Returns the class or function that a name such as `Base` or `base.Base` means in a module.
+        If it's a base of the class `before`, then only what's defined above that class counts."""
+        if isinstance(node, ast.Name):
+            own = [each for each in self._definitions.get(node.id, []) if each.module is module]
+            if own := [each for each in own if not before or each.node.lineno < before.node.lineno]:
+                return own[-1]
+        named = self._definitions.get(module.original_name(node), [])
+        homes = module.homes_of(node)
+        found = [each for each in named if each is not before and not homes.isdisjoint(each.module.names)]
+        # Of modules that have the same name, the importer means the nearest.
+        return max(found, key=lambda each: module.nearness(each.module), default=None)
+
+    def bases(self, cls):
+        """Returns each base's expression, with its Class if that's in the files."""
+        nodes = [node.value if isinstance(node, ast.Subscript) else node for node in cls.node.bases]
+        bases = [(node, self.resolve(cls.module, node, cls)) for node in nodes if last_name(node) not in PLAIN_BASES]
+        return [(node, base if isinstance(base, type(cls)) else None) for node, base in bases]
+
+    def lineage(self, cls):
+        """Returns the class and its ancestors, in Python's method resolution order."""
+        if cls not in self._lineages:
+            self._lineages[cls] = [cls]  # This ends a cycle of bases.
+            bases = [base for _, base in self.bases(cls) if base]
+            self._lineages[cls] = list(dict.fromkeys([cls, *_merge([*map(self.lineage, bases), bases])]))
+        return self._lineages[cls]
+
+
+def _merge(orders):
+    merged = []
+    while orders := [order for order in orders if order]:
+        heads = (order[0] for order in orders if not any(order[0] in other[1:] for other in orders))
+        head = next(heads, orders[0][0])
+        merged.append(head)
+        orders = [[cls for cls in order if cls is not head] for order in orders]
+    return merged
+
+
+class Family:
+    """A class together with all that it inherits."""
+
+    def __init__(self, cls, project):
+        self.project = project
+        self.lineage = project.lineage(cls)
+        self.members, self.constants, self.collections = {}, {}, set()
+        for ancestor in reversed(self.lineage):
+            self.members |= ancestor.members
+            self.constants |= ancestor.constants
+            self.collections |= ancestor.collections
+
+    def lookup(self, name, role="get", skip=0):
+        """Returns the function of that name, leaving out the first `skip` classes of the lineage."""
+        return next((cls.members[name, role] for cls in self.lineage[skip:] if (name, role) in cls.members), None)
+
+    def functions(self):
+        """Returns the members, and the overridden functions that a member may call."""
+        functions = list(self.members.values())
+        for function in functions:
+            for node in ast.walk(function.node):
+                if isinstance(node, ast.Attribute) and (skip := self._skip_for(node.value, function)):
+                    if (inherited := self.lookup(node.attr, skip=skip)) and inherited not in functions:
+                        functions.append(inherited)
+        return functions
+
+    def _skip_for(self, node, function):
+        if isinstance(node, ast.Call) and last_name(node) == "super":
+            return self.lineage.index(function.owner) + 1
+        return next((at for at, cls in enumerate(self.lineage) if cls.name == last_name(node)), 0)
