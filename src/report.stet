@@ -71,8 +71,9 @@ fn unnecessary(found: Findings, sources: [Source]) -> Text {
   for verdict in found.verdicts {
     for clearing in verdict.unnecessary {
       name = found.class.figures[clearing.figure].name
-      is_own = clearing.routine == verdict.method.routine
-      by = if is_own { "" } else { " through {found.class.routines[clearing.routine].name}" }
+      is_own = found.class.routines[verdict.method.routine].has_line(clearing.place)
+      helper = found.class.routines[clearing.routine]
+      by = if is_own or not helper.has_line(clearing.place) { "" } else { " through {helper.name}" }
       reason = if clearing.is_affected {
         "but its other clearings are enough"
       } else {

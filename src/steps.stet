@@ -14,6 +14,7 @@ pub type Action =
   | finds_empty(Size)  // has learned on this path that the figure has no stored answer
   | stores(Size)       // stores an answer for the figure
   | calculates(Size)   // works the figure out if need be, and ignores the answer
+  | yields             // lets the caller run, which may use any figure
   | remark(Text)       // does nothing, but tells a reader which way a path went
   | passes             // does nothing
 
@@ -37,3 +38,7 @@ pub data Handler { catches: List<Text>, catches_all: Bool, steps: List<Step> }
 
 // The body of a function. It returns at `last_line` if its steps run out.
 pub data Routine { name: Text, place: Place, last_line: Place, steps: List<Step> }
+
+pub fn Routine.has_line(self, place: Place) -> Bool {
+  place.file == @place.file and @place.line <= place.line <= @last_line.line
+}

@@ -61,6 +61,7 @@ fn describe(action: Action, stop: Stop, class: Class, node: Node, watch: Watch) 
       "asks for {class.figures[used].name}, which {verb} {name}"
     }
     :reads(:any_field) if matters => "may recalculate {name}"
+    :yields if matters => "yields, and its caller may ask for {name}"
     else => none
   }
 }

@@ -62,6 +62,7 @@ pub fn Watch.effect_of(self, node: Node) -> Effect {
     }
     :calculates(figure) if figure == @figure => :fills
     :calculates(figure) => if @users.has(figure) { :uses } else { :nothing }
+    :yields => :uses
     :reads(:any_field) => :fills
     :reads(:field(_)) | :remark(_) | :passes => :nothing
   }

@@ -1,136 +1,86 @@
-"""Follows calls into the class's own methods."""
+"""Follows calls: into the class's own methods, into functions in the files, and to the library."""
 import ast
 from dataclasses import replace
 
-from stet import Action, Ingredient, Step
+from stet import Action, Ending, Ingredient, Step
 
 from . import library
-from .fields import FieldWalker
-from .slots import EMPTY, Mark
-from .values import SELF, TYPE, UNKNOWN, VARS, Constant, Items, Method, Owner, Slot, Value, any_of, collection_of, constant_of, from_outside
+from .classes import Function
+from .library_calls import LibraryWalker
+from .syntax import names_in
+from .values import (
+    SELF, TYPE, UNKNOWN, VARS, Closure, Constant, Items, Method, Owner, Value, any_of, callable_value,
+    collection_of, constant_of, from_outside,
+)
 
 
-class Walker(FieldWalker):
+class Walker(LibraryWalker):
+    is_entry = False  # true if the caller is outside the class
+    awaited = None  # the call that's being awaited
+    entering = None  # the call in a `with` that's being entered, and a function that adds its body
+    around = None  # if this is a context manager, the steps of its `with`, and the label that ends it
+
     def evaluate_Call(self, node, is_used=True):
         name, receiver = self.function.module.original_name(node.func), UNKNOWN
         if isinstance(node.func, ast.Attribute):
             name = node.func.attr
-            only_changes = name in library.MUTATORS and not is_used
-            receiver = self.refer(node.func.value) if only_changes else self.evaluate(node.func.value)
-            callee = self.attribute(node.func, receiver, name)
+            is_read = is_used or name not in library.MUTATORS
+            receiver = self.evaluate(node.func.value) if is_read else self.refer(node.func.value)
+            receiver = self.inherited_collection(node, receiver, name, is_read)
+            callee = UNKNOWN if name == "__setattr__" else self.attribute(node.func, receiver, name)
         else:
             callee = self.evaluate(node.func)
         arguments, is_complete = self.evaluate_spread(node.args)
         keywords = {each.arg: self.evaluate(each.value) for each in node.keywords}
+        given = any_of([UNKNOWN, *arguments, *keywords.values()])
         if not is_complete:
-            keywords[None] = any_of([*arguments, keywords.get(None, UNKNOWN)]).wrapped()
+            keywords[None] = given.wrapped()
             arguments = arguments[:next(at for at, each in enumerate(node.args) if isinstance(each, ast.Starred))]
 
-        if isinstance(callee.exactly, Method):
-            return self.call_method(node, callee.exactly, arguments, keywords)
-        if name == "super" and self.function.owner:
-            lineage = self.tracer.family.lineage
-            is_instance = "classmethod" not in self.function.decorators
-            if self.function.owner in lineage:
-                return Value(Owner(is_instance, lineage.index(self.function.owner) + 1))
-        if name == "cache_clear" and isinstance(receiver.exactly, Method):
-            figure = self.tracer.figure_of(receiver.exactly.function)
-            if figure and not figure.slot:
-                self.clear(node, figure)
-            return UNKNOWN
-        if isinstance(node.func, ast.Name) and arguments and isinstance(arguments[0].exactly, Owner):
-            if value := self.call_reflection(node, name, *arguments):
-                return value
-        if self.is_store(receiver):
-            return self.call_on_store(node, name, receiver, arguments, keywords, is_used)
-        if name == "clear" and isinstance(slot := receiver.exactly, Slot):
-            emptied = [f for f in self.figures_in(slot) if f.is_emptied_by(Mark(slot, frozenset({EMPTY})))]
-            for figure in emptied:
-                self.clear(node, figure)
-            if emptied:
-                return UNKNOWN
-        return self.call_library(node, name, receiver, arguments)
+        if isinstance(callee.exactly, (Method, Closure)):
+            return self.call(node, callee.exactly, arguments, keywords)
+        if function := self.function_given_something(node.func, [*arguments, *keywords.values()]):
+            return self.call_function(node, function, arguments, keywords)
+        if value := self.call_on_object(node, name, receiver, arguments, keywords, is_used):
+            return value
+        if not isinstance(node.func, ast.Attribute):
+            self.maybe_call(node, callee)
+        self.maybe_call(node, given)
+        if name not in library.PROMPT_CALLERS:
+            self.hand_over(given)
+        return self.call_library(node, name, receiver, arguments, keywords, is_used)
 
-    def call_reflection(self, node, name, owner, key=UNKNOWN, value=UNKNOWN, *_):
-        """Follows a built-in function that looks into the object, and returns None for any other."""
-        slot = self.entry(VARS, key)
-        match name:
-            case "type":
-                return TYPE
-            case "vars":
-                return self.attribute(node, owner, "__dict__")
-            case "getattr":
-                return self.attribute(node, owner, slot.attribute) if slot else self.item(node, VARS, key)
-            case "hasattr":
-                function = slot and self.tracer.family.lookup(slot.attribute)
-                if figure := function and self.tracer.figure_of(function):
-                    self.act(node, Action.calculates(figure.index))
-                elif slot:
-                    self.attribute(node, owner, slot.attribute)
-                else:
-                    self.item(node, VARS, key)
-            case "setattr" if slot:
-                self.set_attribute(node, owner, slot.attribute, value)
-            case "delattr" if slot:
-                self.delete_attribute(node, owner, slot.attribute)
-            case "setattr":
-                self.set_item(node, VARS, key, value)
-            case "delattr":
-                self.delete_item(node, VARS, key)
-            case _:
-                return None
-        return UNKNOWN
+    def function_given_something(self, node, arguments):
+        """Returns the module's function that's called, if it's handed anything of the object's."""
+        if any(name in self.locals.values for name in names_in(node)):
+            return None
+        if any(value.parts or value.callables or value in (SELF, VARS) for value in arguments):
+            found = self.tracer.family.project.resolve(self.function.module, node)
+            return found if isinstance(found, Function) else None
+        return None
 
-    def call_on_store(self, node, name, store, arguments, keywords, is_used):
-        """Follows a method of a dictionary in which figures may be stored."""
-        match name, arguments:
-            case "get", [key, *_]:
-                return self.item(node, store, key)
-            case "pop", [key, *default]:
-                # Taking an old answer out isn't using it as the figure.
-                slot = self.entry(store, key)
-                value = self.item(node, store, key, is_used and not self.figures_in(slot)) if slot else UNKNOWN
-                self.delete_item(node, store, key, may_be_missing=bool(default))
-                return value
-            case "setdefault", [key, *_]:
-                self.set_item(node, store, key, UNKNOWN)
-                return self.item(node, store, key, is_used)
-            case "update", [] if None not in keywords:
-                for key, value in keywords.items():
-                    self.set_item(node, store, Value(Constant(key)), value)
-            case "clear", []:
-                self.empty(node, store)
-            case _ if name in library.MUTATORS:
-                self.mutate(node, store)
-            case _:
-                return self.item(node, store, UNKNOWN)
-        return UNKNOWN
+    def evaluate_Lambda(self, node):
+        return callable_value(Closure(self.tracer.nested_function(node, self.function), self.locals))
 
-    def empty(self, node, store):
-        if store == VARS:
-            self.mutate(node, store)
-        for figure in self.tracer.figures if store == VARS else self.figures_in(store.exactly):
-            if figure.slot:
-                self.clear(node, figure)
+    def run_FunctionDef(self, node):
+        self.locals.bind(node.name, self.evaluate_Lambda(node))
 
-    def call_library(self, node, name, receiver, arguments):
-        self.may_fail(node)
-        if name in library.MUTATORS and isinstance(node.func, ast.Attribute):
-            self.mutate(node, receiver)
-            takes_many = name in library.GRADUAL_MUTATORS
-            self.put_into(node.func.value, any_of(arguments).copied() if takes_many else any_of(arguments).wrapped())
-            if takes_many:
-                self.may_fail(node)
-        elif name in library.MUTATING_FUNCTIONS and arguments:
-            self.mutate(node, arguments[0])
+    run_AsyncFunctionDef = run_FunctionDef
 
-        if receiver.parts and name in library.PICKING_METHODS:
-            return receiver.inside()
-        if receiver.parts and name in library.COPYING_METHODS:
-            return receiver.copied()
-        if name in library.PICKING_FUNCTIONS:
-            return any_of(arguments).inside()
-        return any_of(arguments).copied() if name in library.COPYING_FUNCTIONS else UNKNOWN
+    def maybe_call(self, node, value):
+        for each in sorted(value.callables, key=_position):
+            with self.optional():
+                self.call(node, each, [], {None: UNKNOWN})
+
+    def hand_over(self, value):
+        """What's kept as a callback may be called at any time, so it's checked on its own."""
+        for each in sorted(value.callables, key=_position):
+            self.tracer.add_callback(each, self.function)
+
+    def call(self, node, callee, arguments, keywords):
+        if isinstance(callee, Closure):
+            return self.call_function(node, callee.function, arguments, keywords, callee.captured())
+        return self.call_method(node, callee, arguments, keywords)
 
     def call_method(self, node, method, arguments, keywords):
         function = method.function
@@ -143,14 +93,90 @@ class Walker(FieldWalker):
             arguments = [TYPE, *arguments]
         elif method.owner.is_instance and "staticmethod" not in function.decorators:
             arguments = [SELF, *arguments]
+        return self.call_function(node, function, arguments, keywords)
+
+    def call_function(self, node, function, arguments, keywords, captured=None):
         bound = _bind(function, arguments, keywords)
-        if function in self.tracer.in_progress:
-            # A recursion might build new constants without end.
-            bound = {name: _without_constants(value) for name, value in bound.items()}
+        in_progress = self.tracer.calls_in_progress
+        is_repeated = (node, function) in in_progress
+        if any(function is caller for _, caller in in_progress):
+            bound = {name: self.settled(node, value, is_repeated) for name, value in bound.items()}
+        bound = (captured or {}) | bound
+
+        in_progress.append((node, function))
         self.failure_count += 1
-        routine = self.tracer.routine(function, bound)
-        self.steps.append(Step.call(self.place(node), routine))
-        return self.tracer.results[routine]
+        if function.is_context_manager and self.entering and self.entering[0] is node and not is_repeated:
+            result = self.write_out_manager(function, bound)
+        else:
+            routine = self.tracer.routine(function, bound)
+            step, result = Step.call(self.place(node), routine), self.tracer.results[routine]
+            is_deferred = function.is_generator or (function.is_async and node is not self.awaited)
+            self.steps.append(Step.choice([[], [step]]) if is_deferred else step)
+        in_progress.pop()
+        return result
+
+    def settled(self, node, value, is_repeated):
+        """A recursion might build new names and closures without end, so they're not passed on."""
+        if isinstance(value.source, (ast.Constant, ast.Lambda)) and not is_repeated:
+            return value
+        self.maybe_call(node, value)
+        is_built = isinstance(value.exactly, (Constant, Items, Closure))
+        return replace(value, exactly=None if is_built else value.exactly, callables=frozenset())
+
+    def evaluate_Await(self, node):
+        self.awaited = node.value
+        value = self.evaluate(node.value)
+        if not isinstance(node.value, ast.Call):
+            self.may_fail(node)
+        return value
+
+    def enter(self, manager, body):
+        outer, self.entering = self.entering, (manager, body)
+        value = self.evaluate(manager)
+        is_written_out, self.entering = self.entering is None, outer
+        if not is_written_out:
+            self.call_special(manager, value, "__enter__")
+            with self.recording() as steps:
+                body(value)
+            with self.recording() as cleanup:
+                self.call_special(manager, value, "__exit__", UNKNOWN, UNKNOWN, UNKNOWN)
+            self.steps.append(Step.finally_(steps, cleanup))
+
+    def write_out_manager(self, function, bound):
+        """Adds the steps of a @contextmanager, with the body of the `with` at its `yield`."""
+        with self.recording() as steps:
+            self.entering[1](UNKNOWN)
+        self.entering = None
+        with self.block() as done:
+            manager = Walker(self.tracer, function, bound)
+            manager.around = steps, done
+            manager.run(function.node.body)
+            self.steps.extend(manager.steps)
+        self.tracer.followed.add(function)
+        return UNKNOWN
+
+    def evaluate_Yield(self, node):
+        value = self.evaluate(node.value) if node.value else UNKNOWN
+        self.results.append(value.wrapped() if isinstance(node, ast.Yield) else value.copied())
+        self.failure_count += 1
+        if self.around:
+            self.steps.extend(self.around[0])
+        elif self.is_entry:
+            self.act(node, Action.yields)
+            self.may_fail(node)
+        return UNKNOWN
+
+    evaluate_YieldFrom = evaluate_Yield
+
+    def end(self, node, ending):
+        if self.around and ending == Ending.returns:
+            self.leave(self.around[1])
+        else:
+            super().end(node, ending)
+
+
+def _position(callee):
+    return callee.function.module.file, callee.function.node.lineno, callee.function.node.col_offset
 
 
 def _bind(function, arguments, keywords):
@@ -166,7 +192,3 @@ def _bind(function, arguments, keywords):
             bound[signature.vararg.arg] = collection_of(rest)
     bound |= zip(function.positional, arguments)
     return bound | {name: value for name, value in keywords.items() if name in bound}
-
-
-def _without_constants(value):
-    return replace(value, exactly=None) if isinstance(value.exactly, (Constant, Items)) else value

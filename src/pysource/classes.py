@@ -94,7 +94,10 @@ class Function:
         self.decorators = [*wrappers, *map(module.original_name, node.decorator_list)]
         self.is_property = any(name.endswith("property") or name in PROPERTY_CACHES for name in self.decorators)
         self.is_constructor = self.name in CONSTRUCTORS
-        self.is_private = self.name.startswith("_") and not self.name.endswith("__")
+        self.is_private = self.name == "__setattr__" or (self.name.startswith("_") and not self.name.endswith("__"))
+        self.is_async = isinstance(node, ast.AsyncFunctionDef)
+        self.is_generator = any(isinstance(inner, (ast.Yield, ast.YieldFrom)) for inner in walk_scope(node.body))
+        self.is_context_manager = any(name.endswith("contextmanager") for name in self.decorators)
         self.positional = [each.arg for each in node.args.posonlyargs + node.args.args]
         self.shared_names = {
             name for inner in ast.walk(node) if isinstance(inner, (ast.Global, ast.Nonlocal)) for name in inner.names

@@ -257,7 +257,7 @@ class ControlWalker:
             caught = [Step.act(self.place(node), Action.remark("suppresses it"))]
             self.steps.append(Step.attempt(steps, [self.catching(list(map(last_name, manager.args)), caught)]))
         else:
-            body(self.evaluate(manager))
+            self.enter(manager, body)
 
     run_AsyncWith = run_With
 

@@ -5,7 +5,7 @@ from dataclasses import replace
 
 from .control import ControlWalker
 from .syntax import makes_collection, names_in
-from .values import UNKNOWN, Constant, Items, Slot, Value, any_of, collection_of
+from .values import UNKNOWN, Constant, Items, Owner, Slot, Value, any_of, collection_of
 
 
 def _joined(values):
@@ -40,8 +40,6 @@ class ExpressionWalker(ControlWalker):
 
     def evaluate_other(self, node):
         self.evaluate_all(ast.iter_child_nodes(node))
-        if isinstance(node, ast.Await):
-            self.may_fail(node)
         return UNKNOWN
 
     def evaluate_Name(self, node):
@@ -97,14 +95,17 @@ class ExpressionWalker(ControlWalker):
         return any_of(operands).copied()
 
     def evaluate_Compare(self, node):
-        match node.ops, [value.exactly for value in self.evaluate_all([node.left, *node.comparators])]:
+        values = self.evaluate_all([node.left, *node.comparators])
+        match node.ops, [value.exactly for value in values]:
+            case [ast.In() | ast.NotIn()], [_, Owner()]:
+                self.call_special(node, values[1], "__contains__", values[0]) or self.item_of(node, values[1])
             case [ast.Eq() | ast.NotEq() as operator], [Constant(left), Constant(right)]:
                 return Value(Constant((left == right) == isinstance(operator, ast.Eq)))
             case [ast.Is() | ast.IsNot() as operator], [Constant(left), Constant(None)]:
                 return Value(Constant((left is None) == isinstance(operator, ast.Is)))
-            case [ast.In() | ast.NotIn() as operator], [Constant() as left, Items(values)]:
-                if all(isinstance(value.exactly, Constant) for value in values):
-                    return Value(Constant((Value(left) in values) == isinstance(operator, ast.In)))
+            case [ast.In() | ast.NotIn() as operator], [Constant() as left, Items(items)]:
+                if all(isinstance(value.exactly, Constant) for value in items):
+                    return Value(Constant((Value(left) in items) == isinstance(operator, ast.In)))
         return UNKNOWN
 
     def evaluate_IfExp(self, node):
@@ -124,11 +125,6 @@ class ExpressionWalker(ControlWalker):
             last = self.evaluate(node.values[-1])
         values, self.tested = self.tested, outer
         return any_of([UNKNOWN, *values, last])
-
-    def evaluate_Lambda(self, node):
-        with self.optional():
-            self.evaluate(node.body)
-        return UNKNOWN
 
     def evaluate_ListComp(self, node):
         items = []
@@ -160,9 +156,6 @@ class ExpressionWalker(ControlWalker):
         if isinstance(value.exactly, Constant):
             return {bool(value.exactly.value): []}
         return {True: [], False: []}
-
-    def item_of(self, node, container):
-        return container.inside()
 
     def run_Expr(self, node):
         if isinstance(node.value, ast.Call):
@@ -215,8 +208,10 @@ class ExpressionWalker(ControlWalker):
             case ast.Starred():
                 self.assign(target.value, value.wrapped())
             case ast.Attribute():
+                self.hand_over(value)
                 self.set_attribute(target, self.refer(target.value), target.attr, value)
             case ast.Subscript():
+                self.hand_over(value)
                 self.set_item(target, self.refer(target.value), self.evaluate(target.slice), value)
                 self.put_into(target.value, value.wrapped())
 

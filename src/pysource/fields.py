@@ -4,14 +4,18 @@ from dataclasses import replace
 
 from stet import Action, Ingredient
 
+from .library import MUTATORS
 from .slots import entry_of
 from .stores import StoreWalker
-from .values import TYPE, UNKNOWN, VARS, Items, Method, Owner, Slot, Value, constant_of
+from .values import SELF, TYPE, UNKNOWN, VARS, Constant, Items, Method, Owner, Slot, Value, callable_value, constant_of
 
 
 class FieldWalker(StoreWalker):
     def evaluate_Attribute(self, node, is_read=True):
         base = self.evaluate(node.value) if is_read else self.refer(node.value)
+        if node.attr in MUTATORS and isinstance(base.exactly, Slot) and not self.is_store(base):
+            # It's taken without being called, as in `map(self.rows.append, rows)`.
+            self.mutate(node, base)
         if is_read and "AttributeError" in self.caught and self.may_lack(base, node.attr):
             self.may_fail(node)
         return self.attribute(node, base, node.attr, is_read)
@@ -27,7 +31,7 @@ class FieldWalker(StoreWalker):
             return base
         if isinstance(owner, Method) and name == "fset":
             setter = self.tracer.family.lookup(owner.function.name, "setter", owner.owner.skip)
-            return Value(Method(setter, owner.owner)) if setter else UNKNOWN
+            return callable_value(Method(setter, owner.owner)) if setter else UNKNOWN
         if not isinstance(owner, Owner):
             return base.inside()
         if name in ("__dict__", "__class__"):
@@ -39,7 +43,7 @@ class FieldWalker(StoreWalker):
             return replace(value, exactly=names) if isinstance(names, Items) else value
         if function.is_property and owner.is_instance:
             return self.call_method(node, Method(function, owner), [], {})
-        return Value(Method(function, owner))
+        return callable_value(Method(function, owner))
 
     def set_attribute(self, node, base, name, value):
         if not isinstance(base.exactly, Owner):
@@ -47,6 +51,8 @@ class FieldWalker(StoreWalker):
         elif setter := self.tracer.family.lookup(name, "setter"):
             self.call_method(node, Method(setter, base.exactly), [value], {})
         else:
+            if self.function.name != "__setattr__":
+                self.call_special(node, base, "__setattr__", Value(Constant(name)), value)
             self.store(node, Slot(name), value)
 
     def delete_attribute(self, node, base, name):
@@ -66,6 +72,8 @@ class FieldWalker(StoreWalker):
     def item(self, node, base, key, is_read=True):
         if slot := self.entry(base, key):
             return self.load(node, slot, is_read)
+        if base == SELF:
+            return self.call_special(node, base, "__getitem__", key) or self.own_items(node, is_read).inside()
         if base == VARS:
             self.act(node, Action.reads(Ingredient.any_field))
             return Value(None, frozenset({(Ingredient.any_field, 0)}))
@@ -74,17 +82,33 @@ class FieldWalker(StoreWalker):
     def set_item(self, node, base, key, value):
         if slot := self.entry(base, key):
             self.store(node, slot, value)
-        else:
-            self.mutate(node, base)
+        elif not self.call_special(node, base, "__setitem__", key, value):
+            self.mutate(node, self.own_items(node, is_read=False) if base == SELF else base)
 
     def delete_item(self, node, base, key, may_be_missing=False):
         if slot := self.entry(base, key):
             return self.remove(node, slot, may_be_missing)
+        if self.call_special(node, base, "__delitem__", key):
+            return
         if not may_be_missing:
             self.may_fail(node)
         # A name that's only known at run time is nearly always a figure's, but there's no telling which.
         if base != VARS:
-            self.mutate(node, base)
+            self.mutate(node, self.own_items(node, is_read=False) if base == SELF else base)
+
+    def item_of(self, node, collection):
+        if collection == SELF:
+            collection = self.call_special(node, SELF, "__iter__") or self.own_items(node)
+        return collection.inside()
+
+    def own_items(self, node, is_read=True):
+        """Returns the items of an object that inherits from a collection."""
+        return self.load(node, Slot("self[...]"), is_read)
+
+    def call_special(self, node, base, name, *arguments):
+        """Calls a method such as __len__, if this is the object and it has one. Else returns None."""
+        function = base == SELF and self.tracer.family.lookup(name)
+        return self.call_method(node, Method(function, SELF.exactly), list(arguments), {}) if function else None
 
     def entry(self, base, key):
         return entry_of(base.exactly, key.exactly) if self.is_store(base) else None

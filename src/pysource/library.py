@@ -24,5 +24,10 @@ COPYING_METHODS = {"copy", "items", "keys", "values"}
 # Functions and methods whose result is one of the items.
 PICKING_FUNCTIONS = {"choice", "getattr", "max", "min", "next"}
 PICKING_METHODS = {"get", "setdefault", "__getitem__"}
+ITERATING_FUNCTIONS = {"all", "any", "enumerate", "iter", "list", "reversed", "set", "sorted", "sum", "tuple"}
+# These are done with a function that they're passed by the time that the method goes on.
+PROMPT_CALLERS = {"filter", "groupby", "map", "max", "min", "reduce", "sort", "sorted", "sub"}
+# These look at no field of an object that they're passed.
+INCURIOUS_FUNCTIONS = {"callable", "id", "isinstance", "issubclass", "super", "type"}
 # These run before the object has remembered anything.
 CONSTRUCTORS = {"__init__", "__new__", "__post_init__", "__attrs_post_init__", "__setstate__"}

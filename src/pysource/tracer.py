@@ -6,7 +6,8 @@ from dataclasses import replace
 import stet
 
 from .calls import Walker
-from .values import UNKNOWN, Constant, Owner, Slot, Value, any_of, constant_of, from_outside
+from .classes import Function
+from .values import UNKNOWN, Closure, Constant, Owner, Slot, Value, any_of, constant_of, from_outside
 
 
 class Tracer:
@@ -15,10 +16,12 @@ class Tracer:
         self.figures = figures
         self.new_label = itertools.count().__next__
         self.results = []  # what each routine returns
-        self.in_progress = []  # the functions that are being walked
+        self.calls_in_progress = []  # pairs of a call's node and its function
+        self.followed = set()  # the functions that have been walked
         self._routines = []
         self._positions = {}
-        self._followed = set()
+        self._methods = {}
+        self._nested = {}
 
     def figure_of(self, function):
         return next((figure for figure in self.figures if figure.decorated is function), None)
@@ -31,28 +34,55 @@ class Tracer:
         value = constant_of(module.constants.get(node.id))
         return UNKNOWN if isinstance(value.exactly, Constant) and not isinstance(value.exactly.value, str) else value
 
-    def routine(self, function, bound, statements=None):
+    def nested_function(self, node, outer):
+        if node not in self._nested:
+            definition = node
+            if isinstance(node, ast.Lambda):
+                body = [ast.copy_location(ast.Return(node.body), node)]
+                definition = ast.copy_location(ast.FunctionDef("lambda", node.args, body, []), node)
+            self._nested[node] = Function(definition, outer.module, outer.owner)
+        return self._nested[node]
+
+    def routine(self, function, bound, statements=None, is_entry=False):
         """Returns the position of the function's routine. A function has a routine for each set of
         things that are known about its arguments. `statements` are a part of its body to use instead."""
-        key = function, tuple(bound.items()), tuple(statements or function.node.body)
-        if key not in self._positions:
-            self._positions[key] = position = len(self._routines)
-            self._routines.append(None)
-            self.results.append(UNKNOWN)
-            self._followed.add(function)
-            walker = Walker(self, function, bound)
-            if (figure := self.figure_of(function)) and len(function.parameters) == 1:
-                # The function only runs when its one answer is missing.
-                walker.act(function.node, stet.Action.finds_empty(figure.index))
-            self.in_progress.append(function)
-            walker.run(statements or function.node.body)
-            self.in_progress.pop()
-            result = any_of(walker.results)
-            # A function may also run off its end, so what it returns is never sure to be a constant.
-            self.results[position] = result if isinstance(result.exactly, (Owner, Slot)) else replace(result, exactly=None)
-            last_line = stet.Place(function.module.file, function.node.end_lineno)
-            self._routines[position] = stet.Routine(function.name, walker.place(function.node), last_line, walker.steps)
-        return self._positions[key]
+        statements = statements or function.node.body
+        is_entry = is_entry and function.is_generator
+        key = function, tuple(bound.items()), tuple(statements), is_entry
+        if key in self._positions:
+            return self._positions[key]
+
+        self._positions[key] = position = len(self._routines)
+        self._routines.append(None)
+        self.results.append(UNKNOWN)
+        self.followed.add(function)
+        walker = Walker(self, function, bound)
+        walker.is_entry = is_entry
+        if (figure := self.figure_of(function)) and len(function.parameters) == 1:
+            # The function only runs when its one answer is missing.
+            walker.act(function.node, stet.Action.finds_empty(figure.index))
+        walker.run(statements)
+
+        # A function may also run off its end, so what it returns is never sure to be a constant.
+        result = any_of(walker.results)
+        self.results[position] = result if isinstance(result.exactly, (Owner, Slot)) else replace(result, exactly=None)
+        last_line = stet.Place(function.module.file, function.node.end_lineno)
+        self._routines[position] = stet.Routine(function.name, walker.place(function.node), last_line, walker.steps)
+        return position
+
+    def add_callback(self, callee, maker):
+        function = callee.function
+        if not isinstance(callee, Closure):
+            self._add_method(function, function.name, from_outside(function))
+        else:
+            bound = callee.captured() | dict.fromkeys(function.parameters, UNKNOWN)
+            self._add_method(function, f"{function.name} in {maker.name}", bound)
+
+    def _add_method(self, function, name, bound):
+        if function not in self._methods:
+            self._methods[function] = None
+            routine = self.routine(function, bound, is_entry=True)
+            self._methods[function] = stet.Method(name, routine, function.is_constructor)
 
     def methods(self):
         """Returns the methods that outside code calls. A private one that the class itself calls
@@ -60,18 +90,14 @@ class Tracer:
         wrapped = {function for cls in self.family.lineage for function in cls.wrapped if function.is_private}
         members = {function: role for (_, role), function in self.family.members.items() if function not in wrapped}
         mentioned = {n.attr for f in members for n in ast.walk(f.node) if isinstance(n, ast.Attribute)}
-        methods = {}
         # Callers come first, so that their helpers have been followed by the time they come up.
         for function in sorted(members, key=lambda f: (f.is_private, f.name in mentioned)):
-            if not function.is_private or function not in self._followed or self.figure_of(function):
-                role = members[function]
-                methods[function] = stet.Method(
-                    function.name if role == "get" else f"{function.name} ({role})",
-                    self.routine(function, from_outside(function)),
-                    function.is_constructor,
-                )
-        in_order = sorted(methods, key=lambda f: (-self.family.lineage.index(f.owner), f.node.lineno))
-        return [methods[function] for function in in_order]
+            if not function.is_private or function not in self.followed or self.figure_of(function):
+                name = function.name if members[function] == "get" else f"{function.name} ({members[function]})"
+                self._add_method(function, name, from_outside(function))
+
+        ranks = {cls: -at for at, cls in enumerate(self.family.lineage)}
+        return [self._methods[f] for f in sorted(self._methods, key=lambda f: (ranks.get(f.owner, 1), f.node.lineno))]
 
     def describe(self):
         methods = self.methods()

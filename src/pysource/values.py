@@ -5,6 +5,7 @@ from contextlib import contextmanager
 from dataclasses import dataclass, field, replace
 
 from .classes import Function
+from .syntax import names_in
 
 
 @dataclass(frozen=True)
@@ -18,6 +19,17 @@ class Owner:
 class Method:
     function: Function
     owner: Owner
+
+
+@dataclass(frozen=True)
+class Closure:
+    """A lambda or a nested function, with the variables of the function around it."""
+    function: Function
+    scope: "Locals"
+
+    def captured(self):
+        used = set(names_in(self.function.node))
+        return {name: value for name, value in self.scope.values.items() if name in used}
 
 
 @dataclass(frozen=True)
@@ -57,6 +69,7 @@ class Value:
     # Pairs of an ingredient that the value may share objects with, and how far down the sharing
     # starts. That's 0 for `self.rows` or `self.rows[0]`, and 1 for `list(self.rows)`.
     parts: frozenset = frozenset()
+    callables: frozenset = frozenset()  # each Method and Closure that it may be, or may hold
     source: ast.expr | None = field(default=None, compare=False)  # the expression that just gave it
 
     def holders(self):
@@ -77,11 +90,12 @@ class Value:
         return self._with_depths(lambda depth: min(depth + 1, 3))
 
     def _with_depths(self, change):
-        return Value(None, frozenset((ingredient, change(depth)) for ingredient, depth in self.parts))
+        return Value(None, frozenset((ingredient, change(depth)) for ingredient, depth in self.parts), self.callables)
 
     def merge(self, other):
         """Returns a value that may be either of the two."""
-        return Value(self.exactly if self.exactly == other.exactly else None, self.parts | other.parts)
+        exactly = self.exactly if self.exactly == other.exactly else None
+        return Value(exactly, self.parts | other.parts, self.callables | other.callables)
 
 
 UNKNOWN = Value()
@@ -92,6 +106,10 @@ VARS = Value(Namespace())
 
 def any_of(values):
     return functools.reduce(Value.merge, values) if values else UNKNOWN
+
+
+def callable_value(callee):
+    return Value(callee, callables=frozenset({callee}))
 
 
 def collection_of(values):

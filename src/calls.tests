@@ -1,0 +1,134 @@
+// Code that a method runs without naming it as `self.method()`.
+import ./samples { built_on, changes, forgets, member, method }
+
+test "a change is found in a closure, a callback or a module's function" {
+  statement = each(
+    "def add(y): self.periods.append(y)\nadd(x)",
+    "list(map(lambda y: self.periods.append(y), x))",
+    "list(map(self.periods.append, x))",
+    "add = self.periods.append\nadd(x)",
+    "\{'add': self._add}[x](1)",
+    "add_to(self, x)",
+    "put(self.periods, x)",
+    "object.__setattr__(self, 'periods', x)",
+  )
+  rest = "    def _add(self, x): self.periods.append(x)\ndef add_to(member, x): member._add(x)\n"
+    + "def put(rows, x): rows.append(x)\n"
+  expect changes(method(statement) + rest)[0] == "f: periods -> years, benefit"
+}
+
+test "a clearing only counts if it's sure to run" {
+  rest = """
+        def _later(self): del self.benefit; yield
+        async def _soon(self): del self.benefit
+    def drop(member, name): del member.__dict__[name]
+    """
+  change = "self.salary = x\n"
+  expect forgets(
+    method(
+      change + each("drop(self, 'benefit')", "await self._soon()", "def g(): del self.benefit\ng()")
+    ) + rest
+  ) == ""
+  expect forgets(
+    method(
+      change + each(
+        "self._later()",
+        "self._soon()",
+        "def g(): del self.benefit",
+        "sorted(x, key=lambda y: drop(self, 'benefit'))",
+      )
+    ) + rest
+  ) == "f: benefit"
+}
+
+test "a callback is checked on its own, since it may be called at any time" {
+  code = member("""
+    def __init__(self, bus):
+        bus.subscribe(self._on_raise)
+        self.on_leave = lambda day: setattr(self, "left", day)
+        self._on_raise(0)
+    def _on_raise(self, x): self.salary = x
+    """)
+  expect forgets(code) == "lambda in __init__: years, benefit; _on_raise: benefit"
+}
+
+test "a generator's caller may use a figure at each yield" {
+  expect forgets(method("self.salary = x\nyield\ndel self.benefit")) == "f: benefit"
+  expect forgets(method("del self.benefit\nyield\nself.salary = x")) == "f: benefit"
+  expect forgets(method("self.salary = x\ndel self.benefit\nyield")) == ""
+}
+
+test "a context manager's clearing happens where it's written" {
+  code = member("""
+    @contextmanager
+    def _careful(self):
+        try: yield
+        finally: del self.benefit
+    @contextmanager
+    def _careless(self):
+        yield
+        del self.benefit
+    def __enter__(self): pass
+    def __exit__(self, *details): del self.benefit
+    def a(self, x):
+        with self._careful():
+            self.salary = self.benefit
+            assert x
+    def b(self, x):
+        with self._careless(): self.salary = x
+    def c(self, x):
+        with self._careless():
+            self.salary = x
+            assert x
+    def d(self, x):
+        with self: self.salary = x
+    """)
+  expect forgets(code) == "c: benefit"
+}
+
+test "a __setattr__ may do the clearing" {
+  code = member("""
+    def __setattr__(self, name, value):
+        super().__setattr__(name, value)
+        if name in ("salary", "left"): self.__dict__.pop("benefit", None)
+    def pay(self, x): self.salary = x
+    def leave(self, x): self.left = x
+    """)
+  expect forgets(code) == "leave: years"
+}
+
+test "an object may be a collection itself" {
+  code = """
+    class Periods(list):
+        @cached_property
+        def total(self): return sum(period.days for period in self)
+        def add(self, x): self.append(x)
+        def fix(self, x): self[0].end = x
+    class Wrapper:
+        @cached_property
+        def mean(self): return self[0] / len(self)
+        def __len__(self): return self.count
+        def __getitem__(self, at): return self.rows[at]
+    """
+  expect built_on(code) == "total(self[...]) mean(count, rows)"
+  expect forgets(code) == "add: total; fix: total"
+}
+
+test "a figure that hands the object to unknown code is built on all of it" {
+  code = "class Member:\n    @cached_property\n    def row(self): return asdict(self)\n"
+  expect forgets("{code}    def rename(self): self.name = 1") == "rename: row"
+}
+
+test "a helper that remembers for its callers keeps their figures apart" {
+  code = """
+    class Member:
+        def _memo(self, key, work):
+            if key not in self._cache: self._cache[key] = work()
+            return self._cache[key]
+        def benefit(self): return self._memo("benefit", lambda: self.years() * self.salary)
+        def years(self): return self._memo("years", self._years)
+        def _years(self): return self.left
+        def again(self, work): self.again(lambda: work())
+    """
+  expect built_on(code) == "benefit(left, salary, years) years(left)"
+}

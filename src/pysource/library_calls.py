@@ -1,0 +1,132 @@
+"""Follows calls of built-in functions and of library code, which are known by their names."""
+import ast
+
+from stet import Action, Ingredient
+
+from . import library
+from .fields import FieldWalker
+from .slots import EMPTY, Mark
+from .values import SELF, TYPE, UNKNOWN, VARS, Constant, Method, Owner, Slot, Value, any_of
+
+
+class LibraryWalker(FieldWalker):
+    def inherited_collection(self, node, receiver, name, is_read):
+        """In a subclass of list or dict, `self.append` is a method of the object's own items."""
+        owner = receiver.exactly
+        is_collection_method = name in library.MUTATORS | library.COPYING_METHODS | library.PICKING_METHODS
+        if is_collection_method and isinstance(owner, Owner) and not self.tracer.family.lookup(name, skip=owner.skip):
+            return self.own_items(node, is_read)
+        return receiver
+
+    def call_on_object(self, node, name, receiver, arguments, keywords, is_used):
+        """Follows a call that works on the object or its stores, and returns None for any other."""
+        owner, lineage = self.function.owner, self.tracer.family.lineage
+        if name == "super" and owner in lineage:
+            return Value(Owner("classmethod" not in self.function.decorators, lineage.index(owner) + 1))
+        if name == "cache_clear" and isinstance(receiver.exactly, Method):
+            figure = self.tracer.figure_of(receiver.exactly.function)
+            if figure and not figure.slot:
+                self.clear(node, figure)
+            return UNKNOWN
+        if name == "__setattr__" and (isinstance(receiver.exactly, Owner) or arguments[:1] == [SELF]):
+            # The class's own __setattr__ is only passing on an assignment that's been counted.
+            if self.function.name != "__setattr__" and len(arguments) >= 2:
+                self.set_item(node, VARS, *arguments[-2:])
+            return UNKNOWN
+        if isinstance(node.func, ast.Name) and arguments and isinstance(arguments[0].exactly, Owner):
+            return self.call_reflection(node, name, *arguments)
+        if self.is_store(receiver):
+            return self.call_on_store(node, name, receiver, arguments, keywords, is_used)
+        if name == "clear" and isinstance(slot := receiver.exactly, Slot):
+            emptied = [f for f in self.figures_in(slot) if f.is_emptied_by(Mark(slot, frozenset({EMPTY})))]
+            for figure in emptied:
+                self.clear(node, figure)
+            return UNKNOWN if emptied else None
+        return None
+
+    def call_reflection(self, node, name, owner, key=UNKNOWN, value=UNKNOWN, *_):
+        """Follows a built-in function that looks into the object, and returns None for any other."""
+        slot = self.entry(VARS, key)
+        match name:
+            case "type":
+                return TYPE
+            case "vars":
+                return self.attribute(node, owner, "__dict__")
+            case "getattr":
+                return self.attribute(node, owner, slot.attribute) if slot else self.item(node, VARS, key)
+            case "hasattr":
+                function = slot and self.tracer.family.lookup(slot.attribute)
+                if figure := function and self.tracer.figure_of(function):
+                    self.act(node, Action.calculates(figure.index))
+                elif slot:
+                    self.attribute(node, owner, slot.attribute)
+                else:
+                    self.item(node, VARS, key)
+            case "setattr" if slot:
+                self.set_attribute(node, owner, slot.attribute, value)
+            case "delattr" if slot:
+                self.delete_attribute(node, owner, slot.attribute)
+            case "setattr":
+                self.set_item(node, VARS, key, value)
+            case "delattr":
+                self.delete_item(node, VARS, key)
+            case "len":
+                return self.call_special(node, owner, "__len__") or self.own_items(node).copied()
+            case _ if name in library.ITERATING_FUNCTIONS:
+                return self.item_of(node, owner).wrapped()
+            case _:
+                return None
+        return UNKNOWN
+
+    def call_on_store(self, node, name, store, arguments, keywords, is_used):
+        """Follows a method of a dictionary in which figures may be stored."""
+        match name, arguments:
+            case "get", [key, *_]:
+                return self.item(node, store, key)
+            case "pop", [key, *default]:
+                # Taking an old answer out isn't using it as the figure.
+                slot = self.entry(store, key)
+                value = self.item(node, store, key, is_used and not self.figures_in(slot)) if slot else UNKNOWN
+                self.delete_item(node, store, key, may_be_missing=bool(default))
+                return value
+            case "setdefault", [key, *_]:
+                self.set_item(node, store, key, UNKNOWN)
+                return self.item(node, store, key, is_used)
+            case "update", [] if None not in keywords:
+                for key, value in keywords.items():
+                    self.set_item(node, store, Value(Constant(key)), value)
+            case "clear", []:
+                self.empty(node, store)
+            case _ if name in library.MUTATORS:
+                self.mutate(node, store)
+            case _:
+                return self.item(node, store, UNKNOWN)
+        return UNKNOWN
+
+    def empty(self, node, store):
+        if store == VARS:
+            self.mutate(node, store)
+        for figure in self.tracer.figures if store == VARS else self.figures_in(store.exactly):
+            if figure.slot:
+                self.clear(node, figure)
+
+    def call_library(self, node, name, receiver, arguments, keywords, is_used):
+        if name not in library.INCURIOUS_FUNCTIONS and {SELF, VARS} & {*arguments, *keywords.values()}:
+            self.act(node, Action.reads(Ingredient.any_field))
+        self.may_fail(node)
+        if name in library.MUTATORS and isinstance(node.func, ast.Attribute):
+            self.mutate(node, receiver)
+            takes_many = name in library.GRADUAL_MUTATORS
+            self.put_into(node.func.value, any_of(arguments).copied() if takes_many else any_of(arguments).wrapped())
+            if takes_many:
+                self.may_fail(node)
+        elif name in library.MUTATING_FUNCTIONS and arguments:
+            self.mutate(node, arguments[0])
+
+        if receiver.parts and name in library.PICKING_METHODS:
+            return receiver.inside()
+        if receiver.parts and name in library.COPYING_METHODS:
+            return receiver.copied()
+        if name in library.PICKING_FUNCTIONS:
+            return any_of(arguments).inside()
+        return any_of(arguments).copied() if name in library.COPYING_FUNCTIONS else UNKNOWN
