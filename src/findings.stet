@@ -1,7 +1,8 @@
 // Checks each method of a class against each of its figures.
 import ./flow { Node }
+import ./gaps
 import ./ingredients { Ingredients }
-import ./outline { Class, Method }
+import ./outline { Class, Gap, Method }
 import ./search { Entry }
 import ./spare
 import ./steps { Ingredient, Place }
@@ -32,14 +33,19 @@ pub data Verdict {
 }
 
 // `built_on` has an item for each of the class's figures, and `verdicts` for each of its methods.
-pub data Findings { class: Class, built_on: List<Ingredients>, verdicts: List<Verdict> }
+pub data Findings {
+  class: Class,
+  built_on: List<Ingredients>,
+  verdicts: List<Verdict>,
+  gaps: List<Gap>,
+}
 
 pub fn of(class: Class) -> Findings {
   nodes = flow.graph_of(class.routines)
   built_on = class.figures.map(figure => ingredients.of(figure, class.figures, nodes))
   watches = List.filled_by(class.figures.size, figure => watch.of(figure, built_on))
   verdicts = class.methods.map(method => judge(method, class, nodes, watches))
-  Findings { class, built_on, verdicts }
+  Findings { class, built_on, verdicts, gaps: gaps.of(class, nodes, watches) }
 }
 
 pub fn Findings.faulty_methods(self) -> Int {
@@ -118,6 +124,10 @@ fn spare_in(reached: Set<Size>, nodes: [Node], watched: Watch, start: Entry) -> 
     node = nodes[at]
     if node.move is :acts(:clears(figure), _) and figure == watched.figure {
       routines[node.place] = node.routine
+    }
+
+    if node.move is :acts(:may_change(ingredient, _), _) and watched.is_outdated_by(ingredient) {
+      return []  // The author may know better.
     }
 
     if watched.effect_of(node) == :outdates { is_affected = true }

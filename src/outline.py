@@ -1,33 +1,42 @@
 """The Python side of outline.stet. The sources are parsed, and never run."""
+from contextlib import contextmanager
+
 from pysource.classes import Module
 from pysource.figures import find_figures
+from pysource.neighbors import Neighbors
 from pysource.project import Family, Project
 from pysource.tracer import Tracer
 from stet import Outline, Place, Problem
 
 
 def outline(sources):
-    modules, problems = [], []
+    modules, families, classes, problems = [], [], [], []
     for file, source in enumerate(sources):
-        try:
+        with _reporting(problems, file, 1):
             modules.append(Module(file, source.path, source.code))
-        except SyntaxError as error:
-            problems.append(Problem(Place(file, max(error.lineno or 1, 1)), error.msg))
-        except ValueError as error:
-            problems.append(Problem(Place(file, 1), str(error)))
-        except (RecursionError, MemoryError):
-            problems.append(Problem(Place(file, 1), "the code is nested too deeply"))
 
-    project, classes = Project(modules), []
-    for module in modules:
-        for cls in module.classes:
-            place = Place(module.file, cls.node.lineno)
-            try:
-                family = Family(cls, project)
-                if figures := find_figures(family):
-                    classes.append(Tracer(family, figures).describe())
-            except SyntaxError as error:
-                problems.append(Problem(place, f"class {cls.name} has {error.msg}"))
-            except RecursionError:
-                problems.append(Problem(place, f"class {cls.name} is nested too deeply"))
+    project = Project(modules)
+    for cls in project.classes:
+        with _reporting(problems, cls.module.file, cls.node.lineno):
+            family = Family(cls, project)
+            families.append((family, find_figures(family)))
+
+    neighbors = Neighbors(families)
+    for family, figures in families:
+        cls = family.lineage[0]
+        with _reporting(problems, cls.module.file, cls.node.lineno):
+            described = Tracer(family, figures, neighbors).describe()
+            if described.figures or described.gaps:
+                classes.append(described)
     return Outline(classes, problems)
+
+
+@contextmanager
+def _reporting(problems, file, line):
+    """Records why the file or the class at this line can't be read, and goes on to the next."""
+    try:
+        yield
+    except SyntaxError as error:
+        problems.append(Problem(Place(file, max(error.lineno or line, 1)), error.msg))
+    except (RecursionError, MemoryError):
+        problems.append(Problem(Place(file, line), "the code is nested too deeply"))

@@ -10,12 +10,16 @@ pub data Figure { name: Text, kept_by: Text, calculations: List<Size> }
 // A method that outside code may call. `routine` is a position in its class's list.
 pub data Method { name: Text, routine: Size, is_constructor: Bool }
 
+// Something that the check doesn't follow, and that a reader should look at.
+pub data Gap { place: Place, text: Text }
+
 pub data Class {
   name: Text,
   place: Place,
   figures: List<Figure>,
   methods: List<Method>,
   routines: List<Routine>,
+  gaps: List<Gap>,
 }
 
 pub fn Class.name_of(self, ingredient: Ingredient) -> Text {
@@ -29,7 +33,7 @@ pub fn Class.name_of(self, ingredient: Ingredient) -> Text {
 // A file, or a class in it, that couldn't be read.
 pub data Problem { place: Place, message: Text }
 
-// `classes` has just those that remember something.
+// `classes` has just those that remember something, or seem to.
 pub data Outline { classes: List<Class>, problems: List<Problem> }
 
 pub port Python {

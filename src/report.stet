@@ -23,13 +23,24 @@ pub fn text(checked: [Findings], sources: [Source]) -> Text {
   }
 
   report.add(summary(checked))
+  gaps = checked.sum(found => found.gaps.size)
+  if gaps > 0 {
+    report.add("\n{gaps.with_noun("thing wasn't", "things weren't")} followed.")
+  }
+
   report.lines().map(line => "{printf.replace_control_chars(line)}\n").join("")
 }
 
 fn class_text(found: Findings, sources: [Source]) -> Text {
+  gaps: List<List<Text>> =
+    found.gaps.map(gap => [location(gap.place, found.class, sources), gap.text])
+  not_followed = section("Not followed", indented(gaps, "    "))
+  if found.class.figures.is_empty() { return not_followed }
+
   "{figure_table(found)}\n{change_table(found, sources)}\n"
     + section("Paths that forget", paths(found, sources))
     + section("Unnecessary clearings", unnecessary(found, sources))
+    + not_followed
 }
 
 fn summary(checked: [Findings]) -> Text {

@@ -106,3 +106,8 @@ pub fn unnecessary(code: Str) -> List<Text> {
 
   entries
 }
+
+// Lists what wasn't followed, each after its line.
+pub fn gaps(code: Str) -> List<Text> {
+  check(code).flat_map(found => found.gaps.map(gap => "{gap.place.line} {gap.text}"))
+}

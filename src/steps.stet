@@ -10,13 +10,15 @@ pub type Ingredient = field(Text) | figure(Size) | any_field
 pub type Action =
   | reads(Ingredient)
   | changes(Ingredient)
-  | clears(Size)       // throws that figure's stored answer away
-  | finds_empty(Size)  // has learned on this path that the figure has no stored answer
-  | stores(Size)       // stores an answer for the figure
-  | calculates(Size)   // works the figure out if need be, and ignores the answer
-  | yields             // lets the caller run, which may use any figure
-  | remark(Text)       // does nothing, but tells a reader which way a path went
-  | passes             // does nothing
+  | clears(Size)                   // throws that figure's stored answer away
+  | finds_empty(Size)              // has learned on this path that the figure has no stored answer
+  | stores(Size)                   // stores an answer for the figure
+  | calculates(Size)               // works the figure out if need be, and ignores the answer
+  | yields                         // lets the caller run, which may use any figure
+  | may_change(Ingredient, Text?)  // runs unknown code, which is quoted if it's worth a mention
+  | relies_on(Text)                // reads what another object's method may change
+  | remark(Text)                   // does nothing, but tells a reader which way a path went
+  | passes                         // does nothing
 
 // `breaks_down` is an exception that the method doesn't raise itself, such as one from a library.
 pub type Ending = returns | raises(Text) | breaks_down

@@ -41,36 +41,24 @@ pub fn of(figure: Size, built_on: [Ingredients]) -> Watch {
 pub fn Watch.effect_of(self, node: Node) -> Effect {
   :acts(action, _) = node.move else return :nothing
   match action {
-    :changes(ingredient) => if @is_outdated_by(ingredient, node.place) {
-      :outdates
-    } else {
+    :changes(ingredient) if @only_change is some(only) and only != (node.place, ingredient) =>
       :nothing
-    }
-    :clears(figure) => if figure == @figure and not @left_out.has(node.place) {
-      :empties
-    } else {
-      :nothing
-    }
-    :finds_empty(figure) => if figure == @figure { :empties } else { :nothing }
-    :stores(figure) => if figure == @figure { :fills } else { :nothing }
+    :changes(ingredient) if @is_outdated_by(ingredient) => :outdates
+    :clears(figure) if figure == @figure and not @left_out.has(node.place) => :empties
+    :finds_empty(figure) if figure == @figure => :empties
+    :stores(figure) | :calculates(figure) if figure == @figure => :fills
+    :reads(:figure(figure)) if figure == @figure => :uses
 
     // Working out one figure works out those that it's built on.
-    :reads(:figure(figure)) => if figure == @figure or @users.has(figure) {
-      :uses
-    } else {
-      :nothing
-    }
-    :calculates(figure) if figure == @figure => :fills
-    :calculates(figure) => if @users.has(figure) { :uses } else { :nothing }
-    :yields => :uses
+    :reads(:figure(figure)) | :calculates(figure) if @users.has(figure) => :uses
     :reads(:any_field) => :fills
-    :reads(:field(_)) | :remark(_) | :passes => :nothing
+    :yields => :uses
+    :changes(_) | :clears(_) | :finds_empty(_) | :stores(_) | :calculates(_) | :reads(_) => :nothing
+    :may_change(_, _) | :relies_on(_) | :remark(_) | :passes => :nothing
   }
 }
 
-fn Watch.is_outdated_by(self, changed: Ingredient, place: Place) -> Bool {
-  if @only_change is some(only) and only != (place, changed) { return false }
-
+pub fn Watch.is_outdated_by(self, changed: Ingredient) -> Bool {
   // A calculation may look at its own store, but setting a figure doesn't make that figure stale.
   changed != :figure(@figure) and @built_on.include(changed)
 }

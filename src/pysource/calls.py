@@ -163,6 +163,7 @@ class Walker(LibraryWalker):
             self.steps.extend(self.around[0])
         elif self.is_entry:
             self.act(node, Action.yields)
+            self.act(node, Action.may_change(Ingredient.any_field, None))
             self.may_fail(node)
         return UNKNOWN
 

@@ -47,7 +47,10 @@ class Module:
         # The names that it may be imported by. A package often passes on what its modules define.
         self.names = {self.path.stem, *self.path.parts[:-1]}
         with warnings.catch_warnings(action="ignore"):
-            tree = ast.parse(code)
+            try:
+                tree = ast.parse(code)
+            except ValueError as error:  # Some releases of Python report a zero byte in this way.
+                raise SyntaxError(str(error)) from None
         nodes = list(ast.walk(tree))
         self.renamed = {n.asname: n.name for n in nodes if isinstance(n, ast.alias) and n.asname}
         self._imports = [node for node in nodes if isinstance(node, ast.ImportFrom)]

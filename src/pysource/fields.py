@@ -4,16 +4,16 @@ from dataclasses import replace
 
 from stet import Action, Ingredient
 
-from .library import MUTATORS
 from .slots import entry_of
 from .stores import StoreWalker
+from .syntax import quoted
 from .values import SELF, TYPE, UNKNOWN, VARS, Constant, Items, Method, Owner, Slot, Value, callable_value, constant_of
 
 
 class FieldWalker(StoreWalker):
     def evaluate_Attribute(self, node, is_read=True):
         base = self.evaluate(node.value) if is_read else self.refer(node.value)
-        if node.attr in MUTATORS and isinstance(base.exactly, Slot) and not self.is_store(base):
+        if node.attr in ("append", "appendleft", "discard", "extend") and not self.is_store(base):
             # It's taken without being called, as in `map(self.rows.append, rows)`.
             self.mutate(node, base)
         if is_read and "AttributeError" in self.caught and self.may_lack(base, node.attr):
@@ -33,6 +33,8 @@ class FieldWalker(StoreWalker):
             setter = self.tracer.family.lookup(owner.function.name, "setter", owner.owner.skip)
             return callable_value(Method(setter, owner.owner)) if setter else UNKNOWN
         if not isinstance(owner, Owner):
+            if is_read and base.holders() and (changer := self.tracer.neighbors.changer_of(name)):
+                self.act(node, Action.relies_on(f"{quoted(node)}, which {changer} can change from outside this object"))
             return base.inside()
         if name in ("__dict__", "__class__"):
             return TYPE if name == "__class__" else VARS if owner.is_instance else UNKNOWN
@@ -93,7 +95,9 @@ class FieldWalker(StoreWalker):
         if not may_be_missing:
             self.may_fail(node)
         # A name that's only known at run time is nearly always a figure's, but there's no telling which.
-        if base != VARS:
+        if base == VARS:
+            self.tracer.add_gap(self.place(node), f"there's no telling what {quoted(node)} removes")
+        else:
             self.mutate(node, self.own_items(node, is_read=False) if base == SELF else base)
 
     def item_of(self, node, collection):

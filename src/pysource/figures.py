@@ -6,6 +6,7 @@ from dataclasses import dataclass, field
 from .classes import FUNCTION_CACHES, PROPERTY_CACHES, Function
 from .guards import Body, memos_in
 from .slots import FALSY, Mark
+from .syntax import FUNCTIONS, last_name
 from .values import ANY_KEY, Constant, Slot
 
 CACHE_NAME = re.compile("cache|memo(?!r)|remember", re.IGNORECASE)
@@ -54,7 +55,7 @@ def find_figures(family):
     functions = family.functions()
     figures = {}
     for function in functions:
-        if figure := _decorated(function):
+        if figure := _decorated(function) or _decorated_by_hand(function, family):
             figures[function] = figure
             if function is not family.lookup(function.name):
                 figure.name = f"{function.owner.name}.{function.name}"
@@ -81,6 +82,31 @@ def _decorated(function):
                     figure.formulas = {ast.dump(only.value)}
             return figure
     return None
+
+
+def _decorated_by_hand(function, family):
+    """Recognizes a decorator from the files whose wrapper is a hand-written memo."""
+    for node in function.node.decorator_list:
+        decorator = family.project.resolve(function.module, getattr(node, "func", node))
+        inner = list(ast.walk(decorator.node))[1:] if isinstance(decorator, Function) else []
+        wrappers = [Function(each, decorator.module) for each in inner if isinstance(each, FUNCTIONS)]
+        for memo in (memo for wrapper in wrappers for memo in memos_in(wrapper, family)):
+            slot = memo.slot
+            if slot.key and _is_keyed_by_name(inner, Body(memo.function)):
+                slot = Slot(slot.attribute, Constant(function.name))
+            function.is_property |= "property" in map(last_name, inner)
+            marks = [Mark(slot if mark.slot == memo.slot else mark.slot, mark.placeholders) for mark in memo.marks]
+            return Figure(function.name, f"@{decorator.name}", slot, function, marks, [(function, function.node.body)])
+    return None
+
+
+def _is_keyed_by_name(decorator_nodes, wrapper):
+    """Returns whether the wrapper stores its answer under just the method's `__name__`."""
+    names = {"__name__"} | {
+        last_name(node.targets[0]) for node in decorator_nodes
+        if isinstance(node, ast.Assign) and last_name(node.value) == "__name__"
+    }
+    return any(isinstance(node, ast.Subscript) and last_name(node.slice) in names for node in wrapper.nodes)
 
 
 def _users_of(memo, functions):
@@ -114,6 +140,6 @@ def _add_memo(figures, memo, user, slot):
 
 def _is_registry(figure):
     """A public dictionary that's filled on demand from nothing but its keys is data."""
-    if not figure.slot or figure.slot.key != ANY_KEY or figure.uses_object():
+    if figure.decorated or figure.slot.key != ANY_KEY or figure.uses_object():
         return False
     return not figure.slot.attribute.startswith("_") and not CACHE_NAME.search(figure.slot.attribute)

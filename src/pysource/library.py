@@ -29,5 +29,12 @@ ITERATING_FUNCTIONS = {"all", "any", "enumerate", "iter", "list", "reversed", "s
 PROMPT_CALLERS = {"filter", "groupby", "map", "max", "min", "reduce", "sort", "sorted", "sub"}
 # These look at no field of an object that they're passed.
 INCURIOUS_FUNCTIONS = {"callable", "id", "isinstance", "issubclass", "super", "type"}
+# These only look at their arguments.
+LOOKING_FUNCTIONS = {"print", "debug", "info", "warning", "error", "exception", "critical", "log"}
+# These decorators add nothing that reads or changes a field.
+PLAIN_DECORATORS = {
+    "abstractmethod", "asynccontextmanager", "classmethod", "contextmanager", "deprecated", "final",
+    "getter", "overload", "override", "property", "staticmethod", "wraps",
+}
 # These run before the object has remembered anything.
 CONSTRUCTORS = {"__init__", "__new__", "__post_init__", "__attrs_post_init__", "__setstate__"}

@@ -6,6 +6,7 @@ from stet import Action, Ingredient
 from . import library
 from .fields import FieldWalker
 from .slots import EMPTY, Mark
+from .syntax import quoted
 from .values import SELF, TYPE, UNKNOWN, VARS, Constant, Method, Owner, Slot, Value, any_of
 
 
@@ -122,6 +123,10 @@ class LibraryWalker(FieldWalker):
                 self.may_fail(node)
         elif name in library.MUTATING_FUNCTIONS and arguments:
             self.mutate(node, arguments[0])
+        elif self.tracer.neighbors.is_mutator(name) and receiver.holders():
+            self.mutate(node, receiver)
+        elif not is_used and name not in library.LOOKING_FUNCTIONS:
+            self.call_for_effect(node, name, receiver, [*arguments, *keywords.values()])
 
         if receiver.parts and name in library.PICKING_METHODS:
             return receiver.inside()
@@ -130,3 +135,14 @@ class LibraryWalker(FieldWalker):
         if name in library.PICKING_FUNCTIONS:
             return any_of(arguments).inside()
         return any_of(arguments).copied() if name in library.COPYING_FUNCTIONS else UNKNOWN
+
+    def call_for_effect(self, node, name, receiver, arguments):
+        """An unknown call whose result is ignored does something, perhaps to what it's given."""
+        if {SELF, VARS} & set(arguments):
+            self.act(node, Action.may_change(Ingredient.any_field, quoted(node)))
+        if not self.tracer.neighbors.is_harmless(name):
+            for ingredient in receiver.holders():
+                self.act(node, Action.may_change(ingredient, quoted(node)))
+        # Most arguments are numbers or are left alone, so these aren't worth a line in the report.
+        for ingredient in any_of(arguments).inside().holders():
+            self.act(node, Action.may_change(ingredient, None))

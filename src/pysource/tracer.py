@@ -7,11 +7,13 @@ import stet
 
 from .calls import Walker
 from .classes import Function
+from .gaps import gaps_in
 from .values import UNKNOWN, Closure, Constant, Owner, Slot, Value, any_of, constant_of, from_outside
 
 
 class Tracer:
-    def __init__(self, family, figures):
+    def __init__(self, family, figures, neighbors):
+        self.neighbors = neighbors
         self.family = family
         self.figures = figures
         self.new_label = itertools.count().__next__
@@ -22,6 +24,7 @@ class Tracer:
         self._positions = {}
         self._methods = {}
         self._nested = {}
+        self._gaps = gaps_in(family, figures)
 
     def figure_of(self, function):
         return next((figure for figure in self.figures if figure.decorated is function), None)
@@ -70,6 +73,9 @@ class Tracer:
         self._routines[position] = stet.Routine(function.name, walker.place(function.node), last_line, walker.steps)
         return position
 
+    def add_gap(self, place, text):
+        self._gaps.append(stet.Gap(place, text))
+
     def add_callback(self, callee, maker):
         function = callee.function
         if not isinstance(callee, Closure):
@@ -100,7 +106,7 @@ class Tracer:
         return [self._methods[f] for f in sorted(self._methods, key=lambda f: (ranks.get(f.owner, 1), f.node.lineno))]
 
     def describe(self):
-        methods = self.methods()
+        methods = self.methods() if self.figures else []
         figures = [
             stet.Figure(figure.name, figure.kept_by, [
                 self.routine(function, from_outside(function), statements)
@@ -110,4 +116,4 @@ class Tracer:
         ]
         cls = self.family.lineage[0]
         place = stet.Place(cls.module.file, cls.node.lineno)
-        return stet.Class(cls.name, place, figures, methods, self._routines)
+        return stet.Class(cls.name, place, figures, methods, self._routines, self._gaps)

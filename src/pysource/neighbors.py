@@ -1,0 +1,70 @@
+"""A rough picture of the other objects that a field may hold.
+
+Python doesn't say what class `self.plan` is, so this goes by the names of the methods and fields of
+all the classes in the files.
+"""
+import ast
+from collections import defaultdict
+
+from .library import MUTATORS
+
+
+class Neighbors:
+    def __init__(self, families):
+        """`families` has pairs of a Family and its figures."""
+        self._changes_itself = defaultdict(set)  # by a method's name, the answer for each such method
+        self._changers = {}
+        for family, figures in families:
+            self._add(family, {mark.slot.attribute for figure in figures for mark in figure.marks})
+
+    def is_mutator(self, name):
+        return self._changes_itself.get(name) == {True} and not any(hasattr(kind, name) for kind in (str, dict))
+
+    def is_harmless(self, name):
+        return self._changes_itself.get(name) == {False}
+
+    def changer_of(self, name):
+        """Returns a method that changes the field of this name, or one that the method of this name reads."""
+        return self._changers.get(name)
+
+    def _add(self, family, stores):
+        functions = {name: f for (name, role), f in family.members.items() if role == "get" and not f.is_constructor}
+        uses = {name: _fields(function, _used) for name, function in functions.items()}
+        changes = {name: _fields(function, _changed) - stores for name, function in functions.items()}
+        changers = {field: f"{functions[name].owner.name}.{name}" for name in functions for field in sorted(changes[name])}
+        self._changers |= changers
+        for name in functions:
+            behind = _closure(name, uses)
+            self._changes_itself[name].add(any(changes.get(each) for each in behind))
+            if changed := sorted(behind & changers.keys()):
+                self._changers[name] = changers[changed[0]]
+
+
+def _closure(start, uses):
+    found, pending = {start}, [start]
+    while pending:
+        new = uses.get(pending.pop(), set()) - found
+        found |= new
+        pending.extend(new)
+    return found
+
+
+def _fields(function, select):
+    """Returns the fields at the root of the expressions that `select` gives for the function's nodes."""
+    fields = set()
+    for node in map(select, ast.walk(function.node)):
+        while isinstance(node, (ast.Attribute, ast.Subscript)):
+            if isinstance(node, ast.Attribute) and getattr(node.value, "id", None) in function.positional[:1]:
+                fields.add(node.attr)
+            node = node.value
+    return fields - {"__dict__"}
+
+
+def _used(node):
+    return node if isinstance(node, ast.Attribute) else None
+
+
+def _changed(node):
+    if isinstance(node, (ast.Attribute, ast.Subscript)) and not isinstance(node.ctx, ast.Load):
+        return node
+    return node.value if isinstance(node, ast.Attribute) and node.attr in MUTATORS else None
