@@ -1,4 +1,5 @@
 """The Python side of outline.stet. The sources are parsed, and never run."""
+import gc
 from contextlib import contextmanager
 
 from pysource.classes import Module
@@ -10,6 +11,17 @@ from stet import Outline, Place, Problem
 
 
 def outline(sources):
+    # The trees are many small objects that last until the end, and Python's collector would spend
+    # more time going over them, now and again at exit, than the work itself takes.
+    gc.disable()
+    try:
+        return _outline(sources)
+    finally:
+        gc.freeze()
+        gc.enable()
+
+
+def _outline(sources):
     modules, families, classes, problems = [], [], [], []
     for file, source in enumerate(sources):
         with _reporting(problems, file, 1):

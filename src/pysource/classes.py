@@ -1,12 +1,14 @@
 """The modules, classes and functions in the source files."""
 import ast
 import os
+import re
 import warnings
 from collections import Counter
+from functools import cached_property
 from pathlib import PurePath
 
 from .library import CONSTRUCTORS, MUTATORS
-from .syntax import FUNCTIONS, last_name, makes_collection, parameters_of, walk_scope
+from .syntax import FUNCTIONS, last_name, makes_collection, own_statements, parameters_of, statements_in, walk_scope
 
 # These keep the answer in the object's __dict__, under the method's name.
 PROPERTY_CACHES = {
@@ -18,10 +20,10 @@ FUNCTION_CACHES = {"cache", "lru_cache", "alru_cache"}
 ROLES = ("get", "setter", "deleter")
 
 
-def _constants(statements, nodes):
-    """Returns the expression for each name that the statements set, and that's never changed."""
+def _constants(scope):
+    """Returns the expression for each name that a module or a class sets, and that's never changed."""
     changes = Counter()
-    for node in nodes:
+    for node in ast.walk(scope):
         match node:
             case ast.Name() | ast.Attribute() if not isinstance(node.ctx, ast.Load):
                 changes[last_name(node)] += 1
@@ -31,7 +33,7 @@ def _constants(statements, nodes):
                 changes[last_name(node.value)] += 1
 
     constants = {}
-    for statement in statements:
+    for statement in scope.body:
         match statement:
             case ast.Assign(targets=[ast.Name(id=name)]) | ast.AnnAssign(target=ast.Name(id=name)):
                 # Outside code may set a field that has a default, unless it's named as a constant.
@@ -51,15 +53,21 @@ class Module:
                 tree = ast.parse(code)
             except ValueError as error:  # Some releases of Python report a zero byte in this way.
                 raise SyntaxError(str(error)) from None
-        nodes = list(ast.walk(tree))
-        self.renamed = {n.asname: n.name for n in nodes if isinstance(n, ast.alias) and n.asname}
-        self._imports = [node for node in nodes if isinstance(node, ast.ImportFrom)]
-        definitions = sorted((n for n in nodes if isinstance(n, ast.ClassDef)), key=lambda n: n.lineno)
-        for node in reversed(definitions):
-            _mangle(node)
-        self.constants = _constants(tree.body, nodes)
+        self._tree = tree
+        statements = list(statements_in(tree.body))
+        imports = [node for node in statements if isinstance(node, (ast.Import, ast.ImportFrom))]
+        self.renamed = {alias.asname: alias.name for node in imports for alias in node.names if alias.asname}
+        self._imports = [node for node in imports if isinstance(node, ast.ImportFrom)]
+        definitions = [node for node in statements if isinstance(node, ast.ClassDef)]
+        if re.search(rb"\b__\w*[^\W_]_?\b", code):
+            for node in reversed(definitions):
+                _mangle(node)
         self.classes = [Class(node, self) for node in definitions]
-        self.functions = [Function(node, self) for node in walk_scope(tree.body) if isinstance(node, FUNCTIONS)]
+        self.functions = [Function(node, self) for node in own_statements(tree.body) if isinstance(node, FUNCTIONS)]
+
+    @cached_property
+    def constants(self):
+        return _constants(self._tree)
 
     def original_name(self, node):
         """Returns the last name in an expression, as it was before any `import ... as`."""
@@ -99,13 +107,32 @@ class Function:
         self.is_constructor = self.name in CONSTRUCTORS
         self.is_private = self.name == "__setattr__" or (self.name.startswith("_") and not self.name.endswith("__"))
         self.is_async = isinstance(node, ast.AsyncFunctionDef)
-        self.is_generator = any(isinstance(inner, (ast.Yield, ast.YieldFrom)) for inner in walk_scope(node.body))
         self.is_context_manager = any(name.endswith("contextmanager") for name in self.decorators)
         self.positional = [each.arg for each in node.args.posonlyargs + node.args.args]
-        self.shared_names = {
-            name for inner in ast.walk(node) if isinstance(inner, (ast.Global, ast.Nonlocal)) for name in inner.names
-        }
         self.parameters = parameters_of(node)
+        self._worked_out = {}
+
+    def once(self, work):
+        """Returns `work(self)`, which is only called once, however many classes inherit this."""
+        if work not in self._worked_out:
+            self._worked_out[work] = work(self)
+        return self._worked_out[work]
+
+    @cached_property
+    def nodes(self):
+        return list(ast.walk(self.node))
+
+    @cached_property
+    def attributes(self):
+        return [node for node in self.nodes if isinstance(node, ast.Attribute)]
+
+    @cached_property
+    def shared_names(self):
+        return {name for node in self.nodes if isinstance(node, (ast.Global, ast.Nonlocal)) for name in node.names}
+
+    @cached_property
+    def is_generator(self):
+        return any(isinstance(node, (ast.Yield, ast.YieldFrom)) for node in walk_scope(self.node.body))
 
 
 class Class:
@@ -116,7 +143,7 @@ class Class:
 
         # The keys are a name and one of ROLES.
         self.members = {}
-        for child in walk_scope(node.body):
+        for child in own_statements(node.body):
             if isinstance(child, FUNCTIONS):
                 function = Function(child, module, self)
                 role = next((d for d in function.decorators if d in ROLES), "get")
@@ -124,20 +151,22 @@ class Class:
 
         self.wrapped = set()  # the functions that other members are made from
         starter = self.members.get(("__init__", "get"))
-        for child in walk_scope(node.body + (starter.node.body if starter else [])):
+        for child in own_statements(node.body + (starter.node.body if starter else [])):
             match child:
                 case ast.Assign(targets=[target], value=ast.Call() as call):
                     self._add_wrapped(last_name(target), call)
 
-        self.constants = _constants(node.body, list(ast.walk(node)))
-
         # The names of the fields that are seen to hold a list, a set or a dictionary.
         self.collections = set()
-        for child in ast.walk(node):
+        for child in statements_in(node.body):
             if isinstance(child, ast.Assign) and makes_collection(child.value):
                 self.collections.update(map(last_name, child.targets))
             elif isinstance(child, ast.AnnAssign) and any(map(makes_collection, (child.annotation, child.value))):
                 self.collections.add(last_name(child.target))
+
+    @cached_property
+    def constants(self):
+        return _constants(self.node)
 
     def _add_wrapped(self, name, call):
         """Adds a member that's made by a call, as in `years = cached_property(_years)`."""

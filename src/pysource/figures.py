@@ -92,7 +92,7 @@ def _decorated_by_hand(function, family):
         wrappers = [Function(each, decorator.module) for each in inner if isinstance(each, FUNCTIONS)]
         for memo in (memo for wrapper in wrappers for memo in memos_in(wrapper, family)):
             slot = memo.slot
-            if slot.key and _is_keyed_by_name(inner, Body(memo.function)):
+            if slot.key and _is_keyed_by_name(inner, memo.function.once(Body)):
                 slot = Slot(slot.attribute, Constant(function.name))
             function.is_property |= "property" in map(last_name, inner)
             marks = [Mark(slot if mark.slot == memo.slot else mark.slot, mark.placeholders) for mark in memo.marks]
@@ -112,13 +112,13 @@ def _is_keyed_by_name(decorator_nodes, wrapper):
 def _users_of(memo, functions):
     """Yields the function that the memo is for, with its slot. A helper that's handed the
     calculation, as in `self._memo("years", lambda: ...)`, is for each of its callers."""
-    called = {node.func.id for node in Body(memo.function).nodes
+    called = {node.func.id for node in memo.function.once(Body).nodes
               if isinstance(node, ast.Call) and isinstance(node.func, ast.Name)}
     if memo.slot.key != ANY_KEY or called.isdisjoint(memo.function.parameters):
         yield memo.function, memo.slot
         return
     for function in functions:
-        body = Body(function)
+        body = function.once(Body)
         for name, call in body.called_methods(body.nodes):
             if name == memo.function.name and call.args:
                 key = body.of(call.args[0])

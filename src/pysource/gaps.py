@@ -33,14 +33,23 @@ def _unknown_caches(family, figures):
         for name in _strange_decorators(function, figures):
             if CACHE_NAME.search(name):
                 yield _gap(function.module, function.node, f"@{name} may be a cache, or clear one, in a way that isn't recognized")
-        for node in [] if function.is_constructor else ast.walk(function.node):
-            match node:
-                case (ast.Subscript(value=ast.Attribute(value=ast.Name(id=owner), attr=name), ctx=ast.Store())
-                      | ast.Attribute(value=ast.Name(id=owner), attr=name, ctx=ast.Store())
-                      | ast.Attribute(value=ast.Attribute(value=ast.Name(id=owner), attr=name), attr="setdefault")):
-                    if owner in function.positional[:1] and CACHE_NAME.search(name) and name not in seen:
-                        seen.add(name)
-                        yield _gap(function.module, node, f"{name} may be a cache, of a form that isn't recognized")
+        for name, node in [] if function.is_constructor else function.once(_cache_fillings):
+            if name not in seen:
+                seen.add(name)
+                yield _gap(function.module, node, f"{name} may be a cache, of a form that isn't recognized")
+
+
+def _cache_fillings(function):
+    """Returns the name and the node of each store to a field that's named like a cache."""
+    found = []
+    for node in function.nodes:
+        match node:
+            case (ast.Subscript(value=ast.Attribute(value=ast.Name(id=owner), attr=name), ctx=ast.Store())
+                  | ast.Attribute(value=ast.Name(id=owner), attr=name, ctx=ast.Store())
+                  | ast.Attribute(value=ast.Attribute(value=ast.Name(id=owner), attr=name), attr="setdefault")):
+                if owner in function.positional[:1] and CACHE_NAME.search(name):
+                    found.append((name, node))
+    return found
 
 
 def _unknown_decorators(family, figures):

@@ -2,10 +2,11 @@
 import ast
 import re
 from dataclasses import dataclass
+from functools import cached_property
 
 from .classes import Function
 from .slots import FALSY, TRUTHY, Mark, entry_of, marks_of, meaning_of, placeholder_of
-from .syntax import last_name, walk_scope
+from .syntax import last_name, own_statements, walk_scope
 from .values import SELF, VARS, Constant, Slot
 
 # Any other Boolean field is taken to be the object's own state, such as `is_active`.
@@ -55,6 +56,10 @@ class Body:
                     if isinstance(slot := self.of(base), Slot):
                         yield slot, None
 
+    @cached_property
+    def all_stores(self):
+        return list(self.stores(self.nodes))
+
     def is_worked_out(self, value):
         """Returns false for what's merely put there: a constant, an empty list or a parameter."""
         if value is None or placeholder_of(value) is None:
@@ -94,22 +99,23 @@ class Memo:
 
 
 def memos_in(function, family):
-    body = Body(function)
-    for marks, miss in _guards(body):
-        if marks and miss:
-            yield from _memos(body, marks, miss, family)
+    for marks, miss in function.once(_guards):
+        yield from _memos(function.once(Body), marks, miss, family)
 
 
-def _guards(body):
-    """Yields the marks of each test, with the statements that run if they hold."""
-    for parent in [body.function.node, *body.nodes]:
-        is_nested = parent is not body.function.node and hasattr(parent, "decorator_list")
+def _guards(function):
+    """Returns the marks of each test, with the statements that run if they hold."""
+    guards = []
+    for parent in [function.node, *own_statements(function.node.body)]:
+        is_nested = parent is not function.node and hasattr(parent, "decorator_list")
         for name in () if is_nested else ("body", "orelse", "finalbody"):
-            block = getattr(parent, name, None)
-            for at, statement in enumerate(block if isinstance(block, list) else []):
-                for marks, miss, hit in _ways(body, statement):
-                    returns_early = hit and isinstance(hit[-1], ast.Return)
-                    yield marks, miss + block[at + 1:] if returns_early else miss
+            block = getattr(parent, name, [])
+            for at, statement in enumerate(block):
+                if isinstance(statement, (ast.If, ast.Try, ast.With)):
+                    for marks, miss, hit in _ways(function.once(Body), statement):
+                        returns_early = hit and isinstance(hit[-1], ast.Return)
+                        guards.append((marks, miss + block[at + 1:] if returns_early else miss))
+    return [(marks, miss) for marks, miss in guards if marks and miss]
 
 
 def _ways(body, statement):
@@ -135,8 +141,8 @@ def _memos(body, marks, miss, family):
     stores = [(body, slot, value) for slot, value in body.stores(nodes)]
     for name, _ in body.called_methods(nodes):
         if helper := family.lookup(name):
-            inner = Body(helper)
-            stores += [(inner, slot, value) for slot, value in inner.stores(inner.nodes)]
+            inner = helper.once(Body)
+            stores += [(inner, slot, value) for slot, value in inner.all_stores]
 
     def resets(mark):
         opposite = {TRUTHY: "False", FALSY: "True", frozenset({"False"}): "True"}.get(mark.placeholders)
@@ -145,13 +151,13 @@ def _memos(body, marks, miss, family):
     flags = [mark for mark in marks if FLAG_NAME.search(mark.slot.attribute.lower()) and resets(mark)]
     tested = [mark for mark in marks if mark not in flags and mark.placeholders != TRUTHY]
     assigned = [slot for _, slot, value in stores if slot.key is None and value is not None]
-    outside = list(body.stores(set(body.nodes).difference(nodes)))
 
     for slot in dict.fromkeys(assigned if flags else [mark.slot for mark in tested]):
         own = [(where, value) for where, stored, value in stores if stored == slot]
         if not any(where.is_worked_out(value) for where, value in own):
             continue
         # What's also changed outside the guard is state that starts lazily, such as a counter.
+        outside = body.stores(set(body.nodes).difference(nodes))
         if any(stored == slot and body.is_worked_out(value) for stored, value in outside):
             continue
         is_returned = body.returns(slot)

@@ -29,8 +29,8 @@ class Neighbors:
 
     def _add(self, family, stores):
         functions = {name: f for (name, role), f in family.members.items() if role == "get" and not f.is_constructor}
-        uses = {name: _fields(function, _used) for name, function in functions.items()}
-        changes = {name: _fields(function, _changed) - stores for name, function in functions.items()}
+        uses = {name: function.once(_used_fields) for name, function in functions.items()}
+        changes = {name: function.once(_changed_fields) - stores for name, function in functions.items()}
         changers = {field: f"{functions[name].owner.name}.{name}" for name in functions for field in sorted(changes[name])}
         self._changers |= changers
         for name in functions:
@@ -49,22 +49,21 @@ def _closure(start, uses):
     return found
 
 
-def _fields(function, select):
-    """Returns the fields at the root of the expressions that `select` gives for the function's nodes."""
+def _used_fields(function):
+    return _fields_at(function.attributes, function)
+
+
+def _changed_fields(function):
+    targets = [node for node in function.nodes if isinstance(getattr(node, "ctx", None), (ast.Store, ast.Del))]
+    return _fields_at(targets + [node.value for node in function.attributes if node.attr in MUTATORS], function)
+
+
+def _fields_at(nodes, function):
+    """Returns the fields at the roots of expressions such as `self.rows[0].end`."""
     fields = set()
-    for node in map(select, ast.walk(function.node)):
+    for node in nodes:
         while isinstance(node, (ast.Attribute, ast.Subscript)):
             if isinstance(node, ast.Attribute) and getattr(node.value, "id", None) in function.positional[:1]:
                 fields.add(node.attr)
             node = node.value
     return fields - {"__dict__"}
-
-
-def _used(node):
-    return node if isinstance(node, ast.Attribute) else None
-
-
-def _changed(node):
-    if isinstance(node, (ast.Attribute, ast.Subscript)) and not isinstance(node.ctx, ast.Load):
-        return node
-    return node.value if isinstance(node, ast.Attribute) and node.attr in MUTATORS else None

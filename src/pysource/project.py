@@ -1,5 +1,7 @@
 """What the source files know of each other: imports, and the classes that classes inherit from."""
 import ast
+from collections import ChainMap
+from functools import cached_property
 
 from .syntax import last_name
 
@@ -60,11 +62,14 @@ class Family:
     def __init__(self, cls, project):
         self.project = project
         self.lineage = project.lineage(cls)
-        self.members, self.constants, self.collections = {}, {}, set()
+        self.members, self.collections = {}, set()
         for ancestor in reversed(self.lineage):
             self.members |= ancestor.members
-            self.constants |= ancestor.constants
             self.collections |= ancestor.collections
+
+    @cached_property
+    def constants(self):
+        return ChainMap(*(cls.constants for cls in self.lineage))
 
     def lookup(self, name, role="get", skip=0):
         """Returns the function of that name, leaving out the first `skip` classes of the lineage."""
@@ -73,9 +78,10 @@ class Family:
     def functions(self):
         """Returns the members, and the overridden functions that a member may call."""
         functions = list(self.members.values())
-        for function in functions:
-            for node in ast.walk(function.node):
-                if isinstance(node, ast.Attribute) and (skip := self._skip_for(node.value, function)):
+        names = {"super", *(cls.name for cls in self.lineage[1:])}
+        for function in functions if len(self.lineage) > 1 else []:
+            for node in function.attributes:
+                if last_name(node.value) in names and (skip := self._skip_for(node.value, function)):
                     if (inherited := self.lookup(node.attr, skip=skip)) and inherited not in functions:
                         functions.append(inherited)
         return functions

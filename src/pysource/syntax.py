@@ -46,3 +46,18 @@ def makes_collection(node):
         node = node.value
     displays = (ast.List, ast.Set, ast.Dict, ast.ListComp, ast.SetComp, ast.DictComp)
     return isinstance(node, displays) or last_name(node).lower() in COLLECTIONS
+
+
+def statements_in(statements, enters_definitions=True):
+    """Yields the statements and those inside them, which is much quicker than a walk of every node."""
+    pending = list(reversed(statements))
+    while pending:
+        node = pending.pop()
+        yield node
+        if enters_definitions or not isinstance(node, (*FUNCTIONS, ast.ClassDef)):
+            for part in ("finalbody", "orelse", "handlers", "cases", "body"):
+                pending.extend(reversed(getattr(node, part, ())))
+
+
+def own_statements(statements):
+    return statements_in(statements, enters_definitions=False)

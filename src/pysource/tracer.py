@@ -95,7 +95,7 @@ class Tracer:
         is left out, since its callers may do its clearing."""
         wrapped = {function for cls in self.family.lineage for function in cls.wrapped if function.is_private}
         members = {function: role for (_, role), function in self.family.members.items() if function not in wrapped}
-        mentioned = {n.attr for f in members for n in ast.walk(f.node) if isinstance(n, ast.Attribute)}
+        mentioned = {n.attr for f in members for n in f.attributes}
         # Callers come first, so that their helpers have been followed by the time they come up.
         for function in sorted(members, key=lambda f: (f.is_private, f.name in mentioned)):
             if not function.is_private or function not in self.followed or self.figure_of(function):
