@@ -104,6 +104,13 @@ test "ordinary state isn't taken for a figure" {
             if self._id is None: self._id = self.first_id
             self._id += 1
             return self._id
+        def _pay(self, amount):
+            if not self._balance: return
+            self._balance -= amount
+        def status(self):
+            if self.outcome is None: self.outcome = self.review()
+            return self.outcome
+        def appeal(self): self.outcome = self.review_again()
         def close(self):
             if self.is_active:
                 self.is_active = False

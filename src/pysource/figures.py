@@ -1,15 +1,13 @@
 """Recognizes the values that a class remembers."""
 import ast
-import re
 from dataclasses import dataclass, field
 
 from .classes import FUNCTION_CACHES, PROPERTY_CACHES, Function
-from .guards import Body, memos_in
+from .guards import CACHE_NAME, Body, memos_in
 from .slots import FALSY, Mark
 from .syntax import FUNCTIONS, last_name
 from .values import ANY_KEY, Constant, Slot
 
-CACHE_NAME = re.compile("cache|memo(?!r)|remember", re.IGNORECASE)
 
 
 @dataclass(eq=False)

@@ -4,7 +4,7 @@ import ast
 from stet import Gap, Place
 
 from .classes import FUNCTION_CACHES, PROPERTY_CACHES, ROLES
-from .figures import CACHE_NAME
+from .guards import CACHE_NAME
 from .library import PLAIN_DECORATORS
 from .syntax import quoted
 

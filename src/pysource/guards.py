@@ -9,6 +9,7 @@ from .slots import FALSY, TRUTHY, Mark, entry_of, marks_of, meaning_of, placehol
 from .syntax import last_name, own_statements, walk_scope
 from .values import SELF, VARS, Constant, Slot
 
+CACHE_NAME = re.compile("cache|memo(?!r)|remember", re.IGNORECASE)
 # Any other Boolean field is taken to be the object's own state, such as `is_active`.
 FLAG_NAME = re.compile("dirty|stale|valid|fresh|cache|comput|calc|ready|loaded|up_?to_?date|outdated|changed")
 
@@ -160,16 +161,27 @@ def _memos(body, marks, miss, family):
         outside = body.stores(set(body.nodes).difference(nodes))
         if any(stored == slot and body.is_worked_out(value) for stored, value in outside):
             continue
-        is_returned = body.returns(slot)
+        is_returned, fillers = body.returns(slot), {body.function, *(where.function for where, _ in own)}
+        looks_remembered = is_returned and (slot.attribute.startswith("_") or CACHE_NAME.search(slot.attribute))
+        if not looks_remembered and not flags and _is_state(slot, own, fillers, family):
+            continue
         is_read = any(body.of(node) == slot and node.lineno > miss[-1].end_lineno for node in body.nodes
                       if isinstance(node, ast.expr))
         is_helper = body.function.is_private
         if is_returned or (slot.attribute.startswith("_") and (is_read or is_helper)) or (flags and is_helper):
             yield Memo(
                 body.function, slot, flags + [mark for mark in tested if mark.slot == slot], _calculation(body, miss),
-                {body.function, *(where.function for where, _ in own)},
+                fillers,
                 [value for where, value in own if value and _has_no_variables(where, value)], is_returned,
             )
+
+
+def _is_state(slot, own, fillers, family):
+    """Returns whether the slot is only ever added to, or other methods work out values for it too."""
+    others = [f.once(Body) for f in family.members.values() if f not in fillers and not f.is_constructor]
+    return all(value is None for _, value in own) or any(
+        stored == slot and other.is_worked_out(value) for other in others for stored, value in other.all_stores
+    )
 
 
 def _has_no_variables(body, value):
