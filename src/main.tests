@@ -12,6 +12,9 @@ const member = """
       def years(self): return 1
   """
 
+const example: [u8] = embed "../examples/member.py"
+const example_report: [u8] = embed "../examples/member.txt"
+
 fn project() -> FakeDisk {
   var disk = FakeDisk.new()
   disk.files["plan/member.py"] = copy member.bytes
@@ -20,6 +23,7 @@ fn project() -> FakeDisk {
   disk.files["forgets.py"] =
     concat([member.replace("class Plain:", "    def set(self): self.salary = 1\nclass Plain:")])
   disk.files["officer.py"] = concat([member, "\nclass Officer(Member): pass"])
+  disk.files["examples/member.py"] = copy example
   disk.files["docs/README"] = []
   disk.files["broken.py"] = copy "x = 1\ndef f(:\n".bytes
   disk.files["binary.py"] = [0xff, 0xfe, 0]
@@ -35,6 +39,10 @@ with Env = FakeEnv.new(),
 fn run(take arguments: List<Text>) -> u8 {
   Env.arguments = arguments
   main()
+}
+
+test "the example's whole report" {
+  expect run(["examples/member.py"]) == 1 and Stdout.out == example_report
 }
 
 test "a folder's Python files are each read once" {

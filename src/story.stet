@@ -32,6 +32,10 @@ fn tell(stops: [Stop], can_clear: Bool, class: Class, nodes: [Node], watch: Watc
         continue
       }
       :acts(action, _) => describe(action, stop, class, node, watch) else continue
+      :calls(callee, _)
+          if not is_entered and stop.state == :empty and stops[at + 1].state == :fresh => {
+        "calls {class.routines[callee].name}, which recalculates {class.figures[watch.figure].name}"
+      }
       :calls(callee, _) if is_entered or stops[at + 1].state != stop.state => {
         "calls {class.routines[callee].name}"
       }

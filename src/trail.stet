@@ -77,10 +77,12 @@ fn trail_to(last: Size, found: Search, nodes: [Node], watch: Watch) -> List<Stop
   })
 }
 
-// A call is of no interest if it returns with the figure as it was, and had no way to clear it.
+// A call is of no interest if it returns with the figure as it was, and had no way to clear it. Nor
+// is it of interest how a call recalculates the figure.
 fn is_worth_showing(call: Size, end: Size, found: Search, nodes: [Node], watch: Watch) -> Bool {
   ended = found.facts.key_at(end)
-  ended.state != found.facts.key_at(call).state
-    or nodes[ended.node].move is not :ends(:returns)
-    or can_clear(nodes, ended.entry.routine, watch.figure)
+  if nodes[ended.node].move is not :ends(:returns) { return true }
+  before = found.facts.key_at(call).state
+  if before == :empty and ended.state == :fresh { return false }
+  ended.state != before or can_clear(nodes, ended.entry.routine, watch.figure)
 }
