@@ -70,3 +70,7 @@ test "removing a name that isn't known is neither a change nor a clearing" {
   expect changes(method("self.__dict__.pop(x, None)")) == []
   expect forgets(method("self.salary = x\ndelattr(self, x)")) == "f: benefit"
 }
+
+test "a name needn't be valid text" {
+  expect forgets(method(`setattr(self, "\ud800", f("\ud800"))`)) == "f: years, benefit"
+}

@@ -1,5 +1,8 @@
 """The Python side of outline.stet. The sources are parsed, and never run."""
 import gc
+import sys
+import threading
+from concurrent.futures import ThreadPoolExecutor
 from contextlib import contextmanager
 
 from pysource.classes import Module
@@ -9,13 +12,21 @@ from pysource.project import Family, Project
 from pysource.tracer import Tracer
 from stet import Outline, Place, Problem
 
+# Each method in a chain of calls takes about ten frames to follow. The work has
+# a thread of its own so that its stack is sure to hold them.
+RECURSION_LIMIT = 20_000
+STACK_BYTES = 256 << 20
+
 
 def outline(sources):
     # The trees are many small objects that last until the end, and Python's collector would spend
     # more time going over them, now and again at exit, than the work itself takes.
     gc.disable()
+    sys.setrecursionlimit(RECURSION_LIMIT)
+    threading.stack_size(STACK_BYTES)
     try:
-        return _outline(sources)
+        with ThreadPoolExecutor(max_workers=1) as thread:
+            return thread.submit(_outline, sources).result()
     finally:
         gc.freeze()
         gc.enable()

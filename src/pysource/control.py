@@ -7,6 +7,9 @@ from stet import Action, Ending, Handler, Jump, Place, Step
 from .syntax import last_name, quoted
 from .values import UNKNOWN, Constant, Items, Locals
 
+# Steps that are nested much more deeply can't be passed to Stet.
+MAX_DEPTH = 250
+
 
 def _is_worth_a_round(value):
     """A loop over names, stores or methods is written out, so that each round knows which it has."""
@@ -21,6 +24,7 @@ class ControlWalker:
         self.function = function
         self.locals = Locals(bound, function.shared_names)
         self.steps = []
+        self.depth = 0
         self.results = []  # the values that it returns
         self.loops = []  # the labels for `break` and `continue`
         self.handling = []  # the exception that a bare `raise` would raise again
@@ -47,9 +51,13 @@ class ControlWalker:
     @contextmanager
     def recording(self):
         """Collects the steps of code that may not run to its end, and adds them to nothing."""
+        if self.depth == MAX_DEPTH:
+            raise RecursionError
         outer, self.steps = self.steps, []
+        self.depth += 1
         with self.locals.maybe():
             yield self.steps
+        self.depth -= 1
         self.steps = outer
 
     @contextmanager
@@ -154,7 +162,16 @@ class ControlWalker:
         """Imports, declarations and nested classes do nothing to the object."""
 
     def run_If(self, node):
-        self.branch(node.test, lambda: self.run(node.body), lambda: self.run(node.orelse))
+        with self.block() as done:
+            rest = [node]
+            # The steps of an `elif` come after those of its `if`, so a long chain isn't deep.
+            while len(rest) == 1 and isinstance(rest[0], ast.If):
+                with self.block() as skip:
+                    self.require(rest[0].test, True, skip)
+                    self.run(rest[0].body)
+                    self.leave(done)
+                rest = rest[0].orelse
+            self.run(rest)
 
     def run_While(self, node):
         def go_round(finished):

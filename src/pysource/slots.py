@@ -63,7 +63,7 @@ def meaning_of(node, meaning):
 
 def entry_of(container, key):
     """Returns the slot that `container[key]` is, given exactly what the two are."""
-    if container == VARS.exactly and isinstance(key, Constant) and isinstance(key.value, str):
+    if container == VARS.exactly and isinstance(key, Constant) and isinstance(key.value, str) and key.value.isprintable():
         return Slot(key.value)
     if isinstance(container, Slot) and container.key is None:
         return Slot(container.attribute, key if isinstance(key, Constant) else ANY_KEY)

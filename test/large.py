@@ -1,0 +1,35 @@
+#!/usr/bin/env python3
+"""Runs the built program, $PROGRAM, on large and deep input."""
+import os
+import subprocess
+
+FIGURE = "class C:\n    @cached_property\n    def total(self): return self.a\n"
+
+
+def check(name, code, exit_code, text):
+    with open(f"{name}.py", "w") as file:
+        file.write(code)
+    run = subprocess.run([os.environ["PROGRAM"], f"{name}.py"], capture_output=True, text=True, timeout=120)
+    assert run.returncode == exit_code and text in run.stdout + run.stderr, (name, run.returncode, run.stdout[-300:], run.stderr)
+
+
+wide = "class C:\n    @cached_property\n    def g0(self): return self.f0\n"
+wide += "".join(f"    @cached_property\n    def g{n}(self): return self.f{n} + self.g{n - 1}\n" for n in range(1, 100))
+wide += "    def _forget(self):\n" + "".join(f"        self.__dict__.pop('g{n}', None)\n" for n in range(99))
+wide += "".join(f"    def m{n}(self, x):\n        if x: self.f{n % 100} = x\n        self._forget()\n" for n in range(500))
+check("wide", wide, 1, "100 remembered figures in 1 class: 500 methods forget")
+
+branches = "    def f(self, x):\n        self.a = x\n" + "        if x.next(): print(x)\n" * 5000
+check("branches", FIGURE + branches + "        del self.total\n", 0, "0 methods forget")
+
+chain = "".join(f"    def _h{n}(self): self._h{n + 1}()\n" for n in range(1000))
+check("chain", FIGURE + "    def f(self): self._h0()\n" + chain + "    def _h1000(self): self.a = 1\n", 1, "1 method forgets")
+
+cases = "    def f(self, x):\n        if x == 0: pass\n" + "".join(f"        elif x == {n}: self.b = 1\n" for n in range(1, 1000))
+check("cases", FIGURE + cases + "        else: self.a = 1\n", 1, "1 method forgets")
+
+loops = "    def f(self, x):\n" + "".join(f"{'    ' * (n + 2)}for y{n} in self.a:\n" for n in range(19))
+check("loops", FIGURE + loops + "    " * 21 + "y0.end = 1\n", 1, "1 method forgets")
+
+check("choices", FIGURE + "    def f(self, x): return " + "1 if x else " * 400 + "1\n", 2, "nested too deeply")
+check("too_deep", FIGURE + "    def f(self): return " + "1 + " * 100_000 + "1\n", 2, "nested too deeply")
