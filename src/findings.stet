@@ -19,8 +19,15 @@ pub data Change {
 }
 
 // An unnecessary clearing. `routine` is the one that it's written in. `is_affected` says whether
-// the method changes anything that the figure is built on.
-pub data Spare { place: Place, figure: Size, routine: Size, is_affected: Bool }
+// the method changes anything that the figure is built on. `needed_by` names another method that
+// runs the same line and can't spare it.
+pub data Spare {
+  place: Place,
+  figure: Size,
+  routine: Size,
+  is_affected: Bool,
+  needed_by: Text? = none,
+}
 
 // `forgets` has the figures that any of the changes forgets, and `paths` says how, with the figures
 // that each path forgets.
@@ -44,7 +51,14 @@ pub fn of(class: Class) -> Findings {
   nodes = flow.graph_of(class.routines)
   built_on = class.figures.map(figure => ingredients.of(figure, class.figures, nodes))
   watches = List.filled_by(class.figures.size, figure => watch.of(figure, built_on))
-  verdicts = class.methods.map(method => judge(method, class, nodes, watches))
+  var verdicts = class.methods.map(method => judge(method, class, nodes, watches))
+  needs = needed_clearings(verdicts, nodes)
+  for edit verdict in verdicts {
+    for edit clearing in verdict.unnecessary {
+      clearing.needed_by = needs.get((clearing.place, clearing.figure))
+    }
+  }
+
   Findings { class, built_on, verdicts, gaps: gaps.of(class, nodes, watches) }
 }
 
@@ -138,4 +152,21 @@ fn spare_in(reached: Set<Size>, nodes: [Node], watched: Watch, start: Entry) -> 
   spare.clearings(nodes, watched, start, lines).map(place => {
     Spare { place, figure: watched.figure, routine: routines[place], is_affected }
   })
+}
+
+// Names a method for each clearing, by its line and its figure, that some method can't spare.
+fn needed_clearings(verdicts: [Verdict], nodes: [Node]) -> Map<(Place, Size), Text> {
+  var needs = Map<(Place, Size), Text>()
+  for verdict in verdicts {
+    spared = Set.of(verdict.unnecessary.map(clearing => (clearing.place, clearing.figure)))
+    for at in flow.reachable(nodes, [verdict.method.routine]) {
+      :acts(:clears(figure), _) = nodes[at].move else continue
+      clearing = (nodes[at].place, figure)
+      if not spared.has(clearing) and not needs.has(clearing) {
+        needs[clearing] = verdict.method.name
+      }
+    }
+  }
+
+  needs
 }

@@ -92,7 +92,7 @@ fn unnecessary(found: Findings, sources: [Source]) -> Text {
       }
 
       at = location(clearing.place, found.class, sources)
-      caution = if is_own { "" } else { " (other callers may need this line)" }
+      caution = if clearing.needed_by is some(other) { " (keep the line for {other})" } else { "" }
       rows.push([at, "{verdict.method.name} clears {name}{by}, {reason}{caution}"])
     }
   }

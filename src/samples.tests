@@ -99,7 +99,8 @@ pub fn unnecessary(code: Str) -> List<Text> {
       for spare in verdict.unnecessary {
         name = found.class.figures[spare.figure].name
         reason = if spare.is_affected { "" } else { ", unaffected" }
-        entries.push("{verdict.method.name}: {spare.place.line} {name}{reason}")
+        caution = if spare.needed_by is some(other) { ", for {other}" } else { "" }
+        entries.push("{verdict.method.name}: {spare.place.line} {name}{reason}{caution}")
       }
     }
   }

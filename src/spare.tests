@@ -38,5 +38,12 @@ test "a helper's clearing is judged for each caller, and a method that only clea
         self.forget()
     def __init__(self): self.name = ""; self.forget()
     """)
-  expect unnecessary(code) == ["pay: 7 years, unaffected", "pay: 12 benefit"]
+  expect unnecessary(code) == ["pay: 7 years, unaffected, for forget", "pay: 12 benefit"]
+}
+
+test "a method's own clearing is to be kept if a caller relies on it" {
+  code = member(
+    "def rename(self): self.name = 1; del self.benefit\ndef pay(self): self.salary = 1; self.rename()"
+  )
+  expect unnecessary(code) == ["rename: 6 benefit, unaffected, for pay"]
 }

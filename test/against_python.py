@@ -35,6 +35,10 @@ def indented(lines):
     return ["    " + line for line in lines]
 
 
+def without(numbers, lines):
+    return [re.sub(r"\S.*", "pass", line) if at in numbers else line for at, line in enumerate(lines, 1)]
+
+
 class Sample:
     def __init__(self, name, rng):
         self.name, self.rng = name, rng
@@ -49,7 +53,7 @@ class Sample:
         self.lines += indented(["def _help(self):", *indented(self.block(1, False, False))])
         self.lines += indented(["def m0(self):", *indented(self.block(0, False, False, count=5))])
         for method in ("m1", "m2", "m3"):
-            body = self.block(2, False, True)
+            body = self.block(2, False, True) + ["self.m1()"] * (method == "m3")
             # Most methods would forget something, so some end by clearing nearly everything.
             if rng.random() < 0.6:
                 cleanup = [self.clear(figure) for figure in FIGURES if rng.random() < 0.9] or ["pass"]
@@ -156,9 +160,12 @@ for sample in samples:
         assert not (is_reported and method == "m0"), f"a false alarm: {context}"
         counts["doubted" if is_reported else "sound"] += 1
         spare = {int(line) for line in re.findall(rf"^    line (\d+) +{method} clears", report, re.MULTILINE)}
-        pruned = [re.sub(r"\S.*", "pass", line) if at in spare else line for at, line in enumerate(sample.lines, 1)]
-        assert not sample.is_faulty(pruned, method), f"a clearing was needed: {context}"
+        assert not sample.is_faulty(without(spare, sample.lines), method), f"a clearing was needed: {context}"
         counts["unnecessary"] += len(spare)
+
+        # A reader would delete every line in the class that's listed, unless told to keep it.
+        listed = {int(line) for line in re.findall(r"^    line (\d+) +\w+ clears [^(\n]*$", report, re.MULTILINE)}
+        assert not sample.is_faulty(without(listed, sample.lines), method), f"a line was needed: {context}"
 
 print(counts)
 assert min(counts["faulty"], counts["sound"], counts["unnecessary"]) > CLASS_COUNT / 2, "too few cases of some kind"
