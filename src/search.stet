@@ -2,6 +2,8 @@
 //
 // A routine is explored once for each state that it's entered in, however many calls lead to it.
 // So the work grows with the size of the graph, and recursion needs no special care.
+part proofs/search
+
 import ./flow { Node }
 import ./steps { Ending }
 import ./watch { State, Watch, after }
@@ -19,6 +21,8 @@ pub type Origin = start | follows(Size) | called_by(Size) | resumes(Size, Size)
 pub type Search { pub readonly facts: Set<Fact>, pub readonly origins: List<Origin> }
 
 pub fn explore(nodes: [Node], watch: Watch, start: Entry) -> Search {
+  claim is_closed(nodes, watch, start, result.facts)
+
   var search = Search { facts: Set(), origins: [] }
   search.add(first_fact(start), :start)
 
@@ -26,22 +30,34 @@ pub fn explore(nodes: [Node], watch: Watch, start: Entry) -> Search {
   var calls = List<Size>(), ends = List<Size>()
   var at: Size = 0
   while at < search.facts.size {
+    invariant at <= search.facts.size and search.facts.has(first_fact(start))
+    invariant calls.all(call => call < at) and ends.all(end => end < at)
+    invariant every i in 0..at {
+      if is_call(nodes, search.facts.key_at(i)) { calls.has(i) }
+    }
+
+    invariant every i in 0..at {
+      if is_end(nodes, search.facts.key_at(i)) { ends.has(i) }
+    }
+
+    invariant every i in 0..at { has_next(nodes, watch, search.facts.key_at(i), search.facts) }
+    invariant every i in 0..at {
+      every j in 0..at {
+        has_resumed(nodes, search.facts.key_at(i), search.facts.key_at(j), search.facts)
+      }
+    }
+
     fact = search.facts.key_at(at)
     node = nodes[fact.node]
     match node.move {
-      :acts(_, next) => {
-        state = after(fact.state, watch.effect_of(node))
-        for target in next {
-          search.add(Fact { entry: fact.entry, node: target, state }, :follows(at))
-        }
-      }
+      :acts(_, next) => search.follow(at, next, after(fact.state, watch.effect_of(node)))
       :calls(callee, _) => {
         search.add(first_fact(Entry { routine: callee, state: fact.state }), :called_by(at))
-        for end in ends { search.resume(nodes, at, end) }
+        search.resume(nodes, [at], ends)
         calls.push(at)
       }
       :ends(_) => {
-        for call in calls { search.resume(nodes, call, at) }
+        search.resume(nodes, calls, [at])
         ends.push(at)
       }
     }
@@ -55,12 +71,56 @@ pub fn explore(nodes: [Node], watch: Watch, start: Entry) -> Search {
 fn first_fact(entry: Entry) -> Fact { Fact { entry, node: entry.routine, state: entry.state } }
 
 fn Search.add(edit self, fact: Fact, origin: Origin) {
+  claim @facts.has(fact) and extends(@facts, old @facts)
+
   if @facts.add(fact) { @origins.push(origin) }
 }
 
-fn Search.resume(edit self, nodes: [Node], call: Size, end: Size) {
-  if resumed(nodes, @facts.key_at(call), @facts.key_at(end)) is some(fact) {
-    @add(fact, :resumes(call, end))
+fn Search.follow(edit self, before: Size, next: [Size], state: State) {
+  proved require before < @facts.size
+  claim extends(@facts, old @facts)
+  claim every node in next {
+    @facts.has(Fact { entry: @facts.key_at(before).entry, node, state })
+  }
+
+  entry = @facts.key_at(before).entry
+  for at, node in next {
+    invariant extends(@facts, old @facts)
+    invariant every i in 0..at { @facts.has(Fact { entry, node: next[i], state }) }
+
+    @add(Fact { entry, node, state }, :follows(before))
+  }
+}
+
+// Takes each of the calls on from each of the ends that belongs to it.
+fn Search.resume(edit self, nodes: [Node], calls: [Size], ends: [Size]) {
+  proved require calls.all(call => call < @facts.size) and ends.all(end => end < @facts.size)
+  claim extends(@facts, old @facts)
+  claim every call in calls {
+    every end in ends {
+      has_resumed(nodes, (old @facts).key_at(call), (old @facts).key_at(end), @facts)
+    }
+  }
+
+  for c, call in calls {
+    invariant extends(@facts, old @facts)
+    invariant every i in 0..c {
+      every end in ends {
+        has_resumed(nodes, (old @facts).key_at(calls[i]), (old @facts).key_at(end), @facts)
+      }
+    }
+
+    spec before = @facts
+    for e, end in ends {
+      invariant extends(@facts, before) and extends(@facts, old @facts)
+      invariant every j in 0..e {
+        has_resumed(nodes, (old @facts).key_at(call), (old @facts).key_at(ends[j]), @facts)
+      }
+
+      if resumed(nodes, @facts.key_at(call), @facts.key_at(end)) is some(fact) {
+        @add(fact, :resumes(call, end))
+      }
+    }
   }
 }
 
@@ -82,5 +142,74 @@ pub fn is_harm(nodes: [Node], watch: Watch, start: Entry, fact: Fact) -> Bool {
 
 // Returns whether no path through the method uses the figure while it's stale, or leaves it so.
 pub fn is_safe(nodes: [Node], watch: Watch, start: Entry) -> Bool {
-  not explore(nodes, watch, start).facts.any(fact => is_harm(nodes, watch, start, fact))
+  claim if result { no_path_harms(nodes, watch, start) }
+
+  found = explore(nodes, watch, start)
+  is_clean = not found.facts.any(fact => is_harm(nodes, watch, start, fact))
+  prove if is_clean {
+    every choices: [Int] { not harms(nodes, watch, walk(nodes, watch, start, choices)) }
+  } by {
+    prove every choices: [Int] {
+      is_covered(nodes, start, found.facts, walk(nodes, watch, start, choices))
+    } by {
+      walks_are_covered(nodes, watch, start, found.facts, choices)
+    }
+  }
+
+  is_clean
+}
+
+// What follows says what a path is, with a real stack of calls and no search.
+
+pub spec type Callers = nobody | caller(Fact, Callers)
+pub spec data Walk { here: Fact, callers: Callers }
+
+pub spec fn no_path_harms(nodes: [Node], watch: Watch, start: Entry) -> Bool {
+  every choices: [Int] { not harms(nodes, watch, walk(nodes, watch, start, choices)) }
+}
+
+// The figure is stale, and is used here or is left so by the outermost routine.
+pub spec fn harms(nodes: [Node], watch: Watch, path: Walk) -> Bool {
+  node = nodes.get(path.here.node) else return false
+  leaves = path.callers is :nobody and node.move is :ends(:returns | :raises(_))
+  path.here.state == :stale and (leaves or watch.effect_of(node) == :uses)
+}
+
+// Where a run has got to, after a step for each choice. A choice says which branch to take.
+pub spec fn walk(nodes: [Node], watch: Watch, start: Entry, choices: [Int]) -> Walk {
+  choice = choices.last() else return Walk {
+    here: Fact { entry: start, node: start.routine, state: start.state },
+    callers: :nobody,
+  }
+
+  step(nodes, watch, walk(nodes, watch, start, choices[..choices.size - 1]), choice)
+}
+
+pub spec fn step(nodes: [Node], watch: Watch, path: Walk, choice: Int) -> Walk {
+  here = path.here
+  node = nodes.get(here.node) else return path
+  match node.move {
+    :acts(_, next) => {
+      target = next.get(choice) else return path
+      Walk {
+        ..path,
+        here: Fact { ..here, node: target, state: after(here.state, watch.effect_of(node)) },
+      }
+    }
+    :calls(callee, _) => Walk {
+      here: Fact {
+        entry: Entry { routine: callee, state: here.state },
+        node: callee,
+        state: here.state,
+      },
+      callers: :caller(here, path.callers),
+    }
+    :ends(ending) => {
+      :caller(call, callers) = path.callers else return path
+      calling = nodes.get(call.node) else return path
+      :calls(_, resumes) = calling.move else return path
+      target = resumes.get(ending) else return path
+      Walk { here: Fact { ..call, node: target, state: here.state }, callers }
+    }
+  }
 }
