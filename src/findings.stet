@@ -72,6 +72,10 @@ fn entry_of(method: Method) -> Entry {
 }
 
 fn judge(method: Method, class: Class, nodes: [Node], watches: [Watch]) -> Verdict {
+  claim every figure, watched in watches {
+    result.forgets.has(figure) or search.no_path_harms(nodes, watched, entry_of(method))
+  }
+
   start = entry_of(method)
   forgets = forgotten_figures(nodes, watches, start)
   reached = flow.reachable(nodes, [method.routine])
@@ -101,8 +105,16 @@ fn judge(method: Method, class: Class, nodes: [Node], watches: [Watch]) -> Verdi
 }
 
 fn forgotten_figures(nodes: [Node], watches: [Watch], start: Entry) -> List<Size> {
+  claim every figure, watched in watches {
+    result.has(figure) or search.no_path_harms(nodes, watched, start)
+  }
+
   var forgets = List<Size>()
   for figure, watched in watches {
+    invariant every i in 0..figure {
+      forgets.has(i) or search.no_path_harms(nodes, watches[i], start)
+    }
+
     if not search.is_safe(nodes, watched, start) { forgets.push(figure) }
   }
 

@@ -7,11 +7,16 @@ import ./watch { Watch }
 // Returns those of the lines whose clearing of the figure can be left out, all at the same time. Of
 // two that make each other unnecessary, it's the one that's listed first.
 pub fn clearings(nodes: [Node], watch: Watch, start: Entry, lines: [Place]) -> List<Place> {
-  var without = copy watch
+  claim result.is_empty() or search.no_path_harms(nodes, Watch { ..watch, left_out: result }, start)
+
+  var spared = List<Place>()
   for line in lines {
-    without.left_out.push(line)
-    if not search.is_safe(nodes, without, start) { _ = without.left_out.pop() }
+    invariant spared.is_empty()
+      or search.no_path_harms(nodes, Watch { ..watch, left_out: spared }, start)
+
+    without = Watch { ..copy watch, left_out: copy spared + [line] }
+    if search.is_safe(nodes, without, start) { spared = without.left_out }
   }
 
-  without.left_out
+  spared
 }

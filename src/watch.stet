@@ -20,6 +20,72 @@ pub table after(state: State, effect: Effect) -> State {
   _      | _               => state
 }
 
+pub spec fn after_all(start: State, effects: [Effect]) -> State {
+  last = effects.last() else return start
+  after(after_all(start, effects[..effects.size - 1]), last)
+}
+
+// An answer is there at this point if each clearing so far was followed by a recalculation.
+pub spec fn is_remembered(effects: [Effect], at: Int) -> Bool {
+  every cleared in 0..at {
+    if effects.get(cleared) == Effect.empties {
+      any i in cleared..at {
+        effects.get(i) == Effect.fills or effects.get(i) == Effect.uses
+      }
+    }
+  }
+}
+
+// This is the rule as the specification words it. A path leaves a figure stale exactly if it has a
+// change with no clearing after it, and each clearing before it was undone by a recalculation.
+pub proof fn stale_means_uncleared(effects: [Effect]) {
+  claim (after_all(:fresh, effects) != :empty) == is_remembered(effects, effects.size)
+  claim (after_all(:fresh, effects) == :stale) == any change in 0..effects.size {
+    effects[change] == :outdates
+      and is_remembered(effects, change)
+      and every later in change..effects.size { effects[later] != :empties }
+  }
+
+  if effects.size > 0 {
+    earlier = effects[..effects.size - 1]
+    stale_means_uncleared(earlier)
+    prove every at in 0..effects.size { is_remembered(earlier, at) == is_remembered(effects, at) }
+  }
+}
+
+// The harm, without the states: count the changes, and note which count an answer was stored at.
+pub spec data Memory { changes: Int, stored_at: Int? }
+
+pub spec fn memory_after(start: Memory, effects: [Effect]) -> Memory {
+  last = effects.last() else return start
+  memory = memory_after(start, effects[..effects.size - 1])
+  match last {
+    :nothing => memory
+    :outdates => Memory { ..memory, changes: memory.changes + 1 }
+    :empties => Memory { ..memory, stored_at: none }
+    :fills | :uses => if memory.stored_at is none {
+      Memory { ..memory, stored_at: memory.changes }
+    } else {
+      memory
+    }
+  }
+}
+
+// No answer from before a change survives a path that isn't called stale, whether or not the figure
+// was really remembered at the start.
+pub proof fn no_old_answer_survives(effects: [Effect], was_stored: Bool) {
+  spec memory =
+    memory_after(Memory { changes: 0, stored_at: if was_stored { 0 } else { none } }, effects)
+  claim if memory.stored_at is some(count) {
+    after_all(:fresh, effects) == :stale
+      or (after_all(:fresh, effects) == :fresh and count == memory.changes)
+  }
+
+  if effects.size > 0 {
+    no_old_answer_survives(effects[..effects.size - 1], was_stored)
+  }
+}
+
 // A figure to follow through a method. `users` are the figures that are built on it.
 pub data Watch {
   figure: Size,
@@ -30,8 +96,18 @@ pub data Watch {
 }
 
 pub fn of(figure: Size, built_on: [Ingredients]) -> Watch {
+  claim result.figure == figure and identical(result.built_on, built_on[figure])
+  claim result.only_change is none and result.left_out.is_empty()
+  claim every other, behind in built_on {
+    result.users.has(other) == behind.all.has(:figure(figure))
+  }
+
   var users = Set<Int>()
   for other, behind in built_on {
+    invariant every i: Int {
+      users.has(i) == (0 <= i < other and built_on[i].all.has(:figure(figure)))
+    }
+
     if behind.all.has(:figure(figure)) { users.add(other) }
   }
 
@@ -39,6 +115,22 @@ pub fn of(figure: Size, built_on: [Ingredients]) -> Watch {
 }
 
 pub fn Watch.effect_of(self, node: Node) -> Effect {
+  // Each change to something behind the figure counts, and so does each use of a figure built on
+  // it.
+  claim if node.move is :acts(:changes(changed), _) and @only_change is none {
+    if @built_on.all.has(changed) and changed != :figure(@figure) { result == :outdates }
+  }
+
+  claim if node.move is :acts(:reads(:figure(used)), _) {
+    (result == :uses) == (used == @figure or @users.has(used))
+  }
+
+  // Nothing counts as a clearing but one of this very figure.
+  claim (result == :empties)
+    == (node.move is :acts(done, _)
+      and (done == :finds_empty(@figure)
+        or (done == :clears(@figure) and not @left_out.has(node.place))))
+
   :acts(action, _) = node.move else return :nothing
   match action {
     :changes(ingredient) if @only_change is some(only) and only != (node.place, ingredient) =>
