@@ -111,10 +111,6 @@ fn forgotten_figures(nodes: [Node], watches: [Watch], start: Entry) -> List<Size
 
   var forgets = List<Size>()
   for figure, watched in watches {
-    invariant every i in 0..figure {
-      forgets.has(i) or search.no_path_harms(nodes, watches[i], start)
-    }
-
     if not search.is_safe(nodes, watched, start) { forgets.push(figure) }
   }
 

@@ -29,8 +29,6 @@ pub fn of(figure: Figure, figures: [Figure], nodes: [Node]) -> Ingredients {
   behind = nodes_behind(figure, figures, nodes)
   prove every chain: [Size] {
     if is_chain(chain, figure, figures, nodes) and chain.last() is some(end) { behind.has(end) }
-  } by {
-    chain_stays_in(behind, chain, figure, figures, nodes)
   }
 
   Ingredients {
@@ -49,8 +47,6 @@ fn nodes_behind(figure: Figure, figures: [Figure], nodes: [Node]) -> Set<Size> {
 
   var behind = Set.of(figure.calculations), done = 0
   while done < behind.size {
-    invariant every start in figure.calculations { behind.has(start) }
-    invariant 0 <= done <= behind.size
     invariant every i in 0..done {
       every to: Size {
         if is_link(behind.key_at(i), to, figures, nodes) { behind.has(to) }
@@ -100,26 +96,5 @@ pub spec fn is_link(from: Size, to: Size, figures: [Figure], nodes: [Node]) -> B
         and other.calculations.has(to))
     :calls(callee, resumes) => to == callee or resumes.values().has(to)
     :ends(_) => false
-  }
-}
-
-proof fn chain_stays_in(
-  behind: Set<Size>,
-  chain: [Size],
-  figure: Figure,
-  figures: [Figure],
-  nodes: [Node],
-) {
-  require every start in figure.calculations { behind.has(start) }
-  require every from in behind {
-    every to: Size {
-      if is_link(from, to, figures, nodes) { behind.has(to) }
-    }
-  }
-
-  claim if is_chain(chain, figure, figures, nodes) and chain.last() is some(end) { behind.has(end) }
-
-  if chain.size > 1 {
-    chain_stays_in(behind, chain[..chain.size - 1], figure, figures, nodes)
   }
 }

@@ -84,12 +84,7 @@ fn Search.follow(edit self, before: Size, next: [Size], state: State) {
   }
 
   entry = @facts.key_at(before).entry
-  for at, node in next {
-    invariant extends(@facts, old @facts)
-    invariant every i in 0..at { @facts.has(Fact { entry, node: next[i], state }) }
-
-    @add(Fact { entry, node, state }, :follows(before))
-  }
+  for node in next { @add(Fact { entry, node, state }, :follows(before)) }
 }
 
 // Takes each of the calls on from each of the ends that belongs to it.

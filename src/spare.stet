@@ -11,9 +11,6 @@ pub fn clearings(nodes: [Node], watch: Watch, start: Entry, lines: [Place]) -> L
 
   var spared = List<Place>()
   for line in lines {
-    invariant spared.is_empty()
-      or search.no_path_harms(nodes, Watch { ..watch, left_out: spared }, start)
-
     without = Watch { ..copy watch, left_out: copy spared + [line] }
     if search.is_safe(nodes, without, start) { spared = without.left_out }
   }

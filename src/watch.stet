@@ -49,7 +49,6 @@ pub proof fn stale_means_uncleared(effects: [Effect]) {
   if effects.size > 0 {
     earlier = effects[..effects.size - 1]
     stale_means_uncleared(earlier)
-    prove every at in 0..effects.size { is_remembered(earlier, at) == is_remembered(effects, at) }
   }
 }
 

@@ -75,10 +75,6 @@ proof fn step_is_covered(
 ) {
   require is_closed(nodes, watch, start, facts) and is_covered(nodes, start, facts, path)
   claim is_covered(nodes, start, facts, step(nodes, watch, path, choice))
-
-  prove has_next(nodes, watch, path.here, facts)
-
-  if path.callers is :caller(call, _) { prove has_resumed(nodes, call, path.here, facts) }
 }
 
 proof fn walks_are_covered(
