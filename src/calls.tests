@@ -132,3 +132,9 @@ test "a helper that remembers for its callers keeps their figures apart" {
     """
   expect built_on(code) == "benefit(left, salary, years) years(left)"
 }
+
+test "showing the object may recalculate a figure" {
+  show = each("print(self)", "message = f'\{self}'")
+  code = method("del self.benefit\n{show}\nself.salary = x")
+  expect forgets("{code}    def __str__(self): return str(self.benefit)") == "f: benefit"
+}

@@ -74,3 +74,24 @@ test "removing a name that isn't known is neither a change nor a clearing" {
 test "a name needn't be valid text" {
   expect forgets(method(`setattr(self, "\ud800", f("\ud800"))`)) == "f: years, benefit"
 }
+
+test "a helper may clear every name when it's given none" {
+  default = each("for n in names or ALL:", "if not names: names = ALL\n    for n in names:")
+  code = member("""
+    def every(self): self.left = 1; self._forget()
+    def one(self): self.left = 1; self._forget("years")
+    def _forget(self, *names):
+        {default} self.__dict__.pop(n, None)
+    """)
+  expect forgets("{code}ALL = ('years', 'benefit')") == "one: benefit"
+}
+
+test "a loop may look for every cached_property, but a class's namespace has only its own" {
+  own = "for name, each in vars(type(self)).items():\n    if isinstance(each, cached_property):"
+  inherited = "for name in list(self.__dict__):\n    if isinstance(getattr(type(self), name, None), cached_property):"
+  subclass =
+    "class Officer(Member):\n    @cached_property\n    def bonus(self): return self.benefit"
+  expect forgets(method("self.left = x\n{own} self.__dict__.pop(name, None)") + subclass)
+    == "f: years, benefit"
+  expect forgets(method("self.left = x\n{inherited} del self.__dict__[name]") + subclass) == ""
+}

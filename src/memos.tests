@@ -6,6 +6,7 @@ table Style | body: Str                                        | clearing: Str  
   none_test | "if self._t is None: self._t = CALC\nreturn self._t" | "self._t = None"                               | "self._t = 0"
   early     | "if self._t is not None: return self._t\nt = CALC\nself._t = t\nreturn t" | "self._t = None"          | "t = None"
   falsy     | "if not self._t: self._t = CALC\nreturn self._t" | "self._t = 0"                                      | "self._t += 1"
+  or_else   | "self._t = self._t or CALC\nreturn self._t"      | "self._t = None"                                   | "self._t = 1"
   sentinel  | "if self._t is _UNSET: self._t = CALC\nreturn self._t" | "self._t = _UNSET"                           | "self._t = None"
   missing   | "if not hasattr(self, '_t'): self._t = CALC\nreturn self._t" | "if hasattr(self, '_t'): del self._t"  | "self._t = None"
   fetched   | "if (t := getattr(self, '_t', None)) is None: t = self._t = CALC\nreturn t" | "if self._t is not None: self._t = None" | "if self._t: self._t = None"

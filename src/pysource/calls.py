@@ -189,7 +189,7 @@ def _bind(function, arguments, keywords):
         defaults = [*zip(reversed(function.positional), reversed(signature.defaults)),
                     *zip([each.arg for each in signature.kwonlyargs], signature.kw_defaults)]
         bound = dict.fromkeys(function.parameters, UNKNOWN) | {name: constant_of(node) for name, node in defaults}
-        if signature.vararg and (rest := arguments[len(function.positional):]):
-            bound[signature.vararg.arg] = collection_of(rest)
+        if signature.vararg:
+            bound[signature.vararg.arg] = collection_of(arguments[len(function.positional):])
     bound |= zip(function.positional, arguments)
     return bound | {name: value for name, value in keywords.items() if name in bound}

@@ -59,6 +59,7 @@ class Module:
         self.renamed = {alias.asname: alias.name for node in imports for alias in node.names if alias.asname}
         self._imports = [node for node in imports if isinstance(node, ast.ImportFrom)]
         definitions = [node for node in statements if isinstance(node, ast.ClassDef)]
+        _spell_out_defaults(statements)
         if re.search(rb"\b__\w*[^\W_]_?\b", code):
             for node in reversed(definitions):
                 _mangle(node)
@@ -85,6 +86,18 @@ class Module:
 
     def nearness(self, other):
         return len(os.path.commonprefix([self.path.parts, other.path.parts]))
+
+
+def _spell_out_defaults(statements):
+    """Rewrites `self.x = self.x or y` as `if not self.x: self.x = y`, which is a memo's usual form."""
+    for parent in statements:
+        for at, node in enumerate(getattr(parent, "body", [])):
+            match node:
+                case ast.Assign(targets=[ast.Attribute() as target], value=ast.BoolOp(op=ast.Or(), values=[old, new])):
+                    if ast.unparse(target) == ast.unparse(old):
+                        node.value = new
+                        test = ast.copy_location(ast.UnaryOp(ast.Not(), old), old)
+                        parent.body[at] = ast.copy_location(ast.If(test, [node], []), node)
 
 
 def _mangle(cls):

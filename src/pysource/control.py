@@ -135,13 +135,7 @@ class ControlWalker:
     def for_each(self, target, iterable, body, finish):
         collection = self.evaluate(iterable)
         if isinstance(collection.exactly, Items) and all(map(_is_worth_a_round, collection.exactly.values)):
-            with self.block() as broken:
-                for value in collection.exactly.values:
-                    with self.round(broken):
-                        self.assign(target, value)
-                        body()
-                finish()
-            return
+            return self.write_out_loop(target, collection.exactly.values, body, finish)
         item = self.item_of(iterable, collection)
 
         def go_round(finished):
@@ -154,6 +148,14 @@ class ControlWalker:
 
         self.repeat(go_round, finish)
 
+    def write_out_loop(self, target, values, body, finish):
+        with self.block() as broken:
+            for value in values:
+                with self.round(broken):
+                    self.assign(target, value)
+                    body()
+            finish()
+
     def run(self, statements):
         for statement in statements:
             getattr(self, f"run_{type(statement).__name__}", self.run_other)(statement)
@@ -161,7 +163,19 @@ class ControlWalker:
     def run_other(self, node):
         """Imports, declarations and nested classes do nothing to the object."""
 
+    def known_truth(self, test):
+        """Returns how a plain test of a variable comes out, or None if that isn't known."""
+        match test:
+            case ast.UnaryOp(op=ast.Not()):
+                return {True: False, False: True}.get(self.known_truth(test.operand))
+            case ast.Name():
+                known = self.locals.get(test.id).exactly
+                return bool(known.values) if isinstance(known, Items) else None
+        return None
+
     def run_If(self, node):
+        if (truth := self.known_truth(node.test)) is not None:
+            return self.run(node.body if truth else node.orelse)
         with self.block() as done:
             rest = [node]
             # The steps of an `elif` come after those of its `if`, so a long chain isn't deep.

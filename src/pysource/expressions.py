@@ -77,6 +77,7 @@ class ExpressionWalker(ControlWalker):
 
     def evaluate_FormattedValue(self, node):
         value, *_ = self.evaluate_all(filter(None, (node.value, node.format_spec)))
+        self.show(node, value)
         return value if node.conversion == -1 and not node.format_spec else UNKNOWN
 
     def evaluate_Dict(self, node):
@@ -118,6 +119,8 @@ class ExpressionWalker(ControlWalker):
         return any_of(values)
 
     def evaluate_BoolOp(self, node):
+        if len(node.values) == 2 and (truth := self.known_truth(node.values[0])) is not None:
+            return self.evaluate(node.values[truth == isinstance(node.op, ast.And)])
         outer, self.tested = self.tested, []
         with self.block() as settled:
             for operand in node.values[:-1]:
@@ -131,8 +134,8 @@ class ExpressionWalker(ControlWalker):
 
         def nest(generators):
             if not generators:
-                items.extend(self.evaluate_all([node.key, node.value] if isinstance(node, ast.DictComp) else [node.elt]))
-                return
+                parts = [node.key, node.value] if isinstance(node, ast.DictComp) else [node.elt]
+                return items.extend(self.evaluate_all(parts))
 
             def body():
                 for test in generators[0].ifs:

@@ -22,7 +22,8 @@ class FieldWalker(StoreWalker):
 
     def may_lack(self, base, name):
         if isinstance(base.exactly, Owner):
-            return not (name in ("__dict__", "__class__") or self.tracer.family.lookup(name) or self.is_keyed_store(Slot(name)))
+            is_built_in = name in ("__dict__", "__class__")
+            return not (is_built_in or self.tracer.family.lookup(name) or self.is_keyed_store(Slot(name)))
         return not isinstance(base.exactly, Method)
 
     def attribute(self, node, base, name, is_read=True):
@@ -33,7 +34,8 @@ class FieldWalker(StoreWalker):
             setter = self.tracer.family.lookup(owner.function.name, "setter", owner.owner.skip)
             return callable_value(Method(setter, owner.owner)) if setter else UNKNOWN
         if not isinstance(owner, Owner):
-            if is_read and base.holders() and (changer := self.tracer.neighbors.changer_of(name)):
+            changer = not self.tracer.family.lookup(name) and self.tracer.neighbors.changer_of(name)
+            if changer and is_read and base.holders():
                 self.act(node, Action.relies_on(f"{quoted(node)}, which {changer} can change from outside this object"))
             return base.inside()
         if name in ("__dict__", "__class__"):
@@ -104,6 +106,10 @@ class FieldWalker(StoreWalker):
         if collection == SELF:
             collection = self.call_special(node, SELF, "__iter__") or self.own_items(node)
         return collection.inside()
+
+    def show(self, node, value):
+        if value == SELF and not any(self.call_special(node, SELF, name) for name in ("__str__", "__repr__")):
+            self.act(node, Action.reads(Ingredient.any_field))
 
     def own_items(self, node, is_read=True):
         """Returns the items of an object that inherits from a collection."""

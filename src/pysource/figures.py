@@ -76,8 +76,9 @@ def _decorated(function):
             if name in PROPERTY_CACHES:
                 figure.slot = Slot(function.name)
                 figure.marks = [Mark(figure.slot)]
-                if isinstance(only := function.node.body[-1], ast.Return) and only.value and len(function.node.body) == 1:
-                    figure.formulas = {ast.dump(only.value)}
+                match function.node.body:
+                    case [ast.Return(value=ast.expr() as answer)]:
+                        figure.formulas = {ast.dump(answer)}
             return figure
     return None
 

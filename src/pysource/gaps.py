@@ -32,7 +32,8 @@ def _unknown_caches(family, figures):
     for function in family.members.values():
         for name in _strange_decorators(function, figures):
             if CACHE_NAME.search(name):
-                yield _gap(function.module, function.node, f"@{name} may be a cache, or clear one, in a way that isn't recognized")
+                text = f"@{name} may be a cache, or clear one, in a way that isn't recognized"
+                yield _gap(function.module, function.node, text)
         for name, node in [] if function.is_constructor else function.once(_cache_fillings):
             if name not in seen:
                 seen.add(name)

@@ -1,5 +1,6 @@
 """Follows calls of built-in functions and of library code, which are known by their names."""
 import ast
+import re
 
 from stet import Action, Ingredient
 
@@ -44,6 +45,29 @@ class LibraryWalker(FieldWalker):
                 self.clear(node, figure)
             return UNKNOWN if emptied else None
         return None
+
+    def run_For(self, node):
+        """Follows a loop that looks for every cached_property, and is sure to find each of them."""
+        match node:
+            case ast.For(body=[ast.If(test=ast.Call(func=ast.Name(id="isinstance"), args=[_, kind]), orelse=[])]):
+                figures = self.properties_listed_by(node.iter, self.function.module.original_name(kind))
+            case _:
+                figures = None
+        if not figures:
+            return super().run_For(node)
+        name = node.target.elts[0] if isinstance(node.target, ast.Tuple) else node.target
+        names = [Value(Constant(figure.slot.attribute)) for figure in figures]
+        self.write_out_loop(name, names, lambda: self.run(node.body[0].body), lambda: self.run(node.orelse))
+
+    def properties_listed_by(self, iterable, kind):
+        figures = [f for f in self.tracer.figures if f.kept_by == f"@{kind}" and f.slot]
+        code = re.sub(r"^(?:list|tuple)\((.*)\)$", r"\1", ast.unparse(iterable))
+        code = re.sub(r"\.(items|keys)\(\)$", "", code).replace("self.__class__", "type(self)")
+        if code in ("vars(type(self))", "type(self).__dict__"):
+            # A class's own namespace doesn't have what it inherits.
+            return [figure for figure in figures if figure.decorated.owner is self.tracer.family.lineage[0]]
+        everywhere = ("self.__dict__", "vars(self)", "dir(self)", "dir(type(self))", "inspect.getmembers(type(self))")
+        return figures if code in everywhere else None
 
     def call_reflection(self, node, name, owner, key=UNKNOWN, value=UNKNOWN, *_):
         """Follows a built-in function that looks into the object, and returns None for any other."""

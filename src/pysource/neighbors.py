@@ -31,7 +31,7 @@ class Neighbors:
         functions = {name: f for (name, role), f in family.members.items() if role == "get" and not f.is_constructor}
         uses = {name: function.once(_used_fields) for name, function in functions.items()}
         changes = {name: function.once(_changed_fields) - stores for name, function in functions.items()}
-        changers = {field: f"{functions[name].owner.name}.{name}" for name in functions for field in sorted(changes[name])}
+        changers = {field: f"{f.owner.name}.{name}" for name, f in functions.items() for field in changes[name]}
         self._changers |= changers
         for name in functions:
             behind = _closure(name, uses)

@@ -56,15 +56,16 @@ def meaning_of(node, meaning):
             return Slot(node.attr)
         case ast.Call(func=ast.Name(id="getattr"), args=[base, name, *_]) if of(base) == SELF.exactly:
             return entry_of(VARS.exactly, of(name))
-        case ast.Subscript(value=base, slice=key) | ast.Call(func=ast.Attribute(value=base, attr="get"), args=[key, *_]):
+        case (ast.Subscript(value=base, slice=key)
+              | ast.Call(func=ast.Attribute(value=base, attr="get"), args=[key, *_])):
             return entry_of(of(base), of(key))
     return None
 
 
 def entry_of(container, key):
     """Returns the slot that `container[key]` is, given exactly what the two are."""
-    if container == VARS.exactly and isinstance(key, Constant) and isinstance(key.value, str) and key.value.isprintable():
-        return Slot(key.value)
+    if container == VARS.exactly and isinstance(key, Constant) and isinstance(key.value, str):
+        return Slot(key.value) if key.value.isprintable() else None
     if isinstance(container, Slot) and container.key is None:
         return Slot(container.attribute, key if isinstance(key, Constant) else ANY_KEY)
     return None

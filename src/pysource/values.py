@@ -140,8 +140,10 @@ def from_outside(function):
 class Locals:
     def __init__(self, values, shared):
         self._shared = shared  # the names that other functions may assign to
-        self.values = {name: replace(value, exactly=None) if name in shared else value for name, value in values.items()}
+        self.values = {}
         self._assignments = []
+        for name, value in values.items():
+            self.bind(name, value)
 
     def get(self, name):
         return self.values.get(name, UNKNOWN)
