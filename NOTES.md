@@ -9,6 +9,9 @@
   after a call could ever count.
 - **Must a private helper clear what it changes?** Not if the class calls it: it's then judged as a
   part of each caller.
+- **Should one class's methods be checked against another's figures,** as when a plan's rate is
+  behind a member's benefit? They aren't, since the source doesn't say which objects hold which. It's
+  listed under "Not followed", and doesn't change the exit code.
 
 ## Rules that must always hold
 1. A change makes every figure that's built on it stale, however indirectly.
@@ -17,3 +20,40 @@
 4. Changing a list or a dictionary in place, as by appending, counts as changing it.
 5. Taking out all the clearings that are called unnecessary for a method never leaves a figure stale.
 6. The code that's checked is never run or changed, and a file that can't be read never passes.
+
+## Other rules
+Paths
+- Every branch may be taken, unless its test is of a constant, such as a helper's `clear=False`. So
+  `if changed: clear()` is reported, even if `changed` is set beside each change.
+- Any figure may be remembered when a method starts, except in a constructor.
+- The caller may use any figure at a `yield`. Other tasks aren't assumed to at an `await`.
+- `raise NotImplementedError` stands for a subclass's code, and counts as a return.
+- For each change and figure, one short path is shown to each `return` or `raise`, and to each line
+  that's the first to use the stale figure. Exceptions that come out of helpers share one path.
+- A method or a closure that's kept as a callback is checked on its own, even if it's private.
+
+Figures
+- A lazily set field isn't a figure if it's only given a constant, an empty collection or a
+  parameter. Nor is a public one that other methods also work out values for.
+- A flag guards a figure only if it's named like one, as `_dirty`, `_stale` and `_is_valid` are.
+- A figure that passes `self` to unknown code, or reads a field by a computed name, is built on every
+  field. One that only adds to a field, such as a counter or a log, isn't built on that.
+- Clearing a figure that's built on no field counts as changing it, for those built on it.
+
+Changes and clearings
+- A field changes as a whole: `self.plan.name = x` makes a figure that reads `self.plan.rate` stale.
+- `self.history.record(x)` is a change if every method named `record` in the files changes its object.
+- `setattr` with a computed name changes every field. Removing a computed name, or one computed key
+  of a cache, clears nothing.
+- Setting a figure by hand makes those built on it stale, and isn't a clearing, unless it's set by
+  the very expression that the figure uses. So `self.x = None` doesn't clear a `cached_property`.
+- `del self.x` counts though it raises if `x` isn't remembered. Inside a `try`, it may skip the rest.
+- Using a figure counts as recalculating all those behind it. So does `hasattr` on a `cached_property`.
+- No clearing is called unnecessary in a constructor, in a method that only clears, for a figure that
+  the method forgets, or where unknown code may have changed an ingredient.
+
+Files
+- In a folder, hidden folders and site-packages are skipped, and a link mustn't lead outside it.
+- A file or a class that can't be read, as when it's nested hundreds deep, is named on standard
+  error, and the rest are still checked. Finding no Python file is an error too.
+- Unnecessary clearings don't change the exit code.

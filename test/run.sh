@@ -28,6 +28,10 @@ END
 expect_exit 0 "$PROGRAM" plan
 expect_text out 'Member (plan/member.py:1)'
 
+echo '    def add(self, period): self.periods.append(period)' >> plan/member.py
+expect_exit 1 "$PROGRAM" plan/member.py
+expect_text out 'add leaves years stale'
+
 expect_exit 2 "$PROGRAM" missing
 expect_text err 'no such file or folder'
 

@@ -9,7 +9,7 @@ from .classes import Function
 from .library_calls import LibraryWalker
 from .syntax import names_in
 from .values import (
-    SELF, TYPE, UNKNOWN, VARS, Closure, Constant, Items, Method, Owner, Value, any_of, callable_value,
+    SELF, TYPE, UNKNOWN, VARS, Closure, Constant, Items, Method, Value, any_of, callable_value,
     collection_of, constant_of, from_outside,
 )
 
