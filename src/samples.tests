@@ -112,3 +112,8 @@ pub fn unnecessary(code: Str) -> List<Text> {
 pub fn gaps(code: Str) -> List<Text> {
   check(code).flat_map(found => found.gaps.map(gap => "{gap.place.line} {gap.text}"))
 }
+
+// Returns the whole report on one file.
+pub fn printed(path: Str, code: Str) -> Text {
+  report.text(check_files([(path, code)]), [Source { path, code: [] }])
+}
