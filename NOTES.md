@@ -1,18 +1,5 @@
 # Notes
 
-## Open questions
-- **Is a figure that's used between a change and its clearing a fault?** The spec only speaks of a
-  recalculation *before* the change. It's reported, since the method gets the old answer, and may
-  store another figure that's worked out from it.
-- **Is an exception a path?** A `raise` or an `assert` is. So is a call that fails inside a `try`
-  which catches it. A call that fails and that nothing catches isn't, or no clearing that comes
-  after a call could ever count.
-- **Must a private helper clear what it changes?** Not if the class calls it: it's then judged as a
-  part of each caller.
-- **Should one class's methods be checked against another's figures,** as when a plan's rate is
-  behind a member's benefit? They aren't, since the source doesn't say which objects hold which. It's
-  listed under "Not followed", and doesn't change the exit code.
-
 ## Rules that must always hold
 1. A change makes every figure that's built on it stale, however indirectly.
 2. A method passes only if no path through it leaves a stale figure behind, or uses one.
@@ -20,9 +7,16 @@
 4. Changing a list or a dictionary in place, as by appending, counts as changing it.
 5. Taking out all the clearings that are called unnecessary for a method never leaves a figure stale.
 6. The code that's checked is never run or changed, and a file that can't be read never passes.
+7. No clearing of a figure is called unnecessary for a method that may change it, going by names.
+8. A method that may change a figure, and never clears it, is always mentioned in the report.
+9. Guesses from names never alter the tables, the paths that forget or the exit code.
 
 ## Other rules
 Paths
+- Using a figure between a change and its clearing is a fault.
+- A `raise` or an `assert` is a path. So is a call that fails inside a `try` which catches it. A call
+  that fails and that nothing catches isn't.
+- A private helper that the class calls is judged as a part of each caller, and not on its own.
 - Every branch may be taken, unless its test is of a constant, such as a helper's `clear=False`. So
   `if changed: clear()` is reported, even if `changed` is set beside each change.
 - Any figure may be remembered when a method starts, except in a constructor.
@@ -41,6 +35,8 @@ Figures
 - Clearing a figure that's built on no field counts as changing it, for those built on it.
 
 Changes and clearings
+- One class's methods aren't checked against another's figures. A change to another object is only
+  mentioned, under "Not followed".
 - A field changes as a whole: `self.plan.name = x` makes a figure that reads `self.plan.rate` stale.
 - `self.history.record(x)` is a change if every method named `record` in the files changes its object.
 - `setattr` with a computed name changes every field. Removing a computed name, or one computed key
