@@ -2,6 +2,7 @@
 import ./flow { Node }
 import ./gaps
 import ./ingredients { Ingredients }
+import ./names { Guess, Usage }
 import ./outline { Class, Gap, Method }
 import ./search { Entry }
 import ./spare
@@ -30,13 +31,14 @@ pub data Spare {
 }
 
 // `forgets` has the figures that any of the changes forgets, and `paths` says how, with the figures
-// that each path forgets.
+// that each path forgets. `guesses` has what the method may change besides, going by names.
 pub data Verdict {
   method: Method,
   forgets: List<Size>,
   changes: List<Change>,
   paths: Map<Story, List<Size>>,
   unnecessary: List<Spare>,
+  guesses: Set<Guess>,
 }
 
 // `built_on` has an item for each of the class's figures, and `verdicts` for each of its methods.
@@ -47,11 +49,18 @@ pub data Findings {
   gaps: List<Gap>,
 }
 
-pub fn of(class: Class) -> Findings {
+pub fn of(class: Class, usages: [Usage]) -> Findings {
   nodes = flow.graph_of(class.routines)
   built_on = class.figures.map(figure => ingredients.of(figure, class.figures, nodes))
   watches = List.filled_by(class.figures.size, figure => watch.of(figure, built_on))
-  var verdicts = class.methods.map(method => judge(method, class, nodes, watches))
+  named = List.filled_by(class.figures.size, figure => {
+    names.read_by(usages_behind(figure, class, watches), usages)
+  })
+
+  var verdicts = class.methods.map(method => {
+    judge(method, class, nodes, watches, names.guesses(method.usage, named, usages))
+  })
+
   needs = needed_clearings(verdicts, nodes)
   for edit verdict in verdicts {
     for edit clearing in verdict.unnecessary {
@@ -66,12 +75,24 @@ pub fn Findings.faulty_methods(self) -> Int {
   @verdicts.count(verdict => not verdict.forgets.is_empty())
 }
 
+// Returns the usages of the figure's calculation, and those of the figures that it's built on.
+fn usages_behind(figure: Size, class: Class, watches: [Watch]) -> List<Size> {
+  behind = watches.filter(watched => watched.figure == figure or watched.users.has(figure))
+  behind.flat_map(watched => class.figures[watched.figure].usages)
+}
+
 // Unless the object is new, any figure may be remembered when a method starts.
 fn entry_of(method: Method) -> Entry {
   Entry { routine: method.routine, state: if method.is_constructor { :empty } else { :fresh } }
 }
 
-fn judge(method: Method, class: Class, nodes: [Node], watches: [Watch]) -> Verdict {
+fn judge(
+  method: Method,
+  class: Class,
+  nodes: [Node],
+  watches: [Watch],
+  guesses: Set<Guess>,
+) -> Verdict {
   claim every figure, watched in watches {
     result.forgets.has(figure) or search.no_path_harms(nodes, watched, entry_of(method))
   }
@@ -94,14 +115,15 @@ fn judge(method: Method, class: Class, nodes: [Node], watches: [Watch]) -> Verdi
   var unnecessary = List<Spare>()
   if not method.is_constructor and does_more_than_clear(reached, nodes) {
     for watched in watches {
-      if not forgets.has(watched.figure) {
+      may_change = guesses.any(guess => guess.figure == watched.figure)
+      if not forgets.has(watched.figure) and not may_change {
         unnecessary.append(spare_in(reached, nodes, watched, start))
       }
     }
   }
 
   unnecessary.sort_by(clearing => (clearing.place.file, clearing.place.line))
-  Verdict { method, forgets, changes, paths, unnecessary }
+  Verdict { method, forgets, changes, paths, unnecessary, guesses }
 }
 
 fn forgotten_figures(nodes: [Node], watches: [Watch], start: Entry) -> List<Size> {

@@ -10,6 +10,7 @@ from pysource.figures import find_figures
 from pysource.neighbors import Neighbors
 from pysource.project import Family, Project
 from pysource.tracer import Tracer
+from pysource.usages import Usages
 from stet import Outline, Place, Problem
 
 # Each method in a chain of calls takes about ten frames to follow. The work has
@@ -44,14 +45,14 @@ def _outline(sources):
             family = Family(cls, project)
             families.append((family, find_figures(family)))
 
-    neighbors = Neighbors(families)
+    neighbors, usages = Neighbors(families), Usages(project)
     for family, figures in families:
         cls = family.lineage[0]
         with _reporting(problems, cls.module.file, cls.node.lineno):
-            described = Tracer(family, figures, neighbors).describe()
+            described = Tracer(family, figures, neighbors, usages).describe()
             if described.figures or described.gaps:
                 classes.append(described)
-    return Outline(classes, problems)
+    return Outline(classes, usages.build(), problems)
 
 
 @contextmanager

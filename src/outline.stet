@@ -1,14 +1,17 @@
 // What Python's ast finds in the source files. outline.py answers the port.
+import ./names { Usage }
 import ./steps { Ingredient, Place, Routine }
 
 pub data Source { path: Text, code: List<u8> }
 
 // A remembered value. `kept_by` says how it's remembered, such as "@cached_property".
-// `calculations` are the positions of the routines that work it out.
-pub data Figure { name: Text, kept_by: Text, calculations: List<Size> }
+// `calculations` are the positions of the routines that work it out, and `usages` are those of the
+// same code in the outline's list.
+pub data Figure { name: Text, kept_by: Text, calculations: List<Size>, usages: List<Size> }
 
-// A method that outside code may call. `routine` is a position in its class's list.
-pub data Method { name: Text, routine: Size, is_constructor: Bool }
+// A method that outside code may call. `routine` is a position in its class's list, and `usage` is
+// one in the outline's.
+pub data Method { name: Text, routine: Size, usage: Size, is_constructor: Bool }
 
 // Something that the check doesn't follow, and that a reader should look at.
 pub data Gap { place: Place, text: Text }
@@ -34,7 +37,7 @@ pub fn Class.name_of(self, ingredient: Ingredient) -> Text {
 pub data Problem { place: Place, message: Text }
 
 // `classes` has just those that remember something, or seem to.
-pub data Outline { classes: List<Class>, problems: List<Problem> }
+pub data Outline { classes: List<Class>, usages: List<Usage>, problems: List<Problem> }
 
 pub port Python {
   outline(sources: [Source]) readonly -> Outline

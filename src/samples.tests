@@ -8,7 +8,7 @@ fn check(code: Str) -> List<Findings> { check_files([("sample.py", code)]) }
 fn check_files(files: [(Str, Str)]) -> List<Findings> {
   parsed = Python.outline(files.map(((path, code)) => Source { path, code: copy code.bytes }))
   expect parsed.problems == []
-  parsed.classes.map(class => findings.of(class))
+  parsed.classes.map(class => findings.of(class, parsed.usages))
 }
 
 // Lists each figure with all that it's built on, as in "years(hired, left) pay(salary)".
@@ -116,4 +116,21 @@ pub fn gaps(code: Str) -> List<Text> {
 // Returns the whole report on one file.
 pub fn printed(path: Str, code: Str) -> Text {
   report.text(check_files([(path, code)]), [Source { path, code: [] }])
+}
+
+// Lists the figures that each method may change, going by names, as in "correct: 9 end -> years".
+pub fn may_change(code: Str) -> List<Text> { may_change_in([("sample.py", code)]) }
+
+pub fn may_change_in(files: [(Str, Str)]) -> List<Text> {
+  var entries = List<Text>()
+  for found in check_files(files) {
+    for verdict in found.verdicts {
+      for guess in verdict.guesses {
+        figure = found.class.figures[guess.figure].name
+        entries.push("{verdict.method.name}: {guess.site.line} {guess.name} -> {figure}")
+      }
+    }
+  }
+
+  entries.sorted()
 }

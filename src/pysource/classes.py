@@ -8,7 +8,9 @@ from functools import cached_property
 from pathlib import PurePath
 
 from .library import CONSTRUCTORS, MUTATORS
-from .syntax import FUNCTIONS, last_name, makes_collection, own_statements, parameters_of, statements_in, walk_scope
+from .syntax import (
+    FUNCTIONS, last_name, makes_collection, names_set_by, own_statements, parameters_of, statements_in, walk_scope,
+)
 
 # These keep the answer in the object's __dict__, under the method's name.
 PROPERTY_CACHES = {
@@ -42,6 +44,17 @@ def _constants(scope):
     return constants
 
 
+def _collections(statements):
+    """Returns the names that are seen to hold a list, a set or a dictionary."""
+    names = set()
+    for child in statements:
+        if isinstance(child, ast.Assign) and makes_collection(child.value):
+            names.update(map(last_name, child.targets))
+        elif isinstance(child, ast.AnnAssign) and any(map(makes_collection, (child.annotation, child.value))):
+            names.add(last_name(child.target))
+    return names
+
+
 class Module:
     def __init__(self, file, path, code):
         self.file = file
@@ -58,6 +71,10 @@ class Module:
         imports = [node for node in statements if isinstance(node, (ast.Import, ast.ImportFrom))]
         self.renamed = {alias.asname: alias.name for node in imports for alias in node.names if alias.asname}
         self._imports = [node for node in imports if isinstance(node, ast.ImportFrom)]
+        self.imported_modules = {
+            alias.asname or alias.name.partition(".")[0]
+            for node in imports if isinstance(node, ast.Import) for alias in node.names
+        }
         definitions = [node for node in statements if isinstance(node, ast.ClassDef)]
         _spell_out_defaults(statements)
         if re.search(rb"\b__\w*[^\W_]_?\b", code):
@@ -69,6 +86,18 @@ class Module:
     @cached_property
     def constants(self):
         return _constants(self._tree)
+
+    @cached_property
+    def variables(self):
+        declared = (node.names for node in statements_in(self._tree.body) if isinstance(node, ast.Global))
+        return names_set_by(self._tree.body)[0].union(*declared)
+
+    @cached_property
+    def collections(self):
+        return _collections(own_statements(self._tree.body))
+
+    def is_imported(self, name):
+        return name in self.imported_modules or bool(self.homes_of(ast.Name(name)))
 
     def original_name(self, node):
         """Returns the last name in an expression, as it was before any `import ... as`."""
@@ -110,10 +139,11 @@ def _mangle(cls):
 
 
 class Function:
-    def __init__(self, node, module, owner=None, name=None, wrappers=()):
+    def __init__(self, node, module, owner=None, name=None, wrappers=(), outer=None):
         self.node = node
         self.module = module
         self.owner = owner  # the Class that it's written in
+        self.outer = outer  # for a closure, the outermost Function around it
         self.name = name or node.name
         self.decorators = [*wrappers, *map(module.original_name, node.decorator_list)]
         self.is_property = any(name.endswith("property") or name in PROPERTY_CACHES for name in self.decorators)
@@ -169,13 +199,7 @@ class Class:
                 case ast.Assign(targets=[target], value=ast.Call() as call):
                     self._add_wrapped(last_name(target), call)
 
-        # The names of the fields that are seen to hold a list, a set or a dictionary.
-        self.collections = set()
-        for child in statements_in(node.body):
-            if isinstance(child, ast.Assign) and makes_collection(child.value):
-                self.collections.update(map(last_name, child.targets))
-            elif isinstance(child, ast.AnnAssign) and any(map(makes_collection, (child.annotation, child.value))):
-                self.collections.add(last_name(child.target))
+        self.collections = _collections(statements_in(node.body))
 
     @cached_property
     def constants(self):

@@ -4,6 +4,7 @@ from dataclasses import replace
 
 from stet import Action, Ingredient
 
+from .library import UNCALLED_MUTATORS
 from .slots import entry_of
 from .stores import StoreWalker
 from .syntax import quoted
@@ -13,8 +14,7 @@ from .values import SELF, TYPE, UNKNOWN, VARS, Constant, Items, Method, Owner, S
 class FieldWalker(StoreWalker):
     def evaluate_Attribute(self, node, is_read=True):
         base = self.evaluate(node.value) if is_read else self.refer(node.value)
-        if node.attr in ("append", "appendleft", "discard", "extend") and not self.is_store(base):
-            # It's taken without being called, as in `map(self.rows.append, rows)`.
+        if node.attr in UNCALLED_MUTATORS and not self.is_store(base):
             self.mutate(node, base)
         if is_read and "AttributeError" in self.caught and self.may_lack(base, node.attr):
             self.may_fail(node)

@@ -7,6 +7,8 @@ MUTATORS = {
     "rotate", "setdefault", "sort", "subtract", "symmetric_difference_update", "update",
     "__delitem__", "__setitem__",
 }
+# These count even if they're taken without being called, as in `map(self.rows.append, rows)`.
+UNCALLED_MUTATORS = {"append", "appendleft", "discard", "extend"}
 # These may fail when they're partly done.
 GRADUAL_MUTATORS = {"extend", "extendleft", "sort", "update"}
 # Functions, mostly of bisect, heapq and operator, that change their first argument.

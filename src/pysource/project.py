@@ -3,6 +3,7 @@ import ast
 from collections import ChainMap
 from functools import cached_property
 
+from .classes import Class, Function
 from .syntax import last_name
 
 # These bases bring no fields, and no methods that change any.
@@ -16,6 +17,12 @@ class Project:
         for module in modules:
             for definition in [*module.classes, *module.functions]:
                 self._definitions.setdefault(definition.name, []).append(definition)
+        self._members = {}  # by a name and one of ROLES
+        for cls in self.classes:
+            for key, function in cls.members.items():
+                if not function.is_constructor:
+                    self._members.setdefault(key, []).append(function)
+        self.collections = set().union(*(each.collections for each in [*modules, *self.classes]))
         self._lineages = {}
 
     def resolve(self, module, node, before=None):
@@ -30,6 +37,22 @@ class Project:
         found = [each for each in named if each is not before and not homes.isdisjoint(each.module.names)]
         # Of modules that have the same name, the importer means the nearest.
         return max(found, key=lambda each: module.nearness(each.module), default=None)
+
+    def meanings(self, module, node):
+        """Returns what `resolve` does in a list. If an import can't be traced, this goes by the name."""
+        name = module.original_name(node)
+        if name not in self._definitions and last_name(node) not in self._definitions:
+            return []
+        if definition := self.resolve(module, node):
+            return [definition]
+        source = node.value if isinstance(node, ast.Attribute) else node
+        return self._definitions.get(name, []) if module.is_imported(last_name(source)) else []
+
+    def functions_for(self, target):
+        """Returns what may run for a Function, a Class, or the pair of a name and one of ROLES."""
+        if isinstance(target, Class):
+            return [each for cls in self.lineage(target) for each in cls.members.values() if each.is_constructor]
+        return [target] if isinstance(target, Function) else self._members.get(target, [])
 
     def bases(self, cls):
         """Returns each base's expression, with its Class if that's in the files."""

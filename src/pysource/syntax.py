@@ -36,6 +36,29 @@ def parameters_of(function):
     return [node.arg for node in ast.iter_child_nodes(function.args) if isinstance(node, ast.arg)]
 
 
+def names_set_by(statements):
+    """Returns the variables that the statements assign to, and those that they declare as not theirs."""
+    names, declared, inner = set(), set(), set()
+    for node in walk_scope(statements):
+        match node:
+            case ast.Name(ctx=ast.Store() | ast.Del()) if node not in inner:
+                names.add(node.id)
+            case ast.comprehension():
+                inner.update(ast.walk(node.target))
+            case ast.Global() | ast.Nonlocal():
+                declared.update(node.names)
+    return names, declared
+
+
+def local_names(function):
+    if isinstance(function, ast.Lambda):
+        return set(parameters_of(function))
+    names, declared = names_set_by(function.body)
+    others = (*FUNCTIONS, ast.ClassDef, ast.ExceptHandler)
+    names.update(node.name for node in own_statements(function.body) if isinstance(node, others) and node.name)
+    return names.union(parameters_of(function)) - declared
+
+
 def names_in(node):
     return [inner.id for inner in ast.walk(node) if isinstance(inner, ast.Name)]
 

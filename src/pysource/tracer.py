@@ -12,7 +12,8 @@ from .values import UNKNOWN, Closure, Constant, Owner, Slot, Value, any_of, cons
 
 
 class Tracer:
-    def __init__(self, family, figures, neighbors):
+    def __init__(self, family, figures, neighbors, usages):
+        self.usages = usages
         self.neighbors = neighbors
         self.family = family
         self.figures = figures
@@ -43,7 +44,7 @@ class Tracer:
             if isinstance(node, ast.Lambda):
                 body = [ast.copy_location(ast.Return(node.body), node)]
                 definition = ast.copy_location(ast.FunctionDef("lambda", node.args, body, []), node)
-            self._nested[node] = Function(definition, outer.module, outer.owner)
+            self._nested[node] = Function(definition, outer.module, outer.owner, outer=outer.outer or outer)
         return self._nested[node]
 
     def routine(self, function, bound, statements=None, is_entry=False):
@@ -88,7 +89,8 @@ class Tracer:
         if function not in self._methods:
             self._methods[function] = None
             routine = self.routine(function, bound, is_entry=True)
-            self._methods[function] = stet.Method(name, routine, function.is_constructor)
+            usage = self.usages.of_code(self, function)
+            self._methods[function] = stet.Method(name, routine, usage, function.is_constructor)
 
     def methods(self):
         """Returns the methods that outside code calls. A private one that the class itself calls
@@ -111,7 +113,7 @@ class Tracer:
             stet.Figure(figure.name, figure.kept_by, [
                 self.routine(function, from_outside(function), statements)
                 for function, statements in figure.calculations
-            ])
+            ], [self.usages.of_code(self, *calculation) for calculation in figure.calculations])
             for figure in self.figures
         ]
         cls = self.family.lineage[0]

@@ -1,0 +1,39 @@
+// Guesses from names alone which changes outside an object's own fields may matter to a figure.
+import graph
+import ./steps { Place }
+
+// The attributes and module variables that some code reads and changes. `uses` has the positions of
+// the usages that it leads to. A class's own code has a usage with a `site` for each change that it
+// makes, and for each call on another object.
+pub data Usage { reads: List<Text>, changes: List<Text>, uses: List<Size>, site: Place? }
+
+// The code at `site` changes something of this name, and the figure may be built on that.
+pub data Guess { site: Place, figure: Size, name: Text }
+
+// Returns the names that these usages read, however indirectly.
+pub fn read_by(starts: [Size], usages: [Usage]) -> Set<Text> {
+  var found = Set<Text>()
+  for at in graph.reachable(starts, at => usages[at].uses) { found.extend(usages[at].reads) }
+  found
+}
+
+// `method` is the position of its usage, and `built_on` has the names that each figure reads.
+pub fn guesses(method: Size, built_on: [Set<Text>], usages: [Usage]) -> Set<Guess> {
+  var found = Set<Guess>()
+  for at in graph.reachable([method], at => if usages[at].site is none {
+    usages[at].uses
+  } else {
+    []
+  }) {
+    site = usages[at].site else continue
+    for behind in graph.reachable([at], from => usages[from].uses) {
+      for name in usages[behind].changes {
+        for figure, names in built_on {
+          if names.has(name) { found.add(Guess { site, figure, name }) }
+        }
+      }
+    }
+  }
+
+  found
+}

@@ -1,0 +1,128 @@
+// Which figures a method may change, going by names.
+import ./samples { may_change, may_change_in, indent, unnecessary }
+
+// A class whose figure gives this answer, and whose method f starts on line 5. `rest` may go on
+// with more methods, and then with the rest of the module.
+fn plan(answer: Str, body: Str, rest: Str = "") -> Text {
+  "class Plan:\n    @cached_property\n    def total(self): return {answer}\n"
+    + indent("def f(self, x):\n{indent(body)}")
+    + rest
+}
+
+test "assigning, deleting or changing in place counts, on any object" {
+  statement = each(
+    "x.rows = 1",
+    "self.rows = 1",
+    "self.current.rows += 1",
+    "del x[0].rows",
+    "x.rows.append(1)",
+    "x.rows[0][1] = 1",
+    "x.rows.get(0).clear()",
+    "heapq.heappush(x.rows, 1)",
+    "map(x.rows.append, x)",
+    "found = x.rows; found.sort()",
+    "found = x.rows; found += [1]",
+    "for row in sorted(x.rows): row.pop()",
+    "sorted(x, key=lambda y: y.rows.pop())",
+  )
+  expect may_change(plan("self.member.rows", statement)) == ["f: 5 rows -> total"]
+}
+
+test "reading a name, or changing a copy or another name, doesn't count" {
+  statement = each(
+    "print(x.rows)",
+    "rows = x; rows.append(1)",
+    "found = list(x.rows); found.sort()",
+    "found = x.rows; found += 1",
+    "x.rows[0].note = 1",
+    "x.member = 1",
+  )
+  expect may_change(plan("self.member.rows", statement)) == []
+}
+
+test "a module's variable counts, but not a local one that hides it, or a function's name" {
+  rest = "RATES = \{}\nmax = 1\n"
+  change = each("RATES[x] = 1", "global RATES; RATES = x", "global RATES; del RATES", "x.RATES = 1")
+  expect may_change(plan("RATES[1]", change, rest)) == ["f: 5 RATES -> total"]
+  expect may_change(plan("RATES[1]", "RATES = \{}; RATES[x] = 1", rest)) == []
+  expect may_change(plan("[RATES for RATES in self.a]", "RATES[x] = 1", rest)) == []
+  expect may_change(plan("RATES.clear", "[RATES for RATES in x]; RATES.pop()", rest)).size == 1
+  expect may_change(
+    plan("min(floor(max), g)", "x.min = x.floor = x.g = x.max = 1", "{rest}def g(): 1")
+  ) == ["f: 5 max -> total"]
+}
+
+test "a variable and a function are followed into another file" {
+  rates = "RATES = \{}\ndef rate(): return RATES[1]\ndef load(x): RATES.update(x)"
+  (header, answer, change) = each(
+    ("import rates", "rates.rate()", "rates.load(x)"),
+    ("from rates import load as put, RATES as R", "R[1]", "put(x)"),
+    ("from api import *", "rate()", "load(x)"),
+  )
+  expect may_change_in([("plan.py", plan(answer, change, header)), ("rates.py", rates)])
+    == ["f: 3 RATES -> total"]
+}
+
+test "the object's own fields don't go by names, however its helpers get at them" {
+  answer = each("self.rows", "self._rows()", "Plan._rows(self)", "rows_of(1, self)", "Plan.rows")
+  rest = "    def _rows(self): return self.rows\ndef rows_of(n, plan): return plan.rows"
+  expect may_change(plan(answer, "x.rows = 1", rest)) == []
+}
+
+test "a figure is built on what's read by the figures behind it, and by methods of the names it uses" {
+  rest = """
+        @cached_property
+        def behind(self): return Quote(self.member).pay
+    class Quote:
+        def __init__(self, member): self.age = member.age
+        @property
+        def pay(self): return self.pay + self.extra()
+        def unused(self): return self.title
+    class Other:
+        def extra(self): return self.plan.rate
+    """
+  expect may_change(plan("self.behind", "x.age = x.rate = x.title = 1", rest))
+    == ["f: 5 age -> behind", "f: 5 age -> total", "f: 5 rate -> behind", "f: 5 rate -> total"]
+}
+
+test "a change has its own line, or that of the call if it's made by another object" {
+  rest = """
+        def _own(self, x): x.a = 1
+    def plain(x):
+        x.b = 1
+        x.close()
+    class Period:
+        def close(self): deeper(self)
+        def _own(self, x): self.d = 1
+        @property
+        def last(self): return self.d
+        @last.setter
+        def last(self, x): self.e = x
+    def deeper(x): x.c = 1
+    """
+  answer = "[(p.a, p.b, p.c, p.d, p.e) for p in self.periods]"
+  expect may_change(plan(answer, "self._own(x); plain(x); x.last = 1", rest))
+    == ["f: 5 e -> total", "f: 6 a -> total", "f: 8 b -> total", "f: 9 c -> total"]
+}
+
+test "making an object changes nothing, unless its constructor changes something else" {
+  rest = "class Period:\n    def __init__(self, plan): self.end = 1; plan.rate = 1"
+  expect may_change(plan("self.p.end + self.p.rate", "Period(x)", rest)) == ["f: 5 rate -> total"]
+}
+
+test "a callback is judged on its own" {
+  rest = "    def __init__(self, x):\n        x.end = 1\n        self.g = lambda: x.rows.pop()"
+  expect may_change(plan("self.p.rows + self.p.end", "pass", rest))
+      .filter(line => line.starts_with("l"))
+    == ["lambda in __init__: 8 rows -> total"]
+}
+
+test "no clearing of a figure is unnecessary for a method that may change it" {
+  twice = "self.n = 1\ndel self.total\ndel self.total"
+  expect unnecessary(plan("self.p.end", "x.end = 1; {twice}")) == []
+  expect unnecessary(plan("self.p.end", "x.note = 1; {twice}")).size == 2
+
+  rest = "    def g(self): self.n = 1; del self.total"
+  expect unnecessary(plan("self.p.end", "x.end = 1; self.g()", rest))
+    == ["g: 6 total, unaffected, for f"]
+}

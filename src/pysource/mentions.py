@@ -1,0 +1,249 @@
+"""Notes the names that one function reads and changes, and the calls that it makes.
+
+None of this depends on which object the function runs on, so each function is walked only once.
+"""
+import ast
+import builtins
+from contextlib import contextmanager
+from dataclasses import dataclass, field
+from enum import Enum
+
+from . import library
+from .classes import Class
+from .expressions import ExpressionWalker
+from .syntax import local_names, makes_collection
+from .values import UNKNOWN, Value, any_of
+
+Kind = Enum("Kind", "READS CHANGES")
+SUPER = "super()"
+
+
+@dataclass(frozen=True)
+class Parameter:
+    name: str
+
+
+@dataclass(frozen=True)
+class Touch:
+    """A read or a change of an attribute, or of a module's variable."""
+    node: ast.AST
+    kind: Kind
+    name: str
+    base: object = None  # exactly what it's an attribute of, such as a Parameter, a Class or SUPER
+
+
+@dataclass(eq=False)
+class Call:
+    """Naming a function or an attribute counts as a call, since it may be a callback or a property."""
+    node: ast.AST
+    target: object  # a module's Function, a Class, or the pair of an attribute's name and one of ROLES
+    base: object  # as in a Touch
+    # Values by position or by keyword. What comes before the dot is at 0, and the rest start at 1.
+    arguments: dict = field(default_factory=dict)
+
+
+def _named(name):
+    return Value(None, frozenset({(name, 0)}))
+
+
+class Mentions(ExpressionWalker):
+    """Here the parts of a Value are the names that it goes by. The steps aren't used."""
+
+    def __init__(self, function, project):
+        super().__init__(None, function, {})
+        self.project = project
+        self.touches = set()
+        self.calls = {}
+        self.globals = set()
+        self.run_body(function.node, {name: Value(Parameter(name)) for name in function.parameters})
+
+    def run_body(self, node, bound):
+        names = local_names(node)
+        with self.locals.maybe(), self.locals.hiding(names):
+            for name in names:
+                self.locals.bind(name, bound.get(name, UNKNOWN))
+            self.evaluate(node.body) if isinstance(node, ast.Lambda) else self.run(node.body)
+
+    def touch(self, node, kind, name, base=UNKNOWN):
+        self.touches.add(Touch(node, kind, name, base.exactly))
+
+    def mutate(self, node, value):
+        for name, depth in value.parts:
+            if depth == 0:
+                self.touch(node, Kind.CHANGES, name)
+
+    def call(self, node, target, base=UNKNOWN, arguments=None):
+        call = self.calls.setdefault((node, target, base.exactly), Call(node, target, base.exactly))
+        for key, value in ({0: base} | (arguments or {})).items():
+            call.arguments[key] = call.arguments.get(key, value).merge(value)
+        return UNKNOWN
+
+    # Variables
+
+    def run_Global(self, node):
+        self.globals.update(node.names)
+
+    def evaluate_Name(self, node, is_read=True):
+        if node.id in self.locals.values:
+            return self.locals.get(node.id)
+        module = self.function.module
+        if node.id not in module.variables:
+            if definitions := self.project.meanings(module, node):
+                return self.mention(node, definitions)
+            if hasattr(builtins, node.id) or node.id in module.imported_modules:
+                return UNKNOWN
+        name = module.original_name(node)
+        if is_read:
+            self.touch(node, Kind.READS, name)
+        return _named(name)
+
+    def mention(self, node, definitions):
+        for definition in definitions:
+            if not isinstance(definition, Class):
+                self.call(node, definition)
+        return any_of([Value(definition) for definition in definitions])
+
+    def refer(self, node):
+        return self.evaluate_Name(node, is_read=False) if isinstance(node, ast.Name) else super().refer(node)
+
+    def assign(self, target, value):
+        if isinstance(target, ast.Name) and target.id in self.globals:
+            self.touch(target, Kind.CHANGES, target.id)
+        else:
+            super().assign(target, value)
+
+    def delete(self, target):
+        if isinstance(target, ast.Name):
+            self.assign(target, UNKNOWN)
+        super().delete(target)
+
+    def run_AugAssign(self, node):
+        before, added = self.refer(node.target), self.evaluate(node.value)
+        # `rows += ...` changes a list in place, but `count += ...` leaves the old number alone.
+        if makes_collection(node.value) or any(name in self.project.collections for name, _ in before.parts):
+            self.mutate(node.target, before)
+        self.assign(node.target, Value(None, before.parts).merge(added.copied()))
+
+    # Attributes and items
+
+    def definitions_named_by(self, node):
+        """Returns the functions or classes that `name` or `module.name` may be."""
+        root = node
+        while isinstance(root, ast.Attribute):
+            root = root.value
+        is_global = isinstance(root, ast.Name) and root.id not in self.locals.values
+        return self.project.meanings(self.function.module, node) if is_global else []
+
+    def evaluate_Attribute(self, node, is_read=True):
+        base = self.evaluate(node.value) if is_read else self.refer(node.value)
+        if node.attr in library.UNCALLED_MUTATORS:
+            self.mutate(node, base)
+        value = self.attribute(node, base, node.attr, is_read)
+        return Value(self.mention(node, self.definitions_named_by(node)).exactly or value.exactly, value.parts)
+
+    def attribute(self, node, base, name, is_read=True):
+        if name == "__class__":
+            return Value(base.exactly)
+        if is_read:
+            self.touch(node, Kind.READS, name, base)
+        return self.call(node, (name, "get"), base).merge(_named(name))
+
+    def set_attribute(self, node, base, name, value):
+        self.touch(node, Kind.CHANGES, name, base)
+        self.call(node, (name, "setter"), base, {1: value})
+
+    def delete_attribute(self, node, base, name):
+        self.touch(node, Kind.CHANGES, name, base)
+        self.call(node, (name, "deleter"), base)
+
+    def evaluate_Subscript(self, node, is_read=True):
+        base = self.evaluate(node.value) if is_read else self.refer(node.value)
+        self.evaluate(node.slice)
+        return base.copied() if isinstance(node.slice, ast.Slice) else base.inside()
+
+    def set_item(self, node, base, key, value):
+        self.mutate(node, base)
+
+    def delete_item(self, node, base, key):
+        self.mutate(node, base)
+
+    def item_of(self, node, collection):
+        return collection.inside()
+
+    # Calls
+
+    def evaluate_Call(self, node, is_used=True):
+        name, receiver, results = self.function.module.original_name(node.func), UNKNOWN, []
+        definitions = self.definitions_named_by(node.func)
+        if is_method := isinstance(node.func, ast.Attribute):
+            name, is_read = node.func.attr, is_used or node.func.attr not in library.MUTATORS
+            receiver = self.evaluate(node.func.value) if is_read else self.refer(node.func.value)
+            if is_read:
+                self.touch(node, Kind.READS, name, receiver)
+        elif not definitions:
+            # What's imported to be called isn't a variable.
+            is_variable = name in self.function.module.variables or not isinstance(node.func, ast.Name)
+            callee = self.evaluate(node.func) if is_variable else self.locals.get(node.func.id)
+            if "classmethod" in self.function.decorators and callee.exactly == Parameter("cls"):
+                definitions = [self.function.owner]
+        positional, _ = self.evaluate_spread(node.args)
+        arguments = dict(enumerate(positional, 1)) | {each.arg: self.evaluate(each.value) for each in node.keywords}
+
+        results += [self.call(node, definition, UNKNOWN, arguments) for definition in definitions]
+        if is_method:
+            results.append(self.call(node, (name, "get"), receiver, arguments))
+        return any_of([*results, self.call_library(node, name, receiver, positional)])
+
+    def call_library(self, node, name, receiver, arguments):
+        given = any_of(arguments)
+        if name == "super":
+            return Value(SUPER)
+        if name == "type":
+            return Value(given.exactly)
+        if name in library.MUTATORS and isinstance(node.func, ast.Attribute):
+            self.mutate(node, receiver)
+            self.put_into(node.func.value, given.copied() if name in library.GRADUAL_MUTATORS else given.wrapped())
+        elif name in library.MUTATING_FUNCTIONS and arguments:
+            self.mutate(node, arguments[0])
+
+        if receiver.parts and name in library.PICKING_METHODS:
+            return receiver.inside()
+        if receiver.parts and name in library.COPYING_METHODS:
+            return receiver.copied()
+        if name in library.PICKING_FUNCTIONS:
+            return given.inside()
+        return given.copied() if name in library.COPYING_FUNCTIONS else UNKNOWN
+
+    def evaluate_Lambda(self, node):
+        """A closure counts as a part of the function that it's written in."""
+        self.evaluate_all(filter(None, node.args.defaults + node.args.kw_defaults))
+        self.run_body(node, {})
+        return UNKNOWN
+
+    def run_FunctionDef(self, node):
+        self.evaluate_Lambda(node)
+
+    run_AsyncFunctionDef = run_FunctionDef
+
+    def enter(self, manager, body):
+        body(self.evaluate(manager))
+
+    def evaluate_Await(self, node):
+        return self.evaluate(node.value)
+
+    # Only the names matter, and not the paths between them.
+
+    @contextmanager
+    def recording(self):
+        with self.locals.maybe():
+            yield []
+
+    block = recording
+
+    def require(self, test, wanted, otherwise):
+        self.tested.append(self.evaluate(test))
+
+    def ignore(self, *_):
+        pass
+
+    act = remark = leave = end = may_fail = hand_over = show = call_special = ignore
