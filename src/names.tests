@@ -126,3 +126,41 @@ test "no clearing of a figure is unnecessary for a method that may change it" {
   expect unnecessary(plan("self.p.end", "x.end = 1; self.g()", rest))
     == ["g: 6 total, unaffected, for f"]
 }
+
+const helpers = """
+      def _put(self, rows): put(1, rows=rows)
+      @property
+      def table(self): return RATES
+  def put(n, rows):
+      rows.append(n) if n else put(1, rows)
+  def put_in_first(*groups): groups[0].append(1)
+  def first(groups): return groups[0]
+  def load(table=RATES): table.clear()
+  class Period:
+      def fill(self, rows): put(1, rows)
+      def all(self): return self.rows
+      def copy_of_all(self): return list(self.rows)
+  """
+
+test "a list keeps its name when it's passed to a function, or returned from one" {
+  (statement, change) = each(
+    ("self._put(x.rows)", "10 rows"),
+    ("put(*[1, RATES])", "10 RATES"),
+    ("put_in_first(x.rows)", "11 rows"),
+    ("load()", "13 RATES"),
+    ("x.fill(x.rows)", "5 rows"),
+    ("Period.fill(x, RATES)", "5 RATES"),
+    ("self.table[x] = 1", "5 RATES"),
+    ("x.all().pop()", "5 rows"),
+    ("x.copy_of_all()[0].pop()", "5 rows"),
+    ("first([x.rows]).pop()", "5 rows"),
+    ("g = lambda rows: rows.pop(); g(x.rows)", "5 rows"),
+  )
+  expect may_change(plan("self.p.rows + RATES", statement, helpers)) == ["f: {change} -> total"]
+}
+
+test "a copy doesn't keep the name, and nor does what's passed to be looked at" {
+  statement =
+    each("self._put(list(x.rows))", "x.copy_of_all().pop()", "put(x.rows, x)", "first(RATES)")
+  expect may_change(plan("self.p.rows + RATES", statement, helpers)) == []
+}

@@ -153,6 +153,8 @@ class Function:
         self.is_context_manager = any(name.endswith("contextmanager") for name in self.decorators)
         self.positional = [each.arg for each in node.args.posonlyargs + node.args.args]
         self.parameters = parameters_of(node)
+        is_method = owner and not outer and self.positional and "staticmethod" not in self.decorators
+        self.receiver = self.positional[0] if is_method else None  # the name of its `self` or `cls`
         self._worked_out = {}
 
     def once(self, work):

@@ -7,14 +7,16 @@ import builtins
 from contextlib import contextmanager
 from dataclasses import dataclass, field
 from enum import Enum
+from typing import NamedTuple
 
 from . import library
 from .classes import Class
 from .expressions import ExpressionWalker
-from .syntax import local_names, makes_collection
+from .syntax import last_name, local_names, makes_collection, parameters_of
 from .values import UNKNOWN, Value, any_of
 
 Kind = Enum("Kind", "READS CHANGES")
+Reach = Enum("Reach", "ITSELF ITEM")
 SUPER = "super()"
 
 
@@ -23,13 +25,19 @@ class Parameter:
     name: str
 
 
-@dataclass(frozen=True)
-class Touch:
+class Part(NamedTuple):
+    """An object, or something inside it."""
+    source: object  # the name that it goes by, or the Parameter or the Call that gives it
+    reach: Reach = Reach.ITSELF
+
+
+class Touch(NamedTuple):
     """A read or a change of an attribute, or of a module's variable."""
     node: ast.AST
     kind: Kind
-    name: str
+    part: Part
     base: object = None  # exactly what it's an attribute of, such as a Parameter, a Class or SUPER
+    via: tuple = None  # if a callee does it, the Call and the Part that the callee knows it as
 
 
 @dataclass(eq=False)
@@ -39,15 +47,43 @@ class Call:
     target: object  # a module's Function, a Class, or the pair of an attribute's name and one of ROLES
     base: object  # as in a Touch
     # Values by position or by keyword. What comes before the dot is at 0, and the rest start at 1.
+    # Those whose places aren't known are at None.
     arguments: dict = field(default_factory=dict)
+
+    def given(self, keys):
+        """Returns the Value of the parameter that has these keys."""
+        if not keys:
+            return any_of([value for key, value in self.arguments.items() if key != 0]).wrapped()
+        return any_of([self.arguments[key] for key in keys if key in self.arguments] or [self.arguments.get(None, UNKNOWN)])
+
+
+def keys_of(name, function):
+    """Returns the keys by which a Call may pass a parameter. `*rest` and `**rest` have none."""
+    if name in function.positional:
+        return name, function.positional.index(name) + (not function.receiver)
+    return (name,) if any(each.arg == name for each in function.node.args.kwonlyargs) else ()
+
+
+def as_passed(part, function):
+    """Returns a Part of a parameter with its keys in place of it, and None for any other Part."""
+    return Part(keys_of(part.source.name, function), part.reach) if isinstance(part.source, Parameter) else None
+
+
+def selected(value, reach):
+    """Returns the Parts that are changed by a change to the value itself, or to something inside it."""
+    return [part for part, depth in value.parts if depth == 0 or reach != Reach.ITSELF]
 
 
 def _named(name):
-    return Value(None, frozenset({(name, 0)}))
+    return Value(None, frozenset({(Part(name), 0)}))
+
+
+def _given_by(source, exactly=None):
+    return Value(exactly, frozenset({(Part(source), 0), (Part(source, Reach.ITEM), 1)}))
 
 
 class Mentions(ExpressionWalker):
-    """Here the parts of a Value are the names that it goes by. The steps aren't used."""
+    """Here a Value's parts are Parts, and not ingredients. The steps aren't used."""
 
     def __init__(self, function, project):
         super().__init__(None, function, {})
@@ -55,28 +91,38 @@ class Mentions(ExpressionWalker):
         self.touches = set()
         self.calls = {}
         self.globals = set()
-        self.run_body(function.node, {name: Value(Parameter(name)) for name in function.parameters})
+        self.closure_results = {}
+        bound = {name: _given_by(Parameter(name), Parameter(name)) for name in function.parameters}
+        self.result = self.run_body(function.node, bound)
 
     def run_body(self, node, bound):
-        names = local_names(node)
+        """Walks a function or a lambda, and returns its result."""
+        names, signature = local_names(node), node.args
+        defaults = [*zip(reversed(signature.posonlyargs + signature.args), reversed(signature.defaults)),
+                    *zip(signature.kwonlyargs, signature.kw_defaults)]
+        defaults = {each.arg: self.evaluate(default).parts for each, default in defaults if default}
+        outer, self.results = self.results, []
         with self.locals.maybe(), self.locals.hiding(names):
             for name in names:
-                self.locals.bind(name, bound.get(name, UNKNOWN))
-            self.evaluate(node.body) if isinstance(node, ast.Lambda) else self.run(node.body)
+                value = bound.get(name, UNKNOWN)
+                self.locals.bind(name, Value(value.exactly, value.parts.union(defaults.get(name, ()))))
+            self.run([ast.Return(node.body)] if isinstance(node, ast.Lambda) else node.body)
+        results, self.results = self.results, outer
+        return Value(None, any_of(results).parts)
 
     def touch(self, node, kind, name, base=UNKNOWN):
-        self.touches.add(Touch(node, kind, name, base.exactly))
+        self.touches.add(Touch(node, kind, Part(name), base.exactly))
 
     def mutate(self, node, value):
-        for name, depth in value.parts:
-            if depth == 0:
-                self.touch(node, Kind.CHANGES, name)
+        self.touches.update(Touch(node, Kind.CHANGES, part) for part in selected(value, Reach.ITSELF))
 
     def call(self, node, target, base=UNKNOWN, arguments=None):
+        if not self.project.functions_for(target) and last_name(node) not in library.CONSTRUCTORS:
+            return UNKNOWN
         call = self.calls.setdefault((node, target, base.exactly), Call(node, target, base.exactly))
         for key, value in ({0: base} | (arguments or {})).items():
             call.arguments[key] = call.arguments.get(key, value).merge(value)
-        return UNKNOWN
+        return _given_by(call)
 
     # Variables
 
@@ -120,7 +166,7 @@ class Mentions(ExpressionWalker):
     def run_AugAssign(self, node):
         before, added = self.refer(node.target), self.evaluate(node.value)
         # `rows += ...` changes a list in place, but `count += ...` leaves the old number alone.
-        if makes_collection(node.value) or any(name in self.project.collections for name, _ in before.parts):
+        if makes_collection(node.value) or any(part.source in self.project.collections for part, _ in before.parts):
             self.mutate(node.target, before)
         self.assign(node.target, Value(None, before.parts).merge(added.copied()))
 
@@ -173,7 +219,7 @@ class Mentions(ExpressionWalker):
     # Calls
 
     def evaluate_Call(self, node, is_used=True):
-        name, receiver, results = self.function.module.original_name(node.func), UNKNOWN, []
+        name, receiver, callee = self.function.module.original_name(node.func), UNKNOWN, UNKNOWN
         definitions = self.definitions_named_by(node.func)
         if is_method := isinstance(node.func, ast.Attribute):
             name, is_read = node.func.attr, is_used or node.func.attr not in library.MUTATORS
@@ -186,13 +232,25 @@ class Mentions(ExpressionWalker):
             callee = self.evaluate(node.func) if is_variable else self.locals.get(node.func.id)
             if "classmethod" in self.function.decorators and callee.exactly == Parameter("cls"):
                 definitions = [self.function.owner]
-        positional, _ = self.evaluate_spread(node.args)
-        arguments = dict(enumerate(positional, 1)) | {each.arg: self.evaluate(each.value) for each in node.keywords}
+        positional, is_complete = self.evaluate_spread(node.args)
+        keywords = {each.arg: self.evaluate(each.value) for each in node.keywords}
+        if not is_complete or None in keywords:
+            keywords[None] = any_of([UNKNOWN, *positional, *keywords.values()]).inside()
+        if isinstance(callee.exactly, ast.AST):
+            return self.call_closure(callee.exactly, positional, keywords)
 
-        results += [self.call(node, definition, UNKNOWN, arguments) for definition in definitions]
+        placed = positional if is_complete else []
+        arguments = dict(enumerate(placed, 0 if self.is_unbound(receiver, name) else 1)) | keywords
+        results = [self.call(node, definition, UNKNOWN, arguments) for definition in definitions]
         if is_method:
             results.append(self.call(node, (name, "get"), receiver, arguments))
         return any_of([*results, self.call_library(node, name, receiver, positional)])
+
+    def is_unbound(self, receiver, name):
+        """Returns whether a call is like `Base.method(self)`."""
+        lineage = self.project.lineage(receiver.exactly) if isinstance(receiver.exactly, Class) else []
+        method = next(filter(None, (cls.members.get((name, "get")) for cls in lineage)), None)
+        return method and method.receiver and "classmethod" not in method.decorators
 
     def call_library(self, node, name, receiver, arguments):
         given = any_of(arguments)
@@ -216,14 +274,29 @@ class Mentions(ExpressionWalker):
 
     def evaluate_Lambda(self, node):
         """A closure counts as a part of the function that it's written in."""
-        self.evaluate_all(filter(None, node.args.defaults + node.args.kw_defaults))
         self.run_body(node, {})
-        return UNKNOWN
+        return Value(node)
 
     def run_FunctionDef(self, node):
-        self.evaluate_Lambda(node)
+        self.locals.bind(node.name, self.evaluate_Lambda(node))
 
     run_AsyncFunctionDef = run_FunctionDef
+
+    def call_closure(self, node, positional, keywords):
+        given = dict(zip(parameters_of(node), positional)) | keywords
+        bound = {name: Value(None, given.get(name, given.get(None, UNKNOWN)).parts) for name in parameters_of(node)}
+        if (key := (node, *bound.values())) not in self.closure_results:
+            self.closure_results[key] = UNKNOWN  # This ends a recursion.
+            self.closure_results[key] = self.run_body(node, bound)
+        return self.closure_results[key]
+
+    def evaluate_Yield(self, node):
+        value = self.evaluate(node.value) if node.value else UNKNOWN
+        is_one_of_many = isinstance(node, ast.Yield) and not self.function.is_context_manager
+        self.results.append(value.wrapped() if is_one_of_many else value)
+        return UNKNOWN
+
+    evaluate_YieldFrom = evaluate_Yield
 
     def enter(self, manager, body):
         body(self.evaluate(manager))

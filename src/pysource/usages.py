@@ -1,26 +1,55 @@
 """Links the functions in the files by the names that they use, into the Usages of names.stet."""
 import ast
-from collections import defaultdict
+from typing import NamedTuple
 
 import stet
 
 from .classes import Class, Function
-from .mentions import SUPER, Kind, Mentions, Parameter
+from .mentions import SUPER, Call, Kind, Parameter, as_passed, keys_of, selected
+from .sharing import Sharing
+
+
+class OwnCode(NamedTuple):
+    """A function that runs for the tracer's class: one of its methods, or a module's function."""
+    tracer: object
+    function: Function
+    me: str | None  # the parameter that's the object itself
+
+    def is_own(self, base):
+        return self._skip_for(base) is not None
+
+    def _skip_for(self, base):
+        """Returns where in the lineage an attribute is first looked for, or None for another object."""
+        lineage = self.tracer.family.lineage
+        if base == SUPER and self.me and self.function.owner in lineage:
+            return lineage.index(self.function.owner) + 1
+        return 0 if base == Parameter(self.me) else lineage.index(base) if base in lineage else None
+
+    def helper_for(self, call):
+        """Returns the OwnCode that a Call runs, or None if it isn't a call of that kind."""
+        if isinstance(call.target, Function):
+            helper = call.target
+        elif not (self.is_own(call.base) and (helper := self.tracer.family.lookup(*call.target, self._skip_for(call.base)))):
+            return None
+        if "classmethod" in helper.decorators:
+            return OwnCode(self.tracer, helper, helper.receiver)
+        given = {call.given(keys_of(name, helper)).exactly: name for name in reversed(helper.parameters)}
+        return OwnCode(self.tracer, helper, given.get(SUPER) or given.get(Parameter(self.me)))
 
 
 class Usages:
     def __init__(self, project):
         self.project = project
-        self._mentions = {}
+        self._sharing = Sharing(project)
         self._positions = {}
         self._wanted = []  # for each Usage, the method that builds it and its arguments
 
     def of_code(self, tracer, function, statements=None):
         """Returns the position of the Usage of a class's function, or of just some of its statements."""
         outer = function.outer or function
-        nodes = statements or (function.node.body if function.outer else None)
-        me = _receiver_of(outer)
-        return self._position(self._own_code, tracer, outer, me, nodes and tuple(nodes))
+        statements = statements or function.node.body
+        part = None if statements is outer.node.body else tuple(statements)
+        return self._position(self._own_code, OwnCode(tracer, outer, outer.receiver), part)
 
     def build(self):
         # Building one may add more to the list.
@@ -32,76 +61,61 @@ class Usages:
             self._wanted.append(wanted)
         return self._positions[wanted]
 
-    def _mentions_in(self, function):
-        if function not in self._mentions:
-            self._mentions[function] = Mentions(function, self.project)
-        return self._mentions[function]
+    def _usage(self, touched, targets, uses=(), site=None):
+        """`touched` has pairs of a Kind and a Part, and `targets` has those of calls on other objects."""
+        names, uses = {kind: set() for kind in Kind}, set(uses)
+        uses.update(self._position(self._other_code, target) for target in targets)
+        for kind, part in touched:
+            if isinstance(part.source, Call):
+                uses.add(self._position(self._result, kind, part.source.target, part.reach))
+            elif not isinstance(part.source, Parameter):
+                names[kind].add(part.source)
+        return stet.Usage(list(names[Kind.READS]), list(names[Kind.CHANGES]), list(uses), site)
 
-    def _own_code(self, tracer, function, me, statements):
-        """The function runs for the tracer's class, and its parameter `me` is the object itself."""
-        mentions, family = self._mentions_in(function), tracer.family
-        nodes = statements and {node for statement in statements for node in ast.walk(statement)}
+    def _own_code(self, code, statements):
+        mentions = self._sharing.mentions_in(code.function)
+        touches, calls = mentions.touches, mentions.calls.values()
+        if statements:
+            nodes = {node for statement in statements for node in ast.walk(statement)}
+            touches, calls = ([each for each in found if each.node in nodes] for found in (touches, calls))
 
-        def skip_for(base):
-            """Returns where in the lineage an attribute's lookup starts, or None for another object."""
-            if base == SUPER and me and function.owner in family.lineage:
-                return family.lineage.index(function.owner) + 1
-            return 0 if base == Parameter(me) else family.lineage.index(base) if base in family.lineage else None
+        reads = [(each.kind, each.part) for each in touches if each.kind == Kind.READS and not code.is_own(each.base)]
+        changes = [each for each in touches if each.kind == Kind.CHANGES and not isinstance(each.part.source, Parameter)]
+        uses = [self._change(code, each, each.part) for each in changes]
+        for call in calls:
+            if helper := code.helper_for(call):
+                uses.append(self._position(self._own_code, helper, None))
+            elif not code.is_own(call.base):
+                uses.append(self._position(self._site, code, call.node, (), (call.target,)))
+        return self._usage(reads, [], uses)
 
-        reads, uses = set(), set()
-        changes, calls = defaultdict(set), defaultdict(set)  # by the node
-        for touch in mentions.touches:
-            if nodes and touch.node not in nodes:
-                continue
-            if touch.kind == Kind.CHANGES:
-                changes[touch.node].add(touch.name)
-            elif skip_for(touch.base) is None:
-                reads.add(touch.name)
+    def _change(self, code, touch, part):
+        """Returns the position of a change to the Part, which is in the helper if a helper makes it."""
+        if touch.via and (helper := code.helper_for(touch.via[0])):
+            return self._position(self._changes_to_argument, helper, touch.via[1], part)
+        return self._position(self._site, code, touch.node, ((Kind.CHANGES, part),), ())
 
-        for call in mentions.calls.values():
-            if nodes and call.node not in nodes:
-                continue
-            if isinstance(call.target, Function):
-                uses.add(self._own_call(tracer, call.target, call, me))
-            elif (skip := skip_for(call.base)) is None:
-                calls[call.node].update(self._targets([call]))
-            elif helper := family.lookup(*call.target, skip):
-                uses.add(self._own_call(tracer, helper, call, me))
+    def _changes_to_argument(self, code, passed, part):
+        changes = (each for each in self._sharing.mentions_in(code.function).touches if each.kind == Kind.CHANGES)
+        return self._usage([], [], [
+            self._change(code, each, part) for each in changes if as_passed(each.part, code.function) == passed
+        ])
 
-        for node in changes.keys() | {node for node in calls if calls[node]}:
-            place = stet.Place(function.module.file, node.lineno)
-            uses.add(self._position(_site, place.file, place.line, frozenset(changes[node]), frozenset(calls[node])))
-        return stet.Usage(list(reads), [], list(uses), None)
-
-    def _own_call(self, tracer, function, call, me):
-        given = [key for key, value in call.arguments.items() if value.exactly == Parameter(me)]
-        names = (name for at, name in enumerate(function.parameters, 1) if at in given or name in given)
-        is_bound = not isinstance(call.base, Class) or "classmethod" in function.decorators
-        receiver = is_bound and _receiver_of(function)
-        return self._position(self._own_code, tracer, function, receiver or next(names, None), None)
-
-    def _targets(self, calls):
-        targets = {call.target for call in calls}
-        return [self._position(self._other_code, each) for each in targets if self.project.functions_for(each)]
+    def _site(self, code, node, touched, targets):
+        return self._usage(touched, targets, site=stet.Place(code.function.module.file, node.lineno))
 
     def _other_code(self, target):
         """The target's functions run for some other object, so all their attributes go by names."""
-        touches, calls = [], []
+        touched, targets = [], set()
         for function in self.project.functions_for(target):
-            mentions = self._mentions_in(function)
+            mentions = self._sharing.mentions_in(function)
             # Nothing is built on an object that's only now being made.
-            new = isinstance(target, Class) and Parameter(_receiver_of(function))
-            touches += [touch for touch in mentions.touches if touch.kind == Kind.READS or touch.base != new]
-            calls += mentions.calls.values()
-        reads, changes = ({touch.name for touch in touches if touch.kind == kind} for kind in (Kind.READS, Kind.CHANGES))
-        return stet.Usage(list(reads), list(changes), self._targets(calls), None)
+            new = isinstance(target, Class) and Parameter(function.receiver)
+            touched += [(each.kind, each.part) for each in mentions.touches if each.kind == Kind.READS or each.base != new]
+            targets.update(call.target for call in mentions.calls.values())
+        return self._usage(touched, targets)
 
-
-def _receiver_of(function):
-    """Returns the name of a method's `self` or `cls`."""
-    is_method = function.owner and function.positional and "staticmethod" not in function.decorators
-    return function.positional[0] if is_method else None
-
-
-def _site(file, line, changes, calls):
-    return stet.Usage([], list(changes), list(calls), stet.Place(file, line))
+    def _result(self, kind, target, reach):
+        """What the target's functions return is read or changed."""
+        results = [self._sharing.mentions_in(function).result for function in self.project.functions_for(target)]
+        return self._usage([(kind, part) for result in results for part in selected(result, reach)], [])

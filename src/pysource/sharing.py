@@ -1,0 +1,70 @@
+"""Follows the objects that functions pass to each other, and hand back.
+
+If `put(rows)` appends to its parameter, then `put(period.rows)` changes `rows`. Calls go by names
+and may be recursive, so each function is gone over again until it learns nothing new.
+"""
+from collections import defaultdict
+
+from .mentions import Call, Mentions, Touch, as_passed, selected
+from .values import UNKNOWN, Value
+
+
+class Sharing:
+    def __init__(self, project):
+        self.project = project
+        self._mentions = {}
+        self._targets = defaultdict(set)  # by the function
+        # The rest are by the target. Their Parts are as `as_passed` gives them.
+        self._callers = {}
+        self._handed_back = defaultdict(lambda: UNKNOWN)  # what the result shares with the parameters
+        self._effects = defaultdict(set)  # pairs of a Kind and a Part
+
+    def mentions_in(self, function):
+        """Returns the function's Mentions, with a Touch for each that a callee does to an argument."""
+        pending = [] if function in self._mentions else [function]
+        for each in pending:
+            if each not in self._mentions:
+                self._mentions[each] = Mentions(each, self.project)
+            for call in self._mentions[each].calls.values():
+                if call.target not in self._callers:
+                    self._callers[call.target] = set()
+                    for callee in self.project.functions_for(call.target):
+                        self._targets[callee].add(call.target)
+                        pending.append(callee)
+                self._callers[call.target].add(each)
+
+        while pending:
+            grown = {target for each in reversed(pending) for target in self._go_over(each)}
+            pending = list({caller for target in grown for caller in self._callers[target]})
+        return self._mentions[function]
+
+    def _go_over(self, function):
+        """Yields each of the function's targets for which there's something new to tell the callers."""
+        mentions = self._mentions[function]
+        for call in mentions.calls.values():
+            for kind, part in self._effects[call.target]:
+                given = selected(call.given(part.source), part.reach)
+                mentions.touches.update(Touch(call.node, kind, each, via=(call, part)) for each in given)
+        for touch in [touch for touch in mentions.touches if isinstance(touch.part.source, Call)]:
+            mentions.touches.update(touch._replace(part=part) for part in self._traced(touch.part))
+        returned = frozenset((each, depth) for part, depth in mentions.result.parts for each in self._traced(part))
+        mentions.result = Value(None, returned)
+
+        handed_back = frozenset((passed, depth) for part, depth in returned if (passed := as_passed(part, function)))
+        effects = {(touch.kind, passed) for touch in mentions.touches if (passed := as_passed(touch.part, function))}
+        for target in self._targets[function]:
+            if not (handed_back <= self._handed_back[target].parts and effects <= self._effects[target]):
+                self._handed_back[target] = self._handed_back[target].merge(Value(None, handed_back))
+                self._effects[target] |= effects
+                yield target
+
+    def _traced(self, start):
+        """Returns the Part, and if it's the result of a call, the arguments that it may be."""
+        found, pending = set(), [start]
+        while pending:
+            part = pending.pop()
+            if part not in found and isinstance(call := part.source, Call):
+                for each in selected(self._handed_back[call.target], part.reach):
+                    pending += selected(call.given(each.source), each.reach)
+            found.add(part)
+        return found
