@@ -164,3 +164,54 @@ test "a copy doesn't keep the name, and nor does what's passed to be looked at" 
     each("self._put(list(x.rows))", "x.copy_of_all().pop()", "put(x.rows, x)", "first(RATES)")
   expect may_change(plan("self.p.rows + RATES", statement, helpers)) == []
 }
+
+test "a name may be given in a string" {
+  answer = each(
+    "getattr(self.p, 'end')",
+    "vars(self.p).get('end')",
+    "max(self.p, key=attrgetter('last.end'))",
+    "self._get('end')",
+  )
+  statement = each(
+    "setattr(x, 'end', 1); setattr(x, 'note', 1)",
+    "del x.__dict__['end']",
+    "object.__setattr__(x, END, 1)",
+    "vars(x).update(end=1, note=1)",
+    "[delattr(x, name) for name in ('end', 'note')]",
+    "x.set('end'); x.set('note')",
+  )
+  rest = "    def _get(self, name): return getattr(self.p, name)\nEND = 'end'\n"
+    + "class Period:\n    def set(self, name): setattr(self, name, 1)"
+  expect may_change(plan(answer, statement, rest)) == ["f: 5 end -> total"]
+}
+
+test "a computed name may be any name" {
+  statement = each("setattr(self.q, x, 1)", "self.q.__dict__.update(x)", "delattr(x, x.name)")
+  expect may_change(plan("self.p.end", statement)) == ["f: 5 any field -> total"]
+  expect may_change(plan("self.end", statement)) == []
+
+  answer = each("getattr(self.p, self.name)", "vars(self.p).values()", "asdict(self.p)")
+  expect may_change(plan(answer, "x.note = 1")) == ["f: 5 note -> total"]
+  expect may_change(plan("getattr(self, self.name)", "x.note = 1")) == []
+}
+
+test "a private method is followed if its caller's caller names it" {
+  rest =
+    "    def _do(self, what, x): getattr(self, '_' + what)(x)\n    def _close(self, x): x.end = 1"
+  expect may_change(plan("self.p.end", "self._do('close', x)", rest)) == ["f: 7 end -> total"]
+}
+
+test "an operator or a built-in function uses the special methods that it may call" {
+  (answer, name) = each(
+    ("len(self.p)", "len"),
+    ("1 - self.p", "rsub"),
+    ("max(self.periods)", "lt"),
+    ("f'\{self.p}'", "str"),
+    ("[n for n in self.p]", "iter"),
+    ("self.p(1)", "call"),
+  )
+  (statement, other) = each(("x[0] = 1", "setitem"), ("with x: pass", "exit"), ("x += 1", "iadd"))
+  rest = "class Period:\n    def __{name}__(self): return self.end\n"
+    + "    def __{other}__(self): self.end = 1\n    def __neg__(self): self.end = self.note"
+  expect may_change(plan(answer, "{statement}\nx.note = 1", rest)) == ["f: 5 end -> total"]
+}

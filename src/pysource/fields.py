@@ -45,6 +45,7 @@ class FieldWalker(StoreWalker):
             value = self.load(node, Slot(name), is_read)
             names = constant_of(self.tracer.family.constants.get(name)).exactly
             return replace(value, exactly=names) if isinstance(names, Items) else value
+        self.tracer.found_at.setdefault(node, set()).add(function)
         if function.is_property and owner.is_instance:
             return self.call_method(node, Method(function, owner), [], {})
         return callable_value(Method(function, owner))

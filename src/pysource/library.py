@@ -16,6 +16,7 @@ MUTATING_FUNCTIONS = {
     "delattr", "setattr", "delitem", "heapify", "heappop", "heappush", "heappushpop", "heapreplace", "insort",
     "insort_left", "insort_right", "setitem", "shuffle",
 }
+BUILTIN_METHODS = MUTATORS.union(*map(dir, (dict, float, list, set, str)))
 COLLECTIONS = {"counter", "defaultdict", "deque", "dict", "list", "ordereddict", "set"}
 # Functions and methods whose result is a new collection of the same items.
 COPYING_FUNCTIONS = {
@@ -40,3 +41,21 @@ PLAIN_DECORATORS = {
 }
 # These run before the object has remembered anything.
 CONSTRUCTORS = {"__init__", "__new__", "__post_init__", "__attrs_post_init__", "__setstate__"}
+
+# The special methods that an operator, a statement or a built-in function may call, without the underscores.
+_ARITHMETIC = {
+    "Add": "add", "Sub": "sub", "Mult": "mul", "MatMult": "matmul", "Div": "truediv", "FloorDiv": "floordiv",
+    "Mod": "mod", "Pow": "pow", "LShift": "lshift", "RShift": "rshift", "BitAnd": "and", "BitOr": "or", "BitXor": "xor",
+}
+SPECIALS = {
+    **{operator: f"{name} r{name} i{name}" for operator, name in _ARITHMETIC.items()},
+    **{name: name for name in ("abs", "float", "hash", "int", "len", "next", "round")},
+    **dict.fromkeys(ITERATING_FUNCTIONS | {"dict", "filter", "map", "zip"}, "iter next aiter anext"),
+    **dict.fromkeys(["max", "min", "sorted"], "iter next lt gt"),
+    **dict.fromkeys(["Lt", "LtE", "Gt", "GtE"], "lt le gt ge"),
+    **dict.fromkeys(["Eq", "NotEq"], "eq ne"),
+    **dict.fromkeys(["In", "NotIn"], "contains iter next eq hash"),
+    **dict.fromkeys(["Not", "bool"], "bool len"),
+    **dict.fromkeys(["format", "repr", "str"], "format repr str"),
+    "USub": "neg", "UAdd": "pos", "Invert": "invert", "sum": "iter next add radd", "with": "enter exit aenter aexit",
+}

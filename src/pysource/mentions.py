@@ -10,13 +10,15 @@ from enum import Enum
 from typing import NamedTuple
 
 from . import library
-from .classes import Class
+from .classes import Class, Function
 from .expressions import ExpressionWalker
-from .syntax import last_name, local_names, makes_collection, parameters_of
-from .values import UNKNOWN, Value, any_of
+from .syntax import local_names, makes_collection, parameters_of
+from .values import UNKNOWN, Constant, Value, any_of, constant_of
 
 Kind = Enum("Kind", "READS CHANGES")
-Reach = Enum("Reach", "ITSELF ITEM")
+# What a Part is of its source. NAMED is the attribute whose name the source holds.
+Reach = Enum("Reach", "ITSELF ITEM NAMED")
+ANY_FIELD = "any field"  # stands for a name that's only known when the code runs
 SUPER = "super()"
 
 
@@ -70,7 +72,14 @@ def as_passed(part, function):
 
 
 def selected(value, reach):
-    """Returns the Parts that are changed by a change to the value itself, or to something inside it."""
+    """Returns the Parts that a value is, has inside it or names, as `reach` says."""
+    if reach == Reach.NAMED:
+        match value.exactly:
+            case Constant(str(name)) if name.isprintable():
+                return [Part(name)]
+            case Parameter():
+                return [Part(value.exactly, Reach.NAMED)]
+        return [Part(ANY_FIELD)]
     return [part for part, depth in value.parts if depth == 0 or reach != Reach.ITSELF]
 
 
@@ -83,7 +92,8 @@ def _given_by(source, exactly=None):
 
 
 class Mentions(ExpressionWalker):
-    """Here a Value's parts are Parts, and not ingredients. The steps aren't used."""
+    """Here a Value's parts are Parts, and not ingredients. The steps aren't used. A subclass handles
+    items, since they may be attributes or call special methods."""
 
     def __init__(self, function, project):
         super().__init__(None, function, {})
@@ -117,7 +127,7 @@ class Mentions(ExpressionWalker):
         self.touches.update(Touch(node, Kind.CHANGES, part) for part in selected(value, Reach.ITSELF))
 
     def call(self, node, target, base=UNKNOWN, arguments=None):
-        if not self.project.functions_for(target) and last_name(node) not in library.CONSTRUCTORS:
+        if not self.project.functions_for(target) and target != ("__init__", "get"):
             return UNKNOWN
         call = self.calls.setdefault((node, target, base.exactly), Call(node, target, base.exactly))
         for key, value in ({0: base} | (arguments or {})).items():
@@ -141,7 +151,7 @@ class Mentions(ExpressionWalker):
         name = module.original_name(node)
         if is_read:
             self.touch(node, Kind.READS, name)
-        return _named(name)
+        return Value(constant_of(module.constants.get(node.id)).exactly, _named(name).parts)
 
     def mention(self, node, definitions):
         for definition in definitions:
@@ -204,34 +214,27 @@ class Mentions(ExpressionWalker):
 
     def evaluate_Subscript(self, node, is_read=True):
         base = self.evaluate(node.value) if is_read else self.refer(node.value)
-        self.evaluate(node.slice)
-        return base.copied() if isinstance(node.slice, ast.Slice) else base.inside()
-
-    def set_item(self, node, base, key, value):
-        self.mutate(node, base)
-
-    def delete_item(self, node, base, key):
-        self.mutate(node, base)
-
-    def item_of(self, node, collection):
-        return collection.inside()
+        item = self.item(node, base, self.evaluate(node.slice), is_read)
+        return base.copied() if isinstance(node.slice, ast.Slice) else item
 
     # Calls
 
     def evaluate_Call(self, node, is_used=True):
-        name, receiver, callee = self.function.module.original_name(node.func), UNKNOWN, UNKNOWN
-        definitions = self.definitions_named_by(node.func)
+        module, definitions = self.function.module, self.definitions_named_by(node.func)
+        name, receiver, callee = "", UNKNOWN, UNKNOWN
         if is_method := isinstance(node.func, ast.Attribute):
             name, is_read = node.func.attr, is_used or node.func.attr not in library.MUTATORS
             receiver = self.evaluate(node.func.value) if is_read else self.refer(node.func.value)
             if is_read:
                 self.touch(node, Kind.READS, name, receiver)
-        elif not definitions:
-            # What's imported to be called isn't a variable.
-            is_variable = name in self.function.module.variables or not isinstance(node.func, ast.Name)
-            callee = self.evaluate(node.func) if is_variable else self.locals.get(node.func.id)
-            if "classmethod" in self.function.decorators and callee.exactly == Parameter("cls"):
+        elif isinstance(node.func, ast.Name) and node.func.id not in self.locals.values and node.func.id not in module.variables:
+            name = module.original_name(node.func)
+        else:
+            callee = self.evaluate(node.func)
+            if "classmethod" in self.function.decorators and callee.exactly == Parameter(self.function.receiver):
                 definitions = [self.function.owner]
+            elif isinstance(callee.exactly, (Class, Function)):
+                definitions = [callee.exactly]
         positional, is_complete = self.evaluate_spread(node.args)
         keywords = {each.arg: self.evaluate(each.value) for each in node.keywords}
         if not is_complete or None in keywords:
@@ -244,7 +247,9 @@ class Mentions(ExpressionWalker):
         results = [self.call(node, definition, UNKNOWN, arguments) for definition in definitions]
         if is_method:
             results.append(self.call(node, (name, "get"), receiver, arguments))
-        return any_of([*results, self.call_library(node, name, receiver, positional)])
+        if callee.parts or (is_method and not self.project.functions_for((name, "get")) and name not in library.BUILTIN_METHODS):
+            results.append(self.call(node, ("__call__", "get"), callee, arguments))
+        return any_of([*results, self.call_library(node, name, receiver, positional, keywords)])
 
     def is_unbound(self, receiver, name):
         """Returns whether a call is like `Base.method(self)`."""
@@ -252,7 +257,7 @@ class Mentions(ExpressionWalker):
         method = next(filter(None, (cls.members.get((name, "get")) for cls in lineage)), None)
         return method and method.receiver and "classmethod" not in method.decorators
 
-    def call_library(self, node, name, receiver, arguments):
+    def call_library(self, node, name, receiver, arguments, keywords):
         given = any_of(arguments)
         if name == "super":
             return Value(SUPER)
@@ -319,4 +324,4 @@ class Mentions(ExpressionWalker):
     def ignore(self, *_):
         pass
 
-    act = remark = leave = end = may_fail = hand_over = show = call_special = ignore
+    act = remark = leave = end = may_fail = hand_over = ignore

@@ -5,7 +5,8 @@ and may be recursive, so each function is gone over again until it learns nothin
 """
 from collections import defaultdict
 
-from .mentions import Call, Mentions, Touch, as_passed, selected
+from .hidden_names import AllMentions
+from .mentions import Call, Touch, as_passed, selected
 from .values import UNKNOWN, Value
 
 
@@ -24,7 +25,7 @@ class Sharing:
         pending = [] if function in self._mentions else [function]
         for each in pending:
             if each not in self._mentions:
-                self._mentions[each] = Mentions(each, self.project)
+                self._mentions[each] = AllMentions(each, self.project)
             for call in self._mentions[each].calls.values():
                 if call.target not in self._callers:
                     self._callers[call.target] = set()

@@ -21,6 +21,7 @@ class Tracer:
         self.results = []  # what each routine returns
         self.calls_in_progress = []  # pairs of a call's node and its function
         self.followed = set()  # the functions that have been walked
+        self.found_at = {}  # the class's functions that each node has been seen to look up
         self._routines = []
         self._positions = {}
         self._methods = {}

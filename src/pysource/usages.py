@@ -5,7 +5,7 @@ from typing import NamedTuple
 import stet
 
 from .classes import Class, Function
-from .mentions import SUPER, Call, Kind, Parameter, as_passed, keys_of, selected
+from .mentions import ANY_FIELD, SUPER, Call, Kind, Parameter, Part, Reach, as_passed, keys_of, selected
 from .sharing import Sharing
 
 
@@ -37,6 +37,10 @@ class OwnCode(NamedTuple):
         return OwnCode(self.tracer, helper, given.get(SUPER) or given.get(Parameter(self.me)))
 
 
+def _name(source):
+    return stet.Name.any_field if source == ANY_FIELD else stet.Name.called(source)
+
+
 class Usages:
     def __init__(self, project):
         self.project = project
@@ -49,7 +53,7 @@ class Usages:
         outer = function.outer or function
         statements = statements or function.node.body
         part = None if statements is outer.node.body else tuple(statements)
-        return self._position(self._own_code, OwnCode(tracer, outer, outer.receiver), part)
+        return self._position(self._own_code, OwnCode(tracer, outer, outer.receiver), part, True)
 
     def build(self):
         # Building one may add more to the list.
@@ -70,21 +74,28 @@ class Usages:
                 uses.add(self._position(self._result, kind, part.source.target, part.reach))
             elif not isinstance(part.source, Parameter):
                 names[kind].add(part.source)
-        return stet.Usage(list(names[Kind.READS]), list(names[Kind.CHANGES]), list(uses), site)
+        reads, changes = ([_name(each) for each in names[kind]] for kind in Kind)
+        return stet.Usage(reads, changes, list(uses), site)
 
-    def _own_code(self, code, statements):
+    def _own_code(self, code, statements, is_entry):
         mentions = self._sharing.mentions_in(code.function)
         touches, calls = mentions.touches, mentions.calls.values()
         if statements:
             nodes = {node for statement in statements for node in ast.walk(statement)}
             touches, calls = ([each for each in found if each.node in nodes] for found in (touches, calls))
 
+        if is_entry:  # A caller from outside may pass any name.
+            touches = [each._replace(part=Part(ANY_FIELD)) if each.part.reach == Reach.NAMED else each for each in touches]
+
         reads = [(each.kind, each.part) for each in touches if each.kind == Kind.READS and not code.is_own(each.base)]
         changes = [each for each in touches if each.kind == Kind.CHANGES and not isinstance(each.part.source, Parameter)]
         uses = [self._change(code, each, each.part) for each in changes]
+        for each in touches:
+            for method in code.tracer.found_at.get(each.node, ()) if each.part.source == ANY_FIELD else ():
+                uses.append(self._position(self._own_code, OwnCode(code.tracer, method, method.receiver), None, True))
         for call in calls:
             if helper := code.helper_for(call):
-                uses.append(self._position(self._own_code, helper, None))
+                uses.append(self._position(self._own_code, helper, None, False))
             elif not code.is_own(call.base):
                 uses.append(self._position(self._site, code, call.node, (), (call.target,)))
         return self._usage(reads, [], uses)
