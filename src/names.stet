@@ -3,11 +3,12 @@ import graph
 import ./steps { Place }
 
 // An attribute of any object, or a module's variable. `any_field` is one whose name is computed.
-pub type Name = called(Text) | any_field
+// Code outside the files may read all the `attributes_of` what it's given, without naming them.
+pub type Name = called(Text) | attributes_of(Text) | any_field
 
 fn Name.text(self) -> Text {
   match self {
-    :called(name) => name
+    :called(name) | :attributes_of(name) => name
     :any_field => "any field"
   }
 }
@@ -16,7 +17,8 @@ fn Name.text(self) -> Text {
 fn matters(changed: Name, reads: Set<Name>) -> Bool {
   match changed {
     :called(_) => reads.has(changed) or reads.has(:any_field)
-    :any_field => not reads.is_empty()
+    :attributes_of(name) => reads.has(changed) and reads.has(:called(name))
+    :any_field => reads.any(other => other is not :attributes_of(_))
   }
 }
 

@@ -215,3 +215,15 @@ test "an operator or a built-in function uses the special methods that it may ca
     + "    def __{other}__(self): self.end = 1\n    def __neg__(self): self.end = self.note"
   expect may_change(plan(answer, "{statement}\nx.note = 1", rest)) == ["f: 5 end -> total"]
 }
+
+test "setting an attribute changes the object that has it, if that's handed to unknown code" {
+  statement = each("x.home.city = 1", "x.home.lines[0].pop()", "x.home.move()")
+  rest = "def far(home): return distance(home)\nclass Home:\n    def move(self): self.city = 1"
+  answer =
+    each("distance(self.p.home)", "far(self.p.home)", "f'\{self.p.home}'", "self.p.home.dump()")
+  expect may_change(plan(answer, statement, rest)) == ["f: 5 home -> total"]
+
+  other =
+    each("round(self.p.home.rent)", "far(self.p.home.rent)", "len(self.p.home)", "far(self.home)")
+  expect may_change(plan(other, statement, rest)) == []
+}

@@ -33,6 +33,8 @@ class AllMentions(Mentions):
         is_own_read = kind == Kind.READS and self.is_receiver(base)
         for part in selected(UNKNOWN if is_own_read else key, Reach.NAMED):
             self.touches.add(Touch(node, kind, part, base.exactly))
+        if kind == Kind.CHANGES:
+            self.touch_attributes(node, kind, base)
         return Value(None, frozenset((part, 0) for part in selected(key, Reach.NAMED)))
 
     def get_by_key(self, node, base, key, is_read=True):
@@ -77,6 +79,9 @@ class AllMentions(Mentions):
         self.mutate(node, base)
 
     def call_library(self, node, name, receiver, arguments, keywords):
+        for each in [*arguments, *keywords.values()]:
+            if isinstance(each.exactly, Attributes):
+                self.computed(node, Kind.READS, each.exactly.owner, UNKNOWN)
         if isinstance(receiver.exactly, Attributes):
             return self.call_on_attributes(node, name, receiver.exactly.owner, arguments, keywords)
         if name in ("__setattr__", "__delattr__") and len(arguments) == 1 + (name == "__setattr__"):
@@ -158,6 +163,7 @@ class AllMentions(Mentions):
 
     def show(self, node, value):
         self.call_specials(node, "str", value)
+        self.look_into(node, value)
 
     def enter(self, manager, body):
         super().enter(manager, lambda value: body(self.call_specials(manager, "with", value).merge(value)))

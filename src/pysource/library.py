@@ -34,6 +34,11 @@ PROMPT_CALLERS = {"filter", "groupby", "map", "max", "min", "reduce", "sort", "s
 INCURIOUS_FUNCTIONS = {"callable", "id", "isinstance", "issubclass", "super", "type"}
 # These only look at their arguments.
 LOOKING_FUNCTIONS = {"print", "debug", "info", "warning", "error", "exception", "critical", "log"}
+# These look at no attribute of what they're given, unless they're told its name.
+SHALLOW_CALLS = set().union(
+    MUTATORS, MUTATING_FUNCTIONS, COPYING_FUNCTIONS, COPYING_METHODS, PICKING_FUNCTIONS, PICKING_METHODS,
+    ITERATING_FUNCTIONS, INCURIOUS_FUNCTIONS, LOOKING_FUNCTIONS, ["attrgetter", "hasattr", "len", "map", "vars"],
+)
 # These decorators add nothing that reads or changes a field.
 PLAIN_DECORATORS = {
     "abstractmethod", "asynccontextmanager", "classmethod", "contextmanager", "deprecated", "final",

@@ -12,12 +12,13 @@ from typing import NamedTuple
 from . import library
 from .classes import Class, Function
 from .expressions import ExpressionWalker
-from .syntax import local_names, makes_collection, parameters_of
+from .syntax import last_name, local_names, makes_collection, parameters_of
 from .values import UNKNOWN, Constant, Value, any_of, constant_of
 
 Kind = Enum("Kind", "READS CHANGES")
-# What a Part is of its source. NAMED is the attribute whose name the source holds.
-Reach = Enum("Reach", "ITSELF ITEM NAMED")
+# What a Part is of its source. ATTRIBUTES is all that can be got from it by a dot, and NAMED is the
+# attribute whose name it holds.
+Reach = Enum("Reach", "ITSELF ITEM ATTRIBUTES NAMED")
 ANY_FIELD = "any field"  # stands for a name that's only known when the code runs
 SUPER = "super()"
 
@@ -73,6 +74,8 @@ def as_passed(part, function):
 
 def selected(value, reach):
     """Returns the Parts that a value is, has inside it or names, as `reach` says."""
+    if reach == Reach.ATTRIBUTES:
+        return [part._replace(reach=reach) for part, _ in value.parts if part.reach != Reach.NAMED]
     if reach == Reach.NAMED:
         match value.exactly:
             case Constant(str(name)) if name.isprintable():
@@ -81,6 +84,13 @@ def selected(value, reach):
                 return [Part(value.exactly, Reach.NAMED)]
         return [Part(ANY_FIELD)]
     return [part for part, depth in value.parts if depth == 0 or reach != Reach.ITSELF]
+
+
+def touched(value, kind, reach):
+    """As `selected`, but reading all of `member.plan` isn't reading all of `member`."""
+    if kind == Kind.READS and reach == Reach.ATTRIBUTES:
+        value = Value(None, frozenset(each for each in value.parts if each[0].reach != reach))
+    return selected(value, reach)
 
 
 def _named(name):
@@ -122,6 +132,9 @@ class Mentions(ExpressionWalker):
 
     def touch(self, node, kind, name, base=UNKNOWN):
         self.touches.add(Touch(node, kind, Part(name), base.exactly))
+
+    def touch_attributes(self, node, kind, value):
+        self.touches.update(Touch(node, kind, part, value.exactly) for part in touched(value, kind, Reach.ATTRIBUTES))
 
     def mutate(self, node, value):
         self.touches.update(Touch(node, Kind.CHANGES, part) for part in selected(value, Reach.ITSELF))
@@ -202,14 +215,17 @@ class Mentions(ExpressionWalker):
             return Value(base.exactly)
         if is_read:
             self.touch(node, Kind.READS, name, base)
-        return self.call(node, (name, "get"), base).merge(_named(name))
+        within = Value(None, frozenset((part, 0) for part in selected(base, Reach.ATTRIBUTES)))
+        return any_of([self.call(node, (name, "get"), base), _named(name), within])
 
     def set_attribute(self, node, base, name, value):
         self.touch(node, Kind.CHANGES, name, base)
+        self.touch_attributes(node, Kind.CHANGES, base)
         self.call(node, (name, "setter"), base, {1: value})
 
     def delete_attribute(self, node, base, name):
         self.touch(node, Kind.CHANGES, name, base)
+        self.touch_attributes(node, Kind.CHANGES, base)
         self.call(node, (name, "deleter"), base)
 
     def evaluate_Subscript(self, node, is_read=True):
@@ -249,7 +265,14 @@ class Mentions(ExpressionWalker):
             results.append(self.call(node, (name, "get"), receiver, arguments))
         if callee.parts or (is_method and not self.project.functions_for((name, "get")) and name not in library.BUILTIN_METHODS):
             results.append(self.call(node, ("__call__", "get"), callee, arguments))
+        if not any(result.parts for result in results) and (name or last_name(node.func)) not in library.SHALLOW_CALLS:
+            for value in [receiver, *positional, *keywords.values()]:
+                self.look_into(node, value)
         return any_of([*results, self.call_library(node, name, receiver, positional, keywords)])
+
+    def look_into(self, node, value):
+        """Code that isn't in the files may read any attribute of what it's given."""
+        self.touch_attributes(node, Kind.READS, value)
 
     def is_unbound(self, receiver, name):
         """Returns whether a call is like `Base.method(self)`."""

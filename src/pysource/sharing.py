@@ -6,7 +6,7 @@ and may be recursive, so each function is gone over again until it learns nothin
 from collections import defaultdict
 
 from .hidden_names import AllMentions
-from .mentions import Call, Touch, as_passed, selected
+from .mentions import Call, Touch, as_passed, selected, touched
 from .values import UNKNOWN, Value
 
 
@@ -44,7 +44,7 @@ class Sharing:
         mentions = self._mentions[function]
         for call in mentions.calls.values():
             for kind, part in self._effects[call.target]:
-                given = selected(call.given(part.source), part.reach)
+                given = touched(call.given(part.source), kind, part.reach)
                 mentions.touches.update(Touch(call.node, kind, each, via=(call, part)) for each in given)
         for touch in [touch for touch in mentions.touches if isinstance(touch.part.source, Call)]:
             mentions.touches.update(touch._replace(part=part) for part in self._traced(touch.part))

@@ -5,7 +5,7 @@ from typing import NamedTuple
 import stet
 
 from .classes import Class, Function
-from .mentions import ANY_FIELD, SUPER, Call, Kind, Parameter, Part, Reach, as_passed, keys_of, selected
+from .mentions import ANY_FIELD, SUPER, Call, Kind, Parameter, Part, Reach, as_passed, keys_of, touched
 from .sharing import Sharing
 
 
@@ -37,8 +37,10 @@ class OwnCode(NamedTuple):
         return OwnCode(self.tracer, helper, given.get(SUPER) or given.get(Parameter(self.me)))
 
 
-def _name(source):
-    return stet.Name.any_field if source == ANY_FIELD else stet.Name.called(source)
+def _name(part):
+    if part.source == ANY_FIELD:
+        return stet.Name.any_field
+    return (stet.Name.attributes_of if part.reach == Reach.ATTRIBUTES else stet.Name.called)(part.source)
 
 
 class Usages:
@@ -73,7 +75,7 @@ class Usages:
             if isinstance(part.source, Call):
                 uses.add(self._position(self._result, kind, part.source.target, part.reach))
             elif not isinstance(part.source, Parameter):
-                names[kind].add(part.source)
+                names[kind].add(part)
         reads, changes = ([_name(each) for each in names[kind]] for kind in Kind)
         return stet.Usage(reads, changes, list(uses), site)
 
@@ -129,4 +131,4 @@ class Usages:
     def _result(self, kind, target, reach):
         """What the target's functions return is read or changed."""
         results = [self._sharing.mentions_in(function).result for function in self.project.functions_for(target)]
-        return self._usage([(kind, part) for result in results for part in selected(result, reach)], [])
+        return self._usage([(kind, part) for result in results for part in touched(result, kind, reach)], [])
