@@ -1,4 +1,4 @@
-import ./samples { member, method, unnecessary }
+import ./samples { indent, member, method, unnecessary }
 
 test "a clearing is unnecessary if nothing that the figure is built on changes" {
   expect unnecessary(method("self.name = x\ndel self.years")) == ["f: 8 years, unaffected"]
@@ -46,4 +46,37 @@ test "a method's own clearing is to be kept if a caller relies on it" {
     "def rename(self): self.name = 1; del self.benefit\ndef pay(self): self.salary = 1; self.rename()"
   )
   expect unnecessary(code) == ["rename: 6 benefit, unaffected, for pay"]
+}
+
+test "a clearing is to be kept if a subclass needs it" {
+  base = member("def f(self, x): self.name = x; self._log(x); del self.years\ndef _log(self, x): 1")
+  subclass = each(
+    "@cached_property\ndef years(self): return self.name",
+    "@cached_property\ndef years(self): return self.plan.name",
+    "def _log(self, x): self.left = x; del self.benefit",
+  )
+  expect unnecessary("{base}class Officer(Member):\n{indent(subclass)}")
+    == ["f: 6 years, unaffected, for Officer.f"]
+  expect unnecessary("{base}class Officer(Member):\n    def __init__(self): self.f(1)")[0]
+    == "f: 6 years, unaffected"
+}
+
+test "a line is to be kept if it also clears a figure that the method may change" {
+  code = """
+    class Member:
+        def years(self):
+            if "years" not in self._cache: self._cache["years"] = self.left - 1
+            return self._cache["years"]
+        def f(self, x): self.rate = x; self._cache.clear()
+    class Officer(Member):
+        def bonus(self):
+            if "bonus" not in self._cache: self._cache["bonus"] = self.plan.rate
+            return self._cache["bonus"]
+    """
+  expect unnecessary(code)
+    == ["f: 5 years, unaffected, for Officer.f", "f: 5 years, unaffected, for f"]
+
+  // Here each has a clearing of its own, which can be taken out of the line.
+  apart = code.replace("self._cache.clear()", "del self._cache['years'], self._cache['bonus']")
+  expect unnecessary(apart)[1] == "f: 5 years, unaffected"
 }
