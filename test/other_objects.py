@@ -5,6 +5,7 @@ It makes up modules in which figures read other objects and the module's variabl
 change them, each by some roundabout way. Running them in Python shows which method makes which
 figure stale. The clearings that the report says to delete must be safe to delete.
 """
+import itertools
 import os
 import random
 import re
@@ -69,6 +70,12 @@ class Sample:
             body += [f"self.__dict__.pop('{figure}', None)" for figure in self.cleared[method]]
             self.member += indented([f"def {method}(self, p):", *indented(body)])
         self.lines = self.module + self.period + self.member
+
+        # A subclass may need the clearings that its base doesn't.
+        self.classes = ["Member"] + ["Officer"] * (seed % 4 == 1)
+        if "Officer" in self.classes:
+            answer = f"sum({self.read(rng.choice(NAMES), 0, True)} for p in self.periods)"
+            self.lines += ["class Officer(Member):", "    @functools.cached_property", f"    def x(self): return {answer}"]
 
     def define(self, scope, parameters, body, name=None, decorators=()):
         """Adds a function to the module or to a class, and returns its name."""
@@ -167,11 +174,11 @@ class Sample:
                 return [f"p.{self.define(self.period, 'self, rows', body)}({rows})"]
         return [way.replace("@", rows)]
 
-    def stale_after(self, method, deleted):
+    def stale_after(self, cls, method, deleted):
         """Runs the method without the deleted lines, and returns the figures that it leaves wrong."""
         names = {}
         exec("\n".join(line for at, line in enumerate(self.lines, 1) if at not in deleted), names)
-        member = names["Member"]()
+        member = names[cls]()
         for figure in FIGURES:
             getattr(member, figure)
         getattr(member, method)(member.current)
@@ -189,12 +196,14 @@ def check(seed):
 
     listed = {int(line) for line in re.findall(r"^    line (\d+) +\w+ clears [^(\n]*$", run.stdout, re.MULTILINE)}
     clearings = {at for at, line in enumerate(sample.lines, 1) if "self.__dict__.pop" in line}
+    reports = dict(zip(sample.classes, run.stdout.split("\nOfficer (")))
     needed = 0
-    for method in METHODS:
-        assert sample.stale_after(method, listed) == sample.stale_after(method, []), f"{method} needs a line:\n{context}"
-        changed = sample.stale_after(method, clearings)
+    for cls, method in itertools.product(sample.classes, METHODS):
+        assert sample.stale_after(cls, method, listed) == sample.stale_after(cls, method, []), f"{method} needs a line:\n{context}"
+        report = reports["Member" if "The same as" in reports[cls] else cls]
+        changed = sample.stale_after(cls, method, clearings)
         needed += len(changed.intersection(sample.cleared[method]))
-        spare = set(re.findall(rf"^    line \d+ +{method} clears (\w+)", run.stdout, re.MULTILINE))
+        spare = set(re.findall(rf"^    line \d+ +{method} clears (\w+)", report, re.MULTILINE))
         assert sample.is_vague or spare == set(sample.cleared[method]) - changed, f"{method} can spare more:\n{context}"
     return needed, len(listed)
 
