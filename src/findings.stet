@@ -3,7 +3,8 @@ import ./flow { Node }
 import ./gaps
 import ./ingredients { Ingredients }
 import ./names { Guess, Usage }
-import ./outline { Class, Gap, Method }
+import ./needs { Need, Needs, Reason }
+import ./outline { Class, Gap, Method, Outline }
 import ./search { Entry }
 import ./spare
 import ./steps { Ingredient, Place }
@@ -20,7 +21,7 @@ pub data Change {
 }
 
 // An unnecessary clearing. `routine` is the one that it's written in. `is_affected` says whether
-// the method changes anything that the figure is built on. `needed_by` names another method that
+// the method changes anything that the figure is built on. `needed_by` names a method that
 // runs the same line and can't spare it.
 pub data Spare {
   place: Place,
@@ -49,24 +50,37 @@ pub data Findings {
   gaps: List<Gap>,
 }
 
-pub fn of(class: Class, usages: [Usage]) -> Findings {
-  nodes = flow.graph_of(class.routines)
+pub fn of(outline: Outline) -> List<Findings> {
+  var checked = List<Findings>(), needed = Needs {}
+  for index, class in outline.classes {
+    nodes = flow.graph_of(class.routines)
+    found = of_class(class, nodes, outline.usages)
+    for need in needs_in(found.verdicts, nodes) { needed.add(index, need) }
+    checked.push(found)
+  }
+
+  for index, edit found in checked {
+    for edit verdict in found.verdicts {
+      for edit clearing in verdict.unnecessary {
+        clearing.needed_by =
+          needed.method_for(clearing.place, clearing.figure, index, outline.classes)
+      }
+    }
+  }
+
+  checked
+}
+
+fn of_class(class: Class, nodes: [Node], usages: [Usage]) -> Findings {
   built_on = class.figures.map(figure => ingredients.of(figure, class.figures, nodes))
   watches = List.filled_by(class.figures.size, figure => watch.of(figure, built_on))
   named = List.filled_by(class.figures.size, figure => {
     names.read_by(usages_behind(figure, class, watches), usages)
   })
 
-  var verdicts = class.methods.map(method => {
+  verdicts = class.methods.map(method => {
     judge(method, class, nodes, watches, names.guesses(method.usage, named, usages))
   })
-
-  needs = needed_clearings(verdicts, nodes)
-  for edit verdict in verdicts {
-    for edit clearing in verdict.unnecessary {
-      clearing.needed_by = needs.get((clearing.place, clearing.figure))
-    }
-  }
 
   Findings { class, built_on, verdicts, gaps: gaps.of(class, nodes, watches) }
 }
@@ -184,17 +198,27 @@ fn spare_in(reached: Set<Size>, nodes: [Node], watched: Watch, start: Entry) -> 
   })
 }
 
-// Names a method for each clearing, by its line and its figure, that some method can't spare.
-fn needed_clearings(verdicts: [Verdict], nodes: [Node]) -> Map<(Place, Size), Text> {
-  var needs = Map<(Place, Size), Text>()
+// Returns the clearings that the methods run and can't spare.
+fn needs_in(verdicts: [Verdict], nodes: [Node]) -> List<Need> {
+  var needs = List<Need>()
   for verdict in verdicts {
-    spared = Set.of(verdict.unnecessary.map(clearing => (clearing.place, clearing.figure)))
+    var seen = Set.of(verdict.unnecessary.map(clearing => (clearing.place, clearing.figure)))
+    guessed = Set.of(verdict.guesses.map(guess => guess.figure))
+    changed = Set.of(verdict.changes.flat_map(change => change.must_clear))
     for at in flow.reachable(nodes, [verdict.method.routine]) {
       :acts(:clears(figure), _) = nodes[at].move else continue
-      clearing = (nodes[at].place, figure)
-      if not spared.has(clearing) and not needs.has(clearing) {
-        needs[clearing] = verdict.method.name
+      if not seen.add((nodes[at].place, figure)) { continue }
+      reason: Reason = if verdict.method.is_constructor {
+        :not_judged
+      } else if guessed.has(figure) {
+        :may_change
+      } else if changed.has(figure) {
+        :changes
+      } else {
+        :not_judged
       }
+
+      needs.push(Need { place: nodes[at].place, figure, method: verdict.method.name, reason })
     }
   }
 

@@ -32,7 +32,7 @@ fn main() -> u8 {
     "{found.files[problem.place.file].path}:{problem.place.line}: {problem.message}"
   })
 
-  checked = parsed.classes.map(class => findings.of(class, parsed.usages))
+  checked = findings.of(parsed)
   io.write_stdout(report.text(checked, found.files)) catch e {
     complain("the output is incomplete: {e}")
     return 2

@@ -16,12 +16,16 @@ pub data Method { name: Text, routine: Size, usage: Size, is_constructor: Bool }
 // Something that the check doesn't follow, and that a reader should look at.
 pub data Gap { place: Place, text: Text }
 
+// Several figures are cleared by one piece of code, such as `self._cache.clear()`.
+pub data JointClearing { place: Place, figures: List<Size> }
+
 pub data Class {
   name: Text,
   place: Place,
   figures: List<Figure>,
   methods: List<Method>,
   routines: List<Routine>,
+  joint_clearings: List<JointClearing>,
   gaps: List<Gap>,
 }
 

@@ -8,7 +8,7 @@ fn check(code: Str) -> List<Findings> { check_files([("sample.py", code)]) }
 fn check_files(files: [(Str, Str)]) -> List<Findings> {
   parsed = Python.outline(files.map(((path, code)) => Source { path, code: copy code.bytes }))
   expect parsed.problems == []
-  parsed.classes.map(class => findings.of(class, parsed.usages))
+  findings.of(parsed)
 }
 
 // Lists each figure with all that it's built on, as in "years(hired, left) pay(salary)".

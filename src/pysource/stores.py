@@ -77,6 +77,7 @@ class StoreWalker(ExpressionWalker):
 
     def clear(self, node, figure):
         self.act(node, Action.clears(figure.index))
+        self.tracer.cleared_at.setdefault((self.function.module.file, node), set()).add(figure.index)
         if figure.is_standalone:
             self.act(node, Action.changes(Ingredient.figure(figure.index)))
 

@@ -22,6 +22,7 @@ class Tracer:
         self.calls_in_progress = []  # pairs of a call's node and its function
         self.followed = set()  # the functions that have been walked
         self.found_at = {}  # the class's functions that each node has been seen to look up
+        self.cleared_at = {}  # the figures that each node clears, by its file and the node
         self._routines = []
         self._positions = {}
         self._methods = {}
@@ -119,4 +120,8 @@ class Tracer:
         ]
         cls = self.family.lineage[0]
         place = stet.Place(cls.module.file, cls.node.lineno)
-        return stet.Class(cls.name, place, figures, methods, self._routines, self._gaps)
+        joint_clearings = [
+            stet.JointClearing(stet.Place(file, node.lineno), list(cleared))
+            for (file, node), cleared in self.cleared_at.items() if len(cleared) > 1
+        ]
+        return stet.Class(cls.name, place, figures, methods, self._routines, joint_clearings, self._gaps)
