@@ -155,3 +155,126 @@ test "a clearing is needed after a call of another object's method" {
 
     """
 }
+
+test "a method that may change a figure, and never clears it, is mentioned" {
+  code = """
+    from functools import cached_property
+
+
+    class Member:
+        def benefit(self):
+            return self.plan.rate * self.salary
+
+
+    class Plan:
+        @cached_property
+        def liability(self):
+            return sum(member.benefit() for member in self.members)
+
+        def amend(self, rate):
+            self.rate = rate
+
+        def correct_salary(self, member, salary):
+            member.salary = salary
+    """
+  expect printed("plan.py", code) == """
+    Plan (plan.py:9)
+
+      Figure     Kept by           Built on  And through those
+      liability  @cached_property  members
+
+      No method changes an ingredient.
+
+      Not followed
+        line 15  `rate` changes here, and liability may be built on it
+        line 18  `salary` changes here, and liability may be built on it
+
+    1 remembered figure in 1 class: 0 methods forget, 0 clearings are unnecessary.
+    2 things weren't followed.
+
+    """
+}
+
+test "a change to a module's table is mentioned" {
+  code = """
+    from functools import cached_property
+
+    RATES = \{"normal": 0.02}
+
+
+    class Member:
+        @cached_property
+        def benefit(self):
+            return RATES["normal"] * self.salary
+
+        def set_rate(self, rate):
+            RATES["normal"] = rate
+            self.revisions += 1
+            self.__dict__.pop("benefit", None)
+
+        def load_rates(self, rates):
+            RATES.update(rates)
+    """
+  expect printed("member.py", code) == """
+    Member (member.py:6)
+
+      Figure   Kept by           Built on  And through those
+      benefit  @cached_property  salary
+
+      No method changes an ingredient.
+
+      Not followed
+        line 17  `RATES` changes here, and benefit may be built on it
+
+    1 remembered figure in 1 class: 0 methods forget, 0 clearings are unnecessary.
+    1 thing wasn't followed.
+
+    """
+}
+
+test "a change that the table gives isn't mentioned again" {
+  code = """
+    from functools import cached_property
+
+
+    class Member:
+        @cached_property
+        def years(self):
+            return sum(p.end - p.start for p in self.periods)
+
+        @cached_property
+        def benefit(self):
+            return self.years * self.salary
+
+        def correct(self, period, end):
+            period.end = end
+            self.audit.append("corrected")
+            self.__dict__.pop("years", None)
+
+        def close_last(self, day):
+            self.periods[-1].end = day
+            self.__dict__.pop("years", None)
+    """
+  expect printed("member.py", code) == """
+    Member (member.py:4)
+
+      Figure   Kept by           Built on       And through those
+      years    @cached_property  periods
+      benefit  @cached_property  salary, years  periods
+
+      Method      Changes  At       Must clear      Forgets
+      close_last  periods  line 19  years, benefit  benefit
+
+      Paths that forget
+        close_last leaves benefit stale:
+          line 19  changes periods
+          line 20  close_last returns
+
+      Not followed
+        line 14  `end` changes here, and benefit may be built on it
+
+    2 remembered figures in 1 class: 1 method forgets, 0 clearings are unnecessary.
+    1 thing wasn't followed.
+
+    """
+}
