@@ -3,8 +3,10 @@
 
 It makes up modules in which figures read other objects and the module's variables, and methods
 change them, each by some roundabout way. Running them in Python shows which method makes which
-figure stale. The clearings that the report says to delete must be safe to delete.
+figure stale. The clearings that the report says to delete must be safe to delete, and each change
+that's left uncleared must be mentioned.
 """
+import ast
 import itertools
 import os
 import random
@@ -61,9 +63,10 @@ class Sample:
             answer = f"sum({self.read(name, rng.randrange(4), True)} for p in self.periods){behind}"
             self.member += indented(["@functools.cached_property", f"def {figure}(self): return {answer}"])
 
-        self.cleared = {}
+        self.changed, self.cleared = {}, {}
         for method in METHODS:
             name = rng.choice(read + [rng.choice(NAMES)])
+            self.changed[method] = name
             self.cleared[method] = [figure for figure in FIGURES if rng.random() < 0.6]
             body = [rng.choice(["pass", "p = self.current", "p = self.by_id[1]"])]
             body += self.change(name, rng.randrange(4), True) + ["self.audit.append(1)"]
@@ -174,6 +177,16 @@ class Sample:
                 return [f"p.{self.define(self.period, 'self, rows', body)}({rows})"]
         return [way.replace("@", rows)]
 
+    def lines_run_by(self, method):
+        """Returns the numbers of the method's lines, and those of the helpers that it leads to."""
+        functions = [node for node in ast.walk(ast.parse("\n".join(self.lines))) if isinstance(node, ast.FunctionDef)]
+        names, numbers = [method], set()
+        for name in names:
+            for function in (each for each in functions if each.name == name):
+                numbers.update(range(function.lineno, function.end_lineno + 1))
+                names += set(re.findall(r"_h\d+", ast.unparse(function))).difference(names)
+        return numbers
+
     def stale_after(self, cls, method, deleted):
         """Runs the method without the deleted lines, and returns the figures that it leaves wrong."""
         names = {}
@@ -197,7 +210,7 @@ def check(seed):
     listed = {int(line) for line in re.findall(r"^    line (\d+) +\w+ clears [^(\n]*$", run.stdout, re.MULTILINE)}
     clearings = {at for at, line in enumerate(sample.lines, 1) if "self.__dict__.pop" in line}
     reports = dict(zip(sample.classes, run.stdout.split("\nOfficer (")))
-    needed = 0
+    needed = forgotten = 0
     for cls, method in itertools.product(sample.classes, METHODS):
         assert sample.stale_after(cls, method, listed) == sample.stale_after(cls, method, []), f"{method} needs a line:\n{context}"
         report = reports["Member" if "The same as" in reports[cls] else cls]
@@ -205,7 +218,16 @@ def check(seed):
         needed += len(changed.intersection(sample.cleared[method]))
         spare = set(re.findall(rf"^    line \d+ +{method} clears (\w+)", report, re.MULTILINE))
         assert sample.is_vague or spare == set(sample.cleared[method]) - changed, f"{method} can spare more:\n{context}"
-    return needed, len(listed)
+
+        own = sample.lines_run_by(method)
+        mentions = re.findall(r"^    line (\d+) +`(.+)` changes here, and (\w+) may be built on it$", report, re.MULTILINE)
+        mentioned = {(name, figure) for line, name, figure in mentions if int(line) in own}
+        expected = {(sample.changed[method], figure) for figure in changed.difference(sample.cleared[method])}
+        forgotten += len(expected)
+        for name, figure in expected:
+            assert mentioned & {(name, figure), ("any field", figure)}, f"{method} isn't mentioned:\n{context}"
+        assert sample.is_vague or mentioned == expected, f"{method} is mentioned in error:\n{context}"
+    return needed, forgotten, len(listed)
 
 
 with ThreadPoolExecutor(4) as pool:
