@@ -39,7 +39,7 @@ pub data Verdict {
   changes: List<Change>,
   paths: Map<Story, List<Size>>,
   unnecessary: List<Spare>,
-  guesses: Set<Guess>,
+  guesses: List<Guess>,
 }
 
 // `built_on` has an item for each of the class's figures, and `verdicts` for each of its methods.
@@ -82,7 +82,8 @@ fn of_class(class: Class, nodes: [Node], usages: [Usage]) -> Findings {
     judge(method, class, nodes, watches, names.guesses(method.usage, named, usages))
   })
 
-  Findings { class, built_on, verdicts, gaps: gaps.of(class, nodes, watches) }
+  not_followed = gaps.of(class, nodes, watches, verdicts)
+  Findings { class, built_on, verdicts, gaps: not_followed }
 }
 
 pub fn Findings.faulty_methods(self) -> Int {
@@ -105,7 +106,7 @@ fn judge(
   class: Class,
   nodes: [Node],
   watches: [Watch],
-  guesses: Set<Guess>,
+  take guesses: List<Guess>,
 ) -> Verdict {
   claim every figure, watched in watches {
     result.forgets.has(figure) or search.no_path_harms(nodes, watched, entry_of(method))

@@ -1,5 +1,5 @@
 // Other objects, and what the report says that it couldn't follow.
-import ./samples { built_on, forgets, gaps, member, method, unnecessary }
+import ./samples { built_on, forgets, gaps, indent, member, method, unnecessary }
 
 const history = """
   class History:
@@ -87,4 +87,65 @@ test "a caching decorator that's written in the files is understood" {
 
 test "a field that's merely named like a list's method isn't changed by reading it" {
   expect forgets(member("def f(self): return self.salary.sort")) == ""
+}
+
+// A class whose two figures read other objects, with these methods added from line 6 on.
+fn with_periods(methods: Str) -> Text {
+  figures = """
+    class Member:
+        @cached_property
+        def years(self): return sum(p.end - p.start for p in self.periods)
+        @cached_property
+        def benefit(self): return self.years * self.salary * self.spouse.salary
+    """
+  "{figures}\n{indent(methods)}"
+}
+
+// Leaves out the lines about the figures themselves.
+fn gaps_in_methods(code: Str) -> List<Text> {
+  gaps(code).filter(gap => not gap.contains("outside this object"))
+}
+
+fn guess(line: Int, name: Str, figure: Str) -> Text {
+  "{line} `{name}` changes here, and {figure} may be built on it"
+}
+
+test "each guess is listed once, by its line, then its figure, then its name" {
+  code = with_periods("""
+    def f(self, p): self._move(p); self._move(p); p.salary = 1
+    def g(self, p): self._move(p)
+    def _move(self, p): p.start, p.end = 1, 2; self.periods.record()
+    """)
+  expect gaps_in_methods(code) == [
+    guess(6, "salary", "benefit"),
+    "8 `self.periods.record()` may change periods",
+    guess(8, "end", "years"),
+    guess(8, "start", "years"),
+    guess(8, "end", "benefit"),
+    guess(8, "start", "benefit"),
+  ]
+}
+
+test "nothing is guessed for a constructor, or for a figure that's cleared on any path" {
+  code = with_periods("""
+    def __init__(self, p): p.end = 1; self._start(p)
+    def _start(self, p): p.start = 1
+    def f(self, p):
+        self._end(p)
+        if p: del self.years
+    def _end(self, p): p.end = 1
+    """)
+  expect gaps_in_methods(code) == [guess(11, "end", "benefit")]
+}
+
+test "the table only stands for the very change that it gives, in the method that it gives it for" {
+  expect gaps_in_methods(with_periods("def f(self, p): self.salary = self.periods[0].end = 1"))
+    == []
+  expect gaps_in_methods(with_periods("def f(self, p): self.salary = p.end = 1; del self.years"))
+    == [guess(6, "end", "benefit")]
+
+  own = "def _end(self, p): p.end = 1\ndef f(self): self._end(self.periods[0]); del self.years"
+  expect gaps_in_methods(with_periods(own)) == []
+  expect gaps_in_methods(with_periods("{own}\ndef g(self, p): self._end(p); del self.years"))
+    == [guess(6, "end", "benefit")]
 }

@@ -127,7 +127,11 @@ pub fn may_change_in(files: [(Str, Str)]) -> List<Text> {
     for verdict in found.verdicts {
       for guess in verdict.guesses {
         figure = found.class.figures[guess.figure].name
-        entries.push("{verdict.method.name}: {guess.site.line} {guess.name} -> {figure}")
+        for name in guess.names {
+          entries.push_unique(
+            "{verdict.method.name}: {guess.site.place.line} {name.text()} -> {figure}"
+          )
+        }
       }
     }
   }

@@ -132,4 +132,4 @@ class FieldWalker(StoreWalker):
         being_filled = [Ingredient.figure(f.index) for f in self.tracer.figures if self.function in f.fillers]
         for ingredient in [Ingredient.any_field] if value == VARS else value.holders():
             if ingredient not in being_filled:
-                self.act(node, Action.changes(ingredient))
+                self.change(node, ingredient)

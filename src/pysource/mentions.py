@@ -190,7 +190,7 @@ class Mentions(ExpressionWalker):
         before, added = self.refer(node.target), self.evaluate(node.value)
         # `rows += ...` changes a list in place, but `count += ...` leaves the old number alone.
         if makes_collection(node.value) or any(part.source in self.project.collections for part, _ in before.parts):
-            self.mutate(node.target, before)
+            self.mutate(node if isinstance(node.target, ast.Name) else node.target, before)
         self.assign(node.target, Value(None, before.parts).merge(added.copied()))
 
     # Attributes and items

@@ -60,7 +60,7 @@ class StoreWalker(ExpressionWalker):
         # Nothing says that an answer from elsewhere is right, so it doesn't count as a clearing.
         if not self.function.is_constructor:
             self.act(node, Action.stores(figure.index))
-        self.act(node, Action.changes(Ingredient.figure(figure.index)))
+        self.change(node, Ingredient.figure(figure.index))
 
     def remove(self, node, slot, may_be_missing=False):
         """Removing fails if there's nothing there. A figure is then empty, and a field unchanged."""
@@ -73,13 +73,17 @@ class StoreWalker(ExpressionWalker):
 
     def change_field(self, node, slot):
         if Ingredient.field(slot.attribute) in self.ingredients_in(slot):
-            self.act(node, Action.changes(Ingredient.field(slot.attribute)))
+            self.change(node, Ingredient.field(slot.attribute))
+
+    def change(self, node, ingredient):
+        self.act(node, Action.changes(ingredient))
+        self.tracer.changed_at.setdefault(node, set()).add(ingredient)
 
     def clear(self, node, figure):
         self.act(node, Action.clears(figure.index))
         self.tracer.cleared_at.setdefault((self.function.module.file, node), set()).add(figure.index)
         if figure.is_standalone:
-            self.act(node, Action.changes(Ingredient.figure(figure.index)))
+            self.change(node, Ingredient.figure(figure.index))
 
     def outcomes(self, test):
         marks = marks_of(test, lambda name: self.locals.get(name).exactly)

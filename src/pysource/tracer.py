@@ -22,6 +22,7 @@ class Tracer:
         self.calls_in_progress = []  # pairs of a call's node and its function
         self.followed = set()  # the functions that have been walked
         self.found_at = {}  # the class's functions that each node has been seen to look up
+        self.changed_at = {}  # the ingredients that each node changes
         self.cleared_at = {}  # the figures that each node clears, by its file and the node
         self._routines = []
         self._positions = {}

@@ -115,7 +115,8 @@ class Usages:
         ])
 
     def _site(self, code, node, touched, targets):
-        return self._usage(touched, targets, site=stet.Place(code.function.module.file, node.lineno))
+        place = stet.Place(code.function.module.file, node.lineno)
+        return self._usage(touched, targets, site=stet.Site(place, list(code.tracer.changed_at.get(node, ()))))
 
     def _other_code(self, target):
         """The target's functions run for some other object, so all their attributes go by names."""
