@@ -1,8 +1,9 @@
 // Checks each method of a class against each of its figures.
 import ./flow { Node }
 import ./gaps
+import ./guesses
 import ./ingredients { Ingredients }
-import ./names { Guess, Usage }
+import ./names { Links, Name, Usage }
 import ./needs { Need, Needs, Reason }
 import ./outline { Class, Gap, Method, Outline }
 import ./search { Entry }
@@ -32,14 +33,14 @@ pub data Spare {
 }
 
 // `forgets` has the figures that any of the changes forgets, and `paths` says how, with the figures
-// that each path forgets. `guesses` has what the method may change besides, going by names.
+// that each path forgets. `may_change` has the figures that it may change, going by names.
 pub data Verdict {
   method: Method,
   forgets: List<Size>,
   changes: List<Change>,
   paths: Map<Story, List<Size>>,
   unnecessary: List<Spare>,
-  guesses: List<Guess>,
+  may_change: Set<Size>,
 }
 
 // `built_on` has an item for each of the class's figures, and `verdicts` for each of its methods.
@@ -74,26 +75,25 @@ pub fn of(outline: Outline) -> List<Findings> {
 fn of_class(class: Class, nodes: [Node], usages: [Usage]) -> Findings {
   built_on = class.figures.map(figure => ingredients.of(figure, class.figures, nodes))
   watches = List.filled_by(class.figures.size, figure => watch.of(figure, built_on))
-  named = List.filled_by(class.figures.size, figure => {
-    names.read_by(usages_behind(figure, class, watches), usages)
-  })
-
+  implied = names_behind(class, watches, :named_or_implied, usages)
   verdicts = class.methods.map(method => {
-    judge(method, class, nodes, watches, names.guesses(method.usage, named, usages))
+    judge(method, class, nodes, watches, names.figures_changed_by(method.usage, implied, usages))
   })
 
-  not_followed = gaps.of(class, nodes, watches, verdicts)
-  Findings { class, built_on, verdicts, gaps: not_followed }
+  guessed = guesses.of(class, verdicts, nodes, names_behind(class, watches, :named, usages), usages)
+  Findings { class, built_on, verdicts, gaps: gaps.of(class, nodes, watches, guessed) }
 }
 
 pub fn Findings.faulty_methods(self) -> Int {
   @verdicts.count(verdict => not verdict.forgets.is_empty())
 }
 
-// Returns the usages of the figure's calculation, and those of the figures that it's built on.
-fn usages_behind(figure: Size, class: Class, watches: [Watch]) -> List<Size> {
-  behind = watches.filter(watched => watched.figure == figure or watched.users.has(figure))
-  behind.flat_map(watched => class.figures[watched.figure].usages)
+// Returns for each figure the names that are read by it, or by the figures that it's built on.
+fn names_behind(class: Class, watches: [Watch], links: Links, usages: [Usage]) -> List<Set<Name>> {
+  watches.map(own => {
+    behind = watches.filter(other => other.figure == own.figure or other.users.has(own.figure))
+    names.read_by(behind.flat_map(other => class.figures[other.figure].usages), links, usages)
+  })
 }
 
 // Unless the object is new, any figure may be remembered when a method starts.
@@ -106,7 +106,7 @@ fn judge(
   class: Class,
   nodes: [Node],
   watches: [Watch],
-  take guesses: List<Guess>,
+  take may_change: Set<Size>,
 ) -> Verdict {
   claim every figure, watched in watches {
     result.forgets.has(figure) or search.no_path_harms(nodes, watched, entry_of(method))
@@ -130,15 +130,14 @@ fn judge(
   var unnecessary = List<Spare>()
   if not method.is_constructor and does_more_than_clear(reached, nodes) {
     for watched in watches {
-      may_change = guesses.any(guess => guess.figure == watched.figure)
-      if not forgets.has(watched.figure) and not may_change {
+      if not forgets.has(watched.figure) and not may_change.has(watched.figure) {
         unnecessary.append(spare_in(reached, nodes, watched, start))
       }
     }
   }
 
   unnecessary.sort_by(clearing => (clearing.place.file, clearing.place.line))
-  Verdict { method, forgets, changes, paths, unnecessary, guesses }
+  Verdict { method, forgets, changes, paths, unnecessary, may_change }
 }
 
 fn forgotten_figures(nodes: [Node], watches: [Watch], start: Entry) -> List<Size> {
@@ -204,14 +203,13 @@ fn needs_in(verdicts: [Verdict], nodes: [Node]) -> List<Need> {
   var needs = List<Need>()
   for verdict in verdicts {
     var seen = Set.of(verdict.unnecessary.map(clearing => (clearing.place, clearing.figure)))
-    guessed = Set.of(verdict.guesses.map(guess => guess.figure))
     changed = Set.of(verdict.changes.flat_map(change => change.must_clear))
     for at in flow.reachable(nodes, [verdict.method.routine]) {
       :acts(:clears(figure), _) = nodes[at].move else continue
       if not seen.add((nodes[at].place, figure)) { continue }
       reason: Reason = if verdict.method.is_constructor {
         :not_judged
-      } else if guessed.has(figure) {
+      } else if verdict.may_change.has(figure) {
         :may_change
       } else if changed.has(figure) {
         :changes

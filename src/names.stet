@@ -14,7 +14,7 @@ pub fn Name.text(self) -> Text {
 }
 
 // Returns whether a change to `changed` may matter to code that reads these names.
-fn matters(changed: Name, reads: Set<Name>) -> Bool {
+pub fn matters(changed: Name, reads: Set<Name>) -> Bool {
   match changed {
     :called(_) => reads.has(changed) or reads.has(:any_field)
     :attributes_of(name) => reads.has(changed) and reads.has(:called(name))
@@ -22,57 +22,57 @@ fn matters(changed: Name, reads: Set<Name>) -> Bool {
   }
 }
 
-// The attributes and module variables that some code reads and changes. `uses` has the positions of
-// the usages that it leads to. A class's own code has a usage with a `site` for each change that it
-// makes, and for each call on another object.
-pub data Usage { reads: List<Name>, changes: List<Name>, uses: List<Size>, site: Site? }
+// The names that some code reads and changes. `uses` has the positions of the usages that it leads
+// to, and `implies` those of the special methods that its operators may call on other objects. A
+// class's own code has a usage with a `site` for each change, and each call on another object.
+pub data Usage {
+  reads: List<Name>,
+  changes: List<Name>,
+  uses: List<Size>,
+  implies: List<Size>,
+  site: Site?,
+}
 
 // `ingredients` are those that the same piece of code is known to change, without any guessing.
 pub data Site { place: Place, ingredients: List<Ingredient> }
 
-// The code at `site` changes things of these names, and the figure may be built on each.
-pub data Guess { site: Site, figure: Size, names: Set<Name> }
+// Any `+` or `[]` leads to every such method in the files. That's enough reason to keep a clearing,
+// but it would bury the report if it were a reason to mention a change.
+pub type Links = named | named_or_implied
 
 // Returns the names that these usages read, however indirectly.
-pub fn read_by(starts: [Size], usages: [Usage]) -> Set<Name> {
+pub fn read_by(starts: [Size], links: Links, usages: [Usage]) -> Set<Name> {
   var found = Set<Name>()
-  for at in behind(starts, usages) { found.extend(usages[at].reads) }
+  for at in behind(starts, links, usages) { found.extend(usages[at].reads) }
   found
 }
 
-fn changed_by(start: Size, usages: [Usage]) -> Set<Name> {
+// Returns the names that this usage changes, however indirectly.
+pub fn changed_by(start: Size, links: Links, usages: [Usage]) -> Set<Name> {
   var found = Set<Name>()
-  for at in behind([start], usages) { found.extend(usages[at].changes) }
+  for at in behind([start], links, usages) { found.extend(usages[at].changes) }
   found
 }
 
-fn behind(starts: [Size], usages: [Usage]) -> Set<Size> {
-  graph.reachable(starts, at => usages[at].uses)
+fn behind(starts: [Size], links: Links, usages: [Usage]) -> Set<Size> {
+  graph.reachable(starts, at => {
+    if links == :named { usages[at].uses } else { usages[at].uses + usages[at].implies }
+  })
 }
 
-// `method` is the position of its usage, and `built_on` has the names that each figure reads.
-pub fn guesses(method: Size, built_on: [Set<Name>], usages: [Usage]) -> List<Guess> {
-  var found = List<Guess>()
-  if built_on.all(reads => reads.is_empty()) { return found }
-  for at in own_code(method, usages) {
-    site = usages[at].site else continue
-    found.append(guesses_at(site, changed_by(at, usages), built_on))
-  }
-
-  found
-}
-
-// Returns the method's usage, with those of its helpers and their sites.
-fn own_code(method: Size, usages: [Usage]) -> Set<Size> {
-  graph.reachable([method], at => if usages[at].site is none { usages[at].uses } else { [] })
-}
-
-fn guesses_at(site: Site, changed: Set<Name>, built_on: [Set<Name>]) -> List<Guess> {
-  var found = List<Guess>()
+// Returns the figures that a method may change. `built_on` has the names that each one reads.
+pub fn figures_changed_by(method: Size, built_on: [Set<Name>], usages: [Usage]) -> Set<Size> {
+  var figures = Set<Size>()
+  if built_on.all(reads => reads.is_empty()) { return figures }
+  changed = changed_by(method, :named_or_implied, usages)
   for figure, reads in built_on {
-    names = changed.filter(name => matters(name, reads))
-    if not names.is_empty() { found.push(Guess { site: copy site, figure, names }) }
+    if changed.any(name => matters(name, reads)) { figures.add(figure) }
   }
 
-  found
+  figures
+}
+
+// Returns a method's usage, with those of its helpers and of their sites.
+pub fn own_code(method: Size, usages: [Usage]) -> Set<Size> {
+  graph.reachable([method], at => if usages[at].site is none { usages[at].uses } else { [] })
 }

@@ -1,5 +1,5 @@
 // Which figures a method may change, going by names.
-import ./samples { may_change, may_change_in, indent, unnecessary }
+import ./samples { guessed, guessed_in, indent, unnecessary }
 
 // A class whose figure gives this answer, and whose method f starts on line 5. `rest` may go on
 // with more methods, and then with the rest of the module.
@@ -25,7 +25,7 @@ test "assigning, deleting or changing in place counts, on any object" {
     "for row in sorted(x.rows): row.pop()",
     "sorted(x, key=lambda y: y.rows.pop())",
   )
-  expect may_change(plan("self.member.rows", statement)) == ["f: 5 rows -> total"]
+  expect guessed(plan("self.member.rows", statement)) == ["5 rows -> total"]
 }
 
 test "reading a name, or changing a copy or another name, doesn't count" {
@@ -37,19 +37,19 @@ test "reading a name, or changing a copy or another name, doesn't count" {
     "x.rows[0].note = 1",
     "x.member = 1",
   )
-  expect may_change(plan("self.member.rows", statement)) == []
+  expect guessed(plan("self.member.rows", statement)) == []
 }
 
 test "a module's variable counts, but not a local one that hides it, or a function's name" {
   rest = "RATES = \{}\nmax = 1\n"
   change = each("RATES[x] = 1", "global RATES; RATES = x", "global RATES; del RATES", "x.RATES = 1")
-  expect may_change(plan("RATES[1]", change, rest)) == ["f: 5 RATES -> total"]
-  expect may_change(plan("RATES[1]", "RATES = \{}; RATES[x] = 1", rest)) == []
-  expect may_change(plan("[RATES for RATES in self.a]", "RATES[x] = 1", rest)) == []
-  expect may_change(plan("RATES.clear", "[RATES for RATES in x]; RATES.pop()", rest)).size == 1
-  expect may_change(
+  expect guessed(plan("RATES[1]", change, rest)) == ["5 RATES -> total"]
+  expect guessed(plan("RATES[1]", "RATES = \{}; RATES[x] = 1", rest)) == []
+  expect guessed(plan("[RATES for RATES in self.a]", "RATES[x] = 1", rest)) == []
+  expect guessed(plan("RATES.clear", "[RATES for RATES in x]; RATES.pop()", rest)).size == 1
+  expect guessed(
     plan("min(floor(max), g)", "x.min = x.floor = x.g = x.max = 1", "{rest}def g(): 1")
-  ) == ["f: 5 max -> total"]
+  ) == ["5 max -> total"]
 }
 
 test "a variable and a function are followed into another file" {
@@ -59,14 +59,14 @@ test "a variable and a function are followed into another file" {
     ("from rates import load as put, RATES as R", "R[1]", "put(x)"),
     ("from api import *", "rate()", "load(x)"),
   )
-  expect may_change_in([("plan.py", plan(answer, change, header)), ("rates.py", rates)])
-    == ["f: 3 RATES -> total"]
+  expect guessed_in([("plan.py", plan(answer, change, header)), ("rates.py", rates)])
+    == ["3 RATES -> total"]
 }
 
 test "the object's own fields don't go by names, however its helpers get at them" {
   answer = each("self.rows", "self._rows()", "Plan._rows(self)", "rows_of(1, self)", "Plan.rows")
   rest = "    def _rows(self): return self.rows\ndef rows_of(n, plan): return plan.rows"
-  expect may_change(plan(answer, "x.rows = 1", rest)) == []
+  expect guessed(plan(answer, "x.rows = 1", rest)) == []
 }
 
 test "a figure is built on what's read by the figures behind it, and by methods of the names it uses" {
@@ -81,8 +81,8 @@ test "a figure is built on what's read by the figures behind it, and by methods 
     class Other:
         def extra(self): return self.plan.rate
     """
-  expect may_change(plan("self.behind", "x.age = x.rate = x.title = 1", rest))
-    == ["f: 5 age -> behind", "f: 5 age -> total", "f: 5 rate -> behind", "f: 5 rate -> total"]
+  expect guessed(plan("self.behind", "x.age = x.rate = x.title = 1", rest))
+    == ["5 age -> total", "5 rate -> total", "5 age -> behind", "5 rate -> behind"]
 }
 
 test "a change has its own line, or that of the call if it's made by another object" {
@@ -101,20 +101,18 @@ test "a change has its own line, or that of the call if it's made by another obj
     def deeper(x): x.c = 1
     """
   answer = "[(p.a, p.b, p.c, p.d, p.e) for p in self.periods]"
-  expect may_change(plan(answer, "self._own(x); plain(x); x.last = 1", rest))
-    == ["f: 5 e -> total", "f: 6 a -> total", "f: 8 b -> total", "f: 9 c -> total"]
+  expect guessed(plan(answer, "self._own(x); plain(x); x.last = 1", rest))
+    == ["5 e -> total", "6 a -> total", "8 b -> total", "9 c -> total"]
 }
 
 test "making an object changes nothing, unless its constructor changes something else" {
   rest = "class Period:\n    def __init__(self, plan): self.end = 1; plan.rate = 1"
-  expect may_change(plan("self.p.end + self.p.rate", "Period(x)", rest)) == ["f: 5 rate -> total"]
+  expect guessed(plan("self.p.end + self.p.rate", "Period(x)", rest)) == ["5 rate -> total"]
 }
 
 test "a callback is judged on its own" {
   rest = "    def __init__(self, x):\n        x.end = 1\n        self.g = lambda: x.rows.pop()"
-  expect may_change(plan("self.p.rows + self.p.end", "pass", rest))
-      .filter(line => line.starts_with("l"))
-    == ["lambda in __init__: 8 rows -> total"]
+  expect guessed(plan("self.p.rows + self.p.end", "pass", rest)) == ["8 rows -> total"]
 }
 
 test "no clearing of a figure is unnecessary for a method that may change it" {
@@ -156,13 +154,13 @@ test "a list keeps its name when it's passed to a function, or returned from one
     ("first([x.rows]).pop()", "5 rows"),
     ("g = lambda rows: rows.pop(); g(x.rows)", "5 rows"),
   )
-  expect may_change(plan("self.p.rows + RATES", statement, helpers)) == ["f: {change} -> total"]
+  expect guessed(plan("self.p.rows + RATES", statement, helpers)) == ["{change} -> total"]
 }
 
 test "a copy doesn't keep the name, and nor does what's passed to be looked at" {
   statement =
     each("self._put(list(x.rows))", "x.copy_of_all().pop()", "put(x.rows, x)", "first(RATES)")
-  expect may_change(plan("self.p.rows + RATES", statement, helpers)) == []
+  expect guessed(plan("self.p.rows + RATES", statement, helpers)) == []
 }
 
 test "a name may be given in a string" {
@@ -182,26 +180,26 @@ test "a name may be given in a string" {
   )
   rest = "    def _get(self, name): return getattr(self.p, name)\nEND = 'end'\n"
     + "class Period:\n    def set(self, name): setattr(self, name, 1)"
-  expect may_change(plan(answer, statement, rest)) == ["f: 5 end -> total"]
+  expect guessed(plan(answer, statement, rest)) == ["5 end -> total"]
 }
 
 test "a computed name may be any name" {
   statement = each("setattr(self.q, x, 1)", "self.q.__dict__.update(x)", "delattr(x, x.name)")
-  expect may_change(plan("self.p.end", statement)) == ["f: 5 any field -> total"]
-  expect may_change(plan("self.end", statement)) == []
+  expect guessed(plan("self.p.end", statement)) == ["5 any field -> total"]
+  expect guessed(plan("self.end", statement)) == []
 
   answer = each("getattr(self.p, self.name)", "vars(self.p).values()", "asdict(self.p)")
-  expect may_change(plan(answer, "x.note = 1")) == ["f: 5 note -> total"]
-  expect may_change(plan("getattr(self, self.name)", "x.note = 1")) == []
+  expect guessed(plan(answer, "x.note = 1")) == ["5 note -> total"]
+  expect guessed(plan("getattr(self, self.name)", "x.note = 1")) == []
 }
 
 test "a private method is followed if its caller's caller names it" {
   rest =
     "    def _do(self, what, x): getattr(self, '_' + what)(x)\n    def _close(self, x): x.end = 1"
-  expect may_change(plan("self.p.end", "self._do('close', x)", rest)) == ["f: 7 end -> total"]
+  expect guessed(plan("self.p.end", "self._do('close', x)", rest)) == ["7 end -> total"]
 }
 
-test "an operator or a built-in function uses the special methods that it may call" {
+test "a special method that an operator may call saves a clearing, but isn't mentioned" {
   (answer, name) = each(
     ("len(self.p)", "len"),
     ("1 - self.p", "rsub"),
@@ -213,7 +211,15 @@ test "an operator or a built-in function uses the special methods that it may ca
   (statement, other) = each(("x[0] = 1", "setitem"), ("with x: pass", "exit"), ("x += 1", "iadd"))
   rest = "class Period:\n    def __{name}__(self): return self.end\n"
     + "    def __{other}__(self): self.end = 1\n    def __neg__(self): self.end = self.note"
-  expect may_change(plan(answer, "{statement}\nx.note = 1", rest)) == ["f: 5 end -> total"]
+  clearing = "self.n = 1; del self.total"
+  expect unnecessary(plan(answer, "{statement}\n{clearing}", rest)) == []
+  expect unnecessary(plan(answer, "x.note = 1\n{clearing}", rest)).size == 1
+  expect guessed(plan(answer, statement, rest)) == []
+}
+
+test "the object's own special methods are helpers like any other" {
+  rest = "    def __len__(self): return self.p.end\n    def __setitem__(self, at, x): x.end = at"
+  expect guessed(plan("len(self)", "self[1] = x", rest)) == ["7 end -> total"]
 }
 
 test "setting an attribute changes the object that has it, if that's handed to unknown code" {
@@ -221,9 +227,9 @@ test "setting an attribute changes the object that has it, if that's handed to u
   rest = "def far(home): return distance(home)\nclass Home:\n    def move(self): self.city = 1"
   answer =
     each("distance(self.p.home)", "far(self.p.home)", "f'\{self.p.home}'", "self.p.home.dump()")
-  expect may_change(plan(answer, statement, rest)) == ["f: 5 home -> total"]
+  expect guessed(plan(answer, statement, rest)) == ["5 home -> total"]
 
   other =
     each("round(self.p.home.rent)", "far(self.p.home.rent)", "len(self.p.home)", "far(self.home)")
-  expect may_change(plan(other, statement, rest)) == []
+  expect guessed(plan(other, statement, rest)) == []
 }

@@ -118,23 +118,13 @@ pub fn printed(path: Str, code: Str) -> Text {
   report.text(check_files([(path, code)]), [Source { path, code: [] }])
 }
 
-// Lists the figures that each method may change, going by names, as in "correct: 9 end -> years".
-pub fn may_change(code: Str) -> List<Text> { may_change_in([("sample.py", code)]) }
+// Lists the changes that are mentioned because of their names, as in "9 end -> years".
+pub fn guessed(code: Str) -> List<Text> { guessed_in([("sample.py", code)]) }
 
-pub fn may_change_in(files: [(Str, Str)]) -> List<Text> {
-  var entries = List<Text>()
-  for found in check_files(files) {
-    for verdict in found.verdicts {
-      for guess in verdict.guesses {
-        figure = found.class.figures[guess.figure].name
-        for name in guess.names {
-          entries.push_unique(
-            "{verdict.method.name}: {guess.site.place.line} {name.text()} -> {figure}"
-          )
-        }
-      }
-    }
-  }
-
-  entries.sorted()
+pub fn guessed_in(files: [(Str, Str)]) -> List<Text> {
+  check_files(files).flat_map(found => found.gaps).filter_map(gap => {
+    (name, rest) = gap.text.cut_text("` changes here, and ")
+    figure = try (try rest).strip_suffix(" may be built on it")
+    "{gap.place.line} {name.trim_prefix("`")} -> {figure}"
+  })
 }

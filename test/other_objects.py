@@ -57,10 +57,14 @@ class Sample:
         # A vague sample may have computed names and special methods, so the program has to guess more.
         self.is_vague = seed % 4 == 0
         self.specials = ["__len__", "__getitem__", "__neg__", "__call__"] if self.is_vague else []
+        self.through_specials = set()
 
         read = rng.sample(NAMES, 2)
         for figure, name, behind in zip(FIGURES, read, ["", rng.choice(["", " + self.x"])]):
+            unused = len(self.specials)
             answer = f"sum({self.read(name, rng.randrange(4), True)} for p in self.periods){behind}"
+            if len(self.specials) < unused or (behind and self.through_specials):
+                self.through_specials.add(figure)
             self.member += indented(["@functools.cached_property", f"def {figure}(self): return {answer}"])
 
         self.changed, self.cleared = {}, {}
@@ -224,7 +228,8 @@ def check(seed):
         mentioned = {(name, figure) for line, name, figure in mentions if int(line) in own}
         expected = {(sample.changed[method], figure) for figure in changed.difference(sample.cleared[method])}
         forgotten += len(expected)
-        for name, figure in expected:
+        # What's only read through a special method is outside the rule on mentions.
+        for name, figure in (each for each in expected if each[1] not in sample.through_specials):
             assert mentioned & {(name, figure), ("any field", figure)}, f"{method} isn't mentioned:\n{context}"
         assert sample.is_vague or mentioned == expected, f"{method} is mentioned in error:\n{context}"
     return needed, forgotten, len(listed)

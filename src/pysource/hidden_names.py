@@ -135,7 +135,11 @@ class AllMentions(Mentions):
     # Special methods
 
     def call_special(self, node, base, name, *arguments):
-        return self.call(node, (name, "get"), base, dict(enumerate(arguments, 1)))
+        if self.is_receiver(base):
+            return self.call(node, (name, "get"), base, dict(enumerate(arguments, 1)), is_implied=True)
+        # With no telling what class it is, what's passed and returned isn't followed.
+        self.call(node, (name, "get"), is_implied=True)
+        return UNKNOWN
 
     def call_specials(self, node, cause, base=UNKNOWN):
         return any_of([self.call_special(node, base, f"__{name}__") for name in library.SPECIALS.get(cause, "").split()])

@@ -49,6 +49,7 @@ class Call:
     node: ast.AST
     target: object  # a module's Function, a Class, or the pair of an attribute's name and one of ROLES
     base: object  # as in a Touch
+    is_implied: bool  # true if it's a special method whose name isn't written
     # Values by position or by keyword. What comes before the dot is at 0, and the rest start at 1.
     # Those whose places aren't known are at None.
     arguments: dict = field(default_factory=dict)
@@ -139,10 +140,10 @@ class Mentions(ExpressionWalker):
     def mutate(self, node, value):
         self.touches.update(Touch(node, Kind.CHANGES, part) for part in selected(value, Reach.ITSELF))
 
-    def call(self, node, target, base=UNKNOWN, arguments=None):
+    def call(self, node, target, base=UNKNOWN, arguments=None, is_implied=False):
         if not self.project.functions_for(target) and target != ("__init__", "get"):
             return UNKNOWN
-        call = self.calls.setdefault((node, target, base.exactly), Call(node, target, base.exactly))
+        call = self.calls.setdefault((node, target, base.exactly), Call(node, target, base.exactly, is_implied))
         for key, value in ({0: base} | (arguments or {})).items():
             call.arguments[key] = call.arguments.get(key, value).merge(value)
         return _given_by(call)
@@ -264,7 +265,7 @@ class Mentions(ExpressionWalker):
         if is_method:
             results.append(self.call(node, (name, "get"), receiver, arguments))
         if callee.parts or (is_method and not self.project.functions_for((name, "get")) and name not in library.BUILTIN_METHODS):
-            results.append(self.call(node, ("__call__", "get"), callee, arguments))
+            results.append(self.call_special(node, callee, "__call__", *placed))
         if not any(result.parts for result in results) and (name or last_name(node.func)) not in library.SHALLOW_CALLS:
             for value in [receiver, *positional, *keywords.values()]:
                 self.look_into(node, value)

@@ -67,17 +67,18 @@ class Usages:
             self._wanted.append(wanted)
         return self._positions[wanted]
 
-    def _usage(self, touched, targets, uses=(), site=None):
-        """`touched` has pairs of a Kind and a Part, and `targets` has those of calls on other objects."""
-        names, uses = {kind: set() for kind in Kind}, set(uses)
-        uses.update(self._position(self._other_code, target) for target in targets)
+    def _usage(self, touched, calls, uses=(), site=None):
+        """`touched` has pairs of a Kind and a Part, and the Calls are on other objects."""
+        names, uses, implies = {kind: set() for kind in Kind}, set(uses), set()
+        for call in calls:
+            (implies if call.is_implied else uses).add(self._position(self._other_code, call.target))
         for kind, part in touched:
             if isinstance(part.source, Call):
                 uses.add(self._position(self._result, kind, part.source.target, part.reach))
             elif not isinstance(part.source, Parameter):
                 names[kind].add(part)
         reads, changes = ([_name(each) for each in names[kind]] for kind in Kind)
-        return stet.Usage(reads, changes, list(uses), site)
+        return stet.Usage(reads, changes, list(uses), list(implies), site)
 
     def _own_code(self, code, statements, is_entry):
         mentions = self._sharing.mentions_in(code.function)
@@ -95,12 +96,15 @@ class Usages:
         for each in touches:
             for method in code.tracer.found_at.get(each.node, ()) if each.part.source == ANY_FIELD else ():
                 uses.append(self._position(self._own_code, OwnCode(code.tracer, method, method.receiver), None, True))
+        implied = []
         for call in calls:
             if helper := code.helper_for(call):
                 uses.append(self._position(self._own_code, helper, None, False))
+            elif call.is_implied and not code.is_own(call.base):
+                implied.append(call)
             elif not code.is_own(call.base):
-                uses.append(self._position(self._site, code, call.node, (), (call.target,)))
-        return self._usage(reads, [], uses)
+                uses.append(self._position(self._site, code, call.node, (), (call,)))
+        return self._usage(reads, implied, uses)
 
     def _change(self, code, touch, part):
         """Returns the position of a change to the Part, which is in the helper if a helper makes it."""
@@ -114,20 +118,20 @@ class Usages:
             self._change(code, each, part) for each in changes if as_passed(each.part, code.function) == passed
         ])
 
-    def _site(self, code, node, touched, targets):
+    def _site(self, code, node, touched, calls):
         place = stet.Place(code.function.module.file, node.lineno)
-        return self._usage(touched, targets, site=stet.Site(place, list(code.tracer.changed_at.get(node, ()))))
+        return self._usage(touched, calls, site=stet.Site(place, list(code.tracer.changed_at.get(node, ()))))
 
     def _other_code(self, target):
         """The target's functions run for some other object, so all their attributes go by names."""
-        touched, targets = [], set()
+        touched, calls = [], []
         for function in self.project.functions_for(target):
             mentions = self._sharing.mentions_in(function)
             # Nothing is built on an object that's only now being made.
             new = isinstance(target, Class) and Parameter(function.receiver)
             touched += [(each.kind, each.part) for each in mentions.touches if each.kind == Kind.READS or each.base != new]
-            targets.update(call.target for call in mentions.calls.values())
-        return self._usage(touched, targets)
+            calls += mentions.calls.values()
+        return self._usage(touched, calls)
 
     def _result(self, kind, target, reach):
         """What the target's functions return is read or changed."""
