@@ -63,6 +63,11 @@ test "a variable and a function are followed into another file" {
     == ["3 RATES -> total"]
 }
 
+test "an imported variable isn't taken for another module's function of the same name" {
+  code = plan("rate", "x.rate = 1", "from config import rate")
+  expect guessed_in([("plan.py", code), ("other.py", "def rate(): 1")]) == ["5 rate -> total"]
+}
+
 test "the object's own fields don't go by names, however its helpers get at them" {
   answer = each("self.rows", "self._rows()", "Plan._rows(self)", "rows_of(1, self)", "Plan.rows")
   rest = "    def _rows(self): return self.rows\ndef rows_of(n, plan): return plan.rows"

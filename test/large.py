@@ -31,5 +31,15 @@ check("cases", FIGURE + cases + "        else: self.a = 1\n", 1, "1 method forge
 loops = "    def f(self, x):\n" + "".join(f"{'    ' * (n + 2)}for y{n} in self.a:\n" for n in range(19))
 check("loops", FIGURE + loops + "    " * 21 + "y0.end = 1\n", 1, "1 method forgets")
 
+OTHER = "class C:\n    @cached_property\n    def total(self): return self.p.r0()\n"
+callers = "".join(f"    def m{n}(self, p): p.w0(p.rows{n})\n" for n in range(500))
+ring = "".join(f"    def r{n}(self): return self.rows{n} + self.r{(n + 1) % 1000}()\n" for n in range(1000))
+ring += "".join(f"    def w{n}(self, rows): self.w{n + 1}(rows)\n" for n in range(1000))
+ring += "    def w1000(self, rows): rows.pop(); self.rows999 = self.w0(rows)\n"
+check("ring", OTHER + callers + "class P:\n" + ring, 0, "line 503  `rows499` changes here")
+
+unreadable = "    def f(self, p): p.close()\nclass P:\n    def close(self): break\n    def r0(self): return " + "1 + " * 10_000 + "1\n"
+check("unreadable", OTHER + unreadable, 0, "`any field` changes here")
+
 check("choices", FIGURE + "    def f(self, x): return " + "1 if x else " * 400 + "1\n", 2, "nested too deeply")
 check("too_deep", FIGURE + "    def f(self): return " + "1 + " * 100_000 + "1\n", 2, "nested too deeply")

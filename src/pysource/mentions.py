@@ -114,7 +114,12 @@ class Mentions(ExpressionWalker):
         self.globals = set()
         self.closure_results = {}
         bound = {name: _given_by(Parameter(name), Parameter(name)) for name in function.parameters}
-        self.result = self.run_body(function.node, bound)
+        try:
+            self.result = self.run_body(function.node, bound)
+        except (RecursionError, SyntaxError):
+            # A guess mustn't fail the run, so a function that can't be walked may do anything.
+            self.result = UNKNOWN
+            self.touches.update(Touch(function.node, kind, Part(ANY_FIELD)) for kind in Kind)
 
     def run_body(self, node, bound):
         """Walks a function or a lambda, and returns its result."""
@@ -158,10 +163,9 @@ class Mentions(ExpressionWalker):
             return self.locals.get(node.id)
         module = self.function.module
         if node.id not in module.variables:
-            if definitions := self.project.meanings(module, node):
-                return self.mention(node, definitions)
-            if hasattr(builtins, node.id) or node.id in module.imported_modules:
-                return UNKNOWN
+            value = self.mention(node, self.project.meanings(module, node))
+            if hasattr(builtins, node.id) or node.id in module.imported_modules or self.project.resolve(module, node):
+                return value
         name = module.original_name(node)
         if is_read:
             self.touch(node, Kind.READS, name)
