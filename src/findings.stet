@@ -112,6 +112,8 @@ fn judge(
     result.forgets.has(figure) or search.no_path_harms(nodes, watched, entry_of(method))
   }
 
+  claim every clearing in result.unnecessary { not (old may_change).has(clearing.figure) }
+
   start = entry_of(method)
   forgets = forgotten_figures(nodes, watches, start)
   reached = flow.reachable(nodes, [method.routine])
@@ -177,6 +179,8 @@ fn does_more_than_clear(reached: Set<Size>, nodes: [Node]) -> Bool {
 }
 
 fn spare_in(reached: Set<Size>, nodes: [Node], watched: Watch, start: Entry) -> List<Spare> {
+  claim every clearing in result { clearing.figure == watched.figure }
+
   var routines = Map<Place, Size>(), is_affected = false
   for at in reached {
     node = nodes[at]
