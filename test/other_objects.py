@@ -82,7 +82,8 @@ class Sample:
         self.classes = ["Member"] + ["Officer"] * (seed % 4 == 1)
         if "Officer" in self.classes:
             answer = f"sum({self.read(rng.choice(NAMES), 0, True)} for p in self.periods)"
-            self.lines += ["class Officer(Member):", "    @functools.cached_property", f"    def x(self): return {answer}"]
+            figure = ["@functools.cached_property", f"def x(self): return {answer}"]
+            self.lines += ["class Officer(Member):", *indented(figure)]
 
     def define(self, scope, parameters, body, name=None, decorators=()):
         """Adds a function to the module or to a class, and returns its name."""
@@ -100,7 +101,9 @@ class Sample:
                 ways = ["@.$", "getattr(@, '$')", "vars(@)['$']", "operator.attrgetter('$')(@)"]
                 ways += ["getattr(@, '$'.strip())"] * self.is_vague
                 return rng.choice(ways).replace("@", NUMBERS[name]).replace("$", name)
-            return f"sum({LISTS[name]})" if name in LISTS else f"len(repr({RECORDS[name]}))" if name in RECORDS else name
+            if name in RECORDS:
+                return f"len(repr({RECORDS[name]}))"
+            return f"sum({LISTS[name]})" if name in LISTS else name
 
         def inner(is_own=False):
             return [f"return {self.read(name, depth - 1, is_own)}"]
@@ -216,7 +219,8 @@ def check(seed):
     reports = dict(zip(sample.classes, run.stdout.split("\nOfficer (")))
     needed = forgotten = 0
     for cls, method in itertools.product(sample.classes, METHODS):
-        assert sample.stale_after(cls, method, listed) == sample.stale_after(cls, method, []), f"{method} needs a line:\n{context}"
+        stale = sample.stale_after(cls, method, [])
+        assert sample.stale_after(cls, method, listed) == stale, f"{method} needs a line:\n{context}"
         report = reports["Member" if "The same as" in reports[cls] else cls]
         changed = sample.stale_after(cls, method, clearings)
         needed += len(changed.intersection(sample.cleared[method]))
@@ -224,7 +228,7 @@ def check(seed):
         assert sample.is_vague or spare == set(sample.cleared[method]) - changed, f"{method} can spare more:\n{context}"
 
         own = sample.lines_run_by(method)
-        mentions = re.findall(r"^    line (\d+) +`(.+)` changes here, and (\w+) may be built on it$", report, re.MULTILINE)
+        mentions = re.findall(r"line (\d+) +`(.+)` changes here, and (\w+) may be built on it\n", report)
         mentioned = {(name, figure) for line, name, figure in mentions if int(line) in own}
         expected = {(sample.changed[method], figure) for figure in changed.difference(sample.cleared[method])}
         forgotten += len(expected)

@@ -14,8 +14,8 @@ class Attributes:
 
 
 def _text_of(value):
-    known = value.exactly
-    return known.value if isinstance(known, Constant) and isinstance(known.value, str) and known.value.isprintable() else None
+    [part] = selected(value, Reach.NAMED)
+    return part.source if isinstance(part.source, str) and part.source != ANY_FIELD else None
 
 
 def _attributes_of(owner):
@@ -101,7 +101,8 @@ class AllMentions(Mentions):
                 self.computed(node, Kind.READS, base, UNKNOWN)
             case "attrgetter" | "methodcaller", _:
                 for key in arguments if name == "attrgetter" else arguments[:1]:
-                    for each in [Value(Constant(part)) for part in _text_of(key).split(".")] if _text_of(key) else [key]:
+                    path = _text_of(key)
+                    for each in [Value(Constant(step)) for step in path.split(".")] if path else [key]:
                         self.get_by_key(node, UNKNOWN, each)
             case _:
                 is_builtin = isinstance(node.func, ast.Name)
@@ -142,7 +143,8 @@ class AllMentions(Mentions):
         return UNKNOWN
 
     def call_specials(self, node, cause, base=UNKNOWN):
-        return any_of([self.call_special(node, base, f"__{name}__") for name in library.SPECIALS.get(cause, "").split()])
+        names = library.SPECIALS.get(cause, "").split()
+        return any_of([self.call_special(node, base, f"__{name}__") for name in names])
 
     def evaluate(self, node):
         match node:
@@ -167,7 +169,7 @@ class AllMentions(Mentions):
 
     def show(self, node, value):
         self.call_specials(node, "str", value)
-        self.look_into(node, value)
+        self.touch_attributes(node, Kind.READS, value)
 
     def enter(self, manager, body):
         super().enter(manager, lambda value: body(self.call_specials(manager, "with", value).merge(value)))

@@ -58,7 +58,7 @@ class Call:
         """Returns the Value of the parameter that has these keys."""
         if not keys:
             return any_of([value for key, value in self.arguments.items() if key != 0]).wrapped()
-        return any_of([self.arguments[key] for key in keys if key in self.arguments] or [self.arguments.get(None, UNKNOWN)])
+        return self.arguments.get(next((key for key in keys if key in self.arguments), None), UNKNOWN)
 
 
 def keys_of(name, function):
@@ -110,7 +110,7 @@ class Mentions(ExpressionWalker):
         super().__init__(None, function, {})
         self.project = project
         self.touches = set()
-        self.calls = {}
+        self.calls = {}  # by the node, the target and the base
         self.globals = set()
         self.closure_results = {}
         bound = {name: _given_by(Parameter(name), Parameter(name)) for name in function.parameters}
@@ -154,6 +154,9 @@ class Mentions(ExpressionWalker):
         return _given_by(call)
 
     # Variables
+
+    def is_variable(self, name):
+        return name in self.locals.values or name in self.function.module.variables
 
     def run_Global(self, node):
         self.globals.update(node.names)
@@ -248,7 +251,7 @@ class Mentions(ExpressionWalker):
             receiver = self.evaluate(node.func.value) if is_read else self.refer(node.func.value)
             if is_read:
                 self.touch(node, Kind.READS, name, receiver)
-        elif isinstance(node.func, ast.Name) and node.func.id not in self.locals.values and node.func.id not in module.variables:
+        elif isinstance(node.func, ast.Name) and not self.is_variable(node.func.id):
             name = module.original_name(node.func)
         else:
             callee = self.evaluate(node.func)
@@ -268,16 +271,14 @@ class Mentions(ExpressionWalker):
         results = [self.call(node, definition, UNKNOWN, arguments) for definition in definitions]
         if is_method:
             results.append(self.call(node, (name, "get"), receiver, arguments))
-        if callee.parts or (is_method and not self.project.functions_for((name, "get")) and name not in library.BUILTIN_METHODS):
+        is_unknown = not any(result.parts for result in results)
+        if callee.parts or (is_method and is_unknown and name not in library.BUILTIN_METHODS):
             results.append(self.call_special(node, callee, "__call__", *placed))
-        if not any(result.parts for result in results) and (name or last_name(node.func)) not in library.SHALLOW_CALLS:
+        if is_unknown and (name or last_name(node.func)) not in library.SHALLOW_CALLS:
+            # Code that isn't in the files may read any attribute of what it's given.
             for value in [receiver, *positional, *keywords.values()]:
-                self.look_into(node, value)
+                self.touch_attributes(node, Kind.READS, value)
         return any_of([*results, self.call_library(node, name, receiver, positional, keywords)])
-
-    def look_into(self, node, value):
-        """Code that isn't in the files may read any attribute of what it's given."""
-        self.touch_attributes(node, Kind.READS, value)
 
     def is_unbound(self, receiver, name):
         """Returns whether a call is like `Base.method(self)`."""

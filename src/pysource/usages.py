@@ -27,9 +27,9 @@ class OwnCode(NamedTuple):
 
     def helper_for(self, call):
         """Returns the OwnCode that a Call runs, or None if it isn't a call of that kind."""
-        if isinstance(call.target, Function):
-            helper = call.target
-        elif not (self.is_own(call.base) and (helper := self.tracer.family.lookup(*call.target, self._skip_for(call.base)))):
+        skip = self._skip_for(call.base)
+        helper = call.target if skip is None else self.tracer.family.lookup(*call.target, skip)
+        if not isinstance(helper, Function):
             return None
         if "classmethod" in helper.decorators:
             return OwnCode(self.tracer, helper, helper.receiver)
@@ -67,12 +67,12 @@ class Usages:
             self._wanted.append(wanted)
         return self._positions[wanted]
 
-    def _usage(self, touched, calls, uses=(), site=None):
-        """`touched` has pairs of a Kind and a Part, and the Calls are on other objects."""
+    def _usage(self, pairs, calls, uses=(), site=None):
+        """Each pair is a Kind and a Part, and the Calls are on other objects."""
         names, uses, implies = {kind: set() for kind in Kind}, set(uses), set()
         for call in calls:
             (implies if call.is_implied else uses).add(self._position(self._other_code, call.target))
-        for kind, part in touched:
+        for kind, part in pairs:
             if isinstance(part.source, Call):
                 uses.add(self._position(self._result, kind, part.source.target, part.reach))
             elif not isinstance(part.source, Parameter):
@@ -88,15 +88,18 @@ class Usages:
             touches, calls = ([each for each in found if each.node in nodes] for found in (touches, calls))
 
         if is_entry:  # A caller from outside may pass any name.
-            touches = [each._replace(part=Part(ANY_FIELD)) if each.part.reach == Reach.NAMED else each for each in touches]
+            unknown = Part(ANY_FIELD)
+            touches = [each._replace(part=unknown) if each.part.reach == Reach.NAMED else each for each in touches]
 
         reads = [(each.kind, each.part) for each in touches if each.kind == Kind.READS and not code.is_own(each.base)]
-        changes = [each for each in touches if each.kind == Kind.CHANGES and not isinstance(each.part.source, Parameter)]
-        uses = [self._change(code, each, each.part) for each in changes]
+        uses, implied = [], []
         for each in touches:
+            # A change to a parameter is counted where the caller passes something that has a name.
+            if each.kind == Kind.CHANGES and not isinstance(each.part.source, Parameter):
+                uses.append(self._change(code, each, each.part))
+            # The tracer may know which method `getattr(self, name)` is, from the caller's arguments.
             for method in code.tracer.found_at.get(each.node, ()) if each.part.source == ANY_FIELD else ():
                 uses.append(self._position(self._own_code, OwnCode(code.tracer, method, method.receiver), None, True))
-        implied = []
         for call in calls:
             if helper := code.helper_for(call):
                 uses.append(self._position(self._own_code, helper, None, False))
@@ -118,20 +121,21 @@ class Usages:
             self._change(code, each, part) for each in changes if as_passed(each.part, code.function) == passed
         ])
 
-    def _site(self, code, node, touched, calls):
+    def _site(self, code, node, pairs, calls):
         place = stet.Place(code.function.module.file, node.lineno)
-        return self._usage(touched, calls, site=stet.Site(place, list(code.tracer.changed_at.get(node, ()))))
+        return self._usage(pairs, calls, site=stet.Site(place, list(code.tracer.changed_at.get(node, ()))))
 
     def _other_code(self, target):
         """The target's functions run for some other object, so all their attributes go by names."""
-        touched, calls = [], []
+        pairs, calls = [], []
         for function in self.project.functions_for(target):
             mentions = self._sharing.mentions_in(function)
             # Nothing is built on an object that's only now being made.
             new = isinstance(target, Class) and Parameter(function.receiver)
-            touched += [(each.kind, each.part) for each in mentions.touches if each.kind == Kind.READS or each.base != new]
+            counted = (each for each in mentions.touches if each.kind == Kind.READS or each.base != new)
+            pairs += [(each.kind, each.part) for each in counted]
             calls += mentions.calls.values()
-        return self._usage(touched, calls)
+        return self._usage(pairs, calls)
 
     def _result(self, kind, target, reach):
         """What the target's functions return is read or changed."""
