@@ -1,11 +1,23 @@
 # Notes
 
+## Open questions
+- **Should the guesses be summed up when there are very many?** Each is listed, as the ticket asks.
+  But names such as `get` and `write` link most of a large library together. pip gets 14 million
+  lines, and Python's own library, which took a minute before the rule, would get about a billion.
+- **Is "a method" in the rule on names one of any class?** It's taken to be one of the figure's class
+  or its subclasses. So a clearing may be called unnecessary though another class's method makes a
+  change and then calls the method that clears.
+- **Should "keep the line" be said whenever one line clears several figures, and one is needed?** It's
+  said if that one is needed by the rule on names, or by another class. If the table shows the need,
+  the advice is as it was.
+
 ## Rules that must always hold
 1. A change makes every figure that's built on it stale, however indirectly.
 2. A method passes only if no path through it leaves a stale figure behind, or uses one.
 3. A clearing before the change counts only if the figure isn't recalculated in between.
 4. Changing a list or a dictionary in place, as by appending, counts as changing it.
-5. Taking out all the clearings that are called unnecessary for a method never leaves a figure stale.
+5. Taking out all the clearings that are called unnecessary for a method never leaves a figure stale,
+   within the limits that README.md gives.
 6. The code that's checked is never run or changed, and a file that can't be read never passes.
 7. No clearing of a figure is called unnecessary for a method that may change it, going by names.
 8. A method that may change a figure, and never clears it, is always mentioned in the report.
@@ -47,6 +59,25 @@ Changes and clearings
 - Using a figure counts as recalculating all those behind it. So does `hasattr` on a `cached_property`.
 - No clearing is called unnecessary in a constructor, in a method that only clears, for a figure that
   the method forgets, or where unknown code may have changed an ingredient.
+
+Going by names
+- Attributes and module variables share one set of names. A function, a class, a module and a
+  built-in aren't variables.
+- Naming a method or a function counts as calling it, and a closure is a part of the function that
+  it's written in. A branch counts even if a constant rules it out.
+- A change by a helper, a base class or a module's function has its own line. One that's made through
+  a call on another object has the call's line, even if that object may be of the same class.
+- A list keeps its name in a local variable, as an argument and as a result, but a copy doesn't.
+- `member.plan.title = x` changes `title`. It changes `plan` too only if the figure hands a `plan` to
+  code outside the files, or puts it in an f-string.
+- Making an object doesn't count as changing the fields that its constructor assigns.
+- Filling or clearing a hand-written memo is an assignment like any other.
+- A computed name, as in `setattr(period, name, x)`, may be any name, and is listed as `any field`. So
+  may what's read and changed by a function that's nested too deeply to follow.
+- A special method that an operator or a built-in may call on another object, as `sorted` calls
+  `__lt__`, stops a clearing from being called unnecessary. It doesn't give a line.
+- On one line, the guesses come after the other things that aren't followed.
+- A line that another class needs is to be kept "for Officer.pay".
 
 Files
 - In a folder, hidden folders and site-packages are skipped, and a link mustn't lead outside it.
