@@ -1,0 +1,96 @@
+"""Makes up classes for against_python.py."""
+FIELDS, FIGURES = ["a", "b", "c"], ["x", "y", "z"]
+METHODS = ["m0", "m1", "m2", "m3"]
+
+# Each style has its definition, a use and a clearing. $ is the name, and CALC the calculation.
+STYLES = [
+    (["@functools.cached_property", "def $(self): return CALC"], "self.$", "self.__dict__.pop('$', None)"),
+    (["@functools.lru_cache", "def $(self): return CALC"], "self.$()", "self.$.cache_clear()"),
+    (["def $(self):", "    if self._$ is None: self._$ = CALC", "    return self._$"], "self.$()", "self._$ = None"),
+    (["def $(self):", "    if '$' not in self._c: self._c['$'] = CALC", "    return self._c['$']"],
+     "self.$()", "self._c.pop('$', None)"),
+    (["def $(self):", "    if self._$_dirty:", "        self._$ = CALC", "        self._$_dirty = False",
+      "    return self._$"], "self.$()", "self._$_dirty = True"),
+]
+CHANGES = ["self.$.append(1)", "self.$ = self.$ + [1]", "self.$[0] += 1", "self.$ += [1]"]
+
+
+def indented(lines):
+    return ["    " + line for line in lines]
+
+
+class Sample:
+    """One class, whose fields are flat lists of numbers. The other kinds of sample are subclasses."""
+    starts = dict.fromkeys(FIELDS, "[1]")
+    weight = "sum(self.$)"  # how a figure reads a field
+
+    def __init__(self, name, rng):
+        self.name, self.rng = name, rng
+        self.styles = {figure: rng.choice(STYLES) for figure in FIGURES}
+        inputs = {figure: rng.sample(FIELDS + FIGURES[:at], rng.randint(1, 2)) for at, figure in enumerate(FIGURES)}
+        self.inputs = {name: inputs}  # for each class that's to be checked
+        self.lines = [f"class {name}:", "    def __init__(self):", "        self._c = {}"]
+        self.lines += [f"        self.{field} = {start}" for field, start in self.starts.items()]
+        self.lines += [f"        self._{figure}, self._{figure}_dirty = None, True" for figure in FIGURES]
+        for figure in FIGURES:
+            self.define_figure(figure, map(self.read, inputs[figure]))
+        self.is_plain = True  # true while drawing code that m0 may run, which mustn't get a false alarm
+        self.define("_help", self.block(1, False, False))
+        self.define("m0", self.block(0, False, False, count=5))
+        self.is_plain = False
+        for method in METHODS[1:]:
+            self.define(method, self.tidied(self.block(2, False, True) + ["self.m1()"] * (method == "m3")))
+
+    def define(self, method, body):
+        self.lines += indented([f"def {method}(self):", *indented(body)])
+
+    def define_figure(self, figure, terms):
+        calculation = " + ".join(terms)
+        self.lines += indented(line.replace("$", figure).replace("CALC", calculation) for line in self.styles[figure][0])
+
+    def tidied(self, body):
+        """Most methods would forget something, so some end by clearing nearly everything."""
+        rng = self.rng
+        if rng.random() >= 0.6:
+            return body
+        cleanup = [self.clear(figure) for figure in FIGURES if rng.random() < 0.9] or ["pass"]
+        return rng.choice([body + cleanup, cleanup + body, ["try:", *indented(body), "finally:", *indented(cleanup)]])
+
+    def read(self, name):
+        return self.weight.replace("$", name) if name in FIELDS else self.use(name)
+
+    def change(self):
+        return [self.rng.choice(CHANGES).replace("$", self.rng.choice(FIELDS))]
+
+    def use(self, figure):
+        return self.styles[figure][1].replace("$", figure)
+
+    def clear(self, figure):
+        return self.styles[figure][2].replace("$", figure)
+
+    def block(self, depth, is_in_loop, may_call, count=3):
+        return [line for _ in range(self.rng.randint(1, count)) for line in self.statement(depth, is_in_loop, may_call)]
+
+    def statement(self, depth, is_in_loop, may_call):
+        rng, figure = self.rng, self.rng.choice(FIGURES)
+
+        def inner(is_loop=is_in_loop):
+            return indented(self.block(depth - 1, is_loop, may_call, count=2))
+
+        match rng.randrange(12 if depth else 6):
+            case 0 | 1:
+                return self.change()
+            case 2 | 3 | 4:
+                return [self.clear(figure)]
+            case 5:
+                return [f"expect({self.use(figure)}, '{figure}')"]
+            case 6:
+                return ["if coin():", *inner(), "else:", *inner()]
+            case 7:
+                return ["while coin():", *inner(True)]
+            case 8:
+                return ["try:", *inner(), rng.choice(["except ValueError:", "except Exception:", "finally:"]), *inner()]
+            case 9 if may_call:
+                return ["self._help()"]
+        exits = ["return", "raise ValueError"] + ["break", "continue"] * is_in_loop
+        return [f"if coin(): {rng.choice(exits)}"]
