@@ -13,12 +13,13 @@ import random
 import re
 import subprocess
 import sys
+import types
 from collections import Counter
 
-from made_up import FIELDS, FIGURES, METHODS, Sample
+from made_up import FIELDS, FIGURES, METHODS, Nested, Sample
 
 CLASS_COUNT = int(sys.argv[1]) if len(sys.argv) > 1 else 150
-KINDS = [Sample]
+KINDS = [Sample, Nested]
 MAX_COINS = 6
 
 
@@ -28,7 +29,7 @@ def without(numbers, lines):
 
 def is_faulty(sample, cls, method, deleted=()):
     """Runs the method, without the deleted lines, in every way that it can go in MAX_COINS tosses."""
-    names = {"functools": functools}
+    names = {"functools": functools, "types": types, "tick": itertools.count(10).__next__}
     exec("\n".join(without(deleted, sample.lines)), names)
     reads = {name: eval(f"lambda self: {sample.read(name)}", names) for name in FIELDS + FIGURES}
     clears = {figure: compile(sample.clear(figure), "", "exec") for figure in FIGURES}

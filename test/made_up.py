@@ -1,4 +1,6 @@
-"""Makes up classes for against_python.py."""
+"""Makes up classes for against_python.py. They run with the names that it gives them, such as `coin`."""
+import itertools
+
 FIELDS, FIGURES = ["a", "b", "c"], ["x", "y", "z"]
 METHODS = ["m0", "m1", "m2", "m3"]
 
@@ -94,3 +96,64 @@ class Sample:
                 return ["self._help()"]
         exits = ["return", "raise ValueError"] + ["break", "continue"] * is_in_loop
         return [f"if coin(): {rng.choice(exits)}"]
+
+
+class Nested(Sample):
+    """Its fields hold lists inside other things, and its methods get at them by local names."""
+    starts = {"a": "[[[1]], [[2]]]", "b": "{'k': [[3]]}", "c": "types.SimpleNamespace(rows=[[4]], n=5)"}
+    weight = "hash(repr(self.$))"
+
+    direct_changes = [
+        "self.a = self.a + [[1]]", "self.a[0] += [1]", "self.a[-1] = [tick()]", "self.b['k'] += [1]",
+        "self.b[tick()] = [1]", "self.b |= {tick(): [1]}", "self.b.setdefault(tick(), [1])", "self.c.n += 1",
+        "self.c.rows = [[tick()]]", "setattr(self.c, 'n', tick())", "_, self.c.n = 0, tick()",
+    ]
+    lists = [
+        "self.a", "self.a[0]", "self.a[1:][0]", "list(self.a)[-1]", "next(iter(self.a))", "max(self.a, key=len)",
+        "[row for row in self.a if row][0]", "self.b['k']", "self.b.get('k')", "self.b.copy()['k']",
+        "list(self.b.values())[0]", "{**self.b}['k']", "self.c.rows", "getattr(self.c, 'rows')",
+        "getattr(self, 'a')", "vars(self)['a']",
+    ]
+    # In these @ is a list, and $ is a new name. A line that begins with > stands for a change to that list.
+    list_changes = [
+        "@.append([1])", "@.insert(0, [1])", "@.extend([[1]])", "@[0] = [tick()]", "@[:0] = [[1]]",
+        "$ = @\n$ += [[1]]",
+    ]
+    detours = [
+        "$ = @\n> $", "$: list = @\n> $", "_ = $ = @\n> $", "$, _ = @, 0\n> $", "_, *$ = 0, 0, @\n> $[1]",
+        "$ = [[1]] if coin() else @\n> $", "$ = None or @\n> $", "$ = [@]\n> $[0]", "$ = {'k': @}\n> $['k']",
+        "$ = []\n$.append(@)\n> $[0]", "$ = {}\n$[0] = @\n> $[0]", "if $ := @:\n    > $",
+        "for $ in [@]:\n    > $", "for _, $ in enumerate([@]):\n    > $", "for _, $ in {0: @}.items():\n    > $",
+        "match [@]:\n    case [$]:\n        > $", "try:\n    $ = @\nfinally:\n    _ = 0\n> $",
+        # These change a copy, and leave the field alone.
+        "$ = list(@)\n> $", "$ = @[:]\n> $", "$ = @ + []\n> $", "$ = @\n$ = [[1]]\n> $",
+    ]
+
+    def __init__(self, name, rng):
+        self.names = (f"v{n}" for n in itertools.count())
+        super().__init__(name, rng)
+
+    def change(self):
+        if self.rng.random() < 0.2:
+            return [self.rng.choice(self.direct_changes)]
+        return self.change_to(self.rng.choice(self.lists), self.rng.randrange(3), True)
+
+    def change_to(self, rows, depth, is_sure):
+        """`is_sure` is false in a loop, say, where the program can't tell that a clearing will run."""
+        way = self.rng.choice(self.detours if depth else self.list_changes)
+        lines = []
+        for line in way.replace("$", next(self.names)).replace("@", rows).split("\n"):
+            margin, is_change, inner = line.partition("> ")
+            if not is_change:
+                lines.append(line)
+                continue
+            is_sure = is_sure and not margin
+            between = self.interlude() if is_sure or not self.is_plain else []
+            lines += [margin + each for each in between + self.change_to(inner, depth - 1, is_sure)]
+        return lines
+
+    def interlude(self):
+        """A figure may be cleared and worked out again between naming a list and changing it."""
+        figure = self.rng.choice(FIGURES)
+        clear, use = self.clear(figure), f"expect({self.use(figure)}, '{figure}')"
+        return self.rng.choice([[], [], [clear], [use], [clear, use]])
