@@ -95,6 +95,21 @@ test "a list's items are still its own in a copy, a selection or a method's resu
   expect changes(method(statement) + helpers) == ["f: periods -> years, benefit"]
 }
 
+test "an item is still the field's if it's taken out of a copy, or passed through a built-in" {
+  statement = each(
+    "pending = list(self.periods)\nwhile pending: pending.pop().end = x",
+    "deque(self.periods).popleft().end = x",
+    "heapq.heappop(sorted(self.periods)).end = x",
+    "dict(rows=self.periods)['rows'].append(x)",
+    "x.get(1, self.periods).append(x)",
+    "cast(list, self.periods).append(x)",
+  )
+  expect changes(method(statement)) == ["f: periods -> years, benefit"]
+
+  // Taking it out of the field itself is the last change that it has a part in.
+  expect changes(method("last = self.periods.pop()\nlast.end = x")).size == 1
+}
+
 test "changing a copy leaves the list alone" {
   statement = each(
     "list(self.periods).append(x)",

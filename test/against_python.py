@@ -6,14 +6,12 @@ start. A method is faulty if it gets a wrong answer from a figure, or leaves one
 has to report each such method, and its unnecessary clearings have to be safe to take out. On simple
 methods it must also raise no false alarm.
 """
-import functools
 import itertools
 import os
 import random
 import re
 import subprocess
 import sys
-import types
 from collections import Counter
 
 from made_up import FIELDS, FIGURES, METHODS, Nested, Sample
@@ -29,7 +27,8 @@ def without(numbers, lines):
 
 def is_faulty(sample, cls, method, deleted=()):
     """Runs the method, without the deleted lines, in every way that it can go in MAX_COINS tosses."""
-    names = {"functools": functools, "types": types, "tick": itertools.count(10).__next__}
+    names = {"tick": itertools.count(10).__next__}
+    exec("import collections, functools, types, typing", names)
     exec("\n".join(without(deleted, sample.lines)), names)
     reads = {name: eval(f"lambda self: {sample.read(name)}", names) for name in FIELDS + FIGURES}
     clears = {figure: compile(sample.clear(figure), "", "exec") for figure in FIGURES}

@@ -125,6 +125,8 @@ class Nested(Sample):
         "$ = []\n$.append(@)\n> $[0]", "$ = {}\n$[0] = @\n> $[0]", "if $ := @:\n    > $",
         "for $ in [@]:\n    > $", "for _, $ in enumerate([@]):\n    > $", "for _, $ in {0: @}.items():\n    > $",
         "match [@]:\n    case [$]:\n        > $", "try:\n    $ = @\nfinally:\n    _ = 0\n> $",
+        "$ = [@]\n> $.pop()", "$ = [@]\nwhile $:\n    > $.pop()", "$ = collections.deque([@])\n> $.popleft()",
+        "$ = {0: @}\n> $.popitem()[1]", "$ = dict(k=@)\n> $['k']", "> {}.get(0, @)", "> typing.cast(list, @)",
         # These change a copy, and leave the field alone.
         "$ = list(@)\n> $", "$ = @[:]\n> $", "$ = @ + []\n> $", "$ = @\n$ = [[1]]\n> $",
     ]

@@ -27,6 +27,11 @@ COPYING_METHODS = {"copy", "items", "keys", "values"}
 # Functions and methods whose result is one of the items.
 PICKING_FUNCTIONS = {"choice", "getattr", "max", "min", "next"}
 PICKING_METHODS = {"get", "setdefault", "__getitem__"}
+# These take the item out of the collection.
+TAKING_FUNCTIONS = {"heappop"}
+TAKING_METHODS = {"pop", "popitem", "popleft"}
+# These methods may return their second argument.
+DEFAULTING_METHODS = {"get", "pop", "setdefault"}
 ITERATING_FUNCTIONS = {"all", "any", "enumerate", "iter", "list", "reversed", "set", "sorted", "sum", "tuple"}
 # These are done with a function that they're passed by the time that the method goes on.
 PROMPT_CALLERS = {"filter", "groupby", "map", "max", "min", "reduce", "sort", "sorted", "sub"}

@@ -8,7 +8,7 @@ from . import library
 from .fields import FieldWalker
 from .slots import EMPTY, Mark
 from .syntax import quoted
-from .values import SELF, TYPE, UNKNOWN, VARS, Constant, Method, Owner, Slot, Value, any_of
+from .values import SELF, TYPE, UNKNOWN, VARS, Constant, Method, Owner, Slot, Value, any_of, library_result
 
 
 class LibraryWalker(FieldWalker):
@@ -152,13 +152,7 @@ class LibraryWalker(FieldWalker):
         elif not is_used and name not in library.LOOKING_FUNCTIONS:
             self.call_for_effect(node, name, receiver, [*arguments, *keywords.values()])
 
-        if receiver.parts and name in library.PICKING_METHODS:
-            return receiver.inside()
-        if receiver.parts and name in library.COPYING_METHODS:
-            return receiver.copied()
-        if name in library.PICKING_FUNCTIONS:
-            return any_of(arguments).inside()
-        return any_of(arguments).copied() if name in library.COPYING_FUNCTIONS else UNKNOWN
+        return library_result(name, receiver, arguments, keywords)
 
     def call_for_effect(self, node, name, receiver, arguments):
         """An unknown call whose result is ignored does something, perhaps to what it's given."""

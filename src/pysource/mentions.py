@@ -13,7 +13,7 @@ from . import library
 from .classes import Class, Function
 from .expressions import ExpressionWalker
 from .syntax import last_name, local_names, makes_collection, parameters_of
-from .values import UNKNOWN, Constant, Value, any_of, constant_of
+from .values import UNKNOWN, Constant, Value, any_of, constant_of, library_result
 
 Kind = Enum("Kind", "READS CHANGES")
 # What a Part is of its source. ATTRIBUTES is all that can be got from it by a dot, and NAMED is the
@@ -298,13 +298,7 @@ class Mentions(ExpressionWalker):
         elif name in library.MUTATING_FUNCTIONS and arguments:
             self.mutate(node, arguments[0])
 
-        if receiver.parts and name in library.PICKING_METHODS:
-            return receiver.inside()
-        if receiver.parts and name in library.COPYING_METHODS:
-            return receiver.copied()
-        if name in library.PICKING_FUNCTIONS:
-            return given.inside()
-        return given.copied() if name in library.COPYING_FUNCTIONS else UNKNOWN
+        return library_result(name, receiver, arguments, keywords)
 
     def evaluate_Lambda(self, node):
         """A closure counts as a part of the function that it's written in."""

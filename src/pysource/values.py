@@ -4,6 +4,7 @@ import functools
 from contextlib import contextmanager
 from dataclasses import dataclass, field, replace
 
+from . import library
 from .classes import Function
 from .syntax import names_in
 
@@ -80,6 +81,10 @@ class Value:
         """Returns an item or an attribute of this value."""
         return self._with_depths(lambda depth: max(depth - 1, 0))
 
+    def taken(self):
+        """Returns an item that's been taken out. It's still in a field if this was only a copy."""
+        return replace(self, parts=frozenset(part for part in self.parts if part[1] > 0)).inside()
+
     def copied(self):
         """Returns a new collection with the same items."""
         return self._with_depths(lambda depth: max(depth, 1))
@@ -106,6 +111,27 @@ VARS = Value(Namespace())
 
 def any_of(values):
     return functools.reduce(Value.merge, values) if values else UNKNOWN
+
+
+def library_result(name, receiver, arguments, keywords):
+    """Returns what a built-in function or method of this name gives back of what it's given."""
+    default = arguments[1:2] if name in library.DEFAULTING_METHODS else []
+    if name in library.TAKING_METHODS:
+        return any_of([receiver.taken(), *default])
+    if name in library.PICKING_METHODS:
+        return any_of([receiver.inside(), *default])
+    if receiver.parts and name in library.COPYING_METHODS:
+        return receiver.copied()
+    if name in library.TAKING_FUNCTIONS:
+        return any_of(arguments).taken()
+    if name in library.PICKING_FUNCTIONS:
+        return any_of(arguments).inside()
+    if name == "cast":
+        return any_of(arguments[1:])
+    if name in library.COPYING_FUNCTIONS:
+        entries = [value.wrapped() if key else value for key, value in keywords.items() if name == "dict"]
+        return any_of([*arguments, *entries]).copied()
+    return UNKNOWN
 
 
 def callable_value(callee):
