@@ -1,5 +1,5 @@
 // What counts as changing a field.
-import ./samples { built_on, changes, member, method }
+import ./samples { built_on, changes, forgets, member, method, unnecessary }
 
 test "a change must clear every figure that's built on it, and no other" {
   expect changes(method("self.hired = x")) == ["f: hired -> years, benefit"]
@@ -108,6 +108,38 @@ test "an item is still the field's if it's taken out of a copy, or passed throug
 
   // Taking it out of the field itself is the last change that it has a part in.
   expect changes(method("last = self.periods.pop()\nlast.end = x")).size == 1
+}
+
+test "a list is changed through its class's method, its own kept method, or the name it was given by" {
+  statement = each(
+    "list.append(self.periods, x)",
+    "list = self.periods\nlist.append(x)",
+    "put = self.periods.insert\nput(0, x)",
+    "row = self.periods[0]\nmore = [x]\nrow += more",
+  )
+  expect changes(method(statement)) == ["f: periods -> years, benefit"]
+
+  (naming, change) = each(
+    ("add = self.periods.append", "add(x)"),
+    ("rows = []; self.periods = rows", "rows.append(x)"),
+    ("self.periods = rows = []", "rows.append(x)"),
+  )
+  code = method("{naming}\ndel self.years, self.benefit\nprint(self.years)\n{change}")
+  expect forgets(code) == "f: years"
+}
+
+test "an object that's a dictionary is changed through the methods of dict" {
+  code = "class Rates(dict):\n    @cached_property\n    def top(self): return max(self)\n"
+  expect forgets("{code}    def put(self, x): dict.__setitem__(self, x, 1)") == "put: top"
+}
+
+test "a clearing is kept if `+=` may have changed a list inside a field" {
+  start = "    def __init__(self): self.periods = []\n"
+  expect unnecessary(
+    method("row = self.periods[0]\nrow += x\nself.name = x\ndel self.years") + start
+  ) == []
+  expect unnecessary(method("n = self.left\nn += x\nself.name = x\ndel self.years") + start)
+    == ["f: 10 years, unaffected"]
 }
 
 test "changing a copy leaves the list alone" {

@@ -107,6 +107,7 @@ class Nested(Sample):
         "self.a = self.a + [[1]]", "self.a[0] += [1]", "self.a[-1] = [tick()]", "self.b['k'] += [1]",
         "self.b[tick()] = [1]", "self.b |= {tick(): [1]}", "self.b.setdefault(tick(), [1])", "self.c.n += 1",
         "self.c.rows = [[tick()]]", "setattr(self.c, 'n', tick())", "_, self.c.n = 0, tick()",
+        "$ = [[[tick()]]]\nself.a = $\n> $", "self.a = $ = [[[tick()]]]\n> $",
     ]
     lists = [
         "self.a", "self.a[0]", "self.a[1:][0]", "list(self.a)[-1]", "next(iter(self.a))", "max(self.a, key=len)",
@@ -114,10 +115,11 @@ class Nested(Sample):
         "list(self.b.values())[0]", "{**self.b}['k']", "self.c.rows", "getattr(self.c, 'rows')",
         "getattr(self, 'a')", "vars(self)['a']",
     ]
-    # In these @ is a list, and $ is a new name. A line that begins with > stands for a change to that list.
+    # In these @ is a list, and $ is a new name. A line that begins with > stands for a change to that list,
+    # and ... for an interlude.
     list_changes = [
         "@.append([1])", "@.insert(0, [1])", "@.extend([[1]])", "@[0] = [tick()]", "@[:0] = [[1]]",
-        "$ = @\n$ += [[1]]",
+        "$ = @\n$ += [[1]]", "$ = @\nmore = [[1]]\n$ += more", "list.append(@, [1])", "$ = @.insert\n...\n$(0, [1])",
     ]
     detours = [
         "$ = @\n> $", "$: list = @\n> $", "_ = $ = @\n> $", "$, _ = @, 0\n> $", "_, *$ = 0, 0, @\n> $[1]",
@@ -136,26 +138,30 @@ class Nested(Sample):
         super().__init__(name, rng)
 
     def change(self):
-        if self.rng.random() < 0.2:
-            return [self.rng.choice(self.direct_changes)]
+        if self.rng.random() < 0.25:
+            return self.spell(self.rng.choice(self.direct_changes), "", 1, True)
         return self.change_to(self.rng.choice(self.lists), self.rng.randrange(3), True)
 
     def change_to(self, rows, depth, is_sure):
+        return self.spell(self.rng.choice(self.detours if depth else self.list_changes), rows, depth, is_sure)
+
+    def spell(self, way, rows, depth, is_sure):
         """`is_sure` is false in a loop, say, where the program can't tell that a clearing will run."""
-        way = self.rng.choice(self.detours if depth else self.list_changes)
         lines = []
         for line in way.replace("$", next(self.names)).replace("@", rows).split("\n"):
             margin, is_change, inner = line.partition("> ")
-            if not is_change:
-                lines.append(line)
-                continue
-            is_sure = is_sure and not margin
-            between = self.interlude() if is_sure or not self.is_plain else []
-            lines += [margin + each for each in between + self.change_to(inner, depth - 1, is_sure)]
+            if is_change:
+                is_sure = is_sure and not margin
+                body = self.interlude(is_sure) + self.change_to(inner, depth - 1, is_sure)
+                lines += [margin + each for each in body]
+            else:
+                lines += self.interlude(is_sure) if line == "..." else [line]
         return lines
 
-    def interlude(self):
+    def interlude(self, is_sure):
         """A figure may be cleared and worked out again between naming a list and changing it."""
+        if self.is_plain and not is_sure:
+            return []
         figure = self.rng.choice(FIGURES)
         clear, use = self.clear(figure), f"expect({self.use(figure)}, '{figure}')"
         return self.rng.choice([[], [], [clear], [use], [clear, use]])

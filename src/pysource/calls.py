@@ -9,7 +9,7 @@ from .classes import Function
 from .library_calls import LibraryWalker
 from .syntax import names_in
 from .values import (
-    SELF, TYPE, UNKNOWN, VARS, Closure, Constant, Items, Method, Value, any_of, callable_value,
+    SELF, TYPE, UNKNOWN, VARS, Closure, Constant, Items, Method, Mutator, Value, any_of, callable_value,
     collection_of, constant_of, from_outside,
 )
 
@@ -39,6 +39,8 @@ class Walker(LibraryWalker):
 
         if isinstance(callee.exactly, (Method, Closure)):
             return self.call(node, callee.exactly, arguments, keywords)
+        if isinstance(callee.exactly, Mutator):
+            self.mutate(node, callee.exactly.collection)
         if function := self.function_given_something(node.func, [*arguments, *keywords.values()]):
             return self.call_function(node, function, arguments, keywords)
         if value := self.call_on_object(node, name, receiver, arguments, keywords, is_used):

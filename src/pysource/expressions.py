@@ -3,8 +3,10 @@ import ast
 import itertools
 from dataclasses import replace
 
+from stet import Action, Ingredient
+
 from .control import ControlWalker
-from .syntax import makes_collection, names_in
+from .syntax import last_name, makes_collection, names_in
 from .values import UNKNOWN, Constant, Items, Owner, Slot, Value, any_of, collection_of
 
 
@@ -180,9 +182,16 @@ class ExpressionWalker(ControlWalker):
         added = self.evaluate(node.value)
         self.may_fail(node)
         # `rows += ...` changes a list in place, but `count += ...` leaves the old number alone.
-        is_collection = isinstance(before.exactly, Slot) and before.exactly.attribute in self.tracer.family.collections
-        if isinstance(node.target, ast.Name) and (is_collection or makes_collection(node.value)):
-            self.mutate(node, before)
+        if isinstance(node.target, ast.Name):
+            collections = self.tracer.family.collections
+            is_collection = isinstance(before.exactly, Slot) and before.exactly.attribute in collections
+            if is_collection or makes_collection(node.value) or last_name(node.value) in collections:
+                self.mutate(node, before)
+            elif not isinstance(added.exactly, Constant):
+                # An item of a list may be either, so a clearing for it may be needed.
+                for ingredient in before.holders():
+                    if ingredient in map(Ingredient.field, collections):
+                        self.act(node, Action.may_change(ingredient, None))
         self.assign(node.target, Value(None, before.parts).merge(added.copied()))
 
     def run_Delete(self, node):

@@ -1,14 +1,17 @@
 """Follows the attributes and items that a method reads, sets and deletes."""
 import ast
+import itertools
 from dataclasses import replace
 
 from stet import Action, Ingredient
 
-from .library import UNCALLED_MUTATORS
+from .library import MUTATORS, UNCALLED_MUTATORS
 from .slots import entry_of
 from .stores import StoreWalker
 from .syntax import quoted
-from .values import SELF, TYPE, UNKNOWN, VARS, Constant, Items, Method, Owner, Slot, Value, callable_value, constant_of
+from .values import (
+    SELF, TYPE, UNKNOWN, VARS, Constant, Items, Method, Mutator, Owner, Slot, Value, callable_value, constant_of,
+)
 
 
 class FieldWalker(StoreWalker):
@@ -18,7 +21,10 @@ class FieldWalker(StoreWalker):
             self.mutate(node, base)
         if is_read and "AttributeError" in self.caught and self.may_lack(base, node.attr):
             self.may_fail(node)
-        return self.attribute(node, base, node.attr, is_read)
+        value = self.attribute(node, base, node.attr, is_read)
+        if node.attr in MUTATORS and base.holders() and not self.is_store(base):
+            return replace(value, exactly=Mutator(Value(None, base.parts)))
+        return value
 
     def may_lack(self, base, name):
         if isinstance(base.exactly, Owner):
@@ -59,6 +65,16 @@ class FieldWalker(StoreWalker):
             if self.function.name != "__setattr__":
                 self.call_special(node, base, "__setattr__", Value(Constant(name)), value)
             self.store(node, Slot(name), value)
+
+    def run_Assign(self, node):
+        """After `self.rows = rows`, the local name is one for the field."""
+        super().run_Assign(node)
+        fields = [each for each in node.targets if isinstance(each, ast.Attribute)]
+        names = [each for each in [node.value, *node.targets] if isinstance(each, ast.Name)]
+        for field, name in itertools.product(fields, names):
+            changed = self.tracer.changed_at.get(field)
+            if changed and self.tracer.family.collections & {field.attr, name.id}:
+                self.put_into(name, Value(None, frozenset((ingredient, 0) for ingredient in changed)))
 
     def delete_attribute(self, node, base, name):
         if not isinstance(base.exactly, Owner):

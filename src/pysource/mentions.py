@@ -12,7 +12,7 @@ from typing import NamedTuple
 from . import library
 from .classes import Class, Function
 from .expressions import ExpressionWalker
-from .syntax import last_name, local_names, makes_collection, parameters_of
+from .syntax import is_unbound_mutator, last_name, local_names, makes_collection, parameters_of
 from .values import UNKNOWN, Constant, Value, any_of, constant_of, library_result
 
 Kind = Enum("Kind", "READS CHANGES")
@@ -292,7 +292,9 @@ class Mentions(ExpressionWalker):
             return Value(SUPER)
         if name == "type":
             return Value(given.exactly)
-        if name in library.MUTATORS and isinstance(node.func, ast.Attribute):
+        if is_unbound_mutator(node.func, self.locals.values) and arguments:
+            self.mutate(node, arguments[0])
+        elif name in library.MUTATORS and isinstance(node.func, ast.Attribute):
             self.mutate(node, receiver)
             self.put_into(node.func.value, given.copied() if name in library.GRADUAL_MUTATORS else given.wrapped())
         elif name in library.MUTATING_FUNCTIONS and arguments:

@@ -1,7 +1,7 @@
 """Small questions about syntax trees."""
 import ast
 
-from .library import COLLECTIONS
+from .library import COLLECTIONS, MUTATORS
 
 FUNCTIONS = (ast.FunctionDef, ast.AsyncFunctionDef)
 
@@ -69,6 +69,14 @@ def makes_collection(node):
         node = node.value
     displays = (ast.List, ast.Set, ast.Dict, ast.ListComp, ast.SetComp, ast.DictComp)
     return isinstance(node, displays) or last_name(node).lower() in COLLECTIONS
+
+
+def is_unbound_mutator(node, variables):
+    """Returns whether this is like `list.append`, which changes its first argument."""
+    match node:
+        case ast.Attribute(value=ast.Name(id="Counter" | "OrderedDict" | "deque" | "dict" | "list" | "set")):
+            return node.attr in MUTATORS and node.value.id not in variables
+    return False
 
 
 def statements_in(statements, enters_definitions=True):

@@ -34,6 +34,12 @@ class Closure:
 
 
 @dataclass(frozen=True)
+class Mutator:
+    """A method such as `self.rows.insert` that's been taken from its collection, to be called later."""
+    collection: "Value"
+
+
+@dataclass(frozen=True)
 class Namespace:
     """The object's __dict__."""
 
