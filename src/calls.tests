@@ -17,6 +17,27 @@ test "a change is found in a closure, a callback or a module's function" {
   expect changes(method(statement) + rest)[0] == "f: periods -> years, benefit"
 }
 
+test "a list is followed into and out of a closure, a callback or a context manager" {
+  statement = each(
+    "def add(rows=self.periods): rows.append(x)\nadd()",
+    "def add(me=self): me.periods.append(x)\nadd()",
+    "def add(**given): given['rows'].append(x)\nadd(rows=self.periods)",
+    "list(map(lambda period: setattr(period, 'end', x), self.periods))",
+    "for period in map(lambda at: self.periods[at], x): period.end = x",
+    "rows = None\ndef find():\n    nonlocal rows\n    rows = self.periods\nfind()\nrows.append(x)",
+    "found = []\ndef find(): found.extend(self.periods)\nfind()\nfound[0].end = x",
+    "with self._editing() as rows: rows.append(x)",
+  )
+  rest = "    @contextmanager\n    def _editing(self): yield self.periods\n"
+  expect changes(method(statement) + rest) == ["f: periods -> years, benefit"]
+}
+
+test "a figure is built on what a closure's default reads" {
+  code =
+    "class Member:\n    @cached_property\n    def pay(self): return (lambda n=self.rate: n)()\n"
+  expect built_on(code) == "pay(rate)"
+}
+
 test "a clearing only counts if it's sure to run" {
   rest = """
         def _later(self): del self.benefit; yield

@@ -14,10 +14,10 @@ import subprocess
 import sys
 from collections import Counter
 
-from made_up import FIELDS, FIGURES, METHODS, Nested, Sample
+from made_up import FIELDS, FIGURES, METHODS, Enclosed, Nested, Sample
 
 CLASS_COUNT = int(sys.argv[1]) if len(sys.argv) > 1 else 150
-KINDS = [Sample, Nested]
+KINDS = [Sample, Nested, Enclosed]
 MAX_COINS = 6
 
 
@@ -28,7 +28,7 @@ def without(numbers, lines):
 def is_faulty(sample, cls, method, deleted=()):
     """Runs the method, without the deleted lines, in every way that it can go in MAX_COINS tosses."""
     names = {"tick": itertools.count(10).__next__}
-    exec("import collections, functools, types, typing", names)
+    exec("import collections, contextlib, functools, types, typing", names)
     exec("\n".join(without(deleted, sample.lines)), names)
     reads = {name: eval(f"lambda self: {sample.read(name)}", names) for name in FIELDS + FIGURES}
     clears = {figure: compile(sample.clear(figure), "", "exec") for figure in FIGURES}

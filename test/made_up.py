@@ -165,3 +165,37 @@ class Nested(Sample):
         figure = self.rng.choice(FIGURES)
         clear, use = self.clear(figure), f"expect({self.use(figure)}, '{figure}')"
         return self.rng.choice([[], [], [clear], [use], [clear, use]])
+
+
+class Enclosed(Nested):
+    """Its figures and methods do their reading, changing and clearing in closures."""
+    detours = [
+        "def $f():\n    > @\n...\n$f()", "def $f($):\n    > $\n$f(@)", "def $f(*, $):\n    > $\n$f($=@)",
+        "def $f(*$):\n    > $[0]\n$f(@)", "def $f(**$):\n    > $['k']\n$f(k=@)",
+        "def $f($=@):\n    > $\n...\n$f()", "def $f():\n    > $\n$ = @\n...\n$f()",
+        "def $f($):\n    def $g():\n        > $\n    return $g\n$h = $f(@)\n...\n$h()",
+        "$ = lambda: @\n> $()", "$ = lambda rows=@: rows\n> $()", "def $f():\n    yield @\nfor $ in $f():\n    > $",
+        "def $f($):\n    > $\nlist(map($f, [@]))", "for $ in map(lambda rows: rows, [@]):\n    > $",
+        "def $f($):\n    > $\nfunctools.partial($f, @)()",
+        "$ = None\ndef $f():\n    nonlocal $\n    $ = @\n$f()\n> $",
+        "$ = []\ndef $f(): $.append(@)\n$f()\n> $[0]", "with self._lend(@) as $:\n    > $",
+        # These leave the field alone.
+        "def $f():\n    > @", "def $f($=@):\n    > $\n$f([[1]])",
+    ]
+    readings = ["@", "(lambda: @)()", "(lambda n=@: n)()", "sum(map(lambda _: @, [0]))", "sum(@ for _ in [0])"]
+
+    def __init__(self, name, rng):
+        super().__init__(name, rng)
+        self.lines += indented(["@contextlib.contextmanager", "def _lend(self, rows): yield rows"])
+
+    def define_figure(self, figure, terms):
+        super().define_figure(figure, [self.rng.choice(self.readings).replace("@", term) for term in terms])
+
+    def statement(self, depth, is_in_loop, may_call):
+        if self.rng.random() < 0.75:
+            return super().statement(depth, is_in_loop, may_call)
+        name = next(self.names)
+        ways = [("", f"{name}()"), ("self", f"{name}(self)"), ("self=self", f"{name}()"), ("", "_ = 0")]
+        parameters, call = self.rng.choice(ways + [("", f"if coin(): {name}()")] * (depth > 0))
+        body = super().statement(depth, False, may_call)
+        return [f"def {name}({parameters}):", *indented(body), *self.interlude(True), call]

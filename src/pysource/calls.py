@@ -7,7 +7,7 @@ from stet import Action, Ending, Ingredient, Step
 from . import library
 from .classes import Function
 from .library_calls import LibraryWalker
-from .syntax import names_in
+from .syntax import defaults_of, names_in
 from .values import (
     SELF, TYPE, UNKNOWN, VARS, Closure, Constant, Items, Method, Mutator, Value, any_of, callable_value,
     collection_of, constant_of, from_outside,
@@ -46,11 +46,13 @@ class Walker(LibraryWalker):
         if value := self.call_on_object(node, name, receiver, arguments, keywords, is_used):
             return value
         if not isinstance(node.func, ast.Attribute):
-            self.maybe_call(node, callee)
-        self.maybe_call(node, given)
+            self.maybe_call(node, callee, given.wrapped())
+        # A function that's passed along may be called with the other arguments, or with their items.
+        results = self.maybe_call(node, given, given)
         if name not in library.PROMPT_CALLERS:
             self.hand_over(given)
-        return self.call_library(node, name, receiver, arguments, keywords, is_used)
+        value = self.call_library(node, name, receiver, arguments, keywords, is_used)
+        return results.wrapped() if name == "map" else value
 
     def function_given_something(self, node, arguments):
         """Returns the module's function that's called, if it's handed anything of the object's."""
@@ -62,17 +64,25 @@ class Walker(LibraryWalker):
         return None
 
     def evaluate_Lambda(self, node):
-        return callable_value(Closure(self.tracer.nested_function(node, self.function), self.locals))
+        defaults = []
+        for name, default in defaults_of(node).items():
+            value = self.evaluate(default)
+            if value.parts or value == SELF:
+                defaults.append((name, Value(value.exactly if value == SELF else None, value.parts)))
+        return callable_value(Closure(self.tracer.nested_function(node, self.function), self.locals, tuple(defaults)))
 
     def run_FunctionDef(self, node):
         self.locals.bind(node.name, self.evaluate_Lambda(node))
 
     run_AsyncFunctionDef = run_FunctionDef
 
-    def maybe_call(self, node, value):
+    def maybe_call(self, node, value, arguments=UNKNOWN):
+        """Any item of `arguments` may be passed for any parameter."""
+        results = []
         for each in sorted(value.callables, key=_position):
             with self.optional():
-                self.call(node, each, [], {None: UNKNOWN})
+                results.append(self.call(node, each, [], {None: Value(None, arguments.parts)}))
+        return any_of(results)
 
     def hand_over(self, value):
         """What's kept as a callback may be called at any time, so it's checked on its own."""
@@ -81,7 +91,7 @@ class Walker(LibraryWalker):
 
     def call(self, node, callee, arguments, keywords):
         if isinstance(callee, Closure):
-            return self.call_function(node, callee.function, arguments, keywords, callee.captured())
+            return self.call_function(node, callee.function, arguments, keywords, callee)
         return self.call_method(node, callee, arguments, keywords)
 
     def call_method(self, node, method, arguments, keywords):
@@ -97,13 +107,13 @@ class Walker(LibraryWalker):
             arguments = [SELF, *arguments]
         return self.call_function(node, function, arguments, keywords)
 
-    def call_function(self, node, function, arguments, keywords, captured=None):
-        bound = _bind(function, arguments, keywords)
+    def call_function(self, node, function, arguments, keywords, closure=None):
+        bound = _bind(function, arguments, keywords, dict(closure.defaults) if closure else {})
         in_progress = self.tracer.calls_in_progress
         is_repeated = (node, function) in in_progress
         if any(function is caller for _, caller in in_progress):
             bound = {name: self.settled(node, value, is_repeated) for name, value in bound.items()}
-        bound = (captured or {}) | bound
+        bound = (closure.captured() if closure else {}) | bound
 
         in_progress.append((node, function))
         self.failure_count += 1
@@ -114,6 +124,8 @@ class Walker(LibraryWalker):
             step, result = Step.call(self.place(node), routine), self.tracer.results[routine]
             is_deferred = function.is_generator or (function.is_async and node is not self.awaited)
             self.steps.append(Step.choice([[], [step]]) if is_deferred else step)
+            if closure:
+                closure.scope.take_in(self.tracer.left_behind.get(routine, {}))
         in_progress.pop()
         return result
 
@@ -146,8 +158,9 @@ class Walker(LibraryWalker):
 
     def write_out_manager(self, function, bound):
         """Adds the steps of a @contextmanager, with the body of the `with` at its `yield`."""
+        yielded = self.tracer.results[self.tracer.routine(function, bound)].inside()
         with self.recording() as steps:
-            self.entering[1](UNKNOWN)
+            self.entering[1](yielded)
         self.entering = None
         with self.block() as done:
             manager = Walker(self.tracer, function, bound)
@@ -182,15 +195,18 @@ def _position(callee):
     return callee.function.module.file, callee.function.node.lineno, callee.function.node.col_offset
 
 
-def _bind(function, arguments, keywords):
+def _bind(function, arguments, keywords, defaults):
     """Returns each parameter's Value. `keywords[None]` holds the arguments whose places aren't known."""
     signature = function.node.args
     if None in keywords:
-        bound = dict.fromkeys(function.parameters, keywords[None].inside())
+        unplaced = keywords[None].inside()
+        bound = dict.fromkeys(function.parameters, unplaced)
+        bound |= {name: value if value == SELF else value.merge(unplaced) for name, value in defaults.items()}
     else:
-        defaults = [*zip(reversed(function.positional), reversed(signature.defaults)),
-                    *zip([each.arg for each in signature.kwonlyargs], signature.kw_defaults)]
-        bound = dict.fromkeys(function.parameters, UNKNOWN) | {name: constant_of(node) for name, node in defaults}
+        constants = {name: constant_of(node) for name, node in defaults_of(function.node).items()}
+        bound = dict.fromkeys(function.parameters, UNKNOWN) | constants | defaults
+        if signature.kwarg:
+            bound[signature.kwarg.arg] = any_of([keywords[name] for name in keywords if name not in bound]).wrapped()
         if signature.vararg:
             bound[signature.vararg.arg] = collection_of(arguments[len(function.positional):])
     bound |= zip(function.positional, arguments)

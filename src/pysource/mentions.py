@@ -12,7 +12,7 @@ from typing import NamedTuple
 from . import library
 from .classes import Class, Function
 from .expressions import ExpressionWalker
-from .syntax import is_unbound_mutator, last_name, local_names, makes_collection, parameters_of
+from .syntax import defaults_of, is_unbound_mutator, last_name, local_names, makes_collection, parameters_of
 from .values import UNKNOWN, Constant, Value, any_of, constant_of, library_result
 
 Kind = Enum("Kind", "READS CHANGES")
@@ -123,10 +123,8 @@ class Mentions(ExpressionWalker):
 
     def run_body(self, node, bound):
         """Walks a function or a lambda, and returns its result."""
-        names, signature = local_names(node), node.args
-        defaults = [*zip(reversed(signature.posonlyargs + signature.args), reversed(signature.defaults)),
-                    *zip(signature.kwonlyargs, signature.kw_defaults)]
-        defaults = {each.arg: self.evaluate(default).parts for each, default in defaults if default}
+        names = local_names(node)
+        defaults = {name: self.evaluate(default).parts for name, default in defaults_of(node).items()}
         outer, self.results = self.results, []
         with self.locals.maybe(), self.locals.hiding(names):
             for name in names:

@@ -36,6 +36,14 @@ def parameters_of(function):
     return [node.arg for node in ast.iter_child_nodes(function.args) if isinstance(node, ast.arg)]
 
 
+def defaults_of(function):
+    """Returns the expression for each parameter that has a default."""
+    signature = function.args
+    pairs = [*zip(reversed(signature.posonlyargs + signature.args), reversed(signature.defaults)),
+             *zip(signature.kwonlyargs, signature.kw_defaults)]
+    return {each.arg: default for each, default in reversed(pairs) if default}
+
+
 def names_set_by(statements):
     """Returns the variables that the statements assign to, and those that they declare as not theirs."""
     names, declared, inner = set(), set(), set()

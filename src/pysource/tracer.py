@@ -8,6 +8,7 @@ import stet
 from .calls import Walker
 from .classes import Function
 from .gaps import gaps_in
+from .syntax import local_names
 from .values import UNKNOWN, Closure, Constant, Owner, Slot, Value, any_of, constant_of, from_outside
 
 
@@ -19,6 +20,7 @@ class Tracer:
         self.figures = figures
         self.new_label = itertools.count().__next__
         self.results = []  # what each routine returns
+        self.left_behind = {}  # the parts that a closure's routine adds to the variables around it
         self.calls_in_progress = []  # pairs of a call's node and its function
         self.followed = set()  # the functions that have been walked
         self.found_at = {}  # the class's functions that each node has been seen to look up
@@ -69,6 +71,10 @@ class Tracer:
             # The function only runs when its one answer is missing.
             walker.act(function.node, stet.Action.finds_empty(figure.index))
         walker.run(statements)
+        if function.outer:
+            added = {name: walker.locals.get(name).parts - bound[name].parts for name in bound}
+            own = local_names(function.node)
+            self.left_behind[position] = {name: parts for name, parts in added.items() if parts and name not in own}
 
         # A function may also run off its end, so what it returns is never sure to be a constant.
         result = any_of(walker.results)
@@ -85,7 +91,7 @@ class Tracer:
         if not isinstance(callee, Closure):
             self._add_method(function, function.name, from_outside(function))
         else:
-            bound = callee.captured() | dict.fromkeys(function.parameters, UNKNOWN)
+            bound = callee.captured() | dict.fromkeys(function.parameters, UNKNOWN) | dict(callee.defaults)
             self._add_method(function, f"{function.name} in {maker.name}", bound)
 
     def _add_method(self, function, name, bound):

@@ -27,6 +27,7 @@ class Closure:
     """A lambda or a nested function, with the variables of the function around it."""
     function: Function
     scope: "Locals"
+    defaults: tuple = ()  # pairs of a parameter and the Value that it was given where it's written
 
     def captured(self):
         used = set(names_in(self.function.node))
@@ -185,6 +186,11 @@ class Locals:
             value = replace(value, exactly=None)
         self.values[name] = value
         self._assignments.append((name, value))
+
+    def take_in(self, parts):
+        """Records the parts that a closure may have put in these variables, by their names."""
+        for name in self.values.keys() & parts.keys():
+            self.bind(name, self.values[name].merge(Value(None, parts[name])))
 
     @contextmanager
     def maybe(self):
