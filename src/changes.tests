@@ -37,6 +37,7 @@ test "looking at a list doesn't change it, and nor does changing someone else's"
     "x.periods.append(1)",
     "rows = self.periods\nrows = []\nrows.append(x)",
     "count = self.hired\ncount += 1",
+    "x[0] = []\ncount = self.hired\ncount += count // 4",
   )
   expect changes(method(statement)) == []
 }

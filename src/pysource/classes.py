@@ -52,7 +52,7 @@ def _collections(statements):
             names.update(map(last_name, child.targets))
         elif isinstance(child, ast.AnnAssign) and any(map(makes_collection, (child.annotation, child.value))):
             names.add(last_name(child.target))
-    return names
+    return names - {""}
 
 
 class Module:
