@@ -17,6 +17,15 @@ pub fn Needs.add(edit self, class: Size, take need: Need) {
 
 // Names a method that would miss the line, if it were deleted to stop it clearing this figure.
 pub fn Needs.method_for(self, place: Place, figure: Size, class: Size, classes: [Class]) -> Text? {
+  // No line can clear just one of the figures that are stored together.
+  for each in [figure] + classes[class].figures[figure].stored_with {
+    if @method_for_one(place, each, class, classes) is some(method) { return method }
+  }
+
+  none
+}
+
+fn Needs.method_for_one(self, place: Place, figure: Size, class: Size, classes: [Class]) -> Text? {
   needs = try @by_line.get(place)
   own = classes[class]
   for (other, need) in needs {

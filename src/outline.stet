@@ -6,8 +6,15 @@ pub data Source { path: Text, code: List<u8> }
 
 // A remembered value. `kept_by` says how it's remembered, such as "@cached_property".
 // `calculations` are the positions of the routines that work it out, and `usages` are those of the
-// same code in the outline's list.
-pub data Figure { name: Text, kept_by: Text, calculations: List<Size>, usages: List<Size> }
+// same code in the outline's list. `stored_with` has the other figures that are kept in the very
+// same attribute, as a cached_property is with the one that it overrides.
+pub data Figure {
+  name: Text,
+  kept_by: Text,
+  calculations: List<Size>,
+  usages: List<Size>,
+  stored_with: List<Size>,
+}
 
 // A method that outside code may call. `routine` is a position in its class's list, and `usage` is
 // one in the outline's.

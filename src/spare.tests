@@ -80,3 +80,12 @@ test "a line is to be kept if it also clears a figure that the method may change
   apart = code.replace("self._cache.clear()", "del self._cache['years'], self._cache['bonus']")
   expect unnecessary(apart)[1] == "f: 5 years, unaffected"
 }
+
+test "a line is to be kept if it also clears the figure that overrides the one it's listed for" {
+  code = member("def promote(self): self.grade = 1; del self.benefit")
+  officer = "@cached_property\ndef benefit(self): return super().benefit * self.grade"
+  expect unnecessary("{code}class Officer(Member):\n{indent(officer)}") == [
+    "promote: 6 benefit, unaffected, for Officer.promote",
+    "promote: 6 Member.benefit, unaffected, for promote",
+  ]
+}
