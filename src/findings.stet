@@ -56,7 +56,7 @@ pub fn of(outline: Outline) -> List<Findings> {
   for index, class in outline.classes {
     nodes = flow.graph_of(class.routines)
     found = of_class(class, nodes, outline.usages)
-    for need in needs_in(found.verdicts, nodes) { needed.add(index, need) }
+    for need in needs_in(found, nodes) { needed.add(index, need) }
     checked.push(found)
   }
 
@@ -203,16 +203,21 @@ fn spare_in(reached: Set<Size>, nodes: [Node], watched: Watch, start: Entry) -> 
 }
 
 // Returns the clearings that the methods run and can't spare.
-fn needs_in(verdicts: [Verdict], nodes: [Node]) -> List<Need> {
+fn needs_in(found: Findings, nodes: [Node]) -> List<Need> {
   var needs = List<Need>()
-  for verdict in verdicts {
+  for verdict in found.verdicts {
     var seen = Set.of(verdict.unnecessary.map(clearing => (clearing.place, clearing.figure)))
     changed = Set.of(verdict.changes.flat_map(change => change.must_clear))
     for at in flow.reachable(nodes, [verdict.method.routine]) {
       :acts(:clears(figure), _) = nodes[at].move else continue
       if not seen.add((nodes[at].place, figure)) { continue }
       reason: Reason = if verdict.method.is_constructor {
-        :not_judged
+        watched = watch.of(figure, found.built_on)
+        if spare.can_do_without_any(nodes, watched, entry_of(verdict.method)) {
+          :not_judged
+        } else {
+          :changes
+        }
       } else if verdict.may_change.has(figure) {
         :may_change
       } else if changed.has(figure) {

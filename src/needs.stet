@@ -2,7 +2,8 @@
 import ./outline { Class }
 import ./steps { Place }
 
-// A clearing is `not_judged` in a constructor, for example, or in a method that only clears.
+// A clearing is `not_judged` in a method that only clears, for example, or in a constructor that
+// has nothing to clear yet.
 pub type Reason = changes | may_change | not_judged
 
 // A method that runs a line, and can't spare its clearing of the figure.

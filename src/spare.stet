@@ -17,3 +17,10 @@ pub fn clearings(nodes: [Node], watch: Watch, start: Entry, lines: [Place]) -> L
 
   spared
 }
+
+// Returns whether the figure is safe with none of its clearings at all.
+pub fn can_do_without_any(nodes: [Node], watch: Watch, start: Entry) -> Bool {
+  lines =
+    nodes.filter_map(node => if node.move is :acts(:clears(_), _) { node.place } else { none })
+  search.is_safe(nodes, Watch { ..copy watch, left_out: lines }, start)
+}

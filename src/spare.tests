@@ -61,6 +61,13 @@ test "a clearing is to be kept if a subclass needs it" {
     == "f: 6 years, unaffected"
 }
 
+test "a clearing is to be kept if a subclass's constructor needs it" {
+  base = member("def f(self, x): self.name = x; del self.years")
+  start = "def __init__(self): self.left = self.years; self.f(1)"
+  expect unnecessary("{base}class Officer(Member):\n{indent(start)}")
+    == ["f: 6 years, unaffected, for Officer.__init__", "f: 6 years, unaffected, for __init__"]
+}
+
 test "a line is to be kept if it also clears a figure that the method may change" {
   code = """
     class Member:

@@ -14,10 +14,10 @@ import subprocess
 import sys
 from collections import Counter
 
-from made_up import FIELDS, FIGURES, METHODS, Enclosed, Nested, Sample
+from made_up import FIELDS, FIGURES, METHODS, Enclosed, Inherited, Nested, Sample
 
 CLASS_COUNT = int(sys.argv[1]) if len(sys.argv) > 1 else 150
-KINDS = [Sample, Nested, Enclosed]
+KINDS = [Sample, Nested, Enclosed, Inherited]
 MAX_COINS = 6
 
 
@@ -51,12 +51,14 @@ def is_faulty(sample, cls, method, deleted=()):
                 wrong.append(answer != right_answer(figure))
 
             names.update(coin=coin, expect=expect)
-            member = names[cls]()
-            for figure in FIGURES:
-                reads[figure](member)
-            for figure, is_kept in zip(FIGURES, remembered):
-                if not is_kept:
-                    exec(clears[figure], {"self": member})
+            member = object.__new__(names[cls])
+            if method != "__init__":
+                names[sample.name].__init__(member)
+                for figure in FIGURES:
+                    reads[figure](member)
+                for figure, is_kept in zip(FIGURES, remembered):
+                    if not is_kept:
+                        exec(clears[figure], {"self": member})
             try:
                 getattr(member, method)()
             except ValueError:
@@ -76,7 +78,11 @@ def reports_on(samples, folder):
             file.write("\n".join(sample.lines) + "\n")
     run = subprocess.run([os.environ["PROGRAM"], folder], capture_output=True, text=True)
     assert run.returncode == 1 and not run.stderr, run.stderr
-    return {part.split()[0]: part for part in re.split(r"^(?=C\w+ \()", run.stdout, flags=re.MULTILINE) if part}
+    reports = {part.split()[0]: part for part in re.split(r"^(?=C\w+ \()", run.stdout, flags=re.MULTILINE) if part}
+    for name, report in reports.items():
+        if same := re.search(r"The same as (\w+)", report):
+            reports[name] = reports[same[1]]
+    return reports
 
 
 def check(sample, reports):
@@ -85,7 +91,7 @@ def check(sample, reports):
     code = "\n".join(f"{at:3} {line}" for at, line in enumerate(sample.lines, 1))
     # A reader would delete every line that's listed, unless told to keep it.
     listed = {int(line) for line in re.findall(r"^    line (\d+) +\w+ clears [^(\n]*$", whole, re.MULTILINE)}
-    for cls, method in itertools.product(sample.inputs, METHODS):
+    for cls, method in itertools.product(sample.inputs, ["__init__", *METHODS]):
         report, context = reports[cls], f"{cls}.{method} in\n{code}\n{whole}"
         is_reported = re.search(rf"^    {method} (leaves|uses)", report, re.MULTILINE) is not None
         if is_faulty(sample, cls, method):
@@ -97,6 +103,8 @@ def check(sample, reports):
         assert not (is_reported and method == "m0"), f"a false alarm: {context}"
         counts["doubted" if is_reported else "sound"] += 1
         spare = {int(line) for line in re.findall(rf"^    line (\d+) +{method} clears", report, re.MULTILINE)}
+        if re.search(r"^  C\w+\.\w +@cached_property", report, re.MULTILINE):
+            spare &= listed  # One line clears both an overriding figure and the inherited one.
         assert not is_faulty(sample, cls, method, spare), f"a clearing was needed: {context}"
         counts["unnecessary"] += len(spare)
         assert not is_faulty(sample, cls, method, listed), f"a line was needed: {context}"
@@ -104,7 +112,7 @@ def check(sample, reports):
 
 
 for kind in KINDS:
-    samples = [kind(f"C{seed}", random.Random(seed)) for seed in range(CLASS_COUNT)]
+    samples = [kind(f"C{seed}", random.Random(seed)) for seed in range(CLASS_COUNT // kind.class_count)]
     reports = reports_on(samples, kind.__name__)
     counts = sum((check(sample, reports) for sample in samples), Counter())
     print(kind.__name__, dict(counts))

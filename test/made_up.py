@@ -23,6 +23,7 @@ def indented(lines):
 
 class Sample:
     """One class, whose fields are flat lists of numbers. The other kinds of sample are subclasses."""
+    class_count = 1
     starts = dict.fromkeys(FIELDS, "[1]")
     weight = "sum(self.$)"  # how a figure reads a field
 
@@ -199,3 +200,37 @@ class Enclosed(Nested):
         parameters, call = self.rng.choice(ways + [("", f"if coin(): {name}()")] * (depth > 0))
         body = super().statement(depth, False, may_call)
         return [f"def {name}({parameters}):", *indented(body), *self.interlude(True), call]
+
+
+class Inherited(Sample):
+    """It has two subclasses, and a class made of both. Each overrides some figures and methods."""
+    class_count = 4
+
+    def __init__(self, name, rng):
+        super().__init__(name, rng)
+        overrides = {side: self.add_subclass(f"{name}{side}", name) for side in "LR"}
+        self.lines += [f"class {name}LR({name}L, {name}R):", "    pass"]
+        for sides in ("L", "R", "LR"):
+            inputs = dict(self.inputs[name])
+            for side in reversed(sides):
+                for figure, (own, is_added) in overrides[side].items():
+                    inputs[figure] = own + inputs[figure] * is_added
+            self.inputs[name + sides] = inputs
+
+    def add_subclass(self, name, base):
+        """Returns each overridden figure's own inputs, and whether it adds them to the inherited figure."""
+        rng, overrides = self.rng, {}
+        self.lines.append(f"class {name}({base}):")
+        # A constructor that has used a figure may count on a method to clear it.
+        relying = [self.use(rng.choice(FIGURES)), *self.change(), f"self.{rng.choice(METHODS)}()"]
+        self.define("__init__", ["super().__init__()", *rng.choice([self.block(1, False, True), relying])])
+        for at, figure in enumerate(FIGURES):
+            if rng.random() < 0.4:
+                own, is_added = [rng.choice(FIELDS + FIGURES[:at])], rng.random() < 0.3
+                overrides[figure] = own, is_added
+                self.define_figure(figure, [self.read(*own), *[self.use(figure).replace("self", "super()")] * is_added])
+        for method in rng.sample(["_help", "m1", "m2"], 2):
+            inherited = rng.choice([f"super().{method}()", f"{base}.{method}(self)", "pass"])
+            own = self.block(1, False, method != "_help")
+            self.define(method, self.tidied(rng.choice([own + [inherited], [inherited] + own])))
+        return overrides
