@@ -13,11 +13,12 @@ import re
 import subprocess
 import sys
 from collections import Counter
+from concurrent.futures import ProcessPoolExecutor
 
-from made_up import FIELDS, FIGURES, METHODS, Enclosed, Inherited, Nested, Sample
+from made_up import FIELDS, FIGURES, METHODS, Accompanied, Enclosed, Inherited, Nested, Sample
 
 CLASS_COUNT = int(sys.argv[1]) if len(sys.argv) > 1 else 150
-KINDS = [Sample, Nested, Enclosed, Inherited]
+KINDS = [Sample, Nested, Enclosed, Inherited, Accompanied]
 MAX_COINS = 6
 
 
@@ -50,8 +51,8 @@ def is_faulty(sample, cls, method, deleted=()):
             def expect(answer, figure):
                 wrong.append(answer != right_answer(figure))
 
-            names.update(coin=coin, expect=expect)
             member = object.__new__(names[cls])
+            names.update(coin=coin, expect=expect, twin=names[sample.name]())
             if method != "__init__":
                 names[sample.name].__init__(member)
                 for figure in FIGURES:
@@ -91,7 +92,8 @@ def check(sample, reports):
     code = "\n".join(f"{at:3} {line}" for at, line in enumerate(sample.lines, 1))
     # A reader would delete every line that's listed, unless told to keep it.
     listed = {int(line) for line in re.findall(r"^    line (\d+) +\w+ clears [^(\n]*$", whole, re.MULTILINE)}
-    for cls, method in itertools.product(sample.inputs, ["__init__", *METHODS]):
+    constructors = [(cls, "__init__") for cls in sample.inputs if cls != sample.name]
+    for cls, method in [*itertools.product(sample.inputs, METHODS), *constructors]:
         report, context = reports[cls], f"{cls}.{method} in\n{code}\n{whole}"
         is_reported = re.search(rf"^    {method} (leaves|uses)", report, re.MULTILINE) is not None
         if is_faulty(sample, cls, method):
@@ -111,10 +113,15 @@ def check(sample, reports):
     return counts
 
 
-for kind in KINDS:
+def check_kind(kind):
     samples = [kind(f"C{seed}", random.Random(seed)) for seed in range(CLASS_COUNT // kind.class_count)]
     reports = reports_on(samples, kind.__name__)
     counts = sum((check(sample, reports) for sample in samples), Counter())
-    print(kind.__name__, dict(counts))
+    print(kind.__name__, dict(counts), flush=True)
     assert min(counts["faulty"], counts["sound"], counts["unnecessary"]) > CLASS_COUNT / 2, "too few cases of some kind"
     assert counts["doubted"] < counts["sound"] / 10, "too many false alarms"
+
+
+if __name__ == "__main__":
+    with ProcessPoolExecutor(3) as pool:
+        list(pool.map(check_kind, KINDS))

@@ -130,9 +130,9 @@ class Nested(Sample):
         "match [@]:\n    case [$]:\n        > $", "try:\n    $ = @\nfinally:\n    _ = 0\n> $",
         "$ = [@]\n> $.pop()", "$ = [@]\nwhile $:\n    > $.pop()", "$ = collections.deque([@])\n> $.popleft()",
         "$ = {0: @}\n> $.popitem()[1]", "$ = dict(k=@)\n> $['k']", "> {}.get(0, @)", "> typing.cast(list, @)",
-        # These change a copy, and leave the field alone.
-        "$ = list(@)\n> $", "$ = @[:]\n> $", "$ = @ + []\n> $", "$ = @\n$ = [[1]]\n> $",
+        "$ = @\n$ = [[1]]\n> $",
     ]
+    copies = ["$ = list(@)\n> $", "$ = @[:]\n> $", "$ = @ + []\n> $"]
 
     def __init__(self, name, rng):
         self.names = (f"v{n}" for n in itertools.count())
@@ -144,7 +144,11 @@ class Nested(Sample):
         return self.change_to(self.rng.choice(self.lists), self.rng.randrange(3), True)
 
     def change_to(self, rows, depth, is_sure):
-        return self.spell(self.rng.choice(self.detours if depth else self.list_changes), rows, depth, is_sure)
+        ways = self.detours if depth else self.list_changes
+        # A copy that's put in a pair may be taken for the field, which is a false alarm on the safe side.
+        if depth == 1 or (depth and not self.is_plain):
+            ways = ways + self.copies
+        return self.spell(self.rng.choice(ways), rows, depth, is_sure)
 
     def spell(self, way, rows, depth, is_sure):
         """`is_sure` is false in a loop, say, where the program can't tell that a clearing will run."""
@@ -234,3 +238,31 @@ class Inherited(Sample):
             own = self.block(1, False, method != "_help")
             self.define(method, self.tidied(rng.choice([own + [inherited], [inherited] + own])))
         return overrides
+
+
+class Accompanied(Nested):
+    """A field holds an object of another class. Its methods also work on `twin`, an object of its own class."""
+    starts = Nested.starts | {"c": "Ledger()"}
+    direct_changes = Nested.direct_changes + [
+        "self.c.record()", "self.c.restart()", "$ = self.c\n...\n$.record()", "for $ in [self.c]: $.restart()",
+        "self.c.size()",
+    ] * 4
+    ledger = [
+        "class Ledger:", "    def __init__(self): self.rows, self.n = [[4]], 5",
+        "    def __repr__(self): return repr((self.rows, self.n))", "    def size(self): return len(self.rows)",
+        "    def record(self): self.rows.append([1])", "    def restart(self): self._count()",
+        "    def _count(self): self.n = tick()",
+    ]
+
+    def __init__(self, name, rng):
+        super().__init__(name, rng)
+        self.lines += self.ledger
+
+    def statement(self, depth, is_in_loop, may_call):
+        if self.rng.random() < 0.8:
+            return super().statement(depth, is_in_loop, may_call)
+        figure = self.rng.choice(FIGURES)
+        ways = [self.use(figure), self.rng.choice(Nested.direct_changes[:6])]
+        # An lru_cache is shared by all the objects, which the program doesn't count on.
+        ways += [self.clear(figure)] * 3 * (not self.is_plain or "cache_clear" not in self.clear(figure))
+        return [self.rng.choice(ways).replace("self", "twin")]
