@@ -113,16 +113,34 @@ pub fn of(figure: Size, built_on: [Ingredients]) -> Watch {
   Watch { figure, built_on: built_on[figure], users }
 }
 
-pub fn Watch.effect_of(self, node: Node) -> Effect {
-  // Each change to something behind the figure counts, and so does each use of a figure built on
-  // it.
-  claim if node.move is :acts(:changes(changed), _) and @only_change is none {
-    if @built_on.all.has(changed) and changed != :figure(@figure) { result == :outdates }
+// A field whose name is computed may be any field, whether it's the one read or the one changed.
+pub spec fn may_be_behind(changed: Ingredient, figure: Size, behind: Set<Ingredient>) -> Bool {
+  match changed {
+    :figure(other) => other != figure and behind.has(changed)
+    :field(_) => behind.has(changed) or behind.has(:any_field)
+    :any_field => behind.size > 0
   }
+}
 
-  claim if node.move is :acts(:reads(:figure(used)), _) {
-    (result == :uses) == (used == @figure or @users.has(used))
-  }
+pub fn Watch.effect_of(self, node: Node) -> Effect {
+  // Each change to something that may be behind the figure counts, and no other step does.
+  claim (result == :outdates)
+    == (node.move is :acts(:changes(changed), _)
+      and may_be_behind(changed, @figure, @built_on.all)
+      and (@only_change is none or @only_change == (node.place, changed)))
+
+  // It's used wherever it's asked for, or a figure that's built on it is, or the caller may ask.
+  claim (result == :uses)
+    == (node.move is :acts(done, _)
+      and (done == :yields
+        or done == :reads(:figure(@figure))
+        or (done is :reads(:figure(used)) and @users.has(used))
+        or (done is :calculates(other) and other != @figure and @users.has(other))))
+
+  // Each other step that may store an answer undoes a clearing.
+  claim (result == :fills)
+    == (node.move is :acts(done, _)
+      and (done == :stores(@figure) or done == :calculates(@figure) or done == :reads(:any_field)))
 
   // Nothing counts as a clearing but one of this very figure.
   claim (result == :empties)
