@@ -2,7 +2,7 @@
 //
 // A routine is explored once for each state that it's entered in, however many calls lead to it.
 // So the work grows with the size of the graph, and recursion needs no special care.
-part proofs/search
+part proofs/search, proofs/real_paths
 
 import ./flow { Node }
 import ./steps { Ending }
@@ -19,9 +19,12 @@ pub data Fact { entry: Entry, node: Size, state: State }
 pub type Origin = start | follows(Size) | called_by(Size) | resumes(Size, Size)
 
 pub type Search { pub readonly facts: Set<Fact>, pub readonly origins: List<Origin> }
+  claim @origins.size == @facts.size
 
 pub fn explore(nodes: [Node], watch: Watch, start: Entry) -> Search {
-  claim is_closed(nodes, watch, start, result.facts)
+  // The search finds harm exactly if some path does harm.
+  claim no_path_harms(nodes, watch, start)
+    == every fact in result.facts { not is_harm(nodes, watch, start, fact) }
 
   var search = Search { facts: Set(), origins: [] }
   search.add(first_fact(start), :start)
@@ -31,6 +34,7 @@ pub fn explore(nodes: [Node], watch: Watch, start: Entry) -> Search {
   var at: Size = 0
   while at < search.facts.size {
     invariant at <= search.facts.size and search.facts.has(first_fact(start))
+    invariant is_explained(nodes, watch, start, search)
     invariant calls.all(call => call < at) and ends.all(end => end < at)
     invariant every i in 0..at {
       if is_call(nodes, search.facts.key_at(i)) { calls.has(i) }
@@ -65,6 +69,8 @@ pub fn explore(nodes: [Node], watch: Watch, start: Entry) -> Search {
     at += 1
   }
 
+  proof harm_is_found(nodes, watch, start, search.facts)
+  proof found_harm_is_real(nodes, watch, start, search)
   search
 }
 
@@ -72,6 +78,10 @@ fn first_fact(entry: Entry) -> Fact { Fact { entry, node: entry.routine, state: 
 
 fn Search.add(edit self, fact: Fact, origin: Origin) {
   claim @facts.has(fact) and extends(@facts, old @facts)
+  claim is_later(self, old self)
+  claim every at in (old @facts).size..@facts.size {
+    @facts.key_at(at) == fact and @origins[at] == origin
+  }
 
   if @facts.add(fact) { @origins.push(origin) }
 }
@@ -81,6 +91,14 @@ fn Search.follow(edit self, before: Size, next: [Size], state: State) {
   claim extends(@facts, old @facts)
   claim every node in next {
     @facts.has(Fact { entry: @facts.key_at(before).entry, node, state })
+  }
+
+  claim is_later(self, old self)
+  claim every at in (old @facts).size..@facts.size {
+    @origins[at] == :follows(before)
+      and @facts.key_at(at).entry == @facts.key_at(before).entry
+      and @facts.key_at(at).state == state
+      and next.has(@facts.key_at(at).node)
   }
 
   entry = @facts.key_at(before).entry
@@ -97,7 +115,12 @@ fn Search.resume(edit self, nodes: [Node], calls: [Size], ends: [Size]) {
     }
   }
 
+  claim is_later(self, old self)
+  claim every at in (old @facts).size..@facts.size { is_resumption(nodes, self, at) }
+
   for c, call in calls {
+    invariant is_later(self, old self)
+    invariant every at in (old @facts).size..@facts.size { is_resumption(nodes, self, at) }
     invariant extends(@facts, old @facts)
     invariant every i in 0..c {
       every end in ends {
@@ -107,6 +130,8 @@ fn Search.resume(edit self, nodes: [Node], calls: [Size], ends: [Size]) {
 
     spec before = @facts
     for e, end in ends {
+      invariant is_later(self, old self)
+      invariant every at in (old @facts).size..@facts.size { is_resumption(nodes, self, at) }
       invariant extends(@facts, before) and extends(@facts, old @facts)
       invariant every j in 0..e {
         has_resumed(nodes, (old @facts).key_at(call), (old @facts).key_at(ends[j]), @facts)
@@ -137,21 +162,9 @@ pub fn is_harm(nodes: [Node], watch: Watch, start: Entry, fact: Fact) -> Bool {
 
 // Returns whether no path through the method uses the figure while it's stale, or leaves it so.
 pub fn is_safe(nodes: [Node], watch: Watch, start: Entry) -> Bool {
-  claim if result { no_path_harms(nodes, watch, start) }
+  claim result == no_path_harms(nodes, watch, start)
 
-  found = explore(nodes, watch, start)
-  is_clean = not found.facts.any(fact => is_harm(nodes, watch, start, fact))
-  prove if is_clean {
-    every choices: [Int] { not harms(nodes, watch, walk(nodes, watch, start, choices)) }
-  } by {
-    prove every choices: [Int] {
-      is_covered(nodes, start, found.facts, walk(nodes, watch, start, choices))
-    } by {
-      walks_are_covered(nodes, watch, start, found.facts, choices)
-    }
-  }
-
-  is_clean
+  not explore(nodes, watch, start).facts.any(fact => is_harm(nodes, watch, start, fact))
 }
 
 // What follows says what a path is, with a real stack of calls and no search.
@@ -159,8 +172,14 @@ pub fn is_safe(nodes: [Node], watch: Watch, start: Entry) -> Bool {
 pub spec type Callers = nobody | caller(Fact, Callers)
 pub spec data Walk { here: Fact, callers: Callers }
 
+// Unlike a list that code can hold, this has no limit on its length.
+pub spec data Route { choices: [Int] }
+
 pub spec fn no_path_harms(nodes: [Node], watch: Watch, start: Entry) -> Bool {
-  every choices: [Int] { not harms(nodes, watch, walk(nodes, watch, start, choices)) }
+  opaque
+  every route: Route {
+    not harms(nodes, watch, walk(nodes, watch, start, route.choices))
+  }
 }
 
 // The figure is stale, and is used here or is left so by the outermost routine.

@@ -93,3 +93,16 @@ proof fn walks_are_covered(
     step_is_covered(nodes, watch, start, facts, walk(nodes, watch, start, earlier), choice)
   }
 }
+
+proof fn harm_is_found(nodes: [Node], watch: Watch, start: Entry, facts: Set<Fact>) {
+  require is_closed(nodes, watch, start, facts)
+  claim if every fact in facts { not is_harm(nodes, watch, start, fact) } {
+    no_path_harms(nodes, watch, start)
+  }
+
+  prove every route: Route {
+    is_covered(nodes, start, facts, walk(nodes, watch, start, route.choices))
+  } by {
+    walks_are_covered(nodes, watch, start, facts, route.choices)
+  }
+}
