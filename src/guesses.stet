@@ -58,7 +58,7 @@ fn doubts_of(verdict: Verdict, nodes: [Node], usages: [Usage]) -> List<(Size, Si
 }
 
 fn is_in_table(site: Site, figure: Size, verdict: Verdict) -> Bool {
-  verdict.changes.any(change => {
+  verdict.faults.changes.any(change => {
     change.place == site.place
       and site.ingredients.has(change.ingredient)
       and change.must_clear.has(figure)

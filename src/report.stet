@@ -62,7 +62,7 @@ fn section(title: Str, body: Str) -> Text {
 fn paths(found: Findings, sources: [Source]) -> Text {
   var body = ""
   for verdict in found.verdicts {
-    for story, figures in verdict.paths {
+    for story, figures in verdict.faults.paths {
       names = figure_names(figures, found.class)
       fault = if story.ends_in_use { "uses the stale {names}" } else { "leaves {names} stale" }
       body.add("    {verdict.method.name} {fault}:\n")
@@ -92,7 +92,8 @@ fn unnecessary(found: Findings, sources: [Source]) -> Text {
       }
 
       at = location(clearing.place, found.class, sources)
-      caution = if clearing.needed_by is some(other) { " (keep the line for {other})" } else { "" }
+      needed_by = found.to_keep.get((clearing.place, clearing.figure))
+      caution = if needed_by is some(other) { " (keep the line for {other})" } else { "" }
       rows.push([at, "{verdict.method.name} clears {name}{by}, {reason}{caution}"])
     }
   }
@@ -115,7 +116,7 @@ fn figure_table(found: Findings) -> Text {
 fn change_table(found: Findings, sources: [Source]) -> Text {
   var rows: List<List<Text>> = [["Method", "Changes", "At", "Must clear", "Forgets"]]
   for verdict in found.verdicts {
-    for change in verdict.changes {
+    for change in verdict.faults.changes {
       if verdict.method.is_constructor and change.forgets.is_empty() { continue }
       rows.push([
         verdict.method.name,

@@ -46,7 +46,7 @@ pub fn changes(code: Str) -> List<Text> {
   var entries = List<Text>()
   for found in check(code) {
     for verdict in found.verdicts {
-      for change in verdict.changes {
+      for change in verdict.faults.changes {
         changed = found.class.name_of(change.ingredient)
         figures = report.figure_names(change.must_clear, found.class)
         entries.push("{verdict.method.name}: {changed} -> {figures}")
@@ -66,9 +66,12 @@ pub fn forgets_in(files: [(Str, Str)]) -> Text {
   for found in check_files(files) {
     for verdict in found.verdicts {
       // The table has to tell the same story as the exit code.
-      expect Set.of(verdict.changes.flat_map(change => change.forgets)) == Set.of(verdict.forgets)
-      if verdict.forgets.is_empty() { continue }
-      entries.push("{verdict.method.name}: {report.figure_names(verdict.forgets, found.class)}")
+      expect Set.of(verdict.faults.changes.flat_map(change => change.forgets))
+        == Set.of(verdict.faults.forgets)
+      if verdict.faults.forgets.is_empty() { continue }
+      entries.push(
+        "{verdict.method.name}: {report.figure_names(verdict.faults.forgets, found.class)}"
+      )
     }
   }
 
@@ -80,7 +83,7 @@ pub fn paths(code: Str) -> List<Text> {
   var entries = List<Text>()
   for found in check(code) {
     for verdict in found.verdicts {
-      for story, figures in verdict.paths {
+      for story, figures in verdict.faults.paths {
         events =
           story.events.map(event => "{">".repeat(event.depth)}{event.place.line} {event.text}")
         entries.push("{report.figure_names(figures, found.class)}: {events.join(" / ")}")
@@ -99,7 +102,8 @@ pub fn unnecessary(code: Str) -> List<Text> {
       for spare in verdict.unnecessary {
         name = found.class.figures[spare.figure].name
         reason = if spare.is_affected { "" } else { ", unaffected" }
-        caution = if spare.needed_by is some(other) { ", for {other}" } else { "" }
+        needed_by = found.to_keep.get((spare.place, spare.figure))
+        caution = if needed_by is some(other) { ", for {other}" } else { "" }
         entries.push("{verdict.method.name}: {spare.place.line} {name}{reason}{caution}")
       }
     }
