@@ -19,22 +19,201 @@ pub data Change {
 // that each path forgets.
 pub data Faults { forgets: List<Size>, changes: List<Change>, paths: Map<Story, List<Size>> }
 
+// No path through the method harms the figure. It may be remembered at the start, unless the object
+// is new.
+pub spec fn is_sound(method: Method, nodes: [Node], watched: Watch) -> Bool {
+  start = Entry {
+    routine: method.routine,
+    state: if method.is_constructor { :empty } else { :fresh },
+  }
+
+  search.no_path_harms(nodes, watched, start)
+}
+
+pub spec fn forgets_exactly(
+  forgets: [Size],
+  method: Method,
+  nodes: [Node],
+  watches: [Watch],
+) -> Bool {
+  every figure: Size {
+    forgets.has(figure) == (figure < watches.size and not is_sound(method, nodes, watches[figure]))
+  }
+}
+
+// The table and the paths each name just those figures that the method forgets.
+pub spec fn is_told_alike(found: Faults) -> Bool {
+  every figure: Size {
+    found.forgets.has(figure) == (any change in found.changes { change.forgets.has(figure) })
+      and found.forgets.has(figure) == has_path(found.paths, figure)
+  }
+}
+
+pub spec fn has_path(paths: Map<Story, List<Size>>, figure: Size) -> Bool {
+  any _, figures in paths { figures.has(figure) }
+}
+
+// The rows are the changes at these nodes that make a figure stale, each with just those figures.
+pub spec fn is_table_of(
+  changes: [Change],
+  reached: Set<Size>,
+  nodes: [Node],
+  watches: [Watch],
+) -> Bool {
+  (every change in changes {
+    is_row_of(change.place, change.ingredient, change.must_clear, reached, nodes, watches)
+  })
+    and every at in reached {
+      every watched in watches {
+        if search.effect_at(nodes, watched, at) == :outdates { has_row_for(changes, nodes[at]) }
+      }
+    }
+}
+
+spec fn is_change_at(node: Node, place: Place, changed: Ingredient) -> Bool {
+  node.place == place and node.move is :acts(:changes(ingredient), _) and ingredient == changed
+}
+
+pub spec fn has_row_for(changes: [Change], node: Node) -> Bool {
+  any change in changes { is_change_at(node, change.place, change.ingredient) }
+}
+
+spec fn is_row_of(
+  place: Place,
+  changed: Ingredient,
+  must_clear: [Size],
+  reached: Set<Size>,
+  nodes: [Node],
+  watches: [Watch],
+) -> Bool {
+  (any at in reached {
+    nodes.get(at) is some(node) and is_change_at(node, place, changed)
+  }) and are_outdated_by(must_clear, changed, watches)
+}
+
+spec fn are_outdated_by(figures: [Size], changed: Ingredient, watches: [Watch]) -> Bool {
+  every figure: Size {
+    figures.has(figure)
+      == (figure < watches.size
+        and watch.may_be_behind(changed, figure, watches[figure].built_on.all))
+  }
+}
+
 pub fn of(method: Method, class: Class, nodes: [Node], watches: [Watch]) -> Faults {
+  proved require watch.are_whole(watches)
+  claim forgets_exactly(result.forgets, method, nodes, watches)
+  claim is_told_alike(result)
+  claim is_table_of(result.changes, flow.reachable(nodes, [method.routine]), nodes, watches)
+
   start = entry_of(method)
   forgets = forgotten_figures(nodes, watches, start)
-  var changes = changes_in(flow.reachable(nodes, [method.routine]), nodes, watches)
-  var paths = Map<Story, List<Size>>()
-  for edit change in changes {
-    for figure in change.must_clear {
-      if not forgets.has(figure) { continue }
-      alone = Watch { ..copy watches[figure], only_change: (change.place, change.ingredient) }
-      stories = story.of_each_harm(class, nodes, alone, start)
-      if not stories.is_empty() { change.forgets.push(figure) }
-      for told in stories { paths.get_or_insert(told, []).push_unique(figure) }
+  reached = flow.reachable(nodes, [method.routine])
+  rows = changes_in(reached, nodes, watches)
+  var changes = List<Change>(), paths = Map<Story, List<Size>>()
+  for at, row in rows {
+    invariant changes.size == at
+    invariant every i in 0..at {
+      changes[i].place == rows[i].place
+        and changes[i].ingredient == rows[i].ingredient
+        and changes[i].must_clear == rows[i].must_clear
     }
+
+    invariant every i in 0..at {
+      every figure: Size {
+        changes[i].forgets.has(figure)
+          == is_forgotten_by(rows[i], figure, forgets, nodes, watches, start)
+      }
+    }
+
+    invariant every figure: Size {
+      has_path(paths, figure) == any change in changes { change.forgets.has(figure) }
+    }
+
+    changes.push(Change {
+      ..copy row,
+      forgets: trace_row(row, forgets, class, nodes, watches, start, edit paths),
+    })
+  }
+
+  prove every figure in forgets {
+    any row in rows { is_forgotten_by(row, figure, forgets, nodes, watches, start) }
+  } by {
+    search.one_change_is_to_blame(nodes, watches[figure], start, reached)
   }
 
   Faults { forgets, changes, paths }
+}
+
+spec fn is_forgotten_by(
+  change: Change,
+  figure: Size,
+  forgets: [Size],
+  nodes: [Node],
+  watches: [Watch],
+  start: Entry,
+) -> Bool {
+  change.must_clear.has(figure)
+    and forgets.has(figure)
+    and watches.get(figure) is some(watched)
+    and not search.no_path_harms(
+      nodes,
+      search.only_for(watched, change.place, change.ingredient),
+      start,
+    )
+}
+
+// Adds the paths on which this change does harm, and returns the figures that they forget.
+fn trace_row(
+  change: Change,
+  forgets: [Size],
+  class: Class,
+  nodes: [Node],
+  watches: [Watch],
+  start: Entry,
+  edit paths: Map<Story, List<Size>>,
+) -> List<Size> {
+  claim every figure: Size {
+    result.has(figure) == is_forgotten_by(change, figure, forgets, nodes, watches, start)
+  }
+
+  claim every figure: Size {
+    has_path(paths, figure) == (has_path(old paths, figure) or result.has(figure))
+  }
+
+  var forgotten = List<Size>()
+  for at, figure in change.must_clear {
+    invariant every other: Size {
+      forgotten.has(other)
+        == (change.must_clear[..at].has(other)
+          and is_forgotten_by(change, other, forgets, nodes, watches, start))
+    }
+
+    invariant every other: Size {
+      has_path(paths, other) == (has_path(old paths, other) or forgotten.has(other))
+    }
+
+    if not forgets.has(figure) { continue }
+    alone = Watch { ..copy watches[figure], only_change: (change.place, change.ingredient) }
+    stories = story.of_each_harm(class, nodes, alone, start)
+    if not stories.is_empty() { forgotten.push(figure) }
+    add_paths(edit paths, stories, figure)
+  }
+
+  forgotten
+}
+
+fn add_paths(edit paths: Map<Story, List<Size>>, stories: [Story], figure: Size) {
+  claim every other: Size {
+    has_path(paths, other) == (has_path(old paths, other) or (other == figure and stories.size > 0))
+  }
+
+  for at, told in stories {
+    invariant every other: Size {
+      has_path(paths, other) == (has_path(old paths, other) or (other == figure and at > 0))
+    }
+
+    paths.get_or_insert(told, []).push_unique(figure)
+  }
 }
 
 // Unless the object is new, any figure may be remembered when a method starts.
@@ -43,8 +222,9 @@ pub fn entry_of(method: Method) -> Entry {
 }
 
 fn forgotten_figures(nodes: [Node], watches: [Watch], start: Entry) -> List<Size> {
-  claim every figure, watched in watches {
-    result.has(figure) or search.no_path_harms(nodes, watched, start)
+  claim every figure: Size {
+    result.has(figure)
+      == (figure < watches.size and not search.no_path_harms(nodes, watches[figure], start))
   }
 
   var forgets = List<Size>()
@@ -57,16 +237,50 @@ fn forgotten_figures(nodes: [Node], watches: [Watch], start: Entry) -> List<Size
 
 // Returns the changes that make some figure stale, in the order of their lines.
 fn changes_in(reached: Set<Size>, nodes: [Node], watches: [Watch]) -> List<Change> {
+  proved require watch.are_whole(watches)
+  claim is_table_of(result, reached, nodes, watches)
+
   var changes = List<Change>(), seen = Set<(Place, Ingredient)>()
   for at in reached {
+    invariant every change in changes {
+      is_row_of(change.place, change.ingredient, change.must_clear, reached, nodes, watches)
+    }
+
+    invariant every key in seen {
+      every figure, watched in watches {
+        if watch.may_be_behind(key.1, figure, watched.built_on.all) {
+          any change in changes { change.place == key.0 and change.ingredient == key.1 }
+        }
+      }
+    }
+
+    invariant every done in reached {
+      if not _rest.has(done)
+          and nodes.get(done) is some(node)
+          and node.move is :acts(:changes(changed), _) {
+        seen.has((node.place, changed))
+      }
+    }
+
     :acts(:changes(ingredient), _) = nodes[at].move else continue
     place = nodes[at].place
     if not seen.add((place, ingredient)) { continue }
 
-    outdated = watches.filter(watched => watched.effect_of(nodes[at]) == :outdates)
-    must_clear = outdated.map(watched => watched.figure)
+    must_clear = figures_outdated_by(ingredient, watches)
     if not must_clear.is_empty() { changes.push(Change { place, ingredient, must_clear }) }
   }
 
   changes.sorted_by(change => (change.place.file, change.place.line))
+}
+
+fn figures_outdated_by(changed: Ingredient, watches: [Watch]) -> List<Size> {
+  proved require watch.are_whole(watches)
+  claim are_outdated_by(result, changed, watches)
+
+  var figures = List<Size>()
+  for figure, watched in watches {
+    if watched.is_outdated_by(changed) { figures.push(figure) }
+  }
+
+  figures
 }

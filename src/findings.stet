@@ -7,7 +7,6 @@ import ./ingredients { Ingredients }
 import ./names { Links, Name, Usage }
 import ./needs { Need, Needs, Reason }
 import ./outline { Class, Gap, Method, Outline }
-import ./search
 import ./spare { Spare }
 import ./steps { Place }
 import ./watch { Watch }
@@ -91,9 +90,8 @@ fn judge(
   watches: [Watch],
   take may_change: Set<Size>,
 ) -> Verdict {
-  claim every figure, watched in watches {
-    result.faults.forgets.has(figure) or search.no_path_harms(nodes, watched, entry_of(method))
-  }
+  proved require watch.are_whole(watches)
+  claim faults.forgets_exactly(result.faults.forgets, method, nodes, watches)
 
   claim every clearing in result.unnecessary { not (old may_change).has(clearing.figure) }
 

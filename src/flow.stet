@@ -1,5 +1,4 @@
 // Turns a class's routines into a graph, whose paths are the ways that they can run.
-import graph
 import ./steps { Action, Ending, Handler, Jump, Place, Routine, Step }
 
 pub type Move =
@@ -40,7 +39,37 @@ pub fn Node.successors(self) -> List<Size> {
 
 // Returns the nodes that may run from these on, including those of the routines that they call.
 pub fn reachable(nodes: [Node], starts: [Size]) -> Set<Size> {
-  graph.reachable(starts, at => nodes[at].successors())
+  claim every start in starts { result.has(start) }
+  claim is_closed(nodes, result)
+
+  var found = Set.of(starts), done = 0
+  while done < found.size {
+    invariant every start in starts { found.has(start) }
+    invariant every i in 0..done {
+      nodes.get(found.key_at(i)) is some(node) and goes_on_among(node.move, found)
+    }
+
+    found.extend(nodes[found.key_at(done)].successors())
+    done += 1
+  }
+
+  found
+}
+
+// No path leads out of these nodes.
+pub spec fn is_closed(nodes: [Node], some_nodes: Set<Size>) -> Bool {
+  every at in some_nodes {
+    if nodes.get(at) is some(node) { goes_on_among(node.move, some_nodes) }
+  }
+}
+
+pub spec fn goes_on_among(move: Move, some_nodes: Set<Size>) -> Bool {
+  match move {
+    :acts(_, next) => every target in next { some_nodes.has(target) }
+    :calls(callee, resumes) => some_nodes.has(callee)
+      and every _, target in resumes { some_nodes.has(target) }
+    :ends(_) => true
+  }
 }
 
 fn collect_exceptions(steps: [Step], edit exceptions: Set<Ending>) {

@@ -2,11 +2,11 @@
 //
 // A routine is explored once for each state that it's entered in, however many calls lead to it.
 // So the work grows with the size of the graph, and recursion needs no special care.
-part proofs/search, proofs/real_paths
+part proofs/search, proofs/real_paths, proofs/two_watches
 
 import ./flow { Node }
-import ./steps { Ending }
-import ./watch { State, Watch, after }
+import ./steps { Ending, Ingredient, Place }
+import ./watch { Effect, State, Watch, after }
 
 // A routine, and the state that it was entered in.
 pub data Entry { routine: Size, state: State }

@@ -12,6 +12,8 @@ pub data Event { place: Place, depth: Size, text: Text }
 pub data Story { ends_in_use: Bool, events: List<Event> }
 
 pub fn of_each_harm(class: Class, nodes: [Node], watch: Watch, start: Entry) -> List<Story> {
+  claim result.is_empty() == search.no_path_harms(nodes, watch, start)
+
   can_clear = trail.can_clear(nodes, start.routine, watch.figure)
   trails = trail.to_each_harm(nodes, watch, start)
   stories = trails.map(stops => tell(stops, can_clear, class, nodes, watch))

@@ -9,9 +9,17 @@ pub data Stop { node: Size, state: State, depth: Size }
 // Returns one path to each place where the method ends with the figure stale, and to each of its
 // lines that's the first to use the stale figure. It's empty only if there's no such place.
 pub fn to_each_harm(nodes: [Node], watch: Watch, start: Entry) -> List<List<Stop>> {
+  claim result.is_empty() == search.no_path_harms(nodes, watch, start)
+
   found = search.explore(nodes, watch, start)
   var trails = List<List<Stop>>(), is_past_harm = List<Bool>(), last_lines = Set<(Int, Bool)>()
   for at, origin in found.origins {
+    invariant trails.is_empty() == every i in 0..at {
+      not search.is_harm(nodes, watch, start, found.facts.key_at(i))
+    }
+
+    invariant if trails.is_empty() { last_lines.is_empty() and not is_past_harm.has(true) }
+
     is_late = match origin {
       :start => false
       :follows(before) | :called_by(before) => is_past_harm[before]

@@ -94,6 +94,13 @@ pub data Watch {
   left_out: List<Place> = [],                // the lines whose clearing of the figure is ignored
 }
 
+// There's a watch for each figure, in order, and none of them ignores anything.
+pub spec fn are_whole(watches: [Watch]) -> Bool {
+  every figure, watched in watches {
+    watched.figure == figure and watched.only_change is none and watched.left_out.is_empty()
+  }
+}
+
 pub fn of(figure: Size, built_on: [Ingredients]) -> Watch {
   claim result.figure == figure and identical(result.built_on, built_on[figure])
   claim result.only_change is none and result.left_out.is_empty()

@@ -1,0 +1,145 @@
+// Compares what the same path does under two watches, such as one that ignores some changes.
+part of search
+
+pub spec fn effect_at(nodes: [Node], watch: Watch, at: Size) -> Effect {
+  node = nodes.get(at) else return :nothing
+  watch.effect_of(node)
+}
+
+spec fn are_same_calls(one: Callers, other: Callers) -> Bool {
+  :caller(call, outer) = one else return other is :nobody
+  other is :caller(other_call, other_outer)
+    and call.node == other_call.node
+    and are_same_calls(outer, other_outer)
+}
+
+spec fn are_among(callers: Callers, reached: Set<Size>) -> Bool {
+  :caller(call, outer) = callers else return true
+  reached.has(call.node) and are_among(outer, reached)
+}
+
+// Where a path goes doesn't depend on the figure.
+proof fn goes_the_same_way(nodes: [Node], one: Watch, other: Watch, start: Entry, choices: [Int]) {
+  spec first = walk(nodes, one, start, choices)
+  spec second = walk(nodes, other, start, choices)
+  claim first.here.node == second.here.node and are_same_calls(first.callers, second.callers)
+
+  if choices.size > 0 {
+    goes_the_same_way(nodes, one, other, start, choices[..choices.size - 1])
+  }
+}
+
+// These nodes include all that a method may run.
+pub spec fn covers(reached: Set<Size>, nodes: [Node], start: Entry) -> Bool {
+  opaque
+  reached.has(start.routine) and flow.is_closed(nodes, reached)
+}
+
+proof fn stays_among(
+  nodes: [Node],
+  watch: Watch,
+  start: Entry,
+  reached: Set<Size>,
+  choices: [Int],
+) {
+  require covers(reached, nodes, start)
+
+  spec path = walk(nodes, watch, start, choices)
+  claim reached.has(path.here.node) and are_among(path.callers, reached)
+
+  if choices.size > 0 {
+    stays_among(nodes, watch, start, reached, choices[..choices.size - 1])
+  }
+}
+
+// The last node at which the figure wasn't stale yet.
+spec fn culprit(nodes: [Node], watch: Watch, start: Entry, choices: [Int]) -> Size {
+  if choices.size == 0 { return start.routine }
+  earlier = choices[..choices.size - 1]
+  before = walk(nodes, watch, start, earlier).here
+  if before.state == :stale { culprit(nodes, watch, start, earlier) } else { before.node }
+}
+
+proof fn culprit_outdates(
+  nodes: [Node],
+  watch: Watch,
+  start: Entry,
+  reached: Set<Size>,
+  choices: [Int],
+) {
+  require covers(reached, nodes, start), start.state != :stale
+
+  spec at = culprit(nodes, watch, start, choices)
+  claim if walk(nodes, watch, start, choices).here.state == :stale {
+    reached.has(at) and effect_at(nodes, watch, at) == :outdates
+  }
+
+  if choices.size > 0 {
+    stays_among(nodes, watch, start, reached, choices[..choices.size - 1])
+    culprit_outdates(nodes, watch, start, reached, choices[..choices.size - 1])
+  }
+}
+
+pub spec fn only_for(watch: Watch, place: Place, changed: Ingredient) -> Watch {
+  Watch { ..watch, only_change: (place, changed) }
+}
+
+spec fn ignores_some_changes(nodes: [Node], watch: Watch, alone: Watch) -> Bool {
+  every node in nodes {
+    alone.effect_of(node) == watch.effect_of(node)
+      or (alone.effect_of(node) == :nothing and watch.effect_of(node) == :outdates)
+  }
+}
+
+proof fn culprit_is_enough(
+  nodes: [Node],
+  watch: Watch,
+  alone: Watch,
+  start: Entry,
+  choices: [Int],
+) {
+  require ignores_some_changes(nodes, watch, alone)
+
+  spec state = walk(nodes, watch, start, choices).here.state
+  spec state_alone = walk(nodes, alone, start, choices).here.state
+  claim (state == :empty) == (state_alone == :empty)
+  claim if state == :stale
+      and effect_at(nodes, alone, culprit(nodes, watch, start, choices)) == :outdates {
+    state_alone == :stale
+  }
+
+  if choices.size > 0 {
+    goes_the_same_way(nodes, watch, alone, start, choices[..choices.size - 1])
+    culprit_is_enough(nodes, watch, alone, start, choices[..choices.size - 1])
+  }
+}
+
+pub spec fn harms_alone(nodes: [Node], watch: Watch, start: Entry, at: Size) -> Bool {
+  nodes.get(at) is some(node)
+    and watch.effect_of(node) == :outdates
+    and node.move is :acts(:changes(changed), _)
+    and not no_path_harms(nodes, only_for(watch, node.place, changed), start)
+}
+
+// If a method does harm, then one of its changes does so by itself.
+pub proof fn one_change_is_to_blame(nodes: [Node], watch: Watch, start: Entry, reached: Set<Size>) {
+  require covers(reached, nodes, start), start.state != :stale, watch.only_change is none
+  claim no_path_harms(nodes, watch, start)
+    or any at in reached { harms_alone(nodes, watch, start, at) }
+
+  prove every route: Route {
+    if harms(nodes, watch, walk(nodes, watch, start, route.choices)) {
+      reached.has(culprit(nodes, watch, start, route.choices))
+        and harms_alone(nodes, watch, start, culprit(nodes, watch, start, route.choices))
+    }
+  } by {
+    culprit_outdates(nodes, watch, start, reached, route.choices)
+    node = nodes[culprit(nodes, watch, start, route.choices)]
+    if node.move is :acts(:changes(changed), _) {
+      alone = only_for(watch, node.place, changed)
+      goes_the_same_way(nodes, watch, alone, start, route.choices)
+      culprit_is_enough(nodes, watch, alone, start, route.choices)
+      prove harms(nodes, alone, walk(nodes, alone, start, route.choices))
+    }
+  }
+}
