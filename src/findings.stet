@@ -17,15 +17,51 @@ pub data Verdict { method: Method, faults: Faults, unnecessary: List<Spare>, may
 // `built_on` has an item for each of the class's figures, and `verdicts` for each of its methods.
 // `to_keep` names a method that can't spare a line, by the line and the figure that it's listed
 // for.
-pub data Findings {
-  class: Class,
-  built_on: List<Ingredients>,
-  verdicts: List<Verdict>,
-  gaps: List<Gap>,
-  to_keep: Map<(Place, Size), Text> = Map(),
+pub type Findings {
+  pub readonly class: Class,
+  pub readonly built_on: List<Ingredients>,
+  pub readonly verdicts: List<Verdict>,
+  pub readonly gaps: List<Gap>,
+  pub readonly to_keep: Map<(Place, Size), Text> = Map(),
+  pub readonly nodes: ProofOnly<List<Node>>,
+  pub readonly watches: ProofOnly<List<Watch>>,
+}
+  claim @built_on.size == @class.figures.size and @watches.size == @class.figures.size
+  claim @verdicts.size == @class.methods.size
+  claim every at, verdict in @verdicts { verdict.method == @class.methods[at] }
+  claim watch.are_whole(@watches)
+
+  // Each step is given the results of the one before.
+  claim identical(@nodes, flow.graph_of(@class.routines))
+  claim identical(@built_on, ingredients_of(@class, flow.graph_of(@class.routines)))
+  claim identical(@watches, watches_of(@built_on))
+
+  // So the guesses, which aren't among these arguments, alter no table and no path.
+  claim every verdict in @verdicts {
+    identical(
+      verdict.faults,
+      faults.of(verdict.method, @class, flow.graph_of(@class.routines), watches_of(@built_on)),
+    )
+  }
+
+  claim every verdict in @verdicts { is_right(verdict, @nodes, @watches) }
+
+pub spec fn is_right(verdict: Verdict, nodes: [Node], watches: [Watch]) -> Bool {
+  faults.forgets_exactly(verdict.faults.forgets, verdict.method, nodes, watches)
+    and faults.is_told_alike(verdict.faults)
+}
+
+// No path through any of the class's methods leaves any of its figures stale, or uses one that is.
+pub spec fn is_sound(found: Findings) -> Bool {
+  every method in found.class.methods {
+    every watched in found.watches { faults.is_sound(method, found.nodes, watched) }
+  }
 }
 
 pub fn of(outline: Outline) -> List<Findings> {
+  claim result.size == outline.classes.size
+  claim every index, found in result { identical(found.class, outline.classes[index]) }
+
   var checked = List<Findings>(), needed = Needs {}
   for index, class in outline.classes {
     nodes = flow.graph_of(class.routines)
@@ -60,18 +96,46 @@ fn lines_to_keep(
 }
 
 fn of_class(class: Class, nodes: [Node], usages: [Usage]) -> Findings {
-  built_on = class.figures.map(figure => ingredients.of(figure, class.figures, nodes))
-  watches = List.filled_by(class.figures.size, figure => watch.of(figure, built_on))
+  proved require identical(nodes, flow.graph_of(class.routines))
+  claim identical(result.class, class) and identical(result.nodes, nodes)
+
+  built_on = ingredients_of(class, nodes)
+  watches = watches_of(built_on)
   implied = names_behind(class, watches, :named_or_implied, usages)
   verdicts = class.methods.map(method => {
     judge(method, class, nodes, watches, names.figures_changed_by(method.usage, implied, usages))
   })
 
   guessed = guesses.of(class, verdicts, nodes, names_behind(class, watches, :named, usages), usages)
-  Findings { class, built_on, verdicts, gaps: gaps.of(class, nodes, watches, guessed) }
+  Findings {
+    class,
+    built_on,
+    verdicts,
+    gaps: gaps.of(class, nodes, watches, guessed),
+    nodes: proof_only(nodes),
+    watches: proof_only(watches),
+  }
+}
+
+fn ingredients_of(class: Class, nodes: [Node]) -> List<Ingredients> {
+  claim result.size == class.figures.size
+  claim every at, figure in class.figures {
+    identical(result[at], ingredients.of(figure, class.figures, nodes))
+  }
+
+  class.figures.map(figure => ingredients.of(figure, class.figures, nodes))
+}
+
+fn watches_of(built_on: [Ingredients]) -> List<Watch> {
+  claim result.size == built_on.size and watch.are_whole(result)
+  claim every figure, watched in result { identical(watched, watch.of(figure, built_on)) }
+
+  List.filled_by(built_on.size, figure => watch.of(figure, built_on))
 }
 
 pub fn Findings.faulty_methods(self) -> Int {
+  claim (result == 0) == is_sound(self)
+
   @verdicts.count(verdict => not verdict.faults.forgets.is_empty())
 }
 
@@ -91,7 +155,9 @@ fn judge(
   take may_change: Set<Size>,
 ) -> Verdict {
   proved require watch.are_whole(watches)
-  claim faults.forgets_exactly(result.faults.forgets, method, nodes, watches)
+  claim result.method == method
+    and identical(result.faults, faults.of(method, class, nodes, watches))
+  claim is_right(result, nodes, watches)
 
   claim every clearing in result.unnecessary { not (old may_change).has(clearing.figure) }
 

@@ -20,9 +20,32 @@ Options is cli.Cli { paths as "PATH" }
 fn complain(message: Str) { _ = io.report(2, "figures: {system.unquoted_line(message)}") }
 
 fn main() -> u8 {
+  // A run only passes, or finds a fault, if every file was read and parsed.
+  claim if result != 2 { sources.was_all_read() }
+  claim if result != 2 {
+    every Python.outline(files) returned parsed { files.size > 0 and parsed.problems.is_empty() }
+  }
+
+  // Unless it only gave help, it then prints the report on what was parsed. It passes exactly if no
+  // path does any harm.
+  claim result == 2
+    or cli.read<Options> failed _
+    or (last Python.outline(_) returned parsed
+      and last findings.of(given) returned checked
+      and identical(given, parsed)
+      and result == (if every found in checked { findings.is_sound(found) } { 0 } else { 1 })
+      and last report.text(shown, _) returned text
+      and identical(shown, checked)
+      and io.printed() == text.bytes)
+
   options = cli.read<Options>("figures") catch e { return cli.report(e) }
   var found = Sources {}
-  for path in options.paths { found.add(path.path(), path.text()) }
+  for path in options.paths {
+    invariant if found.failures.is_empty() { sources.was_all_read() }
+
+    found.add(path.path(), path.text())
+  }
+
   if found.files.is_empty() and found.failures.is_empty() {
     found.failures.push("there are no Python files there")
   }

@@ -5,8 +5,14 @@ import ./outline { Source }
 // `failures` has a message for each file or folder that couldn't be read.
 pub data Sources { files: List<Source> = [], failures: List<Text> = [], seen: Set<Text> = Set() }
 
+pub spec fn was_all_read() -> Bool {
+  io.stat never failed and io.walk never failed and io.read never failed
+}
+
 // Reads a file, or every .py file below a folder.
 pub fn Sources.add(edit self, path: Path, name: Str) {
+  claim if @failures.is_empty() { (old @failures).is_empty() and was_all_read() }
+
   is_folder = (io.stat(path) catch e { return @failures.push("{e}") })?.kind == :folder
   if not is_folder { return @add_file(path, name) }
 
@@ -17,6 +23,8 @@ pub fn Sources.add(edit self, path: Path, name: Str) {
 
   @failures.append(failures)
   for entry in entries {
+    invariant if @failures.is_empty() { (old @failures).is_empty() and was_all_read() }
+
     if entry.name.ends_with(".py") and entry.stat.kind != :folder {
       @add_file(entry.path, "{name.trim_suffix("/")}/{entry.name}")
     }
@@ -24,6 +32,8 @@ pub fn Sources.add(edit self, path: Path, name: Str) {
 }
 
 fn Sources.add_file(edit self, path: Path, name: Str) {
+  claim if @failures.is_empty() { (old @failures).is_empty() and was_all_read() }
+
   shown = name.trim_prefix("./")
   if not @seen.add(shown) { return }
   code = io.read(path) catch e { return @failures.push("{e}") }
