@@ -49,6 +49,15 @@ pub type Findings {
 pub spec fn is_right(verdict: Verdict, nodes: [Node], watches: [Watch]) -> Bool {
   faults.forgets_exactly(verdict.faults.forgets, verdict.method, nodes, watches)
     and faults.is_told_alike(verdict.faults)
+    and (every clearing in verdict.unnecessary {
+      clearing.figure < watches.size
+        and not verdict.faults.forgets.has(clearing.figure)
+        and not verdict.may_change.has(clearing.figure)
+    })
+    and every watched in watches {
+      verdict.faults.forgets.has(watched.figure)
+        or spare.is_safe_advice(verdict.unnecessary, verdict.method, nodes, watched)
+    }
 }
 
 // No path through any of the class's methods leaves any of its figures stale, or uses one that is.
@@ -159,7 +168,7 @@ fn judge(
     and identical(result.faults, faults.of(method, class, nodes, watches))
   claim is_right(result, nodes, watches)
 
-  claim every clearing in result.unnecessary { not (old may_change).has(clearing.figure) }
+  claim identical(result.may_change, old may_change)
 
   found = faults.of(method, class, nodes, watches)
   unnecessary = spare.of(method, nodes, watches, found.forgets, may_change)

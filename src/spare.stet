@@ -1,4 +1,6 @@
 // Finds the clearings that a method could do without.
+part proofs/spare
+
 import ./faults
 import ./flow { Node }
 import ./outline { Method }
@@ -10,6 +12,35 @@ import ./watch { Watch }
 // the method changes anything that the figure is built on.
 pub data Spare { place: Place, figure: Size, routine: Size, is_affected: Bool }
 
+pub spec fn is_listed(unnecessary: [Spare], place: Place, figure: Size) -> Bool {
+  any clearing in unnecessary { clearing.place == place and clearing.figure == figure }
+}
+
+// The method is still sound without these lines' clearings of the figure.
+pub spec fn can_do_without(
+  lines: List<Place>,
+  method: Method,
+  nodes: [Node],
+  watched: Watch,
+) -> Bool {
+  faults.is_sound(method, nodes, Watch { ..watched, left_out: lines })
+}
+
+// It can do without all the lines that are listed for the figure, or any of them.
+pub spec fn is_safe_advice(
+  unnecessary: [Spare],
+  method: Method,
+  nodes: [Node],
+  watched: Watch,
+) -> Bool {
+  opaque
+  every lines: List<Place> {
+    if every line in lines { is_listed(unnecessary, line, watched.figure) } {
+      can_do_without(lines, method, nodes, watched)
+    }
+  }
+}
+
 // Returns the method's unnecessary clearings, in the order of their lines.
 pub fn of(
   method: Method,
@@ -18,18 +49,60 @@ pub fn of(
   forgets: [Size],
   may_change: Set<Size>,
 ) -> List<Spare> {
-  claim every clearing in result { not may_change.has(clearing.figure) }
+  proved require watch.are_whole(watches)
+    and faults.forgets_exactly(forgets, method, nodes, watches)
+  claim every clearing in result {
+    clearing.figure < watches.size
+      and not forgets.has(clearing.figure)
+      and not may_change.has(clearing.figure)
+  }
+
+  claim every watched in watches {
+    forgets.has(watched.figure) or is_safe_advice(result, method, nodes, watched)
+  }
 
   var unnecessary = List<Spare>()
   reached = flow.reachable(nodes, [method.routine])
-  if method.is_constructor or not does_more_than_clear(reached, nodes) { return unnecessary }
-  for watched in watches {
-    if not forgets.has(watched.figure) and not may_change.has(watched.figure) {
-      unnecessary.append(spare_in(reached, nodes, watched, faults.entry_of(method)))
+  is_judged = not method.is_constructor and does_more_than_clear(reached, nodes)
+  for figure, watched in watches {
+    invariant every clearing in unnecessary {
+      clearing.figure < figure
+        and not forgets.has(clearing.figure)
+        and not may_change.has(clearing.figure)
+    }
+
+    invariant every i in 0..watches.size {
+      forgets.has(i) or is_safe_advice(unnecessary, method, nodes, watches[i])
+    }
+
+    if is_judged and not forgets.has(figure) and not may_change.has(figure) {
+      spec before = unnecessary
+      more = spare_in(reached, method, nodes, watched)
+      spec added = more
+      unnecessary.append(more)
+      prove every i in 0..watches.size {
+        if not forgets.has(i) { is_safe_advice(unnecessary, method, nodes, watches[i]) }
+      } by {
+        advice_carries_over(
+          if i == figure { added } else { before },
+          unnecessary,
+          method,
+          nodes,
+          watches[i],
+        )
+      }
     }
   }
 
-  unnecessary.sorted_by(clearing => (clearing.place.file, clearing.place.line))
+  spec unsorted = unnecessary
+  sorted = unnecessary.sorted_by(clearing => (clearing.place.file, clearing.place.line))
+  prove every i in 0..watches.size {
+    if not forgets.has(i) { is_safe_advice(sorted, method, nodes, watches[i]) }
+  } by {
+    advice_carries_over(unsorted, sorted, method, nodes, watches[i])
+  }
+
+  sorted
 }
 
 // A method that only clears is there for callers that make their own changes.
@@ -39,8 +112,11 @@ fn does_more_than_clear(reached: Set<Size>, nodes: [Node]) -> Bool {
   )
 }
 
-fn spare_in(reached: Set<Size>, nodes: [Node], watched: Watch, start: Entry) -> List<Spare> {
+fn spare_in(reached: Set<Size>, method: Method, nodes: [Node], watched: Watch) -> List<Spare> {
+  proved require reached.has(method.routine) and flow.is_closed(nodes, reached)
+  proved require watched.left_out.is_empty() and faults.is_sound(method, nodes, watched)
   claim every clearing in result { clearing.figure == watched.figure }
+  claim is_safe_advice(result, method, nodes, watched)
 
   var routines = Map<Place, Size>(), is_affected = false
   for at in reached {
@@ -57,15 +133,33 @@ fn spare_in(reached: Set<Size>, nodes: [Node], watched: Watch, start: Entry) -> 
   }
 
   // A helper's lines are tried last, since other methods may need them.
-  lines = routines.keys().sorted_by(place => (routines[place] != start.routine, -place.line))
-  clearings(nodes, watched, start, lines).map(place => {
-    Spare { place, figure: watched.figure, routine: routines[place], is_affected }
+  lines = routines.keys().sorted_by(place => (routines[place] != method.routine, -place.line))
+  spared = clearings(nodes, watched, faults.entry_of(method), lines)
+  found = spared.map(place => Spare {
+    place,
+    figure: watched.figure,
+    routine: routines[place],
+    is_affected,
   })
+
+  prove every fewer: List<Place> {
+    if every line in fewer { is_listed(found, line, watched.figure) } {
+      can_do_without(fewer, method, nodes, watched)
+    }
+  } by {
+    can_do_without_fewer(spared, fewer, reached, method, nodes, watched)
+  }
+
+  found
 }
 
 // Returns those of the lines whose clearing of the figure can be left out, all at the same time. Of
 // two that make each other unnecessary, it's the one that's listed first.
 fn clearings(nodes: [Node], watch: Watch, start: Entry, lines: [Place]) -> List<Place> {
+  claim if search.no_path_harms(nodes, watch, start) and watch.left_out.is_empty() {
+    search.no_path_harms(nodes, Watch { ..watch, left_out: result }, start)
+  }
+
   claim result.is_empty() or search.no_path_harms(nodes, Watch { ..watch, left_out: result }, start)
 
   var spared = List<Place>()

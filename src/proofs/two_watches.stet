@@ -143,3 +143,68 @@ pub proof fn one_change_is_to_blame(nodes: [Node], watch: Watch, start: Entry, r
     }
   }
 }
+
+// A method does no harm if it changes nothing that the figure is built on.
+pub proof fn harm_needs_a_change(nodes: [Node], watch: Watch, start: Entry, reached: Set<Size>) {
+  require covers(reached, nodes, start), start.state != :stale
+  require every at in reached { effect_at(nodes, watch, at) != :outdates }
+  claim no_path_harms(nodes, watch, start)
+
+  prove every route: Route {
+    walk(nodes, watch, start, route.choices).here.state != :stale
+  } by {
+    culprit_outdates(nodes, watch, start, reached, route.choices)
+  }
+}
+
+// At these nodes the two watches agree, except that `lax` may ignore some clearings.
+pub spec fn clears_less(reached: Set<Size>, nodes: [Node], lax: Watch, watch: Watch) -> Bool {
+  every at in reached {
+    effect_at(nodes, lax, at) == effect_at(nodes, watch, at)
+      or (effect_at(nodes, lax, at) == :nothing and effect_at(nodes, watch, at) == :empties)
+  }
+}
+
+proof fn is_never_staler(
+  nodes: [Node],
+  lax: Watch,
+  watch: Watch,
+  start: Entry,
+  reached: Set<Size>,
+  choices: [Int],
+) {
+  require covers(reached, nodes, start), clears_less(reached, nodes, lax, watch)
+
+  spec state = walk(nodes, watch, start, choices).here.state
+  spec lax_state = walk(nodes, lax, start, choices).here.state
+  claim state == :empty or state == lax_state or lax_state == :stale
+
+  if choices.size > 0 {
+    earlier = choices[..choices.size - 1]
+    stays_among(nodes, watch, start, reached, earlier)
+    goes_the_same_way(nodes, lax, watch, start, earlier)
+    is_never_staler(nodes, lax, watch, start, reached, earlier)
+  }
+}
+
+// Putting clearings back never makes a method do harm.
+pub proof fn clearing_never_harms(
+  nodes: [Node],
+  lax: Watch,
+  watch: Watch,
+  start: Entry,
+  reached: Set<Size>,
+) {
+  require covers(reached, nodes, start), clears_less(reached, nodes, lax, watch)
+  require no_path_harms(nodes, lax, start)
+  claim no_path_harms(nodes, watch, start)
+
+  prove every route: Route {
+    not harms(nodes, watch, walk(nodes, watch, start, route.choices))
+  } by {
+    stays_among(nodes, watch, start, reached, route.choices)
+    goes_the_same_way(nodes, lax, watch, start, route.choices)
+    is_never_staler(nodes, lax, watch, start, reached, route.choices)
+    prove not harms(nodes, lax, walk(nodes, lax, start, route.choices))
+  }
+}
