@@ -1,4 +1,6 @@
 // Checks each method of a class against each of its figures.
+part proofs/findings
+
 import ./faults { Faults, entry_of }
 import ./flow { Node }
 import ./gaps
@@ -7,6 +9,7 @@ import ./ingredients { Ingredients }
 import ./names { Links, Name, Usage }
 import ./needs { Need, Needs, Reason }
 import ./outline { Class, Gap, Method, Outline }
+import ./search
 import ./spare { Spare }
 import ./steps { Place }
 import ./watch { Watch }
@@ -67,23 +70,140 @@ pub spec fn is_sound(found: Findings) -> Bool {
   }
 }
 
+// The report on some class says to delete the line, and doesn't say to keep it, in advice that goes
+// for this figure of this class.
+pub spec fn is_to_delete(
+  checked: [Findings],
+  classes: [Class],
+  place: Place,
+  class: Size,
+  figure: Size,
+) -> Bool {
+  any other, found in checked {
+    any verdict in found.verdicts {
+      any clearing in verdict.unnecessary {
+        clearing.place == place
+          and not found.to_keep.has((place, clearing.figure))
+          and needs.speaks_for(classes, other, clearing.figure, class, figure)
+      }
+    }
+  }
+}
+
+// Some path through the method clears the figure at this line.
+pub spec fn runs_clearing(place: Place, method: Method, nodes: [Node], watched: Watch) -> Bool {
+  opaque
+  any route: search.Route {
+    at = search.walk(nodes, watched, entry_of(method), route.choices).here.node
+    spare.clears_at(nodes, at, watched.figure) and nodes[at].place == place
+  }
+}
+
 pub fn of(outline: Outline) -> List<Findings> {
   claim result.size == outline.classes.size
   claim every index, found in result { identical(found.class, outline.classes[index]) }
 
+  // Whichever lines a reader deletes on the report's advice, no method of any class then harms a
+  // figure that it didn't already forget.
+  claim every class, found in result {
+    every verdict in found.verdicts {
+      every watched in found.watches {
+        every lines: List<Place> {
+          if every line in lines {
+            is_to_delete(result, outline.classes, line, class, watched.figure)
+          } {
+            verdict.faults.forgets.has(watched.figure)
+              or spare.can_do_without(lines, verdict.method, found.nodes, watched)
+          }
+        }
+      }
+    }
+  }
+
+  // Nor does a method lose a clearing of a figure that it may change, going by names.
+  claim every class, found in result {
+    every verdict in found.verdicts {
+      every watched in found.watches {
+        every line: Place {
+          if is_guessed(verdict, watched.figure)
+              and runs_clearing(line, verdict.method, found.nodes, watched) {
+            not is_to_delete(result, outline.classes, line, class, watched.figure)
+          }
+        }
+      }
+    }
+  }
+
   var checked = List<Findings>(), needed = Needs {}
   for index, class in outline.classes {
+    invariant checked.size == index
+    invariant every i, found in checked {
+      identical(found.class, outline.classes[i]) and has_all_needs(needed, i, found)
+    }
+
     nodes = flow.graph_of(class.routines)
     found = of_class(class, nodes, outline.usages)
-    for need in needs_in(found, nodes) { needed.add(index, need) }
+    spec before = needed
+    note_class(edit needed, index, found, nodes)
+    prove every i, earlier in checked { has_all_needs(needed, i, earlier) } by {
+      needs_are_kept(before, needed, i, earlier)
+    }
+
     checked.push(found)
   }
 
   for index, edit found in checked {
+    invariant checked.size == outline.classes.size
+    invariant every i, each in checked {
+      identical(each.class, outline.classes[i]) and has_all_needs(needed, i, each)
+    }
+
+    invariant every i in 0..index {
+      keeps_all(checked[i].to_keep, checked[i].verdicts, needed, i, outline.classes)
+    }
+
     found.to_keep = lines_to_keep(found.verdicts, needed, index, outline.classes)
   }
 
+  prove every class in 0..checked.size {
+    every figure: Size {
+      every line: Place {
+        not (is_to_delete(checked, outline.classes, line, class, figure)
+          and needed.is_missed(class, line, figure))
+      }
+    }
+  }
+
   checked
+}
+
+pub spec fn is_guessed(verdict: Verdict, figure: Size) -> Bool {
+  not verdict.method.is_constructor and verdict.may_change.has(figure)
+}
+
+fn note_class(edit needed: Needs, class: Size, found: Findings, nodes: [Node]) {
+  proved require identical(nodes, found.nodes)
+  claim needed.includes(old needed) and has_all_needs(needed, class, found)
+
+  watches = watches_of(found.built_on)
+  for at, verdict in found.verdicts {
+    invariant needed.includes(old needed)
+    invariant every i in 0..at {
+      every watched in watches {
+        has_needs_of(needed, class, found.verdicts[i], nodes, watched)
+      }
+    }
+
+    spec before = needed
+    note_needs(edit needed, class, verdict, nodes, watches)
+    prove every i in 0..at {
+      every watched in watches {
+        has_needs_of(needed, class, found.verdicts[i], nodes, watched)
+      }
+    } by {
+      need_is_kept(before, needed, class, found.verdicts[i], nodes, watched)
+    }
+  }
 }
 
 fn lines_to_keep(
@@ -92,6 +212,8 @@ fn lines_to_keep(
   class: Size,
   classes: [Class],
 ) -> Map<(Place, Size), Text> {
+  claim keeps_all(result, verdicts, needed, class, classes)
+
   var lines = Map<(Place, Size), Text>()
   for verdict in verdicts {
     for clearing in verdict.unnecessary {
@@ -175,33 +297,65 @@ fn judge(
   Verdict { method, faults: found, unnecessary, may_change }
 }
 
-// Returns the clearings that the methods run and can't spare.
-fn needs_in(found: Findings, nodes: [Node]) -> List<Need> {
-  var needs = List<Need>()
-  for verdict in found.verdicts {
-    var seen = Set.of(verdict.unnecessary.map(clearing => (clearing.place, clearing.figure)))
-    changed = Set.of(verdict.faults.changes.flat_map(change => change.must_clear))
-    for at in flow.reachable(nodes, [verdict.method.routine]) {
-      :acts(:clears(figure), _) = nodes[at].move else continue
-      if not seen.add((nodes[at].place, figure)) { continue }
-      reason: Reason = if verdict.method.is_constructor {
-        watched = watch.of(figure, found.built_on)
-        if spare.can_do_without_any(nodes, watched, entry_of(verdict.method)) {
-          :not_judged
-        } else {
-          :changes
-        }
-      } else if verdict.may_change.has(figure) {
-        :may_change
-      } else if changed.has(figure) {
-        :changes
-      } else {
-        :not_judged
-      }
+// Notes the clearings that the method runs and can't spare.
+fn note_needs(edit needed: Needs, class: Size, verdict: Verdict, nodes: [Node], watches: [Watch]) {
+  proved require watch.are_whole(watches) and is_right(verdict, nodes, watches)
+  claim needed.includes(old needed)
+  claim every watched in watches { has_needs_of(needed, class, verdict, nodes, watched) }
 
-      needs.push(Need { place: nodes[at].place, figure, method: verdict.method.name, reason })
+  var seen = Set.of(verdict.unnecessary.map(clearing => (clearing.place, clearing.figure)))
+  reached = flow.reachable(nodes, [verdict.method.routine])
+  for at in reached {
+    invariant needed.includes(old needed)
+    invariant every key in seen {
+      if watches.get(key.1) is some(watched) {
+        is_settled(needed, class, key.0, verdict, nodes, watched)
+      }
+    }
+
+    invariant every done in reached {
+      if not _rest.has(done)
+          and nodes.get(done) is some(node)
+          and node.move is :acts(:clears(cleared), _) {
+        seen.has((node.place, cleared))
+      }
+    }
+
+    :acts(:clears(figure), _) = nodes[at].move else continue
+    if not seen.add((nodes[at].place, figure)) { continue }
+    reason = reason_for(verdict, reached, nodes, watches, figure)
+    needed.add(class, Need { place: nodes[at].place, figure, method: verdict.method.name, reason })
+  }
+
+  prove every watched in watches { has_needs_of(needed, class, verdict, nodes, watched) } by {
+    settled_lines_are_enough(needed, class, verdict, reached, nodes, watched)
+  }
+}
+
+fn reason_for(
+  verdict: Verdict,
+  reached: Set<Size>,
+  nodes: [Node],
+  watches: [Watch],
+  figure: Size,
+) -> Reason {
+  proved require reached.has(verdict.method.routine) and flow.is_closed(nodes, reached)
+  proved require watch.are_whole(watches)
+  claim if result == :not_judged {
+    figure < watches.size and is_needless(verdict, nodes, watches[figure])
+  }
+
+  watched = watches[figure]
+  if verdict.method.is_constructor {
+    return if spare.can_do_without_any(reached, verdict.method, nodes, watched) {
+      :not_judged
+    } else {
+      :changes
     }
   }
 
-  needs
+  if verdict.may_change.has(figure) { return :may_change }
+  if reached.any(at => watched.effect_of(nodes[at]) == :outdates) { return :changes }
+  proof spare.unaffected_needs_no_clearing(reached, verdict.method, nodes, watched)
+  :not_judged
 }

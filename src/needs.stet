@@ -12,12 +12,72 @@ pub data Need { place: Place, figure: Size, method: Text, reason: Reason }
 // Each Need comes with the position of its class.
 pub data Needs { by_line: Map<Place, List<(Size, Need)>> = Map() }
 
+// Some method of the class is known to need the line's clearing of the figure.
+pub spec fn Needs.is_missed(self, class: Size, place: Place, figure: Size) -> Bool {
+  @by_line.get(place) is some(needs) and any each in needs {
+    each.0 == class and each.1.figure == figure and each.1.reason != :not_judged
+  }
+}
+
+pub spec fn Needs.includes(self, earlier: Needs) -> Bool {
+  every class: Size {
+    every place: Place {
+      every figure: Size {
+        if earlier.is_missed(class, place, figure) { @is_missed(class, place, figure) }
+      }
+    }
+  }
+}
+
 pub fn Needs.add(edit self, class: Size, take need: Need) {
+  claim @includes(old self)
+  claim (old need).reason == :not_judged or @is_missed(class, (old need).place, (old need).figure)
+
   @by_line.get_or_insert(need.place, []).push((class, need))
+}
+
+// Advice on a class's figure goes for those that are stored with it. In another class, it goes for
+// the figure of the same name, and for any that the first class doesn't have.
+pub spec fn speaks_for(
+  classes: [Class],
+  class: Size,
+  listed: Size,
+  other: Size,
+  figure: Size,
+) -> Bool {
+  classes.get(class) is some(own)
+    and own.figures.get(listed) is some(known)
+    and (is_alike(classes, class, listed, other, figure)
+      or any each in known.stored_with { is_alike(classes, class, each, other, figure) })
+}
+
+pub spec fn is_alike(
+  classes: [Class],
+  class: Size,
+  listed: Size,
+  other: Size,
+  figure: Size,
+) -> Bool {
+  if other == class { return figure == listed }
+  classes.get(class) is some(own)
+    and own.figures.get(listed) is some(known)
+    and classes.get(other)?.figures.get(figure) is some(theirs)
+    and (theirs.name == known.name or every each in own.figures { each.name != theirs.name })
+}
+
+// No method of any class needs the line, for any figure that the advice on this one goes for.
+pub spec fn Needs.allow(self, place: Place, listed: Size, class: Size, classes: [Class]) -> Bool {
+  every other: Size {
+    every figure: Size {
+      not (@is_missed(other, place, figure) and speaks_for(classes, class, listed, other, figure))
+    }
+  }
 }
 
 // Names a method that would miss the line, if it were deleted to stop it clearing this figure.
 pub fn Needs.method_for(self, place: Place, figure: Size, class: Size, classes: [Class]) -> Text? {
+  claim if result is none { @allow(place, figure, class, classes) }
+
   // No line can clear just one of the figures that are stored together.
   for each in [figure] + classes[class].figures[figure].stored_with {
     if @method_for_one(place, each, class, classes) is some(method) { return method }
@@ -27,6 +87,10 @@ pub fn Needs.method_for(self, place: Place, figure: Size, class: Size, classes: 
 }
 
 fn Needs.method_for_one(self, place: Place, figure: Size, class: Size, classes: [Class]) -> Text? {
+  claim (result is not none)
+    == (@by_line.get(place) is some(known)
+      and any each in known { is_in_the_way(each.1, each.0, place, figure, class, classes) })
+
   needs = try @by_line.get(place)
   own = classes[class]
   for (other, need) in needs {
@@ -49,4 +113,26 @@ fn Needs.method_for_one(self, place: Place, figure: Size, class: Size, classes: 
   }
 
   none
+}
+
+// In the class itself, any method that runs the line for this figure counts, even if it isn't
+// judged. So does one that may change another figure which the same piece of code clears.
+spec fn is_in_the_way(
+  need: Need,
+  other: Size,
+  place: Place,
+  figure: Size,
+  class: Size,
+  classes: [Class],
+) -> Bool {
+  if other != class {
+    return need.reason != :not_judged and is_alike(classes, class, figure, other, need.figure)
+  }
+
+  need.figure == figure
+    or (need.reason == :may_change
+      and classes.get(class) is some(own)
+      and any joint in own.joint_clearings {
+        joint.place == place and joint.figures.has(figure) and joint.figures.has(need.figure)
+      })
 }

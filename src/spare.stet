@@ -172,8 +172,35 @@ fn clearings(nodes: [Node], watch: Watch, start: Entry, lines: [Place]) -> List<
 }
 
 // Returns whether the figure is safe with none of its clearings at all.
-pub fn can_do_without_any(nodes: [Node], watch: Watch, start: Entry) -> Bool {
-  lines =
-    nodes.filter_map(node => if node.move is :acts(:clears(_), _) { node.place } else { none })
-  search.is_safe(nodes, Watch { ..copy watch, left_out: lines }, start)
+pub fn can_do_without_any(
+  reached: Set<Size>,
+  method: Method,
+  nodes: [Node],
+  watched: Watch,
+) -> Bool {
+  proved require reached.has(method.routine) and flow.is_closed(nodes, reached)
+  claim if result { needs_no_clearing(method, nodes, watched) }
+
+  lines = reached.filter_map(at => {
+    if nodes[at].move is :acts(:clears(figure), _) and figure == watched.figure {
+      nodes[at].place
+    } else {
+      none
+    }
+  })
+
+  is_safe =
+    search.is_safe(nodes, Watch { ..copy watched, left_out: copy lines }, faults.entry_of(method))
+  prove every fewer: List<Place> {
+    if is_safe { can_do_without(fewer, method, nodes, watched) }
+  } by {
+    can_do_without_fewer(lines, fewer, reached, method, nodes, watched)
+  }
+
+  is_safe
+}
+
+pub spec fn needs_no_clearing(method: Method, nodes: [Node], watched: Watch) -> Bool {
+  opaque
+  every lines: List<Place> { can_do_without(lines, method, nodes, watched) }
 }

@@ -45,3 +45,23 @@ proof fn advice_carries_over(
   require every clearing in now { clearing.figure != watched.figure or before.has(clearing) }
   claim is_safe_advice(now, method, nodes, watched)
 }
+
+pub proof fn unaffected_needs_no_clearing(
+  reached: Set<Size>,
+  method: Method,
+  nodes: [Node],
+  watched: Watch,
+) {
+  require reached.has(method.routine) and flow.is_closed(nodes, reached)
+  require every at in reached { search.effect_at(nodes, watched, at) != :outdates }
+  claim needs_no_clearing(method, nodes, watched)
+
+  prove every lines: List<Place> { can_do_without(lines, method, nodes, watched) } by {
+    search.harm_needs_a_change(
+      nodes,
+      Watch { ..watched, left_out: lines },
+      faults.entry_of(method),
+      reached,
+    )
+  }
+}

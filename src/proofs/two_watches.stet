@@ -13,7 +13,7 @@ spec fn are_same_calls(one: Callers, other: Callers) -> Bool {
     and are_same_calls(outer, other_outer)
 }
 
-spec fn are_among(callers: Callers, reached: Set<Size>) -> Bool {
+pub spec fn are_among(callers: Callers, reached: Set<Size>) -> Bool {
   :caller(call, outer) = callers else return true
   reached.has(call.node) and are_among(outer, reached)
 }
@@ -35,7 +35,7 @@ pub spec fn covers(reached: Set<Size>, nodes: [Node], start: Entry) -> Bool {
   reached.has(start.routine) and flow.is_closed(nodes, reached)
 }
 
-proof fn stays_among(
+pub proof fn stays_among(
   nodes: [Node],
   watch: Watch,
   start: Entry,
