@@ -229,6 +229,16 @@ fn lines_to_keep(
 fn of_class(class: Class, nodes: [Node], usages: [Usage]) -> Findings {
   proved require identical(nodes, flow.graph_of(class.routines))
   claim identical(result.class, class) and identical(result.nodes, nodes)
+  claim every verdict in result.verdicts {
+    identical(
+      verdict.may_change,
+      names.figures_changed_by(
+        verdict.method.usage,
+        names_behind(class, watches_of(result.built_on), :named_or_implied, usages),
+        usages,
+      ),
+    )
+  }
 
   built_on = ingredients_of(class, nodes)
   watches = watches_of(built_on)
@@ -272,10 +282,27 @@ pub fn Findings.faulty_methods(self) -> Int {
 
 // Returns for each figure the names that are read by it, or by the figures that it's built on.
 fn names_behind(class: Class, watches: [Watch], links: Links, usages: [Usage]) -> List<Set<Name>> {
-  watches.map(own => {
-    behind = watches.filter(other => other.figure == own.figure or other.users.has(own.figure))
-    names.read_by(behind.flat_map(other => class.figures[other.figure].usages), links, usages)
-  })
+  claim result.size == watches.size
+  claim every at, own in watches {
+    every name: Name {
+      result[at].has(name) == names.is_read(name, usages_behind(own, class, watches), links, usages)
+    }
+  }
+
+  watches.map(own => names.read_by(usages_behind(own, class, watches), links, usages))
+}
+
+fn usages_behind(own: Watch, class: Class, watches: [Watch]) -> List<Size> {
+  claim every usage: Size {
+    result.has(usage) == any other in watches {
+      (other.figure == own.figure or other.users.has(own.figure))
+        and class.figures.get(other.figure) is some(figure)
+        and figure.usages.has(usage)
+    }
+  }
+
+  behind = watches.filter(other => other.figure == own.figure or other.users.has(own.figure))
+  behind.flat_map(other => class.figures[other.figure].usages)
 }
 
 fn judge(

@@ -1,4 +1,6 @@
 // Guesses from names alone which changes outside an object's own fields may matter to a figure.
+part proofs/names
+
 import graph
 import ./steps { Ingredient, Place }
 
@@ -13,9 +15,19 @@ pub fn Name.text(self) -> Text {
   }
 }
 
+// A computed name may be any name. Unknown code only sees a change to an attribute of what it's
+// given.
+pub spec fn may_matter(changed: Name, reads: Set<Name>) -> Bool {
+  match changed {
+    :called(name) => reads.has(:called(name)) or reads.has(:any_field)
+    :attributes_of(name) => reads.has(:attributes_of(name)) and reads.has(:called(name))
+    :any_field => reads.has(:any_field) or any other in reads { other is :called(_) }
+  }
+}
+
 // Returns whether a change to `changed` may matter to code that reads these names.
 pub fn matters(changed: Name, reads: Set<Name>) -> Bool {
-  claim if changed is :called(_) and reads.has(changed) { result }
+  claim result == may_matter(changed, reads)
 
   match changed {
     :called(_) => reads.has(changed) or reads.has(:any_field)
@@ -42,44 +54,105 @@ pub data Site { place: Place, ingredients: List<Ingredient> }
 // but it would bury the report if it were a reason to mention a change.
 pub type Links = named | named_or_implied
 
+// Each usage in a chain leads to the next. Unlike a list that code can hold, it may be any length.
+pub spec data Chain { positions: [Size] }
+
+pub spec fn is_link(from: Size, to: Size, links: Links, usages: [Usage]) -> Bool {
+  usages.get(from) is some(usage)
+    and (usage.uses.has(to) or (links == :named_or_implied and usage.implies.has(to)))
+}
+
+pub spec fn is_chain(positions: [Size], starts: [Size], links: Links, usages: [Usage]) -> Bool {
+  positions.first() is some(first)
+    and starts.has(first)
+    and every i in 1..positions.size { is_link(positions[i - 1], positions[i], links, usages) }
+}
+
+pub spec fn leads_to(starts: [Size], end: Size, links: Links, usages: [Usage]) -> Bool {
+  opaque
+  any chain: Chain {
+    is_chain(chain.positions, starts, links, usages) and chain.positions.last() == end
+  }
+}
+
+pub spec fn is_read(name: Name, starts: [Size], links: Links, usages: [Usage]) -> Bool {
+  any at in 0..usages.size {
+    leads_to(starts, at, links, usages) and usages[at].reads.has(name)
+  }
+}
+
+pub spec fn is_changed(name: Name, start: Size, links: Links, usages: [Usage]) -> Bool {
+  any at in 0..usages.size {
+    leads_to([start], at, links, usages) and usages[at].changes.has(name)
+  }
+}
+
+// The method changes a name that matters, at the end of some chain of calls and special methods.
+pub spec fn may_change(method: Size, reads: Set<Name>, usages: [Usage]) -> Bool {
+  any name: Name {
+    is_changed(name, method, :named_or_implied, usages) and may_matter(name, reads)
+  }
+}
+
 // Returns the names that these usages read, however indirectly.
 pub fn read_by(starts: [Size], links: Links, usages: [Usage]) -> Set<Name> {
-  claim every chain: [Size] {
-    if is_chain(chain, starts, usages)
-        and chain.last() is some(end)
-        and usages.get(end) is some(usage) {
-      every name in usage.reads { result.has(name) }
-    }
-  }
+  claim every name: Name { result.has(name) == is_read(name, starts, links, usages) }
 
   var found = Set<Name>()
-  for at in behind(starts, links, usages) { found.extend(usages[at].reads) }
+  reached = behind(starts, links, usages)
+  for at in reached {
+    invariant every name: Name {
+      found.has(name) == any i in 0..usages.size {
+        reached.has(i) and not _rest.has(i) and usages[i].reads.has(name)
+      }
+    }
+
+    found.extend(usages[at].reads)
+  }
+
   found
 }
 
 // Returns the names that this usage changes, however indirectly.
 pub fn changed_by(start: Size, links: Links, usages: [Usage]) -> Set<Name> {
-  claim every name: Text {
-    every chain: [Size] {
-      if leads_to_change(chain, start, name, usages) { result.has(:called(name)) }
-    }
-  }
+  claim every name: Name { result.has(name) == is_changed(name, start, links, usages) }
 
   var found = Set<Name>()
-  for at in behind([start], links, usages) { found.extend(usages[at].changes) }
+  reached = behind([start], links, usages)
+  for at in reached {
+    invariant every name: Name {
+      found.has(name) == any i in 0..usages.size {
+        reached.has(i) and not _rest.has(i) and usages[i].changes.has(name)
+      }
+    }
+
+    found.extend(usages[at].changes)
+  }
+
   found
 }
 
 fn behind(starts: [Size], links: Links, usages: [Usage]) -> Set<Size> {
-  claim every chain: [Size] {
-    if is_chain(chain, starts, usages) and chain.last() is some(end) { result.has(end) }
-  }
+  claim every at: Size { result.has(at) == leads_to(starts, at, links, usages) }
 
   var found = Set.of(starts), done = 0
+  prove every start in starts { leads_to(starts, start, links, usages) } by {
+    leads_to_start(starts, start, links, usages)
+  }
+
   while done < found.size {
     invariant every start in starts { found.has(start) }
+    invariant every at in found { leads_to(starts, at, links, usages) }
     invariant every i in 0..done {
-      usages.get(found.key_at(i)) is some(usage) and every next in usage.uses { found.has(next) }
+      every next: Size {
+        if is_link(found.key_at(i), next, links, usages) { found.has(next) }
+      }
+    }
+
+    prove every next: Size {
+      if is_link(found.key_at(done), next, links, usages) { leads_to(starts, next, links, usages) }
+    } by {
+      leads_on(starts, found.key_at(done), next, links, usages)
     }
 
     current = usages[found.key_at(done)]
@@ -88,20 +161,14 @@ fn behind(starts: [Size], links: Links, usages: [Usage]) -> Set<Size> {
     done += 1
   }
 
+  proof chains_stay_among(found, starts, links, usages)
   found
 }
 
 // Returns the figures that a method may change. `built_on` has the names that each one reads.
 pub fn figures_changed_by(method: Size, built_on: [Set<Name>], usages: [Usage]) -> Set<Size> {
-  // A change at the end of any chain of calls counts for each figure that reads its name.
-  claim every figure, reads in built_on {
-    every name: Text {
-      every chain: [Size] {
-        if leads_to_change(chain, method, name, usages) and reads.has(:called(name)) {
-          result.has(figure)
-        }
-      }
-    }
+  claim every figure: Size {
+    result.has(figure) == (figure < built_on.size and may_change(method, built_on[figure], usages))
   }
 
   var figures = Set<Size>()
@@ -117,17 +184,4 @@ pub fn figures_changed_by(method: Size, built_on: [Set<Name>], usages: [Usage]) 
 // Returns a method's usage, with those of its helpers and of their sites.
 pub fn own_code(method: Size, usages: [Usage]) -> Set<Size> {
   graph.reachable([method], at => if usages[at].site is none { usages[at].uses } else { [] })
-}
-
-pub spec fn is_chain(chain: [Size], starts: [Size], usages: [Usage]) -> Bool {
-  chain.first() is some(first) and starts.has(first) and every i in 1..chain.size {
-    usages.get(chain[i - 1]) is some(usage) and usage.uses.has(chain[i])
-  }
-}
-
-pub spec fn leads_to_change(chain: [Size], start: Size, name: Text, usages: [Usage]) -> Bool {
-  is_chain(chain, [start], usages)
-    and chain.last() is some(end)
-    and usages.get(end) is some(usage)
-    and usage.changes.has(:called(name))
 }
