@@ -99,9 +99,17 @@ pub spec fn runs_clearing(place: Place, method: Method, nodes: [Node], watched: 
   }
 }
 
+// They only differ in the lines that are to be kept.
+spec fn is_alike(found: Findings, other: Findings) -> Bool {
+  identical(found.verdicts, other.verdicts) and identical(found.gaps, other.gaps)
+}
+
 pub fn of(outline: Outline) -> List<Findings> {
   claim result.size == outline.classes.size
   claim every index, found in result { identical(found.class, outline.classes[index]) }
+  claim every index, class in outline.classes {
+    is_alike(result[index], of_class(class, flow.graph_of(class.routines), outline.usages))
+  }
 
   // Whichever lines a reader deletes on the report's advice, no method of any class then harms a
   // figure that it didn't already forget.
@@ -138,6 +146,13 @@ pub fn of(outline: Outline) -> List<Findings> {
   for index, class in outline.classes {
     invariant checked.size == index
     invariant every i, found in checked {
+      is_alike(
+        found,
+        of_class(outline.classes[i], flow.graph_of(outline.classes[i].routines), outline.usages),
+      )
+    }
+
+    invariant every i, found in checked {
       identical(found.class, outline.classes[i]) and has_all_needs(needed, i, found)
     }
 
@@ -154,6 +169,13 @@ pub fn of(outline: Outline) -> List<Findings> {
 
   for index, edit found in checked {
     invariant checked.size == outline.classes.size
+    invariant every i, each in checked {
+      is_alike(
+        each,
+        of_class(outline.classes[i], flow.graph_of(outline.classes[i].routines), outline.usages),
+      )
+    }
+
     invariant every i, each in checked {
       identical(each.class, outline.classes[i]) and has_all_needs(needed, i, each)
     }
@@ -238,6 +260,16 @@ fn of_class(class: Class, nodes: [Node], usages: [Usage]) -> Findings {
         usages,
       ),
     )
+  }
+
+  claim every guess in guesses.of(
+    class,
+    result.verdicts,
+    nodes,
+    names_behind(class, watches_of(result.built_on), :named, usages),
+    usages,
+  ) {
+    result.gaps.has(guess)
   }
 
   built_on = ingredients_of(class, nodes)

@@ -6,6 +6,8 @@ import ./watch { Watch }
 
 // The guesses come after the other gaps of their lines.
 pub fn of(class: Class, nodes: [Node], watches: [Watch], guesses: [Gap]) -> List<Gap> {
+  claim every guess in guesses { result.has(guess) }
+
   var gaps = Set.of(class.gaps)
   for figure in class.figures {
     for at in flow.reachable(nodes, figure.calculations) {

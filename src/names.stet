@@ -1,7 +1,6 @@
 // Guesses from names alone which changes outside an object's own fields may matter to a figure.
 part proofs/names
 
-import graph
 import ./steps { Ingredient, Place }
 
 // An attribute of any object, or a module's variable. `any_field` is one whose name is computed.
@@ -183,5 +182,37 @@ pub fn figures_changed_by(method: Size, built_on: [Set<Name>], usages: [Usage]) 
 
 // Returns a method's usage, with those of its helpers and of their sites.
 pub fn own_code(method: Size, usages: [Usage]) -> Set<Size> {
-  graph.reachable([method], at => if usages[at].site is none { usages[at].uses } else { [] })
+  // Whatever the method changes, it changes in one of these, or through one of the sites.
+  claim every name: Name {
+    if is_changed(name, method, :named, usages) {
+      any at in result {
+        usages.get(at) is some(usage)
+          and if usage.site is none {
+            usage.changes.has(name)
+          } else {
+            is_changed(name, at, :named, usages)
+          }
+      }
+    }
+  }
+
+  var found = Set.of([method]), done = 0
+  while done < found.size {
+    invariant found.has(method)
+    invariant every i in 0..done { has_helpers(found, found.key_at(i), usages) }
+
+    current = usages[found.key_at(done)]
+    if current.site is none { found.extend(current.uses) }
+    done += 1
+  }
+
+  prove every chain: Chain {
+    if is_chain(chain.positions, [method], :named, usages) and chain.positions.last() is some(end) {
+      is_own_or_past_a_site(end, found, usages)
+    }
+  } by {
+    chains_leave_by_a_site(chain.positions, method, found, usages)
+  }
+
+  found
 }

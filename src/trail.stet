@@ -43,6 +43,10 @@ pub fn to_each_harm(nodes: [Node], watch: Watch, start: Entry) -> List<List<Stop
 
 // Returns whether the routine, or one that it calls, has a line that clears the figure.
 pub fn can_clear(nodes: [Node], routine: Size, figure: Size) -> Bool {
+  claim result == any at in flow.reachable(nodes, [routine]) {
+    nodes.get(at) is some(node) and node.move is :acts(:clears(cleared), _) and cleared == figure
+  }
+
   flow.reachable(nodes, [routine]).any(at => {
     nodes[at].move is :acts(:clears(cleared), _) and cleared == figure
   })

@@ -41,3 +41,32 @@ proof fn chains_stay_among(found: Set<Size>, starts: [Size], links: Links, usage
     }
   }
 }
+
+spec fn has_helpers(own: Set<Size>, at: Size, usages: [Usage]) -> Bool {
+  usages.get(at) is some(usage)
+    and (usage.site is not none or every next in usage.uses { own.has(next) })
+}
+
+spec fn is_own_or_past_a_site(end: Size, own: Set<Size>, usages: [Usage]) -> Bool {
+  (own.has(end) and usages.get(end) is some(last) and last.site is none) or any at in own {
+    usages.get(at) is some(usage) and usage.site is not none and leads_to([at], end, :named, usages)
+  }
+}
+
+proof fn chains_leave_by_a_site(positions: [Size], method: Size, own: Set<Size>, usages: [Usage]) {
+  require own.has(method), every at in own { has_helpers(own, at, usages) }
+  require is_chain(positions, [method], :named, usages)
+  claim is_own_or_past_a_site(positions[positions.size - 1], own, usages)
+
+  end = positions[positions.size - 1]
+  leads_to_start([end], end, :named, usages)
+  if positions.size > 1 {
+    before = positions[positions.size - 2]
+    chains_leave_by_a_site(positions[..positions.size - 1], method, own, usages)
+    prove every at in own {
+      if leads_to([at], before, :named, usages) { leads_to([at], end, :named, usages) }
+    } by {
+      leads_on([at], before, end, :named, usages)
+    }
+  }
+}
