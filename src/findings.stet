@@ -36,6 +36,7 @@ pub type Findings {
 
   // Each step is given the results of the one before.
   claim identical(@nodes, flow.graph_of(@class.routines))
+  claim flow.is_graph_of(@nodes, @class.routines)
   claim identical(@built_on, ingredients_of(@class, flow.graph_of(@class.routines)))
   claim identical(@watches, watches_of(@built_on))
 
@@ -250,6 +251,7 @@ fn lines_to_keep(
 
 fn of_class(class: Class, nodes: [Node], usages: [Usage]) -> Findings {
   proved require identical(nodes, flow.graph_of(class.routines))
+  proved require flow.is_graph_of(nodes, class.routines)
   claim identical(result.class, class) and identical(result.nodes, nodes)
   claim every verdict in result.verdicts {
     identical(
