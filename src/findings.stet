@@ -9,6 +9,7 @@ import ./ingredients { Ingredients }
 import ./names { Links, Name, Usage }
 import ./needs { Need, Needs, Reason }
 import ./outline { Class, Gap, Method, Outline }
+import ./runs
 import ./search
 import ./spare { Spare }
 import ./steps { Place }
@@ -68,6 +69,25 @@ pub spec fn is_right(verdict: Verdict, nodes: [Node], watches: [Watch]) -> Bool 
 pub spec fn is_sound(found: Findings) -> Bool {
   every method in found.class.methods {
     every watched in found.watches { faults.is_sound(method, found.nodes, watched) }
+  }
+}
+
+// A method that isn't said to forget a figure doesn't harm it in any way that its steps can run.
+pub proof fn holds_for_the_steps(found: Findings, method: Size, figure: Size) {
+  require method < found.verdicts.size, figure < found.watches.size
+
+  spec verdict = found.verdicts[method]
+  spec watched = found.watches[figure]
+  spec start = search.Entry {
+    routine: verdict.method.routine,
+    state: if verdict.method.is_constructor { :empty } else { :fresh },
+  }
+
+  claim verdict.faults.forgets.has(watched.figure)
+    or runs.no_run_harms(found.class.routines, watched, start)
+
+  if not verdict.faults.forgets.has(watched.figure) {
+    flow.graph_has_every_run(found.nodes, found.class.routines, watched, start)
   }
 }
 

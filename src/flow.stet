@@ -1,7 +1,10 @@
 // Turns a class's routines into a graph, whose paths are the ways that they can run.
-part proofs/building
+part proofs/building, proofs/following
 
+import ./runs { Exit, Point, Rest, Run, exit_of, is_sure }
+import ./search { Entry, Route, Walk }
 import ./steps { Action, Ending, Handler, Jump, Place, Routine, Step }
+import ./watch { Watch }
 
 pub type Move =
   | acts(Action, List<Size>)        // and then goes on to any one of these nodes

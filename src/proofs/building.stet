@@ -1,20 +1,6 @@
 // Records which nodes were made for which steps, and shows that they're linked as the steps say.
 part of flow
 
-// A jump, without its line.
-pub spec type Exit = leaves(Size) | ends(Ending)
-
-pub spec fn exit_of(jump: Jump) -> Exit {
-  match jump {
-    :leaves_block(label) => :leaves(label)
-    :ends(_, ending) => :ends(ending)
-  }
-}
-
-pub spec fn is_sure(catches: [Text], catches_all: Bool, ending: Ending) -> Bool {
-  catches_all or (ending is :raises(name) and catches.has(name))
-}
-
 // Says where the nodes for some code start, which node they go on to, and which scope they're in.
 spec type Piece =
   | routine(start: Int, [Step])

@@ -72,7 +72,7 @@ spec fn way_in(nodes: [Node], search: Search, at: Int) -> [Int] {
   }
 }
 
-proof fn one_more_step(nodes: [Node], watch: Watch, start: Entry, choices: [Int], choice: Int) {
+pub proof fn one_more_step(nodes: [Node], watch: Watch, start: Entry, choices: [Int], choice: Int) {
   claim walk(nodes, watch, start, choices + [choice])
     == step(nodes, watch, walk(nodes, watch, start, choices), choice)
 }
