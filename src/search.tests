@@ -1,6 +1,7 @@
 import ./flow
 import ./ingredients { Ingredients }
 import ./steps { Action, Ingredient, Place, Routine, Step }
+import ./trail
 import ./watch
 
 const here = Place { file: 0, line: 1 }
@@ -42,17 +43,27 @@ fn steps_of(codes: [Code]) -> List<Step> {
   })
 }
 
-fn passes(method: [Code], helper: [Code] = []) -> Bool {
+fn graph_for(method: [Code], helper: [Code]) -> List<Node> {
   routines = [steps_of(method), steps_of(helper)].map(body => {
     Routine { name: "f", place: here, last_line: here, steps: body }
   })
 
+  flow.graph_of(routines)
+}
+
+fn first_watch() -> Watch {
   a = Ingredient.field("a")
   built_on = [
     Ingredients { direct: Set.of([a]), all: Set.of([a]) },
     Ingredients { direct: Set.of([Ingredient.figure(0)]), all: Set.of([a, :figure(0)]) },
   ]
-  is_safe(flow.graph_of(routines), watch.of(0, built_on), Entry { routine: 0, state: :fresh })
+  watch.of(0, built_on)
+}
+
+const method_start = Entry { routine: 0, state: :fresh }
+
+fn passes(method: [Code], helper: [Code] = []) -> Bool {
+  is_safe(graph_for(method, helper), first_watch(), method_start)
 }
 
 test "a clearing counts after the change, or before it if the figure isn't used in between" {
@@ -127,4 +138,50 @@ test "agrees with a model that runs every path" (method: List<Code>, deeds: List
   start = Run { is_stored: true, is_old: false, used_old: false, how: :goes_on }
   expect passes(method, helper)
     == runs_of(method, helper, start).all(run => not run.is_old and not run.used_old)
+}
+
+test "each path that's shown can be walked, and ends at its first harm" (
+  method: List<Code>,
+  deeds: List<Deed>,
+  exit: u8,
+) {
+  exits: List<List<Code>> = [[], [:leave], [:throw]]
+  helper = deeds.first_items(4).flat_map(deed => [Code.either(exits[exit % 3], []), :does(deed)])
+  nodes = graph_for(method, helper)
+  watched = first_watch()
+  for stops in trail.to_each_harm(nodes, watched, method_start) {
+    expect stops[0] == trail.Stop { node: 0, state: :fresh, depth: 0 }
+    var calls = List<Map<Ending, Size>>()
+    for at, stop in stops {
+      node = nodes[stop.node]
+      is_end = calls.is_empty() and node.move is :ends(_)
+      is_harmed = stop.state == :stale and (is_end or watched.effect_of(node) == :uses)
+      expect stop.depth == calls.size and is_harmed == (at == stops.size - 1)
+
+      next = stops.get(at + 1) else break
+      match node.move {
+        :acts(_, targets) =>
+          expect targets.has(next.node) and next.state == after(stop.state, watched.effect_of(node))
+        :calls(callee, resumes) if next.depth > stop.depth => {
+          expect next.node == callee and next.state == stop.state
+          calls.push(resumes)
+        }
+
+        // A call that isn't spelled out has to be able to end in that way.
+        :calls(callee, resumes) => {
+          entry = Entry { routine: callee, state: stop.state }
+          expect explore(nodes, watched, entry).facts.any(fact => {
+            fact.entry == entry
+              and fact.state == next.state
+              and nodes[fact.node].move is :ends(ending)
+              and resumes[ending] == next.node
+          })
+        }
+        :ends(ending) => {
+          resumes = calls.pop() else panic("a path stops when its method ends")
+          expect resumes[ending] == next.node and next.state == stop.state
+        }
+      }
+    }
+  }
 }
