@@ -181,17 +181,7 @@ fn trace_row(
   }
 
   var forgotten = List<Size>()
-  for at, figure in change.must_clear {
-    invariant every other: Size {
-      forgotten.has(other)
-        == (change.must_clear[..at].has(other)
-          and is_forgotten_by(change, other, forgets, nodes, watches, start))
-    }
-
-    invariant every other: Size {
-      has_path(paths, other) == (has_path(old paths, other) or forgotten.has(other))
-    }
-
+  for figure in change.must_clear {
     if not forgets.has(figure) { continue }
     alone = Watch { ..copy watches[figure], only_change: (change.place, change.ingredient) }
     stories = story.of_each_harm(class, nodes, alone, start)

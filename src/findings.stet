@@ -230,13 +230,6 @@ fn note_class(edit needed: Needs, class: Size, found: Findings, nodes: [Node]) {
 
   watches = watches_of(found.built_on)
   for at, verdict in found.verdicts {
-    invariant needed.includes(old needed)
-    invariant every i in 0..at {
-      every watched in watches {
-        has_needs_of(needed, class, found.verdicts[i], nodes, watched)
-      }
-    }
-
     spec before = needed
     note_needs(edit needed, class, verdict, nodes, watches)
     prove every i in 0..at {

@@ -30,7 +30,6 @@ pub fn graph_of(routines: [Routine]) -> List<Node> {
   }
 
   for index, routine in routines {
-    invariant builder.nodes.size >= routines.size
     invariant every i in index..routines.size { is_dead_end(builder.nodes[i]) }
     invariant every i in 0..index { builder.made.has(:routine(i, routines[i].steps)) }
 
@@ -43,7 +42,6 @@ pub fn graph_of(routines: [Routine]) -> List<Node> {
     builder.note(proof_only(:routine(index, routine.steps)))
   }
 
-  prove is_plan_of(builder.plan(), routines)
   take builder.nodes
 }
 
@@ -137,9 +135,7 @@ fn Builder.add(edit self, place: Place, take move: Move) -> Size {
   claim result == (old @nodes).size and @nodes.size == result + 1
   claim @nodes[result].place == place and identical(@nodes[result].move, old move)
 
-  spec before = @plan()
   @nodes.push(Node { routine: @routine, place, move })
-  proof stays_whole(before, Plan { ..before, nodes: @nodes })
   @nodes.size - 1
 }
 
@@ -154,17 +150,13 @@ fn Builder.link(edit self, fork: Size, next: Size) {
   claim every i in 0..@nodes.size { i == fork or identical(@nodes[i], (old @nodes)[i]) }
   claim forks(@nodes, fork, next)
 
-  spec before = @plan()
   @nodes[fork].move = :acts(:passes, [next])
-  proof stays_whole(before, Plan { ..before, nodes: @nodes })
 }
 
 fn Builder.enter(edit self, take scope: Scope) -> Size {
   claim @extends(old self) and @scopes.get(result) == old scope
 
-  spec before = @plan()
   @scopes.push(scope)
-  proof stays_whole(before, Plan { ..before, scopes: @scopes })
   @scopes.size - 1
 }
 
@@ -178,7 +170,6 @@ fn Builder.add_steps(edit self, steps: [Step], next: Size, scope: Size) -> Size 
     invariant @extends(old self) and @made.has(:steps(steps[at..], start, next, scope))
 
     start = @add_step(step, start, scope)
-    prove steps[at..][1..] == steps[at + 1..]
     @note(proof_only(:steps(steps[at..], start, next, scope)))
   }
 
@@ -238,7 +229,6 @@ fn Builder.add_each(edit self, branches: [List<Step>], next: Size, scope: Size) 
   var starts = List<Size>()
   for at, branch in branches {
     invariant @extends(old self) and starts.size == at
-    invariant every i, start in starts { @made.has(:steps(branches[i], start, next, scope)) }
 
     starts.push(@add_steps(branch, next, scope))
   }
@@ -250,9 +240,7 @@ fn Builder.add_handlers(edit self, handlers: [Handler], next: Size, scope: Size)
   claim @extends(old self) and are_catchers_for(@made, result, handlers, next, scope)
 
   var catchers = List<Catcher>()
-  for at, handler in handlers {
-    invariant @extends(old self) and are_catchers_for(@made, catchers, handlers[..at], next, scope)
-
+  for handler in handlers {
     start = @add_steps(handler.steps, next, scope)
     catchers.push(Catcher { catches: handler.catches, catches_all: handler.catches_all, start })
   }

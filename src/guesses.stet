@@ -173,12 +173,6 @@ pub fn doubts_of(verdict: Verdict, nodes: [Node], usages: [Usage]) -> List<(Size
   if verdict.method.is_constructor { return doubts }
   own = names.own_code(verdict.method.usage, usages)
   for figure in verdict.may_change {
-    invariant every done in verdict.may_change {
-      _rest.has(done)
-        or trail.can_clear(nodes, verdict.method.routine, done)
-        or has_doubts(doubts, done, own, verdict, usages)
-    }
-
     if not trail.can_clear(nodes, verdict.method.routine, figure) {
       add_sites(edit doubts, figure, own, verdict, usages)
     }

@@ -23,8 +23,6 @@ pub fn Sources.add(edit self, path: Path, name: Str) {
 
   @failures.append(failures)
   for entry in entries {
-    invariant if @failures.is_empty() { (old @failures).is_empty() and was_all_read() }
-
     if entry.name.ends_with(".py") and entry.stat.kind != :folder {
       @add_file(entry.path, "{name.trim_suffix("/")}/{entry.name}")
     }

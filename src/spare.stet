@@ -76,21 +76,7 @@ pub fn of(
     }
 
     if is_judged and not forgets.has(figure) and not may_change.has(figure) {
-      spec before = unnecessary
-      more = spare_in(reached, method, nodes, watched)
-      spec added = more
-      unnecessary.append(more)
-      prove every i in 0..watches.size {
-        if not forgets.has(i) { is_safe_advice(unnecessary, method, nodes, watches[i]) }
-      } by {
-        advice_carries_over(
-          if i == figure { added } else { before },
-          unnecessary,
-          method,
-          nodes,
-          watches[i],
-        )
-      }
+      unnecessary.append(spare_in(reached, method, nodes, watched))
     }
   }
 

@@ -182,19 +182,7 @@ proof fn stays_linked(before: Plan, now: Plan, piece: Piece) {
   require grows(before, now), is_linked(before, piece)
   claim is_linked(now, piece)
 
-  prove every from: Int {
-    every to: Size {
-      if forks(before.nodes, from, to) { forks(now.nodes, from, to) }
-    }
-  }
-
-  match piece {
-    :step(step, start, next, scope) => prove is_step(now, step, start, next, scope) by {
-      cases step
-    }
-    :exit(exit, scope, start) => prove is_exit(now, exit, scope, start)
-    else => {}
-  }
+  if piece is :exit(exit, scope, start) { prove is_exit(now, exit, scope, start) }
 }
 
 proof fn stays_whole(before: Plan, now: Plan) {

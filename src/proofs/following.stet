@@ -156,6 +156,7 @@ proof fn move_is_followed(
   spec now = runs.advance(routines, watched, run, choice)
   claim can_follow(plan, watched, path, now)
 
+  // These are the cases of `advance`. An act, a call and a return each take one step of the path.
   node = path.here.node
   match run.point {
     :starts(at) => {
@@ -282,6 +283,7 @@ proof fn harm_is_followed(plan: Plan, watched: Watch, path: Walk, run: Run) {
   require is_whole(plan), follows(plan, path, run), runs.harms(watched, run)
   claim search.harms(plan.nodes, watched, path)
 
+  // A use and an end each have a node of their own.
   match run.point {
     :goes_on(:steps(steps, rest)) => first_step(plan, steps, rest, path.here.node)
     :exits(:ends(ending), :nothing) => end_is_a_node(plan, ending, path.here.node)

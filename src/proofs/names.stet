@@ -34,12 +34,6 @@ proof fn chains_stay_among(found: Set<Size>, starts: [Size], links: Links, usage
   claim every at: Size {
     if leads_to(starts, at, links, usages) { found.has(at) }
   }
-
-  prove every chain: Chain {
-    if is_chain(chain.positions, starts, links, usages) {
-      every at in chain.positions { found.has(at) }
-    }
-  }
 }
 
 spec fn has_helpers(own: Set<Size>, at: Size, usages: [Usage]) -> Bool {

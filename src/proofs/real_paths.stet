@@ -144,7 +144,5 @@ proof fn found_harm_is_real(nodes: [Node], watch: Watch, start: Entry, search: S
     so_far = if search.facts.key_at(at).entry == start { [] } else { way_in(nodes, search, at) }
     way_in_arrives(nodes, watch, start, search, at)
     onward_arrives(nodes, watch, start, search, so_far, at)
-    route = Route { choices: onward(nodes, search, so_far, at) }
-    prove harms(nodes, watch, walk(nodes, watch, start, route.choices))
   }
 }

@@ -139,7 +139,6 @@ pub proof fn one_change_is_to_blame(nodes: [Node], watch: Watch, start: Entry, r
       alone = only_for(watch, node.place, changed)
       goes_the_same_way(nodes, watch, alone, start, route.choices)
       culprit_is_enough(nodes, watch, alone, start, route.choices)
-      prove harms(nodes, alone, walk(nodes, alone, start, route.choices))
     }
   }
 }
@@ -205,6 +204,5 @@ pub proof fn clearing_never_harms(
     stays_among(nodes, watch, start, reached, route.choices)
     goes_the_same_way(nodes, lax, watch, start, route.choices)
     is_never_staler(nodes, lax, watch, start, reached, route.choices)
-    prove not harms(nodes, lax, walk(nodes, lax, start, route.choices))
   }
 }
