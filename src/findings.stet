@@ -51,6 +51,8 @@ pub type Findings {
 
   claim every verdict in @verdicts { is_right(verdict, @nodes, @watches) }
 
+// It names just the figures that the method forgets, and any of its listed clearings can be left
+// out.
 pub spec fn is_right(verdict: Verdict, nodes: [Node], watches: [Watch]) -> Bool {
   faults.forgets_exactly(verdict.faults.forgets, verdict.method, nodes, watches)
     and faults.is_told_alike(verdict.faults)
@@ -120,8 +122,8 @@ pub spec fn runs_clearing(place: Place, method: Method, nodes: [Node], watched: 
   }
 }
 
-// They only differ in the lines that are to be kept.
-spec fn is_alike(found: Findings, other: Findings) -> Bool {
+// The guesses are the same too. Only the lines that are to be kept may differ.
+spec fn has_same_verdicts(found: Findings, other: Findings) -> Bool {
   identical(found.verdicts, other.verdicts) and identical(found.gaps, other.gaps)
 }
 
@@ -129,7 +131,7 @@ pub fn of(outline: Outline) -> List<Findings> {
   claim result.size == outline.classes.size
   claim every index, found in result { identical(found.class, outline.classes[index]) }
   claim every index, class in outline.classes {
-    is_alike(result[index], of_class(class, flow.graph_of(class.routines), outline.usages))
+    has_same_verdicts(result[index], of_class(class, flow.graph_of(class.routines), outline.usages))
   }
 
   // Whichever lines a reader deletes on the report's advice, no method of any class then harms a
@@ -167,7 +169,7 @@ pub fn of(outline: Outline) -> List<Findings> {
   for index, class in outline.classes {
     invariant checked.size == index
     invariant every i, found in checked {
-      is_alike(
+      has_same_verdicts(
         found,
         of_class(outline.classes[i], flow.graph_of(outline.classes[i].routines), outline.usages),
       )
@@ -191,7 +193,7 @@ pub fn of(outline: Outline) -> List<Findings> {
   for index, edit found in checked {
     invariant checked.size == outline.classes.size
     invariant every i, each in checked {
-      is_alike(
+      has_same_verdicts(
         each,
         of_class(outline.classes[i], flow.graph_of(outline.classes[i].routines), outline.usages),
       )
@@ -266,6 +268,8 @@ fn of_class(class: Class, nodes: [Node], usages: [Usage]) -> Findings {
   proved require identical(nodes, flow.graph_of(class.routines))
   proved require flow.is_graph_of(nodes, class.routines)
   claim identical(result.class, class) and identical(result.nodes, nodes)
+
+  // The guesses are made from this class's names, and none of their lines is lost.
   claim every verdict in result.verdicts {
     identical(
       verdict.may_change,
@@ -363,7 +367,6 @@ fn judge(
   claim result.method == method
     and identical(result.faults, faults.of(method, class, nodes, watches))
   claim is_right(result, nodes, watches)
-
   claim identical(result.may_change, old may_change)
 
   found = faults.of(method, class, nodes, watches)

@@ -1,4 +1,6 @@
 // Finds the changes that may leave a figure stale, going by names, in methods that never clear it.
+part proofs/guesses
+
 import ./findings { Verdict }
 import ./flow { Node }
 import ./names { Name, Site, Usage }
@@ -77,26 +79,6 @@ pub spec fn is_guess(
     and names.may_matter(name, reads)
 }
 
-spec fn is_among(doubt: (Size, Size), doubts: Map<Size, Set<Size>>) -> Bool {
-  doubts.get(doubt.0) is some(figures) and figures.has(doubt.1)
-}
-
-spec fn has_guesses(
-  found: Set<(Place, Size, Text)>,
-  at: Size,
-  figures: Set<Size>,
-  built_on: [Set<Name>],
-  usages: [Usage],
-) -> Bool {
-  every figure in figures {
-    every name: Name {
-      if is_guess(at, figure, name, built_on, usages) and usages[at].site is some(site) {
-        found.has((site.place, figure, name.text()))
-      }
-    }
-  }
-}
-
 fn add_doubts(edit doubts: Map<Size, Set<Size>>, more: [(Size, Size)]) {
   claim every doubt: (Size, Size) {
     if is_among(doubt, old doubts) or more.has(doubt) { is_among(doubt, doubts) }
@@ -124,20 +106,6 @@ fn add_guesses(
     }
 
     add_name(edit found, site.place, name, figures, built_on)
-  }
-}
-
-spec fn has_name(
-  found: Set<(Place, Size, Text)>,
-  place: Place,
-  name: Name,
-  figures: Set<Size>,
-  built_on: [Set<Name>],
-) -> Bool {
-  every figure in figures {
-    if built_on.get(figure) is some(reads) and names.may_matter(name, reads) {
-      found.has((place, figure, name.text()))
-    }
   }
 }
 
@@ -179,20 +147,6 @@ pub fn doubts_of(verdict: Verdict, nodes: [Node], usages: [Usage]) -> List<(Size
   }
 
   doubts
-}
-
-spec fn has_doubts(
-  doubts: [(Size, Size)],
-  figure: Size,
-  own: Set<Size>,
-  verdict: Verdict,
-  usages: [Usage],
-) -> Bool {
-  every at in own {
-    if usages.get(at)?.site is some(site) {
-      is_in_table(site, figure, verdict) or doubts.has((at, figure))
-    }
-  }
 }
 
 fn add_sites(
