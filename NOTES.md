@@ -1,6 +1,12 @@
 # Notes
 
 ## Open questions
+- **Is an item a part of a field as soon as it's put there?** After `self.periods.append(p)`, a later
+  `p.end = day` only goes by names, and `p.append(x)` isn't seen. Counting them would also fault
+  `p.member = self` after a clearing, since a field changes as a whole.
+- **Should `row += more` be a change when `row` may be a list or a number?** It's one if `row` is a
+  field that's seen to hold a collection, or if `more` plainly is one. Otherwise it isn't reported, and
+  if `row` came out of such a field it only stops clearings from being called unnecessary.
 - **Should the guesses be summed up when there are very many?** Each is listed, as the ticket asks.
   But names such as `get` and `write` link most of a large library together. pip gets 14 million
   lines, and Python's own library, which took a minute before the rule, would get about a billion.
@@ -8,8 +14,8 @@
   or its subclasses. So a clearing may be called unnecessary though another class's method makes a
   change and then calls the method that clears.
 - **Should "keep the line" be said whenever one line clears several figures, and one is needed?** It's
-  said if that one is needed by the rule on names, or by another class. If the table shows the need,
-  the advice is as it was.
+  said if that one is needed by the rule on names or by another class, or if it overrides the listed
+  figure or is overridden by it. Otherwise, if the table shows the need, it isn't said.
 
 ## Rules that must always hold
 1. A change makes every figure that's built on it stale, however indirectly.
@@ -36,6 +42,8 @@ Paths
 - `raise NotImplementedError` stands for a subclass's code, and counts as a return.
 - For each change and figure, one short path is shown to each `return` or `raise`, and to each line
   that's the first to use the stale figure. Exceptions that come out of helpers share one path.
+- A generator expression runs where it's written.
+- A function that's passed to unknown code, as to `map`, may be given the other arguments or their items.
 - A method or a closure that's kept as a callback is checked on its own, even if it's private.
 
 Figures
@@ -50,6 +58,11 @@ Changes and clearings
 - One class's methods aren't checked against another's figures. A change to another object is only
   mentioned, under "Not followed".
 - A field changes as a whole: `self.plan.name = x` makes a figure that reads `self.plan.rate` stale.
+- After `self.rows = rows`, `rows` is a name for the field, if either is seen to hold a collection.
+- `add = self.rows.append` is a change, and so is each call of `add`.
+- An item that's popped from a copy of a field is still the field's. A copy that goes through
+  `enumerate`, `zip` or `items`, or is nested four deep, may be taken for the field itself.
+- A variable that's only sometimes `self`, as in `m = other or self`, is taken for another object.
 - `self.history.record(x)` is a change if every method named `record` in the files changes its object.
 - `setattr` with a computed name changes every field. Removing a computed name, or one computed key
   of a cache, clears nothing.
@@ -77,7 +90,8 @@ Going by names
 - A special method that an operator or a built-in may call on another object, as `sorted` calls
   `__lt__`, stops a clearing from being called unnecessary. It doesn't give a line.
 - On one line, the guesses come after the other things that aren't followed.
-- A line that another class needs is to be kept "for Officer.pay".
+- A line that another class needs is to be kept "for Officer.pay". That class's constructor needs it
+  if it would leave the figure stale with none of its clearings.
 
 Files
 - In a folder, hidden folders and site-packages are skipped, and a link mustn't lead outside it.
