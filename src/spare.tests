@@ -96,3 +96,23 @@ test "a line is to be kept if it also clears the figure that overrides the one i
     "promote: 6 Member.benefit, unaffected, for promote",
   ]
 }
+
+test "a line is to be kept if it also clears a figure that the table says to clear" {
+  code = """
+    class Member:
+        def years(self):
+            if "years" not in self._cache: self._cache["years"] = self.left - 1
+            return self._cache["years"]
+        def pay(self):
+            if "pay" not in self._cache: self._cache["pay"] = self.salary * 2
+            return self._cache["pay"]
+        def f(self, x):
+            self.salary = x
+    """
+  clearing = each(
+    "self._cache.clear()",
+    "self._cache = \{}",
+    "for name in ('years', 'pay'): self._cache.pop(name, None)",
+  )
+  expect unnecessary("{code}\n        {clearing}") == ["f: 10 years, unaffected, for f"]
+}
