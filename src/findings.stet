@@ -107,7 +107,7 @@ pub spec fn is_to_delete(
       any clearing in verdict.unnecessary {
         clearing.place == place
           and not found.to_keep.has((place, clearing.figure))
-          and needs.speaks_for(classes, other, clearing.figure, class, figure)
+          and needs.speaks_for(classes, place, other, clearing.figure, class, figure)
       }
     }
   }

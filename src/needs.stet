@@ -36,10 +36,11 @@ pub fn Needs.add(edit self, class: Size, take need: Need) {
   @by_line.get_or_insert(need.place, []).push((class, need))
 }
 
-// Advice on a class's figure goes for those that are stored with it. In another class, it goes for
-// the figure of the same name, and for any that the first class doesn't have.
+// Advice on a class's figure goes for all that the same piece of code clears. In another class, it
+// goes for the figures of the same names, and for any that the first class doesn't have.
 pub spec fn speaks_for(
   classes: [Class],
+  place: Place,
   class: Size,
   listed: Size,
   other: Size,
@@ -48,7 +49,12 @@ pub spec fn speaks_for(
   classes.get(class) is some(own)
     and own.figures.get(listed) is some(known)
     and (is_alike(classes, class, listed, other, figure)
-      or any each in known.stored_with { is_alike(classes, class, each, other, figure) })
+      or (any each in known.stored_with { is_alike(classes, class, each, other, figure) })
+      or any joint in own.joint_clearings {
+        joint.place == place
+          and joint.figures.has(listed)
+          and any each in joint.figures { is_alike(classes, class, each, other, figure) }
+      })
 }
 
 pub spec fn is_alike(
@@ -69,7 +75,8 @@ pub spec fn is_alike(
 pub spec fn Needs.allow(self, place: Place, listed: Size, class: Size, classes: [Class]) -> Bool {
   every other: Size {
     every figure: Size {
-      not (@is_missed(other, place, figure) and speaks_for(classes, class, listed, other, figure))
+      not (@is_missed(other, place, figure)
+        and speaks_for(classes, place, class, listed, other, figure))
     }
   }
 }
