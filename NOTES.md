@@ -13,9 +13,6 @@
 - **Is "a method" in the rule on names one of any class?** It's taken to be one of the figure's class
   or its subclasses. So a clearing may be called unnecessary though another class's method makes a
   change and then calls the method that clears.
-- **Should "keep the line" be said whenever one line clears several figures, and one is needed?** It's
-  said if that one is needed by the rule on names or by another class, or if it overrides the listed
-  figure or is overridden by it. Otherwise, if the table shows the need, it isn't said.
 
 ## Rules that must always hold
 1. A change makes every figure that's built on it stale, however indirectly.
@@ -70,6 +67,8 @@ Changes and clearings
   the very expression that the figure uses. So `self.x = None` doesn't clear a `cached_property`.
 - `del self.x` counts though it raises if `x` isn't remembered. Inside a `try`, it may skip the rest.
 - Using a figure counts as recalculating all those behind it. So does `hasattr` on a `cached_property`.
+- If one piece of code clears several figures, as `self._cache.clear()` does, and any of them is
+  needed, the report says to keep the line.
 - No clearing is called unnecessary in a constructor, in a method that only clears, for a figure that
   the method forgets, or where unknown code may have changed an ingredient.
 

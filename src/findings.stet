@@ -431,7 +431,7 @@ fn reason_for(
     }
   }
 
-  if verdict.may_change.has(figure) { return :may_change }
+  if verdict.may_change.has(figure) { return :changes }
   if reached.any(at => watched.effect_of(nodes[at]) == :outdates) { return :changes }
   proof spare.unaffected_needs_no_clearing(reached, verdict.method, nodes, watched)
   :not_judged

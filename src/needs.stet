@@ -2,9 +2,9 @@
 import ./outline { Class }
 import ./steps { Place }
 
-// A clearing is `not_judged` in a method that only clears, for example, or in a constructor that
-// has nothing to clear yet.
-pub type Reason = changes | may_change | not_judged
+// A method `changes` what's behind the figure, if only going by names. A clearing is `not_judged`
+// in a method that only clears, for example, or in a constructor that has nothing to clear yet.
+pub type Reason = changes | not_judged
 
 // A method that runs a line, and can't spare its clearing of the figure.
 pub data Need { place: Place, figure: Size, method: Text, reason: Reason }
@@ -46,15 +46,12 @@ pub spec fn speaks_for(
   other: Size,
   figure: Size,
 ) -> Bool {
-  classes.get(class) is some(own)
-    and own.figures.get(listed) is some(known)
-    and (is_alike(classes, class, listed, other, figure)
-      or (any each in known.stored_with { is_alike(classes, class, each, other, figure) })
-      or any joint in own.joint_clearings {
-        joint.place == place
-          and joint.figures.has(listed)
-          and any each in joint.figures { is_alike(classes, class, each, other, figure) }
-      })
+  is_alike(classes, class, listed, other, figure)
+    or (classes.get(class) is some(own) and any joint in own.joint_clearings {
+      joint.place == place
+        and joint.figures.has(listed)
+        and any each in joint.figures { is_alike(classes, class, each, other, figure) }
+    })
 }
 
 pub spec fn is_alike(
@@ -85,8 +82,11 @@ pub spec fn Needs.allow(self, place: Place, listed: Size, class: Size, classes: 
 pub fn Needs.method_for(self, place: Place, figure: Size, class: Size, classes: [Class]) -> Text? {
   claim if result is none { @allow(place, figure, class, classes) }
 
-  // No line can clear just one of the figures that are stored together.
-  for each in [figure] + classes[class].figures[figure].stored_with {
+  // Deleting `self._cache.clear()` takes away the clearings of all the figures in the cache.
+  joint = classes[class].joint_clearings.filter(
+    clearing => clearing.place == place and clearing.figures.has(figure)
+  )
+  for each in [figure] + joint.flat_map(clearing => clearing.figures) {
     if @method_for_one(place, each, class, classes) is some(method) { return method }
   }
 
@@ -96,19 +96,12 @@ pub fn Needs.method_for(self, place: Place, figure: Size, class: Size, classes: 
 fn Needs.method_for_one(self, place: Place, figure: Size, class: Size, classes: [Class]) -> Text? {
   claim (result is not none)
     == (@by_line.get(place) is some(known)
-      and any each in known { is_in_the_way(each.1, each.0, place, figure, class, classes) })
+      and any each in known { is_in_the_way(each.1, each.0, figure, class, classes) })
 
   needs = try @by_line.get(place)
   own = classes[class]
   for (other, need) in needs {
     if other == class and need.figure == figure { return need.method }
-  }
-
-  joint =
-    own.joint_clearings.filter(clearing => clearing.place == place and clearing.figures.has(figure))
-  for (other, need) in needs {
-    is_joint = other == class and joint.any(clearing => clearing.figures.has(need.figure))
-    if is_joint and need.reason == :may_change { return need.method }
   }
 
   for (other, need) in needs {
@@ -123,23 +116,14 @@ fn Needs.method_for_one(self, place: Place, figure: Size, class: Size, classes: 
 }
 
 // In the class itself, any method that runs the line for this figure counts, even if it isn't
-// judged. So does one that may change another figure which the same piece of code clears.
+// judged.
 spec fn is_in_the_way(
   need: Need,
   other: Size,
-  place: Place,
   figure: Size,
   class: Size,
   classes: [Class],
 ) -> Bool {
-  if other != class {
-    return need.reason != :not_judged and is_alike(classes, class, figure, other, need.figure)
-  }
-
-  need.figure == figure
-    or (need.reason == :may_change
-      and classes.get(class) is some(own)
-      and any joint in own.joint_clearings {
-        joint.place == place and joint.figures.has(figure) and joint.figures.has(need.figure)
-      })
+  (other == class or need.reason != :not_judged)
+    and is_alike(classes, class, figure, other, need.figure)
 }

@@ -6,15 +6,8 @@ pub data Source { path: Text, code: List<u8> }
 
 // A remembered value. `kept_by` says how it's remembered, such as "@cached_property".
 // `calculations` are the positions of the routines that work it out, and `usages` are those of the
-// same code in the outline's list. `stored_with` has the other figures that are kept in the very
-// same attribute, as a cached_property is with the one that it overrides.
-pub data Figure {
-  name: Text,
-  kept_by: Text,
-  calculations: List<Size>,
-  usages: List<Size>,
-  stored_with: List<Size>,
-}
+// same code in the outline's list.
+pub data Figure { name: Text, kept_by: Text, calculations: List<Size>, usages: List<Size> }
 
 // A method that outside code may call. `routine` is a position in its class's list, and `usage` is
 // one in the outline's.
@@ -23,7 +16,8 @@ pub data Method { name: Text, routine: Size, usage: Size, is_constructor: Bool }
 // Something that the check doesn't follow, and that a reader should look at.
 pub data Gap { place: Place, text: Text }
 
-// Several figures are cleared by one piece of code, such as `self._cache.clear()`.
+// Several figures are cleared by one piece of code, such as `self._cache.clear()`, or the `del` of
+// a cached_property that overrides another.
 pub data JointClearing { place: Place, figures: List<Size> }
 
 pub data Class {

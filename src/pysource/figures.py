@@ -34,9 +34,6 @@ class Figure:
             return False
         return any(own.slot == mark.slot and mark.placeholders <= own.placeholders for own in self.marks)
 
-    def is_stored_with(self, other):
-        return other is not self and self.slot and self.slot.key is None and other.slot == self.slot
-
     def has_flag(self, slot):
         return slot != self.slot and any(mark.slot == slot for mark in self.marks)
 

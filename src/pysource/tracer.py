@@ -122,9 +122,7 @@ class Tracer:
             stet.Figure(figure.name, figure.kept_by, [
                 self.routine(function, from_outside(function), statements)
                 for function, statements in figure.calculations
-            ], [self.usages.of_code(self, *calculation) for calculation in figure.calculations], [
-                other.index for other in self.figures if figure.is_stored_with(other)
-            ])
+            ], [self.usages.of_code(self, *calculation) for calculation in figure.calculations])
             for figure in self.figures
         ]
         cls = self.family.lineage[0]
