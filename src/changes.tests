@@ -168,3 +168,14 @@ test "changing a remembered list makes the figures that are built on it stale" {
     """
   expect changes(code) == ["flip: ordered -> first"]
 }
+
+test "a list is followed through the standard library's functions" {
+  statement = each(
+    "for row in itertools.chain.from_iterable(self.periods): row.append(x)",
+    "for row in takewhile(x, self.periods): row.append(x)",
+    "heapq.nlargest(1, self.periods)[0].append(x)",
+    "sum(self.periods, [])[0].append(x)",
+    "operator.iadd(self.periods, [x])",
+  )
+  expect changes(method(statement)) == ["f: periods -> years, benefit"]
+}
