@@ -1,0 +1,61 @@
+#!/usr/bin/env python3
+"""Checks the built program, $PROGRAM, on every way of writing something that ways.py can think of.
+
+Python itself says which cases go stale: the figure's last answer mustn't depend on whether it was
+asked for earlier. Each of those has to be reported, and deleting the lines that are called
+unnecessary mustn't make any other case go stale.
+"""
+import itertools
+import os
+import re
+import subprocess
+
+from ways import FAMILIES, HEADER, Demand
+
+
+def goes_stale(case, deleted=()):
+    lines = (HEADER + case.code).split("\n")
+    names = {}
+    exec("\n".join(re.sub(r"\S.*", "pass", line) if at in deleted else line for at, line in enumerate(lines, 1)), names)
+    answers = set()
+    for is_asked_before in itertools.product([False, True], repeat=len(case.steps)):
+        names["c"] = names["C"]()
+        for is_asked, step in zip(is_asked_before, case.steps):
+            exec(f"c.total; {step}" if is_asked else step, names)
+        answers.add(names["c"].total)
+    return len(answers) > 1
+
+
+def reports_on(cases, folder):
+    """Returns the program's report on each case's class C."""
+    os.makedirs(folder, exist_ok=True)
+    for at, case in enumerate(cases):
+        with open(f"{folder}/case{at}.py", "w") as file:
+            file.write(HEADER + case.code)
+    run = subprocess.run([os.environ["PROGRAM"], folder], capture_output=True, text=True)
+    assert run.returncode in (0, 1) and not run.stderr, run.stderr
+    reports = dict(re.findall(r"^C \(.*case(\d+)\.py:\d+\)\n((?:\n|  .*\n)*)", run.stdout, re.MULTILINE))
+    return [reports.get(str(at), "") for at in range(len(cases))]
+
+
+def fault_in(case, report):
+    is_reported = "Paths that forget" in report
+    if goes_stale(case):
+        is_mentioned = case.demand == Demand.MENTION and "Not followed" in report
+        return None if is_reported or is_mentioned or case.demand == Demand.SAFE_ADVICE else "a fault was missed"
+    if is_reported and case.demand == Demand.EXACT:
+        return "a false alarm"
+    listed = {int(line) for line in re.findall(r"^    line (\d+) +\w+ clears [^(\n]*$", report, re.MULTILINE)}
+    return "a line was needed" if goes_stale(case, listed) else None
+
+
+failures = []
+for family in FAMILIES:
+    cases = list(family())
+    reports = reports_on(cases, family.__name__)
+    faults = [f"{fault}: {case.steps}\n{case.code}\n{report}"
+              for case, report in zip(cases, reports) if (fault := fault_in(case, report))]
+    print(f"{family.__name__}: {len(faults)} of {len(cases)} cases are wrong", flush=True)
+    assert any(map(goes_stale, cases)), "no case goes stale"
+    failures += faults
+assert not failures, "\n".join(failures[:3])

@@ -1,0 +1,58 @@
+"""The families of cases for every_way.py. Each case defines a class C, whose figure is `total`."""
+import itertools
+import textwrap
+from enum import Enum
+from typing import NamedTuple
+
+HEADER = """\
+import asyncio, bisect, builtins, collections, contextlib, copy, functools, heapq, itertools, operator, random
+"""
+# Advice always has to be safe. A stale case may also need a MENTION or a REPORT, and EXACT allows no false alarm.
+Demand = Enum("Demand", "SAFE_ADVICE MENTION REPORT EXACT")
+CLEAR = "self.__dict__.pop('total', None)"
+
+
+class Case(NamedTuple):
+    code: str
+    demand: Demand
+    steps: tuple = ("c.change()",)  # what the caller does with `c`, an object of the class
+
+
+def define(signature, *body):
+    return f"{signature}:\n" + textwrap.indent("\n".join(body), "    ")
+
+
+def with_rows(*members):
+    return define(
+        "class C",
+        "def __init__(self): self.rows = [[[1]]]",
+        "@functools.cached_property",
+        "def total(self): return repr(self.rows)",
+        *members,
+    ) + "\n"
+
+
+def library_functions():
+    """Finds each call in these modules that changes a list, or hands back a part of one."""
+    names = {}
+    exec(HEADER, names)
+    modules = ["bisect", "builtins", "collections", "copy", "heapq", "itertools", "operator", "random"]
+    with_effects = {"breakpoint", "copyright", "credits", "exit", "help", "input", "license", "open", "print", "quit"}
+    functions = [f"{module}.{name}" for module in modules for name in dir(names[module])
+                 if not name.startswith("_") and name not in with_effects]
+    arguments = ["@", "@, 0", "@, 1", "1, @", "@, [[2]]", "[], @", "@, []", "@, 0, [2]", "bool, @", "callable, @",
+                 "operator.add, @", "dict(enumerate(@))"]
+    uses = ["$", "$.append(2)", "next(iter($)).append(2)", "next(iter(next(iter($)))).append(2)", "$[0].append(2)"]
+    functions += ["itertools.chain.from_iterable", "functools.reduce"]
+    for function, given, use in itertools.product(functions, arguments, uses):
+        statement = use.replace("$", f"{function}({given})")
+        names["rows"] = [[[1]]]
+        try:
+            exec(statement.replace("@", "rows"), names)
+        except Exception:
+            continue
+        if names["rows"] != [[[1]]]:
+            yield Case(with_rows(define("def change(self)", statement.replace("@", "self.rows"))), Demand.REPORT)
+
+
+FAMILIES = [library_functions]
