@@ -177,5 +177,6 @@ test "a list is followed through the standard library's functions" {
     "sum(self.periods, [])[0].append(x)",
     "operator.iadd(self.periods, [x])",
   )
-  expect changes(method(statement)) == ["f: periods -> years, benefit"]
+  expect changes(method(statement) + "from itertools import takewhile")
+    == ["f: periods -> years, benefit"]
 }

@@ -14,7 +14,7 @@ GRADUAL_MUTATORS = {"extend", "extendleft", "sort", "update"}
 # Functions, mostly of bisect, heapq and operator, that change their first argument.
 MUTATING_FUNCTIONS = {
     "delattr", "setattr", "delitem", "heapify", "heappop", "heappush", "heappushpop", "heapreplace", "insort",
-    "insort_left", "insort_right", "setitem", "shuffle",
+    "insort_left", "insort_right", "setitem", "shuffle", "iadd", "iand", "iconcat", "imul", "ior", "isub", "ixor",
 }
 BUILTIN_METHODS = MUTATORS.union(*map(dir, (dict, float, list, set, str)))
 COLLECTIONS = {"counter", "defaultdict", "deque", "dict", "list", "ordereddict", "set"}
@@ -23,15 +23,19 @@ COPYING_FUNCTIONS = {
     "chain", "copy", "deque", "dict", "enumerate", "filter", "frozenset", "groupby", "islice", "iter",
     "list", "pairwise", "reversed", "set", "sorted", "tuple", "zip", "zip_longest",
 }
+# So may be that of any other function in these modules.
+COPYING_MODULES = {"collections", "heapq", "itertools", "operator", "random"}
+# These give back their first argument, or something through which it can be changed.
+PASSING_FUNCTIONS = {"ChainMap", "iadd", "iand", "iconcat", "imul", "ior", "isub", "ixor"}
 COPYING_METHODS = {"copy", "items", "keys", "values"}
 # Functions and methods whose result is one of the items.
-PICKING_FUNCTIONS = {"choice", "getattr", "max", "min", "next"}
+PICKING_FUNCTIONS = {"choice", "getattr", "getitem", "max", "min", "next"}
 PICKING_METHODS = {"get", "setdefault", "__getitem__"}
 # These take the item out of the collection.
-TAKING_FUNCTIONS = {"heappop"}
+TAKING_FUNCTIONS = {"heappop", "heappushpop", "heapreplace"}
 TAKING_METHODS = {"pop", "popitem", "popleft"}
-# These methods may return their second argument.
-DEFAULTING_METHODS = {"get", "pop", "setdefault"}
+# These may return their second argument.
+DEFAULTING_CALLS = {"get", "heappushpop", "pop", "setdefault"}
 ITERATING_FUNCTIONS = {"all", "any", "enumerate", "iter", "list", "reversed", "set", "sorted", "sum", "tuple"}
 # These are done with a function that they're passed by the time that the method goes on.
 PROMPT_CALLERS = {"filter", "groupby", "map", "max", "min", "reduce", "sort", "sorted", "sub"}

@@ -154,7 +154,7 @@ class LibraryWalker(FieldWalker):
         elif not is_used and name not in library.LOOKING_FUNCTIONS:
             self.call_for_effect(node, name, receiver, [*arguments, *keywords.values()])
 
-        return library_result(name, receiver, arguments, keywords)
+        return library_result(name, self.function.module.homes_of(node.func), receiver, arguments, keywords)
 
     def call_for_effect(self, node, name, receiver, arguments):
         """An unknown call whose result is ignored does something, perhaps to what it's given."""

@@ -298,7 +298,7 @@ class Mentions(ExpressionWalker):
         elif name in library.MUTATING_FUNCTIONS and arguments:
             self.mutate(node, arguments[0])
 
-        return library_result(name, receiver, arguments, keywords)
+        return library_result(name, self.function.module.homes_of(node.func), receiver, arguments, keywords)
 
     def evaluate_Lambda(self, node):
         """A closure counts as a part of the function that it's written in."""

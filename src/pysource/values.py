@@ -120,9 +120,10 @@ def any_of(values):
     return functools.reduce(Value.merge, values) if values else UNKNOWN
 
 
-def library_result(name, receiver, arguments, keywords):
-    """Returns what a built-in function or method of this name gives back of what it's given."""
-    default = arguments[1:2] if name in library.DEFAULTING_METHODS else []
+def library_result(name, homes, receiver, arguments, keywords):
+    """Returns what a built-in function or method of this name gives back of what it's given. `homes` has
+    the modules that it may be from."""
+    default = arguments[1:2] if name in library.DEFAULTING_CALLS else []
     if name in library.TAKING_METHODS:
         return any_of([receiver.taken(), *default])
     if name in library.PICKING_METHODS:
@@ -130,12 +131,21 @@ def library_result(name, receiver, arguments, keywords):
     if receiver.parts and name in library.COPYING_METHODS:
         return receiver.copied()
     if name in library.TAKING_FUNCTIONS:
-        return any_of(arguments).taken()
+        return any_of([any_of(arguments[:1]).taken(), *default])
     if name in library.PICKING_FUNCTIONS:
         return any_of(arguments).inside()
-    if name == "cast":
-        return any_of(arguments[1:])
-    if name in library.COPYING_FUNCTIONS:
+    if name in library.PASSING_FUNCTIONS:
+        return any_of([UNKNOWN, *arguments[:1], any_of(arguments[1:]).copied()])
+    match name, arguments:
+        case "cast", [_, value]:
+            return value
+        case "from_iterable", [lists]:
+            return lists.inside().copied()
+        case ("sum", [lists, start]) | ("reduce", [_, lists, start]):
+            return lists.inside().copied().merge(start)
+        case "reduce", [_, items]:
+            return items.inside()
+    if name in library.COPYING_FUNCTIONS or not homes.isdisjoint(library.COPYING_MODULES):
         entries = [value.wrapped() if key else value for key, value in keywords.items() if name == "dict"]
         return any_of([*arguments, *entries]).copied()
     return UNKNOWN
