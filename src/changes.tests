@@ -180,3 +180,16 @@ test "a list is followed through the standard library's functions" {
   expect changes(method(statement) + "from itertools import takewhile")
     == ["f: periods -> years, benefit"]
 }
+
+test "an item is still the field's after it's been sorted into a local group" {
+  filing = each(
+    "groups[p.year].append(p)",
+    "groups.setdefault(p.year, []).append(p)",
+    "groups[p.year][p.id] = p",
+    "groups[p.year] += [p]",
+    "bisect.insort(groups[p.year], p)",
+  )
+  body = "groups = new()\nfor p in self.periods: {filing}\n"
+  expect changes(method("{body}groups[x][0].end = x")) == ["f: periods -> years, benefit"]
+  expect changes(method("{body}groups[x].sort()")) == []
+}
