@@ -55,4 +55,18 @@ def library_functions():
             yield Case(with_rows(define("def change(self)", statement.replace("@", "self.rows"))), Demand.REPORT)
 
 
-FAMILIES = [library_functions]
+def local_collections():
+    """Puts a row in each kind of place that a local variable can lead to, in each way, and then changes it."""
+    places = [("[]", "box"), ("[[]]", "box[0]"), ("{0: []}", "box.get(0)"), ("{}", "box.setdefault(0, [])"),
+              ("collections.defaultdict(list)", "box[0]"), ("[{0: []}]", "box[0][0]"),
+              ("collections.UserList()", "box.data")]
+    puts = ["$.append(@)", "$.insert(0, @)", "$.extend([@])", "$[:] = [@]", "$.append(0); $[0] = @", "$ += [@]",
+            "heapq.heappush($, @)", "bisect.insort($, @)", "list.append($, @)"]
+    for (start, place), put in itertools.product(places, puts):
+        if not (place.endswith(")") and "+=" in put):
+            filling = [f"box = {start}", put.replace("$", place).replace("@", "self.rows[0]")]
+            yield Case(with_rows(define("def change(self)", *filling, f"{place}[0].append(2)")), Demand.REPORT)
+            yield Case(with_rows(define("def change(self)", *filling, f"{place}.append(2)")), Demand.EXACT)
+
+
+FAMILIES = [library_functions, local_collections]
