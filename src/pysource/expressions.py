@@ -6,8 +6,9 @@ from dataclasses import replace
 from stet import Action, Ingredient
 
 from .control import ControlWalker
-from .syntax import last_name, makes_collection, names_in
-from .values import UNKNOWN, Constant, Items, Owner, Slot, Value, any_of, collection_of
+from .library import GRADUAL_MUTATORS, KEYED_MUTATORS, MUTATING_FUNCTIONS, MUTATORS, PICKING_METHODS
+from .syntax import is_unbound_mutator, last_name, makes_collection, names_in
+from .values import UNKNOWN, Constant, Items, Namespace, Owner, Slot, Value, any_of, collection_of
 
 
 def _joined(values):
@@ -193,6 +194,8 @@ class ExpressionWalker(ControlWalker):
                     if ingredient in map(Ingredient.field, collections):
                         self.act(node, Action.may_change(ingredient, None))
         self.assign(node.target, Value(None, before.parts).merge(added.copied()))
+        if isinstance(node.target, ast.Attribute):
+            self.put_into(node.target, added.copied())
 
     def run_Delete(self, node):
         for target in node.targets:
@@ -225,14 +228,34 @@ class ExpressionWalker(ControlWalker):
             case ast.Subscript():
                 self.hand_over(value)
                 self.set_item(target, self.refer(target.value), self.evaluate(target.slice), value)
-                self.put_into(target.value, value.wrapped())
+                self.put_into(target.value, value.copied() if isinstance(target.slice, ast.Slice) else value.wrapped())
 
     def put_into(self, collection, items):
-        """Records that a local collection now holds these items too."""
-        if isinstance(collection, ast.Name) and collection.id in self.locals.values:
-            before = self.locals.get(collection.id)
-            exactly = None if isinstance(before.exactly, Items) else before.exactly
-            self.locals.bind(collection.id, replace(before.merge(items), exactly=exactly))
+        """Records that a local collection, or one inside it, now holds these items too."""
+        match collection:
+            case ast.Name() if collection.id in self.locals.values:
+                before = self.locals.get(collection.id)
+                if not isinstance(before.exactly, (Owner, Namespace)):
+                    exactly = None if isinstance(before.exactly, Items) else before.exactly
+                    self.locals.bind(collection.id, replace(before.merge(items), exactly=exactly))
+            case ast.Subscript(value=outer) | ast.Attribute(value=outer):
+                self.put_into(outer, items.wrapped())
+            case ast.Call(func=ast.Attribute(value=outer, attr=name)) if name in PICKING_METHODS:
+                self.put_into(outer, items.wrapped())
+
+    def change_by_call(self, node, name, receiver, arguments):
+        """Follows a built-in call that changes a collection in place, and returns false for any other."""
+        is_unbound = is_unbound_mutator(node.func, self.locals.values)
+        if name in MUTATORS and isinstance(node.func, ast.Attribute) and not is_unbound:
+            target, collection, rest = node.func.value, receiver, arguments
+        elif (is_unbound or name in MUTATING_FUNCTIONS) and arguments:
+            target, collection, rest = node.args[0], arguments[0], arguments[1:]
+        else:
+            return False
+        self.mutate(node, collection)
+        added = any_of(rest[1:] if name in KEYED_MUTATORS else rest)
+        self.put_into(target, added.copied() if name in GRADUAL_MUTATORS else added.wrapped())
+        return True
 
     def capture(self, pattern, subject):
         for node in ast.walk(pattern):

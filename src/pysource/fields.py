@@ -104,7 +104,7 @@ class FieldWalker(StoreWalker):
         if slot := self.entry(base, key):
             self.store(node, slot, value)
         elif not self.call_special(node, base, "__setitem__", key, value):
-            self.mutate(node, self.own_items(node, is_read=False) if base == SELF else base)
+            self.mutate(node, base)
 
     def delete_item(self, node, base, key, may_be_missing=False):
         if slot := self.entry(base, key):
@@ -117,7 +117,7 @@ class FieldWalker(StoreWalker):
         if base == VARS:
             self.tracer.add_gap(self.place(node), f"there's no telling what {quoted(node)} removes")
         else:
-            self.mutate(node, self.own_items(node, is_read=False) if base == SELF else base)
+            self.mutate(node, base)
 
     def item_of(self, node, collection):
         if collection == SELF:
@@ -145,6 +145,8 @@ class FieldWalker(StoreWalker):
 
     def mutate(self, node, value):
         """Changes a value in place, and so every field that it's a part of."""
+        if value == SELF:
+            value = self.own_items(node, is_read=False)
         being_filled = [Ingredient.figure(f.index) for f in self.tracer.figures if self.function in f.fillers]
         for ingredient in [Ingredient.any_field] if value == VARS else value.holders():
             if ingredient not in being_filled:

@@ -11,6 +11,8 @@ MUTATORS = {
 UNCALLED_MUTATORS = {"append", "appendleft", "discard", "extend"}
 # These may fail when they're partly done.
 GRADUAL_MUTATORS = {"extend", "extendleft", "sort", "update"}
+# These are given a key or a position first, which isn't among the items.
+KEYED_MUTATORS = {"insert", "pop", "setattr", "setdefault", "setitem", "__setitem__"}
 # Functions, mostly of bisect, heapq and operator, that change their first argument.
 MUTATING_FUNCTIONS = {
     "delattr", "setattr", "delitem", "heapify", "heappop", "heappush", "heappushpop", "heapreplace", "insort",

@@ -7,7 +7,7 @@ from stet import Action, Ingredient
 from . import library
 from .fields import FieldWalker
 from .slots import EMPTY, Mark
-from .syntax import is_unbound_mutator, quoted
+from .syntax import quoted
 from .values import SELF, TYPE, UNKNOWN, VARS, Constant, Method, Owner, Slot, Value, any_of, library_result
 
 
@@ -139,16 +139,9 @@ class LibraryWalker(FieldWalker):
         if name not in library.INCURIOUS_FUNCTIONS and {SELF, VARS} & {*arguments, *keywords.values()}:
             self.act(node, Action.reads(Ingredient.any_field))
         self.may_fail(node)
-        if is_unbound_mutator(node.func, self.locals.values) and arguments:
-            self.mutate(node, self.own_items(node, is_read=False) if arguments[0] == SELF else arguments[0])
-        elif name in library.MUTATORS and isinstance(node.func, ast.Attribute):
-            self.mutate(node, receiver)
-            takes_many = name in library.GRADUAL_MUTATORS
-            self.put_into(node.func.value, any_of(arguments).copied() if takes_many else any_of(arguments).wrapped())
-            if takes_many:
+        if self.change_by_call(node, name, receiver, arguments):
+            if name in library.GRADUAL_MUTATORS:
                 self.may_fail(node)
-        elif name in library.MUTATING_FUNCTIONS and arguments:
-            self.mutate(node, arguments[0])
         elif self.tracer.neighbors.is_mutator(name) and receiver.holders():
             self.mutate(node, receiver)
         elif not is_used and name not in library.LOOKING_FUNCTIONS:

@@ -12,7 +12,7 @@ from typing import NamedTuple
 from . import library
 from .classes import Class, Function
 from .expressions import ExpressionWalker
-from .syntax import defaults_of, is_unbound_mutator, last_name, local_names, makes_collection, parameters_of
+from .syntax import defaults_of, last_name, local_names, makes_collection, parameters_of
 from .values import UNKNOWN, Constant, Value, any_of, constant_of, library_result
 
 Kind = Enum("Kind", "READS CHANGES")
@@ -192,6 +192,10 @@ class Mentions(ExpressionWalker):
             self.assign(target, UNKNOWN)
         super().delete(target)
 
+    def put_into(self, collection, items):
+        if not isinstance(collection, ast.Attribute):  # What's in an attribute goes by that name.
+            super().put_into(collection, items)
+
     def run_AugAssign(self, node):
         before, added = self.refer(node.target), self.evaluate(node.value)
         # `rows += ...` changes a list in place, but `count += ...` leaves the old number alone.
@@ -285,19 +289,11 @@ class Mentions(ExpressionWalker):
         return method and method.receiver and "classmethod" not in method.decorators
 
     def call_library(self, node, name, receiver, arguments, keywords):
-        given = any_of(arguments)
         if name == "super":
             return Value(SUPER)
         if name == "type":
-            return Value(given.exactly)
-        if is_unbound_mutator(node.func, self.locals.values) and arguments:
-            self.mutate(node, arguments[0])
-        elif name in library.MUTATORS and isinstance(node.func, ast.Attribute):
-            self.mutate(node, receiver)
-            self.put_into(node.func.value, given.copied() if name in library.GRADUAL_MUTATORS else given.wrapped())
-        elif name in library.MUTATING_FUNCTIONS and arguments:
-            self.mutate(node, arguments[0])
-
+            return Value(any_of(arguments).exactly)
+        self.change_by_call(node, name, receiver, arguments)
         return library_result(name, self.function.module.homes_of(node.func), receiver, arguments, keywords)
 
     def evaluate_Lambda(self, node):
