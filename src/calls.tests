@@ -159,3 +159,28 @@ test "showing the object may recalculate a figure" {
   code = method("del self.benefit\n{show}\nself.salary = x")
   expect forgets("{code}    def __str__(self): return str(self.benefit)") == "f: benefit"
 }
+
+test "a context manager goes on from its yield when the body returns or leaves a loop" {
+  code = member("""
+    @contextmanager
+    def _clearing(self):
+        yield
+        del self.benefit
+    @contextmanager
+    def _counting(self):
+        yield
+        self.salary += 1
+    def a(self, x):
+        with self._clearing():
+            self.salary = x
+            return x
+    def b(self, x):
+        with self._counting(): return x
+    def c(self, x):
+        for y in x:
+            with self._counting():
+                if y: continue
+            del self.benefit
+    """)
+  expect forgets(code) == "b: benefit; c: benefit"
+}
