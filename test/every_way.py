@@ -17,13 +17,13 @@ def goes_stale(case, deleted=()):
     lines = (HEADER + case.code).split("\n")
     names = {}
     exec("\n".join(re.sub(r"\S.*", "pass", line) if at in deleted else line for at, line in enumerate(lines, 1)), names)
-    answers = set()
-    for is_asked_before in itertools.product([False, True], repeat=len(case.steps)):
-        names["c"] = names["C"]()
+    answers = {False: set(), True: set()}
+    for coin, *is_asked_before in itertools.product([False, True], repeat=1 + len(case.steps)):
+        names.update(c=names["C"](), coin=coin)
         for is_asked, step in zip(is_asked_before, case.steps):
-            exec(f"c.total; {step}" if is_asked else step, names)
-        answers.add(names["c"].total)
-    return len(answers) > 1
+            exec(f"c.total\n{step}" if is_asked else step, names)
+        answers[coin].add(names["c"].total)
+    return any(len(each) > 1 for each in answers.values())
 
 
 def reports_on(cases, folder):

@@ -1,5 +1,6 @@
 """The families of cases for every_way.py. Each case defines a class C, whose figure is `total`."""
 import itertools
+import re
 import textwrap
 from enum import Enum
 from typing import NamedTuple
@@ -15,7 +16,7 @@ CLEAR = "self.__dict__.pop('total', None)"
 class Case(NamedTuple):
     code: str
     demand: Demand
-    steps: tuple = ("c.change()",)  # what the caller does with `c`, an object of the class
+    steps: tuple = ("c.change()",)  # what the caller does with `c`, an object of the class, and a `coin`
 
 
 def define(signature, *body):
@@ -69,4 +70,25 @@ def local_collections():
             yield Case(with_rows(define("def change(self)", *filling, f"{place}.append(2)")), Demand.EXACT)
 
 
-FAMILIES = [library_functions, local_collections]
+def context_managers():
+    """Leaves a `with` in each way, with a change and a clearing in each two places in and around it."""
+    def manager(name, *body):
+        return "@contextlib.contextmanager\n" + define(f"def {name}(self)", *body)
+
+    managers = [
+        [manager("_outer", "A", "yield", "B")],
+        [manager("_outer", "A", "try: yield", "finally: B")],
+        [manager("_outer", "A", "try: yield", "except ValueError: B")],
+        [manager("_outer", "A", "with self._inner():", "    yield", "    return"), manager("_inner", "yield", "B")],
+    ]
+    exits = ["pass", "return", "break", "continue", "raise ValueError"]
+    places = itertools.permutations("ABDEF", 2)
+    for helpers, leave, (changed, cleared) in itertools.product(managers, exits, places):
+        loop = define("for _ in ['once']", define("with self._outer()", "D", f"if is_early: {leave}"), "E")
+        code = with_rows(*helpers, define("def change(self, is_early)", loop, "F"))
+        parts = {changed: "self.rows = [2]", cleared: CLEAR}
+        code = re.sub(r"\b[ABDEF]\b", lambda place: parts.get(place[0], "pass"), code)
+        yield Case(code, Demand.EXACT, ("with contextlib.suppress(ValueError): c.change(coin)",))
+
+
+FAMILIES = [library_functions, local_collections, context_managers]
