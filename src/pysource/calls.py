@@ -1,6 +1,7 @@
 """Follows calls: into the class's own methods, into functions in the files, and to the library."""
 import ast
 from dataclasses import replace
+from typing import NamedTuple
 
 from stet import Action, Ending, Ingredient, Step
 
@@ -13,12 +14,23 @@ from .values import (
     collection_of, constant_of, from_outside,
 )
 
+DEAD_END = Step.choice([])
+
+
+class WithBody(NamedTuple):
+    """One copy of the body of a `with`, which keeps just the paths that leave it in one way."""
+    way: str | None  # "return", "break" or "continue", or None if it runs to its end or raises
+    label: int  # ends the body
+    loop_count: int  # how many loops are around it
+    ways: list  # all that have been seen so far
+
 
 class Walker(LibraryWalker):
     is_entry = False  # true if the caller is outside the class
     awaited = None  # the call that's being awaited
     entering = None  # the call in a `with` that's being entered, and a function that adds its body
     around = None  # if this is a context manager, the steps of its `with`, and the label that ends it
+    with_bodies = ()  # those that this code is in, innermost last
 
     def evaluate_Call(self, node, is_used=True):
         name, receiver = self.function.module.original_name(node.func), UNKNOWN
@@ -118,7 +130,7 @@ class Walker(LibraryWalker):
         in_progress.append((node, function))
         self.failure_count += 1
         if function.is_context_manager and self.entering and self.entering[0] is node and not is_repeated:
-            result = self.write_out_manager(function, bound)
+            result = self.write_out_manager(node, function, bound)
         else:
             routine = self.tracer.routine(function, bound)
             step, result = Step.call(self.place(node), routine), self.tracer.results[routine]
@@ -156,19 +168,47 @@ class Walker(LibraryWalker):
                 self.call_special(manager, value, "__exit__", UNKNOWN, UNKNOWN, UNKNOWN)
             self.steps.append(Step.finally_(steps, cleanup))
 
-    def write_out_manager(self, function, bound):
-        """Adds the steps of a @contextmanager, with the body of the `with` at its `yield`."""
+    def write_out_manager(self, node, function, bound):
+        """Adds the steps of a @contextmanager, with the body of the `with` at its `yield`. The manager runs to
+        its end before a `return`, `break` or `continue` takes effect, so there's a copy for each of those."""
         yielded = self.tracer.results[self.tracer.routine(function, bound)].inside()
-        with self.recording() as steps:
-            self.entering[1](yielded)
-        self.entering = None
-        with self.block() as done:
-            manager = Walker(self.tracer, function, bound)
-            manager.around = steps, done
-            manager.run(function.node.body)
-            self.steps.extend(manager.steps)
+        (_, run_body), self.entering = self.entering, None
+        ways, copies = [None], []
+        for way in ways:
+            body = self.with_body(way, ways, lambda: run_body(yielded))
+            with self.recording() as steps:
+                with self.block() as done:
+                    manager = Walker(self.tracer, function, bound)
+                    manager.around = body, done
+                    manager.run(function.node.body)
+                    self.steps.extend(manager.steps)
+                if way:
+                    self.exit(node, way)
+            copies.append(steps)
+        self.steps.append(Step.choice(copies))
         self.tracer.followed.add(function)
         return UNKNOWN
+
+    def with_body(self, way, ways, run_body):
+        with self.recording() as steps, self.block() as label:
+            self.with_bodies += (WithBody(way, label, len(self.loops), ways),)
+            run_body()
+            self.with_bodies = self.with_bodies[:-1]
+            if way:
+                self.steps.append(DEAD_END)
+        return [Step.attempt(steps, [self.catching(["BaseException"], [DEAD_END])])] if way else steps
+
+    def exit(self, node, keyword):
+        body = self.with_bodies[-1] if self.with_bodies else None
+        if not body or (keyword != "return" and len(self.loops) > body.loop_count):
+            return super().exit(node, keyword)
+        if keyword not in body.ways:
+            body.ways.append(keyword)
+        if keyword != body.way:
+            return self.steps.append(DEAD_END)
+        if isinstance(node, ast.Return):
+            self.remark(node, "`return`")
+        self.leave(body.label)
 
     def evaluate_Yield(self, node):
         value = self.evaluate(node.value) if node.value else UNKNOWN

@@ -200,21 +200,27 @@ class ControlWalker:
     run_AsyncFor = run_For
 
     def run_Break(self, node):
-        self.leave_round(node, "break", 0)
+        self.leave_round(node, "break")
 
     def run_Continue(self, node):
-        self.leave_round(node, "continue", 1)
+        self.leave_round(node, "continue")
 
-    def leave_round(self, node, keyword, which):
+    def leave_round(self, node, keyword):
         if not self.loops:
             raise SyntaxError(f"'{keyword}' outside a loop")
         self.remark(node, f"`{keyword}`")
-        self.leave(self.loops[-1][which])
+        self.exit(node, keyword)
 
     def run_Return(self, node):
         if node.value:
             self.results.append(self.evaluate(node.value))
-        self.end(node, Ending.returns)
+        self.exit(node, "return")
+
+    def exit(self, node, keyword):
+        if keyword == "return":
+            self.end(node, Ending.returns)
+        else:
+            self.leave(self.loops[-1][keyword == "continue"])
 
     def run_Raise(self, node):
         for part in filter(None, (node.exc, node.cause)):
