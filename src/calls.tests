@@ -184,3 +184,12 @@ test "a context manager goes on from its yield when the body returns or leaves a
     """)
   expect forgets(code) == "b: benefit; c: benefit"
 }
+
+test "a closure is checked on its own if it's handed to the caller, or to a decorator" {
+  body = each(
+    "def undo(): self.salary = x\nreturn undo",
+    "def undo(): self.salary = x\nyield undo",
+    "@x.on_undo\ndef undo(): self.salary = x",
+  )
+  expect forgets(method(body)) == "undo in f: benefit"
+}
