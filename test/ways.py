@@ -91,4 +91,24 @@ def context_managers():
         yield Case(code, Demand.EXACT, ("with contextlib.suppress(ValueError): c.change(coin)",))
 
 
-FAMILIES = [library_functions, local_collections, context_managers]
+def callbacks():
+    """Lets each kind of function out of a method in each way. The caller runs it later."""
+    makers = ["def f(): @", "f = lambda: @", "def g(n): @\nf = functools.partial(g, 1)", "f = self._made()",
+              "self._run()\nCLEAR\nf = self._run"]
+    ways_out = [
+        ("$\nreturn f", "later = c.change(box)"), ("$\nreturn 1, {0: f}", "later = c.change(box)[1][0]"),
+        ("$\nyield f", "later = next(c.change(box))"), ("$\nyield from [f]", "later = next(c.change(box))"),
+        ("$\nbox.append(f)", "c.change(box); [later] = box"), ("$\nself.f = f", "c.change(box); later = c.f"),
+        ("$\n@box.append\ndef registered(): f()", "c.change(box); [later] = box"),
+        ("$\nglobal later\nlater = f", "c.change(box)"),
+    ]
+    for maker, (way, step), effect in itertools.product(makers, ways_out, ["CHANGE", "(CHANGE, CLEAR)"]):
+        body = way.replace("$", maker.replace("@", effect))
+        helpers = {"_made": f"return lambda: {effect}", "_run": effect}
+        used = [define(f"def {name}(self)", helper) for name, helper in helpers.items() if name in body]
+        code = with_rows(define("def change(self, box)", body), *used)
+        code = code.replace("CHANGE", "self.rows.append(2)").replace("CLEAR", CLEAR)
+        yield Case(code, Demand.EXACT, (f"box = []; {step}", "later()"))
+
+
+FAMILIES = [library_functions, local_collections, context_managers, callbacks]
