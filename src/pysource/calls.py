@@ -84,22 +84,23 @@ class Walker(LibraryWalker):
         return callable_value(Closure(self.tracer.nested_function(node, self.function), self.locals, tuple(defaults)))
 
     def run_FunctionDef(self, node):
-        self.locals.bind(node.name, self.evaluate_Lambda(node))
+        closure = self.evaluate_Lambda(node)
+        if not library.PLAIN_DECORATORS.issuperset(closure.exactly.function.decorators):
+            self.hand_over(closure)
+        self.assign(ast.Name(node.name), closure)
 
     run_AsyncFunctionDef = run_FunctionDef
 
     def maybe_call(self, node, value, arguments=UNKNOWN):
         """Any item of `arguments` may be passed for any parameter."""
         results = []
-        for each in sorted(value.callables, key=_position):
+        for each in value.callees():
             with self.optional():
                 results.append(self.call(node, each, [], {None: Value(None, arguments.parts)}))
         return any_of(results)
 
     def hand_over(self, value):
-        """What's kept as a callback may be called at any time, so it's checked on its own."""
-        for each in sorted(value.callables, key=_position):
-            self.tracer.add_callback(each, self.function)
+        self.tracer.add_callbacks(value, self.function)
 
     def call(self, node, callee, arguments, keywords):
         if isinstance(callee, Closure):
@@ -229,10 +230,6 @@ class Walker(LibraryWalker):
             self.leave(self.around[1])
         else:
             super().end(node, ending)
-
-
-def _position(callee):
-    return callee.function.module.file, callee.function.node.lineno, callee.function.node.col_offset
 
 
 def _bind(function, arguments, keywords, defaults):

@@ -176,6 +176,10 @@ class Function:
         return {name for node in self.nodes if isinstance(node, (ast.Global, ast.Nonlocal)) for name in node.names}
 
     @cached_property
+    def global_names(self):
+        return {name for node in self.nodes if isinstance(node, ast.Global) for name in node.names}
+
+    @cached_property
     def is_generator(self):
         return any(isinstance(node, (ast.Yield, ast.YieldFrom)) for node in walk_scope(self.node.body))
 

@@ -214,6 +214,8 @@ class ExpressionWalker(ControlWalker):
     def assign(self, target, value):
         match target:
             case ast.Name():
+                if target.id in self.function.global_names:
+                    self.hand_over(value)
                 self.locals.bind(target.id, value)
             case ast.Tuple() | ast.List():
                 known = value.exactly.values if isinstance(value.exactly, Items) else ()

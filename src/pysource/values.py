@@ -84,6 +84,10 @@ class Value:
         """Returns the ingredients that change if this value is changed in place."""
         return sorted((ingredient for ingredient, depth in self.parts if depth == 0), key=repr)
 
+    def callees(self):
+        """Returns the callables, in the order that they're written in."""
+        return sorted(self.callables, key=_position)
+
     def inside(self):
         """Returns an item or an attribute of this value."""
         return self._with_depths(lambda depth: max(depth - 1, 0))
@@ -108,6 +112,10 @@ class Value:
         """Returns a value that may be either of the two."""
         exactly = self.exactly if self.exactly == other.exactly else None
         return Value(exactly, self.parts | other.parts, self.callables | other.callables)
+
+
+def _position(callee):
+    return callee.function.module.file, callee.function.node.lineno, callee.function.node.col_offset
 
 
 UNKNOWN = Value()
