@@ -139,3 +139,20 @@ test "hasattr works a cached_property out, and so those that it's built on" {
   expect forgets(samples.method("self.salary = x\n{drop}")) == ""
   expect forgets(samples.method("del self.years\n{drop}\nself.left = x")) == "f: years"
 }
+
+test "a flag that's reset without working the figure out brings an old answer back" {
+  expect forgets(account(:dirty, "self._dirty = False")) == "change: total"
+  expect forgets(account(:valid, "self._valid = True")) == "change: total"
+  expect forgets(account(:dirty, "save(self.total())\nself._dirty = False")) == ""
+
+  // Whichever of these is asked for first hides a change from the other.
+  other = """
+    def count(self):
+        if self._dirty:
+            self._n = len(self.rows)
+            self._dirty = False
+        return self._n
+    """
+  expect forgets(account(:dirty, "self.rows = []; self._dirty = True") + indent(other))
+    == "total: count; count: total"
+}
