@@ -111,4 +111,24 @@ def callbacks():
         yield Case(code, Demand.EXACT, (f"box = []; {step}", "later()"))
 
 
-FAMILIES = [library_functions, local_collections, context_managers, callbacks]
+def flags():
+    """After a correction, calls a method that does any few things to the flag and the answer."""
+    for flag, stale, fresh, test in [("_dirty", True, False, "self._dirty"), ("_valid", False, True, "not self._valid")]:
+        reset, redo = f"self.{flag} = {fresh}", "self._total = repr(self.rows)"
+        getter = ["@property", define("def total(self)", define(f"if {test}", redo, reset), "return self._total")]
+        helpers = {"_reset": reset, "_redo": redo}
+        actions = [reset, redo, "self.total", "self._reset()", "self._redo()", "pass"]
+        bodies = [*itertools.product(actions, repeat=2), [define(f"if {test}", "self._n = len(self.rows)", reset)]]
+        for body in bodies:
+            code = define(
+                "class C",
+                f"def __init__(self): self.rows, self._total = [1], None; self.{flag} = {stale}",
+                *getter,
+                f"def change(self): self.rows = [2]; self.{flag} = {stale}",
+                define("def other(self)", *body),
+                *(f"def {name}(self): {helper}" for name, helper in helpers.items() if f"self.{name}()" in body),
+            )
+            yield Case(code + "\n", Demand.EXACT, ("c.change()", "c.other()"))
+
+
+FAMILIES = [library_functions, local_collections, context_managers, callbacks, flags]
