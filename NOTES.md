@@ -48,6 +48,8 @@ Figures
 - A lazily set field isn't a figure if it's only given a constant, an empty collection or a
   parameter. Nor is a public one that other methods also work out values for.
 - A flag guards a figure only if it's named like one, as `_dirty`, `_stale` and `_is_valid` are.
+- Resetting a flag brings the old answer back, unless the method may also work the figure out. It's
+  listed as a change to "benefit's flag". So two figures that are worked out apart can't share one.
 - A figure that passes `self` to unknown code, or reads a field by a computed name, is built on every
   field. One that only adds to a field, such as a counter or a log, isn't built on that.
 - Clearing a figure that's built on no field counts as changing it, for those built on it.

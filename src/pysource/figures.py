@@ -37,6 +37,31 @@ class Figure:
     def has_flag(self, slot):
         return slot != self.slot and any(mark.slot == slot for mark in self.marks)
 
+    def is_renewed_with(self, reset, function, family):
+        """Returns whether a function that resets the flag, or else each caller of a private one, may also
+        store an answer."""
+        functions = family.functions()
+        guarded = {each for each, _ in self.calculations}
+
+        def reached(nodes, skipped):
+            found, pending = set(), list(nodes)
+            for node in pending:
+                for each in functions:
+                    if each.name == node.attr and each not in found | skipped:
+                        found.add(each)
+                        pending += each.attributes
+            return found
+
+        def renews(start, at):
+            # Once the flag is reset, asking for the figure no longer works it out.
+            earlier = [each for each in start.attributes if (each.lineno, each.col_offset) < (at.lineno, at.col_offset)]
+            helpers = reached(earlier, set()) | reached(start.attributes, guarded)
+            stored = (slot for each in [start, *helpers] for slot, _ in each.once(Body).all_stores)
+            return start.is_constructor or self.slot in stored
+
+        calls = [(each, node) for each in functions for node in each.attributes if node.attr == function.name]
+        return renews(function, reset) or (function.is_private and calls and all(renews(*call) for call in calls))
+
     def uses_object(self):
         """Returns whether the calculation may read any field but the figure's own."""
         own = {mark.slot.attribute for mark in self.marks}

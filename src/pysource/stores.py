@@ -46,10 +46,18 @@ class StoreWalker(ExpressionWalker):
             if any(figure.is_emptied_by(Mark(slot, frozenset({each}))) for each in spellings):
                 self.clear(node, figure)
             elif figure.has_flag(slot):
-                self.act(node, Action.stores(figure.index))
+                self.reset_flag(node, figure, value)
             elif figure in self.figures_in(slot):
                 self.store_answer(node, figure, value)
         self.change_field(node, slot)
+
+    def reset_flag(self, node, figure, value):
+        """The old answer is still there while the flag is set, and this may bring it back."""
+        self.act(node, Action.stores(figure.index))
+        function = self.function.outer or self.function
+        if isinstance(value.exactly, Constant) and not figure.is_renewed_with(node, function, self.tracer.family):
+            self.change(node, self.tracer.flag_of(figure))
+            self.remark(node, f"an old answer for {figure.name} now counts as up to date")
 
     def store_answer(self, node, figure, value):
         if self.function in figure.fillers or (value.source and ast.dump(value.source) in figure.formulas):

@@ -30,6 +30,7 @@ class Tracer:
         self._positions = {}
         self._methods = {}
         self._nested = {}
+        self._flag_readers = {}  # by the figure, a list with the routine that just reads its flag
         self._gaps = gaps_in(family, figures)
 
     def figure_of(self, function):
@@ -83,6 +84,18 @@ class Tracer:
         self._routines[position] = stet.Routine(function.name, walker.place(function.node), last_line, walker.steps)
         return position
 
+    def flag_of(self, figure):
+        """Returns the figure's flag as an ingredient, which it's built on from now on."""
+        flag = stet.Ingredient.field(f"{figure.name}'s flag")
+        if figure not in self._flag_readers:
+            function = figure.calculations[0][0]
+            place = stet.Place(function.module.file, function.node.lineno)
+            self._flag_readers[figure] = [len(self._routines)]
+            steps = [stet.Step.act(place, stet.Action.reads(flag))]
+            self._routines.append(stet.Routine(figure.name, place, place, steps))
+            self.results.append(UNKNOWN)
+        return flag
+
     def add_gap(self, place, text):
         self._gaps.append(stet.Gap(place, text))
 
@@ -125,7 +138,7 @@ class Tracer:
             stet.Figure(figure.name, figure.kept_by, [
                 self.routine(function, from_outside(function), statements)
                 for function, statements in figure.calculations
-            ], [self.usages.of_code(self, *calculation) for calculation in figure.calculations])
+            ] + self._flag_readers.get(figure, []), [self.usages.of_code(self, *calculation) for calculation in figure.calculations])
             for figure in self.figures
         ]
         cls = self.family.lineage[0]
