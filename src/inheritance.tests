@@ -81,3 +81,43 @@ test "a cache may be wrapped around a method by a call" {
   expect built_on(code) == "years(left) factor(table)"
   expect forgets(code) == "last_day (setter): years; leave: years"
 }
+
+test "a member is followed however the class's body makes it" {
+  pay = each(
+    "pay = property(lambda self: self.salary)",
+    "pay = property(attrgetter('salary'))",
+    "@property\ndef wage(self): return self.salary\npay = wage",
+    "def __getattr__(self, name): return self.salary",
+  )
+  code = "class Member:\n    @cached_property\n    def bonus(self): return self.pay / 10\n"
+  expect forgets("{code}    def f(self): self.salary = 1\n{samples.indent(pay)}") == "f: bonus"
+
+  alias = "def _forget(self): del self.benefit\nforget = _forget\n"
+  expect forgets(member("{alias}def f(self): self.salary = 1; self.forget()")) == ""
+}
+
+test "a plain field may take the place of an inherited property, or of a method" {
+  code = """
+    class Plan:
+        @property
+        def rate(self): raise NotImplementedError
+        def formula(self): return 1
+        @cached_property
+        def cost(self): return self.rate * self.formula()
+    class Fixed(Plan):
+        rate = 2
+        def amend(self, rate): self.rate = rate
+        def switch(self, formula): self.formula = formula
+    """
+  expect forgets(code) == "amend: cost; switch: cost"
+}
+
+test "each of several methods that have the same name is checked" {
+  code = member("""
+    @put.register
+    def _(self, x: int): self.salary = x
+    @put.register
+    def _(self, x: str): self.name = x
+    """)
+  expect forgets(code) == "_: benefit"
+}
