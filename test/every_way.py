@@ -10,13 +10,17 @@ import os
 import re
 import subprocess
 
-from ways import FAMILIES, HEADER, Demand
+from ways import CLEAR, FAMILIES, HEADER, Demand
+
+
+def without_clearing(line):
+    return line.replace(CLEAR, "None") if CLEAR in line else re.sub(r"\S.*", "pass", line)
 
 
 def goes_stale(case, deleted=()):
     lines = (HEADER + case.code).split("\n")
     names = {}
-    exec("\n".join(re.sub(r"\S.*", "pass", line) if at in deleted else line for at, line in enumerate(lines, 1)), names)
+    exec("\n".join(without_clearing(line) if at in deleted else line for at, line in enumerate(lines, 1)), names)
     answers = {False: set(), True: set()}
     for coin, *is_asked_before in itertools.product([False, True], repeat=1 + len(case.steps)):
         names.update(c=names["C"](), coin=coin)

@@ -131,4 +131,50 @@ def flags():
             yield Case(code + "\n", Demand.EXACT, ("c.change()", "c.other()"))
 
 
-FAMILIES = [library_functions, local_collections, context_managers, callbacks, flags]
+def members():
+    """Reads, changes and clears through each kind of member, in the class itself or in its base."""
+    def inheriting(base, own):
+        return define("class B", *base, "pass") + "\n" + define("class C(B)", *own, "pass") + "\n"
+
+    start, change = "def __init__(self): self.rows = [1]", "def change(self): self.rows = [2]"
+    figure = "@functools.cached_property\ndef total(self): return repr(self.$)"
+    readers = [
+        ("x = property(lambda self: self.rows)", "x"), ("x = property(fget=lambda self: self.rows)", "x"),
+        ("x = property(operator.attrgetter('rows'))", "x"), ("x = lambda self: self.rows", "x()"),
+        ("@property\ndef y(self): return self.rows\nx = y", "x"), ("def y(self): return self.rows\nz = x = y", "x()"),
+        ("def y(self, n): return self.rows[n]\nx = functools.partialmethod(y, 0)", "x()"),
+        ("def __getattr__(self, name): return self.rows", "x"),
+        ("def __getattr__(self, name): return getattr(self.rows, name)", "copy()"),
+    ]
+    changers = [
+        "def _put(self): @\nchange = _put", "change = lambda self: @",
+        "def _put(self, n): @\nchange = functools.partialmethod(_put, 1)",
+        "if True:\n    def change(self): @\nelse:\n    def change(self): pass",
+        "@functools.singledispatchmethod\ndef put(self, n): pass\n@put.register\ndef _(self, n: int): @\n"
+        "@put.register\ndef _(self, n: str): pass\ndef change(self): self.put(1)",
+    ]
+    clearers = ["def _drop(self): @\ndrop = _drop", "drop = lambda self: @",
+                "def _drop(self, name): self.__dict__.pop(name, None)\ndrop = functools.partialmethod(_drop, 'total')"]
+    plain = figure.replace("$", "rows")
+    samples = [(reader, [figure.replace("$", use), change]) for reader, use in readers]
+    for changer, effect in itertools.product(changers, ["self.rows.append(2)", f"(self.rows.append(2), {CLEAR})"]):
+        user = [f"def careful(self): self.change(); {CLEAR}"]
+        samples.append((re.sub(r"@$", effect, changer, flags=re.MULTILINE), [plain, *user]))
+    samples += [(clearer.replace("@", CLEAR), [plain, f"{change}; self.drop()"]) for clearer in clearers]
+    samples.append(("total = functools.cached_property(lambda self: repr(self.rows))", [change]))
+    for member, rest in samples:
+        yield Case(inheriting([], [start, member, *rest]), Demand.EXACT)
+        yield Case(inheriting([member], [start, *rest]), Demand.EXACT)
+
+    for inherited, use, own in [
+        ("@property\ndef x(self): raise NotImplementedError", "x", "x = None"),
+        ("@property\ndef x(self): return 1\n@x.setter\ndef x(self, n): pass", "x", "x: object = None"),
+        ("@functools.cached_property\ndef x(self): return 1", "x", "x = None"),
+        ("def x(self): return 1", "x()", ""),
+    ]:
+        for clearing in ["pass", CLEAR]:
+            replace = f"def change(self): self.x = str; {clearing}"
+            yield Case(inheriting([inherited, figure.replace("$", use)], [own, replace]), Demand.EXACT)
+
+
+FAMILIES = [library_functions, local_collections, context_managers, callbacks, flags, members]
