@@ -36,6 +36,8 @@ Paths
   `if changed: clear()` is reported, even if `changed` is set beside each change.
 - Any figure may be remembered when a method starts, except in a constructor.
 - The caller may use any figure at a `yield`. Other tasks aren't assumed to at an `await`.
+- Of several methods with one name, a call goes to the last. The others are checked on their own.
+- `__getattr__` is followed for a name that the class never assigns.
 - `raise NotImplementedError` stands for a subclass's code, and counts as a return.
 - For each change and figure, one short path is shown to each `return` or `raise`, and to each line
   that's the first to use the stale figure. Exceptions that come out of helpers share one path.

@@ -119,5 +119,5 @@ test "each of several methods that have the same name is checked" {
     @put.register
     def _(self, x: str): self.name = x
     """)
-  expect forgets(code) == "_: benefit"
+  expect forgets(code) == "_ (line 7): benefit"
 }

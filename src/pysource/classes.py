@@ -7,9 +7,10 @@ from collections import Counter
 from functools import cached_property
 from pathlib import PurePath
 
-from .library import CONSTRUCTORS, MUTATORS
+from .library import CONSTRUCTORS, MUTATORS, PLAIN_DECORATORS
 from .syntax import (
-    FUNCTIONS, last_name, makes_collection, names_set_by, own_statements, parameters_of, statements_in, walk_scope,
+    FUNCTIONS, definition_of, last_name, makes_collection, names_set_by, own_statements, parameters_of, statements_in,
+    walk_scope,
 )
 
 # These keep the answer in the object's __dict__, under the method's name.
@@ -172,6 +173,11 @@ class Function:
         return [node for node in self.nodes if isinstance(node, ast.Attribute)]
 
     @cached_property
+    def assigned_fields(self):
+        stores = (node for node in self.attributes if isinstance(node.ctx, ast.Store))
+        return {node.attr for node in stores if getattr(node.value, "id", "") == self.receiver}
+
+    @cached_property
     def shared_names(self):
         return {name for node in self.nodes if isinstance(node, (ast.Global, ast.Nonlocal)) for name in node.names}
 
@@ -190,26 +196,58 @@ class Class:
         self.module = module
         self.name = node.name
 
-        # The keys are a name and one of ROLES.
+        # The keys are a name and one of ROLES. A function that its name doesn't lead to has its line instead.
         self.members = {}
-        for child in own_statements(node.body):
-            if isinstance(child, FUNCTIONS):
-                function = Function(child, module, self)
-                role = next((d for d in function.decorators if d in ROLES), "get")
-                self.members[function.name, role] = function
-
         self.wrapped = set()  # the functions that other members are made from
-        starter = self.members.get(("__init__", "get"))
-        for child in own_statements(node.body + (starter.node.body if starter else [])):
+        self.fields = set()  # the other names that its body gives a value, which hide inherited members
+        for child in own_statements(node.body):
             match child:
-                case ast.Assign(targets=[target], value=ast.Call() as call):
+                case ast.FunctionDef() | ast.AsyncFunctionDef():
+                    self._add_definition(Function(child, module, self))
+                case ast.Assign(targets=targets):
+                    self._add_assignment(targets, child.value)
+                case ast.AnnAssign(value=ast.expr()):
+                    self._add_assignment([child.target], child.value)
+
+        starter = self.members.get(("__init__", "get"))
+        for child in own_statements(starter.node.body if starter else []):
+            match child:
+                case ast.Assign(targets=[target], value=ast.Call(args=[ast.Name() | ast.Attribute(), *_]) as call):
                     self._add_wrapped(last_name(target), call)
 
+        self.fields -= {name for name, _ in self.members}
         self.collections = _collections(statements_in(node.body))
 
     @cached_property
     def constants(self):
         return _constants(self.node)
+
+    def _add_definition(self, function):
+        key = function.name, next((each for each in function.decorators if each in ROLES), "get")
+        # The earlier one may have been registered somewhere, or be in another branch of an `if`.
+        if (earlier := self.members.get(key)) and "overload" not in earlier.decorators:
+            self.members[earlier.name, f"line {earlier.node.lineno}"] = earlier
+        self.members[key] = function
+
+    def _add_assignment(self, targets, value):
+        for name in (target.id for target in targets if isinstance(target, ast.Name)):
+            if name not in map(last_name, ast.walk(value)):  # `add = logged(Base.add)` still runs the inherited one.
+                self.fields.add(name)
+            if definition := definition_of(value):
+                self.members[name, "get"] = Function(definition, self.module, self, name)
+            elif isinstance(value, ast.Call):
+                self._add_wrapped(name, value)
+            elif isinstance(value, ast.Name):
+                self._add_alias(name, value.id)
+
+    def _add_alias(self, name, original):
+        for role in ROLES:
+            if function := self.members.get((original, role)):
+                # A cache is shared by both names, so it stays one function.
+                if PLAIN_DECORATORS.union(ROLES).issuperset(function.decorators):
+                    self.wrapped.add(function)
+                    function = Function(function.node, self.module, self, name, function.decorators)
+                self.members[name, role] = function
 
     def _add_wrapped(self, name, call):
         """Adds a member that's made by a call, as in `years = cached_property(_years)`."""
@@ -220,6 +258,8 @@ class Class:
         else:
             wrapped = {"get": call.args[0]} if wrapper in PROPERTY_CACHES | FUNCTION_CACHES and call.args else {}
         for role, node in wrapped.items():
-            if function := self.members.get((last_name(node), "get")):
+            if definition := definition_of(node):
+                self.members[name, role] = Function(definition, self.module, self, name, [wrapper])
+            elif function := self.members.get((last_name(node), "get")):
                 self.members[name, role] = Function(function.node, self.module, self, name, [wrapper])
                 self.wrapped.add(function)

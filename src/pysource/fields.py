@@ -49,12 +49,24 @@ class FieldWalker(StoreWalker):
         function = self.tracer.family.lookup(name, skip=owner.skip)
         if function is None:
             value = self.load(node, Slot(name), is_read)
+            value = replace(value.merge(self.supplied(node, base, name)), exactly=value.exactly)
             names = constant_of(self.tracer.family.constants.get(name)).exactly
             return replace(value, exactly=names) if isinstance(names, Items) else value
         self.tracer.found_at.setdefault(node, set()).add(function)
         if function.is_property and owner.is_instance:
             return self.call_method(node, Method(function, owner), [], {})
+        if self.tracer.family.is_reassigned(name):
+            self.load(node, Slot(name), is_read)
         return callable_value(Method(function, owner))
+
+    def supplied(self, node, base, name):
+        """Returns what the class's __getattr__ may give for a name that it has no member of."""
+        family = self.tracer.family
+        if not (family.lookup("__getattr__") and family.may_be_missing(name)) or self.figures_in(Slot(name)):
+            return UNKNOWN
+        with self.optional():
+            value = self.call_special(node, base, "__getattr__", Value(Constant(name)))
+        return value or UNKNOWN
 
     def set_attribute(self, node, base, name, value):
         if not isinstance(base.exactly, Owner):

@@ -17,7 +17,7 @@ class LibraryWalker(FieldWalker):
         owner = receiver.exactly
         is_collection_method = name in library.MUTATORS | library.COPYING_METHODS | library.PICKING_METHODS
         if is_collection_method and isinstance(owner, Owner) and not self.tracer.family.lookup(name, skip=owner.skip):
-            return self.own_items(node, is_read)
+            return self.own_items(node, is_read).merge(self.supplied(node, receiver, name))
         return receiver
 
     def call_on_object(self, node, name, receiver, arguments, keywords, is_used):

@@ -87,6 +87,7 @@ class Family:
         self.lineage = project.lineage(cls)
         self.members, self.collections = {}, set()
         for ancestor in reversed(self.lineage):
+            self.members = {key: each for key, each in self.members.items() if key[0] not in ancestor.fields}
             self.members |= ancestor.members
             self.collections |= ancestor.collections
 
@@ -96,7 +97,29 @@ class Family:
 
     def lookup(self, name, role="get", skip=0):
         """Returns the function of that name, leaving out the first `skip` classes of the lineage."""
-        return next((cls.members[name, role] for cls in self.lineage[skip:] if (name, role) in cls.members), None)
+        for cls in self.lineage[skip:]:
+            if (name, role) in cls.members or name in cls.fields:
+                return cls.members.get((name, role))
+        return None
+
+    def is_reassigned(self, name):
+        """Returns whether a method may give the object an attribute of this name after it's been made."""
+        return name in self._assigned[False]
+
+    def may_be_missing(self, name):
+        """Returns whether nothing is seen to give the object this field."""
+        return not any(name in names for names in self._assigned.values())
+
+    @cached_property
+    def _assigned(self):
+        """The names of the fields that are set, by whether that's as the object is made."""
+        names = {False: set(), True: set()}
+        for cls in self.lineage:
+            declared = (last_name(each.target) for each in cls.node.body if isinstance(each, ast.AnnAssign))
+            names[True].update(cls.fields, declared)
+            for function in cls.members.values():
+                names[function.is_constructor] |= function.assigned_fields
+        return names
 
     def functions(self):
         """Returns the members, and the overridden functions that a member may call."""

@@ -1,5 +1,6 @@
 """Small questions about syntax trees."""
 import ast
+import keyword
 
 from .library import COLLECTIONS, MUTATORS
 
@@ -42,6 +43,29 @@ def defaults_of(function):
     pairs = [*zip(reversed(signature.posonlyargs + signature.args), reversed(signature.defaults)),
              *zip(signature.kwonlyargs, signature.kw_defaults)]
     return {each.arg: default for each, default in reversed(pairs) if default}
+
+
+def definition_of(node):
+    """Returns a `def` that does what a lambda, an attrgetter or a partialmethod does, or else None."""
+    match node:
+        case ast.Lambda():
+            body = [ast.copy_location(ast.Return(node.body), node)]
+            return ast.copy_location(ast.FunctionDef("lambda", node.args, body, []), node)
+        case ast.Call(args=[ast.Constant(str(path))]) if last_name(node) == "attrgetter":
+            names = path.split(".")
+            if all(name.isidentifier() and not keyword.iskeyword(name) for name in names):
+                return _parsed_at(node, f"lambda self: self.{path}")
+        case ast.Call(args=[ast.Name(id=name), *given]) if last_name(node) == "partialmethod":
+            arguments = ", ".join([*map(ast.unparse, given), "*rest", *map(ast.unparse, node.keywords)])
+            return _parsed_at(node, f"lambda self, *rest: self.{name}({arguments})")
+    return None
+
+
+def _parsed_at(node, code):
+    parsed = ast.parse(code, mode="eval").body
+    for each in ast.walk(parsed):
+        ast.copy_location(each, node)
+    return definition_of(parsed)
 
 
 def names_set_by(statements):

@@ -1,5 +1,4 @@
 """Describes one class: its figures, and the routines that work them out."""
-import ast
 import itertools
 from dataclasses import replace
 
@@ -8,7 +7,7 @@ import stet
 from .calls import Walker
 from .classes import Function
 from .gaps import gaps_in
-from .syntax import local_names
+from .syntax import definition_of, local_names
 from .values import UNKNOWN, Closure, Constant, Owner, Slot, Value, any_of, constant_of, from_outside
 
 
@@ -46,10 +45,7 @@ class Tracer:
 
     def nested_function(self, node, outer):
         if node not in self._nested:
-            definition = node
-            if isinstance(node, ast.Lambda):
-                body = [ast.copy_location(ast.Return(node.body), node)]
-                definition = ast.copy_location(ast.FunctionDef("lambda", node.args, body, []), node)
+            definition = definition_of(node) or node
             self._nested[node] = Function(definition, outer.module, outer.owner, outer=outer.outer or outer)
         return self._nested[node]
 
