@@ -193,3 +193,29 @@ test "a closure is checked on its own if it's handed to the caller, or to a deco
   )
   expect forgets(method(body)) == "undo in f: benefit"
 }
+
+test "a figure is built on what an operator, a test or a call of the object itself reads" {
+  (answer, special) = each(
+    ("1 if self else 0", "__bool__"),
+    ("not self", "__len__"),
+    ("self * 2", "__mul__"),
+    ("2 < self", "__gt__"),
+    ("self(65)", "__call__"),
+    ("'%s' % self", "__str__"),
+  )
+  code = "class Member:\n    @cached_property\n    def pay(self): return {answer}\n"
+  expect built_on("{code}    def {special}(self, *_): return self.salary") == "pay(salary)"
+}
+
+test "the object is followed through its __dict__, a pattern and a raise" {
+  statement = each(
+    "self.__dict__ |= x",
+    "self.__dict__ = \{**self.__dict__, **x}",
+    "match self:\n    case Member(periods=rows): rows.append(x)",
+    "raise self._failure()",
+  )
+  rest = "    def _failure(self): self.left = 1\n"
+    + "    def g(self): self._failure(); del self.years, self.benefit\n"
+  expect forgets(method(statement) + rest) == "f: years, benefit"
+  expect forgets(method("self.salary = x\nobject.__delattr__(self, 'benefit')")) == ""
+}
