@@ -1,4 +1,5 @@
 """The families of cases for every_way.py. Each case defines a class C, whose figure is `total`."""
+import contextlib
 import itertools
 import re
 import textwrap
@@ -177,4 +178,49 @@ def members():
             yield Case(inheriting([inherited, figure.replace("$", use)], [own, replace]), Demand.EXACT)
 
 
-FAMILIES = [library_functions, local_collections, context_managers, callbacks, flags, members]
+def the_object_itself():
+    """Uses `self` and its __dict__ with each operator, and in each other place where no field is named."""
+    binary = {
+        "+": "add", "-": "sub", "*": "mul", "@": "matmul", "/": "truediv", "//": "floordiv", "%": "mod", "**": "pow",
+        "<<": "lshift", ">>": "rshift", "&": "and", "|": "or", "^": "xor",
+    }
+    compared = {"<": "lt", "<=": "le", ">": "gt", ">=": "ge", "==": "eq", "!=": "ne"}
+    uses = [*(f"self {sign} 1" for sign in binary | compared), *(f"1 {sign} self" for sign in binary | compared)]
+    uses += ["-self", "+self", "~self", "not self", "1 if self else 0", "(self or 5) is self", "bool(self)", "self()",
+             "'%s' % self", "'%r' % (self,)", "abs(self)", "len(self)", "len([*self])", "1 in self", "self[0]"]
+    specials = [*binary.values(), *(f"r{name}" for name in binary.values()), *compared.values(),
+                "neg", "pos", "invert", "len", "call", "abs", "contains", "getitem"]
+    answers = dict.fromkeys(specials, "len(self.rows)") | {
+        "bool": "bool(self.rows)", "str": "str(self.rows)", "repr": "str(self.rows)", "iter": "iter(self.rows)"}
+
+    def reading(use, *members):
+        code = with_rows(*members, "def change(self): self.rows = []")
+        return code.replace("def total(self): return repr(self.rows)", f"def total(self): return {use}")
+
+    for use, (special, answer) in itertools.product(uses, answers.items()):
+        code, names = reading(use, f"def __{special}__(self, *_): return {answer}"), {}
+        exec(HEADER + code, names)
+        if special == "getitem" and use != "self[0]":
+            continue  # Python would iterate by it for ever.
+        with contextlib.suppress(TypeError):
+            if "0x" not in str(names["C"]().total):  # An address differs from run to run.
+                yield Case(code, Demand.REPORT)
+
+    for use in ["'%(rows)s' % self.__dict__", "str({**vars(self)}['rows'])", "str((vars(self) | {})['rows'])",
+                "f'{vars(self)}'[:11]", "str(list(self.__dict__.values())[0])"]:
+        yield Case(reading(use), Demand.REPORT)
+
+    changes = [
+        "self.__dict__ |= {'rows': 2}", "self.__dict__ = self.__dict__ | {'rows': 2}",
+        "v = vars(self); v |= {'rows': 2}", "self.__dict__.update(rows=2)", "super().__setattr__('rows', 2)",
+        "match self:\n    case C(rows=rows): rows.append(2)", "match self:\n    case C(rows=[row]): row.append(2)",
+        "match self:\n    case C() as me: me.rows = 2", "try: raise self._failure()\nexcept ValueError: pass",
+    ]
+    clearings = ["pass", CLEAR, "if 'total' in vars(self): object.__delattr__(self, 'total')",
+                 "with contextlib.suppress(AttributeError): super().__delattr__('total')"]
+    helpers = ["def _failure(self): self.rows = 2; return ValueError()", f"def careful(self): self._failure(); {CLEAR}"]
+    for change, clearing in itertools.product(changes, clearings):
+        yield Case(with_rows(define("def change(self)", change, clearing), *helpers), Demand.EXACT)
+
+
+FAMILIES = [library_functions, local_collections, context_managers, callbacks, flags, members, the_object_itself]
