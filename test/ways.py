@@ -214,7 +214,7 @@ def the_object_itself():
         "self.__dict__ |= {'rows': 2}", "self.__dict__ = self.__dict__ | {'rows': 2}",
         "v = vars(self); v |= {'rows': 2}", "self.__dict__.update(rows=2)", "super().__setattr__('rows', 2)",
         "match self:\n    case C(rows=rows): rows.append(2)", "match self:\n    case C(rows=[row]): row.append(2)",
-        "match self:\n    case C() as me: me.rows = 2", "try: raise self._failure()\nexcept ValueError: pass",
+        "match self:\n    case C() as me: me.rows = 2", "try: raise self._failure()\nexcept Exception: pass",
     ]
     clearings = ["pass", CLEAR, "if 'total' in vars(self): object.__delattr__(self, 'total')",
                  "with contextlib.suppress(AttributeError): super().__delattr__('total')"]

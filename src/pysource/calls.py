@@ -42,6 +42,8 @@ class Walker(LibraryWalker):
             callee = UNKNOWN if name == "__setattr__" else self.attribute(node.func, receiver, name)
         else:
             callee = self.evaluate(node.func)
+            if callee == SELF:
+                callee = self.attribute(node.func, SELF, "__call__")
         arguments, is_complete = self.evaluate_spread(node.args)
         keywords = {each.arg: self.evaluate(each.value) for each in node.keywords}
         given = any_of([UNKNOWN, *arguments, *keywords.values()])

@@ -224,13 +224,18 @@ class ControlWalker:
 
     def run_Raise(self, node):
         for part in filter(None, (node.exc, node.cause)):
-            self.evaluate_all(ast.iter_child_nodes(part))
+            self.evaluate_raised(part)
         name = last_name(node.exc) if node.exc else "".join(self.handling[-1:])
         if name == "NotImplementedError":
             # This stands for a subclass's code, which may well return.
             self.end(node, Ending.returns)
         else:
             self.throw(node, name or "an exception")
+
+    def evaluate_raised(self, node):
+        """Making an exception isn't taken to fail, or to read all that it's given. A helper may make one."""
+        is_helper = isinstance(node, ast.Call) and last_name(getattr(node.func, "value", None)) in self.locals.values
+        self.evaluate_all([node] if is_helper else ast.iter_child_nodes(node))
 
     def throw(self, node, name):
         self.failure_count += 1

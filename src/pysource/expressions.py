@@ -8,7 +8,7 @@ from stet import Action, Ingredient
 from .control import ControlWalker
 from .library import GRADUAL_MUTATORS, KEYED_MUTATORS, MUTATING_FUNCTIONS, MUTATORS, PICKING_METHODS
 from .syntax import is_unbound_mutator, last_name, makes_collection, names_in
-from .values import UNKNOWN, Constant, Items, Namespace, Owner, Slot, Value, any_of, collection_of
+from .values import UNKNOWN, VARS, Constant, Items, Namespace, Owner, Slot, Value, any_of, collection_of
 
 
 def _joined(values):
@@ -86,20 +86,35 @@ class ExpressionWalker(ControlWalker):
     def evaluate_Dict(self, node):
         self.evaluate_all(filter(None, node.keys))
         values = self.evaluate_all(node.values)
+        self.operate(node, "dict", [value for key, value in zip(node.keys, values) if not key])
         return any_of([value.wrapped() if key else value.copied() for key, value in zip(node.keys, values)]).copied()
 
     def evaluate_Starred(self, node):
         return self.item_of(node, self.evaluate(node.value))
+
+    def operate(self, node, cause, operands):
+        """Returns what the special methods behind an operator may give. `cause` is a key of SPECIALS."""
+        return UNKNOWN
+
+    def evaluate_UnaryOp(self, node):
+        return self.operate(node, type(node.op).__name__, [self.evaluate(node.operand)])
 
     def evaluate_BinOp(self, node):
         operands = self.evaluate_all([node.left, node.right])
         if isinstance(node.op, ast.Add) and (joined := _joined(operands)):
             return joined
         self.may_fail(node)
-        return any_of(operands).copied()
+        if isinstance(node.op, ast.Mod):
+            shown = operands[1]
+            for value in shown.exactly.values if isinstance(shown.exactly, Items) else [shown]:
+                self.operate(node, "str", [value])
+        return any_of(operands).copied().merge(self.operate(node, type(node.op).__name__, operands))
 
     def evaluate_Compare(self, node):
         values = self.evaluate_all([node.left, *node.comparators])
+        for operator, *operands in zip(node.ops, values, values[1:]):
+            if not isinstance(operator, (ast.In, ast.NotIn, ast.Is, ast.IsNot)):
+                self.operate(node, type(operator).__name__, operands)
         match node.ops, [value.exactly for value in values]:
             case [ast.In() | ast.NotIn()], [_, Owner()]:
                 self.call_special(node, values[1], "__contains__", values[0]) or self.item_of(node, values[1])
@@ -159,6 +174,7 @@ class ExpressionWalker(ControlWalker):
         """Evaluates a test, and returns each way that it may come out, with what's then known."""
         value = self.evaluate(test)
         self.tested.append(value)
+        self.operate(test, "bool", [value])
         if isinstance(value.exactly, Constant):
             return {bool(value.exactly.value): []}
         return {True: [], False: []}
@@ -186,7 +202,7 @@ class ExpressionWalker(ControlWalker):
         if isinstance(node.target, ast.Name):
             collections = self.tracer.family.collections
             is_collection = isinstance(before.exactly, Slot) and before.exactly.attribute in collections
-            if is_collection or makes_collection(node.value) or last_name(node.value) in collections:
+            if is_collection or before == VARS or makes_collection(node.value) or last_name(node.value) in collections:
                 self.mutate(node, before)
             elif not isinstance(added.exactly, Constant):
                 # An item of a list may be either, so a clearing for it may be needed.

@@ -5,12 +5,13 @@ from dataclasses import replace
 
 from stet import Action, Ingredient
 
-from .library import MUTATORS, UNCALLED_MUTATORS
+from .library import MUTATORS, SPECIALS, UNCALLED_MUTATORS
 from .slots import entry_of
 from .stores import StoreWalker
 from .syntax import quoted
 from .values import (
-    SELF, TYPE, UNKNOWN, VARS, Constant, Items, Method, Mutator, Owner, Slot, Value, callable_value, constant_of,
+    SELF, TYPE, UNKNOWN, VARS, Constant, Items, Method, Mutator, Owner, Slot, Value, any_of, callable_value,
+    constant_of,
 )
 
 
@@ -71,6 +72,8 @@ class FieldWalker(StoreWalker):
     def set_attribute(self, node, base, name, value):
         if not isinstance(base.exactly, Owner):
             self.mutate(node, base)
+        elif name == "__dict__":
+            self.mutate(node, VARS)
         elif setter := self.tracer.family.lookup(name, "setter"):
             self.call_method(node, Method(setter, base.exactly), [value], {})
         else:
@@ -137,8 +140,31 @@ class FieldWalker(StoreWalker):
         return collection.inside()
 
     def show(self, node, value):
-        if value == SELF and not any(self.call_special(node, SELF, name) for name in ("__str__", "__repr__")):
+        is_shown = value == SELF and any(self.call_special(node, SELF, name) for name in ("__str__", "__repr__"))
+        if value in (SELF, VARS) and not is_shown:
             self.act(node, Action.reads(Ingredient.any_field))
+
+    def operate(self, node, cause, operands):
+        results = [self.item(node, VARS, UNKNOWN).wrapped()] if VARS in operands else []
+        for name in SPECIALS[cause].split() if SELF in operands else []:
+            if self.tracer.family.lookup(f"__{name}__"):
+                with self.optional():
+                    results.append(self.call_special(node, SELF, f"__{name}__", any_of(operands).merge(UNKNOWN)))
+        return any_of([UNKNOWN, *results])
+
+    def capture(self, pattern, subject):
+        match pattern:
+            case ast.MatchAs(name=str(name), pattern=inner) if subject == SELF:
+                self.locals.bind(name, SELF)
+                if inner:
+                    self.capture(inner, SELF)
+            case ast.MatchClass() if subject == SELF:
+                for inner in pattern.patterns:
+                    super().capture(inner, self.item(pattern, VARS, UNKNOWN))
+                for name, inner in zip(pattern.kwd_attrs, pattern.kwd_patterns):
+                    super().capture(inner, self.attribute(pattern, SELF, name))
+            case _:
+                super().capture(pattern, subject)
 
     def own_items(self, node, is_read=True):
         """Returns the items of an object that inherits from a collection."""

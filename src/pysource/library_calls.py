@@ -35,6 +35,10 @@ class LibraryWalker(FieldWalker):
             if self.function.name != "__setattr__" and len(arguments) >= 2:
                 self.set_item(node, VARS, *arguments[-2:])
             return UNKNOWN
+        if name == "__delattr__" and (isinstance(receiver.exactly, Owner) or arguments[:1] == [SELF]):
+            if self.function.name != "__delattr__" and arguments:
+                self.delete_item(node, VARS, arguments[-1])
+            return UNKNOWN
         if isinstance(node.func, ast.Name) and arguments and isinstance(arguments[0].exactly, Owner):
             return self.call_reflection(node, name, *arguments)
         if self.is_store(receiver):
