@@ -149,3 +149,15 @@ test "the table only stands for the very change that it gives, in the method tha
   expect gaps_in_methods(with_periods("{own}\ndef g(self, p): self._end(p); del self.years"))
     == [guess(6, "end", "benefit")]
 }
+
+test "unknown code may make a change even if its result is used, or it's chosen by name" {
+  call = each(
+    "ok = x.apply_to(self)",
+    "await x.apply_to(self)",
+    "Correction(self).apply()",
+    "count = self.periods.record(x)",
+    "getattr(self, f'_on_\{x}')()",
+  )
+  expect unnecessary(method("self.name = x\n{call}\ndel self.years")) == []
+  expect gaps(method("await audit(self)")) == ["7 `audit(self)` may change any field"]
+}
