@@ -223,4 +223,32 @@ def the_object_itself():
         yield Case(with_rows(define("def change(self)", change, clearing), *helpers), Demand.EXACT)
 
 
-FAMILIES = [library_functions, local_collections, context_managers, callbacks, flags, members, the_object_itself]
+def unknown_code():
+    """Calls code that makes a change out of the program's sight, from each kind of place."""
+    hidden = "exec(" + repr("""
+class Rows(list):
+    def record(self): self.append(2); return 1
+def fix(member=None, **named): (member or named['of']).rows = [2]; return 1
+class Fix:
+    def __init__(self, member): self.apply = lambda: fix(member)
+async def soon(call, *given): return call(*given)
+""") + ")\n"
+    calls = ["fix(self)", "fix(of=self)", "Fix(self).apply()", "self.rows.record()", "getattr(self, 'ON'.lower())()"]
+    places = ["@", "n = @", "if @: pass", "str(@)", "[@ for _ in [0]]", "assert @", "with contextlib.nullcontext(@): pass"]
+    statements = [place.replace("@", call) for place, call in itertools.product(places, calls)]
+    for statement in [*statements, "await soon(fix, self)", "n = await soon(fix, self)"]:
+        code = with_rows(
+            "def on(self): self.rows = [2]; return 1",
+            define("async def change(self)", statement, "self.name = 1", CLEAR),
+        )
+        steps = ("c.rows = Rows(); c.__dict__.pop('total', 0)", "asyncio.run(c.change())")
+        yield Case(code + hidden, Demand.SAFE_ADVICE, steps)
+        if statement in calls or statement.startswith("await"):
+            unmended = code.replace(CLEAR, "pass").replace("return 1", f"{CLEAR}; return 1")
+            yield Case(unmended + hidden, Demand.MENTION, steps)
+
+
+FAMILIES = [
+    library_functions, local_collections, context_managers, callbacks, flags, members, the_object_itself,
+    unknown_code,
+]
