@@ -77,7 +77,9 @@ Changes and clearings
 - If one piece of code clears several figures, as `self._cache.clear()` does, and any of them is
   needed, the report says to keep the line.
 - No clearing is called unnecessary in a constructor, in a method that only clears, for a figure that
-  the method forgets, or where unknown code may have changed an ingredient.
+  the method forgets, or where unknown code may have changed an ingredient. That's code which is given
+  the object, a method of the ingredient, a method that's chosen by a computed name, or a call that's
+  given the ingredient and whose result is ignored.
 
 Going by names
 - Attributes and module variables share one set of names. A function, a class, a module and a

@@ -243,7 +243,8 @@ async def soon(call, *given): return call(*given)
         )
         steps = ("c.rows = Rows(); c.__dict__.pop('total', 0)", "asyncio.run(c.change())")
         yield Case(code + hidden, Demand.SAFE_ADVICE, steps)
-        if statement in calls or statement.startswith("await"):
+        # A call is only mentioned if its result is ignored, and that of `Fix(self)` isn't.
+        if (statement in calls and "Fix" not in statement) or statement.startswith("await"):
             unmended = code.replace(CLEAR, "pass").replace("return 1", f"{CLEAR}; return 1")
             yield Case(unmended + hidden, Demand.MENTION, steps)
 

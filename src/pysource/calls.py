@@ -8,7 +8,7 @@ from stet import Action, Ending, Ingredient, Step
 from . import library
 from .classes import Function
 from .library_calls import LibraryWalker
-from .syntax import defaults_of, names_in
+from .syntax import defaults_of, names_in, quoted
 from .values import (
     SELF, TYPE, UNKNOWN, VARS, Closure, Constant, Items, Method, Mutator, Value, any_of, callable_value,
     collection_of, constant_of, from_outside,
@@ -42,6 +42,8 @@ class Walker(LibraryWalker):
             callee = UNKNOWN if name == "__setattr__" else self.attribute(node.func, receiver, name)
         else:
             callee = self.evaluate(node.func)
+            if Ingredient.any_field in callee.holders():  # It may be any method, as in `getattr(self, name)()`.
+                self.act(node, Action.may_change(Ingredient.any_field, None if is_used else quoted(node)))
             if callee == SELF:
                 callee = self.attribute(node.func, SELF, "__call__")
         arguments, is_complete = self.evaluate_spread(node.args)
@@ -152,11 +154,12 @@ class Walker(LibraryWalker):
         is_built = isinstance(value.exactly, (Constant, Items, Closure))
         return replace(value, exactly=None if is_built else value.exactly, callables=frozenset())
 
-    def evaluate_Await(self, node):
+    def evaluate_Await(self, node, is_used=True):
         self.awaited = node.value
+        if isinstance(node.value, ast.Call):
+            return self.evaluate_Call(node.value, is_used)
         value = self.evaluate(node.value)
-        if not isinstance(node.value, ast.Call):
-            self.may_fail(node)
+        self.may_fail(node)
         return value
 
     def enter(self, manager, body):

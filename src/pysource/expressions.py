@@ -180,8 +180,8 @@ class ExpressionWalker(ControlWalker):
         return {True: [], False: []}
 
     def run_Expr(self, node):
-        if isinstance(node.value, ast.Call):
-            self.evaluate_Call(node.value, is_used=False)
+        if isinstance(node.value, (ast.Await, ast.Call)):
+            getattr(self, f"evaluate_{type(node.value).__name__}")(node.value, is_used=False)
         else:
             self.evaluate(node.value)
 

@@ -50,6 +50,8 @@ SHALLOW_CALLS = set().union(
     MUTATORS, MUTATING_FUNCTIONS, COPYING_FUNCTIONS, COPYING_METHODS, PICKING_FUNCTIONS, PICKING_METHODS,
     ITERATING_FUNCTIONS, INCURIOUS_FUNCTIONS, LOOKING_FUNCTIONS, ["attrgetter", "hasattr", "len", "map", "vars"],
 )
+# These are only called for their answers.
+ANSWERING_CALLS = SHALLOW_CALLS.union(BUILTIN_METHODS, ["asdict", "astuple", "bool", "deepcopy", "hash", "repr", "str"])
 # These decorators add nothing that reads or changes a field.
 PLAIN_DECORATORS = {
     "abstractmethod", "asynccontextmanager", "classmethod", "contextmanager", "deprecated", "final",

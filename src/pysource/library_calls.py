@@ -148,18 +148,20 @@ class LibraryWalker(FieldWalker):
                 self.may_fail(node)
         elif self.tracer.neighbors.is_mutator(name) and receiver.holders():
             self.mutate(node, receiver)
-        elif not is_used and name not in library.LOOKING_FUNCTIONS:
-            self.call_for_effect(node, name, receiver, [*arguments, *keywords.values()])
+        elif name not in library.LOOKING_FUNCTIONS and not (is_used and name in library.ANSWERING_CALLS):
+            self.call_unknown(node, name, receiver, [*arguments, *keywords.values()], is_used)
 
         return library_result(name, self.function.module.homes_of(node.func), receiver, arguments, keywords)
 
-    def call_for_effect(self, node, name, receiver, arguments):
-        """An unknown call whose result is ignored does something, perhaps to what it's given."""
+    def call_unknown(self, node, name, receiver, arguments, is_used):
+        """Unknown code may change what it's given. That's worth a line in the report if its result is ignored,
+        since it must then do something else."""
+        mention = None if is_used else quoted(node)
         if {SELF, VARS} & set(arguments):
-            self.act(node, Action.may_change(Ingredient.any_field, quoted(node)))
+            self.act(node, Action.may_change(Ingredient.any_field, mention))
         if not self.tracer.neighbors.is_harmless(name):
             for ingredient in receiver.holders():
-                self.act(node, Action.may_change(ingredient, quoted(node)))
+                self.act(node, Action.may_change(ingredient, mention))
         # Most arguments are numbers or are left alone, so these aren't worth a line in the report.
-        for ingredient in any_of(arguments).inside().holders():
+        for ingredient in [] if is_used else any_of(arguments).inside().holders():
             self.act(node, Action.may_change(ingredient, None))

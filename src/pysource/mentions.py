@@ -325,7 +325,7 @@ class Mentions(ExpressionWalker):
     def enter(self, manager, body):
         body(self.evaluate(manager))
 
-    def evaluate_Await(self, node):
+    def evaluate_Await(self, node, is_used=True):
         return self.evaluate(node.value)
 
     # Only the names matter, and not the paths between them.
