@@ -161,3 +161,13 @@ test "unknown code may make a change even if its result is used, or it's chosen 
   expect unnecessary(method("self.name = x\n{call}\ndel self.years")) == []
   expect gaps(method("await audit(self)")) == ["7 `audit(self)` may change any field"]
 }
+
+test "a change through a variable that may be the object is reported, or at least mentioned" {
+  both = "for m in (self, x): m.salary = 1"
+  expect forgets(method(both)) == "f: benefit"
+  expect forgets(method("{both}; del m.benefit")) == ""
+
+  change = each("m = x or self\nm.salary = 1", "m = self\nwhile m: m.salary, m = 1, m.spouse")
+  expect gaps(method(change)) == ["8 `m.salary` may change salary"]
+  expect unnecessary(method("{change}\nself.name = x\ndel self.benefit")) == []
+}
