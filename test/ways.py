@@ -249,7 +249,25 @@ async def soon(call, *given): return call(*given)
             yield Case(unmended + hidden, Demand.MENTION, steps)
 
 
+def perhaps_the_object():
+    """Makes each kind of change through each kind of variable that's only sometimes `self`."""
+    namings = [
+        "m = other or self\n@", "m = self if not other else other\n@", "m = other\nif not m: m = self\n@",
+        "for m in (self, C()): @", "for m in [self] + [C() for _ in [0]]: @", "m = {0: self}[0]\n@",
+        "m = self\nwhile m: @; m = other", "pending = [self]\nwhile pending: m = pending.pop(); @",
+        "for _, m in enumerate([self]): @", "m = self._pick(other)\n@",
+    ]
+    changes = [
+        "m.rows = 2", "del m.rows[0]", "m.rows.append(2)", "m.rows[0].append(2)", "setattr(m, 'rows', 2)", "m._put()",
+    ]
+    helpers = ["def _pick(self, other): return other or self", "def _put(self): self.rows = 2",
+               f"def careful(self): self._put(); {CLEAR}"]
+    for naming, change, clearing in itertools.product(namings, changes, ["pass", CLEAR]):
+        method = define("def change(self, other=None)", naming.replace("@", change), "self.name = 1", clearing)
+        yield Case(with_rows(method, *helpers), Demand.MENTION)
+
+
 FAMILIES = [
     library_functions, local_collections, context_managers, callbacks, flags, members, the_object_itself,
-    unknown_code,
+    unknown_code, perhaps_the_object,
 ]
