@@ -66,7 +66,8 @@ Changes and clearings
   `enumerate`, `zip` or `items`, or is nested four deep, may be taken for the field itself.
 - What a function of itertools, heapq, operator, random or collections returns may hold the items of
   its arguments. What other code outside the files returns is taken to be new.
-- A variable that's only sometimes `self`, as in `m = other or self`, is taken for another object.
+- A change through a variable that's only sometimes `self`, as in `m = other or self`, is treated like
+  one by unknown code. But in `for m in (self, spouse)`, it counts.
 - `self.history.record(x)` is a change if every method named `record` in the files changes its object.
 - `setattr` with a computed name changes every field. Removing a computed name, or one computed key
   of a cache, clears nothing.

@@ -5,7 +5,7 @@ from contextlib import contextmanager
 from stet import Action, Ending, Handler, Jump, Place, Step
 
 from .syntax import last_name, quoted
-from .values import UNKNOWN, Constant, Items, Locals
+from .values import SELF, UNKNOWN, Constant, Items, Locals
 
 # Steps that are nested much more deeply can't be passed to Stet.
 MAX_DEPTH = 250
@@ -134,8 +134,10 @@ class ControlWalker:
 
     def for_each(self, target, iterable, body, finish):
         collection = self.evaluate(iterable)
-        if isinstance(collection.exactly, Items) and all(map(_is_worth_a_round, collection.exactly.values)):
-            return self.write_out_loop(target, collection.exactly.values, body, finish)
+        if isinstance(collection.exactly, Items):
+            values = collection.exactly.values
+            if SELF in values or all(map(_is_worth_a_round, values)):
+                return self.write_out_loop(target, values, body, finish)
         item = self.item_of(iterable, collection)
 
         def go_round(finished):

@@ -44,7 +44,7 @@ class FieldWalker(StoreWalker):
             changer = not self.tracer.family.lookup(name) and self.tracer.neighbors.changer_of(name)
             if changer and is_read and base.holders():
                 self.act(node, Action.relies_on(f"{quoted(node)}, which {changer} can change from outside this object"))
-            return base.inside()
+            return self.narrowed(base, name).inside()
         if name in ("__dict__", "__class__"):
             return TYPE if name == "__class__" else VARS if owner.is_instance else UNKNOWN
         function = self.tracer.family.lookup(name, skip=owner.skip)
@@ -60,6 +60,10 @@ class FieldWalker(StoreWalker):
             self.load(node, Slot(name), is_read)
         return callable_value(Method(function, owner))
 
+    def narrowed(self, base, name):
+        is_field = name != "__dict__" and not self.tracer.family.lookup(name)
+        return base.narrowed(name) if is_field else base
+
     def supplied(self, node, base, name):
         """Returns what the class's __getattr__ may give for a name that it has no member of."""
         family = self.tracer.family
@@ -71,7 +75,7 @@ class FieldWalker(StoreWalker):
 
     def set_attribute(self, node, base, name, value):
         if not isinstance(base.exactly, Owner):
-            self.mutate(node, base)
+            self.mutate(node, self.narrowed(base, name))
         elif name == "__dict__":
             self.mutate(node, VARS)
         elif setter := self.tracer.family.lookup(name, "setter"):
@@ -93,7 +97,7 @@ class FieldWalker(StoreWalker):
 
     def delete_attribute(self, node, base, name):
         if not isinstance(base.exactly, Owner):
-            self.mutate(node, base)
+            self.mutate(node, self.narrowed(base, name))
         elif deleter := self.tracer.family.lookup(name, "deleter"):
             self.call_method(node, Method(deleter, base.exactly), [], {})
         else:
@@ -189,3 +193,9 @@ class FieldWalker(StoreWalker):
         for ingredient in [Ingredient.any_field] if value == VARS else value.holders():
             if ingredient not in being_filled:
                 self.change(node, ingredient)
+        if value.doubts():
+            self.perhaps_mutate(node, value, quoted(node))
+
+    def perhaps_mutate(self, node, value, mention):
+        for name in value.doubts():
+            self.act(node, Action.may_change(Ingredient.field(name) if name else Ingredient.any_field, mention))

@@ -157,11 +157,12 @@ class LibraryWalker(FieldWalker):
         """Unknown code may change what it's given. That's worth a line in the report if its result is ignored,
         since it must then do something else."""
         mention = None if is_used else quoted(node)
-        if {SELF, VARS} & set(arguments):
+        if VARS in arguments or "" in any_of(arguments).inside().doubts():
             self.act(node, Action.may_change(Ingredient.any_field, mention))
         if not self.tracer.neighbors.is_harmless(name):
             for ingredient in receiver.holders():
                 self.act(node, Action.may_change(ingredient, mention))
+            self.perhaps_mutate(node, receiver, mention)
         # Most arguments are numbers or are left alone, so these aren't worth a line in the report.
         for ingredient in [] if is_used else any_of(arguments).inside().holders():
             self.act(node, Action.may_change(ingredient, None))

@@ -72,6 +72,13 @@ class Slot:
 
 
 @dataclass(frozen=True)
+class Perhaps:
+    """Takes an ingredient's place among the parts of a value that's only sometimes the object, as
+    `other or self` is, or that's got from such a value by this attribute."""
+    attribute: str = ""
+
+
+@dataclass(frozen=True)
 class Value:
     exactly: object = None  # one of the classes above, if it's sure to be that
     # Pairs of an ingredient that the value may share objects with, and how far down the sharing
@@ -82,7 +89,17 @@ class Value:
 
     def holders(self):
         """Returns the ingredients that change if this value is changed in place."""
-        return sorted((ingredient for ingredient, depth in self.parts if depth == 0), key=repr)
+        return sorted((each for each, depth in self.parts if depth == 0 and not isinstance(each, Perhaps)), key=repr)
+
+    def doubts(self):
+        """Returns the attribute of each Perhaps that changes with this value, unless it's sure to be the object."""
+        parts = () if isinstance(self.exactly, Owner) else self.parts
+        return sorted(each.attribute for each, depth in parts if depth == 0 and isinstance(each, Perhaps))
+
+    def narrowed(self, attribute):
+        """Returns this value, with just that attribute in doubt if the whole object was."""
+        whole = (Perhaps(), 0)
+        return replace(self, parts=frozenset((Perhaps(attribute), 0) if each == whole else each for each in self.parts))
 
     def callees(self):
         """Returns the callables, in the order that they're written in."""
@@ -119,7 +136,7 @@ def _position(callee):
 
 
 UNKNOWN = Value()
-SELF = Value(Owner(is_instance=True))
+SELF = Value(Owner(is_instance=True), frozenset({(Perhaps(), 0)}))
 TYPE = Value(Owner(is_instance=False))
 VARS = Value(Namespace())
 
