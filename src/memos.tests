@@ -156,3 +156,24 @@ test "a flag that's reset without working the figure out brings an old answer ba
   expect forgets(account(:dirty, "self.rows = []; self._dirty = True") + indent(other))
     == "total: count; count: total"
 }
+
+test "a memo is recognized wherever its test and its calculation are written" {
+  body = each(
+    "with self.lock:\n    if self._t is not None: return self._t\nself._t = CALC\nreturn self._t",
+    "if k: return 0\nelse: self._t = self._t or CALC\nreturn self._t",
+    "self._t = CALC if self._t is None else self._t\nreturn self._t",
+    "if self._t is None: self._refresh()\nreturn self._t",
+    "self.load()\nreturn self._t",
+  )
+  helpers = if body.contains("load") {
+    "def load(self):\n    if self._t is None: self._t = CALC\n"
+  } else if body.contains("refresh") {
+    "def _refresh(self): self._store()\ndef _store(self): self._t = CALC\n"
+  } else {
+    ""
+  }
+
+  code = "def total(self, k):\n{indent(body)}{helpers}def add(self): self.rows.append(1)"
+  expect forgets("class Account:\n{indent(code.replace("CALC", "sum(self.rows)"))}")
+    .starts_with("add: ")
+}
