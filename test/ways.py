@@ -267,7 +267,35 @@ def perhaps_the_object():
         yield Case(with_rows(method, *helpers), Demand.MENTION)
 
 
+def memos():
+    """Puts each test for a missing answer in each shape of memo, with each way to work the answer out."""
+    tests = [("self._t is None", "self._t is not None"), ("not self._t", "self._t"),
+             ("getattr(self, '_t', None) is None", "getattr(self, '_t', None) is not None")]
+    blocks = ["@", "with contextlib.nullcontext():\n    @", "if not self.rows: return 0\nelse:\n    @",
+              "try:\n    @\nfinally: pass", "if self.rows:\n    @"]
+    shapes = [
+        ("if MISSING: FILL", "return self._t"), ("if THERE: return self._t", "FILL\nreturn self._t"),
+        ("self._t = CALC if MISSING else self._t", "return self._t"),
+        ("self._t = self._t if THERE else CALC", "return self._t"), ("self._t = self._t or CALC", "return self._t"),
+        ("self.load()", "return self._t"), ("self._load()", "return self._t"),
+    ]
+    fills = ["self._t = CALC", "self._store()", "self._refresh()"]
+    helpers = {"load": "if MISSING: FILL", "_load": "if MISSING: FILL", "_refresh": "self._store()", "_store": fills[0]}
+    codes = set()
+    for (missing, there), block, (guard, rest), fill, clearing in itertools.product(
+        tests, blocks, shapes, fills, ["pass", "self._t = None"],
+    ):
+        code = "@property\n" + define("def total(self)", block.replace("@", guard), rest).replace("FILL", fill)
+        for name, body in helpers.items():
+            if f"self.{name}()" in code:
+                code += "\n" + define(f"def {name}(self)", body.replace("FILL", fill))
+        code = code.replace("MISSING", missing).replace("THERE", there).replace("CALC", "repr(self.rows)")
+        change = define("def change(self)", "self.rows = [2]", clearing)
+        codes.add(define("class C", "def __init__(self): self.rows, self._t = [1], None", code, change) + "\n")
+    return [Case(code, Demand.EXACT) for code in sorted(codes)]
+
+
 FAMILIES = [
     library_functions, local_collections, context_managers, callbacks, flags, members, the_object_itself,
-    unknown_code, perhaps_the_object,
+    unknown_code, perhaps_the_object, memos,
 ]
