@@ -119,15 +119,29 @@ class Module:
 
 
 def _spell_out_defaults(statements):
-    """Rewrites `self.x = self.x or y` as `if not self.x: self.x = y`, which is a memo's usual form."""
-    for parent in statements:
-        for at, node in enumerate(getattr(parent, "body", [])):
+    """Rewrites `self.x = self.x or y` as `if not self.x: self.x = y`, which is a memo's usual form. The same goes
+    for `self.x = y if test else self.x`."""
+    for block in (getattr(parent, name, []) for parent in statements for name in ("body", "orelse", "finalbody")):
+        for at, node in enumerate(block):
             match node:
-                case ast.Assign(targets=[ast.Attribute() as target], value=ast.BoolOp(op=ast.Or(), values=[old, new])):
-                    if ast.unparse(target) == ast.unparse(old):
-                        node.value = new
-                        test = ast.copy_location(ast.UnaryOp(ast.Not(), old), old)
-                        parent.body[at] = ast.copy_location(ast.If(test, [node], []), node)
+                case ast.Assign(targets=[ast.Attribute() as target]):
+                    for old, test, new in _choices(node.value):
+                        if isinstance(old, ast.Attribute) and ast.unparse(target) == ast.unparse(old):
+                            node.value = new
+                            block[at] = ast.copy_location(ast.If(test, [node], []), node)
+
+
+def _choices(node):
+    """Returns each value that an expression may give, with the test for giving the other one, and that one."""
+    def negated(test):
+        return ast.copy_location(ast.UnaryOp(ast.Not(), test), test)
+
+    match node:
+        case ast.BoolOp(op=ast.Or(), values=[old, new]):
+            return [(old, negated(old), new)]
+        case ast.IfExp(test=test, body=first, orelse=second):
+            return [(first, negated(test), second), (second, test, first)]
+    return []
 
 
 def _mangle(cls):

@@ -106,17 +106,27 @@ def memos_in(function, family):
 
 def _guards(function):
     """Returns the marks of each test, with the statements that run if they hold."""
-    guards = []
+    guards, places = [], {}
     for parent in [function.node, *own_statements(function.node.body)]:
         is_nested = parent is not function.node and hasattr(parent, "decorator_list")
-        for name in () if is_nested else ("body", "orelse", "finalbody"):
+        for name in () if is_nested else ("body", "orelse", "finalbody", "handlers", "cases"):
             block = getattr(parent, name, [])
             for at, statement in enumerate(block):
+                places[statement] = parent, block, at
                 if isinstance(statement, (ast.If, ast.Try, ast.With)):
                     for marks, miss, hit in _ways(function.once(Body), statement):
-                        returns_early = hit and isinstance(hit[-1], ast.Return)
-                        guards.append((marks, miss + block[at + 1:] if returns_early else miss))
+                        returns_early = marks and hit and isinstance(hit[-1], ast.Return)
+                        guards.append((marks, miss + _following(statement, places) if returns_early else miss))
     return [(marks, miss) for marks, miss in guards if marks and miss]
+
+
+def _following(node, places):
+    """Returns the statements that run after this one, in its block and in those around it."""
+    statements = []
+    while node in places:
+        node, block, at = places[node]
+        statements += [each for each in block[at + 1:] if isinstance(each, ast.stmt)]
+    return statements
 
 
 def _ways(body, statement):
@@ -140,10 +150,8 @@ def _lookups(body, statement, caught):
 def _memos(body, marks, miss, family):
     nodes = list(walk_scope(miss))
     stores = [(body, slot, value) for slot, value in body.stores(nodes)]
-    for name, _ in body.called_methods(nodes):
-        if helper := family.lookup(name):
-            inner = helper.once(Body)
-            stores += [(inner, slot, value) for slot, value in inner.all_stores]
+    for helper in _helpers(body, nodes, family):
+        stores += [(helper, slot, value) for slot, value in helper.all_stores]
 
     def resets(mark):
         opposite = {TRUTHY: "False", FALSY: "True", frozenset({"False"}): "True"}.get(mark.placeholders)
@@ -167,13 +175,30 @@ def _memos(body, marks, miss, family):
             continue
         is_read = any(body.of(node) == slot and node.lineno > miss[-1].end_lineno for node in body.nodes
                       if isinstance(node, ast.expr))
-        is_helper = body.function.is_private
+        is_helper = body.function.is_private or _is_returned_by_caller(slot, body.function, family)
         if is_returned or (slot.attribute.startswith("_") and (is_read or is_helper)) or (flags and is_helper):
             yield Memo(
                 body.function, slot, flags + [mark for mark in tested if mark.slot == slot], _calculation(body, miss),
                 fillers,
                 [value for where, value in own if value and _has_no_variables(where, value)], is_returned,
             )
+
+
+def _helpers(body, nodes, family):
+    """Returns the Body of each method that the nodes call, and of each private one that those lead to."""
+    def called_by(caller, among):
+        return filter(None, (family.lookup(name) for name, _ in caller.called_methods(among)))
+
+    helpers = list(dict.fromkeys(each.once(Body) for each in called_by(body, nodes)))
+    for helper in helpers:
+        inner = dict.fromkeys(each.once(Body) for each in called_by(helper, helper.nodes) if each.is_private)
+        helpers += [each for each in inner if each not in helpers and each is not body]
+    return helpers
+
+
+def _is_returned_by_caller(slot, function, family):
+    others = (each.once(Body) for each in family.members.values())
+    return any(function.name in dict(each.called_methods(each.nodes)) and each.returns(slot) for each in others)
 
 
 def _is_state(slot, own, fillers, family):
