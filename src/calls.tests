@@ -192,6 +192,10 @@ test "a closure is checked on its own if it's handed to the caller, or to a deco
     "@x.on_undo\ndef undo(): self.salary = x",
   )
   expect forgets(method(body)) == "undo in f: benefit"
+
+  passed_on =
+    "def f(self): return self._undoer()\ndef _undoer(self): return lambda: self.salary.pop()"
+  expect forgets(member(passed_on)) == "lambda in _undoer: benefit"
 }
 
 test "a figure is built on what an operator, a test or a call of the object itself reads" {

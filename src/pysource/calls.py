@@ -104,7 +104,7 @@ class Walker(LibraryWalker):
         return any_of(results)
 
     def hand_over(self, value):
-        self.tracer.add_callbacks(value, self.function)
+        self.tracer.add_callbacks(value)
 
     def call(self, node, callee, arguments, keywords):
         if isinstance(callee, Closure):

@@ -95,7 +95,7 @@ class Tracer:
     def add_gap(self, place, text):
         self._gaps.append(stet.Gap(place, text))
 
-    def add_callbacks(self, value, maker):
+    def add_callbacks(self, value):
         """What's kept as a callback may be called at any time, so it's checked on its own."""
         for callee in value.callees():
             function = callee.function
@@ -103,7 +103,7 @@ class Tracer:
                 self._add_method(function, function.name, from_outside(function))
             else:
                 bound = callee.captured() | dict.fromkeys(function.parameters, UNKNOWN) | dict(callee.defaults)
-                self._add_method(function, f"{function.name} in {maker.name}", bound)
+                self._add_method(function, f"{function.name} in {function.outer.name}", bound)
 
     def _add_method(self, function, name, bound):
         if function not in self._methods:
@@ -111,7 +111,7 @@ class Tracer:
             routine = self.routine(function, bound, is_entry=True)
             usage = self.usages.of_code(self, function)
             self._methods[function] = stet.Method(name, routine, usage, function.is_constructor)
-            self.add_callbacks(self.results[routine], function)
+            self.add_callbacks(self.results[routine])
 
     def methods(self):
         """Returns the methods that outside code calls. A private one that the class itself calls
