@@ -177,3 +177,13 @@ test "a memo is recognized wherever its test and its calculation are written" {
   expect forgets("class Account:\n{indent(code.replace("CALC", "sum(self.rows)"))}")
     .starts_with("add: ")
 }
+
+test "what a variable was seen to hold is forgotten once it may be out of date" {
+  seen = "was = self._t\nself.total()\nself.rows = []\nif was is not None: self._t = None"
+  expect forgets(account(:none_test, seen)) == "change: total"
+  expect forgets(account(:none_test, seen.replace("self.total()", "pass"))) == ""
+
+  listed =
+    "names = ['_t']\ndel names[0]\nself.rows = []\nfor name in names: setattr(self, name, None)"
+  expect forgets(account(:none_test, listed)) == "change: total"
+}
