@@ -295,7 +295,30 @@ def memos():
     return [Case(code, Demand.EXACT) for code in sorted(codes)]
 
 
+def old_looks():
+    """Keeps what's stored in a variable, does any two things, and only then decides whether to clear."""
+    styles = [
+        ("self._t = None", "if self._t is None: self._t = CALC", "self._t", "was is not None", "self._t = None"),
+        ("self._c = {}", "if 't' not in self._c: self._c['t'] = CALC", "self._c.get('t')", "was is not None",
+         "self._c.clear()"),
+        ("self._dirty = True", "if self._dirty: self._t = CALC; self._dirty = False", "self._dirty", "not was",
+         "self._dirty = True"),
+    ]
+    for start, guard, look, test, clearing in styles:
+        answer = "self._c['t']" if "_c" in start else "self._t"
+        for actions in itertools.product(["pass", clearing, "self.total", "self.peek()", guard], repeat=2):
+            body = [f"was = {look}", *actions, "self.rows = [2]", define(f"if {test}", clearing)]
+            code = define(
+                "class C",
+                f"def __init__(self): self.rows = [1]; {start}",
+                "@property", define("def total(self)", guard, f"return {answer}"),
+                "def peek(self): self.total",
+                define("def change(self)", *body),
+            )
+            yield Case(code.replace("CALC", "repr(self.rows)") + "\n", Demand.REPORT)
+
+
 FAMILIES = [
     library_functions, local_collections, context_managers, callbacks, flags, members, the_object_itself,
-    unknown_code, perhaps_the_object, memos,
+    unknown_code, perhaps_the_object, memos, old_looks,
 ]
