@@ -114,6 +114,7 @@ class Walker(LibraryWalker):
     def call_method(self, node, method, arguments, keywords):
         function = method.function
         if figure := self.tracer.figure_of(function):
+            self.outdate_looks()
             self.act(node, Action.reads(Ingredient.figure(figure.index)))
             self.may_fail(node)
             answer = self.tracer.results[self.tracer.routine(function, from_outside(function))]
@@ -132,6 +133,7 @@ class Walker(LibraryWalker):
             bound = {name: self.settled(node, value, is_repeated) for name, value in bound.items()}
         bound = (closure.captured() if closure else {}) | bound
 
+        self.outdate_looks()
         in_progress.append((node, function))
         self.failure_count += 1
         if function.is_context_manager and self.entering and self.entering[0] is node and not is_repeated:

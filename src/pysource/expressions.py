@@ -226,6 +226,7 @@ class ExpressionWalker(ControlWalker):
                 self.delete_attribute(target, self.refer(target.value), target.attr)
             case ast.Subscript():
                 self.delete_item(target, self.refer(target.value), self.evaluate(target.slice))
+                self.put_into(target.value, UNKNOWN)
 
     def assign(self, target, value):
         match target:
@@ -249,7 +250,8 @@ class ExpressionWalker(ControlWalker):
                 self.put_into(target.value, value.copied() if isinstance(target.slice, ast.Slice) else value.wrapped())
 
     def put_into(self, collection, items):
-        """Records that a local collection, or one inside it, now holds these items too."""
+        """Records that a local collection, or one inside it, now holds these items too. Its items are no
+        longer known one by one."""
         match collection:
             case ast.Name() if collection.id in self.locals.values:
                 before = self.locals.get(collection.id)

@@ -1,5 +1,6 @@
 """Tells what it means to read, set or remove an attribute, which may be where a figure is stored."""
 import ast
+from dataclasses import replace
 
 from stet import Action, Ingredient
 
@@ -38,6 +39,13 @@ class StoreWalker(ExpressionWalker):
                 self.act(node, Action.reads(ingredient))
         return Value(slot, frozenset((ingredient, 0) for ingredient in ingredients))
 
+    def outdate_looks(self):
+        """An answer may be stored now, so a variable that was read from a memo no longer says what's in it."""
+        for name, value in list(self.locals.values.items()):
+            if isinstance(slot := value.exactly, Slot) and not self.is_keyed_store(slot):
+                if self.ingredients_in(slot) != [Ingredient.field(slot.attribute)]:
+                    self.locals.bind(name, replace(value, exactly=None))
+
     def store(self, node, slot, value):
         spellings = [placeholder_of(value.source)]
         if isinstance(value.exactly, Constant):
@@ -53,6 +61,7 @@ class StoreWalker(ExpressionWalker):
 
     def reset_flag(self, node, figure, value):
         """The old answer is still there while the flag is set, and this may bring it back."""
+        self.outdate_looks()
         self.act(node, Action.stores(figure.index))
         function = self.function.outer or self.function
         if isinstance(value.exactly, Constant) and not figure.is_renewed_with(node, function, self.tracer.family):
@@ -60,6 +69,7 @@ class StoreWalker(ExpressionWalker):
             self.remark(node, f"an old answer for {figure.name} now counts as up to date")
 
     def store_answer(self, node, figure, value):
+        self.outdate_looks()
         if self.function in figure.fillers or (value.source and ast.dump(value.source) in figure.formulas):
             if figure.slot.key != ANY_KEY:
                 self.act(node, Action.finds_empty(figure.index))
