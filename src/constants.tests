@@ -95,3 +95,7 @@ test "a loop may look for every cached_property, but a class's namespace has onl
     == "f: years, benefit"
   expect forgets(method("self.left = x\n{inherited} del self.__dict__[name]") + subclass) == ""
 }
+
+test "a number may have any number of digits" {
+  expect forgets(method("if x < 0x{"f".repeat(5000)}: self.salary = x")) == "f: benefit"
+}
