@@ -24,6 +24,7 @@ def outline(sources):
     # more time going over them, now and again at exit, than the work itself takes.
     gc.disable()
     sys.setrecursionlimit(RECURSION_LIMIT)
+    sys.set_int_max_str_digits(0)  # A number is written out whenever its line is quoted.
     threading.stack_size(STACK_BYTES)
     try:
         with ThreadPoolExecutor(max_workers=1) as thread:
