@@ -43,8 +43,8 @@ Paths
   that's the first to use the stale figure. Exceptions that come out of helpers share one path.
 - A generator expression runs where it's written.
 - A function that's passed to unknown code, as to `map`, may be given the other arguments or their items.
-- A method or a closure is checked on its own, even if it's private, if it's kept as a callback, given
-  to a decorator or handed back to the caller.
+- A method or a closure is checked on its own, even if it's private, if it's kept as a callback or
+  handed back to the caller. So is a closure that has a decorator, and that's never named again.
 
 Figures
 - A lazily set field isn't a figure if it's only given a constant, an empty collection or a

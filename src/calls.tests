@@ -192,6 +192,7 @@ test "a closure is checked on its own if it's handed to the caller, or to a deco
     "@x.on_undo\ndef undo(): self.salary = x",
   )
   expect forgets(method(body)) == "undo in f: benefit"
+  expect forgets(method("@retry\ndef save(): self.salary = x\nsave()\ndel self.benefit")) == ""
 
   passed_on =
     "def f(self): return self._undoer()\ndef _undoer(self): return lambda: self.salary.pop()"

@@ -89,7 +89,8 @@ class Walker(LibraryWalker):
 
     def run_FunctionDef(self, node):
         closure = self.evaluate_Lambda(node)
-        if not library.PLAIN_DECORATORS.issuperset(closure.exactly.function.decorators):
+        # If nothing else uses it, then its decorator must have registered it somewhere.
+        if node.decorator_list and node.name not in names_in(self.function.node):
             self.hand_over(closure)
         self.assign(ast.Name(node.name), closure)
 
