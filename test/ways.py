@@ -114,7 +114,8 @@ def callbacks():
 
 def flags():
     """After a correction, calls a method that does any few things to the flag and the answer."""
-    for flag, stale, fresh, test in [("_dirty", True, False, "self._dirty"), ("_valid", False, True, "not self._valid")]:
+    kinds = [("_dirty", True, False, "self._dirty"), ("_valid", False, True, "not self._valid")]
+    for flag, stale, fresh, test in kinds:
         reset, redo = f"self.{flag} = {fresh}", "self._total = repr(self.rows)"
         getter = ["@property", define("def total(self)", define(f"if {test}", redo, reset), "return self._total")]
         helpers = {"_reset": reset, "_redo": redo}
@@ -234,7 +235,8 @@ class Fix:
 async def soon(call, *given): return call(*given)
 """) + ")\n"
     calls = ["fix(self)", "fix(of=self)", "Fix(self).apply()", "self.rows.record()", "getattr(self, 'ON'.lower())()"]
-    places = ["@", "n = @", "if @: pass", "str(@)", "[@ for _ in [0]]", "assert @", "with contextlib.nullcontext(@): pass"]
+    places = ["@", "n = @", "if @: pass", "str(@)", "[@ for _ in [0]]", "assert @",
+              "with contextlib.nullcontext(@): pass"]
     statements = [place.replace("@", call) for place, call in itertools.product(places, calls)]
     for statement in [*statements, "await soon(fix, self)", "n = await soon(fix, self)"]:
         code = with_rows(

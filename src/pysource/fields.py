@@ -61,6 +61,7 @@ class FieldWalker(StoreWalker):
         return callable_value(Method(function, owner))
 
     def narrowed(self, base, name):
+        """If the base may be the object, then just this field is in doubt. A member may lead to any."""
         is_field = name != "__dict__" and not self.tracer.family.lookup(name)
         return base.narrowed(name) if is_field else base
 

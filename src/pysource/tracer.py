@@ -128,15 +128,14 @@ class Tracer:
         ranks = {cls: -at for at, cls in enumerate(self.family.lineage)}
         return [self._methods[f] for f in sorted(self._methods, key=lambda f: (ranks.get(f.owner, 1), f.node.lineno))]
 
+    def _describe_figure(self, figure):
+        routines = [self.routine(each, from_outside(each), statements) for each, statements in figure.calculations]
+        usages = [self.usages.of_code(self, *calculation) for calculation in figure.calculations]
+        return stet.Figure(figure.name, figure.kept_by, routines + self._flag_readers.get(figure, []), usages)
+
     def describe(self):
         methods = self.methods() if self.figures else []
-        figures = [
-            stet.Figure(figure.name, figure.kept_by, [
-                self.routine(function, from_outside(function), statements)
-                for function, statements in figure.calculations
-            ] + self._flag_readers.get(figure, []), [self.usages.of_code(self, *calculation) for calculation in figure.calculations])
-            for figure in self.figures
-        ]
+        figures = [self._describe_figure(figure) for figure in self.figures]
         cls = self.family.lineage[0]
         place = stet.Place(cls.module.file, cls.node.lineno)
         joint_clearings = [
