@@ -1,6 +1,20 @@
 # Notes
 
 ## Open questions
+- **Should a generator be followed as it's used, and not where it's called?** A helper's generator, or
+  a generator expression, is taken to run whole, on the spot. So `for p in self._drain(): return p`
+  passes if `_drain` only clears after its last `yield`. Assuming the worst at each `yield` would also
+  fault the methods that use it all up, or that do the clearing for it.
+- **Should a change to a copy, or through another reference, be mentioned?** After
+  `twin = copy.copy(self)`, `twin.salary = x` leaves the copy's benefit stale, and nothing is said.
+  After `period.member.salary = x`, a clearing is called unnecessary. The rule on names leaves out the
+  fields that a figure only reads on `self`. Putting them in would catch both, with more guesses.
+- **Should an answer that's stored by hand be trusted?** It is, once the figure has been cleared. So
+  saving `self._benefit`, clearing it, changing the salary and putting it back passes. Not trusting it
+  would fault a method that works out the new answer in its own way.
+- **Should a link to a folder fail the run?** It's skipped without a word, so the files behind it aren't
+  checked. If it leads outside, the program isn't allowed to look, and can't tell it from a link such
+  as a virtual environment's `bin/python`. It could only refuse both.
 - **Is an item a part of a field as soon as it's put there?** After `self.periods.append(p)`, a later
   `p.end = day` only goes by names, and `p.append(x)` isn't seen. Counting them would also fault
   `p.member = self` after a clearing, since a field changes as a whole.
@@ -41,7 +55,8 @@ Paths
 - `raise NotImplementedError` stands for a subclass's code, and counts as a return.
 - For each change and figure, one short path is shown to each `return` or `raise`, and to each line
   that's the first to use the stale figure. Exceptions that come out of helpers share one path.
-- A generator expression runs where it's written.
+- A generator expression runs where it's written, and a helper's generator where it's called.
+- A context manager that isn't the class's own isn't taken to catch anything, apart from `suppress`.
 - A function that's passed to unknown code, as to `map`, may be given the other arguments or their items.
 - A method or a closure is checked on its own, even if it's private, if it's kept as a callback or
   handed back to the caller. So is a closure that has a decorator, and that's never named again.
@@ -61,6 +76,7 @@ Changes and clearings
   mentioned, under "Not followed".
 - A field changes as a whole: `self.plan.name = x` makes a figure that reads `self.plan.rate` stale.
 - After `self.rows = rows`, `rows` is a name for the field, if either is seen to hold a collection.
+- The body of a class that's defined inside a method isn't followed.
 - `add = self.rows.append` is a change, and so is each call of `add`.
 - An item that's popped from a copy of a field is still the field's. A copy that goes through
   `enumerate`, `zip` or `items`, or is nested four deep, may be taken for the field itself.
@@ -103,7 +119,8 @@ Going by names
   if it would leave the figure stale with none of its clearings.
 
 Files
-- In a folder, hidden folders and site-packages are skipped, and a link mustn't lead outside it.
+- In a folder, hidden folders, site-packages and links to folders are skipped. A link to a Python file
+  mustn't lead outside it.
 - A file or a class that can't be read, as when it's nested hundreds deep, is named on standard
   error, and the rest are still checked. Finding no Python file is an error too.
 - Unnecessary clearings don't change the exit code.
