@@ -9,21 +9,6 @@
   `twin = copy.copy(self)`, `twin.salary = x` leaves the copy's benefit stale, and nothing is said.
   After `period.member.salary = x`, a clearing is called unnecessary. The rule on names leaves out the
   fields that a figure only reads on `self`. Putting them in would catch both, with more guesses.
-- **Should an answer that's stored by hand be trusted?** It is, once the figure has been cleared. So
-  saving `self._benefit`, clearing it, changing the salary and putting it back passes. Not trusting it
-  would fault a method that works out the new answer in its own way.
-- **Should a link to a folder fail the run?** It's skipped without a word, so the files behind it aren't
-  checked. If it leads outside, the program isn't allowed to look, and can't tell it from a link such
-  as a virtual environment's `bin/python`. It could only refuse both.
-- **Is an item a part of a field as soon as it's put there?** After `self.periods.append(p)`, a later
-  `p.end = day` only goes by names, and `p.append(x)` isn't seen. Counting them would also fault
-  `p.member = self` after a clearing, since a field changes as a whole.
-- **Should `row += more` be a change when `row` may be a list or a number?** It's one if `row` is a
-  field that's seen to hold a collection, or if `more` plainly is one. Otherwise it isn't reported, and
-  if `row` came out of such a field it only stops clearings from being called unnecessary.
-- **Should the guesses be summed up when there are very many?** Each is listed, as the ticket asks.
-  But names such as `get` and `write` link most of a large library together. pip gets 14 million
-  lines, and Python's own library, which took a minute before the rule, would get about a billion.
 - **Is "a method" in the rule on names one of any class?** It's taken to be one of the figure's class
   or its subclasses. So a clearing may be called unnecessary though another class's method makes a
   change and then calls the method that clears.
@@ -37,7 +22,8 @@
    within the limits that README.md gives.
 6. The code that's checked is never run or changed, and a file that can't be read never passes.
 7. No clearing of a figure is called unnecessary for a method that may change it, going by names.
-8. A method that may change a figure, and never clears it, is always mentioned in the report.
+8. A method that may change a figure, and never clears it, is always mentioned in the report, however
+   many guesses there are.
 9. Guesses from names never alter the tables, the paths that forget or the exit code.
 
 ## Other rules
@@ -55,7 +41,7 @@ Paths
 - `raise NotImplementedError` stands for a subclass's code, and counts as a return.
 - For each change and figure, one short path is shown to each `return` or `raise`, and to each line
   that's the first to use the stale figure. Exceptions that come out of helpers share one path.
-- A generator expression runs where it's written, and a helper's generator where it's called.
+- A helper's generator runs where it's called.
 - A context manager that isn't the class's own isn't taken to catch anything, apart from `suppress`.
 - A function that's passed to unknown code, as to `map`, may be given the other arguments or their items.
 - A method or a closure is checked on its own, even if it's private, if it's kept as a callback or
@@ -114,13 +100,15 @@ Going by names
   may what's read and changed by a function that's nested too deeply to follow.
 - A special method that an operator or a built-in may call on another object, as `sorted` calls
   `__lt__`, stops a clearing from being called unnecessary. It doesn't give a line.
-- On one line, the guesses come after the other things that aren't followed.
+- If a figure of a class would get more than 20 guesses, it gets one line for each method that would
+  have led to any, at its `def`, in their place. Methods that share a guess count it once.
+- On one line, the guesses come after the other things that aren't followed, in the order of the figures.
 - A line that another class needs is to be kept "for Officer.pay". That class's constructor needs it
   if it would leave the figure stale with none of its clearings.
 
 Files
-- In a folder, hidden folders, site-packages and links to folders are skipped. A link to a Python file
-  mustn't lead outside it.
+- In a folder, hidden folders and site-packages are skipped. A link to a Python file mustn't lead
+  outside it.
 - A file or a class that can't be read, as when it's nested hundreds deep, is named on standard
   error, and the rest are still checked. Finding no Python file is an error too.
 - Unnecessary clearings don't change the exit code.
