@@ -32,6 +32,15 @@ echo '    def add(self, period): self.periods.append(period)' >> plan/member.py
 expect_exit 1 "$PROGRAM" plan/member.py
 expect_text out 'add leaves years stale'
 
+# A link to a folder is only followed if it's named.
+mkdir top
+: > top/empty.py
+ln -s ../plan top/link
+expect_exit 0 "$PROGRAM" top
+expect_text out 'No remembered figures'
+expect_exit 1 "$PROGRAM" top/link
+expect_text out 'add leaves years stale'
+
 expect_exit 2 "$PROGRAM" missing
 expect_text err 'no such file or folder'
 
