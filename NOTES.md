@@ -100,8 +100,7 @@ Going by names
   may what's read and changed by a function that's nested too deeply to follow.
 - A special method that an operator or a built-in may call on another object, as `sorted` calls
   `__lt__`, stops a clearing from being called unnecessary. It doesn't give a line.
-- If a figure of a class would get more than 20 guesses, it gets one line for each method that would
-  have led to any, at its `def`, in their place. Methods that share a guess count it once.
+- A guess that several methods lead to counts once toward a figure's 20.
 - On one line, the guesses come after the other things that aren't followed, in the order of the figures.
 - A line that another class needs is to be kept "for Officer.pay". That class's constructor needs it
   if it would leave the figure stale with none of its clearings.

@@ -4,9 +4,17 @@ part proofs/guesses
 import ./findings { Verdict }
 import ./flow { Node }
 import ./names { Name, Site, Usage }
-import ./outline { Class, Gap }
+import ./outline { Class, Gap, Method }
 import ./steps { Place }
 import ./trail
+
+const max_listed = 20  // for one figure of one class
+
+// The guesses about one figure. `sites` has the position of each site that gives any. `changes`
+// stops growing once there are too many to list.
+data Guesses { sites: Set<Size> = Set(), changes: Set<(Place, Text)> = Set() }
+
+fn Guesses.are_too_many(self) -> Bool { @changes.size > max_listed }
 
 // `built_on` has the names that each figure reads. A line's guesses are in the order of the
 // figures, and then of the names.
@@ -17,48 +25,87 @@ pub fn of(
   built_on: [Set<Name>],
   usages: [Usage],
 ) -> List<Gap> {
-  // Each change that may matter to a figure in doubt has its line.
+  // Each change that may matter to a figure in doubt has its line, or else its method has one.
   claim every verdict in verdicts {
     every doubt in doubts_of(verdict, nodes, usages) {
       every name: Name {
         if is_guess(doubt.0, doubt.1, name, built_on, usages)
             and usages[doubt.0].site is some(site) {
           result.has(line_for(site.place, doubt.1, name.text(), class))
+            or result.has(summary_for(verdict.method, doubt.1, class))
         }
       }
     }
   }
 
-  // Many methods may lead to one site, whose changes are then only worked out once.
-  var doubts = Map<Size, Set<Size>>()
-  for i, verdict in verdicts {
-    invariant every j in 0..i {
-      every doubt in doubts_of(verdicts[j], nodes, usages) { is_among(doubt, doubts) }
-    }
-
-    add_doubts(edit doubts, doubts_of(verdict, nodes, usages))
+  doubts = verdicts.map(verdict => doubts_of(verdict, nodes, usages))
+  var lines = List<Gap>()
+  for figure, found in gather(doubts, built_on, usages) {
+    lines.append(
+      if found.are_too_many() {
+        summaries(found, figure, verdicts, doubts, class)
+      } else {
+        lines_for(found, figure, class)
+      }
+    )
   }
 
-  var found = Set<(Place, Size, Text)>()
-  for at, figures in doubts {
-    invariant every done, known in doubts {
-      _rest.has(done) or has_guesses(found, done, known, built_on, usages)
-    }
-
-    add_guesses(edit found, at, figures, built_on, usages)
-  }
-
-  prove every at, figures in doubts { has_guesses(found, at, figures, built_on, usages) }
-  lines = lines_for(found, class)
-  prove every each in found { lines.has(line_for(each.0, each.1, each.2, class)) }
   lines
 }
 
-fn lines_for(found: Set<(Place, Size, Text)>, class: Class) -> List<Gap> {
-  claim every each in found { result.has(line_for(each.0, each.1, each.2, class)) }
+// Returns the guesses about each figure. `doubts` has a list for each method.
+fn gather(doubts: [List<(Size, Size)>], built_on: [Set<Name>], usages: [Usage]) -> List<Guesses> {
+  // Many methods may lead to one site, whose changes are then only worked out once.
+  var by_site = Map<Size, Set<Size>>()
+  for more in doubts { add_doubts(edit by_site, more) }
 
-  sorted = found.keys().sorted_by(each => (each.1, each.2[..]))
-  sorted.map(each => line_for(each.0, each.1, each.2, class))
+  var found = List.filled(built_on.size, Guesses {})
+  for at, figures in by_site {
+    site = usages[at].site else continue
+    changed = names.changed_by(at, :named, usages)
+    for figure in figures { found[figure].add(at, site.place, changed, built_on[figure]) }
+  }
+
+  found
+}
+
+fn Guesses.add(edit self, at: Size, place: Place, changed: Set<Name>, reads: Set<Name>) {
+  for name in changed {
+    if not names.matters(name, reads) { continue }
+    @sites.add(at)
+    if @are_too_many() { return }
+    @changes.add((place, name.text()))
+  }
+}
+
+fn lines_for(found: Guesses, figure: Size, class: Class) -> List<Gap> {
+  sorted = found.changes.keys().sorted_by(change => change.1[..])
+  sorted.map(change => line_for(change.0, figure, change.1, class))
+}
+
+// Returns a line for each method that leads to any of the guesses.
+fn summaries(
+  found: Guesses,
+  figure: Size,
+  verdicts: [Verdict],
+  doubts: [List<(Size, Size)>],
+  class: Class,
+) -> List<Gap> {
+  var lines = List<Gap>()
+  for i, verdict in verdicts {
+    if doubts[i].any(doubt => doubt.1 == figure and found.sites.has(doubt.0)) {
+      lines.push(summary_for(verdict.method, figure, class))
+    }
+  }
+
+  lines.sorted_by(line => line.text[..])
+}
+
+pub fn summary_for(method: Method, figure: Size, class: Class) -> Gap {
+  Gap {
+    place: class.routines[method.routine].place,
+    text: "{method.name} may change {class.figures[figure].name}, going by names",
+  }
 }
 
 pub fn line_for(place: Place, figure: Size, name: Str, class: Class) -> Gap {
@@ -85,43 +132,6 @@ fn add_doubts(edit doubts: Map<Size, Set<Size>>, more: [(Size, Size)]) {
   }
 
   for (at, figure) in more { doubts.get_or_insert(at, Set()).add(figure) }
-}
-
-fn add_guesses(
-  edit found: Set<(Place, Size, Text)>,
-  at: Size,
-  figures: Set<Size>,
-  built_on: [Set<Name>],
-  usages: [Usage],
-) {
-  claim has_guesses(found, at, figures, built_on, usages)
-  claim every each in old found { found.has(each) }
-
-  site = usages[at].site else return
-  changed = names.changed_by(at, :named, usages)
-  for name in changed {
-    invariant every each in old found { found.has(each) }
-    invariant every done in changed {
-      _rest.has(done) or has_name(found, site.place, done, figures, built_on)
-    }
-
-    add_name(edit found, site.place, name, figures, built_on)
-  }
-}
-
-fn add_name(
-  edit found: Set<(Place, Size, Text)>,
-  place: Place,
-  name: Name,
-  figures: Set<Size>,
-  built_on: [Set<Name>],
-) {
-  claim has_name(found, place, name, figures, built_on)
-  claim every each in old found { found.has(each) }
-
-  for figure in figures {
-    if names.matters(name, built_on[figure]) { found.add((place, figure, name.text())) }
-  }
 }
 
 // Pairs the position of each of the method's sites with each figure that it may leave stale.

@@ -36,7 +36,7 @@ callers = "".join(f"    def m{n}(self, p): p.w0(p.rows{n})\n" for n in range(500
 ring = "".join(f"    def r{n}(self): return self.rows{n} + self.r{(n + 1) % 1000}()\n" for n in range(1000))
 ring += "".join(f"    def w{n}(self, rows): self.w{n + 1}(rows)\n" for n in range(1000))
 ring += "    def w1000(self, rows): rows.pop(); self.rows999 = self.w0(rows)\n"
-check("ring", OTHER + callers + "class P:\n" + ring, 0, "line 503  `rows499` changes here")
+check("ring", OTHER + callers + "class P:\n" + ring, 0, "line 503  m499 may change total")
 
 unreadable = "    def f(self, p): p.close()\nclass P:\n    def close(self): break\n    def r0(self): return " + "1 + " * 10_000 + "1\n"
 check("unreadable", OTHER + unreadable, 0, "`any field` changes here")
