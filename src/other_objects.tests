@@ -278,3 +278,98 @@ test "a change that the table gives isn't mentioned again" {
 
     """
 }
+
+test "a clearing is needed after a field is changed through another reference" {
+  code = """
+    from functools import cached_property
+
+
+    class Period:
+        def regrade(self, salary):
+            self.member.salary = salary
+
+
+    class Member:
+        @cached_property
+        def benefit(self):
+            return self.salary * 2
+
+        def correct(self, period, salary):
+            period.member.salary = salary
+            self.audit.append("corrected")
+            self.__dict__.pop("benefit", None)
+
+        def promote(self, period, salary):
+            period.regrade(salary)
+
+        def rename(self, name):
+            self.name = name
+            self.__dict__.pop("benefit", None)
+    """
+  expect printed("member.py", code) == """
+    Member (member.py:9)
+
+      Figure   Kept by           Built on  And through those
+      benefit  @cached_property  salary
+
+      No method changes an ingredient.
+
+      Unnecessary clearings
+        line 24  rename clears benefit, but changes nothing that it's built on
+
+      Not followed
+        line 20  `salary` changes here, and benefit may be built on it
+
+    1 remembered figure in 1 class: 0 methods forget, 1 clearing is unnecessary.
+    1 thing wasn't followed.
+
+    """
+}
+
+test "a change to a copy is mentioned, but not one that a method makes to its own object" {
+  code = """
+    import copy
+    from functools import cached_property
+
+
+    class Member:
+        @cached_property
+        def pay(self):
+            return self.salary * 12
+
+        @cached_property
+        def benefit(self):
+            return self.pay / 60
+
+        def what_if(self, salary):
+            twin = copy.copy(self)
+            twin.salary = salary
+            return twin.benefit
+
+        def set_salary(self, salary):
+            self.salary = salary
+            self.__dict__.pop("pay", None)
+            self.__dict__.pop("benefit", None)
+
+        def raise_spouse(self, spouse, salary):
+            spouse.set_salary(salary)
+    """
+  expect printed("member.py", code) == """
+    Member (member.py:5)
+
+      Figure   Kept by           Built on  And through those
+      pay      @cached_property  salary
+      benefit  @cached_property  pay       salary
+
+      Method      Changes  At       Must clear    Forgets
+      set_salary  salary   line 20  pay, benefit  -
+
+      Not followed
+        line 16  `salary` changes here, and pay may be built on it
+        line 16  `salary` changes here, and benefit may be built on it
+
+    2 remembered figures in 1 class: 0 methods forget, 0 clearings are unnecessary.
+    2 things weren't followed.
+
+    """
+}
