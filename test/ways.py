@@ -7,7 +7,7 @@ from enum import Enum
 from typing import NamedTuple
 
 HEADER = """\
-import asyncio, bisect, builtins, collections, contextlib, copy, functools, heapq, itertools, operator, random
+import asyncio, bisect, builtins, collections, contextlib, copy, functools, heapq, itertools, operator, random, types
 """
 # Advice always has to be safe. A stale case may also need a MENTION or a REPORT, and EXACT allows no false alarm.
 Demand = Enum("Demand", "SAFE_ADVICE MENTION REPORT EXACT")
@@ -32,6 +32,11 @@ def with_rows(*members):
         "def total(self): return repr(self.rows)",
         *members,
     ) + "\n"
+
+
+def numbered(code, number):
+    """Puts the number in each name that ends in `_N`, or the program would link the cases by their names."""
+    return code.replace("_N", f"_{number}")
 
 
 def library_functions():
@@ -320,7 +325,49 @@ def old_looks():
             yield Case(code.replace("CALC", "repr(self.rows)") + "\n", Demand.REPORT)
 
 
+def other_references():
+    """Makes each kind of change to a field through another reference to the object, from each kind of place."""
+    readers = ["repr(self.rows)", "repr(self.all_N())", "'%s' % [getattr(self, 'ROWS'.lower())]", "self.inner"]
+    references = ["m = p.member", "[m] = p.members", "m = p.find_N()"]
+    changes = [
+        "m.rows = 2", "m.rows += [2]", "del m.rows[0]", "m.rows[0].append(2)", "r = m.rows; r.append(2)",
+        "bisect.insort(m.rows, [[2]])", "setattr(m, 'ROWS'.lower(), 2)", "vars(m).update(rows=2)", "put_N(m.rows)",
+        "assign_N(m, 'rows')", "m.all_N().append(2)", "m.view_N.append(2)", "m.field_N('rows').append(2)",
+        "m.rows[0][1].note = 2",
+    ]
+    places = ["$", "self._own_N(p)", "plain_N(p)", "p.fix_N()", "Fix_N(p)", "def f(): $\nf()"]
+    rest = """
+class Period:
+    def __init__(self, member): self.member, self.members = member, [member]
+    def find_N(self): return self.member
+    def fix_N(self): p = self; $
+class Fix_N:
+    def __init__(self, p): $
+def plain_N(p): $
+def put_N(rows): rows.append(2)
+def assign_N(target, name): setattr(target, name, 2)
+"""
+    choices = itertools.product(changes, places, readers, ["pass", CLEAR])
+    for at, (change, place, reader, clearing) in enumerate(choices):
+        is_nested = reader == "self.inner"
+        code = define(
+            "class C",
+            "def __init__(self): self.rows = [[[1], types.SimpleNamespace()]]",
+            "@functools.cached_property", f"def total(self): return {reader}",
+            "@functools.cached_property\ndef inner(self): return repr(self.rows)" * is_nested,
+            "def all_N(self): return self.rows",
+            "view_N = property(all_N)",
+            "def field_N(self, name): return getattr(self, name)",
+            "def _own_N(self, p): $" * ("_own" in place),
+            # A method that only clears isn't judged, and one that set a field would be in some figure's table.
+            "unit = functools.cached_property(lambda self: 1)",
+            define("def change(self, p)", place, "self.unit", clearing, "vars(self).pop('inner', 0)" * is_nested),
+        )
+        code = (code + rest).replace("$", f"{references[at % 3]}; {change}")
+        yield Case(numbered(code, at), Demand.MENTION, ("c.change(Period(c))",))
+
+
 FAMILIES = [
     library_functions, local_collections, context_managers, callbacks, flags, members, the_object_itself,
-    unknown_code, perhaps_the_object, memos, old_looks,
+    unknown_code, perhaps_the_object, memos, old_looks, other_references,
 ]
