@@ -5,10 +5,6 @@
   a generator expression, is taken to run whole, on the spot. So `for p in self._drain(): return p`
   passes if `_drain` only clears after its last `yield`. Assuming the worst at each `yield` would also
   fault the methods that use it all up, or that do the clearing for it.
-- **Should a change to a copy, or through another reference, be mentioned?** After
-  `twin = copy.copy(self)`, `twin.salary = x` leaves the copy's benefit stale, and nothing is said.
-  After `period.member.salary = x`, a clearing is called unnecessary. The rule on names leaves out the
-  fields that a figure only reads on `self`. Putting them in would catch both, with more guesses.
 - **Is "a method" in the rule on names one of any class?** It's taken to be one of the figure's class
   or its subclasses. So a clearing may be called unnecessary though another class's method makes a
   change and then calls the method that clears.
@@ -94,6 +90,11 @@ Going by names
 - A list keeps its name in a local variable, as an argument and as a result, but a copy doesn't.
 - `member.plan.title = x` changes `title`. It changes `plan` too only if the figure hands a `plan` to
   code outside the files, or puts it in an f-string.
+- `self` is a method's first parameter, `super()`, or a local name that's sure to be one of them. It
+  isn't `cls`, `type(self)`, a module, or a function's parameter that happens to be given the object.
+- What a method returns is written on whatever it's called on. So `spouse.all_periods().pop()` counts
+  for a figure's own `periods`, and `self.all_periods().pop()` doesn't.
+- A figure that's built on every field may be changed by any change that isn't written on `self`.
 - Making an object doesn't count as changing the fields that its constructor assigns.
 - Filling or clearing a hand-written memo is an assignment like any other.
 - A computed name, as in `setattr(period, name, x)`, may be any name, and is listed as `any field`. So

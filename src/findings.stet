@@ -6,7 +6,7 @@ import ./flow { Node }
 import ./gaps
 import ./guesses
 import ./ingredients { Ingredients }
-import ./names { Links, Name, Usage }
+import ./names { Links, Reads, Usage }
 import ./needs { Need, Needs, Reason }
 import ./outline { Class, Gap, Method, Outline }
 import ./runs
@@ -331,16 +331,23 @@ pub fn Findings.faulty_methods(self) -> Int {
   @verdicts.count(verdict => not verdict.faults.forgets.is_empty())
 }
 
-// Returns for each figure the names that are read by it, or by the figures that it's built on.
-fn names_behind(class: Class, watches: [Watch], links: Links, usages: [Usage]) -> List<Set<Name>> {
+// Returns for each figure its own fields, and the names that are read by it or by the figures that
+// it's built on.
+fn names_behind(class: Class, watches: [Watch], links: Links, usages: [Usage]) -> List<Reads> {
   claim result.size == watches.size
   claim every at, own in watches {
-    every name: Name {
-      result[at].has(name) == names.is_read(name, usages_behind(own, class, watches), links, usages)
-    }
+    names.are_reads_of(
+      result[at],
+      usages_behind(own, class, watches),
+      own.built_on.all,
+      links,
+      usages,
+    )
   }
 
-  watches.map(own => names.read_by(usages_behind(own, class, watches), links, usages))
+  watches.map(
+    own => names.reads_of(usages_behind(own, class, watches), own.built_on.all, links, usages)
+  )
 }
 
 fn usages_behind(own: Watch, class: Class, watches: [Watch]) -> List<Size> {

@@ -168,6 +168,7 @@ test "a change through a variable that may be the object is reported, or at leas
   expect forgets(method("{both}; del m.benefit")) == ""
 
   change = each("m = x or self\nm.salary = 1", "m = self\nwhile m: m.salary, m = 1, m.spouse")
-  expect gaps(method(change)) == ["8 `m.salary` may change salary"]
+  expect gaps(method(change))
+    == ["8 `m.salary` may change salary", "8 `salary` changes here, and benefit may be built on it"]
   expect unnecessary(method("{change}\nself.name = x\ndel self.benefit")) == []
 }

@@ -3,18 +3,18 @@ part proofs/guesses
 
 import ./findings { Verdict }
 import ./flow { Node }
-import ./names { Name, Site, Usage }
+import ./names { Change, Reads, Site, Usage }
 import ./outline { Class, Gap, Method }
 import ./steps { Place }
 import ./trail
 
 const max_listed = 20  // for one figure of one class
 
-// The guesses about one figure. `sites` has the position of each site that gives any. `changes`
+// The guesses about one figure. `sites` has the position of each site that gives any. `listed`
 // stops growing once there are too many to list.
-data Guesses { sites: Set<Size> = Set(), changes: Set<(Place, Text)> = Set() }
+data Guesses { sites: Set<Size> = Set(), listed: Set<(Place, Text)> = Set() }
 
-fn Guesses.are_too_many(self) -> Bool { @changes.size > max_listed }
+fn Guesses.are_too_many(self) -> Bool { @listed.size > max_listed }
 
 // `built_on` has the names that each figure reads. A line's guesses are in the order of the
 // figures, and then of the names.
@@ -22,16 +22,16 @@ pub fn of(
   class: Class,
   verdicts: [Verdict],
   nodes: [Node],
-  built_on: [Set<Name>],
+  built_on: [Reads],
   usages: [Usage],
 ) -> List<Gap> {
   // Each change that may matter to a figure in doubt has its line, or else its method has one.
   claim every verdict in verdicts {
     every doubt in doubts_of(verdict, nodes, usages) {
-      every name: Name {
-        if is_guess(doubt.0, doubt.1, name, built_on, usages)
+      every change: Change {
+        if is_guess(doubt.0, doubt.1, change, built_on, usages)
             and usages[doubt.0].site is some(site) {
-          result.has(line_for(site.place, doubt.1, name.text(), class))
+          result.has(line_for(site.place, doubt.1, change.name.text(), class))
             or result.has(summary_for(verdict.method, doubt.1, class))
         }
       }
@@ -54,7 +54,7 @@ pub fn of(
 }
 
 // Returns the guesses about each figure. `doubts` has a list for each method.
-fn gather(doubts: [List<(Size, Size)>], built_on: [Set<Name>], usages: [Usage]) -> List<Guesses> {
+fn gather(doubts: [List<(Size, Size)>], built_on: [Reads], usages: [Usage]) -> List<Guesses> {
   // Many methods may lead to one site, whose changes are then only worked out once.
   var by_site = Map<Size, Set<Size>>()
   for more in doubts { add_doubts(edit by_site, more) }
@@ -69,18 +69,18 @@ fn gather(doubts: [List<(Size, Size)>], built_on: [Set<Name>], usages: [Usage]) 
   found
 }
 
-fn Guesses.add(edit self, at: Size, place: Place, changed: Set<Name>, reads: Set<Name>) {
-  for name in changed {
-    if not names.matters(name, reads) { continue }
+fn Guesses.add(edit self, at: Size, place: Place, changed: Set<Change>, reads: Reads) {
+  for change in changed {
+    if not names.matters(change, reads) { continue }
     @sites.add(at)
     if @are_too_many() { return }
-    @changes.add((place, name.text()))
+    @listed.add((place, change.name.text()))
   }
 }
 
 fn lines_for(found: Guesses, figure: Size, class: Class) -> List<Gap> {
-  sorted = found.changes.keys().sorted_by(change => change.1[..])
-  sorted.map(change => line_for(change.0, figure, change.1, class))
+  sorted = found.listed.keys().sorted_by(each => each.1[..])
+  sorted.map(each => line_for(each.0, figure, each.1, class))
 }
 
 // Returns a line for each method that leads to any of the guesses.
@@ -112,18 +112,18 @@ pub fn line_for(place: Place, figure: Size, name: Str, class: Class) -> Gap {
   Gap { place, text: "`{name}` changes here, and {class.figures[figure].name} may be built on it" }
 }
 
-// The site at this position changes the name, which may matter to the figure.
+// The site at this position makes the change, which may matter to the figure.
 pub spec fn is_guess(
   at: Size,
   figure: Size,
-  name: Name,
-  built_on: [Set<Name>],
+  change: Change,
+  built_on: [Reads],
   usages: [Usage],
 ) -> Bool {
   at < usages.size
-    and names.is_changed(name, at, :named, usages)
+    and names.is_changed(change, at, :named, usages)
     and built_on.get(figure) is some(reads)
-    and names.may_matter(name, reads)
+    and names.may_matter(change, reads)
 }
 
 fn add_doubts(edit doubts: Map<Size, Set<Size>>, more: [(Size, Size)]) {

@@ -14,9 +14,33 @@ pub fn Name.text(self) -> Text {
   }
 }
 
+// `is_on_self` says that it's written on the `self` of the function that it's in.
+pub data Change { name: Name, is_on_self: Bool }
+
+// The names that a figure may be built on. Those in `on_others` are read on other objects, or are
+// a module's variables. `with_own` adds the figure's own fields.
+pub data Reads { on_others: Set<Name>, with_own: Set<Name> }
+
+// A method that changes its own object's field answers for that itself. But anything other than
+// `self` may be the figure's object.
+pub spec fn may_matter(change: Change, reads: Reads) -> Bool {
+  may_be_read(change.name, if change.is_on_self { reads.on_others } else { reads.with_own })
+}
+
+// Returns whether the change may matter to a figure that reads these names.
+pub fn matters(change: Change, reads: Reads) -> Bool {
+  claim result == may_matter(change, reads)
+
+  if change.is_on_self {
+    is_among(change.name, reads.on_others)
+  } else {
+    is_among(change.name, reads.with_own)
+  }
+}
+
 // A computed name may be any name. Unknown code only sees a change to an attribute of what it's
 // given.
-pub spec fn may_matter(changed: Name, reads: Set<Name>) -> Bool {
+spec fn may_be_read(changed: Name, reads: Set<Name>) -> Bool {
   match changed {
     :called(name) => reads.has(:called(name)) or reads.has(:any_field)
     :attributes_of(name) => reads.has(:attributes_of(name)) and reads.has(:called(name))
@@ -24,9 +48,8 @@ pub spec fn may_matter(changed: Name, reads: Set<Name>) -> Bool {
   }
 }
 
-// Returns whether a change to `changed` may matter to code that reads these names.
-pub fn matters(changed: Name, reads: Set<Name>) -> Bool {
-  claim result == may_matter(changed, reads)
+fn is_among(changed: Name, reads: Set<Name>) -> Bool {
+  claim result == may_be_read(changed, reads)
 
   match changed {
     :called(_) => reads.has(changed) or reads.has(:any_field)
@@ -40,7 +63,7 @@ pub fn matters(changed: Name, reads: Set<Name>) -> Bool {
 // class's own code has a usage with a `site` for each change, and each call on another object.
 pub data Usage {
   reads: List<Name>,
-  changes: List<Name>,
+  changes: List<Change>,
   uses: List<Size>,
   implies: List<Size>,
   site: Site?,
@@ -80,21 +103,64 @@ pub spec fn is_read(name: Name, starts: [Size], links: Links, usages: [Usage]) -
   }
 }
 
-pub spec fn is_changed(name: Name, start: Size, links: Links, usages: [Usage]) -> Bool {
+spec fn is_own_field(name: Name, ingredients: Set<Ingredient>) -> Bool {
+  match name {
+    :called(text) => ingredients.has(:field(text))
+    :attributes_of(_) => false
+    :any_field => ingredients.has(:any_field)
+  }
+}
+
+pub spec fn are_reads_of(
+  reads: Reads,
+  starts: [Size],
+  ingredients: Set<Ingredient>,
+  links: Links,
+  usages: [Usage],
+) -> Bool {
+  every name: Name {
+    reads.on_others.has(name) == is_read(name, starts, links, usages)
+      and reads.with_own.has(name) == (reads.on_others.has(name) or is_own_field(name, ingredients))
+  }
+}
+
+pub spec fn is_changed(change: Change, start: Size, links: Links, usages: [Usage]) -> Bool {
   any at in 0..usages.size {
-    leads_to([start], at, links, usages) and usages[at].changes.has(name)
+    leads_to([start], at, links, usages) and usages[at].changes.has(change)
   }
 }
 
 // The method changes a name that matters, at the end of some chain of calls and special methods.
-pub spec fn may_change(method: Size, reads: Set<Name>, usages: [Usage]) -> Bool {
-  any name: Name {
-    is_changed(name, method, :named_or_implied, usages) and may_matter(name, reads)
+pub spec fn may_change(method: Size, reads: Reads, usages: [Usage]) -> Bool {
+  any change: Change {
+    is_changed(change, method, :named_or_implied, usages) and may_matter(change, reads)
   }
 }
 
+// Returns what a figure may be built on, given the usages and the ingredients that are behind it.
+pub fn reads_of(
+  starts: [Size],
+  ingredients: Set<Ingredient>,
+  links: Links,
+  usages: [Usage],
+) -> Reads {
+  claim are_reads_of(result, starts, ingredients, links, usages)
+
+  on_others = read_by(starts, links, usages)
+  var with_own = copy on_others
+  for ingredient in ingredients {
+    match ingredient {
+      :field(name) => with_own.add(:called(name))
+      :any_field => with_own.add(:any_field)
+      :figure(_) => {}
+    }
+  }
+
+  Reads { on_others, with_own }
+}
+
 // Returns the names that these usages read, however indirectly.
-pub fn read_by(starts: [Size], links: Links, usages: [Usage]) -> Set<Name> {
+fn read_by(starts: [Size], links: Links, usages: [Usage]) -> Set<Name> {
   claim every name: Name { result.has(name) == is_read(name, starts, links, usages) }
 
   var found = Set<Name>()
@@ -112,16 +178,18 @@ pub fn read_by(starts: [Size], links: Links, usages: [Usage]) -> Set<Name> {
   found
 }
 
-// Returns the names that this usage changes, however indirectly.
-pub fn changed_by(start: Size, links: Links, usages: [Usage]) -> Set<Name> {
-  claim every name: Name { result.has(name) == is_changed(name, start, links, usages) }
+// Returns the changes that this usage makes, however indirectly.
+pub fn changed_by(start: Size, links: Links, usages: [Usage]) -> Set<Change> {
+  claim every change: Change {
+    result.has(change) == is_changed(change, start, links, usages)
+  }
 
-  var found = Set<Name>()
+  var found = Set<Change>()
   reached = behind([start], links, usages)
   for at in reached {
-    invariant every name: Name {
-      found.has(name) == any i in 0..usages.size {
-        reached.has(i) and not _rest.has(i) and usages[i].changes.has(name)
+    invariant every change: Change {
+      found.has(change) == any i in 0..usages.size {
+        reached.has(i) and not _rest.has(i) and usages[i].changes.has(change)
       }
     }
 
@@ -165,16 +233,19 @@ fn behind(starts: [Size], links: Links, usages: [Usage]) -> Set<Size> {
 }
 
 // Returns the figures that a method may change. `built_on` has the names that each one reads.
-pub fn figures_changed_by(method: Size, built_on: [Set<Name>], usages: [Usage]) -> Set<Size> {
+pub fn figures_changed_by(method: Size, built_on: [Reads], usages: [Usage]) -> Set<Size> {
   claim every figure: Size {
     result.has(figure) == (figure < built_on.size and may_change(method, built_on[figure], usages))
   }
 
   var figures = Set<Size>()
-  if built_on.all(reads => reads.is_empty()) { return figures }
+  if built_on.all(reads => reads.on_others.is_empty() and reads.with_own.is_empty()) {
+    return figures
+  }
+
   changed = changed_by(method, :named_or_implied, usages)
   for figure, reads in built_on {
-    if changed.any(name => matters(name, reads)) { figures.add(figure) }
+    if changed.any(change => matters(change, reads)) { figures.add(figure) }
   }
 
   figures
@@ -183,14 +254,14 @@ pub fn figures_changed_by(method: Size, built_on: [Set<Name>], usages: [Usage]) 
 // Returns a method's usage, with those of its helpers and of their sites.
 pub fn own_code(method: Size, usages: [Usage]) -> Set<Size> {
   // Whatever the method changes, it changes in one of these, or through one of the sites.
-  claim every name: Name {
-    if is_changed(name, method, :named, usages) {
+  claim every change: Change {
+    if is_changed(change, method, :named, usages) {
       any at in result {
         usages.get(at) is some(usage)
           and if usage.site is none {
-            usage.changes.has(name)
+            usage.changes.has(change)
           } else {
-            is_changed(name, at, :named, usages)
+            is_changed(change, at, :named, usages)
           }
       }
     }

@@ -35,7 +35,7 @@ test "reading a name, or changing a copy or another name, doesn't count" {
     "found = list(x.rows); found.sort()",
     "found = x.rows; found += 1",
     "x.rows[0].note = 1",
-    "x.member = 1",
+    "x.other = 1",
   )
   expect guessed(plan("self.member.rows", statement)) == []
 }
@@ -68,10 +68,63 @@ test "an imported variable isn't taken for another module's function of the same
   expect guessed_in([("plan.py", code), ("other.py", "def rate(): 1")]) == ["5 rate -> total"]
 }
 
-test "the object's own fields don't go by names, however its helpers get at them" {
+test "the object's own fields only go by names off `self`, however its helpers get at them" {
   answer = each("self.rows", "self._rows()", "Plan._rows(self)", "rows_of(1, self)", "Plan.rows")
-  rest = "    def _rows(self): return self.rows\ndef rows_of(n, plan): return plan.rows"
-  expect guessed(plan(answer, "x.rows = 1", rest)) == []
+  rest = "    def _rows(self): return self.rows\ndef rows_of(n, plan): return plan.rows\n"
+    + "class Other:\n    def load(self): self.rows = 1"
+  expect guessed(plan(answer, "x.load()", rest)) == []
+  expect guessed(plan(answer, "x.rows = 1", rest)) == ["5 rows -> total"]
+}
+
+const spouse = """
+  class Spouse:
+      def all(self): return self.rows
+      def field(self, name): return getattr(self, name)
+      def set(self, name): setattr(self, name, 1)
+  def put(rows): rows.append(1)
+  """
+
+// A Plan whose figure reads its own rows, and whose method has another class run the statement.
+fn through_spouse(statement: Str) -> Text {
+  plan(
+    "len(self.rows)",
+    "x.go(x)",
+    "{spouse}\nclass Wife(Spouse):\n    def go(self, x): {statement}",
+  )
+}
+
+test "a change that's written on `self` doesn't count for a figure's own field" {
+  statement = each(
+    "self.rows = 1",
+    "me = self; del me.rows",
+    "self.rows[0].pop()",
+    "found = self.rows; found += [1]",
+    "put(self.rows)",
+    "self.all().pop()",
+    "super().all().pop()",
+    "Spouse.all(self).pop()",
+    "self.field('rows').pop()",
+    "x.set('rows')",
+    "x.set(x.name)",
+    "setattr(self, x, 1)",
+    "super().__setattr__('rows', 1)",
+    "vars(self).update(x)",
+    "self.__dict__ |= \{x: 1}",
+  )
+  expect guessed(through_spouse(statement)) == []
+}
+
+test "a change that's written on anything else does" {
+  statement = each(
+    "self.twin.rows = 1",
+    "self = x; self.rows = 1",
+    "type(self).rows = 1",
+    "put(x.rows)",
+    "x.all().pop()",
+    "x.field('rows').pop()",
+    "global rows; rows = 1",
+  )
+  expect guessed(through_spouse(statement)) == ["5 rows -> total"]
 }
 
 test "a figure is built on what's read by the figures behind it, and by methods of the names it uses" {
@@ -191,11 +244,15 @@ test "a name may be given in a string" {
 test "a computed name may be any name" {
   statement = each("setattr(self.q, x, 1)", "self.q.__dict__.update(x)", "delattr(x, x.name)")
   expect guessed(plan("self.p.end", statement)) == ["5 any field -> total"]
-  expect guessed(plan("self.end", statement)) == []
+  expect guessed(plan("self.end", statement)) == ["5 any field -> total"]
+  expect guessed(plan("1", statement)) == []
 
   answer = each("getattr(self.p, self.name)", "vars(self.p).values()", "asdict(self.p)")
   expect guessed(plan(answer, "x.note = 1")) == ["5 note -> total"]
-  expect guessed(plan("getattr(self, self.name)", "x.note = 1")) == []
+
+  own = "getattr(self, self.name)"
+  expect guessed(plan(own, "x.note = 1")) == ["5 note -> total"]
+  expect guessed(plan(own, "x.load()", "class Other:\n    def load(self): self.note = 1")) == []
 }
 
 test "a private method is followed if its caller's caller names it" {
@@ -230,11 +287,16 @@ test "the object's own special methods are helpers like any other" {
 test "setting an attribute changes the object that has it, if that's handed to unknown code" {
   statement = each("x.home.city = 1", "x.home.lines[0].pop()", "x.home.move()")
   rest = "def far(home): return distance(home)\nclass Home:\n    def move(self): self.city = 1"
-  answer =
-    each("distance(self.p.home)", "far(self.p.home)", "f'\{self.p.home}'", "self.p.home.dump()")
+  answer = each(
+    "distance(self.p.home)",
+    "far(self.p.home)",
+    "f'\{self.p.home}'",
+    "self.p.home.dump()",
+    "far(self.home)",
+  )
   expect guessed(plan(answer, statement, rest)) == ["5 home -> total"]
 
   other =
-    each("round(self.p.home.rent)", "far(self.p.home.rent)", "len(self.p.home)", "far(self.home)")
+    each("round(self.p.home.rent)", "far(self.p.home.rent)", "len(self.p.home)", "len(self.home)")
   expect guessed(plan(other, statement, rest)) == []
 }

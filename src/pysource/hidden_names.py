@@ -3,7 +3,7 @@ import ast
 from dataclasses import dataclass
 
 from . import library
-from .mentions import ANY_FIELD, Kind, Mentions, Parameter, Part, Reach, Touch, selected
+from .mentions import ANY_FIELD, Kind, Mentions, Reach, Touch, named, selected
 from .values import UNKNOWN, Constant, Value, any_of
 
 
@@ -18,24 +18,20 @@ def _text_of(value):
     return part.source if isinstance(part.source, str) and part.source != ANY_FIELD else None
 
 
-def _attributes_of(owner):
-    return Value(Attributes(owner), frozenset({(Part(ANY_FIELD), 0)}))
-
-
 class AllMentions(Mentions):
-    def is_receiver(self, value):
-        return value.exactly == Parameter(self.function.receiver)
+    def attributes_of(self, owner):
+        return Value(Attributes(owner), named(ANY_FIELD, self.is_self(owner)).parts)
 
     def computed(self, node, kind, base, key):
         """Reads or changes an attribute whose name isn't known here, though a caller may know it."""
         if self.function.name in ("__getattr__", "__getattribute__", "__setattr__", "__delattr__"):
             return UNKNOWN  # It's only passing on a name that's been counted.
         is_own_read = kind == Kind.READS and self.is_receiver(base)
-        for part in selected(UNKNOWN if is_own_read else key, Reach.NAMED):
+        for part in selected(UNKNOWN if is_own_read else key, Reach.NAMED, self.is_self(base)):
             self.touches.add(Touch(node, kind, part, base.exactly))
         if kind == Kind.CHANGES:
             self.touch_attributes(node, kind, base)
-        return Value(None, frozenset((part, 0) for part in selected(key, Reach.NAMED)))
+        return Value(None, frozenset((part, 0) for part in selected(key, Reach.NAMED, self.is_self(base))))
 
     def get_by_key(self, node, base, key, is_read=True):
         if name := _text_of(key):
@@ -55,7 +51,7 @@ class AllMentions(Mentions):
             self.computed(node, Kind.CHANGES, base, key)
 
     def attribute(self, node, base, name, is_read=True):
-        return _attributes_of(base) if name == "__dict__" else super().attribute(node, base, name, is_read)
+        return self.attributes_of(base) if name == "__dict__" else super().attribute(node, base, name, is_read)
 
     def set_attribute(self, node, base, name, value):
         self.call_special(node, base, "__setattr__")
@@ -94,9 +90,9 @@ class AllMentions(Mentions):
             case "delattr", [base, key]:
                 self.delete_by_key(node, base, key)
             case "vars", [base]:
-                return _attributes_of(base)
+                return self.attributes_of(base)
             case "globals", []:
-                return _attributes_of(UNKNOWN)
+                return self.attributes_of(UNKNOWN)
             case "asdict" | "astuple", [base]:
                 self.computed(node, Kind.READS, base, UNKNOWN)
             case "attrgetter" | "methodcaller", _:

@@ -32,6 +32,7 @@ class Part(NamedTuple):
     """An object, or something inside it."""
     source: object  # the name that it goes by, or the Parameter or the Call that gives it
     reach: Reach = Reach.ITSELF
+    is_on_self: bool = False  # true if that name is written, or that Call is made, on the function's `self`
 
 
 class Touch(NamedTuple):
@@ -70,36 +71,37 @@ def keys_of(name, function):
 
 def as_passed(part, function):
     """Returns a Part of a parameter with its keys in place of it, and None for any other Part."""
-    return Part(keys_of(part.source.name, function), part.reach) if isinstance(part.source, Parameter) else None
+    return part._replace(source=keys_of(part.source.name, function)) if isinstance(part.source, Parameter) else None
 
 
-def selected(value, reach):
-    """Returns the Parts that a value is, has inside it or names, as `reach` says."""
+def selected(value, reach, is_on_self=False):
+    """Returns the Parts that a value is, has inside it or names, as `reach` says. `is_on_self` is for a name."""
     if reach == Reach.ATTRIBUTES:
         return [part._replace(reach=reach) for part, _ in value.parts if part.reach != Reach.NAMED]
     if reach == Reach.NAMED:
         match value.exactly:
             case Constant(str(name)) if name.isprintable():
-                return [Part(name)]
+                return [Part(name, is_on_self=is_on_self)]
             case Parameter():
-                return [Part(value.exactly, Reach.NAMED)]
-        return [Part(ANY_FIELD)]
+                return [Part(value.exactly, Reach.NAMED, is_on_self)]
+        return [Part(ANY_FIELD, is_on_self=is_on_self)]
     return [part for part, depth in value.parts if depth == 0 or reach != Reach.ITSELF]
 
 
-def touched(value, kind, reach):
+def touched(value, kind, reach, is_on_self=False):
     """As `selected`, but reading all of `member.plan` isn't reading all of `member`."""
     if kind == Kind.READS and reach == Reach.ATTRIBUTES:
         value = Value(None, frozenset(each for each in value.parts if each[0].reach != reach))
-    return selected(value, reach)
+    return selected(value, reach, is_on_self)
 
 
-def _named(name):
-    return Value(None, frozenset({(Part(name), 0)}))
+def named(name, is_on_self=False):
+    return Value(None, frozenset({(Part(name, Reach.ITSELF, is_on_self), 0)}))
 
 
-def _given_by(source, exactly=None):
-    return Value(exactly, frozenset({(Part(source), 0), (Part(source, Reach.ITEM), 1)}))
+def _given_by(source, exactly=None, is_on_self=False):
+    parts = {(Part(source, Reach.ITSELF, is_on_self), 0), (Part(source, Reach.ITEM, is_on_self), 1)}
+    return Value(exactly, frozenset(parts))
 
 
 class Mentions(ExpressionWalker):
@@ -134,8 +136,16 @@ class Mentions(ExpressionWalker):
         results, self.results = self.results, outer
         return Value(None, any_of(results).parts)
 
+    def is_receiver(self, value):
+        return value.exactly == Parameter(self.function.receiver)
+
+    def is_self(self, value):
+        """A class isn't `self`, whether it's `cls` or it's `type(self)`, which has no parts."""
+        is_object = value.exactly == SUPER or (self.is_receiver(value) and bool(value.parts))
+        return is_object and "classmethod" not in self.function.decorators
+
     def touch(self, node, kind, name, base=UNKNOWN):
-        self.touches.add(Touch(node, kind, Part(name), base.exactly))
+        self.touches.add(Touch(node, kind, Part(name, Reach.ITSELF, self.is_self(base)), base.exactly))
 
     def touch_attributes(self, node, kind, value):
         self.touches.update(Touch(node, kind, part, value.exactly) for part in touched(value, kind, Reach.ATTRIBUTES))
@@ -149,7 +159,7 @@ class Mentions(ExpressionWalker):
         call = self.calls.setdefault((node, target, base.exactly), Call(node, target, base.exactly, is_implied))
         for key, value in ({0: base} | (arguments or {})).items():
             call.arguments[key] = call.arguments.get(key, value).merge(value)
-        return _given_by(call)
+        return _given_by(call, is_on_self=self.is_self(call.arguments[0]))
 
     # Variables
 
@@ -170,7 +180,7 @@ class Mentions(ExpressionWalker):
         name = module.original_name(node)
         if is_read:
             self.touch(node, Kind.READS, name)
-        return Value(constant_of(module.constants.get(node.id)).exactly, _named(name).parts)
+        return Value(constant_of(module.constants.get(node.id)).exactly, named(name).parts)
 
     def mention(self, node, definitions):
         for definition in definitions:
@@ -226,7 +236,7 @@ class Mentions(ExpressionWalker):
         if is_read:
             self.touch(node, Kind.READS, name, base)
         within = Value(None, frozenset((part, 0) for part in selected(base, Reach.ATTRIBUTES)))
-        return any_of([self.call(node, (name, "get"), base), _named(name), within])
+        return any_of([self.call(node, (name, "get"), base), named(name, self.is_self(base)), within])
 
     def set_attribute(self, node, base, name, value):
         self.touch(node, Kind.CHANGES, name, base)

@@ -44,7 +44,7 @@ class Sharing:
         mentions = self._mentions[function]
         for call in mentions.calls.values():
             for kind, part in self._effects[call.target]:
-                given = touched(call.given(part.source), kind, part.reach)
+                given = touched(call.given(part.source), kind, part.reach, part.is_on_self)
                 mentions.touches.update(Touch(call.node, kind, each, via=(call, part)) for each in given)
         for touch in [touch for touch in mentions.touches if isinstance(touch.part.source, Call)]:
             mentions.touches.update(touch._replace(part=part) for part in self._traced(touch.part))
@@ -66,6 +66,6 @@ class Sharing:
             part = pending.pop()
             if part not in found and isinstance(call := part.source, Call):
                 for each in selected(self._handed_back[call.target], part.reach):
-                    pending += selected(call.given(each.source), each.reach)
+                    pending += selected(call.given(each.source), each.reach, each.is_on_self and part.is_on_self)
             found.add(part)
         return found

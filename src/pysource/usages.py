@@ -43,6 +43,10 @@ def _name(part):
     return (stet.Name.attributes_of if part.reach == Reach.ATTRIBUTES else stet.Name.called)(part.source)
 
 
+def _for_any_name(part):
+    return Part(ANY_FIELD, is_on_self=part.is_on_self) if part.reach == Reach.NAMED else part
+
+
 class Usages:
     def __init__(self, project):
         self.project = project
@@ -69,16 +73,17 @@ class Usages:
 
     def _usage(self, pairs, calls, uses=(), site=None):
         """Each pair is a Kind and a Part, and the Calls are on other objects."""
-        names, uses, implies = {kind: set() for kind in Kind}, set(uses), set()
+        reads, changes, uses, implies = set(), set(), set(uses), set()
         for call in calls:
             (implies if call.is_implied else uses).add(self._position(self._other_code, call.target))
         for kind, part in pairs:
             if isinstance(part.source, Call):
-                uses.add(self._position(self._result, kind, part.source.target, part.reach))
+                is_on_self = kind == Kind.CHANGES and part.is_on_self
+                uses.add(self._position(self._result, kind, part.source.target, part.reach, is_on_self))
             elif not isinstance(part.source, Parameter):
-                names[kind].add(part)
-        reads, changes = ([_name(each) for each in names[kind]] for kind in Kind)
-        return stet.Usage(reads, changes, list(uses), list(implies), site)
+                (reads if kind == Kind.READS else changes).add(part)
+        changes = [stet.Change(_name(part), part.is_on_self) for part in changes]
+        return stet.Usage(list(map(_name, reads)), changes, list(uses), list(implies), site)
 
     def _own_code(self, code, statements, is_entry):
         mentions = self._sharing.mentions_in(code.function)
@@ -88,8 +93,7 @@ class Usages:
             touches, calls = ([each for each in found if each.node in nodes] for found in (touches, calls))
 
         if is_entry:  # A caller from outside may pass any name.
-            unknown = Part(ANY_FIELD)
-            touches = [each._replace(part=unknown) if each.part.reach == Reach.NAMED else each for each in touches]
+            touches = [each._replace(part=_for_any_name(each.part)) for each in touches]
 
         reads = [(each.kind, each.part) for each in touches if each.kind == Kind.READS and not code.is_own(each.base)]
         uses, implied = [], []
@@ -137,7 +141,9 @@ class Usages:
             calls += mentions.calls.values()
         return self._usage(pairs, calls)
 
-    def _result(self, kind, target, reach):
-        """What the target's functions return is read or changed."""
+    def _result(self, kind, target, reach, is_on_self):
+        """What the target's functions return is read or changed. Their `self` is only the caller's if they're
+        called on it."""
         results = [self._sharing.mentions_in(function).result for function in self.project.functions_for(target)]
-        return self._usage([(kind, part) for result in results for part in touched(result, kind, reach)], [])
+        parts = (part for result in results for part in touched(result, kind, reach))
+        return self._usage([(kind, part._replace(is_on_self=is_on_self and part.is_on_self)) for part in parts], [])
