@@ -367,7 +367,62 @@ def assign_N(target, name): setattr(target, name, 2)
         yield Case(numbered(code, at), Demand.MENTION, ("c.change(Period(c))",))
 
 
+def callers():
+    """Has each kind of caller make a change, and then count on each kind of member to clear, in each way."""
+    # The line that starts with @ is another method, for which the same clearing really is unnecessary.
+    members = [
+        ("def go_N(self): self.name = 1; CLEAR", "m.go_N()"),
+        ("def go_N(self): self.name = 1; self._drop_N()\ndef _drop_N(self): CLEAR\n@ self._drop_N()", "m.go_N()"),
+        ("def go_N(self): self.rename()\n@ CLEAR", "m.go_N()"),
+        ("def _go_N(self): CLEAR\n@ self._go_N()", "m._go_N()"),
+        ("def _go_N(self, name):\n    self.__dict__.pop(name, None)\n@ self._go_N('total')", "m._go_N('total')"),
+        ("def go_N(self, name): self._drop_N(name)\ndef _drop_N(self, name):\n    self.__dict__.pop(name, None)\n"
+         "@ self._drop_N('total')", "m.go_N('total')"),
+        ("def _go_N(self, is_full):\n    if is_full: self._drop_N()\ndef _drop_N(self): CLEAR\n"
+         "@ self._go_N(False); self._drop_N()", "m._go_N(True)"),
+        ("def _go_N(self, n): self.name = n; CLEAR\ngo_N = property(fset=_go_N)", "m.go_N = 1"),
+        ("def go_N(self): self.name = 1; CLEAR", "C.go_N(m)"),
+        ("def go_N(self): self.name = 1; CLEAR", "list(map(operator.methodcaller('go_N'), [m]))"),
+    ]
+    changes = ["p.rate = 2", "m.salary = 2", "p.set_N()", "setattr(p, name, 2)"]
+    ways = ["CALL", "tell_N(m)", "p.tell_N(m)", "(lambda: tell_N(m))()", "with Batch_N(m): pass"]
+    places = [
+        "def amend(p, m, name): BODY",
+        "class Office:\n    def amend(self, p, m, name): BODY\namend = Office().amend",
+        "class amend:\n    def __init__(self, p, m, name): BODY",
+        "class Officer(C):\n    def _amend(self, p, m, name): BODY\namend = Officer()._amend",
+    ]
+    rest = """
+class Plan:
+    rate = 1
+    def set_N(self): self.rate = 2
+    def tell_N(self, m): self._tell_N(m)
+    def _tell_N(self, m): CALL
+def tell_N(m): CALL
+"""
+    batch = """
+class Batch_N:
+    def __init__(self, m): self.m = m
+    def __enter__(self): pass
+    def __exit__(self, *_): m = self.m; CALL
+"""
+    steps = ("amend(c.plan, c, 'rate')",)
+    for at, ((member, call), change, way, place) in enumerate(itertools.product(members, changes, ways, places)):
+        code = define(
+            "class C",
+            "def __init__(self): self.salary, self.plan = 1, Plan()",
+            "@functools.cached_property", "def total(self): return self.salary * self.plan.rate",
+            member.replace("@", "def rename(self): self.name = 1;"),
+        )
+        code += rest + batch * ("Batch" in way)
+        code += re.sub(r"( *)(def .*): BODY", rf"\1\2:\n\1    {change}\n\1    {way}", place) + "\n"
+        code = numbered(code.replace("CALL", call), at)
+        yield Case(code.replace("CLEAR", CLEAR), Demand.SAFE_ADVICE, steps)
+    # This shows that the steps do harm once the clearing is gone.
+    yield Case(code.replace("CLEAR", "pass"), Demand.SAFE_ADVICE, steps)
+
+
 FAMILIES = [
     library_functions, local_collections, context_managers, callbacks, flags, members, the_object_itself,
-    unknown_code, perhaps_the_object, memos, old_looks, other_references,
+    unknown_code, perhaps_the_object, memos, old_looks, other_references, callers,
 ]
