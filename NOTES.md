@@ -5,9 +5,6 @@
   a generator expression, is taken to run whole, on the spot. So `for p in self._drain(): return p`
   passes if `_drain` only clears after its last `yield`. Assuming the worst at each `yield` would also
   fault the methods that use it all up, or that do the clearing for it.
-- **Is "a method" in the rule on names one of any class?** It's taken to be one of the figure's class
-  or its subclasses. So a clearing may be called unnecessary though another class's method makes a
-  change and then calls the method that clears.
 
 ## Rules that must always hold
 1. A change makes every figure that's built on it stale, however indirectly.
@@ -17,7 +14,8 @@
 5. Taking out all the clearings that are called unnecessary for a method never leaves a figure stale,
    within the limits that README.md gives.
 6. The code that's checked is never run or changed, and a file that can't be read never passes.
-7. No clearing of a figure is called unnecessary for a method that may change it, going by names.
+7. No clearing of a figure is called unnecessary for a method that may change it, going by names. Nor
+   is one in a method that's called on another object by any function that may change it.
 8. A method that may change a figure, and never clears it, is always mentioned in the report, however
    many guesses there are.
 9. Guesses from names never alter the tables, the paths that forget or the exit code.
@@ -103,6 +101,11 @@ Going by names
   `__lt__`, stops a clearing from being called unnecessary. It doesn't give a line.
 - A guess that several methods lead to counts once toward a figure's 20.
 - On one line, the guesses come after the other things that aren't followed, in the order of the figures.
+- A caller that counts on a method may be a constructor, and may call before it changes. The method
+  may be private, or a property's setter. If it has parameters, it's taken to run any clearing in its
+  helpers, whatever it's passed.
+- A line that several methods of a class need is to be kept for the first that such a caller counts on,
+  if there is one.
 - A line that another class needs is to be kept "for Officer.pay". That class's constructor needs it
   if it would leave the figure stale with none of its clearings.
 

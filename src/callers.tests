@@ -1,5 +1,5 @@
 // Clearings that a caller counts on, after it has made a change itself.
-import ./samples { printed }
+import ./samples { gaps, printed, unnecessary }
 
 test "a clearing is needed if the method's caller changes what the figure reads" {
   code = """
@@ -105,4 +105,74 @@ test "a line is kept for a method that such a caller leads to, however indirectl
     1 remembered figure in 1 class: 0 methods forget, 2 clearings are unnecessary.
 
     """
+}
+
+// A class whose benefit reads its salary and its plan's rate. Both `touch` and `rename` clear it on
+// line 4, and change nothing that it's built on.
+fn with_caller(rest: Str) -> Text {
+  code = """
+    class Member:
+        @cached_property
+        def benefit(self): return self.salary * self.plan.rate
+        def _reset(self): del self.benefit
+        def rename(self): self.name = 1; self._reset()
+        def touch(self): self.count += 1; self._reset()
+    """
+  "{code}\n{rest}"
+}
+
+const none_needed: List<Text> = ["rename: 4 benefit, unaffected", "touch: 4 benefit, unaffected"]
+
+test "a caller may be any function, and make its change or its call through others" {
+  caller = each(
+    "def f(p, m): p.rate = 1; m.touch()",
+    "def f(m): m.touch(); m.salary = 1",
+    "def f(p, m): g(p); h(m)\ndef g(p): p.rate = 1\ndef h(m): return m.touch",
+    "class Plan:\n    def _f(self): self.rate = 1; self.g()\n    def g(self): self.m.touch()",
+    "class A:\n    def __init__(self, m): m.touch()\n"
+      + "class B(A):\n    def __init__(self, m): m.salary = 1; super().__init__(m)",
+  )
+  expect unnecessary(with_caller(caller)) == ["rename: 4 benefit, unaffected, for touch"]
+}
+
+test "nothing is kept unless one function leads to both a change and a call on another object" {
+  caller = each(
+    "def f(p, m): p.title = 1; m.touch()",
+    "def f(p): p.rate = 1\ndef g(m): m.touch()",
+    "class A:\n    def f(self, p): p.rate = 1\nclass B:\n    def f(self, m): m.touch()",
+    "class Plan:\n    def f(self): self.rate = 1; self.touch(); super().touch()",
+    "class Plan:\n    def f(self): self.rate = 1; Member.touch(self)",
+    "class Payroll:\n    def f(self, m): self.salary = 1; m.touch()",
+  )
+  expect unnecessary(with_caller(caller)) == none_needed
+}
+
+test "a line is kept for a private method that's called, ahead of any other that needs it" {
+  rest = "    def pay(self): self.salary = 1; self._reset()\ndef f(p, m): p.rate = 1; m._reset()"
+  expect unnecessary(with_caller(rest)) == none_needed.map(entry => "{entry}, for _reset")
+}
+
+test "only the figures that the caller may change are kept, and nothing is mentioned" {
+  code = """
+    class Member:
+        @cached_property
+        def benefit(self): return self.salary
+        @cached_property
+        def years(self): return self.left
+        def touch(self):
+            self.count += 1
+            del self.benefit
+            del self.years
+        def log(self): self.count += 1
+    def f(m): m.salary = 1; m.touch(); m.log()
+    """
+  expect unnecessary(code) == ["touch: 9 years, unaffected"] and gaps(code) == []
+}
+
+test "a line is kept if a caller counts on it for a subclass" {
+  rest = "class Officer(Member):\n    @cached_property\n    def benefit(self): return self.grade\n"
+    + "def f(m): m.grade = 1; m.touch()"
+  expect unnecessary(with_caller(rest))
+    == none_needed.map(entry => "{entry}, for Officer.touch")
+      + ["rename: 4 benefit, unaffected, for touch"]
 }

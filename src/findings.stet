@@ -1,6 +1,7 @@
 // Checks each method of a class against each of its figures.
 part proofs/findings
 
+import ./callers
 import ./faults { Faults, entry_of }
 import ./flow { Node }
 import ./gaps
@@ -19,12 +20,14 @@ import ./watch { Watch }
 pub data Verdict { method: Method, faults: Faults, unnecessary: List<Spare>, may_change: Set<Size> }
 
 // `built_on` has an item for each of the class's figures, and `verdicts` for each of its methods.
+// `counted_on` has for each of its callees the figures that some caller of it may change.
 // `to_keep` names a method that can't spare a line, by the line and the figure that it's listed
 // for.
 pub type Findings {
   pub readonly class: Class,
   pub readonly built_on: List<Ingredients>,
   pub readonly verdicts: List<Verdict>,
+  pub readonly counted_on: List<Set<Size>>,
   pub readonly gaps: List<Gap>,
   pub readonly to_keep: Map<(Place, Size), Text> = Map(),
   pub readonly nodes: ProofOnly<List<Node>>,
@@ -230,6 +233,8 @@ fn note_class(edit needed: Needs, class: Size, found: Findings, nodes: [Node]) {
   proved require identical(nodes, found.nodes)
   claim needed.includes(old needed) and has_all_needs(needed, class, found)
 
+  // These come first, so that a line is said to be kept for the method that's called.
+  callers.note_needs(edit needed, class, found.class.callees, found.counted_on, nodes)
   watches = watches_of(found.built_on)
   for at, verdict in found.verdicts {
     spec before = needed
@@ -294,8 +299,18 @@ fn of_class(class: Class, nodes: [Node], usages: [Usage]) -> Findings {
   built_on = ingredients_of(class, nodes)
   watches = watches_of(built_on)
   implied = names_behind(class, watches, :named_or_implied, usages)
+  counted_on =
+    class.callees.map(callee => names.figures_changed_by(callee.callers, implied, usages))
   verdicts = class.methods.map(method => {
-    judge(method, class, nodes, watches, names.figures_changed_by(method.usage, implied, usages))
+    may_change = names.figures_changed_by(method.usage, implied, usages)
+    judge(
+      method,
+      class,
+      nodes,
+      watches,
+      may_change,
+      callers.figures_for(method, class.callees, counted_on),
+    )
   })
 
   guessed = guesses.of(class, verdicts, nodes, names_behind(class, watches, :named, usages), usages)
@@ -303,6 +318,7 @@ fn of_class(class: Class, nodes: [Node], usages: [Usage]) -> Findings {
     class,
     built_on,
     verdicts,
+    counted_on,
     gaps: gaps.of(class, nodes, watches, guessed),
     nodes: proof_only(nodes),
     watches: proof_only(watches),
@@ -369,6 +385,7 @@ fn judge(
   nodes: [Node],
   watches: [Watch],
   take may_change: Set<Size>,
+  counted_on: Set<Size>,
 ) -> Verdict {
   proved require watch.are_whole(watches)
   claim result.method == method
@@ -377,7 +394,7 @@ fn judge(
   claim identical(result.may_change, old may_change)
 
   found = faults.of(method, class, nodes, watches)
-  unnecessary = spare.of(method, nodes, watches, found.forgets, may_change)
+  unnecessary = spare.of(method, nodes, watches, found.forgets, may_change.union(counted_on))
   Verdict { method, faults: found, unnecessary, may_change }
 }
 

@@ -2,8 +2,9 @@
 import ./outline { Class }
 import ./steps { Place }
 
-// A method `changes` what's behind the figure, if only going by names. A clearing is `not_judged`
-// in a method that only clears, for example, or in a constructor that has nothing to clear yet.
+// A method or its caller `changes` what's behind the figure, if only going by names. A clearing is
+// `not_judged` in a method that only clears, for example, or in a constructor that has nothing to
+// clear yet.
 pub type Reason = changes | not_judged
 
 // A method that runs a line, and can't spare its clearing of the figure.

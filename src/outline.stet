@@ -13,6 +13,11 @@ pub data Figure { name: Text, kept_by: Text, calculations: List<Size>, usages: L
 // one in the outline's.
 pub data Method { name: Text, routine: Size, usage: Size, is_constructor: Bool }
 
+// A member that clears something, and that other code may call by its name, even if it's private.
+// `routines` lead to all of its clearings. `callers` is the position of a usage that leads to each
+// function which calls it on something other than `self`, however indirectly.
+pub data Callee { name: Text, routines: List<Size>, callers: Size }
+
 // Something that the check doesn't follow, and that a reader should look at.
 pub data Gap { place: Place, text: Text }
 
@@ -25,6 +30,7 @@ pub data Class {
   place: Place,
   figures: List<Figure>,
   methods: List<Method>,
+  callees: List<Callee>,
   routines: List<Routine>,
   joint_clearings: List<JointClearing>,
   gaps: List<Gap>,

@@ -41,20 +41,21 @@ pub spec fn is_safe_advice(
   }
 }
 
-// Returns the method's unnecessary clearings, in the order of their lines.
+// Returns the method's unnecessary clearings, in the order of their lines. It leaves out those of
+// the figures `in_doubt`, which the method or a caller may change, going by names.
 pub fn of(
   method: Method,
   nodes: [Node],
   watches: [Watch],
   forgets: [Size],
-  may_change: Set<Size>,
+  in_doubt: Set<Size>,
 ) -> List<Spare> {
   proved require watch.are_whole(watches)
     and faults.forgets_exactly(forgets, method, nodes, watches)
   claim every clearing in result {
     clearing.figure < watches.size
       and not forgets.has(clearing.figure)
-      and not may_change.has(clearing.figure)
+      and not in_doubt.has(clearing.figure)
   }
 
   claim every watched in watches {
@@ -68,14 +69,14 @@ pub fn of(
     invariant every clearing in unnecessary {
       clearing.figure < figure
         and not forgets.has(clearing.figure)
-        and not may_change.has(clearing.figure)
+        and not in_doubt.has(clearing.figure)
     }
 
     invariant every i in 0..watches.size {
       forgets.has(i) or is_safe_advice(unnecessary, method, nodes, watches[i])
     }
 
-    if is_judged and not forgets.has(figure) and not may_change.has(figure) {
+    if is_judged and not forgets.has(figure) and not in_doubt.has(figure) {
       unnecessary.append(spare_in(reached, method, nodes, watched))
     }
   }

@@ -135,6 +135,7 @@ class Walker(LibraryWalker):
         bound = (closure.captured() if closure else {}) | bound
 
         self.outdate_looks()
+        self.tracer.helpers.setdefault(self.function, set()).add(function)
         in_progress.append((node, function))
         self.failure_count += 1
         if function.is_context_manager and self.entering and self.entering[0] is node and not is_repeated:
@@ -195,7 +196,6 @@ class Walker(LibraryWalker):
                     self.exit(node, way)
             copies.append(steps)
         self.steps.append(Step.choice(copies))
-        self.tracer.followed.add(function)
         return UNKNOWN
 
     def with_body(self, way, ways, run_body):

@@ -34,13 +34,13 @@ class Neighbors:
         changers = {field: f"{f.owner.name}.{name}" for name, f in functions.items() for field in changes[name]}
         self._changers |= changers
         for name in functions:
-            behind = _closure(name, uses)
+            behind = closure(name, uses)
             self._changes_itself[name].add(any(changes.get(each) for each in behind))
             if changed := sorted(behind & changers.keys()):
                 self._changers[name] = changers[changed[0]]
 
 
-def _closure(start, uses):
+def closure(start, uses):
     found, pending = {start}, [start]
     while pending:
         new = uses.get(pending.pop(), set()) - found

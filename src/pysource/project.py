@@ -13,6 +13,8 @@ PLAIN_BASES = {"object", "ABC", "Generic", "Protocol"}
 class Project:
     def __init__(self, modules):
         self.classes = [cls for module in modules for cls in module.classes]
+        self.functions = [each for module in modules for each in module.functions]
+        self.functions += [each for cls in self.classes for each in cls.members.values()]
         self._definitions = {}
         for module in modules:
             for definition in [*module.classes, *module.functions]:

@@ -13,19 +13,25 @@ from .values import UNKNOWN, Value
 class Sharing:
     def __init__(self, project):
         self.project = project
-        self._mentions = {}
+        self._walked = {}
+        self._mentions = {}  # just those whose calls are followed
         self._targets = defaultdict(set)  # by the function
         # The rest are by the target. Their Parts are as `as_passed` gives them.
         self._callers = {}
         self._handed_back = defaultdict(lambda: UNKNOWN)  # what the result shares with the parameters
         self._effects = defaultdict(set)  # pairs of a Kind and a Part
 
+    def walk(self, function):
+        """Returns the function's Mentions, which may not yet have what its callees do."""
+        if function not in self._walked:
+            self._walked[function] = AllMentions(function, self.project)
+        return self._walked[function]
+
     def mentions_in(self, function):
         """Returns the function's Mentions, with a Touch for each that a callee does to an argument."""
         pending = [] if function in self._mentions else [function]
         for each in pending:
-            if each not in self._mentions:
-                self._mentions[each] = AllMentions(each, self.project)
+            self._mentions[each] = self.walk(each)
             for call in self._mentions[each].calls.values():
                 if call.target not in self._callers:
                     self._callers[call.target] = set()

@@ -100,6 +100,7 @@ class StoreWalker(ExpressionWalker):
     def clear(self, node, figure):
         self.act(node, Action.clears(figure.index))
         self.tracer.cleared_at.setdefault((self.function.module.file, node), set()).add(figure.index)
+        self.tracer.clearers.add(self.function)
         if figure.is_standalone:
             self.change(node, Ingredient.figure(figure.index))
 

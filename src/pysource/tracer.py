@@ -7,8 +7,13 @@ import stet
 from .calls import Walker
 from .classes import Function
 from .gaps import gaps_in
+from .neighbors import closure
 from .syntax import definition_of, local_names
 from .values import UNKNOWN, Closure, Constant, Owner, Slot, Value, any_of, constant_of, from_outside
+
+
+def _name_of(function, role):
+    return function.name if role == "get" else f"{function.name} ({role})"
 
 
 class Tracer:
@@ -21,7 +26,9 @@ class Tracer:
         self.results = []  # what each routine returns
         self.left_behind = {}  # the parts that a closure's routine adds to the variables around it
         self.calls_in_progress = []  # pairs of a call's node and its function
-        self.followed = set()  # the functions that have been walked
+        self.followed = {}  # the functions that have been walked, each with the positions of its routines
+        self.helpers = {}  # the functions that each one calls, even in a branch that a constant rules out
+        self.clearers = set()  # the functions that a clearing is written in
         self.found_at = {}  # the class's functions that each node has been seen to look up
         self.changed_at = {}  # the ingredients that each node changes
         self.cleared_at = {}  # the figures that each node clears, by its file and the node
@@ -61,7 +68,7 @@ class Tracer:
         self._positions[key] = position = len(self._routines)
         self._routines.append(None)
         self.results.append(UNKNOWN)
-        self.followed.add(function)
+        self.followed.setdefault(function, []).append(position)
         walker = Walker(self, function, bound)
         walker.is_entry = is_entry
         if (figure := self.figure_of(function)) and len(function.parameters) == 1:
@@ -122,11 +129,22 @@ class Tracer:
         # Callers come first, so that their helpers have been followed by the time they come up.
         for function in sorted(members, key=lambda f: (f.is_private, f.name in mentioned)):
             if not function.is_private or function not in self.followed or self.figure_of(function):
-                name = function.name if members[function] == "get" else f"{function.name} ({members[function]})"
-                self._add_method(function, name, from_outside(function))
+                self._add_method(function, _name_of(function, members[function]), from_outside(function))
+        return [self._methods[function] for function in sorted(self._methods, key=self._order_of)]
 
-        ranks = {cls: -at for at, cls in enumerate(self.family.lineage)}
-        return [self._methods[f] for f in sorted(self._methods, key=lambda f: (ranks.get(f.owner, 1), f.node.lineno))]
+    def _order_of(self, function):
+        lineage = self.family.lineage
+        return -lineage.index(function.owner) if function.owner in lineage else 1, function.node.lineno
+
+    def _callees(self):
+        """Yields the members that lead to a clearing. The methods have to have been walked."""
+        for key, function in sorted(self.family.members.items(), key=lambda member: self._order_of(member[1])):
+            behind = closure(function, self.helpers)
+            if not behind.isdisjoint(self.clearers):
+                # A caller may pass constants that the class's own calls don't, and so reach any helper's clearing.
+                reached = behind if len(function.parameters) > 1 else [function]
+                routines = sorted(routine for each in reached for routine in self.followed[each])
+                yield stet.Callee(_name_of(function, key[1]), routines, self.usages.of_callers(key))
 
     def _describe_figure(self, figure):
         routines = [self.routine(each, from_outside(each), statements) for each, statements in figure.calculations]
@@ -142,4 +160,5 @@ class Tracer:
             stet.JointClearing(stet.Place(file, node.lineno), list(cleared))
             for (file, node), cleared in self.cleared_at.items() if len(cleared) > 1
         ]
-        return stet.Class(cls.name, place, figures, methods, self._routines, joint_clearings, self._gaps)
+        callees = list(self._callees()) if self.clearers else []
+        return stet.Class(cls.name, place, figures, methods, callees, self._routines, joint_clearings, self._gaps)

@@ -1,9 +1,11 @@
 """Links the functions in the files by the names that they use, into the Usages of names.stet."""
 import ast
+from functools import cached_property
 from typing import NamedTuple
 
 import stet
 
+from .callers import Callers
 from .classes import Class, Function
 from .mentions import ANY_FIELD, SUPER, Call, Kind, Parameter, Part, Reach, as_passed, keys_of, touched
 from .sharing import Sharing
@@ -60,6 +62,11 @@ class Usages:
         statements = statements or function.node.body
         part = None if statements is outer.node.body else tuple(statements)
         return self._position(self._own_code, OwnCode(tracer, outer, outer.receiver), part, True)
+
+    def of_callers(self, target):
+        """Returns the position of a Usage that leads to each function which calls the target on something other
+        than `self`, however indirectly."""
+        return self._position(self._callers_on_others, target)
 
     def build(self):
         # Building one may add more to the list.
@@ -147,3 +154,22 @@ class Usages:
         results = [self._sharing.mentions_in(function).result for function in self.project.functions_for(target)]
         parts = (part for result in results for part in touched(result, kind, reach))
         return self._usage([(kind, part._replace(is_on_self=is_on_self and part.is_on_self)) for part in parts], [])
+
+    # These lead up from a member to its callers, and from each of those down to all that it may change.
+
+    @cached_property
+    def _callers(self):
+        return Callers(self.project, self._sharing.walk)
+
+    def _callers_on_others(self, target):
+        return self._usage([], [], [self._position(self._caller, each) for each in self._callers.on_others[target]])
+
+    def _all_callers(self, target):
+        return self._usage([], [], [self._position(self._caller, each) for each in self._callers.of[target]])
+
+    def _caller(self, function):
+        # Its own caller may be outside the files, and pass any name.
+        touches = self._sharing.mentions_in(function).touches
+        computed = [(each.kind, _for_any_name(each.part)) for each in touches if each.part.reach == Reach.NAMED]
+        above = [self._position(self._all_callers, target) for target in self._callers.targets[function]]
+        return self._usage(computed, [], [self._position(self._other_code, function), *above])
