@@ -97,6 +97,32 @@ def context_managers():
         yield Case(code, Demand.EXACT, ("with contextlib.suppress(ValueError): c.change(coin)",))
 
 
+def generators():
+    """Stops each kind of generator in each way, with a change and a clearing in each two places in and after it."""
+    def manager(*body):
+        return "@contextlib.contextmanager\n" + define("def _editing(self)", *body)
+
+    inside_with = ["A", "with self._editing(): yield", "D"]
+    shapes = [
+        (["A", "yield", "B", "yield", "D"], ""),
+        (["for _ in ['once']:", "    A", "    yield", "    B", "D"], ""),
+        (["A", "try: yield; B", "finally: D"], ""),
+        (["A", "yield from [1]", "B", "yield", "D"], ""),
+        (["A", "yield from self._inner()", "D"], define("def _inner(self)", "yield", "B")),
+        (inside_with, manager("yield", "B")),
+        (inside_with, manager("try: yield", "finally: B")),
+    ]
+    homes = [("def _steps(self)", "self._steps()"), ("def steps(self)", "steps(self)")]
+    stops = ["next(@)", "for _ in @: break", "list(itertools.islice(@, 1))", "g = @; next(g); g.close()", "list(@)"]
+    places = itertools.permutations("ABDE", 2)
+    for (body, helper), (signature, call), stop, (changed, cleared) in itertools.product(shapes, homes, stops, places):
+        generator, change = define(signature, *body), define("def change(self)", stop.replace("@", call), "E")
+        is_method = call.startswith("self")
+        code = with_rows(helper, change, generator * is_method) + generator * (not is_method) + "\n"
+        parts = {changed: "self.rows = [2]", cleared: CLEAR}
+        yield Case(re.sub(r"\b[ABDE]\b", lambda place: parts.get(place[0], "pass"), code), Demand.REPORT)
+
+
 def callbacks():
     """Lets each kind of function out of a method in each way. The caller runs it later."""
     makers = ["def f(): @", "f = lambda: @", "def g(n): @\nf = functools.partial(g, 1)", "f = self._made()",
@@ -423,6 +449,6 @@ class Batch_N:
 
 
 FAMILIES = [
-    library_functions, local_collections, context_managers, callbacks, flags, members, the_object_itself,
-    unknown_code, perhaps_the_object, memos, old_looks, other_references, callers,
+    library_functions, local_collections, context_managers, generators, callbacks, flags, members,
+    the_object_itself, unknown_code, perhaps_the_object, memos, old_looks, other_references, callers,
 ]
