@@ -1,10 +1,10 @@
 # Notes
 
 ## Open questions
-- **Should a generator be followed as it's used, and not where it's called?** A helper's generator, or
-  a generator expression, is taken to run whole, on the spot. So `for p in self._drain(): return p`
-  passes if `_drain` only clears after its last `yield`. Assuming the worst at each `yield` would also
-  fault the methods that use it all up, or that do the clearing for it.
+- **Should a generator that stops inside `with self._editing():` count that manager's clearing?** The
+  ticket says to treat the stop as a `return`, which would run the manager to its end. But Python closes
+  a generator by an exception, so the figure really is left stale unless the clearing is in a `finally`.
+  Rule 2 below wins, and such a method is faulted.
 
 ## Rules that must always hold
 1. A change makes every figure that's built on it stale, however indirectly.
@@ -35,7 +35,9 @@ Paths
 - `raise NotImplementedError` stands for a subclass's code, and counts as a return.
 - For each change and figure, one short path is shown to each `return` or `raise`, and to each line
   that's the first to use the stale figure. Exceptions that come out of helpers share one path.
-- A helper's generator runs where it's called.
+- A helper's generator runs where it's called, and may stop at any `yield` as if it returned there. Its
+  `finally` still runs, but no `except` does, and its caller goes on. That can fault a caller which uses
+  it all up. A context manager doesn't stop at its `yield`.
 - A context manager that isn't the class's own isn't taken to catch anything, apart from `suppress`.
 - A function that's passed to unknown code, as to `map`, may be given the other arguments or their items.
 - A method or a closure is checked on its own, even if it's private, if it's kept as a callback or

@@ -229,6 +229,11 @@ class Walker(LibraryWalker):
             self.act(node, Action.yields)
             self.act(node, Action.may_change(Ingredient.any_field, None))
             self.may_fail(node)
+        elif not self.function.is_context_manager:
+            # Its caller may never ask for more. Python then closes it by an exception, which a `finally` sees,
+            # but which skips the rest of any context manager that it's in.
+            with self.optional():
+                self.end(node, Ending.returns)
         return UNKNOWN
 
     evaluate_YieldFrom = evaluate_Yield
