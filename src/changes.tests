@@ -1,5 +1,5 @@
 // What counts as changing a field.
-import ./samples { built_on, changes, forgets, member, method, unnecessary }
+import ./samples { built_on, changes, forgets, member, method, printed, unnecessary }
 
 test "a change must clear every figure that's built on it, and no other" {
   expect changes(method("self.hired = x")) == ["f: hired -> years, benefit"]
@@ -192,4 +192,37 @@ test "an item is still the field's after it's been sorted into a local group" {
   body = "groups = new()\nfor p in self.periods: {filing}\n"
   expect changes(method("{body}groups[x][0].end = x")) == ["f: periods -> years, benefit"]
   expect changes(method("{body}groups[x].sort()")) == []
+}
+
+test "a list that's passed by keyword is changed all the same" {
+  code = """
+    from bisect import insort
+    from functools import cached_property
+
+
+    class Member:
+        @cached_property
+        def years(self):
+            return sum(self.periods)
+
+        def add(self, period):
+            insort(a=self.periods, x=period)
+    """
+  expect printed("member.py", code) == """
+    Member (member.py:5)
+
+      Figure  Kept by           Built on  And through those
+      years   @cached_property  periods
+
+      Method  Changes  At       Must clear  Forgets
+      add     periods  line 11  years       years
+
+      Paths that forget
+        add leaves years stale:
+          line 11  changes periods
+          line 11  add returns
+
+    1 remembered figure in 1 class: 1 method forgets, 0 clearings are unnecessary.
+
+    """
 }
