@@ -1,6 +1,8 @@
 """The families of cases for every_way.py. Each case defines a class C, whose figure is `total`."""
 import contextlib
+import inspect
 import itertools
+import keyword
 import re
 import textwrap
 from enum import Enum
@@ -39,6 +41,20 @@ def numbered(code, number):
     return code.replace("_N", f"_{number}")
 
 
+def spellings(function, given):
+    """Yields the arguments as they are, and then with the last ones given by keyword, in each way."""
+    yield given
+    try:
+        parameters = list(inspect.signature(function).parameters)
+    except (TypeError, ValueError):
+        parameters = ["iterable"]  # Python doesn't say, and this is the usual name.
+    values = given.split(", ")
+    for first in range(len(values)) if len(values) <= len(parameters) else ():
+        keywords = [f"{name}={value}" for name, value in zip(parameters[first:], values[first:])]
+        yield ", ".join([*values[:first], *reversed(keywords)])
+        yield ", ".join([*values[:first], f"**dict({', '.join(keywords)})"])
+
+
 def library_functions():
     """Finds each call in these modules that changes a list, or hands back a part of one."""
     names = {}
@@ -46,13 +62,15 @@ def library_functions():
     modules = ["bisect", "builtins", "collections", "copy", "heapq", "itertools", "operator", "random"]
     with_effects = {"breakpoint", "copyright", "credits", "exit", "help", "input", "license", "open", "print", "quit"}
     functions = [f"{module}.{name}" for module in modules for name in dir(names[module])
-                 if not name.startswith("_") and name not in with_effects]
+                 if not name.startswith("_") and name not in with_effects and not keyword.iskeyword(name)]
     arguments = ["@", "@, 0", "@, 1", "1, @", "@, [[2]]", "[], @", "@, []", "@, 0, [2]", "bool, @", "callable, @",
                  "operator.add, @", "dict(enumerate(@))"]
     uses = ["$", "$.append(2)", "next(iter($)).append(2)", "next(iter(next(iter($)))).append(2)", "$[0].append(2)"]
     functions += ["itertools.chain.from_iterable", "functools.reduce"]
-    for function, given, use in itertools.product(functions, arguments, uses):
-        statement = use.replace("$", f"{function}({given})")
+    calls = [f"{function}({spelled})" for function, given in itertools.product(functions, arguments)
+             for spelled in spellings(eval(function, names), given)]
+    for call, use in itertools.product(calls, uses):
+        statement = use.replace("$", call)
         names["rows"] = [[[1]]]
         try:
             exec(statement.replace("@", "rows"), names)
@@ -60,6 +78,8 @@ def library_functions():
             continue
         if names["rows"] != [[[1]]]:
             yield Case(with_rows(define("def change(self)", statement.replace("@", "self.rows"))), Demand.REPORT)
+            elsewhere = with_rows(define("def change(self, m)", statement.replace("@", "m.rows")))
+            yield Case(elsewhere, Demand.MENTION, ("c.change(c)",))
 
 
 def local_collections():
@@ -68,7 +88,8 @@ def local_collections():
               ("collections.defaultdict(list)", "box[0]"), ("[{0: []}]", "box[0][0]"),
               ("collections.UserList()", "box.data")]
     puts = ["$.append(@)", "$.insert(0, @)", "$.extend([@])", "$[:] = [@]", "$.append(0); $[0] = @", "$ += [@]",
-            "heapq.heappush($, @)", "bisect.insort($, @)", "list.append($, @)"]
+            "heapq.heappush($, @)", "bisect.insort($, @)", "list.append($, @)", "bisect.insort($, x=@)",
+            "bisect.insort(x=@, a=$)"]
     for (start, place), put in itertools.product(places, puts):
         if not (place.endswith(")") and "+=" in put):
             filling = [f"box = {start}", put.replace("$", place).replace("@", "self.rows[0]")]
