@@ -62,6 +62,8 @@ Changes and clearings
 - `add = self.rows.append` is a change, and so is each call of `add`.
 - An item that's popped from a copy of a field is still the field's. A copy that goes through
   `enumerate`, `zip` or `items`, or is nested four deep, may be taken for the field itself.
+- A library function's argument counts the same by keyword as by position. If it's left to `**given`,
+  it may be anything in `given`.
 - What a function of itertools, heapq, operator, random or collections returns may hold the items of
   its arguments. What other code outside the files returns is taken to be new.
 - A change through a variable that's only sometimes `self`, as in `m = other or self`, is treated like

@@ -226,3 +226,23 @@ test "a list that's passed by keyword is changed all the same" {
 
     """
 }
+
+test "each way of passing a list by keyword counts, but not passing it for another parameter" {
+  statement = each(
+    "random.shuffle(x=self.periods)",
+    "bisect.insort_left(x=x, a=self.periods)",
+    "heappush(heap=self.periods, item=x)",
+    "insort(**\{'a': self.periods, 'x': x})",
+    "insort(a=self.periods, **x)",
+    "random.choice(seq=self.periods).end = x",
+    "box = UserList(); box.append(item=self.periods); box[0].pop()",
+  )
+  expect changes(method(statement)) == ["f: periods -> years, benefit"]
+
+  other = each(
+    "insort(a=x, x=self.periods)",
+    "insort(x, x=self.periods)",
+    "insort(x, 1, key=self.periods.index)",
+  )
+  expect changes(method(other)) == []
+}

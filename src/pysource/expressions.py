@@ -7,7 +7,7 @@ from stet import Action, Ingredient
 
 from .control import ControlWalker
 from .library import GRADUAL_MUTATORS, KEYED_MUTATORS, MUTATING_FUNCTIONS, MUTATORS, PICKING_METHODS
-from .syntax import is_unbound_mutator, last_name, makes_collection, names_in
+from .syntax import first_argument, is_unbound_mutator, last_name, makes_collection, names_in
 from .values import UNKNOWN, VARS, Constant, Items, Namespace, Owner, Slot, Value, any_of, collection_of
 
 
@@ -269,7 +269,7 @@ class ExpressionWalker(ControlWalker):
         if name in MUTATORS and isinstance(node.func, ast.Attribute) and not is_unbound:
             target, collection, rest = node.func.value, receiver, arguments
         elif (is_unbound or name in MUTATING_FUNCTIONS) and arguments:
-            target, collection, rest = node.args[0], arguments[0], arguments[1:]
+            target, collection, rest = first_argument(node, name), arguments[0], arguments[1:]
         else:
             return False
         self.mutate(node, collection)

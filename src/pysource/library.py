@@ -36,6 +36,22 @@ PICKING_METHODS = {"get", "setdefault", "__getitem__"}
 # These take the item out of the collection.
 TAKING_FUNCTIONS = {"heappop", "heappushpop", "heapreplace"}
 TAKING_METHODS = {"pop", "popitem", "popleft"}
+# The keywords for the first arguments of the functions and methods that change, keep or hand back any of them.
+PARAMETERS = {
+    **dict.fromkeys(MUTATING_FUNCTIONS | {"getitem"}, "a b c"),
+    **{name: "a x" for name in MUTATING_FUNCTIONS if name.startswith("insort")},
+    **{name: "heap item" for name in MUTATING_FUNCTIONS if name.startswith("heap")},
+    **dict.fromkeys(["delattr", "setattr"], "obj name value"),
+    **dict.fromkeys(["asdict", "astuple"], "obj"),
+    **dict.fromkeys(["copy", "shuffle"], "x"),
+    **dict.fromkeys(["get", "pop", "setdefault"], "key default"),
+    **dict.fromkeys(["choices", "sample"], "population"),
+    **dict.fromkeys(["nlargest", "nsmallest"], "n iterable"),
+    **dict.fromkeys(["accumulate", "deque", "enumerate", "groupby"], "iterable"),
+    **dict.fromkeys(["combinations", "combinations_with_replacement", "permutations"], "iterable"),
+    "append": "item", "cast": "typ val", "choice": "seq", "compress": "data", "extend": "other", "insert": "i item",
+    "repeat": "object", "sum": "iterable start", "UserList": "initlist",
+}
 # These may return their second argument.
 DEFAULTING_CALLS = {"get", "heappushpop", "pop", "setdefault"}
 ITERATING_FUNCTIONS = {"all", "any", "enumerate", "iter", "list", "reversed", "set", "sorted", "sum", "tuple"}

@@ -8,7 +8,7 @@ from . import library
 from .fields import FieldWalker
 from .slots import EMPTY, Mark
 from .syntax import quoted
-from .values import SELF, TYPE, UNKNOWN, VARS, Constant, Method, Owner, Slot, Value, any_of, library_result
+from .values import SELF, TYPE, UNKNOWN, VARS, Constant, Method, Owner, Slot, Value, any_of, by_position, library_result
 
 
 class LibraryWalker(FieldWalker):
@@ -140,6 +140,7 @@ class LibraryWalker(FieldWalker):
                 self.clear(node, figure)
 
     def call_library(self, node, name, receiver, arguments, keywords, is_used):
+        arguments = by_position(node, name, arguments, keywords)
         if name not in library.INCURIOUS_FUNCTIONS and {SELF, VARS} & {*arguments, *keywords.values()}:
             self.act(node, Action.reads(Ingredient.any_field))
         self.may_fail(node)

@@ -13,7 +13,7 @@ from . import library
 from .classes import Class, Function
 from .expressions import ExpressionWalker
 from .syntax import defaults_of, last_name, local_names, makes_collection, parameters_of
-from .values import UNKNOWN, Constant, Value, any_of, constant_of, library_result
+from .values import UNKNOWN, Constant, Value, any_of, by_position, constant_of, library_result
 
 Kind = Enum("Kind", "READS CHANGES")
 # What a Part is of its source. ATTRIBUTES is all that can be got from it by a dot, and NAMED is the
@@ -290,7 +290,8 @@ class Mentions(ExpressionWalker):
             # Code that isn't in the files may read any attribute of what it's given.
             for value in [receiver, *positional, *keywords.values()]:
                 self.touch_attributes(node, Kind.READS, value)
-        return any_of([*results, self.call_library(node, name, receiver, positional, keywords)])
+        in_order = by_position(node, name, positional, keywords)
+        return any_of([*results, self.call_library(node, name, receiver, in_order, keywords)])
 
     def is_unbound(self, receiver, name):
         """Returns whether a call is like `Base.method(self)`."""

@@ -2,7 +2,7 @@
 import ast
 import keyword
 
-from .library import COLLECTIONS, MUTATORS
+from .library import COLLECTIONS, MUTATORS, PARAMETERS
 
 FUNCTIONS = (ast.FunctionDef, ast.AsyncFunctionDef)
 
@@ -101,6 +101,12 @@ def makes_collection(node):
         node = node.value
     displays = (ast.List, ast.Set, ast.Dict, ast.ListComp, ast.SetComp, ast.DictComp)
     return isinstance(node, displays) or last_name(node).lower() in COLLECTIONS
+
+
+def first_argument(call, name):
+    """Returns the expression that a library function of this name is given first, or None if that isn't plain."""
+    first = PARAMETERS.get(name, "").partition(" ")[0]
+    return next(iter(call.args or [each.value for each in call.keywords if each.arg == first]), None)
 
 
 def is_unbound_mutator(node, variables):

@@ -1,6 +1,7 @@
 """What's known about the value of an expression, and of each local variable."""
 import ast
 import functools
+import itertools
 from contextlib import contextmanager
 from dataclasses import dataclass, field, replace
 
@@ -143,6 +144,13 @@ VARS = Value(Namespace())
 
 def any_of(values):
     return functools.reduce(Value.merge, values) if values else UNKNOWN
+
+
+def by_position(node, name, arguments, keywords):
+    """Returns the arguments of a call of a library function, with those that are given by keyword in their places."""
+    spread = keywords[None].inside() if any(each.arg is None for each in node.keywords) else None
+    rest = (keywords.get(each, spread) for each in library.PARAMETERS.get(name, "").split()[len(arguments):])
+    return [*arguments, *itertools.takewhile(bool, rest)]
 
 
 def library_result(name, homes, receiver, arguments, keywords):
