@@ -10,7 +10,7 @@ from pathlib import PurePath
 from .library import CONSTRUCTORS, MUTATORS, PLAIN_DECORATORS
 from .syntax import (
     FUNCTIONS, definition_of, last_name, makes_collection, names_set_by, own_statements, parameters_of, statements_in,
-    walk_scope,
+    walk, walk_scope,
 )
 
 # These keep the answer in the object's __dict__, under the method's name.
@@ -26,7 +26,7 @@ ROLES = ("get", "setter", "deleter")
 def _constants(scope):
     """Returns the expression for each name that a module or a class sets, and that's never changed."""
     changes = Counter()
-    for node in ast.walk(scope):
+    for node in walk(scope):
         match node:
             case ast.Name() | ast.Attribute() if not isinstance(node.ctx, ast.Load):
                 changes[last_name(node)] += 1
@@ -146,7 +146,7 @@ def _choices(node):
 
 def _mangle(cls):
     """Renames `__name` to `_Class__name`, as Python does inside a class."""
-    for node in ast.walk(cls):
+    for node in walk(cls):
         field = {ast.Attribute: "attr", ast.Name: "id", ast.arg: "arg"}.get(type(node))
         field = "name" if isinstance(node, FUNCTIONS) else field
         if field and (name := getattr(node, field)).startswith("__") and not name.endswith("__"):
@@ -180,7 +180,7 @@ class Function:
 
     @cached_property
     def nodes(self):
-        return list(ast.walk(self.node))
+        return walk(self.node)
 
     @cached_property
     def attributes(self):

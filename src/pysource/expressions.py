@@ -29,7 +29,7 @@ class ExpressionWalker(ControlWalker):
     def evaluate(self, node):
         """Adds the expression's steps, and returns its Value."""
         value = getattr(self, f"evaluate_{type(node).__name__}", self.evaluate_other)(node)
-        return replace(value, source=node)
+        return Value(value.exactly, value.parts, value.callables, node)
 
     def refer(self, node):
         """Evaluates what's about to be changed. Changing a field doesn't count as reading it, so a

@@ -6,7 +6,7 @@ import ast
 import builtins
 from contextlib import contextmanager
 from dataclasses import dataclass, field
-from enum import Enum
+from enum import IntEnum
 from typing import NamedTuple
 
 from . import library
@@ -15,10 +15,11 @@ from .expressions import ExpressionWalker
 from .syntax import defaults_of, last_name, local_names, makes_collection, parameters_of
 from .values import UNKNOWN, Constant, Value, any_of, by_position, constant_of, library_result
 
-Kind = Enum("Kind", "READS CHANGES")
+# These are IntEnums since a plain Enum is slow to hash.
+Kind = IntEnum("Kind", "READS CHANGES")
 # What a Part is of its source. ATTRIBUTES is all that can be got from it by a dot, and NAMED is the
 # attribute whose name it holds.
-Reach = Enum("Reach", "ITSELF ITEM ATTRIBUTES NAMED")
+Reach = IntEnum("Reach", "ITSELF ITEM ATTRIBUTES NAMED")
 ANY_FIELD = "any field"  # stands for a name that's only known when the code runs
 SUPER = "super()"
 
@@ -77,7 +78,7 @@ def as_passed(part, function):
 def selected(value, reach, is_on_self=False):
     """Returns the Parts that a value is, has inside it or names, as `reach` says. `is_on_self` is for a name."""
     if reach == Reach.ATTRIBUTES:
-        return [part._replace(reach=reach) for part, _ in value.parts if part.reach != Reach.NAMED]
+        return [Part(part.source, reach, part.is_on_self) for part, _ in value.parts if part.reach != Reach.NAMED]
     if reach == Reach.NAMED:
         match value.exactly:
             case Constant(str(name)) if name.isprintable():

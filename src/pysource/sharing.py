@@ -3,6 +3,7 @@
 If `put(rows)` appends to its parameter, then `put(period.rows)` changes `rows`. Calls go by names
 and may be recursive, so each function is gone over again until it learns nothing new.
 """
+import functools
 from collections import defaultdict
 
 from .hidden_names import AllMentions
@@ -20,6 +21,7 @@ class Sharing:
         self._callers = {}
         self._handed_back = defaultdict(lambda: UNKNOWN)  # what the result shares with the parameters
         self._effects = defaultdict(set)  # pairs of a Kind and a Part
+        self._applied = defaultdict(set)  # by a Call, those of its target's effects that it has had
 
     def walk(self, function):
         """Returns the function's Mentions, which may not yet have what its callees do."""
@@ -49,12 +51,20 @@ class Sharing:
         """Yields each of the function's targets for which there's something new to tell the callers."""
         mentions = self._mentions[function]
         for call in mentions.calls.values():
-            for kind, part in self._effects[call.target]:
+            for kind, part in self._effects[call.target] - self._applied[call]:
+                self._applied[call].add((kind, part))
                 given = touched(call.given(part.source), kind, part.reach, part.is_on_self)
                 mentions.touches.update(Touch(call.node, kind, each, via=(call, part)) for each in given)
-        for touch in [touch for touch in mentions.touches if isinstance(touch.part.source, Call)]:
-            mentions.touches.update(touch._replace(part=part) for part in self._traced(touch.part))
-        returned = frozenset((each, depth) for part, depth in mentions.result.parts for each in self._traced(part))
+        # Many touches share their parts, and many parts lead to the same arguments.
+        arguments_behind, parts = functools.cache(self._arguments_behind), defaultdict(set)
+        for node, kind, part, base, via in mentions.touches:
+            if isinstance(part.source, Call):
+                parts[node, kind, base, via].add(part)
+        for (node, kind, base, via), known in parts.items():
+            mentions.touches.update(Touch(node, kind, part, base, via) for part in _traced(known, arguments_behind))
+        returned = mentions.result.parts.union(
+            (each, depth) for part, depth in mentions.result.parts for each in _traced({part}, arguments_behind)
+        )
         mentions.result = Value(None, returned)
 
         handed_back = frozenset((passed, depth) for part, depth in returned if (passed := as_passed(part, function)))
@@ -65,13 +75,19 @@ class Sharing:
                 self._effects[target] |= effects
                 yield target
 
-    def _traced(self, start):
-        """Returns the Part, and if it's the result of a call, the arguments that it may be."""
-        found, pending = set(), [start]
-        while pending:
-            part = pending.pop()
-            if part not in found and isinstance(call := part.source, Call):
-                for each in selected(self._handed_back[call.target], part.reach):
-                    pending += selected(call.given(each.source), each.reach, each.is_on_self and part.is_on_self)
-            found.add(part)
-        return found
+    def _arguments_behind(self, part):
+        """If the Part is the result of a call, returns the Parts of the arguments that it may be."""
+        if not isinstance(call := part.source, Call):
+            return set()
+        return {
+            given for each in selected(self._handed_back[call.target], part.reach)
+            for given in selected(call.given(each.source), each.reach, each.is_on_self and part.is_on_self)
+        }
+
+
+def _traced(known, arguments_behind):
+    """Returns the other Parts that these may be, through any number of calls."""
+    found, new = set(), known
+    while new := set().union(*map(arguments_behind, new)) - known - found:
+        found |= new
+    return found

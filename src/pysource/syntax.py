@@ -17,6 +17,26 @@ def last_name(node):
     return ""
 
 
+def _children(node):
+    """As ast.iter_child_nodes, but quicker, since it leaves out each name's Load or Store."""
+    children = []
+    for name in node._fields:
+        child = getattr(node, name, None)
+        if isinstance(child, list):
+            children += [each for each in child if isinstance(each, ast.AST)]
+        elif name != "ctx" and isinstance(child, ast.AST):
+            children.append(child)
+    return children
+
+
+def walk(node):
+    """Returns the node and all below it, in the order of ast.walk."""
+    nodes = [node]
+    for each in nodes:
+        nodes += _children(each)
+    return nodes
+
+
 def walk_scope(nodes):
     """Yields the nodes and all below them in source order, but doesn't enter functions or classes."""
     pending = list(reversed(nodes))
@@ -24,7 +44,7 @@ def walk_scope(nodes):
         node = pending.pop()
         yield node
         if not isinstance(node, (*FUNCTIONS, ast.Lambda, ast.ClassDef)):
-            pending.extend(reversed(list(ast.iter_child_nodes(node))))
+            pending.extend(reversed(_children(node)))
 
 
 def quoted(node):

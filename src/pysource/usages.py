@@ -1,5 +1,6 @@
 """Links the functions in the files by the names that they use, into the Usages of names.stet."""
 import ast
+from collections import defaultdict
 from functools import cached_property
 from typing import NamedTuple
 
@@ -127,10 +128,15 @@ class Usages:
         return self._position(self._site, code, touch.node, ((Kind.CHANGES, part),), ())
 
     def _changes_to_argument(self, code, passed, part):
-        changes = (each for each in self._sharing.mentions_in(code.function).touches if each.kind == Kind.CHANGES)
-        return self._usage([], [], [
-            self._change(code, each, part) for each in changes if as_passed(each.part, code.function) == passed
-        ])
+        changes = code.function.once(self._changes_by_argument)[passed]
+        return self._usage([], [], [self._change(code, each, part) for each in changes])
+
+    def _changes_by_argument(self, function):
+        changes = defaultdict(list)
+        for each in self._sharing.mentions_in(function).touches:
+            if each.kind == Kind.CHANGES:
+                changes[as_passed(each.part, function)].append(each)
+        return changes
 
     def _site(self, code, node, pairs, calls):
         place = stet.Place(code.function.module.file, node.lineno)
