@@ -54,6 +54,13 @@ pub type Findings {
 
   claim every verdict in @verdicts { is_right(verdict, @nodes, @watches) }
 
+  // No clearing is called unnecessary for a method whose caller counts on it.
+  claim every verdict in @verdicts {
+    every clearing in verdict.unnecessary {
+      not callers.is_counted_on(verdict.method, clearing.figure, @class.callees, @counted_on)
+    }
+  }
+
 // It names just the figures that the method forgets, and any of its listed clearings can be left
 // out.
 pub spec fn is_right(verdict: Verdict, nodes: [Node], watches: [Watch]) -> Bool {
@@ -127,7 +134,9 @@ pub spec fn runs_clearing(place: Place, method: Method, nodes: [Node], watched: 
 
 // The guesses are the same too. Only the lines that are to be kept may differ.
 spec fn has_same_verdicts(found: Findings, other: Findings) -> Bool {
-  identical(found.verdicts, other.verdicts) and identical(found.gaps, other.gaps)
+  identical(found.verdicts, other.verdicts)
+    and identical(found.counted_on, other.counted_on)
+    and identical(found.gaps, other.gaps)
 }
 
 pub fn of(outline: Outline) -> List<Findings> {
@@ -149,6 +158,17 @@ pub fn of(outline: Outline) -> List<Findings> {
             verdict.faults.forgets.has(watched.figure)
               or spare.can_do_without(lines, verdict.method, found.nodes, watched)
           }
+        }
+      }
+    }
+  }
+
+  // Nor does a caller lose a clearing that it counts on.
+  claim every class, found in result {
+    every watched in found.watches {
+      every line: Place {
+        if is_counted_on(line, found, watched) {
+          not is_to_delete(result, outline.classes, line, class, watched.figure)
         }
       }
     }
@@ -229,6 +249,10 @@ pub spec fn is_guessed(verdict: Verdict, figure: Size) -> Bool {
   not verdict.method.is_constructor and verdict.may_change.has(figure)
 }
 
+pub spec fn is_counted_on(line: Place, found: Findings, watched: Watch) -> Bool {
+  callers.is_line_counted_on(line, found.class.callees, found.counted_on, found.nodes, watched)
+}
+
 fn note_class(edit needed: Needs, class: Size, found: Findings, nodes: [Node]) {
   proved require identical(nodes, found.nodes)
   claim needed.includes(old needed) and has_all_needs(needed, class, found)
@@ -237,6 +261,8 @@ fn note_class(edit needed: Needs, class: Size, found: Findings, nodes: [Node]) {
   callers.note_needs(edit needed, class, found.class.callees, found.counted_on, nodes)
   watches = watches_of(found.built_on)
   for at, verdict in found.verdicts {
+    invariant has_needs_of_callers(needed, class, found)
+
     spec before = needed
     note_needs(edit needed, class, verdict, nodes, watches)
     prove every i in 0..at {
@@ -280,6 +306,18 @@ fn of_class(class: Class, nodes: [Node], usages: [Usage]) -> Findings {
       verdict.may_change,
       names.figures_changed_by(
         verdict.method.usage,
+        names_behind(class, watches_of(result.built_on), :named_or_implied, usages),
+        usages,
+      ),
+    )
+  }
+
+  claim result.counted_on.size == class.callees.size
+  claim every at, callee in class.callees {
+    identical(
+      result.counted_on[at],
+      names.figures_changed_by(
+        callee.callers,
         names_behind(class, watches_of(result.built_on), :named_or_implied, usages),
         usages,
       ),
@@ -392,6 +430,7 @@ fn judge(
     and identical(result.faults, faults.of(method, class, nodes, watches))
   claim is_right(result, nodes, watches)
   claim identical(result.may_change, old may_change)
+  claim every clearing in result.unnecessary { not counted_on.has(clearing.figure) }
 
   found = faults.of(method, class, nodes, watches)
   unnecessary = spare.of(method, nodes, watches, found.forgets, may_change.union(counted_on))

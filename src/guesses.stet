@@ -39,15 +39,26 @@ pub fn of(
   }
 
   doubts = verdicts.map(verdict => doubts_of(verdict, nodes, usages))
+  gathered = gather(doubts, built_on, usages)
   var lines = List<Gap>()
-  for figure, found in gather(doubts, built_on, usages) {
-    lines.append(
-      if found.are_too_many() {
-        summaries(found, figure, verdicts, doubts, class)
+  for figure, found in gathered {
+    invariant every done in 0..figure {
+      if gathered[done].are_too_many() {
+        every i, verdict in verdicts {
+          if leads_to_any(doubts[i], done, gathered[done]) {
+            lines.has(summary_for(verdict.method, done, class))
+          }
+        }
       } else {
-        lines_for(found, figure, class)
+        every each in gathered[done].listed { lines.has(line_for(each.0, done, each.1, class)) }
       }
-    )
+    }
+
+    if found.are_too_many() {
+      lines.append(summaries(found, figure, verdicts, doubts, class))
+    } else {
+      lines.append(lines_for(found, figure, class))
+    }
   }
 
   lines
@@ -55,22 +66,73 @@ pub fn of(
 
 // Returns the guesses about each figure. `doubts` has a list for each method.
 fn gather(doubts: [List<(Size, Size)>], built_on: [Reads], usages: [Usage]) -> List<Guesses> {
+  claim result.size == built_on.size
+  claim every more in doubts {
+    every doubt in more { has_guesses(result, doubt.0, doubt.1, built_on, usages) }
+  }
+
   // Many methods may lead to one site, whose changes are then only worked out once.
   var by_site = Map<Size, Set<Size>>()
-  for more in doubts { add_doubts(edit by_site, more) }
+  for i, more in doubts {
+    invariant every j in 0..i {
+      every doubt in doubts[j] { is_among(doubt, by_site) }
+    }
+
+    add_doubts(edit by_site, more)
+  }
 
   var found = List.filled(built_on.size, Guesses {})
   for at, figures in by_site {
-    site = usages[at].site else continue
-    changed = names.changed_by(at, :named, usages)
-    for figure in figures { found[figure].add(at, site.place, changed, built_on[figure]) }
+    invariant found.size == built_on.size
+    invariant every done, known in by_site {
+      _rest.has(done)
+        or every figure in known { has_guesses(found, done, figure, built_on, usages) }
+    }
+
+    add_guesses(edit found, at, figures, built_on, usages)
   }
 
   found
 }
 
+fn add_guesses(
+  edit found: List<Guesses>,
+  at: Size,
+  figures: Set<Size>,
+  built_on: [Reads],
+  usages: [Usage],
+) {
+  claim found.size == (old found).size
+  claim every figure, now in found { now.includes((old found)[figure]) }
+  claim every figure in figures { has_guesses(found, at, figure, built_on, usages) }
+
+  site = usages[at].site else return
+  changed = names.changed_by(at, :named, usages)
+  for figure in figures {
+    invariant found.size == (old found).size
+    invariant every i, now in found { now.includes((old found)[i]) }
+    invariant every done in figures {
+      _rest.has(done) or has_guesses(found, at, done, built_on, usages)
+    }
+
+    found[figure].add(at, site.place, changed, built_on[figure])
+  }
+}
+
 fn Guesses.add(edit self, at: Size, place: Place, changed: Set<Change>, reads: Reads) {
+  claim @includes(old self)
+  claim every change in changed {
+    if names.may_matter(change, reads) { @covers(at, (place, change.name.text())) }
+  }
+
   for change in changed {
+    invariant @includes(old self)
+    invariant every done in changed {
+      if not _rest.has(done) and names.may_matter(done, reads) {
+        @covers(at, (place, done.name.text()))
+      }
+    }
+
     if not names.matters(change, reads) { continue }
     @sites.add(at)
     if @are_too_many() { return }
@@ -79,6 +141,8 @@ fn Guesses.add(edit self, at: Size, place: Place, changed: Set<Change>, reads: R
 }
 
 fn lines_for(found: Guesses, figure: Size, class: Class) -> List<Gap> {
+  claim every each in found.listed { result.has(line_for(each.0, figure, each.1, class)) }
+
   sorted = found.listed.keys().sorted_by(each => each.1[..])
   sorted.map(each => line_for(each.0, figure, each.1, class))
 }
@@ -91,8 +155,21 @@ fn summaries(
   doubts: [List<(Size, Size)>],
   class: Class,
 ) -> List<Gap> {
+  require doubts.size == verdicts.size
+  claim every i, verdict in verdicts {
+    if leads_to_any(doubts[i], figure, found) {
+      result.has(summary_for(verdict.method, figure, class))
+    }
+  }
+
   var lines = List<Gap>()
   for i, verdict in verdicts {
+    invariant every j in 0..i {
+      if leads_to_any(doubts[j], figure, found) {
+        lines.has(summary_for(verdicts[j].method, figure, class))
+      }
+    }
+
     if doubts[i].any(doubt => doubt.1 == figure and found.sites.has(doubt.0)) {
       lines.push(summary_for(verdict.method, figure, class))
     }

@@ -147,16 +147,17 @@ pub fn reads_of(
   claim are_reads_of(result, starts, ingredients, links, usages)
 
   on_others = read_by(starts, links, usages)
-  var with_own = copy on_others
-  for ingredient in ingredients {
-    match ingredient {
-      :field(name) => with_own.add(:called(name))
-      :any_field => with_own.add(:any_field)
-      :figure(_) => {}
-    }
-  }
+  own = Set.of(ingredients.filter_map(ingredient => name_of_field(ingredient)))
+  prove every name: Name { own.has(name) == is_own_field(name, ingredients) }
+  Reads { with_own: on_others.union(own), on_others }
+}
 
-  Reads { on_others, with_own }
+fn name_of_field(ingredient: Ingredient) -> Name? {
+  match ingredient {
+    :field(name) => Name.called(name)
+    :any_field => Name.any_field
+    :figure(_) => none
+  }
 }
 
 // Returns the names that these usages read, however indirectly.

@@ -41,8 +41,16 @@ spec fn has_needs_of(
     }
 }
 
+spec fn has_needs_of_callers(needed: Needs, class: Size, found: Findings) -> Bool {
+  every watched in found.watches {
+    every line: Place {
+      if is_counted_on(line, found, watched) { needed.is_missed(class, line, watched.figure) }
+    }
+  }
+}
+
 spec fn has_all_needs(needed: Needs, class: Size, found: Findings) -> Bool {
-  every verdict in found.verdicts {
+  has_needs_of_callers(needed, class, found) and every verdict in found.verdicts {
     every watched in found.watches { has_needs_of(needed, class, verdict, found.nodes, watched) }
   }
 }
