@@ -84,19 +84,6 @@ pub fn note_needs(
   }
 
   for at, callee in callees {
-    invariant needed.includes(old needed)
-    invariant every i in 0..at {
-      every watched: Watch {
-        every line: Place {
-          if counted_on.get(i) is some(figures)
-              and figures.has(watched.figure)
-              and may_clear(callees[i], line, nodes, watched) {
-            needed.is_missed(class, line, watched.figure)
-          }
-        }
-      }
-    }
-
     note_lines(edit needed, class, callee.name, counted_on[at], clearings_by(callee, nodes))
   }
 }

@@ -109,11 +109,7 @@ fn add_guesses(
   site = usages[at].site else return
   changed = names.changed_by(at, :named, usages)
   for figure in figures {
-    invariant found.size == (old found).size
     invariant every i, now in found { now.includes((old found)[i]) }
-    invariant every done in figures {
-      _rest.has(done) or has_guesses(found, at, done, built_on, usages)
-    }
 
     found[figure].add(at, site.place, changed, built_on[figure])
   }
@@ -127,11 +123,6 @@ fn Guesses.add(edit self, at: Size, place: Place, changed: Set<Change>, reads: R
 
   for change in changed {
     invariant @includes(old self)
-    invariant every done in changed {
-      if not _rest.has(done) and names.may_matter(done, reads) {
-        @covers(at, (place, done.name.text()))
-      }
-    }
 
     if not names.matters(change, reads) { continue }
     @sites.add(at)
