@@ -38,6 +38,18 @@ ring += "".join(f"    def w{n}(self, rows): self.w{n + 1}(rows)\n" for n in rang
 ring += "    def w1000(self, rows): rows.pop(); self.rows999 = self.w0(rows)\n"
 check("ring", OTHER + callers + "class P:\n" + ring, 0, "line 503  m499 may change total")
 
+# Each of 500 callers changes what the figure reads, at the far end of a long chain from the method that clears.
+touch = "    def touch(self): self.n = 1; del self.total\n    def rename(self): self.touch()\n"
+tellers = "".join(f"def t{n}(c): t{n + 1}(c)\n" for n in range(2000)) + "def t2000(c): c.touch()\n"
+changers = "".join(f"def f{n}(c): c.a = {n}; t0(c)\n" for n in range(500))
+check("callers", FIGURE + touch + tellers + changers, 0, "(keep the line for touch)")
+
+# These would be a million guesses. Each method gets one line, and so does each name that P.wipe changes.
+names = [f"p.n{n}" for n in range(1000)]
+flood = f"class C:\n    @cached_property\n    def total(self): return [({', '.join(names)}) for p in self.ps]\n"
+flood += "".join(f"    def m{n}(self, p): p.wipe()\n" for n in range(1000))
+check("flood", flood + f"class P:\n    def wipe(p): {' = '.join(names)} = 0\n", 0, "2,000 things weren't followed")
+
 unreadable = "    def f(self, p): p.close()\nclass P:\n    def close(self): break\n    def r0(self): return " + "1 + " * 10_000 + "1\n"
 check("unreadable", OTHER + unreadable, 0, "`any field` changes here")
 
