@@ -106,8 +106,8 @@ Going by names
 - A guess that several methods lead to counts once toward a figure's 20.
 - On one line, the guesses come after the other things that aren't followed, in the order of the figures.
 - A caller that counts on a method may be a constructor, and may call before it changes. The method
-  may be private, or a property's setter. If it has parameters, it's taken to run any clearing in its
-  helpers, whatever it's passed.
+  may be private, a property's setter, or any of several with one name. If it has parameters, it's
+  taken to run any clearing in its helpers, whatever it's passed.
 - A line that several methods of a class need is to be kept for the first that such a caller counts on,
   if there is one.
 - A line that another class needs is to be kept "for Officer.pay". That class's constructor needs it

@@ -428,6 +428,9 @@ def callers():
         ("def _go_N(self, is_full):\n    if is_full: self._drop_N()\ndef _drop_N(self): CLEAR\n"
          "@ self._go_N(False); self._drop_N()", "m._go_N(True)"),
         ("def _go_N(self, n): self.name = n; CLEAR\ngo_N = property(fset=_go_N)", "m.go_N = 1"),
+        ("def _go_N(self): self.name = 1; CLEAR\nalso_N = _go_N", "m._go_N()"),
+        ("if True:\n    def go_N(self): self._drop_N()\nelse:\n    def go_N(self): pass\n"
+         "def _drop_N(self): self.name = 1; CLEAR", "m.go_N()"),
         ("def go_N(self): self.name = 1; CLEAR", "C.go_N(m)"),
         ("def go_N(self): self.name = 1; CLEAR", "list(map(operator.methodcaller('go_N'), [m]))"),
     ]

@@ -5,7 +5,7 @@ from dataclasses import replace
 import stet
 
 from .calls import Walker
-from .classes import Function
+from .classes import ROLES, Function
 from .gaps import gaps_in
 from .neighbors import closure
 from .syntax import definition_of, local_names
@@ -138,13 +138,17 @@ class Tracer:
 
     def _callees(self):
         """Yields the members that lead to a clearing. The methods have to have been walked."""
-        for key, function in sorted(self.family.members.items(), key=lambda member: self._order_of(member[1])):
+        twins = {function.node: function for function in self.followed}
+        for (name, role), member in sorted(self.family.members.items(), key=lambda each: self._order_of(each[1])):
+            # A private one may only have been walked under a second name.
+            function = member if member in self.followed else twins.get(member.node, member)
             behind = closure(function, self.helpers)
             if not behind.isdisjoint(self.clearers):
                 # A caller may pass constants that the class's own calls don't, and so reach any helper's clearing.
                 reached = behind if len(function.parameters) > 1 else [function]
                 routines = sorted(routine for each in reached for routine in self.followed[each])
-                yield stet.Callee(_name_of(function, key[1]), routines, self.usages.of_callers(key))
+                callers = self.usages.of_callers((name, role if role in ROLES else "get"))
+                yield stet.Callee(_name_of(member, role), routines, callers)
 
     def _describe_figure(self, figure):
         routines = [self.routine(each, from_outside(each), statements) for each, statements in figure.calculations]
