@@ -29,7 +29,7 @@ def without(numbers, lines):
 def is_faulty(sample, cls, method, deleted=()):
     """Runs the method, without the deleted lines, in every way that it can go in MAX_COINS tosses."""
     names = {"tick": itertools.count(10).__next__}
-    exec("import collections, contextlib, functools, types, typing", names)
+    exec("import bisect, collections, contextlib, functools, types, typing", names)
     exec("\n".join(without(deleted, sample.lines)), names)
     reads = {name: eval(f"lambda self: {sample.read(name)}", names) for name in FIELDS + FIGURES}
     clears = {figure: compile(sample.clear(figure), "", "exec") for figure in FIGURES}

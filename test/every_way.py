@@ -49,7 +49,8 @@ def fault_in(case, report):
         return None if is_reported or is_mentioned or case.demand == Demand.SAFE_ADVICE else "a fault was missed"
     if is_reported and case.demand == Demand.EXACT:
         return "a false alarm"
-    listed = {int(line) for line in re.findall(r"^    line (\d+) +\w+(?: \([\w ]+\))? clears [^(\n]*$", report, re.MULTILINE)}
+    to_delete = r"^    line (\d+) +\w+(?: \([\w ]+\))? clears [^(\n]*$"
+    listed = {int(line) for line in re.findall(to_delete, report, re.MULTILINE)}
     return "a line was needed" if goes_stale(case, listed) else None
 
 

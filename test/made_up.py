@@ -121,6 +121,7 @@ class Nested(Sample):
     list_changes = [
         "@.append([1])", "@.insert(0, [1])", "@.extend([[1]])", "@[0] = [tick()]", "@[:0] = [[1]]",
         "$ = @\n$ += [[1]]", "$ = @\nmore = [[1]]\n$ += more", "list.append(@, [1])", "$ = @.insert\n...\n$(0, [1])",
+        "bisect.insort(a=@, x=[1], key=bool)",
     ]
     detours = [
         "$ = @\n> $", "$: list = @\n> $", "_ = $ = @\n> $", "$, _ = @, 0\n> $", "_, *$ = 0, 0, @\n> $[1]",
