@@ -93,7 +93,8 @@ Going by names
 - `member.plan.title = x` changes `title`. It changes `plan` too only if the figure hands a `plan` to
   code outside the files, or puts it in an f-string.
 - `self` is a method's first parameter, `super()`, or a local name that's sure to be one of them. It
-  isn't `cls`, `type(self)`, a module, or a function's parameter that happens to be given the object.
+  isn't `cls`, `type(self)`, or a function's parameter that happens to be given the object. A module's
+  variable isn't written on `self`, so it counts for a figure's own field of the same name.
 - What a method returns is written on whatever it's called on. So `spouse.all_periods().pop()` counts
   for a figure's own `periods`, and `self.all_periods().pop()` doesn't.
 - A figure that's built on every field may be changed by any change that isn't written on `self`.
