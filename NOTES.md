@@ -1,10 +1,9 @@
 # Notes
 
 ## Open questions
-- **Should a generator that stops inside `with self._editing():` count that manager's clearing?** The
-  ticket says to treat the stop as a `return`, which would run the manager to its end. But Python closes
-  a generator by an exception, so the figure really is left stale unless the clearing is in a `finally`.
-  Rule 2 below wins, and such a method is faulted.
+- **Is a member's own private method still judged on its own, if only outside code calls it?** Say that
+  `correct(member)` calls `member._set_salary(x)` and then clears. The ticket only spares a private function
+  that the object is passed to. So `_set_salary` is faulted, just as it is without `--outside`.
 
 ## Rules that must always hold
 1. A change makes every figure that's built on it stale, however indirectly.
@@ -19,6 +18,10 @@
 8. A method that may change a figure, and never clears it, is always mentioned in the report, however
    many guesses there are.
 9. Guesses from names never alter the tables, the paths that forget or the exit code.
+10. With `--outside`, a function passes only if, on every path, its changes to a known name's object leave
+    no figure stale and none is used stale. Changes to other objects are mentioned.
+11. Deleting the clearings that such a report calls unnecessary never makes one of those functions forget.
+12. Without `--outside`, no such function is checked or mentioned, and no time goes on it.
 
 ## Other rules
 Paths
@@ -37,7 +40,8 @@ Paths
   that's the first to use the stale figure. Exceptions that come out of helpers share one path.
 - A helper's generator runs where it's called, and may stop at any `yield` as if it returned there. Its
   `finally` still runs, but no `except` does, and its caller goes on. That can fault a caller which uses
-  it all up. A context manager doesn't stop at its `yield`.
+  it all up. A context manager doesn't stop at its `yield`. If the generator stops inside
+  `with self._editing():`, that manager's clearing only counts if it's in a `finally`.
 - A context manager that isn't the class's own isn't taken to catch anything, apart from `suppress`.
 - A function that's passed to unknown code, as to `map`, may be given the other arguments or their items.
 - A method or a closure is checked on its own, even if it's private, if it's kept as a callback or
@@ -54,8 +58,8 @@ Figures
 - Clearing a figure that's built on no field counts as changing it, for those built on it.
 
 Changes and clearings
-- One class's methods aren't checked against another's figures. A change to another object is only
-  mentioned, under "Not followed".
+- Without `--outside`, one class's methods aren't checked against another's figures. A change to another
+  object is only mentioned, under "Not followed".
 - A field changes as a whole: `self.plan.name = x` makes a figure that reads `self.plan.rate` stale.
 - After `self.rows = rows`, `rows` is a name for the field, if either is seen to hold a collection.
 - The body of a class that's defined inside a method isn't followed.
@@ -113,6 +117,23 @@ Going by names
   if there is one.
 - A line that another class needs is to be kept "for Officer.pay". That class's constructor needs it
   if it would leave the figure stale with none of its clearings.
+
+With `--outside`
+- A parameter or local variable is known to hold a class if it's annotated so, or if all that it's assigned,
+  besides `None`, is a call of the class or of a function that's annotated to return it, an annotated field
+  of `self`, or an item of an annotated collection.
+- For each known name, the function is checked as a method of that class and of each subclass. The object is
+  followed into functions and methods of `self`, and a private one that's followed isn't judged on its own.
+- Two known names hold different objects, unless one is assigned from the other.
+- A change inside a public method or setter of the class gives the caller no row and no fault. That method's
+  clearings and uses still count.
+- A new object is of just its class, and is judged as if its constructor went on.
+- A name lets go of its object when it's assigned again, or its loop comes back to the top. A figure
+  that's stale then is left stale.
+- These checks follow the class's own methods, in the order of the source. Their clearings are never called
+  unnecessary, but a listed line that one of them needs is to be kept.
+- A change to a field that's named like an ingredient is listed under "Not followed", unless it's written on
+  `self` or a known name, or the table or the guesses give its line.
 
 Files
 - In a folder, hidden folders and site-packages are skipped. A link to a Python file mustn't lead
