@@ -18,7 +18,8 @@ pub fn of(class: Class, nodes: [Node], watches: [Watch], guesses: [Gap]) -> List
   }
 
   for method in class.methods {
-    if not method.is_constructor { gaps.extend(unknown_calls(method, class, nodes, watches)) }
+    if method.is_constructor or method.is_outside { continue }
+    gaps.extend(unknown_calls(method, class, nodes, watches))
   }
 
   (gaps.keys() + guesses).sorted_by(gap => (gap.place.file, gap.place.line))

@@ -1,4 +1,4 @@
-// figures PATH...
+// figures [--outside] PATH...
 //
 // Reads Python source, and reports on the figures that its classes remember.
 import cli
@@ -11,7 +11,10 @@ import ./sources { Sources }
 
 // Finds the methods that change an ingredient of a remembered figure without clearing the figure.
 // Each PATH is a Python file, or a folder of them.
-data Options { paths: Paths }
+data Options {
+  paths: Paths,
+  outside: Bool,  // also check the functions that change an object from outside its class
+}
 
 type Paths = List<cli.File> where it.size > 0, "name a Python file or a folder"
 
@@ -23,14 +26,14 @@ fn main() -> u8 {
   // A run only passes, or finds a fault, if every file was read and parsed.
   claim if result != 2 { sources.was_all_read() }
   claim if result != 2 {
-    every Python.outline(files) returned parsed { files.size > 0 and parsed.problems.is_empty() }
+    every Python.outline(files, _) returned parsed { files.size > 0 and parsed.problems.is_empty() }
   }
 
   // Unless it only gave help, it then prints the report on what was parsed. It passes exactly if no
   // path does any harm.
   claim result == 2
     or cli.read<Options> failed _
-    or (last Python.outline(_) returned parsed
+    or (last Python.outline(_, _) returned parsed
       and last findings.of(given) returned checked
       and identical(given, parsed)
       and result == (if every found in checked { findings.is_sound(found) } { 0 } else { 1 })
@@ -50,7 +53,7 @@ fn main() -> u8 {
     found.failures.push("there are no Python files there")
   }
 
-  parsed = Python.outline(found.files)
+  parsed = Python.outline(found.files, options.outside)
   failures = found.failures + parsed.problems.map(problem => {
     "{found.files[problem.place.file].path}:{problem.place.line}: {problem.message}"
   })

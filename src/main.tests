@@ -82,3 +82,109 @@ test "a syntax error is given with its line" {
 test "a run with nothing to check doesn't pass" { expect run(["docs"]) == 2 and run([]) == 2 }
 
 test "the code isn't run" { expect run(["exits.py"]) == 0 }
+
+// The rest are whole reports with --outside, on this class and some code after it.
+const corrected = """
+  from functools import cached_property
+
+
+  class Member:
+      def __init__(self, salary):
+          self.salary = salary
+          self.periods = []
+
+      @cached_property
+      def years(self):
+          return sum(self.periods)
+
+      @cached_property
+      def benefit(self):
+          return self.years * self.salary
+
+      def reset(self):
+          self.__dict__.pop("years", None)
+          self.__dict__.pop("benefit", None)
+
+  """
+
+fn write(path: Str, code: Str) { Fs.files[path] = copy code.bytes }
+
+test "functions in another file are checked, through quotes and imports" {
+  write("member.py", corrected)
+  code = """
+    from typing import Optional
+    from member import Member as Person
+
+
+    def correct(member: Person, amount, is_final):
+        member.salary = amount
+        if is_final:
+            return
+        member.reset()
+
+
+    def credit(member: Optional["Person"], period):
+        member.periods.append(period)
+        member.reset()
+    """
+  write("fix.py", code)
+  expect run(["--outside", "member.py", "fix.py"]) == 1
+  expect Stdout.out == """
+    Member (member.py:4)
+
+      Figure   Kept by           Built on       And through those
+      years    @cached_property  periods
+      benefit  @cached_property  salary, years  periods
+
+      Method           Changes  At         Must clear      Forgets
+      correct(member)  salary   fix.py:6   benefit         benefit
+      credit(member)   periods  fix.py:13  years, benefit  -
+
+      Paths that forget
+        correct(member) leaves benefit stale:
+          fix.py:6  changes salary
+          fix.py:7  `is_final` is true
+          fix.py:8  correct(member) returns
+
+    2 remembered figures in 1 class: 1 method forgets, 0 clearings are unnecessary.
+
+    """
+}
+
+test "clearing one name does nothing for another" {
+  code = """
+
+
+    def transfer(source: Member, target: Member, period):
+        target.periods.append(period)
+        source.periods.remove(period)
+        source.reset()
+    """
+  write("member.py", corrected + code)
+  expect run(["--outside", "member.py"]) == 1
+  expect Stdout.out == """
+    Member (member.py:4)
+
+      Figure   Kept by           Built on       And through those
+      years    @cached_property  periods
+      benefit  @cached_property  salary, years  periods
+
+      Method            Changes  At       Must clear      Forgets
+      transfer(source)  periods  line 24  years, benefit  -
+      transfer(target)  periods  line 23  years, benefit  years, benefit
+
+      Paths that forget
+        transfer(target) leaves years, benefit stale:
+          line 23  changes periods
+          line 25  transfer(target) returns
+
+    2 remembered figures in 1 class: 1 method forgets, 0 clearings are unnecessary.
+
+    """
+}
+
+test "without the option, a function that forgets isn't mentioned" {
+  write("member.py", corrected + "def correct(member: Member): member.salary = 1")
+  expect run(["member.py"]) == 0 and not Stdout.out.contains("correct")
+  expect run(["member.py", "--outside"]) == 1
+}

@@ -4,6 +4,7 @@ import sys
 import threading
 from concurrent.futures import ThreadPoolExecutor
 from contextlib import contextmanager
+from functools import partial
 
 from pysource.classes import Module
 from pysource.figures import find_figures
@@ -19,7 +20,7 @@ RECURSION_LIMIT = 20_000
 STACK_BYTES = 256 << 20
 
 
-def outline(sources):
+def outline(sources, checks_outside):
     # The trees are many small objects that last until the end, and Python's collector would spend
     # more time going over them, now and again at exit, than the work itself takes.
     gc.disable()
@@ -28,14 +29,14 @@ def outline(sources):
     threading.stack_size(STACK_BYTES)
     try:
         with ThreadPoolExecutor(max_workers=1) as thread:
-            return thread.submit(_outline, sources).result()
+            return thread.submit(_outline, sources, checks_outside).result()
     finally:
         gc.freeze()
         gc.enable()
 
 
-def _outline(sources):
-    modules, families, classes, problems = [], [], [], []
+def _outline(sources, checks_outside):
+    modules, families, classes, problems = [], [], {}, []
     for file, source in enumerate(sources):
         with _reporting(problems, file, 1):
             modules.append(Module(file, source.path, source.code))
@@ -50,15 +51,19 @@ def _outline(sources):
     for family, figures in families:
         cls = family.lineage[0]
         with _reporting(problems, cls.module.file, cls.node.lineno):
-            described = Tracer(family, figures, neighbors, usages).describe()
+            tracer = Tracer(family, figures, neighbors, usages)
+            described = tracer.describe()
             if described.figures or described.gaps:
-                classes.append(described)
-    return Outline(classes, usages.build(), problems)
+                classes[tracer] = described
+    if checks_outside:
+        from pysource.outside import with_outside_checks  # Other runs don't spend time on loading it.
+        classes = with_outside_checks(classes, project, partial(_reporting, problems))
+    return Outline(list(classes.values()), usages.build(), problems)
 
 
 @contextmanager
 def _reporting(problems, file, line):
-    """Records why the file or the class at this line can't be read, and goes on to the next."""
+    """Records why the file, class or function at this line can't be read, and goes on to the next."""
     try:
         yield
     except SyntaxError as error:

@@ -10,8 +10,9 @@ pub data Source { path: Text, code: List<u8> }
 pub data Figure { name: Text, kept_by: Text, calculations: List<Size>, usages: List<Size> }
 
 // A method that outside code may call. `routine` is a position in its class's list, and `usage` is
-// one in the outline's.
-pub data Method { name: Text, routine: Size, usage: Size, is_constructor: Bool }
+// one in the outline's. One that `is_outside` is other code with a name for the object, which is
+// checked as if it were a method. Its usage is empty, since it's only checked by its steps.
+pub data Method { name: Text, routine: Size, usage: Size, is_constructor: Bool, is_outside: Bool }
 
 // A member that clears something, and that other code may call by its name, even if it's private.
 // `routines` lead to all of its clearings. `callers` is the position of a usage that leads to each
@@ -44,12 +45,12 @@ pub fn Class.name_of(self, ingredient: Ingredient) -> Text {
   }
 }
 
-// A file, or a class in it, that couldn't be read.
+// A file, or a class or function in it, that couldn't be read.
 pub data Problem { place: Place, message: Text }
 
 // `classes` has just those that remember something, or seem to.
 pub data Outline { classes: List<Class>, usages: List<Usage>, problems: List<Problem> }
 
 pub port Python {
-  outline(sources: [Source]) readonly -> Outline
+  outline(sources: [Source], checks_outside: Bool) readonly -> Outline
 }

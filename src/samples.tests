@@ -3,10 +3,13 @@ import ./findings { Findings }
 import ./outline { Python, Source }
 import ./report
 
-fn check(code: Str) -> List<Findings> { check_files([("sample.py", code)]) }
+fn check(code: Str, outside: Bool = false) -> List<Findings> {
+  check_files([("sample.py", code)], outside)
+}
 
-fn check_files(files: [(Str, Str)]) -> List<Findings> {
-  parsed = Python.outline(files.map(((path, code)) => Source { path, code: copy code.bytes }))
+fn check_files(files: [(Str, Str)], outside: Bool = false) -> List<Findings> {
+  sources = files.map(((path, code)) => Source { path, code: copy code.bytes })
+  parsed = Python.outline(sources, outside)
   expect parsed.problems == []
   findings.of(parsed)
 }
@@ -39,12 +42,23 @@ pub fn member(methods: Str) -> Text {
 // The same class with one method, f, whose body starts on line 7.
 pub fn method(body: Str) -> Text { member("def f(self, x):\n{indent(body)}") }
 
+// The same class with a constructor and a method that clears, and then this code from line 11 on.
+pub fn after_member(code: Str) -> Text {
+  methods = """
+    def __init__(self): self.periods = []
+    def reset(self):
+        self.__dict__.pop("years", None)
+        self.__dict__.pop("benefit", None)
+    """
+  "{member(methods)}\n{code}"
+}
+
 pub fn indent(code: Str) -> Text { code.lines().map(line => "    {line}\n").join("") }
 
 // Lists each change with what it must clear, as in "hire: hired -> years, benefit".
-pub fn changes(code: Str) -> List<Text> {
+pub fn changes(code: Str, outside: Bool = false) -> List<Text> {
   var entries = List<Text>()
-  for found in check(code) {
+  for found in check(code, outside) {
     for verdict in found.verdicts {
       for change in verdict.faults.changes {
         changed = found.class.name_of(change.ingredient)
@@ -58,12 +72,14 @@ pub fn changes(code: Str) -> List<Text> {
 }
 
 // Lists the methods that forget a figure, as in "hire: years, benefit; promote: benefit".
-pub fn forgets(code: Str) -> Text { forgets_in([("sample.py", code)]) }
+pub fn forgets(code: Str, outside: Bool = false) -> Text {
+  forgets_in([("sample.py", code)], outside)
+}
 
 // The same, for files that are given by their paths and their code.
-pub fn forgets_in(files: [(Str, Str)]) -> Text {
+pub fn forgets_in(files: [(Str, Str)], outside: Bool = false) -> Text {
   var entries = List<Text>()
-  for found in check_files(files) {
+  for found in check_files(files, outside) {
     for verdict in found.verdicts {
       // The table has to tell the same story as the exit code.
       expect Set.of(verdict.faults.changes.flat_map(change => change.forgets))
@@ -79,9 +95,9 @@ pub fn forgets_in(files: [(Str, Str)]) -> Text {
 }
 
 // Lists each path that forgets, with the line of each event, after a > for each call that it's in.
-pub fn paths(code: Str) -> List<Text> {
+pub fn paths(code: Str, outside: Bool = false) -> List<Text> {
   var entries = List<Text>()
-  for found in check(code) {
+  for found in check(code, outside) {
     for verdict in found.verdicts {
       for story, figures in verdict.faults.paths {
         events =
@@ -95,9 +111,9 @@ pub fn paths(code: Str) -> List<Text> {
 }
 
 // Lists each unnecessary clearing with its line, as in "rename: 8 years, unaffected".
-pub fn unnecessary(code: Str) -> List<Text> {
+pub fn unnecessary(code: Str, outside: Bool = false) -> List<Text> {
   var entries = List<Text>()
-  for found in check(code) {
+  for found in check(code, outside) {
     for verdict in found.verdicts {
       for spare in verdict.unnecessary {
         name = found.class.figures[spare.figure].name
@@ -113,8 +129,8 @@ pub fn unnecessary(code: Str) -> List<Text> {
 }
 
 // Lists what wasn't followed, each after its line.
-pub fn gaps(code: Str) -> List<Text> {
-  check(code).flat_map(found => found.gaps.map(gap => "{gap.place.line} {gap.text}"))
+pub fn gaps(code: Str, outside: Bool = false) -> List<Text> {
+  check(code, outside).flat_map(found => found.gaps.map(gap => "{gap.place.line} {gap.text}"))
 }
 
 // Returns the whole report on one file.

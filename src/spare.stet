@@ -52,6 +52,7 @@ pub fn of(
 ) -> List<Spare> {
   proved require watch.are_whole(watches)
     and faults.forgets_exactly(forgets, method, nodes, watches)
+  claim if method.is_outside { result.is_empty() }
   claim every clearing in result {
     clearing.figure < watches.size
       and not forgets.has(clearing.figure)
@@ -64,7 +65,8 @@ pub fn of(
 
   var unnecessary = List<Spare>()
   reached = flow.reachable(nodes, [method.routine])
-  is_judged = not method.is_constructor and does_more_than_clear(reached, nodes)
+  is_judged =
+    not (method.is_constructor or method.is_outside) and does_more_than_clear(reached, nodes)
   for figure, watched in watches {
     invariant every clearing in unnecessary {
       clearing.figure < figure

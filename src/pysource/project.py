@@ -15,8 +15,10 @@ class Project:
         self.classes = [cls for module in modules for cls in module.classes]
         self.functions = [each for module in modules for each in module.functions]
         self.functions += [each for cls in self.classes for each in cls.members.values()]
-        self._definitions = {}
+        self._definitions, self._modules = {}, {}
         for module in modules:
+            name = module.path.parent.name if module.path.stem == "__init__" else module.path.stem
+            self._modules.setdefault(name, []).append(module)
             for definition in [*module.classes, *module.functions]:
                 self._definitions.setdefault(definition.name, []).append(definition)
         self._members = {}  # by a name and one of ROLES
@@ -39,6 +41,9 @@ class Project:
         found = [each for each in named if each is not before and not homes.isdisjoint(each.module.names)]
         # Of modules that have the same name, the importer means the nearest.
         return max(found, key=lambda each: module.nearness(each.module), default=None)
+
+    def modules_named(self, name):
+        return self._modules.get(name, [])
 
     def meanings(self, module, node):
         """Returns what `resolve` does in a list. If an import can't be traced, this goes by the name."""

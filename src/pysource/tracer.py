@@ -117,7 +117,7 @@ class Tracer:
             self._methods[function] = None
             routine = self.routine(function, bound, is_entry=True)
             usage = self.usages.of_code(self, function)
-            self._methods[function] = stet.Method(name, routine, usage, function.is_constructor)
+            self._methods[function] = stet.Method(name, routine, usage, function.is_constructor, False)
             self.add_callbacks(self.results[routine])
 
     def methods(self):
@@ -156,7 +156,9 @@ class Tracer:
         return stet.Figure(figure.name, figure.kept_by, routines + self._flag_readers.get(figure, []), usages)
 
     def describe(self):
-        methods = self.methods() if self.figures else []
+        return self.describe_with(self.methods() if self.figures else [])
+
+    def describe_with(self, methods):
         figures = [self._describe_figure(figure) for figure in self.figures]
         cls = self.family.lineage[0]
         place = stet.Place(cls.module.file, cls.node.lineno)

@@ -69,6 +69,9 @@ class Usages:
         than `self`, however indirectly."""
         return self._position(self._callers_on_others, target)
 
+    def of_nothing(self):
+        return self._position(self._usage, (), ())
+
     def build(self):
         # Building one may add more to the list.
         return [work(*arguments) for work, *arguments in self._wanted]
