@@ -188,3 +188,46 @@ test "without the option, a function that forgets isn't mentioned" {
   expect run(["member.py"]) == 0 and not Stdout.out.contains("correct")
   expect run(["member.py", "--outside"]) == 1
 }
+
+test "a public method's change is judged there, and its clearings count for the caller" {
+  code = """
+
+        def set_salary(self, amount):
+            self.salary = amount
+
+        def add(self, period):
+            self.periods.append(period)
+            self.reset()
+
+
+    def promote(member: Member, amount):
+        member.set_salary(amount)
+
+
+    def rehire(member: Member, amount, period):
+        member.salary = amount
+        member.add(period)
+    """
+  write("member.py", corrected + code)
+  expect run(["--outside", "member.py"]) == 1
+  expect Stdout.out == """
+    Member (member.py:4)
+
+      Figure   Kept by           Built on       And through those
+      years    @cached_property  periods
+      benefit  @cached_property  salary, years  periods
+
+      Method          Changes  At       Must clear      Forgets
+      set_salary      salary   line 22  benefit         benefit
+      add             periods  line 25  years, benefit  -
+      rehire(member)  salary   line 34  benefit         -
+
+      Paths that forget
+        set_salary leaves benefit stale:
+          line 22  changes salary
+          line 22  set_salary returns
+
+    2 remembered figures in 1 class: 1 method forgets, 0 clearings are unnecessary.
+
+    """
+}

@@ -48,3 +48,73 @@ test "what a function does that can't be followed isn't listed" {
   code = function("audit(m)\nm.periods.tidy()\ndelattr(m, x)\nx.rate = 1")
   expect gaps(after_member(code), outside: true) == []
 }
+
+// Lists the outside checks that forget, for a function with this body and a class with these
+// methods.
+fn calling(methods: Str, body: Str) -> Text {
+  found = forgets(member(methods) + function(body), outside: true)
+  found.split(';').filter(each => each.contains("(m)")).map(each => each.trim()).join("; ")
+}
+
+test "a change inside a public method or setter gives the caller no row" {
+  methods = """
+    def _set(self, x): self.salary = x
+    def set(self, x): self._set(x)
+    def put(self, name, x): setattr(self, name, x)
+    def each(self, xs): list(map(lambda x: self.periods.append(x), xs))
+    def __setitem__(self, key, x): self.salary = x
+    @property
+    def pay(self): return self.salary
+    @pay.setter
+    def pay(self, x): self.salary = x
+    """
+  body = each(
+    "m.set(m.salary * 2)",
+    "Member.set(m, x)",
+    "m.put('salary', x)",
+    "m.each(x)",
+    "m[0] = x",
+    "m.pay += x",
+  )
+  expect not changes(member(methods) + function(body), outside: true)
+    .any(row => row.contains("(m)"))
+}
+
+test "a public method's uses count for the caller" {
+  show = "def show(self): print(self.benefit)"
+  expect calling(show, "m.salary = x\nm.show()\ndel m.benefit") == "f(m): benefit"
+  expect calling(show, "del m.benefit\nm.show()\nm.salary = x") == "f(m): benefit"
+  expect calling(show, "m.show()\nm.salary = x\ndel m.benefit") == ""
+}
+
+test "a change that the class doesn't judge is the caller's" {
+  expect calling("def _set(self): self.salary = 1", "m._set()") == "f(m): benefit"
+  expect calling("@staticmethod\ndef set(a): a.salary = 1", "Member.set(m)") == "f(m): benefit"
+  expect calling("def push(self, rows): rows.append(1)", "m.push(m.salary)") == "f(m): benefit"
+  applying = "def apply(self, f): f()\ndef _set(self): self.salary = 1"
+  expect calling(applying, "m.apply(lambda: m._set())") == "f(m): benefit"
+}
+
+test "an overridden method isn't judged in the subclass, so its change is the caller's" {
+  code = """
+    class Officer(Member):
+        def set(self): pass
+    def f(m: Officer): Member.set(m)
+    """
+  expect forgets(member("def set(self): self.salary = 1") + code, outside: true)
+    == "set: benefit; f(m): benefit"
+}
+
+test "the body of a member's context manager is the caller's" {
+  editing =
+    "@contextmanager\ndef editing(self):\n    self.hired = 1\n    yield\n    del self.benefit"
+  expect calling(editing, "with m.editing(): m.salary = x") == ""
+  expect calling(editing, "with m.editing(): m.left = x") == "f(m): years"
+}
+
+test "a closure that's kept or handed back is checked on its own" {
+  later = "def later(): m.salary = x\n"
+  expect faults(function("{later}timer(later)\nm.reset()")) == "later in f(m): benefit"
+  expect faults(function("{later}return later")) == "later in f(m): benefit"
+  expect faults(function("{later}later()\nm.reset()")) == ""
+}

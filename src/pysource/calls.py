@@ -132,7 +132,7 @@ class Walker(LibraryWalker):
         is_repeated = (node, function) in in_progress
         if any(function is caller for _, caller in in_progress):
             bound = {name: self.settled(node, value, is_repeated) for name, value in bound.items()}
-        bound = (closure.captured() if closure else {}) | bound
+        bound = self.surroundings(function, bound, closure) | bound
 
         self.outdate_looks()
         self.tracer.helpers.setdefault(self.function, set()).add(function)
@@ -149,6 +149,10 @@ class Walker(LibraryWalker):
                 closure.scope.take_in(self.tracer.left_behind.get(routine, {}))
         in_progress.pop()
         return result
+
+    def surroundings(self, function, bound, closure):
+        """Returns the variables that a function starts with, besides the parameters that are `bound`."""
+        return closure.captured() if closure else {}
 
     def settled(self, node, value, is_repeated):
         """A recursion might build new names and closures without end, so they're not passed on."""
@@ -188,7 +192,7 @@ class Walker(LibraryWalker):
             body = self.with_body(way, ways, lambda: run_body(yielded))
             with self.recording() as steps:
                 with self.block() as done:
-                    manager = Walker(self.tracer, function, bound)
+                    manager = type(self)(self.tracer, function, bound)
                     manager.around = body, done
                     manager.run(function.node.body)
                     self.steps.extend(manager.steps)

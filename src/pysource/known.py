@@ -13,17 +13,24 @@ class KnownName:
     cls: Class
 
     def __str__(self):
-        owner = self.function.owner
-        return f"{owner.name + '.' if owner else ''}{self.function.name}({self.name})"
+        return name_of_check(self.function, self.name)
 
     def may_hold(self, family):
         return self.cls in family.lineage
 
 
+def name_of_check(function, name):
+    return f"{function.owner.name + '.' if function.owner else ''}{function.name}({name})"
+
+
+def position_of(function):
+    return function.module.file, function.node.lineno
+
+
 def functions_of(project):
     """Returns each function once, in the order of the source. Of two names for one, it takes the public one."""
     by_node = {each.node: each for each in sorted(reversed(project.functions), key=lambda each: not each.is_private)}
-    return sorted(by_node.values(), key=lambda each: (each.module.file, each.node.lineno))
+    return sorted(by_node.values(), key=position_of)
 
 
 def known_names(function, project):

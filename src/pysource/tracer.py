@@ -17,6 +17,8 @@ def _name_of(function, role):
 
 
 class Tracer:
+    walker_class = Walker
+
     def __init__(self, family, figures, neighbors, usages):
         self.usages = usages
         self.neighbors = neighbors
@@ -69,7 +71,7 @@ class Tracer:
         self._routines.append(None)
         self.results.append(UNKNOWN)
         self.followed.setdefault(function, []).append(position)
-        walker = Walker(self, function, bound)
+        walker = self.walker_class(self, function, bound)
         walker.is_entry = is_entry
         if (figure := self.figure_of(function)) and len(function.parameters) == 1:
             # The function only runs when its one answer is missing.
@@ -109,8 +111,7 @@ class Tracer:
             if not isinstance(callee, Closure):
                 self._add_method(function, function.name, from_outside(function))
             else:
-                bound = callee.captured() | dict.fromkeys(function.parameters, UNKNOWN) | dict(callee.defaults)
-                self._add_method(function, f"{function.name} in {function.outer.name}", bound)
+                self._add_method(function, f"{function.name} in {function.outer.name}", callee.from_outside())
 
     def _add_method(self, function, name, bound):
         if function not in self._methods:
@@ -119,6 +120,9 @@ class Tracer:
             usage = self.usages.of_code(self, function)
             self._methods[function] = stet.Method(name, routine, usage, function.is_constructor, False)
             self.add_callbacks(self.results[routine])
+
+    def is_method(self, function):
+        return function in self._methods
 
     def methods(self):
         """Returns the methods that outside code calls. A private one that the class itself calls

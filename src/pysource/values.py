@@ -34,6 +34,10 @@ class Closure:
         used = set(names_in(self.function.node))
         return {name: value for name, value in self.scope.values.items() if name in used}
 
+    def from_outside(self):
+        """Returns its variables in a call that might come from anywhere."""
+        return self.captured() | dict.fromkeys(self.function.parameters, UNKNOWN) | dict(self.defaults)
+
 
 @dataclass(frozen=True)
 class Mutator:
