@@ -231,3 +231,11 @@ test "a public method's change is judged there, and its clearings count for the 
 
     """
 }
+
+test "a function that's nested too deeply fails the run, and the others are still checked" {
+  deep = "def deep(m, x): return {"m.salary if x else ".repeat(400)}1\n"
+  callers = "def f(m: Member): deep(m, 1)\ndef g(m: Member): m.salary = 1\n"
+  write("member.py", corrected + deep + callers)
+  expect run(["member.py", "--outside"]) == 2 and Stdout.out.contains("g(m) leaves benefit stale")
+  expect Log.lines == ["figures: member.py:21: the code is nested too deeply"]
+}

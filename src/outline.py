@@ -9,7 +9,7 @@ from functools import partial
 from pysource.classes import Module
 from pysource.figures import find_figures
 from pysource.neighbors import Neighbors
-from pysource.project import Family, Project
+from pysource.project import Project
 from pysource.tracer import Tracer
 from pysource.usages import Usages
 from stet import Outline, Place, Problem
@@ -44,7 +44,7 @@ def _outline(sources, checks_outside):
     project = Project(modules)
     for cls in project.classes:
         with _reporting(problems, cls.module.file, cls.node.lineno):
-            family = Family(cls, project)
+            family = project.family_of(cls)
             families.append((family, find_figures(family)))
 
     neighbors, usages = Neighbors(families), Usages(project)
@@ -56,8 +56,8 @@ def _outline(sources, checks_outside):
             if described.figures or described.gaps:
                 classes[tracer] = described
     if checks_outside:
-        from pysource.outside import with_outside_checks  # Other runs don't spend time on loading it.
-        classes = with_outside_checks(classes, project, partial(_reporting, problems))
+        from pysource.outside import add_outside_checks  # Other runs don't spend time on loading it.
+        add_outside_checks(classes, project, partial(_reporting, problems))
     return Outline(list(classes.values()), usages.build(), problems)
 
 

@@ -74,7 +74,7 @@ class Walker(LibraryWalker):
         """Returns the module's function that's called, if it's handed anything of the object's."""
         if any(name in self.locals.values for name in names_in(node)):
             return None
-        if any(value.parts or value.callables or value in (SELF, VARS) for value in arguments):
+        if has_something(arguments):
             found = self.tracer.family.project.resolve(self.function.module, node)
             return found if isinstance(found, Function) else None
         return None
@@ -247,6 +247,11 @@ class Walker(LibraryWalker):
             self.leave(self.around[1])
         else:
             super().end(node, ending)
+
+
+def has_something(values):
+    """Returns whether any of the values may lead to the object."""
+    return any(value.parts or value.callables or value in (SELF, VARS) for value in values)
 
 
 def _bind(function, arguments, keywords, defaults):

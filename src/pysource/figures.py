@@ -57,7 +57,7 @@ class Figure:
             earlier = [each for each in start.attributes if (each.lineno, each.col_offset) < (at.lineno, at.col_offset)]
             helpers = reached(earlier, set()) | reached(start.attributes, guarded)
             stored = (slot for each in [start, *helpers] for slot, _ in each.once(Body).all_stores)
-            return start.is_constructor or self.slot in stored
+            return (start.is_constructor and start.owner in family.lineage) or self.slot in stored
 
         calls = [(each, node) for each in functions for node in each.attributes if node.attr == function.name]
         return renews(function, reset) or (function.is_private and calls and all(renews(*call) for call in calls))

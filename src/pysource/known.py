@@ -18,6 +18,10 @@ class KnownName:
     def may_hold(self, family):
         return self.cls in family.lineage
 
+    def is_for_callers(self):
+        """Returns whether a caller that passes the object answers for it."""
+        return self.function.is_private
+
 
 def name_of_check(function, name):
     return f"{function.owner.name + '.' if function.owner else ''}{function.name}({name})"

@@ -65,7 +65,7 @@ class LibraryWalker(FieldWalker):
 
     def properties_listed_by(self, iterable, kind):
         figures = [f for f in self.tracer.figures if f.kept_by == f"@{kind}" and f.slot]
-        code = re.sub(r"^(?:list|tuple)\((.*)\)$", r"\1", ast.unparse(iterable))
+        code = re.sub(r"^(?:list|tuple)\((.*)\)$", r"\1", ast.unparse(self.as_in_class(iterable)))
         code = re.sub(r"\.(items|keys)\(\)$", "", code).replace("self.__class__", "type(self)")
         if code in ("vars(type(self))", "type(self).__dict__"):
             # A class's own namespace doesn't have what it inherits.

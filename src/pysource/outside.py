@@ -1,10 +1,18 @@
 """Checks each function that has a known name for an object, as if it were a method of that object's class."""
+from collections import defaultdict
+
 import stet
 
+from .classes import Class
+from .hosts import Host
 from .known import functions_of, known_names, name_of_check, position_of
 from .outside_walker import JUDGED, OutsideWalker
 from .tracer import Tracer
-from .values import SELF, UNKNOWN, Closure, any_of, from_outside
+from .values import SELF, UNKNOWN, Closure, Owner, Value, any_of, from_outside
+
+
+def _given_the_object(function, bound):
+    return {(function.node, name) for name in function.parameters if bound[name] == SELF}
 
 
 class OutsideTracer(Tracer):
@@ -12,25 +20,34 @@ class OutsideTracer(Tracer):
     class's own methods are judged as they are without it."""
     walker_class = OutsideWalker
 
-    def __init__(self, own):
+    def __init__(self, own, passed):
+        """It adds to `passed` each parameter that's given the object, as a function's node and a name."""
         super().__init__(own.family, own.figures, own.neighbors, own.usages)
-        self.own = own
+        self.own, self.passed = own, passed
         self.new_label, self.results, self._routines = own.new_label, own.results, own._routines
         # Outside code may also clear several figures at once, or reset a flag.
         self.cleared_at, self._flag_readers = own.cleared_at, own._flag_readers
-        self._checks = []  # pairs of a Function and a stet.Method
+        self.asked_of = defaultdict(set)  # by a host's Family, the methods that may have been given the object
+        self._checks = []  # each has a Function, any KnownName and a stet.Method
         self._callbacks = set()
+
+    def global_value(self, module, node):
+        project = self.family.project
+        if isinstance(found := project.resolve(module, node), Class) and found not in self.family.lineage:
+            return Value(Host(project.family_of(found), is_instance=False))
+        return super().global_value(module, node)
 
     def routine(self, function, bound, statements=None, is_entry=False):
         if self.figure_of(function) and bound == from_outside(function):
             return self.own.routine(function, bound)
+        self.passed |= _given_the_object(function, bound)
         return super().routine(function, bound, statements, is_entry)
 
     def add_callbacks(self, value):
         for callee in value.callees():
             function = callee.function
             if not isinstance(callee, Closure):
-                if not self.own.is_method(function):
+                if isinstance(callee.owner, Owner) and not self.own.is_method(function):
                     self._add_callback(function, function.name, from_outside(function))
             elif JUDGED not in callee.scope.values:
                 bound = callee.from_outside()
@@ -41,36 +58,81 @@ class OutsideTracer(Tracer):
     def _add_callback(self, function, name, bound):
         if (function, name) not in self._callbacks:
             self._callbacks.add((function, name))
-            self._add_check(function, name, self.routine(function, bound, is_entry=True))
+            self._add_check(function, None, name, self.routine(function, bound, is_entry=True))
 
     def add_gap(self, place, text):
         """What can't be followed is only listed for the class's own methods."""
 
     def check(self, known):
         function = known.function
-        walker = OutsideWalker(self, function, dict.fromkeys(function.parameters, UNKNOWN) | {known.name: SELF})
+        first, last = (stet.Place(function.module.file, at) for at in (function.node.lineno, function.node.end_lineno))
+        start = len(self._routines)
+        try:
+            walkers = [self._walk(known, host) for host in self._hosts(function)]
+            self._routines.append(stet.Routine(str(known), first, last, [stet.Step.choice([w.steps for w in walkers])]))
+            self.results.append(any_of([result for walker in walkers for result in walker.results]))
+            self._add_check(function, known, str(known), len(self._routines) - 1)
+        except BaseException:
+            # The other functions are still checked, and mustn't use the routines that weren't finished.
+            self._routines[start:] = [each or stet.Routine("", first, last, []) for each in self._routines[start:]]
+            self._positions, self.calls_in_progress = {}, []
+            raise
+
+    def _hosts(self, function):
+        """Yields a method's Family, and that of each subclass in which the object would be passed to other code.
+        Each has to be walked before the next is asked for."""
+        if not function.receiver:
+            yield None
+            return
+        walked = []
+        for family in self.family.project.families_with(function.owner):
+            if not any(all(family.lookup(n) is each.lookup(n) for n in self.asked_of[each]) for each in walked):
+                walked.append(family)
+                yield family
+
+    def _walk(self, known, host):
+        function = known.function
+        bound = dict.fromkeys(function.parameters, UNKNOWN) | {known.name: SELF}
+        if host:
+            bound[function.receiver] = Value(Host(host, "classmethod" not in function.decorators))
+        walker = OutsideWalker(self, function, bound)
         walker.is_entry = True
         walker.run(function.node.body)
-        last_line = stet.Place(function.module.file, function.node.end_lineno)
-        self._routines.append(stet.Routine(str(known), walker.place(function.node), last_line, walker.steps))
-        self.results.append(any_of(walker.results))
-        self._add_check(function, str(known), len(self._routines) - 1)
+        return walker
 
-    def _add_check(self, function, name, routine):
-        self._checks.append((function, stet.Method(name, routine, self.usages.of_nothing(), False, True)))
+    def _add_check(self, function, known, name, routine):
+        self._checks.append((function, known, stet.Method(name, routine, self.usages.of_nothing(), False, True)))
         self.add_callbacks(self.results[routine])
 
-    def checks(self):
-        return [check for _, check in sorted(self._checks, key=lambda each: position_of(each[0]))]
+    def checks(self, left_out):
+        ordered = sorted(self._checks, key=lambda each: position_of(each[0]))
+        return [check for _, known, check in ordered if known not in left_out]
 
 
-def with_outside_checks(classes, project, reporting):
+def add_outside_checks(classes, project, reporting):
     """`classes` has each class's description, by its Tracer. `reporting` surrounds the work on a function."""
-    tracers = {own: OutsideTracer(own) for own in classes if own.figures}
+    names = []
     for function in functions_of(project):
-        with reporting(function.module.file, function.node.lineno):
-            for known in known_names(function, project):
+        with reporting(*position_of(function)):
+            names += known_names(function, project)
+
+    passed = set()
+    tracers = {own: OutsideTracer(own, passed) for own in classes if own.figures}
+    followed = {each for own in tracers for call in own.calls() for each in _given_the_object(*call)}
+
+    def is_left_to_callers(known):
+        return known.is_for_callers() and (known.function.node, known.name) in followed
+
+    # Callers come first, so that most of their helpers have been followed by the time they come up.
+    for known in sorted(names, key=lambda each: each.function.is_private):
+        if not is_left_to_callers(known):
+            passed.clear()
+            with reporting(*position_of(known.function)):
                 for tracer in tracers.values():
                     if known.may_hold(tracer.family):
                         tracer.check(known)
-    return classes | {own: own.describe_with(classes[own].methods + each.checks()) for own, each in tracers.items()}
+            followed |= passed - {(known.function.node, known.name)}
+
+    left_out = set(filter(is_left_to_callers, names))
+    for own, tracer in tracers.items():
+        classes[own] = own.describe_with(classes[own].methods + tracer.checks(left_out))

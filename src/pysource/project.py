@@ -27,7 +27,7 @@ class Project:
                 if not function.is_constructor:
                     self._members.setdefault(key, []).append(function)
         self.collections = set().union(*(each.collections for each in [*modules, *self.classes]))
-        self._lineages = {}
+        self._lineages, self._families = {}, {}
 
     def resolve(self, module, node, before=None):
         """Returns the class or function that a name such as `Base` or `base.Base` means in a module.
@@ -74,6 +74,23 @@ class Project:
             bases = [base for _, base in self.bases(cls) if base]
             self._lineages[cls] = list(dict.fromkeys([cls, *_merge([*map(self.lineage, bases), bases])]))
         return self._lineages[cls]
+
+    def family_of(self, cls):
+        if cls not in self._families:
+            self._families[cls] = Family(cls, self)
+        return self._families[cls]
+
+    def families_with(self, cls):
+        """Returns the Family of the class, and then those of its subclasses."""
+        return [self.family_of(cls), *self._heirs.get(cls, [])]
+
+    @cached_property
+    def _heirs(self):
+        heirs = {}
+        for family in self._families.values():
+            for ancestor in family.lineage[1:]:
+                heirs.setdefault(ancestor, []).append(family)
+        return heirs
 
 
 def _merge(orders):

@@ -12,6 +12,13 @@ from .values import ANY_KEY, Constant, Slot, Value
 class StoreWalker(ExpressionWalker):
     is_probing = False  # true in a test that only asks whether an answer is stored
 
+    def is_in_constructor(self):
+        return self.function.is_constructor
+
+    def as_in_class(self, node):
+        """Returns the expression with `self` as the object's name."""
+        return node
+
     def is_keyed_store(self, slot):
         """Returns whether this is a dictionary whose entries are figures."""
         return isinstance(slot, Slot) and slot.key is None and any(f.slot.key for f in self.figures_in(slot))
@@ -70,13 +77,14 @@ class StoreWalker(ExpressionWalker):
 
     def store_answer(self, node, figure, value):
         self.outdate_looks()
-        if self.function in figure.fillers or (value.source and ast.dump(value.source) in figure.formulas):
+        is_formula = value.source and ast.dump(self.as_in_class(value.source)) in figure.formulas
+        if self.function in figure.fillers or is_formula:
             if figure.slot.key != ANY_KEY:
                 self.act(node, Action.finds_empty(figure.index))
             self.act(node, Action.stores(figure.index))
             return
         # Nothing says that an answer from elsewhere is right, so it doesn't count as a clearing.
-        if not self.function.is_constructor:
+        if not self.is_in_constructor():
             self.act(node, Action.stores(figure.index))
         self.change(node, Ingredient.figure(figure.index))
 

@@ -124,6 +124,10 @@ class Tracer:
     def is_method(self, function):
         return function in self._methods
 
+    def calls(self):
+        """Returns each function that's been walked, with the variables that it started with."""
+        return [(function, dict(bound)) for function, bound, *_ in self._positions]
+
     def methods(self):
         """Returns the methods that outside code calls. A private one that the class itself calls
         is left out, since its callers may do its clearing."""

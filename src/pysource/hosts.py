@@ -1,0 +1,62 @@
+"""Follows the object into the methods of a `self` that's some other object, such as an importer."""
+import ast
+import copy
+from dataclasses import dataclass, replace
+
+from .calls import Walker, has_something
+from .syntax import walk
+from .values import SELF, UNKNOWN, Method, Owner, Value, callable_value
+
+
+@dataclass(frozen=True)
+class Host:
+    """An object or a class whose methods may be passed the object that's being followed. It's like an Owner."""
+    family: object
+    is_instance: bool
+    skip: int = 0
+
+
+class HostWalker(Walker):
+    def attribute(self, node, base, name, is_read=True):
+        if not isinstance(host := base.exactly, Host):
+            return super().attribute(node, base, name, is_read)
+        function = host.family.lookup(name, skip=host.skip)
+        if not function:
+            self.tracer.asked_of[host.family].add(name)
+        return callable_value(Method(function, host)) if function and not function.is_property else UNKNOWN
+
+    def call_method(self, node, method, arguments, keywords):
+        function, host = method.function, method.owner
+        if not isinstance(host, Host):
+            return super().call_method(node, method, arguments, keywords)
+        if not has_something([*arguments, *keywords.values()]):
+            self.may_fail(node)
+            return UNKNOWN
+        self.tracer.asked_of[host.family].add(function.name)
+        is_for_class = "classmethod" in function.decorators
+        if function.receiver and (host.is_instance or is_for_class):
+            arguments = [Value(Host(host.family, not is_for_class)), *arguments]
+        return self.call_function(node, function, arguments, keywords)
+
+    def call_on_object(self, node, name, receiver, arguments, keywords, is_used):
+        me = self.locals.get(self.function.receiver).exactly
+        if name != "super" or isinstance(me, Owner):
+            return super().call_on_object(node, name, receiver, arguments, keywords, is_used)
+        if isinstance(me, Host) and self.function.owner in me.family.lineage:
+            return Value(replace(me, skip=me.family.lineage.index(self.function.owner) + 1))
+        return UNKNOWN
+
+    def put_into(self, collection, items):
+        """What's put in one of a host's fields isn't in all the others."""
+        if not (isinstance(collection, ast.Name) and isinstance(self.locals.get(collection.id).exactly, Host)):
+            super().put_into(collection, items)
+
+    def is_in_constructor(self):
+        return super().is_in_constructor() and self.locals.get(self.function.receiver) == SELF
+
+    def as_in_class(self, node):
+        node = copy.deepcopy(node)
+        for each in walk(node):
+            if isinstance(each, ast.Name):
+                each.id = "self" if self.locals.get(each.id) == SELF else {"self": "other"}.get(each.id, each.id)
+        return node
