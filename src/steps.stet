@@ -15,6 +15,8 @@ pub type Action =
   | stores(Size)                   // stores an answer for the figure
   | calculates(Size)               // works the figure out if need be, and ignores the answer
   | yields                         // lets the caller run, which may use any figure
+  | lets_go(Text)                  // this name gives up the object, whose figures stay as they are
+  | may_remember                   // a name takes up an object, which may remember any figure
   | may_change(Ingredient, Text?)  // runs unknown code, which is quoted if it's worth a mention
   | relies_on(Text)                // reads what another object's method may change
   | remark(Text)                   // does nothing, but tells a reader which way a path went

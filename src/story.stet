@@ -24,7 +24,7 @@ fn tell(stops: [Stop], can_clear: Bool, class: Class, nodes: [Node], watch: Watc
   var events = List<Event>(), ends_in_use = false
   for at, stop in stops {
     node = nodes[stop.node]
-    ends_in_use = node.move is not :ends(_)
+    ends_in_use = node.move is not :ends(_) | :acts(:lets_go(_), _)
     is_entered = stops.get(at + 1) is some(next) and next.depth > stop.depth
     text = match node.move {
       // If nothing clears the figure, then it doesn't matter how the path came to the change.
@@ -68,6 +68,7 @@ fn describe(action: Action, stop: Stop, class: Class, node: Node, watch: Watch) 
     }
     :reads(:any_field) if matters => "may recalculate {name}"
     :yields if matters => "yields, and its caller may ask for {name}"
+    :lets_go(holder) if stop.state == :stale => "lets go of `{holder}`"
     else => none
   }
 }

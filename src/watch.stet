@@ -137,9 +137,11 @@ pub fn Watch.effect_of(self, node: Node) -> Effect {
       and (@only_change is none or @only_change == (node.place, changed)))
 
   // It's used wherever it's asked for, or a figure that's built on it is, or the caller may ask.
+  // So may anyone, once a name lets go of the object.
   claim (result == :uses)
     == (node.move is :acts(done, _)
       and (done == :yields
+        or done is :lets_go(_)
         or done == :reads(:figure(@figure))
         or (done is :reads(:figure(used)) and @users.has(used))
         or (done is :calculates(other) and other != @figure and @users.has(other))))
@@ -147,7 +149,10 @@ pub fn Watch.effect_of(self, node: Node) -> Effect {
   // Each other step that may store an answer undoes a clearing.
   claim (result == :fills)
     == (node.move is :acts(done, _)
-      and (done == :stores(@figure) or done == :calculates(@figure) or done == :reads(:any_field)))
+      and (done == :stores(@figure)
+        or done == :calculates(@figure)
+        or done == :reads(:any_field)
+        or done == :may_remember))
 
   // Nothing counts as a clearing but one of this very figure.
   claim (result == :empties)
@@ -167,8 +172,8 @@ pub fn Watch.effect_of(self, node: Node) -> Effect {
 
     // Working out one figure works out those that it's built on.
     :reads(:figure(figure)) | :calculates(figure) if @users.has(figure) => :uses
-    :reads(:any_field) => :fills
-    :yields => :uses
+    :reads(:any_field) | :may_remember => :fills
+    :yields | :lets_go(_) => :uses
     :changes(_) | :clears(_) | :finds_empty(_) | :stores(_) | :calculates(_) | :reads(_) => :nothing
     :may_change(_, _) | :relies_on(_) | :remark(_) | :passes => :nothing
   }

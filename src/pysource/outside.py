@@ -6,9 +6,10 @@ import stet
 from .classes import Class
 from .hosts import Host
 from .known import functions_of, known_names, name_of_check, position_of
+from .origins import Origins
 from .outside_walker import JUDGED, OutsideWalker
 from .tracer import Tracer
-from .values import SELF, UNKNOWN, Closure, Owner, Value, any_of, from_outside
+from .values import SELF, UNKNOWN, Closure, Locals, Owner, Value, any_of, callable_value, from_outside
 
 
 def _given_the_object(function, bound):
@@ -68,7 +69,8 @@ class OutsideTracer(Tracer):
         first, last = (stet.Place(function.module.file, at) for at in (function.node.lineno, function.node.end_lineno))
         start = len(self._routines)
         try:
-            walkers = [self._walk(known, host) for host in self._hosts(function)]
+            hosts = self._hosts(function.outer or function)
+            walkers = [self._walk(known, holding, host) for host in hosts for holding in known.holdings]
             self._routines.append(stet.Routine(str(known), first, last, [stet.Step.choice([w.steps for w in walkers])]))
             self.results.append(any_of([result for walker in walkers for result in walker.results]))
             self._add_check(function, known, str(known), len(self._routines) - 1)
@@ -90,13 +92,18 @@ class OutsideTracer(Tracer):
                 walked.append(family)
                 yield family
 
-    def _walk(self, known, host):
-        function = known.function
-        bound = dict.fromkeys(function.parameters, UNKNOWN) | {known.name: SELF}
-        if host:
-            bound[function.receiver] = Value(Host(host, "classmethod" not in function.decorators))
+    def _walk(self, known, holding, host):
+        function, outermost = known.function, known.function.outer or known.function
+        me = {outermost.receiver: Value(Host(host, "classmethod" not in outermost.decorators))} if host else {}
+        bound = dict.fromkeys(function.parameters, UNKNOWN) | me
+        if function.outer:
+            around = Locals(me, ())
+            for name, sibling in known.variables[0].scope.home.parent.definitions().items():
+                around.bind(name, callable_value(Closure(sibling, around)))
+            bound = around.values | dict.fromkeys(function.parameters, UNKNOWN)
         walker = OutsideWalker(self, function, bound)
         walker.is_entry = True
+        walker.hold(holding)
         walker.run(function.node.body)
         return walker
 
@@ -105,34 +112,31 @@ class OutsideTracer(Tracer):
         self.add_callbacks(self.results[routine])
 
     def checks(self, left_out):
-        ordered = sorted(self._checks, key=lambda each: position_of(each[0]))
+        ordered = sorted(self._checks, key=lambda each: (position_of(each[0]), each[1].rank if each[1] else 0))
         return [check for _, known, check in ordered if known not in left_out]
 
 
 def add_outside_checks(classes, project, reporting):
     """`classes` has each class's description, by its Tracer. `reporting` surrounds the work on a function."""
-    names = []
+    names, origins = [], Origins(project)
     for function in functions_of(project):
         with reporting(*position_of(function)):
-            names += known_names(function, project)
+            names += known_names(function, origins)
 
     passed = set()
     tracers = {own: OutsideTracer(own, passed) for own in classes if own.figures}
     followed = {each for own in tracers for call in own.calls() for each in _given_the_object(*call)}
 
-    def is_left_to_callers(known):
-        return known.is_for_callers() and (known.function.node, known.name) in followed
-
     # Callers come first, so that most of their helpers have been followed by the time they come up.
-    for known in sorted(names, key=lambda each: each.function.is_private):
-        if not is_left_to_callers(known):
+    for known in sorted(names, key=lambda each: each.callers_parameter() is not None):
+        if known.callers_parameter() not in followed:
             passed.clear()
             with reporting(*position_of(known.function)):
                 for tracer in tracers.values():
-                    if known.may_hold(tracer.family):
+                    if known.origins_in(tracer.family):
                         tracer.check(known)
-            followed |= passed - {(known.function.node, known.name)}
+            followed |= passed - {known.callers_parameter()}
 
-    left_out = set(filter(is_left_to_callers, names))
+    left_out = {known for known in names if known.callers_parameter() in followed}
     for own, tracer in tracers.items():
         classes[own] = own.describe_with(classes[own].methods + tracer.checks(left_out))

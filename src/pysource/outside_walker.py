@@ -1,14 +1,14 @@
 """Follows an object through code that's outside its class, and on into the class's own methods."""
 from stet import Ingredient
 
-from .hosts import HostWalker
+from .holding import HoldingWalker
 from .values import SELF, UNKNOWN
 
 # The code that runs inside one of the class's public methods has this among its variables.
 JUDGED = "is judged in its class"
 
 
-class OutsideWalker(HostWalker):
+class OutsideWalker(HoldingWalker):
     def surroundings(self, function, bound, closure):
         # A caller's closure is the caller's to answer for, wherever it's called.
         is_judged = JUDGED in (closure.scope if closure else self.locals).values

@@ -17,7 +17,7 @@ def last_name(node):
     return ""
 
 
-def _children(node):
+def children_of(node):
     """As ast.iter_child_nodes, but quicker, since it leaves out each name's Load or Store."""
     children = []
     for name in node._fields:
@@ -33,7 +33,7 @@ def walk(node):
     """Returns the node and all below it, in the order of ast.walk."""
     nodes = [node]
     for each in nodes:
-        nodes += _children(each)
+        nodes += children_of(each)
     return nodes
 
 
@@ -44,7 +44,7 @@ def walk_scope(nodes):
         node = pending.pop()
         yield node
         if not isinstance(node, (*FUNCTIONS, ast.Lambda, ast.ClassDef)):
-            pending.extend(reversed(_children(node)))
+            pending.extend(reversed(children_of(node)))
 
 
 def quoted(node):

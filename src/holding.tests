@@ -1,0 +1,99 @@
+// What happens as a known name is assigned, with --outside.
+import ./samples { after_member, changes, forgets, indent, member, paths }
+
+// The body starts on line 13, and m is annotated.
+fn function(body: Str) -> Text {
+  after_member("def f(x, other):\n    m: Member\n{indent(body)}")
+}
+
+fn faults(body: Str) -> Text { forgets(function(body), outside: true) }
+
+test "an annotated variable holds whatever it's given" {
+  taking = each(
+    "m = x\nif x:",
+    "_, m = x\nif x:",
+    "for m in x:",
+    "for _, m in x:",
+    "with x as m:",
+    "if m := x():",
+    "match x:\n    case [m]:",
+    "m = None\nif x: m = x\nif m:",
+  )
+  expect faults("{taking} m.salary = 1") == "f(m): benefit"
+  expect faults("{taking} m.salary = 1; m.reset()") == ""
+  expect faults("(m := x).salary = 1") == "f(m): benefit"
+}
+
+test "a name lets go of its object when it's assigned again" {
+  code = function("m = x\nm.salary = 1\nm = {each("other", "None")}\nm.benefit\nm.reset()")
+  expect paths(code, outside: true) == ["benefit: 14 changes salary / 15 lets go of `m`"]
+  expect faults("m = x\ntry:\n    m.salary = 1\n    m = other\nfinally: m.reset()")
+    == "f(m): benefit"
+}
+
+test "clearing one object does nothing for the next" {
+  expect faults("m = x\nm.reset()\nm = other\nm.salary = 1") == "f(m): benefit"
+  clearing = each(
+    "last = m\nm = other\nm.salary = 1\nlast.reset()",
+    "m, last = other, m\nm.salary = 1\nlast.reset()",
+    "reset = m.reset\nm = other\nm.salary = 1\nreset()",
+    "known = vars(m)\nm = other\nm.salary = 1\ndel known['benefit']",
+    "reset = lambda a=m: a.reset()\nm = other\nm.salary = 1\nreset()",
+    "m = other\nm.salary = 1\nx.reset()",
+  )
+  expect faults("m = x\n{clearing}") == "f(m): benefit"
+}
+
+test "a context manager doesn't clear the next object" {
+  editing = "@contextmanager\ndef editing(self):\n    yield\n    del self.benefit"
+  code = "def f(m: Member, x):\n    with m.editing():\n        m = x\n        m.salary = 1"
+  expect forgets(member(editing) + code, outside: true) == "f(m): benefit"
+}
+
+test "a loop's variable lets go at the top of the loop, but not at a break" {
+  expect faults("for m in x:\n    m.salary = 1\n    if x: continue\n    m.reset()")
+    == "f(m): benefit"
+  expect faults("for m in x: m.salary = 1\nm.reset()") == "f(m): benefit"
+  expect faults("for m in x:\n    m.salary = 1\n    break\nelse: return\nm.reset()") == ""
+  expect faults("for m in x: pass\nm.salary = 1") == "f(m): benefit"
+}
+
+test "a comprehension's variable isn't the function's" {
+  expect faults("m = x\nm.salary = 1\n[m.benefit for m in other]\nm.reset()") == ""
+  expect faults("m = x\nm.salary = 1\n(lambda m: m.reset())(other)") == "f(m): benefit"
+}
+
+test "a name that's assigned from another holds the same object" {
+  body = each(
+    "b: Member = a; b.salary = 1; a.reset()",
+    "b: Member = a; a.salary = 1; b.reset()",
+    "a.reset(); b: Member = a; b.salary = 1",
+    "b: Member; a = b = x; a.salary = 1; b.reset()",
+    "for a in x: b: Member = a; b.salary = 1; a.reset()",
+  )
+  code = after_member("def f(a: Member, x):\n    {body}")
+  expect forgets(code, outside: true) == ""
+  expect changes(code, outside: true).last_items(2)
+    == ["f(a): salary -> benefit", "f(b): salary -> benefit"]
+  expect forgets(
+    after_member("def f(a: Member, x): b: Member = a; a = x; b.salary = 1"),
+    outside: true,
+  ) == "f(b): benefit"
+}
+
+test "a nested function has known names too, and is left to its caller if it's followed" {
+  inner = "def drop(a): a.reset()\ndef g(a: Member): a.salary = 1\n"
+  expect faults("{inner}return g") == "g(a): benefit"
+  expect faults("{inner}m = x\ng(m)\nm.reset()") == ""
+  expect faults("{inner.replace("= 1", "= 1; drop(a)")}return g") == ""
+}
+
+test "a private function is judged if it gives its parameter another object" {
+  code = "def _set(a: Member): a = a.spouse; a.salary = 1\ndef f(m: Member): _set(m); m.reset()"
+  expect forgets(after_member(code), outside: true) == "_set(a): benefit"
+}
+
+test "a second name for a private function's parameter is left to the caller too" {
+  code = "def _set(a: Member): b: Member = a; b.salary = 1\ndef f(m: Member): _set(m); m.reset()"
+  expect forgets(after_member(code), outside: true) == ""
+}

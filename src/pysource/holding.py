@@ -1,0 +1,114 @@
+"""Follows the objects that a known name holds, one after another. Each of them is the object in its turn."""
+import ast
+from contextlib import contextmanager
+
+from stet import Action, Step
+
+from .calls import has_something
+from .hosts import HostWalker
+from .syntax import names_in, walk
+from .values import SELF, UNKNOWN, Closure, Namespace, Owner, Slot, Value
+
+
+class HoldingWalker(HostWalker):
+    name = None  # the known name, in the function that's being checked
+    taken = {}  # the Origins of what it may be given, by each node that assigns to it
+
+    def hold(self, holding):
+        self.name, self.taken = holding.name, holding.taken
+        if self.start_with(self.function.node, holding.given):
+            self.locals.bind(self.name, SELF)
+
+    def start_with(self, node, origins):
+        """Forgets what's known of the figures. Returns false if there's then no object of this class."""
+        for figure in self.tracer.figures:
+            self.act(node, Action.finds_empty(figure.index))
+        is_held = any(each.fits(self.tracer.family) for each in origins)
+        if is_held:
+            self.act(node, Action.may_remember)
+        return is_held
+
+    def take(self, node, value=UNKNOWN):
+        self.act(node, Action.lets_go(self.name))
+        for name, before in list(self.locals.values.items()):
+            if (after := self.left_of(before)) is not before:
+                self.locals.bind(name, after)
+        self.locals.bind(self.name, SELF if self.start_with(node, self.taken[node]) else self.left_of(value))
+
+    def left_of(self, value):
+        """Returns what's still known of a value once the object that it may lead to has been let go of."""
+        def is_apart(callee):
+            if isinstance(callee, Closure):
+                return callee.scope is self.locals and not callee.defaults
+            return not isinstance(callee.owner, Owner)
+
+        callables = frozenset(filter(is_apart, value.callables))
+        is_tied = value.parts or callables != value.callables or isinstance(value.exactly, (Namespace, Slot))
+        return Value(callables=callables) if is_tied else value
+
+    @contextmanager
+    def recording(self):
+        with super().recording() as steps:
+            yield steps
+        # Wherever the name may hold the object, it's taken to. On the other paths, no figure is remembered.
+        if self.name and SELF.parts <= self.locals.get(self.name).parts:
+            self.locals.values[self.name] = SELF
+
+    def is_assigned_in(self, nodes):
+        return bool(self.taken) and any(each in self.taken for node in nodes for each in walk(node))
+
+    def assign(self, target, value):
+        if target in self.taken:
+            return self.take(target, value)
+        # In `m, last = other, m`, the second name gets the object that's been let go of.
+        is_swap = isinstance(target, (ast.Tuple, ast.List)) and self.is_assigned_in([target])
+        super().assign(target, self.left_of(value) if is_swap else value)
+
+    def share(self, nodes):
+        """If the known name is among these, then all the names among them now hold the same object."""
+        if any(each in self.taken for each in nodes) and self.locals.get(self.name) == SELF:
+            for each in nodes:
+                if isinstance(each, ast.Name) and each.id in self.locals.values:
+                    self.locals.bind(each.id, SELF)
+
+    def run_Assign(self, node):
+        super().run_Assign(node)
+        self.share([*node.targets, node.value])
+
+    def run_AnnAssign(self, node):
+        super().run_AnnAssign(node)
+        self.share([node.target, node.value])
+
+    def evaluate_NamedExpr(self, node):
+        value = super().evaluate_NamedExpr(node)
+        self.share([node.target, node.value])
+        return self.locals.get(self.name) if node.target in self.taken else value
+
+    def capture(self, pattern, subject):
+        super().capture(pattern, subject)
+        for node in filter(self.taken.__contains__, walk(pattern)):
+            self.take(node)
+
+    def for_each(self, target, iterable, body, finish):
+        if not self.is_assigned_in([target]):
+            return super().for_each(target, iterable, body, finish)
+
+        def go_round():
+            with self.block() as continued:
+                self.loops[-1] = self.loops[-1][0], continued
+                body()
+            # After the last round, the name still holds an object, of which nothing is known.
+            self.take(next(each for each in walk(target) if each in self.taken))
+
+        super().for_each(target, iterable, go_round, finish)
+
+    def run_With(self, node, entered=0):
+        managers = (self.locals.get(name) for each in node.items for name in names_in(each.context_expr))
+        if entered or not (self.is_assigned_in(node.body) and has_something(managers)):
+            return super().run_With(node, entered)
+        # The manager has the earlier object, so it can't be counted on to clear the next one.
+        with self.recording() as managed:
+            super().run_With(node)
+        with self.recording() as bare:
+            self.run(node.body)
+        self.steps.append(Step.choice([managed, bare]))
