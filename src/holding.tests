@@ -97,3 +97,29 @@ test "a second name for a private function's parameter is left to the caller too
   code = "def _set(a: Member): b: Member = a; b.salary = 1\ndef f(m: Member): _set(m); m.reset()"
   expect forgets(after_member(code), outside: true) == ""
 }
+
+test "a new object remembers just what its constructor worked out" {
+  eager = "def __init__(self, is_eager=False):\n    if is_eager: self.years"
+  code = member(eager) + "def f(x):\n    m = Member(@)\n    m.left = 1"
+  expect forgets(code.replace("@)", each(")", "False)")), outside: true) == ""
+  expect forgets(code.replace("@)", each("x)", "*x)", "**x)", "is_eager=True)")), outside: true)
+    == "f(m): years"
+  expect forgets(
+    member("def __post_init__(self): self.years") + "def f(): m = Member(); m.left = 1",
+    outside: true,
+  ) == "f(m): years"
+}
+
+test "a name may hold a new object on one path, and an old one on another" {
+  code = """
+    class Officer(Member): pass
+    def find() -> Member: pass
+    def f():
+        m = find()
+        if m is None:
+            m = Member()
+            m.periods.append(1)
+        m.salary = 1
+    """
+  expect forgets(after_member(code), outside: true) == "f(m): benefit; f(m): benefit"
+}

@@ -1,5 +1,5 @@
 // Which names are known to hold an object, and so are checked with --outside.
-import ./samples { after_member, forgets, forgets_in }
+import ./samples { after_member, changes, forgets, forgets_in, indent, member }
 
 // The function changes the salary of whatever its parameter is.
 fn with_annotation(annotation: Str) -> Text {
@@ -50,4 +50,71 @@ test "an annotation is followed through imports" {
   expect imported_as("from .models import Person", "Person") == "f(m): benefit"
   expect imported_as("from elsewhere import Member", "Member") == ""
   expect imported_as("from .models import Loop", "Loop") == ""
+}
+
+const makers = """
+  class Officer(Member): pass
+  class Advert: pass
+  def find(key) -> 'Member | None': pass
+  async def fetch(key) -> Member: pass
+  def guess(key): pass
+  class Register:
+      def get(self) -> Member: pass
+      @staticmethod
+      def first() -> Member: pass
+      def f(self, x, other: 'Register'):
+
+  """
+
+// Counts the classes, of Member and Officer, under which m is checked after these lines.
+fn classes_checked(lines: Str) -> Int {
+  body = indent(indent("{lines}\nm.benefit\nm.salary = 1"))
+  changes(after_member(makers + body), outside: true).count(row => row.starts_with("Register.f(m)"))
+}
+
+test "a variable is known if all that it's given is" {
+  lines = each(
+    "m = find(x)",
+    "m = await fetch(x)",
+    "m = self.get()",
+    "m = other.get()",
+    "m = Register.first()",
+    "def near() -> Member: pass\nm = near()",
+    "m = None\nif x: m = find(x)",
+    "m = find(x) or Member()",
+    "m = Officer() if x else Member()",
+    "m, n = find(x), 1",
+    "print(m := find(x))",
+    "m: object = find(x)",
+  )
+  expect classes_checked(lines) == 2
+}
+
+test "it isn't known if anything that it's given isn't" {
+  lines = each(
+    "m = guess(x)",
+    "m = None",
+    "m = x.get()",
+    "m = find(x)\nm = x",
+    "m = find(x) or x",
+    "m = Member() if x else Advert()",
+    "m = find(x)\nfor m in x: pass",
+    "m = find(x)\nwith x as m: pass",
+    "m, n = find(x)",
+    "find = x\nm = find(x)",
+    "global m\nm = find(x)",
+    "m = find(x)\ndef swap():\n    nonlocal m\n    m = x",
+  )
+  expect classes_checked(lines) == 0
+  expect forgets(after_member("def f(m): m = Member(); m.years; m.left = 1"), outside: true) == ""
+}
+
+test "a new object is of just its class" {
+  expect classes_checked(each("m = Member()", "m = Officer()", "m: Member = Officer()")) == 1
+}
+
+test "an object that a class method makes may be of a subclass" {
+  code = member("@classmethod\ndef f(cls): m = cls(); m.benefit; m.salary = 1")
+  expect forgets(code + "class Officer(Member): pass", outside: true)
+    == "Member.f(m): benefit; Member.f(m): benefit"
 }

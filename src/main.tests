@@ -239,3 +239,93 @@ test "a function that's nested too deeply fails the run, and the others are stil
   expect run(["member.py", "--outside"]) == 2 and Stdout.out.contains("g(m) leaves benefit stale")
   expect Log.lines == ["figures: member.py:21: the code is nested too deeply"]
 }
+
+test "a new object is judged as if its constructor went on" {
+  code = """
+
+
+    def hire(salary, period):
+        m = Member(salary)
+        m.periods.append(period)
+        return m
+
+
+    def quote(salary, rise):
+        m = Member(salary)
+        before = m.benefit
+        m.salary += rise
+        return m.benefit - before
+    """
+  write("member.py", corrected + code)
+  expect run(["--outside", "member.py"]) == 1
+  expect Stdout.out == """
+    Member (member.py:4)
+
+      Figure   Kept by           Built on       And through those
+      years    @cached_property  periods
+      benefit  @cached_property  salary, years  periods
+
+      Method    Changes  At       Must clear  Forgets
+      quote(m)  salary   line 31  benefit     benefit
+
+      Paths that forget
+        quote(m) uses the stale benefit:
+          line 30  recalculates benefit
+          line 31  changes salary
+          line 32  uses benefit
+
+    2 remembered figures in 1 class: 1 method forgets, 0 clearings are unnecessary.
+
+    """
+}
+
+test "a function's result is checked under each subclass" {
+  code = """
+
+
+    class Officer(Member):
+        @cached_property
+        def bonus(self):
+            return self.salary / 10
+
+
+    def find(key) -> Member | None:
+        return STAFF.get(key)
+
+
+    def correct(key, amount):
+        member = find(key)
+        member.salary = amount
+        member.reset()
+    """
+  write("member.py", corrected + code)
+  expect run(["--outside", "member.py"]) == 1
+  expect Stdout.out == """
+    Member (member.py:4)
+
+      Figure   Kept by           Built on       And through those
+      years    @cached_property  periods
+      benefit  @cached_property  salary, years  periods
+
+      Method           Changes  At       Must clear  Forgets
+      correct(member)  salary   line 34  benefit     -
+
+    Officer (member.py:22)
+
+      Figure   Kept by           Built on       And through those
+      years    @cached_property  periods
+      benefit  @cached_property  salary, years  periods
+      bonus    @cached_property  salary
+
+      Method           Changes  At       Must clear      Forgets
+      correct(member)  salary   line 34  benefit, bonus  bonus
+
+      Paths that forget
+        correct(member) leaves bonus stale:
+          line 34  changes salary
+          line 35  correct(member) returns
+
+    5 remembered figures in 2 classes: 1 method forgets, 0 clearings are unnecessary.
+
+    """
+}

@@ -11,7 +11,8 @@ pub data Figure { name: Text, kept_by: Text, calculations: List<Size>, usages: L
 
 // A method that outside code may call. `routine` is a position in its class's list, and `usage` is
 // one in the outline's. One that `is_outside` is other code with a name for the object, which is
-// checked as if it were a method. Its usage is empty, since it's only checked by its steps.
+// checked as if it were a method. Its usage is empty, since it's only checked by its steps. It
+// counts as a constructor if the name only holds new objects.
 pub data Method { name: Text, routine: Size, usage: Size, is_constructor: Bool, is_outside: Bool }
 
 // A member that clears something, and that other code may call by its name, even if it's private.

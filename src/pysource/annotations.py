@@ -12,9 +12,11 @@ def is_none(node):
     return isinstance(node, ast.Constant) and node.value is None
 
 
-def meaning_of(annotation, module, project):
-    """Returns the Class, or None if it's anything else."""
+def meaning_of(annotation, module, project, owner):
+    """Returns the Class, or None if it's anything else. `owner` is any class that it's written in."""
     match _alternatives(annotation, module):
+        case [name] if module.original_name(name) == "Self":
+            return owner
         case [ast.Name() | ast.Attribute() as name]:
             found = definition_of(name, module, project)
             return found if isinstance(found, Class) else None

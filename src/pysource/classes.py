@@ -178,6 +178,10 @@ class Function:
             self._worked_out[work] = work(self)
         return self._worked_out[work]
 
+    @property
+    def returns(self):
+        return getattr(self.node, "returns", None)  # One that's made from a lambda has none.
+
     @cached_property
     def nodes(self):
         return walk(self.node)

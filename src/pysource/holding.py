@@ -1,13 +1,13 @@
 """Follows the objects that a known name holds, one after another. Each of them is the object in its turn."""
 import ast
-from contextlib import contextmanager
+from contextlib import contextmanager, nullcontext
 
 from stet import Action, Step
 
 from .calls import has_something
 from .hosts import HostWalker
 from .syntax import names_in, walk
-from .values import SELF, UNKNOWN, Closure, Namespace, Owner, Slot, Value
+from .values import SELF, UNKNOWN, Closure, Method, Namespace, Owner, Slot, Value, constant_of
 
 
 class HoldingWalker(HostWalker):
@@ -23,10 +23,30 @@ class HoldingWalker(HostWalker):
         """Forgets what's known of the figures. Returns false if there's then no object of this class."""
         for figure in self.tracer.figures:
             self.act(node, Action.finds_empty(figure.index))
-        is_held = any(each.fits(self.tracer.family) for each in origins)
-        if is_held:
-            self.act(node, Action.may_remember)
-        return is_held
+        branches = []
+        for call in dict.fromkeys(each.made_by for each in origins if each.fits(self.tracer.family)):
+            with self.recording() as steps:
+                if call:
+                    self.construct(call)
+                else:
+                    self.act(node, Action.may_remember)
+            branches.append(steps)
+        if branches:
+            self.steps.append(Step.choice(branches))
+        return bool(branches)
+
+    def construct(self, call):
+        """The arguments have been worked out already, and only the constants among them matter here."""
+        is_spread = any(isinstance(each, ast.Starred) for each in call.args)
+        arguments = [] if is_spread else [constant_of(each) for each in call.args]
+        keywords = {each.arg: constant_of(each.value) for each in call.keywords} | ({None: UNKNOWN} if is_spread else {})
+        lookup = self.tracer.family.lookup
+        if start := lookup("__init__"):
+            self.call_method(call, Method(start, SELF.exactly), arguments, keywords)
+        # A dataclass's own __init__ calls this, and takes the place of any that's inherited.
+        if finish := lookup("__post_init__") or lookup("__attrs_post_init__"):
+            with self.optional() if start else nullcontext():
+                self.call_method(call, Method(finish, SELF.exactly), [], {None: UNKNOWN})
 
     def take(self, node, value=UNKNOWN):
         self.act(node, Action.lets_go(self.name))

@@ -1,17 +1,18 @@
-"""Works out which objects a variable may be given, from annotations."""
+"""Works out which objects a variable may be given, from annotations and from what it's assigned."""
 import ast
 from typing import NamedTuple
 
-from .annotations import is_none, meaning_of
-from .classes import Class
+from .annotations import definition_of, is_none, meaning_of
+from .classes import Class, Function
 
 
 class Origin(NamedTuple):
-    """An object of this class, or of a subclass."""
     cls: Class
+    made_by: ast.Call | None = None  # if it's a new object
+    is_exact: bool = False  # true if it can't be of a subclass
 
     def fits(self, family):
-        return self.cls in family.lineage
+        return self.cls is family.lineage[0] if self.is_exact else self.cls in family.lineage
 
 
 class Holding(NamedTuple):
@@ -44,21 +45,74 @@ class Origins:
     def holding_of(self, variable):
         """Returns None unless the variable is known to hold a class in the files."""
         if variable not in self._holdings:
+            self._holdings[variable] = None  # This ends a cycle, as in `m = m.spouse()`.
             self._holdings[variable] = self._work_out(variable)
         return self._holdings[variable]
 
     def _work_out(self, variable):
         function = variable.scope.function
-        if not function or variable.name in function.shared_names or self.class_of_receiver(variable):
+        if not function or variable.name in function.shared_names or _class_of_receiver(variable):
             return None
-        meanings = (meaning_of(each, function.module, self.project) for each in variable.annotations)
+        meanings = (self._meaning(each, function) for each in variable.annotations)
         declared = [Origin(each) for each in meanings if isinstance(each, Class)]
-        if not declared:
+        if variable.is_parameter and not declared:
             return None
-        taken = {node: declared if _alternatives(each.value) else [] for node, each in variable.assignments.items()}
-        return Holding(variable.name, declared if variable.is_parameter else [], taken)
+        found = {node: self._origins_of(each) for node, each in variable.assignments.items()}
+        if declared:
+            for node, origins in found.items():
+                found[node] = [each for one in origins for each in ([one] if one and one.made_by else declared)]
+        holding = Holding(variable.name, declared if variable.is_parameter else [], found)
+        return holding if declared or self._shared_class(holding.origins()) else None
 
-    def class_of_receiver(self, variable):
-        """Returns the method's Class if this is its `self` or `cls`."""
-        function = variable.scope.function
-        return function.owner if variable.is_parameter and function and variable.name == function.receiver else None
+    def _shared_class(self, origins):
+        """Returns the nearest class that they're all of, if there is one."""
+        lineages = [self.project.lineage(each.cls) if each else [] for each in origins] or [[]]
+        return next((cls for cls in lineages[0] if all(cls in each for each in lineages)), None)
+
+    def _meaning(self, annotation, function):
+        return meaning_of(annotation, function.module, self.project, function.owner)
+
+    def _origins_of(self, assignment):
+        """Returns an Origin for each value that it may give, or None for one that isn't known."""
+        return [self._origin_of(each, assignment.scope) for each in _alternatives(assignment.value)]
+
+    def _origin_of(self, node, scope):
+        match node:
+            case ast.Call(func=ast.Name(id=name)) if cls := _class_of_receiver(scope.find(name)):
+                return Origin(cls, node) if "classmethod" in scope.find(name).scope.function.decorators else None
+            case ast.Call():
+                callee = self._definition_of(node.func, scope)
+                if isinstance(callee, Class):
+                    return Origin(callee, node, is_exact=True)
+                meaning = callee and self._meaning(callee.returns, callee)
+                return Origin(meaning) if isinstance(meaning, Class) else None
+        return None
+
+    def _definition_of(self, node, scope):
+        """Returns the Class or the Function that an expression names, if that's in the files."""
+        root = node
+        while isinstance(root, ast.Attribute):
+            root = root.value
+        if not isinstance(root, ast.Name):
+            return None
+        variable = scope.find(root.id)
+        if not variable and (found := definition_of(node, scope.module, self.project)):
+            return found
+        if node is root:
+            return variable and variable.definition
+        cls = self._class_before_dot(node.value, scope)
+        method = cls and self.project.family_of(cls).lookup(node.attr)
+        return method if isinstance(method, Function) and not method.is_property else None
+
+    def _class_before_dot(self, node, scope):
+        if isinstance(node, ast.Name) and (variable := scope.find(node.id)):
+            holding = self.holding_of(variable)
+            return self._shared_class(holding.origins()) if holding else _class_of_receiver(variable)
+        found = self._definition_of(node, scope)
+        return found if isinstance(found, Class) else None
+
+
+def _class_of_receiver(variable):
+    """Returns the method's Class if this is its `self` or `cls`."""
+    function = variable and variable.is_parameter and variable.scope.function
+    return function.owner if function and variable.name == function.receiver else None

@@ -108,7 +108,8 @@ class OutsideTracer(Tracer):
         return walker
 
     def _add_check(self, function, known, name, routine):
-        self._checks.append((function, known, stet.Method(name, routine, self.usages.of_nothing(), False, True)))
+        is_new = bool(known) and all(each.made_by for each in known.origins_in(self.family))
+        self._checks.append((function, known, stet.Method(name, routine, self.usages.of_nothing(), is_new, True)))
         self.add_callbacks(self.results[routine])
 
     def checks(self, left_out):

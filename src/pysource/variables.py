@@ -30,6 +30,7 @@ class Scope:
     def __init__(self, function, parent=None, is_comprehension=False):
         self.function = function  # the one whose own code it is, or None inside a lambda
         self.parent = parent
+        self.module = parent.module if parent else function.module
         self.home = parent.home if is_comprehension else self  # where `:=` puts its variable
         self.variables = {}
 
