@@ -118,3 +118,75 @@ test "an object that a class method makes may be of a subclass" {
   expect forgets(code + "class Officer(Member): pass", outside: true)
     == "Member.f(m): benefit; Member.f(m): benefit"
 }
+
+// Returns whether m is checked, if these lines take it from @, which is a parameter, a variable or
+// a field that's annotated so. It has to be the same for each of those.
+fn is_known(annotation: Str, lines: Str) -> Bool {
+  (declaration, start, name) = each(
+    ("", "pass", "given"),
+    ("", "local: $ = x", "local"),
+    ("field: $", "pass", "self.field"),
+    ("def __init__(self, a: $): self.field = a", "pass", "self.field"),
+    ("def __init__(self, a: $): _, self.field = 0, a", "pass", "self.field"),
+    ("def start(self): self.field: $ = None", "pass", "self.field"),
+    ("@property\ndef field(self) -> $: pass", "pass", "self.field"),
+  )
+  method = "def f(self, x, given: $):\n    {start}\n{indent(lines.replace("@", name))}"
+  code = "class Base:\n    pass\n{indent(declaration)}class Importer(Base):\n{indent(method)}"
+  forgets(after_member(code.replace("$", annotation)), outside: true) == "Importer.f(m): benefit"
+}
+
+test "an item of an annotated list, set, sequence or iterable is known" {
+  annotation =
+    each("list[Member]", "'Set[Member] | None'", "Sequence['Member']", "tuple[Member, ...]")
+  expect is_known(annotation, each("for m in @: m.salary = 1", "m = @[0]; m.salary = 1"))
+}
+
+test "so is one that a comprehension takes" {
+  expect is_known("Iterable[Member]", "[setattr(m, 'salary', 1) for _ in x for m in @]")
+  expect is_known("Iterable[Member]", "[setattr(m, 'salary', 1) for m in @]")
+}
+
+test "so is a value of an annotated dictionary" {
+  taking = each(
+    "m = @[x]\nif m:",
+    "m = @.get(x)\nif m:",
+    "m = @.get(x, None)\nif m:",
+    "for m in @.values():",
+    "for key, m in @.items():",
+  )
+  expect is_known("Mapping[int, Optional[Member]]", "{taking} m.salary = 1")
+}
+
+test "a dictionary's keys and its values aren't mixed up" {
+  taking = each("for m in @:", "for m, _ in @.items():")
+  expect is_known("dict[Member, int]", "{taking} m.salary = 1")
+  expect not is_known("dict[int, Member]", "{taking} m.salary = 1")
+}
+
+test "nothing else that comes from a collection is known" {
+  taking =
+    each("m = @[1:]\nif m:", "m = @.get(x, x)\nif m:", "for m in @.items():", "for _, m in @:")
+  expect not is_known("dict[Member, Member]", "{taking} m.salary = 1")
+}
+
+test "an annotated field of self is known, and so is what its methods return" {
+  code = """
+    class Register:
+        def get(self, key, year) -> Member: pass
+    class Importer:
+        def __init__(self, member: Member, register: Register, other):
+            self.member, self.register, self.other = member, register, other
+        def later(self, member: Member): self.late = member
+        def f(self, x): m = @; m.salary = 1
+    """
+  known = each("self.member", "self.register.get(x, x)")
+  expect forgets(after_member(code.replace("@", known)), outside: true) == "Importer.f(m): benefit"
+  unknown = each("self.other", "self.late", "x.member")
+  expect forgets(after_member(code.replace("@", unknown)), outside: true) == ""
+}
+
+test "a starred parameter's items are known" {
+  code = "def f(*a: Member, **b: Member):\n    for m in {each("a", "b.values()")}: m.salary = 1"
+  expect forgets(after_member(code), outside: true) == "f(m): benefit"
+}

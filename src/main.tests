@@ -329,3 +329,50 @@ test "a function's result is checked under each subclass" {
 
     """
 }
+
+test "clearing in a second loop doesn't count, and a private method is left to its caller" {
+  code = """
+
+
+    class Importer:
+        def __init__(self, members: list[Member]):
+            self.members = members
+
+        def run(self, rise):
+            for m in self.members:
+                m.salary += rise
+            for m in self.members:
+                m.reset()
+
+        def credit(self, by_id: dict[int, Member], rows):
+            for key, period in rows:
+                m = by_id[key]
+                self._store(m, period)
+                m.reset()
+
+        def _store(self, member: Member, period):
+            member.periods.append(period)
+    """
+  write("member.py", corrected + code)
+  expect run(["member.py", "--outside"]) == 1
+  expect Stdout.out == """
+    Member (member.py:4)
+
+      Figure   Kept by           Built on       And through those
+      years    @cached_property  periods
+      benefit  @cached_property  salary, years  periods
+
+      Method              Changes  At       Must clear      Forgets
+      Importer.run(m)     salary   line 28  benefit         benefit
+      Importer.credit(m)  periods  line 39  years, benefit  -
+
+      Paths that forget
+        Importer.run(m) leaves benefit stale:
+          line 27  takes an item from `self.members`
+          line 28  changes salary
+          line 27  lets go of `m`
+
+    2 remembered figures in 1 class: 1 method forgets, 0 clearings are unnecessary.
+
+    """
+}

@@ -2,8 +2,9 @@
 import ast
 from typing import NamedTuple
 
-from .annotations import definition_of, is_none, meaning_of
+from .annotations import Collection, definition_of, fields_of, is_none, meaning_of
 from .classes import Class, Function
+from .variables import Item
 
 
 class Origin(NamedTuple):
@@ -40,7 +41,7 @@ def _alternatives(node):
 class Origins:
     def __init__(self, project):
         self.project = project
-        self._holdings = {}
+        self._holdings, self._fields = {}, {}
 
     def holding_of(self, variable):
         """Returns None unless the variable is known to hold a class in the files."""
@@ -74,18 +75,54 @@ class Origins:
 
     def _origins_of(self, assignment):
         """Returns an Origin for each value that it may give, or None for one that isn't known."""
-        return [self._origin_of(each, assignment.scope) for each in _alternatives(assignment.value)]
+        values = _alternatives(assignment.value)
+        for each in values:
+            match each:
+                case ast.Call(func=ast.Attribute(attr="get"), args=[_, default]):
+                    values += [] if self._definition_of(each.func, assignment.scope) else _alternatives(default)
+        return [self._origin_of(each, assignment.scope) for each in values]
 
     def _origin_of(self, node, scope):
         match node:
             case ast.Call(func=ast.Name(id=name)) if cls := _class_of_receiver(scope.find(name)):
                 return Origin(cls, node) if "classmethod" in scope.find(name).scope.function.decorators else None
-            case ast.Call():
-                callee = self._definition_of(node.func, scope)
+            case ast.Call() if callee := self._definition_of(node.func, scope):
                 if isinstance(callee, Class):
                     return Origin(callee, node, is_exact=True)
-                meaning = callee and self._meaning(callee.returns, callee)
-                return Origin(meaning) if isinstance(meaning, Class) else None
+                meaning = self._meaning(callee.returns, callee)
+            case ast.Attribute():
+                meaning = self._annotation_of(node, scope)
+            case _:
+                meaning = self._class_of_item(node, scope)
+        return Origin(meaning) if isinstance(meaning, Class) else None
+
+    def _class_of_item(self, node, scope):
+        def collection(named):
+            meaning = self._annotation_of(named, scope)
+            return meaning if isinstance(meaning, Collection) else Collection(None, None)
+
+        match node:
+            case ast.Subscript() if not isinstance(node.slice, ast.Slice):
+                return collection(node.value).indexed
+            case (ast.Call(func=ast.Attribute(value=named, attr="get"), keywords=[])
+                  | Item(ast.Call(func=ast.Attribute(value=named, attr="values")), None)
+                  | Item(ast.Call(func=ast.Attribute(value=named, attr="items")), 1)):
+                return collection(named).indexed
+            case Item(ast.Call(func=ast.Attribute(value=named, attr="items")), 0) | Item(named, None):
+                return collection(named).looped
+        return None
+
+    def _annotation_of(self, node, scope):
+        """Returns the meaning of a variable's annotation, or of that of a field of `self`."""
+        match node:
+            case ast.Name() if (variable := scope.find(node.id)) and variable.annotations:
+                return self._meaning(variable.annotations[0], variable.scope.function)
+            case ast.Attribute(value=ast.Name(id=name)) if owner := _class_of_receiver(scope.find(name)):
+                for cls in self.project.lineage(owner):
+                    if cls not in self._fields:
+                        self._fields[cls] = fields_of(cls, self.project)
+                    if node.attr in self._fields[cls]:
+                        return self._fields[cls][node.attr]
         return None
 
     def _definition_of(self, node, scope):
@@ -108,7 +145,7 @@ class Origins:
         if isinstance(node, ast.Name) and (variable := scope.find(node.id)):
             holding = self.holding_of(variable)
             return self._shared_class(holding.origins()) if holding else _class_of_receiver(variable)
-        found = self._definition_of(node, scope)
+        found = self._annotation_of(node, scope) or self._definition_of(node, scope)
         return found if isinstance(found, Class) else None
 
 

@@ -150,3 +150,11 @@ def statements_in(statements, enters_definitions=True):
 
 def own_statements(statements):
     return statements_in(statements, enters_definitions=False)
+
+
+def pairs_of(target, value):
+    """Returns the expression that each part of an assignment's target gets."""
+    is_spread = all(isinstance(each, (ast.Tuple, ast.List)) for each in (target, value))
+    if not is_spread or len(target.elts) != len(value.elts) or any(isinstance(n, ast.Starred) for n in value.elts):
+        return {target: value}
+    return {inner: each for pair in zip(target.elts, value.elts) for inner, each in pairs_of(*pair).items()}

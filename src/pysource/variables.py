@@ -3,13 +3,20 @@ import ast
 from dataclasses import dataclass, field
 from typing import NamedTuple
 
+from .annotations import annotated_parameters
 from .classes import Function
-from .syntax import children_of, defaults_of
+from .syntax import children_of, defaults_of, pairs_of
+
+
+class Item(NamedTuple):
+    """What a loop takes from a collection, or the part of that at a position."""
+    collection: ast.expr
+    position: int | None = None
 
 
 class Assignment(NamedTuple):
     scope: "Scope"  # where the value is worked out
-    value: ast.expr | None = None  # None if it isn't written out, as in `with ... as name`
+    value: ast.expr | Item | None = None  # None if it isn't written out, as in `with ... as name`
     is_in_loop: bool = False
 
 
@@ -42,10 +49,9 @@ class Scope:
     def declare_parameters(self, signature):
         for node in children_of(signature):
             if isinstance(node, ast.arg):
-                variable = self.declare(node.arg, node)
-                variable.is_parameter = True
-                if node.annotation and node not in (signature.vararg, signature.kwarg):
-                    variable.annotations.append(node.annotation)
+                self.declare(node.arg, node).is_parameter = True
+        for name, annotation in annotated_parameters(signature).items():
+            self.variables[name].annotations.append(annotation)
 
     def find(self, name):
         return self.variables.get(name) or (self.parent and self.parent.find(name))
@@ -81,9 +87,12 @@ def variables_in(function):
             case ast.ListComp() | ast.SetComp() | ast.DictComp() | ast.GeneratorExp():
                 inner, first = Scope(scope.function, scope, is_comprehension=True), node.generators[0]
                 here, inside = [first.iter], [first.target, *first.ifs, *(each for each in here if each is not first)]
+                given |= _items_of(first)
+            case ast.For() | ast.AsyncFor() | ast.comprehension():
+                given |= _items_of(node)
             case ast.Assign():
                 for target in node.targets:
-                    given |= _pairs(target, node.value)
+                    given |= pairs_of(target, node.value)
             case ast.AnnAssign(target=ast.Name() as target):
                 scope.declare(target.id, target).annotations.append(node.annotation)
                 given[target], here = node.value, [target, node.value] if node.value else []
@@ -106,9 +115,6 @@ def variables_in(function):
     return [variable for scope in scopes for variable in scope.variables.values()]
 
 
-def _pairs(target, value):
-    """Returns the expression that each part of the target gets."""
-    is_spread = all(isinstance(each, (ast.Tuple, ast.List)) for each in (target, value))
-    if not is_spread or len(target.elts) != len(value.elts) or any(isinstance(n, ast.Starred) for n in value.elts):
-        return {target: value}
-    return {inner: each for pair in zip(target.elts, value.elts) for inner, each in _pairs(*pair).items()}
+def _items_of(loop):
+    parts = loop.target.elts if isinstance(loop.target, (ast.Tuple, ast.List)) else []
+    return {loop.target: Item(loop.iter)} | {each: Item(loop.iter, at) for at, each in enumerate(parts)}
