@@ -260,11 +260,13 @@ fn note_class(edit needed: Needs, class: Size, found: Findings, nodes: [Node]) {
   // These come first, so that a line is said to be kept for the method that's called.
   callers.note_needs(edit needed, class, found.class.callees, found.counted_on, nodes)
   watches = watches_of(found.built_on)
+  listed =
+    Set.of(found.verdicts.flat_map(verdict => verdict.unnecessary).map(spared => spared.place))
   for at, verdict in found.verdicts {
     invariant has_needs_of_callers(needed, class, found)
 
     spec before = needed
-    note_needs(edit needed, class, verdict, nodes, watches)
+    note_needs(edit needed, class, verdict, nodes, watches, listed)
     prove every i in 0..at {
       every watched in watches {
         has_needs_of(needed, class, found.verdicts[i], nodes, watched)
@@ -437,19 +439,35 @@ fn judge(
   Verdict { method, faults: found, unnecessary, may_change }
 }
 
-// Notes the clearings that the method runs and can't spare.
-fn note_needs(edit needed: Needs, class: Size, verdict: Verdict, nodes: [Node], watches: [Watch]) {
+// Notes the clearings that the method runs and can't spare. `listed` has the lines that are called
+// unnecessary for any of the class's methods.
+fn note_needs(
+  edit needed: Needs,
+  class: Size,
+  verdict: Verdict,
+  nodes: [Node],
+  watches: [Watch],
+  listed: Set<Place>,
+) {
   proved require watch.are_whole(watches) and is_right(verdict, nodes, watches)
   claim needed.includes(old needed)
   claim every watched in watches { has_needs_of(needed, class, verdict, nodes, watched) }
 
-  var seen = Set.of(verdict.unnecessary.map(clearing => (clearing.place, clearing.figure)))
+  spared = if verdict.method.is_outside {
+    spare.for_outside(
+      verdict.method, nodes, watches, verdict.faults.forgets, verdict.may_change, listed,
+    )
+  } else {
+    copy verdict.unnecessary
+  }
+
+  var seen = Set.of(spared.map(clearing => (clearing.place, clearing.figure)))
   reached = flow.reachable(nodes, [verdict.method.routine])
   for at in reached {
     invariant needed.includes(old needed)
     invariant every key in seen {
       if watches.get(key.1) is some(watched) {
-        is_settled(needed, class, key.0, verdict, nodes, watched)
+        is_settled(needed, class, key.0, verdict, spared, nodes, watched)
       }
     }
 
@@ -464,11 +482,17 @@ fn note_needs(edit needed: Needs, class: Size, verdict: Verdict, nodes: [Node], 
     :acts(:clears(figure), _) = nodes[at].move else continue
     if not seen.add((nodes[at].place, figure)) { continue }
     reason = reason_for(verdict, reached, nodes, watches, figure)
-    needed.add(class, Need { place: nodes[at].place, figure, method: verdict.method.name, reason })
+    needed.add(class, Need {
+      place: nodes[at].place,
+      figure,
+      method: verdict.method.name,
+      reason,
+      is_outside: verdict.method.is_outside,
+    })
   }
 
   prove every watched in watches { has_needs_of(needed, class, verdict, nodes, watched) } by {
-    settled_lines_are_enough(needed, class, verdict, reached, nodes, watched)
+    settled_lines_are_enough(needed, class, verdict, spared, reached, nodes, watched)
   }
 }
 

@@ -376,3 +376,39 @@ test "clearing in a second loop doesn't count, and a private method is left to i
 
     """
 }
+
+test "a line that a function needs is to be kept for it" {
+  code = """
+
+        def rename(self, name):
+            self.name = name
+            drop_benefit(self)
+
+
+    def drop_benefit(member):
+        member.__dict__.pop("benefit", None)
+
+
+    def correct(member: Member, amount):
+        member.salary = amount
+        drop_benefit(member)
+    """
+  write("member.py", corrected + code)
+  expect run(["--outside", "member.py"]) == 0
+  expect Stdout.out == """
+    Member (member.py:4)
+
+      Figure   Kept by           Built on       And through those
+      years    @cached_property  periods
+      benefit  @cached_property  salary, years  periods
+
+      Method           Changes  At       Must clear  Forgets
+      correct(member)  salary   line 31  benefit     -
+
+      Unnecessary clearings
+        line 27  rename clears benefit through drop_benefit, but changes nothing that it's built on (keep the line for correct(member))
+
+    2 remembered figures in 1 class: 0 methods forget, 1 clearing is unnecessary.
+
+    """
+}

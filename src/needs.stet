@@ -7,8 +7,9 @@ import ./steps { Place }
 // clear yet.
 pub type Reason = changes | not_judged
 
-// A method that runs a line, and can't spare its clearing of the figure.
-pub data Need { place: Place, figure: Size, method: Text, reason: Reason }
+// A method that runs a line, and can't spare its clearing of the figure. One that `is_outside`
+// doesn't belong to the class, and isn't named after it.
+pub data Need { place: Place, figure: Size, method: Text, reason: Reason, is_outside: Bool = false }
 
 // Each Need comes with the position of its class.
 pub data Needs { by_line: Map<Place, List<(Size, Need)>> = Map() }
@@ -109,7 +110,7 @@ fn Needs.method_for_one(self, place: Place, figure: Size, class: Size, classes: 
     if other == class or need.reason == :not_judged { continue }
     name = classes[other].figures[need.figure].name
     if name == own.figures[figure].name or own.figures.all(known => known.name != name) {
-      return "{classes[other].name}.{need.method}"
+      return if need.is_outside { need.method } else { "{classes[other].name}.{need.method}" }
     }
   }
 

@@ -118,3 +118,44 @@ test "a closure that's kept or handed back is checked on its own" {
   expect faults(function("{later}return later")) == "later in f(m): benefit"
   expect faults(function("{later}later()\nm.reset()")) == ""
 }
+
+// Line 9 is listed for rename. Returns what it's to be kept for, given this code.
+fn kept_for(code: Str) -> List<Text> {
+  methods = "def rename(self): self.name = 1; drop(self)\ndef reset(self): del self.benefit"
+  dropping = "\ndef drop(a): del a.benefit\n"
+  listed = unnecessary(member(methods) + dropping + code, outside: true)
+  listed.map(line => "{line.trim_prefix("rename: 9 benefit, unaffected").trim_prefix(", for ")}")
+}
+
+test "a listed line is to be kept for a function that needs it" {
+  body = each(
+    "m.salary = x\ndrop(m)",
+    "drop(m)\nm.salary = x",
+    "m.salary = x\nif x: m.reset()\nelse: drop(m)",
+    "m = Member()\nm.benefit\nm.salary = x\ndrop(m)",
+    "third_party.update_all(m)\ndrop(m)",
+  )
+  expect kept_for(function(body)) == ["f(m)"]
+}
+
+test "it isn't kept for a function that only runs it" {
+  body = each(
+    "m.rename()",
+    "drop(m)",
+    "m.salary = x\ndrop(m)\nm.reset()",
+    "m.salary = x\ndel m.benefit\ndrop(m)",
+  )
+  expect kept_for(function(body)) == [""]
+  expect kept_for("def f(): m = Member(); m.salary = 1; drop(m)") == [""]
+}
+
+test "it's kept for a function that only needs it under a subclass" {
+  code = """
+    class Officer(Member):
+        def rename(self): pass
+        @cached_property
+        def benefit(self): return self.rank
+    def f(m: Member): m.rank = 1; drop(m)
+    """
+  expect kept_for(code) == ["f(m)"]
+}

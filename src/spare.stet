@@ -79,7 +79,7 @@ pub fn of(
     }
 
     if is_judged and not forgets.has(figure) and not in_doubt.has(figure) {
-      unnecessary.append(spare_in(reached, method, nodes, watched))
+      unnecessary.append(spare_in(reached, method, nodes, watched, Set()))
     }
   }
 
@@ -94,6 +94,42 @@ pub fn of(
   sorted
 }
 
+// Returns the clearings that outside code doesn't need, which are never reported. Only lines that
+// are `listed` for a method may be deleted, so it does without those if it can.
+pub fn for_outside(
+  method: Method,
+  nodes: [Node],
+  watches: [Watch],
+  forgets: [Size],
+  in_doubt: Set<Size>,
+  listed: Set<Place>,
+) -> List<Spare> {
+  proved require watch.are_whole(watches)
+    and faults.forgets_exactly(forgets, method, nodes, watches)
+  claim every clearing in result { not in_doubt.has(clearing.figure) }
+  claim every watched in watches {
+    forgets.has(watched.figure) or is_safe_advice(result, method, nodes, watched)
+  }
+
+  var spared = List<Spare>()
+  reached = flow.reachable(nodes, [method.routine])
+  for figure, watched in watches {
+    invariant every clearing in spared {
+      clearing.figure < figure and not in_doubt.has(clearing.figure)
+    }
+
+    invariant every i in 0..watches.size {
+      forgets.has(i) or is_safe_advice(spared, method, nodes, watches[i])
+    }
+
+    if not forgets.has(figure) and not in_doubt.has(figure) {
+      spared.append(spare_in(reached, method, nodes, watched, listed))
+    }
+  }
+
+  spared
+}
+
 // A method that only clears is there for callers that make their own changes.
 fn does_more_than_clear(reached: Set<Size>, nodes: [Node]) -> Bool {
   reached.any(
@@ -101,7 +137,15 @@ fn does_more_than_clear(reached: Set<Size>, nodes: [Node]) -> Bool {
   )
 }
 
-fn spare_in(reached: Set<Size>, method: Method, nodes: [Node], watched: Watch) -> List<Spare> {
+// Returns the figure's clearings that the method can do without, all at the same time. It tries the
+// `listed` lines first.
+fn spare_in(
+  reached: Set<Size>,
+  method: Method,
+  nodes: [Node],
+  watched: Watch,
+  listed: Set<Place>,
+) -> List<Spare> {
   proved require reached.has(method.routine) and flow.is_closed(nodes, reached)
   proved require watched.left_out.is_empty() and faults.is_sound(method, nodes, watched)
   claim every clearing in result { clearing.figure == watched.figure }
@@ -122,7 +166,8 @@ fn spare_in(reached: Set<Size>, method: Method, nodes: [Node], watched: Watch) -
   }
 
   // A helper's lines are tried last, since other methods may need them.
-  lines = routines.keys().sorted_by(place => (routines[place] != method.routine, -place.line))
+  lines = routines.keys()
+    .sorted_by(place => (not listed.has(place), routines[place] != method.routine, -place.line))
   spared = clearings(nodes, watched, faults.entry_of(method), lines)
   found = spared.map(place => Spare {
     place,

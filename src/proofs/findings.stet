@@ -11,10 +11,11 @@ spec fn is_settled(
   class: Size,
   place: Place,
   verdict: Verdict,
+  spared: [Spare],
   nodes: [Node],
   watched: Watch,
 ) -> Bool {
-  spare.is_listed(verdict.unnecessary, place, watched.figure)
+  spare.is_listed(spared, place, watched.figure)
     or needed.is_missed(class, place, watched.figure)
     or is_needless(verdict, nodes, watched)
 }
@@ -97,17 +98,18 @@ proof fn settled_lines_are_enough(
   needed: Needs,
   class: Size,
   verdict: Verdict,
+  spared: [Spare],
   reached: Set<Size>,
   nodes: [Node],
   watched: Watch,
 ) {
   require reached.has(verdict.method.routine) and flow.is_closed(nodes, reached)
   require verdict.faults.forgets.has(watched.figure)
-    or spare.is_safe_advice(verdict.unnecessary, verdict.method, nodes, watched)
-  require every clearing in verdict.unnecessary { not verdict.may_change.has(clearing.figure) }
+    or spare.is_safe_advice(spared, verdict.method, nodes, watched)
+  require every clearing in spared { not verdict.may_change.has(clearing.figure) }
   require every at in reached {
     if spare.clears_at(nodes, at, watched.figure) {
-      is_settled(needed, class, nodes[at].place, verdict, nodes, watched)
+      is_settled(needed, class, nodes[at].place, verdict, spared, nodes, watched)
     }
   }
 
@@ -120,7 +122,7 @@ proof fn settled_lines_are_enough(
       spare.can_do_without(lines, verdict.method, nodes, watched)
     }
   } by {
-    listed = lines.filter(line => spare.is_listed(verdict.unnecessary, line, watched.figure))
+    listed = lines.filter(line => spare.is_listed(spared, line, watched.figure))
     spare.can_do_without_fewer(listed, lines, reached, verdict.method, nodes, watched)
   }
 
