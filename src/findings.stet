@@ -2,7 +2,7 @@
 part proofs/findings
 
 import ./callers
-import ./faults { Faults, entry_of }
+import ./faults { Change, Faults, entry_of }
 import ./flow { Node }
 import ./gaps
 import ./guesses
@@ -14,10 +14,22 @@ import ./runs
 import ./search
 import ./spare { Spare }
 import ./steps { Place }
+import ./unchecked
 import ./watch { Watch }
 
 // `may_change` has the figures that the method may change, going by names.
 pub data Verdict { method: Method, faults: Faults, unnecessary: List<Spare>, may_change: Set<Size> }
+
+// Returns the changes that the table shows. A constructor's are only of interest if they forget.
+pub fn Verdict.rows(self) -> List<Change> {
+  claim every change: Change {
+    result.has(change)
+      == (@faults.changes.has(change)
+        and not (@method.is_constructor and change.forgets.is_empty()))
+  }
+
+  @faults.changes.filter(change => not (@method.is_constructor and change.forgets.is_empty()))
+}
 
 // `built_on` has an item for each of the class's figures, and `verdicts` for each of its methods.
 // `counted_on` has for each of its callees the figures that some caller of it may change.
@@ -336,6 +348,14 @@ fn of_class(class: Class, nodes: [Node], usages: [Usage]) -> Findings {
     result.gaps.has(guess)
   }
 
+  // Each change to an object that isn't checked has a line, if a figure is built on its field's
+  // name.
+  claim every change in class.unchecked {
+    if unchecked.may_matter(change, result.watches) {
+      unchecked.is_given(change.place, result.verdicts, result.gaps)
+    }
+  }
+
   built_on = ingredients_of(class, nodes)
   watches = watches_of(built_on)
   implied = names_behind(class, watches, :named_or_implied, usages)
@@ -354,12 +374,13 @@ fn of_class(class: Class, nodes: [Node], usages: [Usage]) -> Findings {
   })
 
   guessed = guesses.of(class, verdicts, nodes, names_behind(class, watches, :named, usages), usages)
+  mentioned = unchecked.of(class, verdicts, watches, guessed)
   Findings {
     class,
     built_on,
     verdicts,
     counted_on,
-    gaps: gaps.of(class, nodes, watches, guessed),
+    gaps: gaps.of(class, nodes, watches, guessed + mentioned),
     nodes: proof_only(nodes),
     watches: proof_only(watches),
   }

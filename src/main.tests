@@ -412,3 +412,50 @@ test "a line that a function needs is to be kept for it" {
 
     """
 }
+
+test "a change to an object that isn't checked is mentioned" {
+  code = """
+
+
+    class Advert:
+        def __init__(self, salary):
+            self.salary = salary
+
+
+    def repost(advert: Advert, amount):
+        advert.salary = amount
+
+
+    def correct(member, amount):
+        member.salary = amount
+        member.name = "corrected"
+
+
+    def credit(by_id: dict[int, Member], key, period):
+        by_id[key].periods.append(period)
+
+
+    first = Member(100)
+    first.salary = 200
+    """
+  write("member.py", corrected + code)
+  expect run(["--outside", "member.py"]) == 0
+  expect Stdout.out == """
+    Member (member.py:4)
+
+      Figure   Kept by           Built on       And through those
+      years    @cached_property  periods
+      benefit  @cached_property  salary, years  periods
+
+      No method changes an ingredient.
+
+      Not followed
+        line 32  `salary` changes here, on an object that isn't checked
+        line 37  `periods` changes here, on an object that isn't checked
+        line 41  `salary` changes here, on an object that isn't checked
+
+    2 remembered figures in 1 class: 0 methods forget, 0 clearings are unnecessary.
+    3 things weren't followed.
+
+    """
+}

@@ -57,7 +57,7 @@ def _outline(sources, checks_outside):
                 classes[tracer] = described
     if checks_outside:
         from pysource.outside import add_outside_checks  # Other runs don't spend time on loading it.
-        add_outside_checks(classes, project, partial(_reporting, problems))
+        add_outside_checks(classes, project, neighbors, partial(_reporting, problems))
     return Outline(list(classes.values()), usages.build(), problems)
 
 

@@ -27,6 +27,9 @@ pub data Gap { place: Place, text: Text }
 // a cached_property that overrides another.
 pub data JointClearing { place: Place, figures: List<Size> }
 
+// A change to a field of this name, written on something that's neither `self` nor a known name.
+pub data UncheckedChange { place: Place, field: Ingredient }
+
 pub data Class {
   name: Text,
   place: Place,
@@ -36,6 +39,7 @@ pub data Class {
   routines: List<Routine>,
   joint_clearings: List<JointClearing>,
   gaps: List<Gap>,
+  unchecked: List<UncheckedChange>,
 }
 
 pub fn Class.name_of(self, ingredient: Ingredient) -> Text {

@@ -116,8 +116,7 @@ fn figure_table(found: Findings) -> Text {
 fn change_table(found: Findings, sources: [Source]) -> Text {
   var rows: List<List<Text>> = [["Method", "Changes", "At", "Must clear", "Forgets"]]
   for verdict in found.verdicts {
-    for change in verdict.faults.changes {
-      if verdict.method.is_constructor and change.forgets.is_empty() { continue }
+    for change in verdict.rows() {
       rows.push([
         verdict.method.name,
         found.class.name_of(change.ingredient),

@@ -67,7 +67,7 @@ class Module:
                 tree = ast.parse(code)
             except ValueError as error:  # Some releases of Python report a zero byte in this way.
                 raise SyntaxError(str(error)) from None
-        self._tree = tree
+        self._tree, self.body = tree, tree.body
         statements = list(statements_in(tree.body))
         imports = [node for node in statements if isinstance(node, (ast.Import, ast.ImportFrom))]
         self.renamed = {alias.asname: alias.name for node in imports for alias in node.names if alias.asname}

@@ -6,9 +6,11 @@ import stet
 from .classes import Class
 from .hosts import Host
 from .known import functions_of, known_names, name_of_check, position_of
+from .mentions import ANY_FIELD
 from .origins import Origins
 from .outside_walker import JUDGED, OutsideWalker
 from .tracer import Tracer
+from .unchecked import Unchecked
 from .values import SELF, UNKNOWN, Closure, Locals, Owner, Value, any_of, callable_value, from_outside
 
 
@@ -117,17 +119,28 @@ class OutsideTracer(Tracer):
         return [check for _, known, check in ordered if known not in left_out]
 
 
-def add_outside_checks(classes, project, reporting):
+def _changes_for(own, unchecked):
+    """Yields the changes to fields that are named like the class's, which Stet narrows down to its ingredients."""
+    stores = {mark.slot.attribute for figure in own.figures for mark in figure.marks}
+    for name in sorted({ANY_FIELD, *own.loaded, *own.family.fields()} - stores):
+        field = stet.Ingredient.any_field if name == ANY_FIELD else stet.Ingredient.field(name)
+        for file, line in sorted(unchecked.lines.get(name, ())):
+            yield stet.UncheckedChange(stet.Place(file, line), field)
+
+
+def add_outside_checks(classes, project, neighbors, reporting):
     """`classes` has each class's description, by its Tracer. `reporting` surrounds the work on a function."""
-    names, origins = [], Origins(project)
-    for function in functions_of(project):
+    passed = set()
+    tracers = {own: OutsideTracer(own, passed) for own in classes if own.figures}
+    if not tracers:
+        return
+
+    functions, names, origins = functions_of(project), [], Origins(project)
+    for function in functions:
         with reporting(*position_of(function)):
             names += known_names(function, origins)
 
-    passed = set()
-    tracers = {own: OutsideTracer(own, passed) for own in classes if own.figures}
     followed = {each for own in tracers for call in own.calls() for each in _given_the_object(*call)}
-
     # Callers come first, so that most of their helpers have been followed by the time they come up.
     for known in sorted(names, key=lambda each: each.callers_parameter() is not None):
         if known.callers_parameter() not in followed:
@@ -139,5 +152,7 @@ def add_outside_checks(classes, project, reporting):
             followed |= passed - {known.callers_parameter()}
 
     left_out = {known for known in names if known.callers_parameter() in followed}
+    known_nodes = {node for known in names for variable in known.variables for node in variable.nodes}
+    unchecked = Unchecked(project, functions, known_nodes, neighbors)
     for own, tracer in tracers.items():
-        classes[own] = own.describe_with(classes[own].methods + tracer.checks(left_out))
+        classes[own] = own.describe_with(classes[own].methods + tracer.checks(left_out), _changes_for(own, unchecked))

@@ -12,6 +12,7 @@ PLAIN_BASES = {"object", "ABC", "Generic", "Protocol"}
 
 class Project:
     def __init__(self, modules):
+        self.modules = modules
         self.classes = [cls for module in modules for cls in module.classes]
         self.functions = [each for module in modules for each in module.functions]
         self.functions += [each for cls in self.classes for each in cls.members.values()]
@@ -133,6 +134,9 @@ class Family:
     def may_be_missing(self, name):
         """Returns whether nothing is seen to give the object this field."""
         return not any(name in names for names in self._assigned.values())
+
+    def fields(self):
+        return set().union(*self._assigned.values())
 
     @cached_property
     def _assigned(self):

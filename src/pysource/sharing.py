@@ -12,8 +12,9 @@ from .values import UNKNOWN, Value
 
 
 class Sharing:
-    def __init__(self, project):
+    def __init__(self, project, walker=AllMentions):
         self.project = project
+        self._walker = walker
         self._walked = {}
         self._mentions = {}  # just those whose calls are followed
         self._targets = defaultdict(set)  # by the function
@@ -26,7 +27,7 @@ class Sharing:
     def walk(self, function):
         """Returns the function's Mentions, which may not yet have what its callees do."""
         if function not in self._walked:
-            self._walked[function] = AllMentions(function, self.project)
+            self._walked[function] = self._walker(function, self.project)
         return self._walked[function]
 
     def mentions_in(self, function):

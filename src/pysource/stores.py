@@ -39,6 +39,7 @@ class StoreWalker(ExpressionWalker):
         return [Ingredient.figure(f.index) for f in self.figures_in(slot)] or [Ingredient.field(slot.attribute)]
 
     def load(self, node, slot, is_read=True):
+        self.tracer.loaded.add(slot.attribute)
         ingredients = self.ingredients_in(slot)
         only_looks = self.is_keyed_store(slot) or (self.is_probing and self.figures_in(slot))
         if is_read and not only_looks:

@@ -31,6 +31,7 @@ class Tracer:
         self.followed = {}  # the functions that have been walked, each with the positions of its routines
         self.helpers = {}  # the functions that each one calls, even in a branch that a constant rules out
         self.clearers = set()  # the functions that a clearing is written in
+        self.loaded = set()  # the names of the object's attributes that have been looked at
         self.found_at = {}  # the class's functions that each node has been seen to look up
         self.changed_at = {}  # the ingredients that each node changes
         self.cleared_at = {}  # the figures that each node clears, by its file and the node
@@ -166,7 +167,7 @@ class Tracer:
     def describe(self):
         return self.describe_with(self.methods() if self.figures else [])
 
-    def describe_with(self, methods):
+    def describe_with(self, methods, unchecked=()):
         figures = [self._describe_figure(figure) for figure in self.figures]
         cls = self.family.lineage[0]
         place = stet.Place(cls.module.file, cls.node.lineno)
@@ -175,4 +176,6 @@ class Tracer:
             for (file, node), cleared in self.cleared_at.items() if len(cleared) > 1
         ]
         callees = list(self._callees()) if self.clearers else []
-        return stet.Class(cls.name, place, figures, methods, callees, self._routines, joint_clearings, self._gaps)
+        return stet.Class(
+            cls.name, place, figures, methods, callees, self._routines, joint_clearings, self._gaps, list(unchecked)
+        )

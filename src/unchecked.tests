@@ -1,0 +1,111 @@
+// The changes that --outside only mentions, since it doesn't know whose they are.
+import ./samples { after_member, gaps, indent, member }
+
+// Lists them as in "12 salary".
+fn mentioned(code: Str) -> List<Text> {
+  gaps(code, outside: true).filter_map(gap => {
+    (try gap.strip_suffix("` changes here, on an object that isn't checked")).replace("`", "")
+  })
+}
+
+const helpers = """
+  def push(rows): rows.append(1)
+  def periods_of(a): return a.periods
+  class Ledger:
+      def record(self): self.count += 1
+      def size(self): return self.count
+      @property
+      def history(self): return self.periods
+  """
+
+fn changing() -> Str {
+  each(
+    "@.periods = []",
+    "@.periods += [1]",
+    "del @.periods",
+    "@.periods.append(1)",
+    "@.periods[0] = 1",
+    "@.periods[0].end = 1",
+    "rows = @.periods; rows.pop()",
+    "for p in @.periods: p.end = 1",
+    "setattr(@, 'periods', 1)",
+    "@.__dict__['periods'] = 1",
+    "heapq.heappush(@.periods, 1)",
+    "push(@.periods)",
+    "@.periods.record()",
+    "@.history.append(1)",
+  )
+}
+
+test "each kind of change is mentioned, in a function, a closure, a class or top-level code" {
+  start = each(
+    "def f(x):\n    ",
+    "def f(x):\n  def g():\n    ",
+    "class Setup:\n    ",
+    "if x:\n    ",
+    "pass\n",
+  )
+  line = 11 + start.count("\n")
+  code = "{start}{changing().replace("@", each("x", "x.members[0]"))}\n{helpers}"
+  expect mentioned(after_member(code)) == ["{line} periods"]
+}
+
+test "none is mentioned on self, or on a name that's known to hold any class" {
+  name = each("self", "known", "made")
+  body = "made = Ledger()\n{changing().replace("@", name)}"
+  code = "class Importer:\n    def f(self, known: Ledger):\n{indent(indent(body))}{helpers}"
+  expect mentioned(after_member(code)) == []
+}
+
+test "what a function hands back may be a field" {
+  expect mentioned(after_member("def f(x): periods_of(x).pop()\n{helpers}")) == ["11 periods"]
+}
+
+test "what isn't a change to an ingredient isn't mentioned" {
+  line = each(
+    "x.name = x.salary",
+    "x.years = 1",
+    "salary = 1; periods = []; periods.append(1)",
+    "global salary; salary = 1",
+    "periods.append(1)",
+    "globals()[x] = 1",
+    "list(x.periods).append(1)",
+    "x.periods.size()",
+    "x.__dict__.pop(x.name)",
+  )
+  expect mentioned(after_member("periods = []\ndef f(x): {line}\n{helpers}")) == []
+}
+
+test "a computed name may be any field, and two fields on a line are each mentioned" {
+  expect mentioned(after_member("def f(x, name): setattr(x, name, 1)")) == ["11 any field"]
+  expect mentioned(after_member("x.salary = y.salary = x.left = 1")) == ["11 left", "11 salary"]
+}
+
+test "a figure that's built on every field is built on those that the class has" {
+  code = """
+    class Member:
+        def __init__(self): self.name = 1
+        @cached_property
+        def text(self): return dumps(self)
+    x.name = 1
+    x.other = 1
+    """
+  expect mentioned(code) == ["5 name"]
+}
+
+test "a line that the table or a guess gives isn't mentioned again" {
+  expect mentioned(after_member("def _set(a): a.salary = 1\ndef f(m: Member): _set(m)")) == []
+  expect gaps(member("def f(self, twin): twin.salary = 1"), outside: true)
+    == ["6 `salary` changes here, and benefit may be built on it"]
+}
+
+test "they don't count toward a figure's 20 guesses" {
+  code = member("def f(self, twin): twin.salary = 1") + "x.salary = 1\n".repeat(25)
+  found = gaps(code, outside: true)
+  expect found.size == 26 and found[0] == "6 `salary` changes here, and benefit may be built on it"
+}
+
+test "a change to an object that a known name has let go of is mentioned" {
+  code = "def f(m: Member, x):\n    last = m\n    m = x\n    last.salary = 1"
+  expect mentioned(after_member(code)) == ["14 salary"]
+}
