@@ -123,3 +123,19 @@ test "a name may hold a new object on one path, and an old one on another" {
     """
   expect forgets(after_member(code), outside: true) == "f(m): benefit; f(m): benefit"
 }
+
+test "a figure may be used through a name that only sometimes holds the same object" {
+  (sharing, changed, used) = each(
+    ("if x: a = b", "a", "b"),
+    ("if x: a = b", "b", "a"),
+    ("a = b if x else find()", "a", "b"),
+    ("a, x = b, 0", "a", "b"),
+    ("older = max([a, b])", "a", "older"),
+  )
+  code = "def f(a: Member, b: Member, x):\n    {sharing}\n    {changed}.salary = 1\n"
+  using = "    {used}.{each("benefit", "show()")}\n"
+  clearing = "    del {changed}.benefit"
+  class = member("def show(self): print(self.benefit)")
+  expect forgets(class + code + using + clearing, outside: true).contains("f({changed}): benefit")
+  expect forgets(class + code + clearing + "\n" + using, outside: true) == ""
+}

@@ -6,7 +6,8 @@ from stet import Action, Step
 
 from .calls import has_something
 from .hosts import HostWalker
-from .syntax import names_in, walk
+from .origins import alternatives_of
+from .syntax import names_in, pairs_of, walk
 from .values import SELF, UNKNOWN, Closure, Method, Namespace, Owner, Slot, Value, constant_of
 
 
@@ -84,24 +85,27 @@ class HoldingWalker(HostWalker):
         is_swap = isinstance(target, (ast.Tuple, ast.List)) and self.is_assigned_in([target])
         super().assign(target, self.left_of(value) if is_swap else value)
 
-    def share(self, nodes):
-        """If the known name is among these, then all the names among them now hold the same object."""
-        if any(each in self.taken for each in nodes) and self.locals.get(self.name) == SELF:
-            for each in nodes:
-                if isinstance(each, ast.Name) and each.id in self.locals.values:
-                    self.locals.bind(each.id, SELF)
+    def share(self, targets, value):
+        """If the known name was among an assignment's targets, then other names in it may hold the object too."""
+        if not self.taken or self.locals.get(self.name) != SELF:
+            return
+        sources = [each for target in targets for part, each in pairs_of(target, value).items() if part in self.taken]
+        sure = [*targets, value] if value in sources else []
+        for each in [*sure, *(one for source in sources for one in alternatives_of(source))]:
+            if isinstance(each, ast.Name) and each.id in self.locals.values:
+                self.locals.bind(each.id, SELF if each in sure else SELF.merge(self.locals.get(each.id)))
 
     def run_Assign(self, node):
         super().run_Assign(node)
-        self.share([*node.targets, node.value])
+        self.share(node.targets, node.value)
 
     def run_AnnAssign(self, node):
         super().run_AnnAssign(node)
-        self.share([node.target, node.value])
+        self.share([node.target], node.value)
 
     def evaluate_NamedExpr(self, node):
         value = super().evaluate_NamedExpr(node)
-        self.share([node.target, node.value])
+        self.share([node.target], node.value)
         return self.locals.get(self.name) if node.target in self.taken else value
 
     def capture(self, pattern, subject):

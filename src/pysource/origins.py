@@ -26,15 +26,15 @@ class Holding(NamedTuple):
         return [*self.given, *(each for origins in self.taken.values() for each in origins)]
 
 
-def _alternatives(node):
+def alternatives_of(node):
     """Returns the expressions that may give the value, besides None."""
     match node:
         case ast.IfExp():
-            return _alternatives(node.body) + _alternatives(node.orelse)
+            return alternatives_of(node.body) + alternatives_of(node.orelse)
         case ast.BoolOp(op=ast.Or()):
-            return [each for value in node.values for each in _alternatives(value)]
+            return [each for value in node.values for each in alternatives_of(value)]
         case ast.NamedExpr() | ast.Await():
-            return _alternatives(node.value)
+            return alternatives_of(node.value)
     return [] if is_none(node) else [node]
 
 
@@ -75,11 +75,11 @@ class Origins:
 
     def _origins_of(self, assignment):
         """Returns an Origin for each value that it may give, or None for one that isn't known."""
-        values = _alternatives(assignment.value)
+        values = alternatives_of(assignment.value)
         for each in values:
             match each:
                 case ast.Call(func=ast.Attribute(attr="get"), args=[_, default]):
-                    values += [] if self._definition_of(each.func, assignment.scope) else _alternatives(default)
+                    values += [] if self._definition_of(each.func, assignment.scope) else alternatives_of(default)
         return [self._origin_of(each, assignment.scope) for each in values]
 
     def _origin_of(self, node, scope):

@@ -2,7 +2,7 @@
 from stet import Ingredient
 
 from .holding import HoldingWalker
-from .values import SELF, UNKNOWN
+from .values import SELF, UNKNOWN, Method
 
 # The code that runs inside one of the class's public methods has this among its variables.
 JUDGED = "is judged in its class"
@@ -15,6 +15,14 @@ class OutsideWalker(HoldingWalker):
         if not function.is_private and bound.get(function.receiver) == SELF:
             is_judged |= self.tracer.own.is_method(function)
         return super().surroundings(function, bound, closure) | ({JUDGED: UNKNOWN} if is_judged else {})
+
+    def attribute(self, node, base, name, is_read=True):
+        """A variable that's only sometimes the object may still use one of its figures."""
+        function = "" in base.doubts() and JUDGED not in self.locals.values and self.tracer.family.lookup(name)
+        if function and (self.tracer.figure_of(function) or not function.is_private):
+            with self.optional():
+                self.call_method(node, Method(function, SELF.exactly), [], {None: UNKNOWN})
+        return super().attribute(node, base, name, is_read)
 
     def change(self, node, ingredient):
         """A public method answers for its own changes, but it can't know that it was passed one of the fields."""
