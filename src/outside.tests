@@ -159,3 +159,9 @@ test "it's kept for a function that only needs it under a subclass" {
     """
   expect kept_for(code) == ["f(m)"]
 }
+
+test "a loop may wrap a closure again and again" {
+  wrapping = "def wrap(g): return lambda: g()\n"
+  body = "g = lambda: m.periods.append(1)\nfor _ in x: g = wrap(g)\ng()"
+  expect faults(wrapping + function(body)).contains("f(m): years, benefit")
+}

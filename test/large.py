@@ -6,10 +6,10 @@ import subprocess
 FIGURE = "class C:\n    @cached_property\n    def total(self): return self.a\n"
 
 
-def check(name, code, exit_code, text):
+def check(name, code, exit_code, text, *options):
     with open(f"{name}.py", "w") as file:
         file.write(code)
-    run = subprocess.run([os.environ["PROGRAM"], f"{name}.py"], capture_output=True, text=True, timeout=120)
+    run = subprocess.run([os.environ["PROGRAM"], *options, f"{name}.py"], capture_output=True, text=True, timeout=120)
     assert run.returncode == exit_code and text in run.stdout + run.stderr, (name, run.returncode, run.stdout[-300:], run.stderr)
 
 
@@ -50,8 +50,24 @@ flood = f"class C:\n    @cached_property\n    def total(self): return [({', '.jo
 flood += "".join(f"    def m{n}(self, p): p.wipe()\n" for n in range(1000))
 check("flood", flood + f"class P:\n    def wipe(p): {' = '.join(names)} = 0\n", 0, "2,000 things weren't followed")
 
+# With --outside: many functions and subclasses, long chains of helpers, deep loops and many unchecked changes.
+heirs = "".join(f"class D{n}(C): pass\n" for n in range(19))
+fixes = "".join(f"def f{n}(c: C, x):\n    c.a = x\n    if x: del c.total\n" for n in range(1000))
+check("fixes", FIGURE + heirs + fixes, 1, "20,000 methods forget", "--outside")
+
+steps = "".join(f"    def _h{n}(self, c: C): self._h{n + 1}(c)\n" for n in reversed(range(1000)))
+importer = "class I:\n    def _h1000(self, c: C): c.a = 1\n" + steps + "    def run(self, c: C): self._h0(c)\n"
+check("importer", FIGURE + importer, 1, "1 method forgets", "--outside")
+
+rounds = "def f(cs: list[C]):\n" + "".join(f"{'    ' * (n + 1)}for c{n} in cs:\n" for n in range(19))
+check("rounds", FIGURE + rounds + "    " * 20 + "c0.a = c18.a = 1\n", 1, "2 methods forget", "--outside")
+
+check("strays", FIGURE + "x.a = 1\n" * 20_000, 0, "20,000 things weren't followed", "--outside")
+
 unreadable = "    def f(self, p): p.close()\nclass P:\n    def close(self): break\n    def r0(self): return " + "1 + " * 10_000 + "1\n"
 check("unreadable", OTHER + unreadable, 0, "`any field` changes here")
+
+check("unreadable", OTHER + unreadable, 0, "`any field` changes here", "--outside")
 
 check("choices", FIGURE + "    def f(self, x): return " + "1 if x else " * 400 + "1\n", 2, "nested too deeply")
 check("too_deep", FIGURE + "    def f(self): return " + "1 + " * 100_000 + "1\n", 2, "nested too deeply")

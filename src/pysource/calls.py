@@ -132,7 +132,7 @@ class Walker(LibraryWalker):
         is_repeated = (node, function) in in_progress
         if any(function is caller for _, caller in in_progress):
             bound = {name: self.settled(node, value, is_repeated) for name, value in bound.items()}
-        bound = self.surroundings(function, bound, closure) | bound
+        bound = self.variables_for(node, function, bound, closure)
 
         self.outdate_looks()
         self.tracer.helpers.setdefault(self.function, set()).add(function)
@@ -150,9 +150,9 @@ class Walker(LibraryWalker):
         in_progress.pop()
         return result
 
-    def surroundings(self, function, bound, closure):
-        """Returns the variables that a function starts with, besides the parameters that are `bound`."""
-        return closure.captured() if closure else {}
+    def variables_for(self, node, function, bound, closure):
+        """Returns all that a function starts with, given the parameters that are `bound`."""
+        return (closure.captured() if closure else {}) | bound
 
     def settled(self, node, value, is_repeated):
         """A recursion might build new names and closures without end, so they're not passed on."""

@@ -1,4 +1,7 @@
 """Follows an object through code that's outside its class, and on into the class's own methods."""
+from collections import defaultdict
+from dataclasses import replace
+
 from stet import Ingredient
 
 from .holding import HoldingWalker
@@ -6,15 +9,32 @@ from .values import SELF, UNKNOWN, Method
 
 # The code that runs inside one of the class's public methods has this among its variables.
 JUDGED = "is judged in its class"
+MAX_VERSIONS = 2
 
 
 class OutsideWalker(HoldingWalker):
-    def surroundings(self, function, bound, closure):
+    def __init__(self, *arguments):
+        super().__init__(*arguments)
+        self.versions = {}  # of a closure that has too many, by a call's node, a variable and the closure's function
+
+    def variables_for(self, node, function, bound, closure):
         # A caller's closure is the caller's to answer for, wherever it's called.
         is_judged = JUDGED in (closure.scope if closure else self.locals).values
         if not function.is_private and bound.get(function.receiver) == SELF:
             is_judged |= self.tracer.own.is_method(function)
-        return super().surroundings(function, bound, closure) | ({JUDGED: UNKNOWN} if is_judged else {})
+        variables = super().variables_for(node, function, bound, closure)
+        variables |= {name: self.steadied(node, name, each) for name, each in variables.items() if each.callables}
+        return variables | ({JUDGED: UNKNOWN} if is_judged else {})
+
+    def steadied(self, node, name, value):
+        """A loop with `f = wrap(f)` makes a new version of one closure each time round, and would never be done."""
+        found = defaultdict(set)
+        for each in value.callables:
+            found[each.function].add(each)
+        for function, versions in found.items():
+            if len(versions) > MAX_VERSIONS:
+                found[function] = self.versions.setdefault((node, name, function), versions)
+        return replace(value, callables=frozenset().union(*found.values()))
 
     def attribute(self, node, base, name, is_read=True):
         """A variable that's only sometimes the object may still use one of its figures."""
