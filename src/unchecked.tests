@@ -10,12 +10,9 @@ fn mentioned(code: Str) -> List<Text> {
 
 const helpers = """
   def push(rows): rows.append(1)
-  def periods_of(a): return a.periods
   class Ledger:
       def record(self): self.count += 1
       def size(self): return self.count
-      @property
-      def history(self): return self.periods
   """
 
 fn changing() -> Str {
@@ -33,7 +30,6 @@ fn changing() -> Str {
     "heapq.heappush(@.periods, 1)",
     "push(@.periods)",
     "@.periods.record()",
-    "@.history.append(1)",
   )
 }
 
@@ -57,8 +53,14 @@ test "none is mentioned on self, or on a name that's known to hold any class" {
   expect mentioned(after_member(code)) == []
 }
 
-test "what a function hands back may be a field" {
-  expect mentioned(after_member("def f(x): periods_of(x).pop()\n{helpers}")) == ["11 periods"]
+test "a field is followed into a method of self, but not into any method of that name" {
+  code = """
+    class Importer:
+        def put(self, rows): rows.append(1)
+        def f(self, x): self.put(x.periods)
+        def g(self, x): x.put(x.periods)
+    """
+  expect mentioned(after_member(code)) == ["13 periods"]
 }
 
 test "what isn't a change to an ingredient isn't mentioned" {
@@ -78,6 +80,8 @@ test "what isn't a change to an ingredient isn't mentioned" {
 
 test "a computed name may be any field, and two fields on a line are each mentioned" {
   expect mentioned(after_member("def f(x, name): setattr(x, name, 1)")) == ["11 any field"]
+  passing = "def pick(x, name): return getattr(x, name)\ndef f(x): pick(x, x.name).pop()"
+  expect mentioned(after_member(passing)) == []
   expect mentioned(after_member("x.salary = y.salary = x.left = 1")) == ["11 left", "11 salary"]
 }
 

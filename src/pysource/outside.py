@@ -10,7 +10,7 @@ from .mentions import ANY_FIELD
 from .origins import Origins
 from .outside_walker import JUDGED, OutsideWalker
 from .tracer import Tracer
-from .unchecked import Unchecked
+from .unchecked import unchecked_changes
 from .values import SELF, UNKNOWN, Closure, Locals, Owner, Value, any_of, callable_value, from_outside
 
 
@@ -124,7 +124,7 @@ def _changes_for(own, unchecked):
     stores = {mark.slot.attribute for figure in own.figures for mark in figure.marks}
     for name in sorted({ANY_FIELD, *own.loaded, *own.family.fields()} - stores):
         field = stet.Ingredient.any_field if name == ANY_FIELD else stet.Ingredient.field(name)
-        for file, line in sorted(unchecked.lines.get(name, ())):
+        for file, line in sorted(unchecked.get(name, ())):
             yield stet.UncheckedChange(stet.Place(file, line), field)
 
 
@@ -153,6 +153,6 @@ def add_outside_checks(classes, project, neighbors, reporting):
 
     left_out = {known for known in names if known.callers_parameter() in followed}
     known_nodes = {node for known in names for variable in known.variables for node in variable.nodes}
-    unchecked = Unchecked(project, functions, known_nodes, neighbors)
+    unchecked = unchecked_changes(project, functions, known_nodes, neighbors)
     for own, tracer in tracers.items():
         classes[own] = own.describe_with(classes[own].methods + tracer.checks(left_out), _changes_for(own, unchecked))
