@@ -66,6 +66,11 @@ pub type Findings {
 
   claim every verdict in @verdicts { is_right(verdict, @nodes, @watches) }
 
+  // No clearing is called unnecessary for code outside the class.
+  claim every verdict in @verdicts {
+    if verdict.method.is_outside { verdict.unnecessary.is_empty() }
+  }
+
   // No clearing is called unnecessary for a method whose caller counts on it.
   claim every verdict in @verdicts {
     every clearing in verdict.unnecessary {
@@ -348,12 +353,20 @@ fn of_class(class: Class, nodes: [Node], usages: [Usage]) -> Findings {
     result.gaps.has(guess)
   }
 
-  // Each change to an object that isn't checked has a line, if a figure is built on its field's
-  // name.
-  claim every change in class.unchecked {
-    if unchecked.may_matter(change, result.watches) {
-      unchecked.is_given(change.place, result.verdicts, result.gaps)
-    }
+  // Nor is a line for a change to an object that isn't checked.
+  claim every line in unchecked.of(
+    class,
+    result.verdicts,
+    watches_of(result.built_on),
+    guesses.of(
+      class,
+      result.verdicts,
+      nodes,
+      names_behind(class, watches_of(result.built_on), :named, usages),
+      usages,
+    ),
+  ) {
+    result.gaps.has(line)
   }
 
   built_on = ingredients_of(class, nodes)
@@ -453,6 +466,7 @@ fn judge(
     and identical(result.faults, faults.of(method, class, nodes, watches))
   claim is_right(result, nodes, watches)
   claim identical(result.may_change, old may_change)
+  claim if method.is_outside { result.unnecessary.is_empty() }
   claim every clearing in result.unnecessary { not counted_on.has(clearing.figure) }
 
   found = faults.of(method, class, nodes, watches)

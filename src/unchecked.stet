@@ -20,12 +20,42 @@ pub fn of(class: Class, verdicts: [Verdict], watches: [Watch], guesses: [Gap]) -
   }
 
   if class.unchecked.is_empty() { return [] }
-  rows = verdicts.flat_map(verdict => verdict.rows())
-  given = Set.of(rows.map(row => row.place) + guesses.map(guess => guess.place))
-  class.unchecked
-    .filter(change => watches.any(watched => watched.is_outdated_by(change.field)))
-    .filter(change => not given.has(change.place))
-    .map(change => line_for(change, class))
+  given = places_given(verdicts, guesses)
+  var lines = List<Gap>()
+  for change in class.unchecked {
+    if matters(change, watches) and not given.has(change.place) {
+      lines.push(line_for(change, class))
+    }
+  }
+
+  lines
+}
+
+fn matters(change: UncheckedChange, watches: [Watch]) -> Bool {
+  claim result == may_matter(change, watches)
+
+  watches.any(watched => watched.is_outdated_by(change.field))
+}
+
+fn places_given(verdicts: [Verdict], guesses: [Gap]) -> Set<Place> {
+  claim every place: Place { result.has(place) == is_given(place, verdicts, guesses) }
+
+  var places = Set.of(guesses.map(guess => guess.place))
+  for at, verdict in verdicts {
+    invariant every place: Place {
+      places.has(place)
+        == ((any guess in guesses { guess.place == place })
+          or any i in 0..at { has_row(verdicts[i], place) })
+    }
+
+    places.extend(verdict.rows().map(row => row.place))
+  }
+
+  places
+}
+
+spec fn has_row(verdict: Verdict, place: Place) -> Bool {
+  any row in verdict.rows() { row.place == place }
 }
 
 pub spec fn may_matter(change: UncheckedChange, watches: [Watch]) -> Bool {
@@ -36,9 +66,8 @@ pub spec fn may_matter(change: UncheckedChange, watches: [Watch]) -> Bool {
 
 // The table shows a row for this line, or there's a guess at it.
 pub spec fn is_given(place: Place, verdicts: [Verdict], guesses: [Gap]) -> Bool {
-  (any guess in guesses { guess.place == place }) or any verdict in verdicts {
-    any row in verdict.rows() { row.place == place }
-  }
+  (any guess in guesses { guess.place == place })
+    or any verdict in verdicts { has_row(verdict, place) }
 }
 
 pub fn line_for(change: UncheckedChange, class: Class) -> Gap {
