@@ -139,3 +139,8 @@ test "a figure may be used through a name that only sometimes holds the same obj
   expect forgets(class + code + using + clearing, outside: true).contains("f({changed}): benefit")
   expect forgets(class + code + clearing + "\n" + using, outside: true) == ""
 }
+
+test "a closure that's kept before the name holds anything is still checked" {
+  expect faults("m = None\ntimer(lambda: m.periods.pop())\nm = x")
+    == "lambda in f(m): years, benefit"
+}

@@ -13,10 +13,13 @@ from .values import SELF, UNKNOWN, Closure, Method, Namespace, Owner, Slot, Valu
 
 class HoldingWalker(HostWalker):
     name = None  # the known name, in the function that's being checked
+    may_hold = False  # true if it's the function's own variable, and ever holds an object of this class
     taken = {}  # the Origins of what it may be given, by each node that assigns to it
 
     def hold(self, holding):
         self.name, self.taken = holding.name, holding.taken
+        fits = any(each.fits(self.tracer.family) for each in holding.origins())
+        self.may_hold = fits and not holding.is_in_comprehension
         if self.start_with(self.function.node, holding.given):
             self.locals.bind(self.name, SELF)
 
@@ -74,6 +77,14 @@ class HoldingWalker(HostWalker):
         # Wherever the name may hold the object, it's taken to. On the other paths, no figure is remembered.
         if self.name and SELF.parts <= self.locals.get(self.name).parts:
             self.locals.values[self.name] = SELF
+
+    def hand_over(self, value):
+        """A closure that's kept may run when the name holds an object, even if it holds none yet."""
+        before = self.locals.values
+        if value.callables and self.may_hold:
+            self.locals.values = before | {self.name: SELF}
+        super().hand_over(value)
+        self.locals.values = before
 
     def is_assigned_in(self, nodes):
         return bool(self.taken) and any(each in self.taken for node in nodes for each in walk(node))

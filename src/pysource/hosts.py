@@ -39,7 +39,7 @@ class HostWalker(Walker):
         return self.call_function(node, function, arguments, keywords)
 
     def call_on_object(self, node, name, receiver, arguments, keywords, is_used):
-        me = self.locals.get(self.function.receiver).exactly
+        me = self.locals.get((self.function.outer or self.function).receiver).exactly
         if name != "super" or isinstance(me, Owner):
             return super().call_on_object(node, name, receiver, arguments, keywords, is_used)
         if isinstance(me, Host) and self.function.owner in me.family.lineage:

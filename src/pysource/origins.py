@@ -21,6 +21,7 @@ class Holding(NamedTuple):
     name: str
     given: list  # as a parameter
     taken: dict  # by each node that assigns to it
+    is_in_comprehension: bool
 
     def origins(self):
         return [*self.given, *(each for origins in self.taken.values() for each in origins)]
@@ -62,7 +63,8 @@ class Origins:
         if declared:
             for node, origins in found.items():
                 found[node] = [each for one in origins for each in ([one] if one and one.made_by else declared)]
-        holding = Holding(variable.name, declared if variable.is_parameter else [], found)
+        given = declared if variable.is_parameter else []
+        holding = Holding(variable.name, given, found, variable.scope.home is not variable.scope)
         return holding if declared or self._shared_class(holding.origins()) else None
 
     def _shared_class(self, origins):
