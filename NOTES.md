@@ -4,6 +4,8 @@
 - **Is a member's own private method still judged on its own, if only outside code calls it?** Say that
   `correct(member)` calls `member._set_salary(x)` and then clears. The ticket only spares a private function
   that the object is passed to. So `_set_salary` is faulted, just as it is without `--outside`.
+- **Is a parameter with no annotation known, if all that the function assigns to it is?** The ticket can be
+  read so, but the caller may pass anything. It's taken as not known, and its changes are mentioned.
 
 ## Rules that must always hold
 1. A change makes every figure that's built on it stale, however indirectly.
@@ -119,21 +121,27 @@ Going by names
   if it would leave the figure stale with none of its clearings.
 
 With `--outside`
-- A parameter or local variable is known to hold a class if it's annotated so, or if all that it's assigned,
-  besides `None`, is a call of the class or of a function that's annotated to return it, an annotated field
-  of `self`, or an item of an annotated collection.
-- For each known name, the function is checked as a method of that class and of each subclass. The object is
-  followed into functions and methods of `self`, and a private one that's followed isn't judged on its own.
-- Two known names hold different objects, unless one is assigned from the other.
-- A change inside a public method or setter of the class gives the caller no row and no fault. That method's
-  clearings and uses still count.
-- A new object is of just its class, and is judged as if its constructor went on.
-- A name lets go of its object when it's assigned again, or its loop comes back to the top. A figure
-  that's stale then is left stale.
-- These checks follow the class's own methods, in the order of the source. Their clearings are never called
-  unnecessary, but a listed line that one of them needs is to be kept.
-- A change to a field that's named like an ingredient is listed under "Not followed", unless it's written on
-  `self` or a known name, or the table or the guesses give its line.
+- A variable that's given several classes is known if they share one in the files. `cls(...)` and `Self` mean
+  the method's class or a subclass. An annotated property counts as a field, and an annotated method of
+  `self`, of a known name or of an annotated field counts as a function.
+- A comprehension's variable may be a known name. So may a nested function's, whose check is named
+  `inner(m)`. A nested function counts as private.
+- A private function is only spared for the parameter that's followed, and only if it never assigns to it.
+- A method of `self` may be any subclass's version of it.
+- A closure that's kept or handed back is checked on its own, as `later in correct(member)`.
+- A change inside a public method is still the caller's if the class doesn't judge it: one that's made by the
+  caller's closure, to a field that the caller passes in, or by a method that the object's class overrides.
+- A figure may be used through a variable that only sometimes holds the object, though it's not cleared so.
+- A name that only holds new objects gets rows as a constructor does, for just the changes that forget.
+  Setting a figure by hand still counts as remembering it.
+- A context manager's clearing doesn't count if the name is assigned inside its `with`.
+- A check needs a listed line if it would forget without it, if it forgets that figure anyway, or if it gives
+  the object or an ingredient to unknown code. It's named without its class in "keep the line".
+- Rules 7 and 8 are about the class's own methods. No guesses are made for these checks.
+- An unchecked change may be in place, or made by a function or a method of `self` that's given the field.
+  `x.plan.rate = 1` changes `plan` too. A computed name is listed as `any field`, unless it's only removed.
+  For a figure that's built on every field, the names are those of the class's own fields.
+- A function that can't be followed, as when it's nested hundreds deep, is named on standard error.
 
 Files
 - In a folder, hidden folders and site-packages are skipped. A link to a Python file mustn't lead
