@@ -60,7 +60,8 @@ def fields_of(cls, project):
                 case ast.Assign() if parameters:
                     given = _fields_given_names(node, function.receiver)
                     passed |= {field: parameters[source] for field, source in given if source in parameters}
-    declared = {last_name(n.target): n.annotation for n in own_statements(cls.node.body) if isinstance(n, ast.AnnAssign)}
+    statements = own_statements(cls.node.body)
+    declared = {last_name(each.target): each.annotation for each in statements if isinstance(each, ast.AnnAssign)}
     return {name: meaning_of(each, cls.module, project, cls) for name, each in (passed | written | declared).items()}
 
 

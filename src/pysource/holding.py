@@ -43,7 +43,9 @@ class HoldingWalker(HostWalker):
         """The arguments have been worked out already, and only the constants among them matter here."""
         is_spread = any(isinstance(each, ast.Starred) for each in call.args)
         arguments = [] if is_spread else [constant_of(each) for each in call.args]
-        keywords = {each.arg: constant_of(each.value) for each in call.keywords} | ({None: UNKNOWN} if is_spread else {})
+        keywords = {each.arg: constant_of(each.value) for each in call.keywords}
+        if is_spread:
+            keywords[None] = UNKNOWN
         lookup = self.tracer.family.lookup
         if start := lookup("__init__"):
             self.call_method(call, Method(start, SELF.exactly), arguments, keywords)
