@@ -1,15 +1,17 @@
 # Notes
 
 ## Open questions
-- **Is a member's own private method still judged on its own, if only outside code calls it?** Say that
-  `correct(member)` calls `member._set_salary(x)` and then clears. The ticket only spares a private function
-  that the object is passed to. So `_set_salary` is faulted, just as it is without `--outside`.
-- **Is a parameter with no annotation known, if all that the function assigns to it is?** The ticket can be
-  read so, but the caller may pass anything. It's taken as not known, and its changes are mentioned.
+- **Can a mark make a clearing unnecessary?** Say that a marked change is followed by `if flag: del self.benefit`.
+  If the change is harmless, the `del` isn't needed, but deleting it would leave the figure stale on one more path,
+  against rule 5. So clearings are judged as if there were no marks, and none of an accepted figure's is listed
+  for that method.
+- **Does a second mark in one comment count?** The ticket finds a mark anywhere in a comment, but also ignores
+  whatever follows the last name. Both count in `# stale-ok: years (frozen)  # stale-ok: benefit (paid out)`.
 
 ## Rules that must always hold
 1. A change makes every figure that's built on it stale, however indirectly.
-2. A method passes only if no path through it leaves a stale figure behind, or uses one.
+2. A method passes only if no path through it leaves a stale figure behind, or uses one, apart from
+   what a `stale-ok:` mark accepts.
 3. A clearing before the change counts only if the figure isn't recalculated in between.
 4. Changing a list or a dictionary in place, as by appending, counts as changing it.
 5. Taking out all the clearings that are called unnecessary for a method never leaves a figure stale,
@@ -21,9 +23,12 @@
    many guesses there are.
 9. Guesses from names never alter the tables, the paths that forget or the exit code.
 10. With `--outside`, a function passes only if, on every path, its changes to a known name's object leave
-    no figure stale and none is used stale. Changes to other objects are mentioned.
+    no figure stale and none is used stale, apart from what a mark accepts. Changes to other objects
+    are mentioned.
 11. Deleting the clearings that such a report calls unnecessary never makes one of those functions forget.
 12. Without `--outside`, no such function is checked or mentioned, and no time goes on it.
+13. A mark excuses only the figures that it names, and only for the changes on its own line.
+14. Without marks, every report is what it was before there were any, and no slower.
 
 ## Other rules
 Paths
@@ -84,9 +89,16 @@ Changes and clearings
 - If one piece of code clears several figures, as `self._cache.clear()` does, and any of them is
   needed, the report says to keep the line.
 - No clearing is called unnecessary in a constructor, in a method that only clears, for a figure that
-  the method forgets, or where unknown code may have changed an ingredient. That's code which is given
-  the object, a method of the ingredient, a method that's chosen by a computed name, or a call that's
-  given the ingredient and whose result is ignored.
+  the method forgets or would without its marks, or where unknown code may have changed an ingredient.
+  That's code which is given the object, a method of the ingredient, a method that's chosen by a computed
+  name, or a call that's given the ingredient and whose result is ignored.
+
+Marks
+- The names end at the first one that no comma follows. So `stale-ok: benefit (frozen, years ago)` only names
+  `benefit`. A name that's no figure's doesn't end them.
+- A name has to be spelled just as the report has it, as in `Member.benefit` or `_cache['years']`.
+- Accepting a figure doesn't accept those that it's built on, or those that are built on it.
+- A constructor's row is shown if it forgets a figure or accepts one.
 
 Going by names
 - Attributes and module variables share one set of names. A function, a class, a module and a
@@ -126,17 +138,19 @@ With `--outside`
   `self`, of a known name or of an annotated field counts as a function.
 - A comprehension's variable may be a known name. So may a nested function's, whose check is named
   `inner(m)`. A nested function counts as private.
+- A parameter with no annotation is never known, whatever the function assigns to it.
+- A member's own private method is judged on its own if only outside code calls it.
 - A private function is only spared for the parameter that's followed, and only if it never assigns to it.
 - A method of `self` may be any subclass's version of it.
 - A closure that's kept or handed back is checked on its own, as `later in correct(member)`.
 - A change inside a public method is still the caller's if the class doesn't judge it: one that's made by the
   caller's closure, to a field that the caller passes in, or by a method that the object's class overrides.
 - A figure may be used through a variable that only sometimes holds the object, though it's not cleared so.
-- A name that only holds new objects gets rows as a constructor does, for just the changes that forget.
-  Setting a figure by hand still counts as remembering it.
+- A name that only holds new objects gets rows as a constructor does, for just the changes that forget or are
+  accepted. Setting a figure by hand still counts as remembering it.
 - A context manager's clearing doesn't count if the name is assigned inside its `with`.
-- A check needs a listed line if it would forget without it, if it forgets that figure anyway, or if it gives
-  the object or an ingredient to unknown code. It's named without its class in "keep the line".
+- A check needs a listed line if it would forget without it, if it forgets or accepts that figure anyway, or if
+  it gives the object or an ingredient to unknown code. It's named without its class in "keep the line".
 - Rules 7 and 8 are about the class's own methods. No guesses are made for these checks.
 - An unchecked change may be in place, or made by a function or a method of `self` that's given the field.
   `x.plan.rate = 1` changes `plan` too. A computed name is listed as `any field`, unless it's only removed.
