@@ -30,6 +30,10 @@ pub data JointClearing { place: Place, figures: List<Size> }
 // A change to a field of this name, written on something that's neither `self` nor a known name.
 pub data UncheckedChange { place: Place, field: Ingredient }
 
+// A `stale-ok:` comment on a line that changes something gives this name, which needn't be a
+// figure's.
+pub data Mark { place: Place, name: Text }
+
 pub data Class {
   name: Text,
   place: Place,
@@ -40,6 +44,7 @@ pub data Class {
   joint_clearings: List<JointClearing>,
   gaps: List<Gap>,
   unchecked: List<UncheckedChange>,
+  marks: List<Mark>,
 }
 
 pub fn Class.name_of(self, ingredient: Ingredient) -> Text {

@@ -7,6 +7,7 @@ from collections import Counter
 from functools import cached_property
 from pathlib import PurePath
 
+from .accepting import marks_in
 from .library import CONSTRUCTORS, MUTATORS, PLAIN_DECORATORS
 from .syntax import (
     FUNCTIONS, definition_of, last_name, makes_collection, names_set_by, own_statements, parameters_of, statements_in,
@@ -68,6 +69,7 @@ class Module:
             except ValueError as error:  # Some releases of Python report a zero byte in this way.
                 raise SyntaxError(str(error)) from None
         self._tree, self.body = tree, tree.body
+        self.stale_oks = marks_in(code)
         statements = list(statements_in(tree.body))
         imports = [node for node in statements if isinstance(node, (ast.Import, ast.ImportFrom))]
         self.renamed = {alias.asname: alias.name for node in imports for alias in node.names if alias.asname}

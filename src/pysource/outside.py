@@ -28,8 +28,8 @@ class OutsideTracer(Tracer):
         super().__init__(own.family, own.figures, own.neighbors, own.usages)
         self.own, self.passed = own, passed
         self.new_label, self.results, self._routines = own.new_label, own.results, own._routines
-        # Outside code may also clear several figures at once, or reset a flag.
-        self.cleared_at, self._flag_readers = own.cleared_at, own._flag_readers
+        # Outside code may also clear several figures at once, reset a flag, or have a mark.
+        self.cleared_at, self._flag_readers, self.marked = own.cleared_at, own._flag_readers, own.marked
         self.asked_of = defaultdict(set)  # by a host's Family, the methods that may have been given the object
         self._checks = []  # each has a Function, any KnownName and a stet.Method
         self._callbacks = set()

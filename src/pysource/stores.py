@@ -105,6 +105,8 @@ class StoreWalker(ExpressionWalker):
     def change(self, node, ingredient):
         self.act(node, Action.changes(ingredient))
         self.tracer.changed_at.setdefault(node, set()).add(ingredient)
+        if marks := self.function.module.stale_oks.get(node.lineno):
+            self.tracer.marked[self.function.module.file, node.lineno] = marks
 
     def clear(self, node, figure):
         self.act(node, Action.clears(figure.index))

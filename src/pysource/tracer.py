@@ -4,6 +4,7 @@ from dataclasses import replace
 
 import stet
 
+from .accepting import names_given
 from .calls import Walker
 from .classes import ROLES, Function
 from .gaps import gaps_in
@@ -35,6 +36,7 @@ class Tracer:
         self.found_at = {}  # the class's functions that each node has been seen to look up
         self.changed_at = {}  # the ingredients that each node changes
         self.cleared_at = {}  # the figures that each node clears, by its file and the node
+        self.marked = {}  # the `stale-ok:` marks of the lines that change something, by the file and the line
         self._routines = []
         self._positions = {}
         self._methods = {}
@@ -164,6 +166,11 @@ class Tracer:
         usages = [self.usages.of_code(self, *calculation) for calculation in figure.calculations]
         return stet.Figure(figure.name, figure.kept_by, routines + self._flag_readers.get(figure, []), usages)
 
+    def _marks(self):
+        names = [figure.name for figure in self.figures]
+        for (file, line), marks in self.marked.items():
+            yield from (stet.Mark(stet.Place(file, line), name) for mark in marks for name in names_given(mark, names))
+
     def describe(self):
         return self.describe_with(self.methods() if self.figures else [])
 
@@ -177,5 +184,6 @@ class Tracer:
         ]
         callees = list(self._callees()) if self.clearers else []
         return stet.Class(
-            cls.name, place, figures, methods, callees, self._routines, joint_clearings, self._gaps, list(unchecked)
+            cls.name, place, figures, methods, callees, self._routines, joint_clearings, self._gaps, list(unchecked),
+            list(self._marks()),
         )

@@ -1,0 +1,97 @@
+// These tests are of the `stale-ok:` comments that accept a finding.
+import ./outline { Python, Source }
+import ./samples { member, method }
+
+// Lists each name that a mark gives, after its line.
+fn marks(code: [u8]) -> Text {
+  parsed = Python.outline([Source { path: "sample.py", code: copy code }], false)
+  expect parsed.problems == []
+  parsed.classes[0].marks.map(mark => "{mark.place.line} {mark.name}").join("; ")
+}
+
+fn names(comment: Str) -> Text {
+  marks(method("self.left = x  # {comment}")).replace("7 ", "")
+}
+
+test "a mark may be anywhere in a comment, and spaces around its names don't matter" {
+  comment = each(
+    "stale-ok: years, benefit",
+    "noqa: B909  # stale-ok:years ,benefit",
+    "it's stale-ok:\tyears  ,  benefit  ",
+    "stale-ok: years (frozen)  # stale-ok: benefit (paid out)",
+    "stale-ok: years, stale-ok: benefit",
+  )
+  expect names(comment) == "years; benefit"
+}
+
+test "whatever follows the last name is ignored" {
+  rest = each(
+    " (not benefit)",
+    " (frozen, benefit too)",
+    " until May, benefit",
+    " benefit",
+    ". See benefit",
+    "; benefit",
+    ",",
+    ", (benefit)",
+    "—frozen",
+    "[frozen]",
+    " # benefit",
+  )
+  expect names("stale-ok: years{rest}") == "years"
+}
+
+test "a mark needs its exact word, and some names" {
+  expect names(each("stale-ok:", "stale-ok: (years)", "stale-ok years", "STALE-OK: years")) == ""
+}
+
+test "a name is read whole, and one that's no figure's doesn't end the list" {
+  name =
+    each("years2", "years_old", "yearsé", "Base.years", "years['a, ]']", "years[...]", "years[1]")
+  expect names("stale-ok: {name}, benefit") == "{name}; benefit"
+}
+
+test "a figure's name may have any form that the report gives it" {
+  (store, name) = each(
+    ("self._cache[1.5]", "_cache[1.5]"),
+    ("self._cache[\"it's, so\"]", "_cache[\"it's, so\"]"),
+    ("self.__dict__['_in full']", "_in full"),
+    ("self._वेतन", "_वेतन"),
+  )
+  code = """
+    class Member:
+        def _pay(self):
+            if {store} is None: {store} = self.salary * 2
+        def f(self): self.salary = 1  # stale-ok: {name}, other
+    """
+  expect samples.built_on(code) == "{name}(salary)"
+  expect marks(code) == "4 {name}; 4 other"
+}
+
+test "a mark in a string means nothing" {
+  value = each(
+    "'# stale-ok: years'",
+    "f'\{x} # stale-ok: years'",
+    "'\\' # stale-ok: years'",
+    "'''# stale-ok: years\n'''",
+    "'# stale-ok: years\\\n'",
+  )
+  expect marks(method("self.left = {value}")) == ""
+  expect marks(method("y = '''\n'''; self.left = '#'  # stale-ok: years")) == "8 years"
+}
+
+test "lines are counted as Python counts them" {
+  code = method("y = '\u{c}\u{85}\u{2028}'\n\u{c}\nself.left = x  # stale-ok: years")
+  expect marks(code.replace("\n", each("\n", "\r\n", "\r"))) == "9 years"
+}
+
+test "marks are found in any file that Python can parse" {
+  code = method("self.left = x  # stale-ok: years")
+  expect marks("\u{feff}{code}") == "7 years"
+  expect marks("{code}x\\\r\n") == "7 years"
+  expect marks(concat(["# ", [u8(0xe9)], "\n", code])) == "8 years"
+  expect marks("{code}if x:\n    a\n  \\\n\n    b\n") == "7 years"
+
+  latin = member("def f(self): self.left = 1  # stale-ok: ann").trim_end()
+  expect marks(concat(["# coding: latin-1\n", latin, [u8(0xe9)], "e"])) == "7 année"
+}
