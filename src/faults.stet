@@ -7,17 +7,24 @@ import ./story { Story }
 import ./watch { Watch }
 
 // A line that changes an ingredient, and the figures that this makes stale. `forgets` has those
-// of them that some path leaves stale, or uses while they are.
+// of them that some path leaves stale, or uses while they are. If a mark on the line names such a
+// figure, it's in `accepted` instead.
 pub data Change {
   place: Place,
   ingredient: Ingredient,
   must_clear: List<Size>,
   forgets: List<Size> = [],
+  accepted: List<Size> = [],
 }
 
 // `forgets` has the figures that any of the changes forgets, and `paths` says how, with the figures
-// that each path forgets.
-pub data Faults { forgets: List<Size>, changes: List<Change>, paths: Map<Story, List<Size>> }
+// that each path forgets. `would_forget` adds those that are only accepted.
+pub data Faults {
+  forgets: List<Size>,
+  would_forget: List<Size>,
+  changes: List<Change>,
+  paths: Map<Story, List<Size>>,
+}
 
 // No path through the method harms the figure. It may be remembered at the start, unless the object
 // is new.
@@ -106,7 +113,7 @@ pub fn of(method: Method, class: Class, nodes: [Node], watches: [Watch]) -> Faul
   claim is_table_of(result.changes, flow.reachable(nodes, [method.routine]), nodes, watches)
 
   start = entry_of(method)
-  forgets = forgotten_figures(nodes, watches, start)
+  would_forget = forgotten_figures(nodes, watches, start)
   reached = flow.reachable(nodes, [method.routine])
   rows = changes_in(reached, nodes, watches)
   var changes = List<Change>(), paths = Map<Story, List<Size>>()
@@ -121,7 +128,7 @@ pub fn of(method: Method, class: Class, nodes: [Node], watches: [Watch]) -> Faul
     invariant every i in 0..at {
       every figure: Size {
         changes[i].forgets.has(figure)
-          == is_forgotten_by(rows[i], figure, forgets, nodes, watches, start)
+          == is_forgotten_by(rows[i], figure, would_forget, nodes, watches, start)
       }
     }
 
@@ -129,19 +136,20 @@ pub fn of(method: Method, class: Class, nodes: [Node], watches: [Watch]) -> Faul
       has_path(paths, figure) == any change in changes { change.forgets.has(figure) }
     }
 
-    changes.push(Change {
-      ..copy row,
-      forgets: trace_row(row, forgets, class, nodes, watches, start, edit paths),
-    })
+    (forgotten, accepted) = trace_row(row, would_forget, class, nodes, watches, start, edit paths)
+    changes.push(Change { ..copy row, forgets: forgotten, accepted })
   }
 
-  prove every figure in forgets {
-    any row in rows { is_forgotten_by(row, figure, forgets, nodes, watches, start) }
+  prove every figure in would_forget {
+    any row in rows {
+      is_forgotten_by(row, figure, would_forget, nodes, watches, start)
+    }
   } by {
     search.one_change_is_to_blame(nodes, watches[figure], start, reached)
   }
 
-  Faults { forgets, changes, paths }
+  forgets = would_forget.filter(figure => changes.any(change => change.forgets.has(figure)))
+  Faults { forgets, would_forget, changes, paths }
 }
 
 spec fn is_forgotten_by(
@@ -162,34 +170,41 @@ spec fn is_forgotten_by(
     )
 }
 
-// Adds the paths on which this change does harm, and returns the figures that they forget.
+// Returns the figures that this change forgets, and those that its line accepts. It adds the paths
+// that forget.
 fn trace_row(
   change: Change,
-  forgets: [Size],
+  would_forget: [Size],
   class: Class,
   nodes: [Node],
   watches: [Watch],
   start: Entry,
   edit paths: Map<Story, List<Size>>,
-) -> List<Size> {
+) -> (List<Size>, List<Size>) {
   claim every figure: Size {
-    result.has(figure) == is_forgotten_by(change, figure, forgets, nodes, watches, start)
+    (result.0.has(figure) or result.1.has(figure))
+      == is_forgotten_by(change, figure, would_forget, nodes, watches, start)
   }
 
   claim every figure: Size {
-    has_path(paths, figure) == (has_path(old paths, figure) or result.has(figure))
+    has_path(paths, figure) == (has_path(old paths, figure) or result.0.has(figure))
   }
 
-  var forgotten = List<Size>()
+  var forgotten = List<Size>(), accepted = List<Size>()
   for figure in change.must_clear {
-    if not forgets.has(figure) { continue }
+    if not would_forget.has(figure) { continue }
     alone = Watch { ..copy watches[figure], only_change: (change.place, change.ingredient) }
+    if class.lines_naming(class.figures[figure].name).has(change.place) {
+      if not search.is_safe(nodes, alone, start) { accepted.push(figure) }
+      continue
+    }
+
     stories = story.of_each_harm(class, nodes, alone, start)
     if not stories.is_empty() { forgotten.push(figure) }
     add_paths(edit paths, stories, figure)
   }
 
-  forgotten
+  (forgotten, accepted)
 }
 
 fn add_paths(edit paths: Map<Story, List<Size>>, stories: [Story], figure: Size) {

@@ -20,15 +20,22 @@ import ./watch { Watch }
 // `may_change` has the figures that the method may change, going by names.
 pub data Verdict { method: Method, faults: Faults, unnecessary: List<Spare>, may_change: Set<Size> }
 
-// Returns the changes that the table shows. A constructor's are only of interest if they forget.
+// Returns the changes that the table shows. A constructor's are only of interest if they forget, or
+// would without a mark.
 pub fn Verdict.rows(self) -> List<Change> {
   claim every change: Change {
     result.has(change)
       == (@faults.changes.has(change)
-        and not (@method.is_constructor and change.forgets.is_empty()))
+        and not (@method.is_constructor
+          and change.forgets.is_empty()
+          and change.accepted.is_empty()))
   }
 
-  @faults.changes.filter(change => not (@method.is_constructor and change.forgets.is_empty()))
+  @faults.changes.filter(
+    change => not (@method.is_constructor
+      and change.forgets.is_empty()
+      and change.accepted.is_empty())
+  )
 }
 
 // `built_on` has an item for each of the class's figures, and `verdicts` for each of its methods.
@@ -470,7 +477,9 @@ fn judge(
   claim every clearing in result.unnecessary { not counted_on.has(clearing.figure) }
 
   found = faults.of(method, class, nodes, watches)
-  unnecessary = spare.of(method, nodes, watches, found.forgets, may_change.union(counted_on))
+
+  // Marks have no say here, or deleting a clearing could leave an accepted figure stale more often.
+  unnecessary = spare.of(method, nodes, watches, found.would_forget, may_change.union(counted_on))
   Verdict { method, faults: found, unnecessary, may_change }
 }
 
@@ -490,7 +499,7 @@ fn note_needs(
 
   spared = if verdict.method.is_outside {
     spare.for_outside(
-      verdict.method, nodes, watches, verdict.faults.forgets, verdict.may_change, listed,
+      verdict.method, nodes, watches, verdict.faults.would_forget, verdict.may_change, listed,
     )
   } else {
     copy verdict.unnecessary

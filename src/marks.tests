@@ -1,6 +1,6 @@
 // These tests are of the `stale-ok:` comments that accept a finding.
 import ./outline { Python, Source }
-import ./samples { member, method }
+import ./samples { forgets, indent, member, method, printed, unnecessary }
 
 // Lists each name that a mark gives, after its line.
 fn marks(code: [u8]) -> Text {
@@ -94,4 +94,80 @@ test "marks are found in any file that Python can parse" {
 
   latin = member("def f(self): self.left = 1  # stale-ok: ann").trim_end()
   expect marks(concat(["# coding: latin-1\n", latin, [u8(0xe9)], "e"])) == "7 année"
+}
+
+test "an accepted figure may be used while it's stale, but those behind it may not" {
+  use = each("self.benefit", "yield")
+  expect forgets(method("self.salary = x  # stale-ok: benefit\n{use}\ndel self.benefit")) == ""
+  expect forgets(method("self.left = x  # stale-ok: benefit\n{use}\ndel self.years")) == "f: years"
+}
+
+test "a mark covers all the changes on its line, and none in what the line calls" {
+  expect forgets(method("self.salary = x; self.left = x  # stale-ok: years, benefit")) == ""
+  code = member("""
+    def f(self): self.salary = self._g()  # stale-ok: benefit
+    def _g(self): self.salary = 0
+    """)
+  expect forgets(code) == "f: benefit"
+}
+
+test "an accepted change doesn't excuse an earlier one, or undo a clearing" {
+  marked = "self.salary = x  # stale-ok: benefit"
+  expect forgets(method("self.salary = 0\n{marked}")) == "f: benefit"
+  expect forgets(method("del self.benefit\n{marked}\nself.salary = 0")) == ""
+}
+
+test "a mark says nothing of the same line in another file" {
+  base = method("self.salary = x")
+  heir = "from base import Member\nclass Officer(Member):\n\n\n\n    def g(self):\n"
+    + "        self.salary = 1  # stale-ok: benefit"
+  expect samples.forgets_in([("base.py", base), ("heir.py", heir)]) == "f: benefit; f: benefit"
+}
+
+test "an overridden figure goes by its own name" {
+  (names, left) = each(
+    ("benefit", "f: Member.benefit"),
+    ("Member.benefit", "f: benefit"),
+    ("benefit, Member.benefit", ""),
+  )
+  officer = """
+    @cached_property
+    def benefit(self): return super().benefit * 2
+    def f(self): self.salary = 1  # stale-ok: {names}
+    """
+  expect forgets("{member("")}class Officer(Member):\n{indent(officer)}") == left
+}
+
+test "a constructor's row stays when it's accepted" {
+  code = member("def __init__(self): self.salary = self.benefit  # stale-ok: benefit")
+  report = printed("sample.py", code)
+  expect report.contains("  __init__  salary   line 6  benefit     benefit (accepted)\n")
+  expect report.ends_with("0 methods forget, 0 clearings are unnecessary.\n1 line is accepted.\n")
+}
+
+test "a mark does nothing where the figure is cleared" {
+  code = method("self.salary = x  # stale-ok: benefit\ndel self.benefit\ndel self.years")
+  expect printed("sample.py", code) == printed("sample.py", code.replace("stale-ok", ""))
+}
+
+test "a mark makes no clearing unnecessary" {
+  marked = "self.salary = x  # stale-ok: benefit"
+  expect unnecessary(method("{marked}\nif x: del self.benefit")) == []
+
+  code = member("""
+    def _drop(self): del self.benefit
+    def rename(self): self.name = 1; self._drop()
+    def pay(self, x):
+        {marked}
+        if x: self._drop()
+    """)
+  expect forgets(code) == "" and unnecessary(code) == ["rename: 6 benefit, unaffected, for pay"]
+}
+
+test "outside code keeps a line for a figure that it accepts" {
+  code = member("def rename(self): self.name = 1; drop(self)")
+    + "def drop(m): del m.benefit\n"
+    + "def fix(m: Member, x):\n    m.salary = x  # stale-ok: benefit\n    if x: drop(m)"
+  expect forgets(code, true) == ""
+  expect unnecessary(code, true) == ["rename: 7 benefit, unaffected, for fix(m)"]
 }

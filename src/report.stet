@@ -1,6 +1,7 @@
 // Lays the findings out as text.
 import printf
 import unicode
+import ./faults { Change }
 import ./findings { Findings }
 import ./outline { Class, Source }
 import ./steps { Ingredient, Place }
@@ -23,6 +24,11 @@ pub fn text(checked: [Findings], sources: [Source]) -> Text {
   }
 
   report.add(summary(checked))
+  accepted = accepted_lines(checked).size
+  if accepted > 0 {
+    report.add("\n{accepted.with_noun("line is", "lines are")} accepted.")
+  }
+
   gaps = checked.sum(found => found.gaps.size)
   if gaps > 0 {
     report.add("\n{gaps.with_noun("thing wasn't", "things weren't")} followed.")
@@ -53,6 +59,19 @@ fn summary(checked: [Findings]) -> Text {
   spare = checked.sum(found => found.verdicts.sum(verdict => verdict.unnecessary.size))
   classes = checked.size.with_noun("class", "classes")
   "{figures} in {classes}: {faulty}, {spare.with_noun("clearing is", "clearings are")} unnecessary."
+}
+
+fn accepted_lines(checked: [Findings]) -> Set<Place> {
+  var lines = Set<Place>()
+  for found in checked {
+    for verdict in found.verdicts {
+      for change in verdict.faults.changes {
+        if not change.accepted.is_empty() { lines.add(change.place) }
+      }
+    }
+  }
+
+  lines
 }
 
 fn section(title: Str, body: Str) -> Text {
@@ -122,12 +141,22 @@ fn change_table(found: Findings, sources: [Source]) -> Text {
         found.class.name_of(change.ingredient),
         location(change.place, found.class, sources),
         figure_names(change.must_clear, found.class),
-        if change.forgets.is_empty() { "-" } else { figure_names(change.forgets, found.class) },
+        forgotten_names(change, found.class),
       ])
     }
   }
 
   if rows.size == 1 { "  No method changes an ingredient.\n" } else { indented(rows, "  ") }
+}
+
+fn forgotten_names(change: Change, class: Class) -> Text {
+  if change.forgets.is_empty() and change.accepted.is_empty() { return "-" }
+  (change.forgets + change.accepted).sorted()
+    .map(figure => {
+      name = class.figures[figure].name
+      if change.accepted.has(figure) { "{name} (accepted)" } else { name }
+    })
+    .join(", ")
 }
 
 fn location(place: Place, class: Class, sources: [Source]) -> Text {
