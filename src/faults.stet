@@ -48,6 +48,47 @@ pub spec fn forgets_exactly(
   }
 }
 
+// The lines that have a mark which names the figure.
+pub spec fn marked_lines(figure: Size, class: Class) -> List<Place> {
+  known = class.figures.get(figure) else return []
+  class.lines_naming(known.name)
+}
+
+// This is what marks mean: the changes on those lines are harmless to the figure.
+pub spec fn with_marks(watched: Watch, class: Class) -> Watch {
+  Watch { ..watched, harmless: marked_lines(watched.figure, class) }
+}
+
+pub spec fn forgets_despite_marks(
+  forgets: [Size],
+  method: Method,
+  class: Class,
+  nodes: [Node],
+  watches: [Watch],
+) -> Bool {
+  every figure: Size {
+    forgets.has(figure)
+      == (figure < watches.size and not is_sound(method, nodes, with_marks(watches[figure], class)))
+  }
+}
+
+// The row names just the figures that its change harms by itself, with no regard to marks. Each is
+// accepted if a mark on this very line names it, and is forgotten if not.
+pub spec fn is_judged_by_its_line(
+  change: Change,
+  class: Class,
+  nodes: [Node],
+  watches: [Watch],
+  start: Entry,
+) -> Bool {
+  every figure: Size {
+    is_marked = marked_lines(figure, class).has(change.place)
+    is_harmed = is_harmed_by(change, figure, nodes, watches, start)
+    change.forgets.has(figure) == (is_harmed and not is_marked)
+      and change.accepted.has(figure) == (is_harmed and is_marked)
+  }
+}
+
 // The table and the paths each name just those figures that the method forgets.
 pub spec fn is_told_alike(found: Faults) -> Bool {
   every figure: Size {
@@ -108,9 +149,13 @@ spec fn are_outdated_by(figures: [Size], changed: Ingredient, watches: [Watch]) 
 
 pub fn of(method: Method, class: Class, nodes: [Node], watches: [Watch]) -> Faults {
   proved require watch.are_whole(watches)
-  claim forgets_exactly(result.forgets, method, nodes, watches)
+  claim forgets_despite_marks(result.forgets, method, class, nodes, watches)
+  claim forgets_exactly(result.would_forget, method, nodes, watches)
   claim is_told_alike(result)
   claim is_table_of(result.changes, flow.reachable(nodes, [method.routine]), nodes, watches)
+  claim every change in result.changes {
+    is_judged_by_its_line(change, class, nodes, watches, entry_of(method))
+  }
 
   start = entry_of(method)
   would_forget = forgotten_figures(nodes, watches, start)
@@ -125,43 +170,38 @@ pub fn of(method: Method, class: Class, nodes: [Node], watches: [Watch]) -> Faul
         and changes[i].must_clear == rows[i].must_clear
     }
 
-    invariant every i in 0..at {
-      every figure: Size {
-        changes[i].forgets.has(figure)
-          == is_forgotten_by(rows[i], figure, would_forget, nodes, watches, start)
-      }
+    invariant every change in changes {
+      is_judged_by_its_line(change, class, nodes, watches, start)
     }
 
     invariant every figure: Size {
       has_path(paths, figure) == any change in changes { change.forgets.has(figure) }
     }
 
-    (forgotten, accepted) = trace_row(row, would_forget, class, nodes, watches, start, edit paths)
-    changes.push(Change { ..copy row, forgets: forgotten, accepted })
-  }
-
-  prove every figure in would_forget {
-    any row in rows {
-      is_forgotten_by(row, figure, would_forget, nodes, watches, start)
-    }
-  } by {
-    search.one_change_is_to_blame(nodes, watches[figure], start, reached)
+    changes.push(trace_row(row, would_forget, class, nodes, watches, start, edit paths))
   }
 
   forgets = would_forget.filter(figure => changes.any(change => change.forgets.has(figure)))
+  prove every figure, watched in watches {
+    (any change in changes { change.forgets.has(figure) })
+        == not is_sound(method, nodes, with_marks(watched, class))
+      and (would_forget.has(figure) or is_sound(method, nodes, with_marks(watched, class)))
+  } by {
+    search.other_lines_are_to_blame(nodes, watched, marked_lines(figure, class), start, reached)
+    search.ignoring_never_harms(nodes, watched, with_marks(watched, class), start)
+  }
+
   Faults { forgets, would_forget, changes, paths }
 }
 
-spec fn is_forgotten_by(
+spec fn is_harmed_by(
   change: Change,
   figure: Size,
-  forgets: [Size],
   nodes: [Node],
   watches: [Watch],
   start: Entry,
 ) -> Bool {
   change.must_clear.has(figure)
-    and forgets.has(figure)
     and watches.get(figure) is some(watched)
     and not search.no_path_harms(
       nodes,
@@ -170,8 +210,7 @@ spec fn is_forgotten_by(
     )
 }
 
-// Returns the figures that this change forgets, and those that its line accepts. It adds the paths
-// that forget.
+// Returns the row with the figures that it forgets and accepts, and adds the paths that forget.
 fn trace_row(
   change: Change,
   would_forget: [Size],
@@ -180,14 +219,26 @@ fn trace_row(
   watches: [Watch],
   start: Entry,
   edit paths: Map<Story, List<Size>>,
-) -> (List<Size>, List<Size>) {
-  claim every figure: Size {
-    (result.0.has(figure) or result.1.has(figure))
-      == is_forgotten_by(change, figure, would_forget, nodes, watches, start)
+) -> Change {
+  proved require watch.are_whole(watches) and every figure, watched in watches {
+    would_forget.has(figure) or search.no_path_harms(nodes, watched, start)
   }
 
+  claim result == Change { ..change, forgets: result.forgets, accepted: result.accepted }
+  claim is_judged_by_its_line(result, class, nodes, watches, start)
   claim every figure: Size {
-    has_path(paths, figure) == (has_path(old paths, figure) or result.0.has(figure))
+    has_path(paths, figure) == (has_path(old paths, figure) or result.forgets.has(figure))
+  }
+
+  prove every figure, watched in watches {
+    would_forget.has(figure) or not is_harmed_by(change, figure, nodes, watches, start)
+  } by {
+    search.ignoring_never_harms(
+      nodes,
+      watched,
+      search.only_for(watched, change.place, change.ingredient),
+      start,
+    )
   }
 
   var forgotten = List<Size>(), accepted = List<Size>()
@@ -204,7 +255,7 @@ fn trace_row(
     add_paths(edit paths, stories, figure)
   }
 
-  (forgotten, accepted)
+  Change { ..copy change, forgets: forgotten, accepted }
 }
 
 fn add_paths(edit paths: Map<Story, List<Size>>, stories: [Story], figure: Size) {

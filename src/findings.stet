@@ -72,6 +72,9 @@ pub type Findings {
   }
 
   claim every verdict in @verdicts { is_right(verdict, @nodes, @watches) }
+  claim every verdict in @verdicts {
+    faults.forgets_despite_marks(verdict.faults.forgets, verdict.method, @class, @nodes, @watches)
+  }
 
   // No clearing is called unnecessary for code outside the class.
   claim every verdict in @verdicts {
@@ -85,35 +88,39 @@ pub type Findings {
     }
   }
 
-// It names just the figures that the method forgets, and any of its listed clearings can be left
-// out.
+// It knows just which figures the method would forget without marks, and any of its listed
+// clearings can be left out.
 pub spec fn is_right(verdict: Verdict, nodes: [Node], watches: [Watch]) -> Bool {
-  faults.forgets_exactly(verdict.faults.forgets, verdict.method, nodes, watches)
+  faults.forgets_exactly(verdict.faults.would_forget, verdict.method, nodes, watches)
     and faults.is_told_alike(verdict.faults)
     and (every clearing in verdict.unnecessary {
       clearing.figure < watches.size
-        and not verdict.faults.forgets.has(clearing.figure)
+        and not verdict.faults.would_forget.has(clearing.figure)
         and not verdict.may_change.has(clearing.figure)
     })
     and every watched in watches {
-      verdict.faults.forgets.has(watched.figure)
+      verdict.faults.would_forget.has(watched.figure)
         or spare.is_safe_advice(verdict.unnecessary, verdict.method, nodes, watched)
     }
 }
 
-// No path through any of the class's methods leaves any of its figures stale, or uses one that is.
+// No path through any of the class's methods leaves any of its figures stale, or uses one that is,
+// except by a change that's marked for that figure.
 pub spec fn is_sound(found: Findings) -> Bool {
   every method in found.class.methods {
-    every watched in found.watches { faults.is_sound(method, found.nodes, watched) }
+    every watched in found.watches {
+      faults.is_sound(method, found.nodes, faults.with_marks(watched, found.class))
+    }
   }
 }
 
-// A method that isn't said to forget a figure doesn't harm it in any way that its steps can run.
+// A method that isn't said to forget a figure doesn't harm it in any way that its steps can run,
+// except by a change that's marked for it.
 pub proof fn holds_for_the_steps(found: Findings, method: Size, figure: Size) {
   require method < found.verdicts.size, figure < found.watches.size
 
   spec verdict = found.verdicts[method]
-  spec watched = found.watches[figure]
+  spec watched = faults.with_marks(found.watches[figure], found.class)
   spec start = search.Entry {
     routine: verdict.method.routine,
     state: if verdict.method.is_constructor { :empty } else { :fresh },
@@ -171,7 +178,7 @@ pub fn of(outline: Outline) -> List<Findings> {
   }
 
   // Whichever lines a reader deletes on the report's advice, no method of any class then harms a
-  // figure that it didn't already forget.
+  // figure that it didn't already forget. That holds with the marks, and without them.
   claim every class, found in result {
     every verdict in found.verdicts {
       every watched in found.watches {
@@ -179,8 +186,15 @@ pub fn of(outline: Outline) -> List<Findings> {
           if every line in lines {
             is_to_delete(result, outline.classes, line, class, watched.figure)
           } {
-            verdict.faults.forgets.has(watched.figure)
-              or spare.can_do_without(lines, verdict.method, found.nodes, watched)
+            (verdict.faults.forgets.has(watched.figure)
+                or spare.can_do_without(
+                  lines,
+                  verdict.method,
+                  found.nodes,
+                  faults.with_marks(watched, found.class),
+                ))
+              and (verdict.faults.would_forget.has(watched.figure)
+                or spare.can_do_without(lines, verdict.method, found.nodes, watched))
           }
         }
       }
@@ -472,6 +486,7 @@ fn judge(
   claim result.method == method
     and identical(result.faults, faults.of(method, class, nodes, watches))
   claim is_right(result, nodes, watches)
+  claim faults.forgets_despite_marks(result.faults.forgets, method, class, nodes, watches)
   claim identical(result.may_change, old may_change)
   claim if method.is_outside { result.unnecessary.is_empty() }
   claim every clearing in result.unnecessary { not counted_on.has(clearing.figure) }

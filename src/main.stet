@@ -30,7 +30,7 @@ fn main() -> u8 {
   }
 
   // Unless it only gave help, it then prints the report on what was parsed. It passes exactly if no
-  // path does any harm.
+  // path does any harm that a mark doesn't accept.
   claim result == 2
     or cli.read<Options> failed _
     or (last Python.outline(_, _) returned parsed

@@ -5,10 +5,12 @@ import ./trail
 import ./watch
 
 const here = Place { file: 0, line: 1 }
+const marked_line = Place { file: 0, line: 2 }
 
 // Figure 0 is built on the field a, and figure 1 on figure 0.
 table Deed  | action: Action {
   change    | :changes(:field("a"))
+  marked    | :changes(:field("a"))
   other     | :changes(:field("b"))
   clear     | :clears(0)
   use       | :reads(:figure(0))
@@ -28,7 +30,7 @@ type Code =
 
 fn steps_of(codes: [Code]) -> List<Step> {
   codes.map(code => match code {
-    :does(deed) => Step.act(here, deed.action)
+    :does(deed) => Step.act(if deed == :marked { marked_line } else { here }, deed.action)
     :helper => :call(here, 1)
     :leave => :jump(:ends(here, :returns))
     :throw => :jump(:ends(here, :raises("E")))
@@ -57,7 +59,7 @@ fn first_watch() -> Watch {
     Ingredients { direct: Set.of([a]), all: Set.of([a]) },
     Ingredients { direct: Set.of([Ingredient.figure(0)]), all: Set.of([a, :figure(0)]) },
   ]
-  watch.of(0, built_on)
+  Watch { ..watch.of(0, built_on), harmless: [marked_line] }
 }
 
 const method_start = Entry { routine: 0, state: :fresh }
@@ -102,7 +104,7 @@ fn runs_of(codes: [Code], helper: [Code], start: Run) -> Set<Run> {
 fn run_one(code: Code, helper: [Code], run: Run) -> List<Run> {
   match code {
     :does(:change) => [Run { ..run, is_old: run.is_stored }]
-    :does(:other) => [run]
+    :does(:other | :marked) => [run]
     :does(:clear) => [Run { ..run, is_stored: false, is_old: false }]
     :does(_) => [Run { ..run, is_stored: true, used_old: run.used_old or run.is_old }]
     :helper => runs_of(helper, [], run)

@@ -106,7 +106,10 @@ pub fn for_outside(
 ) -> List<Spare> {
   proved require watch.are_whole(watches)
     and faults.forgets_exactly(forgets, method, nodes, watches)
-  claim every clearing in result { not in_doubt.has(clearing.figure) }
+  claim every clearing in result {
+    not forgets.has(clearing.figure) and not in_doubt.has(clearing.figure)
+  }
+
   claim every watched in watches {
     forgets.has(watched.figure) or is_safe_advice(result, method, nodes, watched)
   }
@@ -115,7 +118,9 @@ pub fn for_outside(
   reached = flow.reachable(nodes, [method.routine])
   for figure, watched in watches {
     invariant every clearing in spared {
-      clearing.figure < figure and not in_doubt.has(clearing.figure)
+      clearing.figure < figure
+        and not forgets.has(clearing.figure)
+        and not in_doubt.has(clearing.figure)
     }
 
     invariant every i in 0..watches.size {

@@ -92,18 +92,22 @@ pub data Watch {
   users: Set<Int>,
   only_change: (Place, Ingredient)? = none,  // if it's set, other changes are ignored
   left_out: List<Place> = [],                // the lines whose clearing of the figure is ignored
+  harmless: List<Place> = [],                // the lines whose changes are ignored, in claims
 }
 
 // There's a watch for each figure, in order, and none of them ignores anything.
 pub spec fn are_whole(watches: [Watch]) -> Bool {
   every figure, watched in watches {
-    watched.figure == figure and watched.only_change is none and watched.left_out.is_empty()
+    watched.figure == figure
+      and watched.only_change is none
+      and watched.left_out.is_empty()
+      and watched.harmless.is_empty()
   }
 }
 
 pub fn of(figure: Size, built_on: [Ingredients]) -> Watch {
   claim result.figure == figure and identical(result.built_on, built_on[figure])
-  claim result.only_change is none and result.left_out.is_empty()
+  claim result.only_change is none and result.left_out.is_empty() and result.harmless.is_empty()
   claim every other, behind in built_on {
     result.users.has(other) == behind.all.has(:figure(figure))
   }
@@ -134,6 +138,7 @@ pub fn Watch.effect_of(self, node: Node) -> Effect {
   claim (result == :outdates)
     == (node.move is :acts(:changes(changed), _)
       and may_be_behind(changed, @figure, @built_on.all)
+      and not @harmless.has(node.place)
       and (@only_change is none or @only_change == (node.place, changed)))
 
   // It's used wherever it's asked for, or a figure that's built on it is, or the caller may ask.
@@ -164,7 +169,8 @@ pub fn Watch.effect_of(self, node: Node) -> Effect {
   match action {
     :changes(ingredient) if @only_change is some(only) and only != (node.place, ingredient) =>
       :nothing
-    :changes(ingredient) if @is_outdated_by(ingredient) => :outdates
+    :changes(ingredient) if @is_outdated_by(ingredient) and not @harmless.has(node.place) =>
+      :outdates
     :clears(figure) if figure == @figure and not @left_out.has(node.place) => :empties
     :finds_empty(figure) if figure == @figure => :empties
     :stores(figure) | :calculates(figure) if figure == @figure => :fills

@@ -30,8 +30,9 @@ spec fn has_needs_of(
   opaque
   (every lines: List<Place> {
     if every line in lines { not needed.is_missed(class, line, watched.figure) } {
-      verdict.faults.forgets.has(watched.figure)
-        or spare.can_do_without(lines, verdict.method, nodes, watched)
+      (verdict.faults.would_forget.has(watched.figure)
+          or spare.can_do_without(lines, verdict.method, nodes, watched))
+        and spare.is_no_worse_without(lines, verdict.method, nodes, watched)
     }
   })
     and every line: Place {
@@ -104,9 +105,16 @@ proof fn settled_lines_are_enough(
   watched: Watch,
 ) {
   require reached.has(verdict.method.routine) and flow.is_closed(nodes, reached)
-  require verdict.faults.forgets.has(watched.figure)
+  require watched.left_out.is_empty() and watched.harmless.is_empty()
+  require verdict.faults.would_forget.has(watched.figure)
+    != faults.is_sound(verdict.method, nodes, watched)
+  require verdict.faults.would_forget.has(watched.figure)
     or spare.is_safe_advice(spared, verdict.method, nodes, watched)
-  require every clearing in spared { not verdict.may_change.has(clearing.figure) }
+  require every clearing in spared {
+    not verdict.may_change.has(clearing.figure)
+      and not verdict.faults.would_forget.has(clearing.figure)
+  }
+
   require every at in reached {
     if spare.clears_at(nodes, at, watched.figure) {
       is_settled(needed, class, nodes[at].place, verdict, spared, nodes, watched)
@@ -117,13 +125,26 @@ proof fn settled_lines_are_enough(
 
   prove every lines: List<Place> {
     if (every line in lines { not needed.is_missed(class, line, watched.figure) })
-        and not verdict.faults.forgets.has(watched.figure)
+        and not verdict.faults.would_forget.has(watched.figure)
         and not is_needless(verdict, nodes, watched) {
       spare.can_do_without(lines, verdict.method, nodes, watched)
     }
   } by {
     listed = lines.filter(line => spare.is_listed(spared, line, watched.figure))
     spare.can_do_without_fewer(listed, lines, reached, verdict.method, nodes, watched)
+  }
+
+  // A method that would forget the figure keeps all of its clearings.
+  prove if is_needless(verdict, nodes, watched) {
+    spare.can_do_without(watched.left_out, verdict.method, nodes, watched)
+  }
+
+  prove every lines: List<Place> {
+    if every line in lines { not needed.is_missed(class, line, watched.figure) } {
+      spare.is_no_worse_without(lines, verdict.method, nodes, watched)
+    }
+  } by {
+    spare.marks_make_nothing_needed(lines, reached, verdict.method, nodes, watched)
   }
 
   prove every route: search.Route {

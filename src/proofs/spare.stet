@@ -34,6 +34,54 @@ pub proof fn can_do_without_fewer(
   )
 }
 
+// Whichever lines are marked, a method that's sound stays so without these clearings.
+pub spec fn is_no_worse_without(
+  lines: List<Place>,
+  method: Method,
+  nodes: [Node],
+  watched: Watch,
+) -> Bool {
+  opaque
+  every harmless: List<Place> {
+    if faults.is_sound(method, nodes, Watch { ..watched, harmless }) {
+      can_do_without(lines, method, nodes, Watch { ..watched, harmless })
+    }
+  }
+}
+
+// That's so if it can do without them when there are no marks, or if it never runs them.
+pub proof fn marks_make_nothing_needed(
+  lines: List<Place>,
+  reached: Set<Size>,
+  method: Method,
+  nodes: [Node],
+  watched: Watch,
+) {
+  require reached.has(method.routine) and flow.is_closed(nodes, reached)
+  require watched.left_out.is_empty() and watched.harmless.is_empty()
+  require can_do_without(lines, method, nodes, watched) or every at in reached {
+    not (clears_at(nodes, at, watched.figure) and lines.has(nodes[at].place))
+  }
+
+  claim is_no_worse_without(lines, method, nodes, watched)
+
+  prove every harmless: List<Place> {
+    if faults.is_sound(method, nodes, Watch { ..watched, harmless }) {
+      can_do_without(lines, method, nodes, Watch { ..watched, harmless })
+    }
+  } by {
+    if can_do_without(lines, method, nodes, watched) {
+      lax = Watch { ..watched, left_out: lines }
+      search.ignoring_never_harms(nodes, lax, Watch { ..lax, harmless }, faults.entry_of(method))
+    } else {
+      can_do_without_fewer(watched.left_out, lines, reached, method, nodes, Watch {
+        ..watched,
+        harmless,
+      })
+    }
+  }
+}
+
 proof fn advice_carries_over(
   before: [Spare],
   now: [Spare],

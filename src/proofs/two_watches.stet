@@ -84,7 +84,7 @@ pub spec fn only_for(watch: Watch, place: Place, changed: Ingredient) -> Watch {
   Watch { ..watch, only_change: (place, changed) }
 }
 
-spec fn ignores_some_changes(nodes: [Node], watch: Watch, alone: Watch) -> Bool {
+pub spec fn ignores_some_changes(nodes: [Node], watch: Watch, alone: Watch) -> Bool {
   every node in nodes {
     alone.effect_of(node) == watch.effect_of(node)
       or (alone.effect_of(node) == :nothing and watch.effect_of(node) == :outdates)
@@ -103,6 +103,7 @@ proof fn culprit_is_enough(
   spec state = walk(nodes, watch, start, choices).here.state
   spec state_alone = walk(nodes, alone, start, choices).here.state
   claim (state == :empty) == (state_alone == :empty)
+  claim if state_alone == :stale { state == :stale }
   claim if state == :stale
       and effect_at(nodes, alone, culprit(nodes, watch, start, choices)) == :outdates {
     state_alone == :stale
@@ -111,6 +112,21 @@ proof fn culprit_is_enough(
   if choices.size > 0 {
     goes_the_same_way(nodes, watch, alone, start, choices[..choices.size - 1])
     culprit_is_enough(nodes, watch, alone, start, choices[..choices.size - 1])
+  }
+}
+
+// Ignoring some changes never makes a method do harm.
+pub proof fn ignoring_never_harms(nodes: [Node], watch: Watch, fewer: Watch, start: Entry) {
+  require ignores_some_changes(nodes, watch, fewer)
+  claim if no_path_harms(nodes, watch, start) { no_path_harms(nodes, fewer, start) }
+
+  prove every route: Route {
+    if harms(nodes, fewer, walk(nodes, fewer, start, route.choices)) {
+      harms(nodes, watch, walk(nodes, watch, start, route.choices))
+    }
+  } by {
+    goes_the_same_way(nodes, watch, fewer, start, route.choices)
+    culprit_is_enough(nodes, watch, fewer, start, route.choices)
   }
 }
 
@@ -139,6 +155,50 @@ pub proof fn one_change_is_to_blame(nodes: [Node], watch: Watch, start: Entry, r
       alone = only_for(watch, node.place, changed)
       goes_the_same_way(nodes, watch, alone, start, route.choices)
       culprit_is_enough(nodes, watch, alone, start, route.choices)
+    }
+  }
+}
+
+// With some lines taken as harmless, a method does harm just if a change on another line does.
+pub proof fn other_lines_are_to_blame(
+  nodes: [Node],
+  watch: Watch,
+  harmless: List<Place>,
+  start: Entry,
+  reached: Set<Size>,
+) {
+  require covers(reached, nodes, start), start.state != :stale
+  require watch.only_change is none and watch.harmless.is_empty()
+
+  spec marked = Watch { ..watch, harmless }
+  claim no_path_harms(nodes, marked, start) or any at in reached {
+    harms_alone(nodes, watch, start, at) and not harmless.has(nodes[at].place)
+  }
+
+  claim every place: Place {
+    every changed: Ingredient {
+      if no_path_harms(nodes, marked, start) and not harmless.has(place) {
+        no_path_harms(nodes, only_for(watch, place, changed), start)
+      }
+    }
+  } by {
+    ignoring_never_harms(nodes, marked, only_for(watch, place, changed), start)
+  }
+
+  one_change_is_to_blame(nodes, marked, start, reached)
+  prove every at in reached {
+    if harms_alone(nodes, marked, start, at) {
+      harms_alone(nodes, watch, start, at) and not harmless.has(nodes[at].place)
+    }
+  } by {
+    if nodes[at].move is :acts(:changes(changed), _) {
+      place = nodes[at].place
+      ignoring_never_harms(
+        nodes,
+        only_for(watch, place, changed),
+        only_for(marked, place, changed),
+        start,
+      )
     }
   }
 }
