@@ -190,16 +190,6 @@ pub proof fn other_lines_are_to_blame(
     if harms_alone(nodes, marked, start, at) {
       harms_alone(nodes, watch, start, at) and not harmless.has(nodes[at].place)
     }
-  } by {
-    if nodes[at].move is :acts(:changes(changed), _) {
-      place = nodes[at].place
-      ignoring_never_harms(
-        nodes,
-        only_for(watch, place, changed),
-        only_for(marked, place, changed),
-        start,
-      )
-    }
   }
 }
 
