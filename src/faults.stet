@@ -51,7 +51,7 @@ pub spec fn forgets_exactly(
 // The lines that have a mark which names the figure.
 pub spec fn marked_lines(figure: Size, class: Class) -> List<Place> {
   known = class.figures.get(figure) else return []
-  class.lines_naming(known.name)
+  class.marks.filter(mark => mark.name == known.name).map(mark => mark.place)
 }
 
 // This is what marks mean: the changes on those lines are harmless to the figure.
@@ -245,7 +245,7 @@ fn trace_row(
   for figure in change.must_clear {
     if not would_forget.has(figure) { continue }
     alone = Watch { ..copy watches[figure], only_change: (change.place, change.ingredient) }
-    if class.lines_naming(class.figures[figure].name).has(change.place) {
+    if is_marked_for(figure, change.place, class) {
       if not search.is_safe(nodes, alone, start) { accepted.push(figure) }
       continue
     }
@@ -256,6 +256,13 @@ fn trace_row(
   }
 
   Change { ..copy change, forgets: forgotten, accepted }
+}
+
+fn is_marked_for(figure: Size, place: Place, class: Class) -> Bool {
+  claim result == marked_lines(figure, class).has(place)
+
+  name = class.figures[figure].name
+  class.marks.any(mark => mark.place == place and mark.name == name)
 }
 
 fn add_paths(edit paths: Map<Story, List<Size>>, stories: [Story], figure: Size) {

@@ -55,15 +55,6 @@ pub fn Class.name_of(self, ingredient: Ingredient) -> Text {
   }
 }
 
-// Returns the lines that have a mark which gives this name.
-pub fn Class.lines_naming(self, name: Str) -> List<Place> {
-  claim every place: Place {
-    result.has(place) == any mark in @marks { mark.place == place and mark.name == name }
-  }
-
-  @marks.filter(mark => mark.name == name).map(mark => mark.place)
-}
-
 // A file, or a class or function in it, that couldn't be read.
 pub data Problem { place: Place, message: Text }
 
