@@ -64,6 +64,10 @@ check("rounds", FIGURE + rounds + "    " * 20 + "c0.a = c18.a = 1\n", 1, "2 meth
 
 check("strays", FIGURE + "x.a = 1\n" * 20_000, 0, "20,000 things weren't followed", "--outside")
 
+# Many marked lines, which each subclass reaches too.
+frozen = "".join(f"    def m{n}(self, x): self.a = x  # stale-ok: other, total\n" for n in range(2000))
+check("frozen", FIGURE + frozen + heirs, 0, "0 clearings are unnecessary.\n2,000 lines are accepted.\n")
+
 unreadable = "    def f(self, p): p.close()\nclass P:\n    def close(self): break\n    def r0(self): return " + "1 + " * 10_000 + "1\n"
 check("unreadable", OTHER + unreadable, 0, "`any field` changes here")
 
