@@ -160,3 +160,192 @@ README.md or NOTES.md names each of these. Each was tried, and passes while Pyth
   were found", and exit code 0.
 - Two fields that hold one list, an item that's changed by its old name, `row += more` on an item, an old answer that's put
   back by hand, and a memo whose test needs two things reset.
+
+## 2027-01-09, a second review, at f945852
+The code hasn't changed, so bugs 1 to 9 stand, and the numbers go on from there. Tried with `stet build`:
+- About 70 small classes and outside functions, also run in Python. They try ways to write a memo, a property and a
+  clearing, special methods, and tasks.
+- 18 ways to change another object or a module's variable, with and without a clearing. None broke README.md's promise.
+- Two packages with a module of the same name, odd names of files, a broken link or a pipe in a folder, and a full disk.
+- 206 modules of Python's library, with a figure put in their classes and `--outside`. None crashed or took over 10 s.
+- Deep loops and `with` blocks, loops over constants, and hundreds of figures in a class.
+
+### Bugs, worst first
+Unless an example is whole, add it to the end of the first review's `Member`. "Passes" is as it was there. Unless it says
+otherwise, make a `Member`, read `benefit`, call `promote` and read it again: Python gives 63 where 73 is right.
+
+**10. A memo's ingredient is missed if it comes by a closure or a parameter, so a needed clearing is called unnecessary.**
+This file is whole:
+```python
+class Member:
+    salary, years, _benefit = 60, 3, None
+    @property
+    def benefit(self):
+        def pay(): return self.salary
+        if self._benefit is None: self._benefit = pay() + self.years
+        return self._benefit
+    def promote(self):
+        self.salary += 10
+        self._benefit = None
+```
+- Right: `benefit` is built on `salary`, and the clearing is needed (rules 1 and 5). README.md says that it follows closures.
+- Got: built on `years` alone, and "line 10  promote clears benefit, but changes nothing that it's built on". Delete that
+  line, and the file passes. So it does if `benefit` returns `self._benefit_on(self.salary)`, and that helper has the memo.
+
+**11. A property that's made by `.getter`, or from a module's function, hides what it reads. The advice is unsafe too.**
+This file is whole:
+```python
+from functools import cached_property
+class Person:
+    salary, bonus = 60, 0
+    @property
+    def pay(self): return self.salary
+class Member(Person):
+    @Person.pay.getter
+    def pay(self): return self.salary + self.bonus
+    @cached_property
+    def benefit(self): return self.pay + 3
+    def promote(self):
+        self.bonus += 10
+        self.__dict__.pop("benefit", None)
+```
+- Right: `benefit` is built on `salary` and `bonus`, and the clearing is needed (rules 1 and 5).
+- Got: "line 13  promote clears benefit, but changes nothing that it's built on". Delete that line, and the file passes.
+  `pay = property(pay_of)` does the same, where `pay_of` is a function in the file.
+
+**12. A class gets the wrong base if two packages have a module and a class of the same names.** Put `Member` in
+hr/models.py and `class Member: pass` in payroll/models.py. This payroll/officer.py is whole:
+```python
+from hr.models import Member
+class Officer(Member):
+    def promote(self): self.salary += 10
+```
+- Right: `figures hr payroll` says that `promote` forgets `benefit`, as it does without payroll/models.py (rule 2).
+- Got: it passes, and `Officer` is nowhere in the report. With `--outside`, `def correct(m: Member): m.salary = 3` in that
+  file is neither checked nor mentioned (rule 10).
+
+**13. A loop that's meant to clear every `cached_property`, and clears none, passes.**
+```python
+    def promote(self):
+        self.salary += 10
+        for name, value in list(self.__dict__.items()):
+            if isinstance(value, cached_property): del self.__dict__[name]
+```
+- Right: `promote` forgets `benefit` (rule 2). The object holds the answers, so the test is never true.
+- Got: it passes. So does `isinstance(getattr(self, name), cached_property)` for each name in `dir(self)`.
+
+**14. A recalculation is missed if it's through a variable that's only sometimes `self`.**
+```python
+    def promote(self, spouse=None):
+        self._clear()
+        family = [self]
+        if spouse: family.append(spouse)
+        self.before = sum(m.benefit for m in family)
+        self.salary += 10
+```
+- Right: `promote` forgets `benefit`, which is recalculated before the change (SPEC.md, and rule 3).
+- Got: it passes. So do `(spouse or self).benefit`, and `Plan([self]).liability()` where that adds up the benefits.
+
+**15. Clearing a memo on the class counts as clearing it on the object.** This file is whole:
+```python
+class Member:
+    salary, extra, _benefit = 60, 3, None
+    @property
+    def benefit(self):
+        if self._benefit is None: self._benefit = self.salary + self.extra
+        return self._benefit
+    @classmethod
+    def promote(cls):
+        cls.extra += 10
+        cls._benefit = None
+```
+- Right: `promote` forgets `benefit` (rule 2). Every object keeps its own `_benefit`.
+- Got: it passes, with a row that says that nothing is forgotten.
+
+**16. A subclass's version of a cached helper isn't read.** This file is whole, and it's an `Officer` that goes stale:
+```python
+from functools import lru_cache
+class Member:
+    def __init__(self):
+        self.salary, self.bonus = 60, 0
+        self.benefit = lru_cache(maxsize=None)(self._benefit)
+    def _benefit(self): return self.salary + 3
+class Officer(Member):
+    def _benefit(self): return self.salary + self.bonus + 3
+    def promote(self): self.bonus += 10
+```
+- Right: `Officer`'s `benefit()` is built on `bonus`, and `promote` forgets it (rule 1).
+- Got: "The same as Member", and it passes.
+
+**17. A figure is left out if its memo helper is called by keyword.** This file is whole:
+```python
+class Member:
+    def __init__(self): self.salary, self.periods, self._cache = 60, [1], {}
+    def _memo(self, key, work):
+        if key not in self._cache: self._cache[key] = work()
+        return self._cache[key]
+    @property
+    def years(self): return self._memo("years", lambda: sum(self.periods))
+    @property
+    def benefit(self): return self._memo(key="benefit", work=lambda: self.salary + 3)
+    def promote(self): self.salary += 10
+```
+- Right: `promote` forgets `benefit`, as is reported without the keywords.
+- Got: `years` is the only figure, and it passes.
+
+**18. Setting a flag to a computed value can bring an old answer back unseen.** This file is whole:
+```python
+class Member:
+    salary, name, _dirty = 60, "Ann", True
+    @property
+    def benefit(self):
+        if self._dirty:
+            self._benefit = self.salary + 3
+            self._dirty = False
+        return self._benefit
+    def promote(self): self.salary, self._dirty = 70, True
+    def rename(self, name):
+        self._dirty = name != self.name
+        self.name = name
+```
+- Right: `rename` is reported, as it is for `self._dirty = False` (NOTES.md, "Resetting a flag").
+- Got: it passes. After `promote()` and `rename("Ann")`, the old benefit stays.
+
+**19. Other methods that pass, though they leave `benefit` stale (rules 2 to 4).** Each should be said to forget it.
+- In a `@dataclass` with the field `salary: int = 0`, `def reset(self): self.__init__()`. `Member(60)` gives 63, and not 3.
+- A `__setstate__` that does `self.__dict__.update(state)` and then `self.salary += 10`. The pickle has the old benefit.
+- `task = asyncio.create_task(self._raise()); self._clear(); before = self.benefit; await task`, where `_raise` changes
+  the salary.
+- `with self:` around `self.salary += 10; self.day = int(text); self._clear()`, where the class's own `__exit__` returns
+  `True`, and `text` is "x".
+- `self.salary, self._benefit = 70, self._work_out()`, where the memo stores `self._work_out()`. That runs first.
+- `list(map(self.periods.remove, gone))`. With `[[1]]`, it gives 63 and not 62.
+- `give_raise = promote` in the class's body, where `promote(self)` is a function in the file that changes the salary.
+- `super(Staff, self).changed()` after a change in `Officer(Staff)`, where only `Staff.changed` clears.
+- A loop that clears each name in `Member._FIGURES`, where a subclass has a longer `_FIGURES`. Its own figure stays stale.
+
+**20. A `__setattr__` that stores first is taken to store last.**
+```python
+    def __setattr__(self, name, value):
+        super().__setattr__(name, value)
+        self._clear()
+        if name == "salary" and "periods" in vars(self): print(self.benefit)
+    def promote(self): self.salary += 10
+```
+- Right: it passes. Python prints 73, and no path leaves the figure stale.
+- Got: "promote leaves benefit stale", by a path that changes the salary after `__setattr__` returns, and exit code 1.
+  And `super().__setattr__("salary", 70)` in a `__setattr__`, when `grade` is set, isn't seen, so `self.grade = 2` passes.
+
+### Known gaps, for the owner to decide
+README.md or NOTES.md names each of the first three. Each was tried, and passes while Python gives a stale figure.
+- **Some common memos give "No remembered figures were found", and exit code 0.** They are
+  `return self._benefit or self._work_out()` where the helper stores it, a flag that's named `_needs_update`, a memo
+  inside a closure, and `if self._dirty: self._benefit, self._dirty = ..., False`. So does `self._cache[year][age]`, which
+  isn't pointed out though it's named like a cache.
+- **A figure that calls a function kept in a field isn't built on what that reads.** After
+  `self.formula = self._final_pay`, a `benefit` that returns `self.formula()` isn't built on `salary`. README.md only
+  warns of this for deleting clearings, and not under "Limits".
+- **A list that's changed by another object that holds it.** After `n = Editor(self.periods).add()`, the clearing is called
+  unnecessary, though `Editor` is in the same file.
+- **Nested loops over constant names are slow.** Two loops over 250 country codes, in a five-line method, take 34 s. States
+  by states by months take 10 s, or 42 s and over 1 GB with five empty subclasses. The answers were right.
