@@ -1,12 +1,7 @@
 # Notes
 
 ## Open questions
-- **Can a mark make a clearing unnecessary?** Say that a marked change is followed by `if flag: del self.benefit`.
-  If the change is harmless, the `del` isn't needed, but deleting it would leave the figure stale on one more path,
-  against rule 5. So clearings are judged as if there were no marks, and none of an accepted figure's is listed
-  for that method.
-- **Does a second mark in one comment count?** The ticket finds a mark anywhere in a comment, but also ignores
-  whatever follows the last name. Both count in `# stale-ok: years (frozen)  # stale-ok: benefit (paid out)`.
+None.
 
 ## Rules that must always hold
 1. A change makes every figure that's built on it stale, however indirectly.
@@ -99,6 +94,8 @@ Marks
 - A name has to be spelled just as the report has it, as in `Member.benefit` or `_cache['years']`.
 - Accepting a figure doesn't accept those that it's built on, or those that are built on it.
 - A constructor's row is shown if it forgets a figure or accepts one.
+- Clearings are judged as if there were no marks, so none of an accepted figure's is listed for that method.
+- Each mark in a comment counts, as both do in `# stale-ok: years (frozen)  # stale-ok: benefit (paid out)`.
 
 Going by names
 - Attributes and module variables share one set of names. A function, a class, a module and a
