@@ -730,3 +730,156 @@ test "marks hold with --outside, and don't alter what isn't followed" {
 
     """
 }
+
+test "a subclass is checked when its base is passed on by other modules" {
+  write("pension/__init__.py", "from .member import Member")
+  write(
+    "pension/member.py",
+    """
+      from functools import cached_property
+
+
+      class Member:
+          @cached_property
+          def benefit(self):
+              return self.salary / 60
+      """,
+  )
+  write("pension/api.py", "from .member import *")
+  write("pension/staff/__init__.py", "")
+  write(
+    "pension/staff/clerk.py",
+    """
+      from ..api import Member
+
+      Base = Member
+
+
+      class Clerk(Base):
+          def demote(self):
+              self.salary -= 1
+      """,
+  )
+  write(
+    "pension/staff/officer.py",
+    """
+      from .. import Member
+
+
+      class Officer(Member):
+          def promote(self):
+              self.salary *= 2
+      """,
+  )
+  expect run(["pension"]) == 1
+  expect Stdout.out == """
+    Member (pension/member.py:4)
+
+      Figure   Kept by           Built on  And through those
+      benefit  @cached_property  salary
+
+      No method changes an ingredient.
+
+    Clerk (pension/staff/clerk.py:6)
+
+      Figure   Kept by           Built on  And through those
+      benefit  @cached_property  salary
+
+      Method  Changes  At      Must clear  Forgets
+      demote  salary   line 8  benefit     benefit
+
+      Paths that forget
+        demote leaves benefit stale:
+          line 8  changes salary
+          line 8  demote returns
+
+    Officer (pension/staff/officer.py:4)
+
+      Figure   Kept by           Built on  And through those
+      benefit  @cached_property  salary
+
+      Method   Changes  At      Must clear  Forgets
+      promote  salary   line 6  benefit     benefit
+
+      Paths that forget
+        promote leaves benefit stale:
+          line 6  changes salary
+          line 6  promote returns
+
+    3 remembered figures in 3 classes: 2 methods forget, 0 clearings are unnecessary.
+
+    """
+}
+
+test "a package may be checked from inside its own folder" {
+  Fs.files.clear()
+  write("__init__.py", "from .member import Member")
+  write(
+    "member.py",
+    """
+      from functools import cached_property
+
+
+      class Member:
+          @cached_property
+          def benefit(self):
+              return self.salary / 60
+      """,
+  )
+  write(
+    "officer.py",
+    """
+      from . import Member
+
+
+      class Officer(Member):
+          def promote(self):
+              self.salary *= 2
+      """,
+  )
+  write(
+    "service.py",
+    """
+      from . import Member
+
+
+      def correct(member: Member, amount):
+          member.salary = amount
+      """,
+  )
+  expect run(["--outside", "."]) == 1
+  expect Stdout.out == """
+    Member (member.py:4)
+
+      Figure   Kept by           Built on  And through those
+      benefit  @cached_property  salary
+
+      Method           Changes  At            Must clear  Forgets
+      correct(member)  salary   service.py:5  benefit     benefit
+
+      Paths that forget
+        correct(member) leaves benefit stale:
+          service.py:5  changes salary
+          service.py:5  correct(member) returns
+
+    Officer (officer.py:4)
+
+      Figure   Kept by           Built on  And through those
+      benefit  @cached_property  salary
+
+      Method           Changes  At            Must clear  Forgets
+      promote          salary   line 6        benefit     benefit
+      correct(member)  salary   service.py:5  benefit     benefit
+
+      Paths that forget
+        promote leaves benefit stale:
+          line 6  changes salary
+          line 6  promote returns
+        correct(member) leaves benefit stale:
+          service.py:5  changes salary
+          service.py:5  correct(member) returns
+
+    2 remembered figures in 2 classes: 3 methods forget, 0 clearings are unnecessary.
+
+    """
+}
