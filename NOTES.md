@@ -24,6 +24,7 @@ None.
 12. Without `--outside`, no such function is checked or mentioned, and no time goes on it.
 13. A mark excuses only the figures that it names, and only for the changes on its own line.
 14. Without marks, every report is what it was before there were any, and no slower.
+15. A subclass gets the same findings however its base is imported, and wherever the command is run.
 
 ## Other rules
 Paths
@@ -155,6 +156,9 @@ With `--outside`
 - A function that can't be followed, as when it's nested hundreds deep, is named on standard error.
 
 Files
+- `import *` goes by `__all__` if that's written out. A circle of imports is followed once round, as if each
+  module had run to its end.
+- `Base = Member` is followed for a class or a module, and not for a function, or if the name is declared `global`.
 - In a folder, hidden folders and site-packages are skipped. A link to a Python file mustn't lead
   outside it.
 - A file or a class that can't be read, as when it's nested hundreds deep, is named on standard

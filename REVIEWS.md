@@ -39,19 +39,6 @@ class Periods:
 - Got: "line 12  add clears benefit, but changes nothing that it's built on". Delete that line, and `m.add([5])` leaves 63
   where 68 is right. The file then passes, with `--outside` too. As a module's function, `insert_sorted` is followed.
 
-**2. A subclass isn't checked at all if its base is imported through another module.** With `Member` in
-pension/member.py, `from .member import Member` in pension/\_\_init\_\_.py, and this whole pension/staff/officer.py:
-```python
-from .. import Member
-class Officer(Member):
-    def promote(self): self.salary *= 2
-```
-- Right: `figures pension` says that `promote` forgets `benefit`, and exits with 1, as it does with
-  `from ..member import Member`. README.md says that it follows "base classes in any of the files", and lists unknown ones.
-- Got: it passes, and `Officer` is nowhere in the report. The same goes for `from .api import Member`, where api.py imports
-  it, and for `Base = Member`. With `from . import Member` or `from pension import Member` in pension/officer.py, the answer
-  depends on where it's run: `figures pension` finds the fault, but `cd pension; figures .` passes.
-
 **3. A loop that wraps a function uses up all of the machine's memory.** This file is whole:
 ```python
 from functools import cached_property
@@ -212,17 +199,6 @@ class Member(Person):
 - Right: `benefit` is built on `salary` and `bonus`, and the clearing is needed (rules 1 and 5).
 - Got: "line 13  promote clears benefit, but changes nothing that it's built on". Delete that line, and the file passes.
   `pay = property(pay_of)` does the same, where `pay_of` is a function in the file.
-
-**12. A class gets the wrong base if two packages have a module and a class of the same names.** Put `Member` in
-hr/models.py and `class Member: pass` in payroll/models.py. This payroll/officer.py is whole:
-```python
-from hr.models import Member
-class Officer(Member):
-    def promote(self): self.salary += 10
-```
-- Right: `figures hr payroll` says that `promote` forgets `benefit`, as it does without payroll/models.py (rule 2).
-- Got: it passes, and `Officer` is nowhere in the report. With `--outside`, `def correct(m: Member): m.salary = 3` in that
-  file is neither checked nor mentioned (rule 10).
 
 **13. A loop that's meant to clear every `cached_property`, and clears none, passes.**
 ```python

@@ -42,6 +42,7 @@ test "a base class is found in the module that it's imported from" {
     "from plan import member\nclass Officer(member.Member):",
     "from plan import Member\nclass Member(Member):",
     "from .member import *\nclass Officer(Member):",
+    "member = import_module('plan.member')\nclass Officer(member.Member):",
   )
   base = member("")
   officer = "{header}\n    def promote(self): self.salary += 1"
@@ -51,6 +52,55 @@ test "a base class is found in the module that it's imported from" {
     ("plan/officer.py", officer),
   ]
   expect forgets_in(files) == "promote: benefit"
+}
+
+// Returns what's forgotten in a subclass of Member, which plan/officer.py gets by these lines.
+fn imported_by(lines: Str, others: [(Str, Str)] = []) -> Text {
+  base = member("")
+  officer = "{lines}\nclass Officer(Member):\n    def promote(self): self.salary += 1"
+  forgets_in([("plan/member.py", base[..]), ("plan/officer.py", officer[..])] + others)
+}
+
+test "a circle of imports ends, whether or not it leads to the class" {
+  back = each("from .officer import *", "from .officer import Member", "Member = Member")
+  expect imported_by("from .api import Member", [("plan/api.py", back)]) == ""
+  api = "from .member import Member\n{back}"
+  expect imported_by("from .api import Member", [("plan/api.py", api[..])]) == "promote: benefit"
+}
+
+test "where the files can't settle an import, it's the nearest class that fits" {
+  lines = each(
+    "from renamed.member import Member",
+    "from plan import Member",
+    "if TYPE_CHECKING: from .member import Member\nelse: from typing import Any as Member",
+    "try: from .member import Member\nexcept ImportError: from other.member import Member",
+  )
+  expect imported_by(lines, [("other/member.py", "class Member: pass")]) == "promote: benefit"
+}
+
+test "a class from elsewhere isn't taken for one of the same name in the files" {
+  lines = each(
+    "from vendor import Member",
+    "from email.member import Member",
+    "from other.member import Member",
+    "from .member import *\nfrom vendor import Member",
+    "from .api import *",
+  )
+  api = "from .member import Member\n__all__ = ['Plan']"
+  expect imported_by(lines, [("other/__init__.py", ""), ("plan/api.py", api)]) == ""
+}
+
+test "a base may be named inside the function that makes the class" {
+  code = """
+    def make():
+        Base = Member
+        class Officer(Base):
+            def promote(self): self.salary += 1
+    def other():
+        Base = Plan
+    class Plan: pass
+    """
+  expect forgets("{member("")}\n{code}") == "promote: benefit"
 }
 
 test "names that begin with two underscores belong to their own class" {

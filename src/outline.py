@@ -39,7 +39,7 @@ def _outline(sources, checks_outside):
     modules, families, classes, problems = [], [], {}, []
     for file, source in enumerate(sources):
         with _reporting(problems, file, 1):
-            modules.append(Module(file, source.path, source.code))
+            modules.append(Module(file, source.path, source.real_path, source.code))
 
     project = Project(modules)
     for cls in project.classes:

@@ -2,7 +2,9 @@
 import ./names { Usage }
 import ./steps { Ingredient, Place, Routine }
 
-pub data Source { path: Text, code: List<u8> }
+// `path` is for the report. Imports go by `real_path`, which is the same wherever the command is
+// run. A pipe has none.
+pub data Source { path: Text, real_path: Text? = none, code: List<u8> }
 
 // A remembered value. `kept_by` says how it's remembered, such as "@cached_property".
 // `calculations` are the positions of the routines that work it out, and `usages` are those of the

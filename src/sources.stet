@@ -14,7 +14,8 @@ pub fn Sources.add(edit self, path: Path, name: Str) {
   claim if @failures.is_empty() { (old @failures).is_empty() and was_all_read() }
 
   is_folder = (io.stat(path) catch e { return @failures.push("{e}") })?.kind == :folder
-  if not is_folder { return @add_file(path, name) }
+  real_path: Text? = io.real_path(path) catch _ { none }
+  if not is_folder { return @add_file(path, name, real_path) }
 
   var failures = List<Text>()
   entries = io.walk(path, is_own_code, on_failure: (_, e) => failures.push("{e}")) catch e {
@@ -24,18 +25,20 @@ pub fn Sources.add(edit self, path: Path, name: Str) {
   @failures.append(failures)
   for entry in entries {
     if entry.name.ends_with(".py") and entry.stat.kind != :folder {
-      @add_file(entry.path, "{name.trim_suffix("/")}/{entry.name}")
+      @add_file(entry.path, below(name, entry.name), real_path.map(top => below(top, entry.name)))
     }
   }
 }
 
-fn Sources.add_file(edit self, path: Path, name: Str) {
+fn below(folder: Str, name: Str) -> Text { "{folder.trim_suffix("/")}/{name}" }
+
+fn Sources.add_file(edit self, path: Path, name: Str, real_path: Text?) {
   claim if @failures.is_empty() { (old @failures).is_empty() and was_all_read() }
 
   shown = name.trim_prefix("./")
   if not @seen.add(shown) { return }
   code = io.read(path) catch e { return @failures.push("{e}") }
-  @files.push(Source { path: shown, code })
+  @files.push(Source { path: shown, real_path, code })
 }
 
 // Hidden folders and installed packages hold other people's code.

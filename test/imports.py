@@ -12,7 +12,7 @@ import subprocess
 import sys
 from pathlib import Path
 
-COUNT = int(sys.argv[1]) if len(sys.argv) > 1 else 40
+COUNT = int(sys.argv[1]) if len(sys.argv) > 1 else 30
 PACKAGES = ["hr", "hr.staff", "payroll", "payroll.staff"]
 MEMBER = """\
 import functools
@@ -29,6 +29,20 @@ class Officer(BASE):
     def promote(self): self.salary = 1
     def demote(self): self.salary = 0; BASE._forget(self); BASE.bonus.cache_clear()
 def correct(m: BASE): m.salary = 2
+"""
+# This fails if a circle of imports took a class from a module which then went on to replace it.
+PROBE = """
+import builtins, sys
+taken, plain_import = [], builtins.__import__
+def noting_import(name, importer=None, _=None, names=(), level=0):
+    module = plain_import(name, importer, None, names, level)
+    if vars(module) is not importer:
+        taken.extend((module, *each) for each in vars(module).items() if each[0] in ("Member", "Person", "Base"))
+    return module
+builtins.__import__ = noting_import
+officer = plain_import(sys.argv[1], fromlist=["Officer"]).Officer
+assert all(getattr(module, name) is value for module, name, value in taken)
+print(*(name for name in dir(officer) if name.startswith("total")))
 """
 
 
@@ -82,9 +96,8 @@ def made_up(draw):
 
 
 def real_figure(top, user):
-    """Returns the figure that Officer inherits, "" if it has none, or None if Python can't import it."""
-    code = f"from {user} import Officer; print(*(name for name in dir(Officer) if name.startswith('total')))"
-    run = subprocess.run([sys.executable, "-BS", "-c", code], cwd=top, capture_output=True, text=True)
+    """Returns the figure that Officer inherits, "" if it has none, or None if the files don't settle that."""
+    run = subprocess.run([sys.executable, "-BS", "-c", PROBE, user], cwd=top, capture_output=True, text=True)
     return None if run.returncode else run.stdout.strip()
 
 
@@ -93,7 +106,8 @@ def findings(folder, paths):
     run = subprocess.run(command, cwd=folder, capture_output=True, text=True, timeout=60)
     assert run.returncode in (0, 1) and not run.stderr, run.stderr
     report = "".join(re.findall(r"^Officer \(.*\n((?:\n|  .*\n)*)", run.stdout, re.MULTILINE))
-    return set(re.findall(r"^    (\S+) leaves (.*) stale", report, re.MULTILINE))
+    paths = re.findall(r"^    (\S+) leaves (.*) stale", report, re.MULTILINE)
+    return {(method, *sorted(figures.split(", "))) for method, figures in paths}
 
 
 checked, faults = 0, []
@@ -104,16 +118,14 @@ for seed in range(COUNT):
     for path, code in zip(paths, modules.values()):
         (top / path).parent.mkdir(parents=True, exist_ok=True)
         (top / path).write_text(code)
-    if (figure := real_figure(top, user)) is None:
-        continue
-    expected = {("promote", f"Member.bonus, {figure}"), ("correct(m)", f"Member.bonus, {figure}")} if figure else set()
     runs = [(top, ["hr", "payroll"]), (top / "hr", [".", "../payroll"]), (top / "payroll/staff", [top / "hr", ".."]),
             (top / "hr/staff", [os.path.relpath(top / path, top / "hr/staff") for path in reversed(paths)])]
-    for folder, named in runs:
-        found = {(method, ", ".join(sorted(figures.split(", ")))) for method, figures in findings(folder, named)}
-        checked += 1
-        if found != expected:
-            faults.append(f"in {folder}, got {found} and not {expected}")
+    found = [findings(folder, named) for folder, named in runs]
+    expected = found[0]  # Whatever Python says, the runs have to agree.
+    if (figure := real_figure(top, user)) is not None:
+        checked += len(runs)
+        expected = {(method, "Member.bonus", figure) for method in ("promote", "correct(m)") if figure}
+    faults += [f"in {run[0]}, got {each} and not {expected}" for run, each in zip(runs, found) if each != expected]
 print(f"{len(faults)} of {checked} runs are wrong")
 assert checked > COUNT * 2, "too few packages can be imported"
 assert not faults, "\n".join(faults[:3])

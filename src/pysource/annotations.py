@@ -34,7 +34,7 @@ def meaning_of(annotation, module, project, owner):
 
     match _alternatives(annotation, module):
         case [ast.Name() | ast.Attribute() as name]:
-            found = owner if module.original_name(name) == "Self" else definition_of(name, module, project)
+            found = owner if module.original_name(name) == "Self" else project.resolve(module, name)
             return found if isinstance(found, Class) else None
         case [ast.Subscript(value=generic) as node]:
             match module.original_name(generic).lower(), _arguments(node):
@@ -83,15 +83,6 @@ def annotated_parameters(signature):
     if rest := signature.kwarg:
         found[rest.arg] = rest.annotation and within("dict", ast.Tuple([ast.Name("str"), rest.annotation]))
     return {name: annotation for name, annotation in found.items() if annotation}
-
-
-def definition_of(node, module, project, seen=()):
-    """Returns the class or function that a name means, even if one module passes it on from another."""
-    if found := project.resolve(module, node):
-        return found
-    name, seen = ast.Name(module.original_name(node)), (*seen, module)
-    homes = [each for home in sorted(module.homes_of(node)) for each in project.modules_named(home) if each not in seen]
-    return definition_of(name, max(homes, key=module.nearness), project, seen) if homes else None
 
 
 def _alternatives(node, module):

@@ -1,6 +1,5 @@
 """The modules, classes and functions in the source files."""
 import ast
-import os
 import re
 import warnings
 from collections import Counter
@@ -57,18 +56,23 @@ def _collections(statements):
     return names - {""}
 
 
+def _parts_of(path):
+    path = PurePath(path)
+    return (*(name for name in path.parts[:-1] if name != ".."), path.stem)
+
+
 class Module:
-    def __init__(self, file, path, code):
+    def __init__(self, file, path, real_path, code):
         self.file = file
-        self.path = PurePath(path)
-        # The names that it may be imported by. A package often passes on what its modules define.
-        self.names = {self.path.stem, *self.path.parts[:-1]}
+        # Where it really is, and also where it was said to be if a link gives it other names.
+        real, given = _parts_of(real_path or path), _parts_of(path)
+        self.paths = [real] if real[-len(given):] == given else [real, given]
         with warnings.catch_warnings(action="ignore"):
             try:
                 tree = ast.parse(code)
             except ValueError as error:  # Some releases of Python report a zero byte in this way.
                 raise SyntaxError(str(error)) from None
-        self._tree, self.body = tree, tree.body
+        self.tree, self.body = tree, tree.body
         self.stale_oks = marks_in(code)
         statements = list(statements_in(tree.body))
         imports = [node for node in statements if isinstance(node, (ast.Import, ast.ImportFrom))]
@@ -78,6 +82,7 @@ class Module:
             alias.asname or alias.name.partition(".")[0]
             for node in imports if isinstance(node, ast.Import) for alias in node.names
         }
+        self.global_names = {name for node in statements if isinstance(node, ast.Global) for name in node.names}
         definitions = [node for node in statements if isinstance(node, ast.ClassDef)]
         _spell_out_defaults(statements)
         if re.search(rb"\b__\w*[^\W_]_?\b", code):
@@ -88,16 +93,15 @@ class Module:
 
     @cached_property
     def constants(self):
-        return _constants(self._tree)
+        return _constants(self.tree)
 
     @cached_property
     def variables(self):
-        declared = (node.names for node in statements_in(self._tree.body) if isinstance(node, ast.Global))
-        return names_set_by(self._tree.body)[0].union(*declared)
+        return names_set_by(self.body)[0] | self.global_names
 
     @cached_property
     def collections(self):
-        return _collections(own_statements(self._tree.body))
+        return _collections(own_statements(self.body))
 
     def is_imported(self, name):
         return name in self.imported_modules or bool(self.homes_of(ast.Name(name)))
@@ -112,12 +116,9 @@ class Module:
         if isinstance(node, ast.Attribute):
             return {self.original_name(node.value).rpartition(".")[2]}
         return {
-            (each.module or self.path.parent.name).rpartition(".")[2] for each in self._imports
+            (each.module or "").rpartition(".")[2] for each in self._imports
             if any((alias.asname or alias.name) in (last_name(node), "*") for alias in each.names)
         }
-
-    def nearness(self, other):
-        return len(os.path.commonprefix([self.path.parts, other.path.parts]))
 
 
 def _spell_out_defaults(statements):

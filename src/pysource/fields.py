@@ -8,7 +8,7 @@ from stet import Action, Ingredient
 from .library import MUTATORS, SPECIALS, UNCALLED_MUTATORS
 from .slots import entry_of
 from .stores import StoreWalker
-from .syntax import quoted
+from .syntax import dotted_names, quoted
 from .values import (
     SELF, TYPE, UNKNOWN, VARS, Constant, Items, Method, Mutator, Owner, Slot, Value, any_of, callable_value,
     constant_of,
@@ -17,6 +17,8 @@ from .values import (
 
 class FieldWalker(StoreWalker):
     def evaluate_Attribute(self, node, is_read=True):
+        if cls := self.class_named_by(node):
+            return cls
         base = self.evaluate(node.value) if is_read else self.refer(node.value)
         if node.attr in UNCALLED_MUTATORS and not self.is_store(base):
             self.mutate(node, base)
@@ -26,6 +28,12 @@ class FieldWalker(StoreWalker):
         if node.attr in MUTATORS and base.holders() and not self.is_store(base):
             return replace(value, exactly=Mutator(Value(None, base.parts)))
         return value
+
+    def class_named_by(self, node):
+        """Returns the Value of a class that's named like `member.Member`, or else None."""
+        names = dotted_names(node)
+        is_global = names and names[0] not in self.locals.values
+        return self.tracer.class_value(self.function.module, node) if is_global else None
 
     def may_lack(self, base, name):
         if isinstance(base.exactly, Owner):

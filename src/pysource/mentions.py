@@ -13,7 +13,7 @@ from . import library
 from .classes import Class, Function
 from .expressions import ExpressionWalker
 from .syntax import defaults_of, last_name, local_names, makes_collection, parameters_of
-from .values import UNKNOWN, Constant, Value, any_of, by_position, constant_of, library_result
+from .values import UNKNOWN, Constant, Items, Value, any_of, by_position, constant_of, library_result
 
 # These are IntEnums since a plain Enum is slow to hash.
 Kind = IntEnum("Kind", "READS CHANGES")
@@ -181,7 +181,8 @@ class Mentions(ExpressionWalker):
         name = module.original_name(node)
         if is_read:
             self.touch(node, Kind.READS, name)
-        return Value(constant_of(module.constants.get(node.id)).exactly, named(name).parts)
+        exactly = self.project.resolve(module, node) or constant_of(module.constants.get(node.id)).exactly
+        return Value(exactly if isinstance(exactly, (Class, Constant, Items)) else None, named(name).parts)
 
     def mention(self, node, definitions):
         for definition in definitions:

@@ -2,7 +2,7 @@
 import ast
 from typing import NamedTuple
 
-from .annotations import Collection, definition_of, fields_of, is_none, meaning_of
+from .annotations import Collection, fields_of, is_none, meaning_of
 from .classes import Class, Function
 from .variables import Item
 
@@ -135,7 +135,7 @@ class Origins:
         if not isinstance(root, ast.Name):
             return None
         variable = scope.find(root.id)
-        if not variable and (found := definition_of(node, scope.module, self.project)):
+        if not variable and (found := self.project.resolve(scope.module, node)):
             return found
         if node is root:
             return variable and variable.definition

@@ -34,11 +34,11 @@ class OutsideTracer(Tracer):
         self._checks = []  # each has a Function, any KnownName and a stet.Method
         self._callbacks = set()
 
-    def global_value(self, module, node):
+    def class_value(self, module, node):
         project = self.family.project
         if isinstance(found := project.resolve(module, node), Class) and found not in self.family.lineage:
             return Value(Host(project.family_of(found), is_instance=False))
-        return super().global_value(module, node)
+        return super().class_value(module, node)
 
     def routine(self, function, bound, statements=None, is_entry=False):
         if self.figure_of(function) and bound == from_outside(function):

@@ -4,6 +4,7 @@ from collections import ChainMap
 from functools import cached_property
 
 from .classes import Class, Function
+from .imports import Imports
 from .syntax import last_name
 
 # These bases bring no fields, and no methods that change any.
@@ -16,10 +17,9 @@ class Project:
         self.classes = [cls for module in modules for cls in module.classes]
         self.functions = [each for module in modules for each in module.functions]
         self.functions += [each for cls in self.classes for each in cls.members.values()]
-        self._definitions, self._modules = {}, {}
+        self.imports = Imports(modules)
+        self._definitions = {}
         for module in modules:
-            name = module.path.parent.name if module.path.stem == "__init__" else module.path.stem
-            self._modules.setdefault(name, []).append(module)
             for definition in [*module.classes, *module.functions]:
                 self._definitions.setdefault(definition.name, []).append(definition)
         self._members = {}  # by a name and one of ROLES
@@ -33,28 +33,16 @@ class Project:
     def resolve(self, module, node, before=None):
         """Returns the class or function that a name such as `Base` or `base.Base` means in a module.
         If it's a base of the class `before`, then only what's defined above that class counts."""
-        if isinstance(node, ast.Name):
-            own = [each for each in self._definitions.get(node.id, []) if each.module is module]
-            if own := [each for each in own if not before or each.node.lineno < before.node.lineno]:
-                return own[-1]
-        named = self._definitions.get(module.original_name(node), [])
-        homes = module.homes_of(node)
-        found = [each for each in named if each is not before and not homes.isdisjoint(each.module.names)]
-        # Of modules that have the same name, the importer means the nearest.
-        return max(found, key=lambda each: module.nearness(each.module), default=None)
-
-    def modules_named(self, name):
-        return self._modules.get(name, [])
+        found = self.imports.meaning_of(module, node, before)
+        return found if isinstance(found, (Class, Function)) and found is not before else None
 
     def meanings(self, module, node):
         """Returns what `resolve` does in a list. If an import can't be traced, this goes by the name."""
-        name = module.original_name(node)
-        if name not in self._definitions and last_name(node) not in self._definitions:
-            return []
         if definition := self.resolve(module, node):
             return [definition]
+        named = self._definitions.get(module.original_name(node), [])
         source = node.value if isinstance(node, ast.Attribute) else node
-        return self._definitions.get(name, []) if module.is_imported(last_name(source)) else []
+        return named if named and module.is_imported(last_name(source)) else []
 
     def functions_for(self, target):
         """Returns what may run for a Function, a Class, or the pair of a name and one of ROLES."""
@@ -152,10 +140,9 @@ class Family:
     def functions(self):
         """Returns the members, and the overridden functions that a member may call."""
         functions = list(self.members.values())
-        names = {"super", *(cls.name for cls in self.lineage[1:])}
         for function in functions if len(self.lineage) > 1 else []:
             for node in function.attributes:
-                if last_name(node.value) in names and (skip := self._skip_for(node.value, function)):
+                if skip := self._skip_for(node.value, function):
                     if (inherited := self.lookup(node.attr, skip=skip)) and inherited not in functions:
                         functions.append(inherited)
         return functions
@@ -163,4 +150,5 @@ class Family:
     def _skip_for(self, node, function):
         if isinstance(node, ast.Call) and last_name(node) == "super":
             return self.lineage.index(function.owner) + 1
-        return next((at for at, cls in enumerate(self.lineage) if cls.name == last_name(node)), 0)
+        cls = self.project.resolve(function.module, node)
+        return self.lineage.index(cls) if cls in self.lineage else 0

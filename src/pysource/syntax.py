@@ -17,6 +17,15 @@ def last_name(node):
     return ""
 
 
+def dotted_names(node):
+    """Returns ("a", "b", "c") for `a.b.c`, and () for what isn't of that form."""
+    names = []
+    while isinstance(node, ast.Attribute):
+        names.append(node.attr)
+        node = node.value
+    return (node.id, *reversed(names)) if isinstance(node, ast.Name) else ()
+
+
 def children_of(node):
     """As ast.iter_child_nodes, but quicker, since it leaves out each name's Load or Store."""
     children = []

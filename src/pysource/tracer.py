@@ -47,10 +47,14 @@ class Tracer:
     def figure_of(self, function):
         return next((figure for figure in self.figures if figure.decorated is function), None)
 
+    def class_value(self, module, node):
+        """Returns the Value of the class that a name means, or None if it isn't one that's followed."""
+        cls, lineage = self.family.project.resolve(module, node), self.family.lineage
+        return Value(Owner(is_instance=False, skip=lineage.index(cls))) if cls in lineage else None
+
     def global_value(self, module, node):
-        definition = self.family.project.resolve(module, node)
-        if definition in self.family.lineage:
-            return Value(Owner(is_instance=False, skip=self.family.lineage.index(definition)))
+        if cls := self.class_value(module, node):
+            return cls
         # A switch such as DEBUG may be set either way, so only names are taken as known.
         value = constant_of(module.constants.get(node.id))
         return UNKNOWN if isinstance(value.exactly, Constant) and not isinstance(value.exactly.value, str) else value
