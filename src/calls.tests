@@ -1,5 +1,5 @@
 // Code that a method runs without naming it as `self.method()`.
-import ./samples { built_on, changes, forgets, member, method }
+import ./samples { built_on, changes, forgets, member, method, printed }
 
 test "a change is found in a closure, a callback or a module's function" {
   statement = each(
@@ -223,4 +223,71 @@ test "the object is followed through its __dict__, a pattern and a raise" {
     + "    def g(self): self._failure(); del self.years, self.benefit\n"
   expect forgets(method(statement) + rest) == "f: years, benefit"
   expect forgets(method("self.salary = x\nobject.__delattr__(self, 'benefit')")) == ""
+}
+
+test "another class's static or class method is followed like a module's function" {
+  code = """
+    from functools import cached_property
+
+
+    class Periods:
+        @staticmethod
+        def insert_sorted(periods, period):
+            periods.append(period)
+            periods.sort()
+            return len(periods)
+
+        @classmethod
+        def drop_last(cls, periods):
+            return periods.pop()
+
+        @staticmethod
+        def longest(periods):
+            return max(periods)
+
+
+    class Member:
+        def __init__(self, salary):
+            self.salary = salary
+            self.periods = []
+
+        @cached_property
+        def benefit(self):
+            return self.salary * sum(self.periods)
+
+        def add(self, period):
+            self.count = Periods.insert_sorted(self.periods, period)
+            self.__dict__.pop("benefit", None)
+
+        def undo(self):
+            return Periods.drop_last(self.periods)
+
+        def note_longest(self):
+            self.top = Periods.longest(self.periods)
+            self.__dict__.pop("benefit", None)
+    """
+  expect printed("member.py", code) == """
+    Member (member.py:20)
+
+      Figure   Kept by           Built on         And through those
+      benefit  @cached_property  periods, salary
+
+      Method  Changes  At       Must clear  Forgets
+      add     periods  line 7   benefit     -
+      add     periods  line 8   benefit     -
+      undo    periods  line 13  benefit     benefit
+
+      Paths that forget
+        undo leaves benefit stale:
+          line 34  calls drop_last
+          line 13    changes periods
+          line 13    drop_last returns
+          line 34  undo returns
+
+      Unnecessary clearings
+        line 38  note_longest clears benefit, but changes nothing that it's built on
+
+    1 remembered figure in 1 class: 1 method forgets, 1 clearing is unnecessary.
+
+    """
 }

@@ -373,3 +373,47 @@ test "a change to a copy is mentioned, but not one that a method makes to its ow
 
     """
 }
+
+test "a method of another object may change the field that it's given" {
+  code = """
+    from functools import cached_property
+
+
+    class Rules:
+        def put_in_order(self, rows, row):
+            rows.append(row)
+            return len(rows)
+
+
+    class Member:
+        def __init__(self, rules):
+            self.rules = rules
+            self.periods = []
+
+        @cached_property
+        def years(self):
+            return sum(self.periods)
+
+        def add(self, period):
+            self.count = self.rules.put_in_order(self.periods, period)
+            self.__dict__.pop("years", None)
+
+        def add_quietly(self, period):
+            self.count = self.rules.put_in_order(self.periods, period)
+    """
+  expect printed("member.py", code) == """
+    Member (member.py:10)
+
+      Figure  Kept by           Built on  And through those
+      years   @cached_property  periods
+
+      No method changes an ingredient.
+
+      Not followed
+        line 24  `periods` changes here, and years may be built on it
+
+    1 remembered figure in 1 class: 0 methods forget, 0 clearings are unnecessary.
+    1 thing wasn't followed.
+
+    """
+}
