@@ -3,12 +3,13 @@
 
 Python itself says which cases go stale: the figure's last answer mustn't depend on whether it was
 asked for earlier. Each of those has to be reported, and deleting the lines that are called
-unnecessary mustn't make any other case go stale.
+unnecessary mustn't make any other case go stale. To run just some families, name them.
 """
 import itertools
 import os
 import re
 import subprocess
+import sys
 
 from ways import CLEAR, FAMILIES, HEADER, Demand
 
@@ -55,7 +56,7 @@ def fault_in(case, report):
 
 
 failures = []
-for family in FAMILIES:
+for family in [each for each in FAMILIES if each.__name__ in sys.argv[1:]] or FAMILIES:
     cases = list(family())
     reports = reports_on(cases, family.__name__)
     faults = [f"{fault}: {case.steps}\n{case.code}\n{report}"

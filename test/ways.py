@@ -472,7 +472,46 @@ class Batch_N:
     yield Case(code.replace("CLEAR", "pass"), Demand.SAFE_ADVICE, steps)
 
 
+def lent_fields():
+    """Hands a field in each way to a function that lives in each kind of place, and that may change it."""
+    static, of_class = "@staticmethod\ndef put_N(rows): $", "@classmethod\ndef put_N(cls, rows): $"
+    plain = "def put_N(_, rows): $"
+    passing_on = "@classmethod\ndef put_N(cls, rows): return cls._put_N(rows)\n"
+    followed = [
+        (define("class Rules", static), "Rules.put_N("), (define("class Rules", of_class), "Rules.put_N("),
+        (define("class Base", static) + "\nclass Rules(Base): pass", "Rules.put_N("),
+        (define("class Rules", static) + "\nAlias = Rules", "Alias.put_N("),
+        (define("class Rules", define("class Inner", static)), "Rules.Inner.put_N("),
+        (define("class Rules", static), "(rules := Rules).put_N("),
+        (define("class Base", passing_on, "@staticmethod\ndef _put_N(rows): pass") + "\n"
+         + define("class Rules(Base)", static.replace("put", "_put")), "Rules.put_N("),
+        (define("class Base", of_class) + "\n"
+         + define("class Rules(Base)", of_class.replace("$", "return super().put_N(rows)")), "Rules.put_N("),
+        # Another class's method of the same name has nothing to do with it.
+        (define("class Rules", static) + "\nclass Other:\n    def put_N(self, rows): rows.pop()", "Rules.put_N("),
+    ]
+    guessed = [
+        (define("class Rules", plain), "self.rules.put_N("), (define("class Rules", plain), "Rules().put_N("),
+        (define("class Rules", static), "self.rules.put_N("), (define("class Rules", plain), "Rules.put_N(None, "),
+        (define("class Rules", "def put_N(rows): $"), "Rules.put_N("),
+        (define("class Rules", passing_on, of_class.replace("put", "_put")), "self.rules.put_N("),
+        ("class Rules: pass\n" + define("class Put_N", plain.replace("put_N", "__init__")), "Put_N("),
+    ]
+    effects = ["rows.append(2)", "rows[0][0].append(2)", "len(rows)"]
+    ways = ["@self.rows)", "self.n = @rows=self.rows)", "mine = self.rows; self.n = @mine)",
+            "self.n = self._lend_N(self.rows)"]
+    choices = itertools.product(followed + guessed, effects, ways, ["pass", CLEAR])
+    for at, ((home, call), effect, way, clearing) in enumerate(choices):
+        code = with_rows(
+            "rules = functools.cached_property(lambda self: Rules())",
+            f"def _lend_N(self, rows): return {call}rows)" * ("_lend" in way),
+            define("def change(self)", way.replace("@", call), "self.name = 1", clearing),
+        )
+        code += home.replace("$", effect) + "\n"
+        yield Case(numbered(code, at), Demand.EXACT if (home, call) in followed else Demand.MENTION)
+
+
 FAMILIES = [
     library_functions, local_collections, context_managers, generators, callbacks, flags, members,
-    the_object_itself, unknown_code, perhaps_the_object, memos, old_looks, other_references, callers,
+    the_object_itself, unknown_code, perhaps_the_object, memos, old_looks, other_references, callers, lent_fields,
 ]
