@@ -103,8 +103,10 @@ Going by names
   built-in aren't variables.
 - Naming a method or a function counts as calling it, and a closure is a part of the function that
   it's written in. A branch counts even if a constant rules it out.
-- A change by a helper, a base class or a module's function has its own line. One that's made through
-  a call on another object has the call's line, even if that object may be of the same class.
+- A change by a helper, a base class, a module's function, or a static or class method that's called through
+  a class's name has its own line. One that's made through a call on another object has the call's line, even
+  if that object may be of the same class.
+- A constructor counts as another object's method, and so does `put` in `Rules.put(rules, self.periods)`.
 - A list keeps its name in a local variable, as an argument and as a result, but a copy doesn't.
 - `member.plan.title = x` changes `title`. It changes `plan` too only if the figure hands a `plan` to
   code outside the files, or puts it in an f-string.
@@ -150,7 +152,8 @@ With `--outside`
 - A check needs a listed line if it would forget without it, if it forgets or accepts that figure anyway, or if
   it gives the object or an ingredient to unknown code. It's named without its class in "keep the line".
 - Rules 7 and 8 are about the class's own methods. No guesses are made for these checks.
-- An unchecked change may be in place, or made by a function or a method of `self` that's given the field.
+- An unchecked change may be in place, or made by a function, a static or class method, or a method of `self`
+  that's given the field.
   `x.plan.rate = 1` changes `plan` too. A computed name is listed as `any field`, unless it's only removed.
   For a figure that's built on every field, the names are those of the class's own fields.
 - A function that can't be followed, as when it's nested hundreds deep, is named on standard error.

@@ -24,21 +24,6 @@ class Member:
         self.__dict__.pop("benefit", None)
 ```
 
-**1. A needed clearing is called unnecessary when another class's static method changes the list.**
-```python
-    def add(self, period):
-        self.count = Periods.insert_sorted(self.periods, period)
-        self.__dict__.pop("benefit", None)
-class Periods:
-    @staticmethod
-    def insert_sorted(periods, period):
-        periods.append(period)
-        return len(periods)
-```
-- Right: `add` changes `periods`, by code in the same file, and needs its clearing (SPEC.md, and rules 4 and 5).
-- Got: "line 12  add clears benefit, but changes nothing that it's built on". Delete that line, and `m.add([5])` leaves 63
-  where 68 is right. The file then passes, with `--outside` too. As a module's function, `insert_sorted` is followed.
-
 **3. A loop that wraps a function uses up all of the machine's memory.** This file is whole:
 ```python
 from functools import cached_property

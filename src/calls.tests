@@ -291,3 +291,22 @@ test "another class's static or class method is followed like a module's functio
 
     """
 }
+
+test "a figure is built on just what another class's static method reads" {
+  code = """
+    class Member:
+        @cached_property
+        def pay(self): return Rules.pay_of(self)
+        def sort_by(self): self.key = Rules.pay_of
+    class Rules:
+        @staticmethod
+        def pay_of(member): return member.salary
+    """
+  expect built_on(code) == "pay(salary)" and forgets(code) == ""
+}
+
+test "a class is followed through the module that it's in" {
+  code = "import rules\n{method("rules.Periods.put(self.periods)")}"
+  rules = "class Periods:\n    @staticmethod\n    def put(rows): rows.append(1)"
+  expect samples.forgets_in([("member.py", code[..]), ("rules.py", rules)]) == "f: years, benefit"
+}

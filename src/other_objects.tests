@@ -1,5 +1,5 @@
 // Whole reports on classes whose methods change other objects, or a module's variables.
-import ./samples { printed }
+import ./samples { guessed, member, printed, unnecessary }
 
 test "a clearing is needed after a change to an object that was passed in" {
   code = """
@@ -416,4 +416,40 @@ test "a method of another object may change the field that it's given" {
     1 thing wasn't followed.
 
     """
+}
+
+test "only a change to that very argument counts, by a method that the call may run" {
+  rules = """
+    import json
+    class Rules:
+        def put(self, rows, log): log.append(len(rows))
+        def dump(self, rows): rows.sort()
+        def set(self, name): setattr(self, name, 1)
+    """
+  call = each(
+    "x.put(self.periods, self.log)",
+    "x.dump(list(self.periods))",
+    "x.set('salary')",
+    "json.dump(self.periods)",
+  )
+  code = "def f(self, x): self.n = {call}"
+  expect guessed(member(code) + rules) == []
+  expect unnecessary(member("{code}; del self.benefit") + rules) == ["f: 6 benefit, unaffected"]
+}
+
+test "a guess in another class's static or class method has its own line" {
+  code = """
+    class Member:
+        @cached_property
+        def years(self): return sum(p.end for p in self.periods)
+        def leave(self, p): Periods.close(p)
+    class Periods:
+        @classmethod
+        def close(cls, p): cls._end(p)
+        @staticmethod
+        def _end(p): p.end = 1
+    class Other:
+        def close(self, p): p.end = 2
+    """
+  expect guessed(code) == ["9 end -> years"]
 }

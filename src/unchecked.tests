@@ -13,6 +13,8 @@ const helpers = """
   class Ledger:
       def record(self): self.count += 1
       def size(self): return self.count
+      @staticmethod
+      def fill(rows): rows.append(1)
   """
 
 fn changing() -> Str {
@@ -23,6 +25,7 @@ fn changing() -> Str {
     "@.periods.append(1)",
     "@.periods[0] = 1",
     "@.periods[0].end = 1",
+    "Ledger.fill(@.periods)",
     "rows = @.periods; rows.pop()",
     "for p in @.periods: p.end = 1",
     "setattr(@, 'periods', 1)",

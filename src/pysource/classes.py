@@ -167,6 +167,7 @@ class Function:
         self.is_property = any(name.endswith("property") or name in PROPERTY_CACHES for name in self.decorators)
         self.is_constructor = self.name in CONSTRUCTORS
         self.is_private = self.name == "__setattr__" or (self.name.startswith("_") and not self.name.endswith("__"))
+        self.is_for_class = not self.is_property and not {"staticmethod", "classmethod"}.isdisjoint(self.decorators)
         self.is_async = isinstance(node, ast.AsyncFunctionDef)
         self.is_context_manager = any(name.endswith("contextmanager") for name in self.decorators)
         self.positional = [each.arg for each in node.args.posonlyargs + node.args.args]

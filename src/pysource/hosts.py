@@ -1,11 +1,9 @@
-"""Follows the object into the methods of a `self` that's some other object, such as an importer."""
+"""Follows the object and its fields into the methods of some other class or object, such as an importer."""
 import ast
-import copy
 from dataclasses import dataclass, replace
 
 from .calls import Walker, has_something
-from .syntax import walk
-from .values import SELF, UNKNOWN, Method, Owner, Value, callable_value
+from .values import UNKNOWN, Method, Value, callable_value
 
 
 @dataclass(frozen=True)
@@ -17,13 +15,17 @@ class Host:
 
 
 class HostWalker(Walker):
+    def follows(self, function):
+        """A method that runs for some other object goes by names instead."""
+        return function.is_for_class
+
     def attribute(self, node, base, name, is_read=True):
         if not isinstance(host := base.exactly, Host):
             return super().attribute(node, base, name, is_read)
         function = host.family.lookup(name, skip=host.skip)
         if not function:
             self.tracer.asked_of[host.family].add(name)
-        return callable_value(Method(function, host)) if function and not function.is_property else UNKNOWN
+        return callable_value(Method(function, host)) if function and self.follows(function) else UNKNOWN
 
     def call_method(self, node, method, arguments, keywords):
         function, host = method.function, method.owner
@@ -39,24 +41,16 @@ class HostWalker(Walker):
         return self.call_function(node, function, arguments, keywords)
 
     def call_on_object(self, node, name, receiver, arguments, keywords, is_used):
-        me = self.locals.get((self.function.outer or self.function).receiver).exactly
-        if name != "super" or isinstance(me, Owner):
+        if name != "super" or not isinstance(me := self.receiver().exactly, Host):
             return super().call_on_object(node, name, receiver, arguments, keywords, is_used)
-        if isinstance(me, Host) and self.function.owner in me.family.lineage:
+        if self.function.owner in me.family.lineage:
             return Value(replace(me, skip=me.family.lineage.index(self.function.owner) + 1))
         return UNKNOWN
+
+    def receiver(self):
+        return self.locals.get((self.function.outer or self.function).receiver)
 
     def put_into(self, collection, items):
         """What's put in one of a host's fields isn't in all the others."""
         if not (isinstance(collection, ast.Name) and isinstance(self.locals.get(collection.id).exactly, Host)):
             super().put_into(collection, items)
-
-    def is_in_constructor(self):
-        return super().is_in_constructor() and self.locals.get(self.function.receiver) == SELF
-
-    def as_in_class(self, node):
-        node = copy.deepcopy(node)
-        for each in walk(node):
-            if isinstance(each, ast.Name):
-                each.id = "self" if self.locals.get(each.id) == SELF else {"self": "other"}.get(each.id, each.id)
-        return node

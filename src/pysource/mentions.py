@@ -22,6 +22,7 @@ Kind = IntEnum("Kind", "READS CHANGES")
 Reach = IntEnum("Reach", "ITSELF ITEM ATTRIBUTES NAMED")
 ANY_FIELD = "any field"  # stands for a name that's only known when the code runs
 SUPER = "super()"
+MODULE = "a module"
 
 
 @dataclass(frozen=True)
@@ -41,7 +42,7 @@ class Touch(NamedTuple):
     node: ast.AST
     kind: Kind
     part: Part
-    base: object = None  # exactly what it's an attribute of, such as a Parameter, a Class or SUPER
+    base: object = None  # exactly what it's an attribute of, such as a Parameter, a Class, SUPER or MODULE
     via: tuple = None  # if a callee does it, the Call and the Part that the callee knows it as
 
 
@@ -284,7 +285,10 @@ class Mentions(ExpressionWalker):
         arguments = dict(enumerate(placed, 0 if self.is_unbound(receiver, name) else 1)) | keywords
         results = [self.call(node, definition, UNKNOWN, arguments) for definition in definitions]
         if is_method:
-            results.append(self.call(node, (name, "get"), receiver, arguments))
+            root = node.func.value
+            is_module = definitions or (getattr(root, "id", "") in module.imported_modules and not receiver.parts)
+            base = Value(MODULE, receiver.parts) if is_module and not receiver.exactly else receiver
+            results.append(self.call(node, (name, "get"), base, arguments))
         is_unknown = not any(result.parts for result in results)
         if callee.parts or (is_method and is_unknown and name not in library.BUILTIN_METHODS):
             results.append(self.call_special(node, callee, "__call__", *placed))

@@ -1,9 +1,6 @@
 """Checks each function that has a known name for an object, as if it were a method of that object's class."""
-from collections import defaultdict
-
 import stet
 
-from .classes import Class
 from .hosts import Host
 from .known import functions_of, known_names, name_of_check, position_of
 from .mentions import ANY_FIELD
@@ -30,15 +27,8 @@ class OutsideTracer(Tracer):
         self.new_label, self.results, self._routines = own.new_label, own.results, own._routines
         # Outside code may also clear several figures at once, reset a flag, or have a mark.
         self.cleared_at, self._flag_readers, self.marked = own.cleared_at, own._flag_readers, own.marked
-        self.asked_of = defaultdict(set)  # by a host's Family, the methods that may have been given the object
         self._checks = []  # each has a Function, any KnownName and a stet.Method
         self._callbacks = set()
-
-    def class_value(self, module, node):
-        project = self.family.project
-        if isinstance(found := project.resolve(module, node), Class) and found not in self.family.lineage:
-            return Value(Host(project.family_of(found), is_instance=False))
-        return super().class_value(module, node)
 
     def routine(self, function, bound, statements=None, is_entry=False):
         if self.figure_of(function) and bound == from_outside(function):

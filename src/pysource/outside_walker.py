@@ -1,11 +1,15 @@
 """Follows an object through code that's outside its class, and on into the class's own methods."""
+import ast
+import copy
 from collections import defaultdict
 from dataclasses import replace
 
 from stet import Ingredient
 
 from .holding import HoldingWalker
-from .values import SELF, UNKNOWN, Method
+from .hosts import Host
+from .syntax import walk
+from .values import SELF, UNKNOWN, Method, Owner
 
 # The code that runs inside one of the class's public methods has this among its variables.
 JUDGED = "is judged in its class"
@@ -16,6 +20,24 @@ class OutsideWalker(HoldingWalker):
     def __init__(self, *arguments):
         super().__init__(*arguments)
         self.versions = {}  # of a closure that has too many, by a call's node, a variable and the closure's function
+
+    def follows(self, function):
+        return not function.is_property
+
+    def call_on_object(self, node, name, receiver, arguments, keywords, is_used):
+        if name == "super" and not isinstance(self.receiver().exactly, (Owner, Host)):
+            return UNKNOWN
+        return super().call_on_object(node, name, receiver, arguments, keywords, is_used)
+
+    def is_in_constructor(self):
+        return super().is_in_constructor() and self.locals.get(self.function.receiver) == SELF
+
+    def as_in_class(self, node):
+        node = copy.deepcopy(node)
+        for each in walk(node):
+            if isinstance(each, ast.Name):
+                each.id = "self" if self.locals.get(each.id) == SELF else {"self": "other"}.get(each.id, each.id)
+        return node
 
     def variables_for(self, node, function, bound, closure):
         # A caller's closure is the caller's to answer for, wherever it's called.

@@ -1,13 +1,14 @@
 """Describes one class: its figures, and the routines that work them out."""
 import itertools
+from collections import defaultdict
 from dataclasses import replace
 
 import stet
 
 from .accepting import names_given
-from .calls import Walker
-from .classes import ROLES, Function
+from .classes import ROLES, Class, Function
 from .gaps import gaps_in
+from .hosts import Host, HostWalker
 from .neighbors import closure
 from .syntax import definition_of, local_names
 from .values import UNKNOWN, Closure, Constant, Owner, Slot, Value, any_of, constant_of, from_outside
@@ -18,7 +19,7 @@ def _name_of(function, role):
 
 
 class Tracer:
-    walker_class = Walker
+    walker_class = HostWalker
 
     def __init__(self, family, figures, neighbors, usages):
         self.usages = usages
@@ -34,6 +35,7 @@ class Tracer:
         self.clearers = set()  # the functions that a clearing is written in
         self.loaded = set()  # the names of the object's attributes that have been looked at
         self.found_at = {}  # the class's functions that each node has been seen to look up
+        self.asked_of = defaultdict(set)  # by a host's Family, the methods that may have been given the object
         self.changed_at = {}  # the ingredients that each node changes
         self.cleared_at = {}  # the figures that each node clears, by its file and the node
         self.marked = {}  # the `stale-ok:` marks of the lines that change something, by the file and the line
@@ -48,9 +50,11 @@ class Tracer:
         return next((figure for figure in self.figures if figure.decorated is function), None)
 
     def class_value(self, module, node):
-        """Returns the Value of the class that a name means, or None if it isn't one that's followed."""
-        cls, lineage = self.family.project.resolve(module, node), self.family.lineage
-        return Value(Owner(is_instance=False, skip=lineage.index(cls))) if cls in lineage else None
+        """Returns the Value of the class in the files that a name means, or else None."""
+        project, lineage = self.family.project, self.family.lineage
+        if not isinstance(cls := project.resolve(module, node), Class):
+            return None
+        return Value(Owner(False, lineage.index(cls)) if cls in lineage else Host(project.family_of(cls), False))
 
     def global_value(self, module, node):
         if cls := self.class_value(module, node):
@@ -115,10 +119,10 @@ class Tracer:
         """What's kept as a callback may be called at any time, so it's checked on its own."""
         for callee in value.callees():
             function = callee.function
-            if not isinstance(callee, Closure):
-                self._add_method(function, function.name, from_outside(function))
-            else:
+            if isinstance(callee, Closure):
                 self._add_method(function, f"{function.name} in {function.outer.name}", callee.from_outside())
+            elif isinstance(callee.owner, Owner):
+                self._add_method(function, function.name, from_outside(function))
 
     def _add_method(self, function, name, bound):
         if function not in self._methods:

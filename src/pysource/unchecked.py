@@ -4,7 +4,7 @@ from collections import defaultdict
 from dataclasses import replace
 from functools import partial
 
-from .classes import Function
+from .classes import Class, Function
 from .hidden_names import AllMentions
 from .mentions import ANY_FIELD, Kind, Reach
 from .sharing import Sharing
@@ -31,6 +31,9 @@ class Changes(AllMentions):
         """A change is only listed if it's plain, so a call isn't followed to any method that has the same name."""
         if isinstance(target, tuple) and self.is_receiver(base):
             target = self.project.family_of(self.function.owner).lookup(*target)
+        elif isinstance(target, tuple) and isinstance(base.exactly, Class):
+            method = self.project.family_of(base.exactly).lookup(*target)
+            target = method if method and method.is_for_class else None
         return super().call(node, target, base, arguments, is_implied) if isinstance(target, Function) else UNKNOWN
 
     def call_library(self, node, name, receiver, arguments, keywords):

@@ -8,15 +8,17 @@ import stet
 
 from .callers import Callers
 from .classes import Class, Function
-from .mentions import ANY_FIELD, SUPER, Call, Kind, Parameter, Part, Reach, as_passed, keys_of, touched
+from .mentions import ANY_FIELD, MODULE, SUPER, Call, Kind, Parameter, Part, Reach, as_passed, keys_of, touched
 from .sharing import Sharing
 
 
 class OwnCode(NamedTuple):
-    """A function that runs for the tracer's class: one of its methods, or a module's function."""
+    """A function that runs for the tracer's class: one of its methods, a module's function, or another class's
+    static or class method."""
     tracer: object
     function: Function
     me: str | None  # the parameter that's the object itself
+    host: object = None  # for another class's method, the Family that it's called through
 
     def is_own(self, base):
         return self._skip_for(base) is not None
@@ -31,13 +33,35 @@ class OwnCode(NamedTuple):
     def helper_for(self, call):
         """Returns the OwnCode that a Call runs, or None if it isn't a call of that kind."""
         skip = self._skip_for(call.base)
+        if skip is None and (hosted := self._hosted_helper_for(call)):
+            return hosted
         helper = call.target if skip is None else self.tracer.family.lookup(*call.target, skip)
         if not isinstance(helper, Function):
             return None
         if "classmethod" in helper.decorators:
             return OwnCode(self.tracer, helper, helper.receiver)
-        given = {call.given(keys_of(name, helper)).exactly: name for name in reversed(helper.parameters)}
-        return OwnCode(self.tracer, helper, given.get(SUPER) or given.get(Parameter(self.me)))
+        return OwnCode(self.tracer, helper, self._given_me(call, helper, helper.parameters))
+
+    def _hosted_helper_for(self, call):
+        if isinstance(call.base, Class):
+            host, skip = self.tracer.family.project.family_of(call.base), 0
+        elif self.host and call.base in (SUPER, Parameter(self.function.receiver)):
+            host, skip = self.host, self.host.lineage.index(self.function.owner) + 1 if call.base == SUPER else 0
+        else:
+            return None
+        if not ((helper := host.lookup(*call.target, skip)) and helper.is_for_class):
+            return None
+        parameters = [name for name in helper.parameters if name != helper.receiver]
+        return OwnCode(self.tracer, helper, self._given_me(call, helper, parameters), host)
+
+    def _given_me(self, call, helper, parameters):
+        given = {call.given(keys_of(name, helper)).exactly: name for name in reversed(parameters)}
+        return given.get(SUPER) or given.get(Parameter(self.me))
+
+    def lends(self, call, passed):
+        """Returns whether a Part is an argument of another object's method, and not the object or a field's name."""
+        is_argument = passed.reach != Reach.NAMED and (0 not in passed.source or isinstance(call.base, Class))
+        return is_argument and call.base != MODULE and not self.is_own(call.base)
 
 
 def _name(part):
@@ -128,6 +152,8 @@ class Usages:
         """Returns the position of a change to the Part, which is in the helper if a helper makes it."""
         if touch.via and (helper := code.helper_for(touch.via[0])):
             return self._position(self._changes_to_argument, helper, touch.via[1], part)
+        if touch.via and code.lends(*touch.via):
+            part = part._replace(is_on_self=False)  # The change is written on that method's parameter.
         return self._position(self._site, code, touch.node, ((Kind.CHANGES, part),), ())
 
     def _changes_to_argument(self, code, passed, part):
