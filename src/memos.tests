@@ -1,5 +1,5 @@
 // Figures that are remembered by hand-written code.
-import ./samples { built_on, forgets, indent, unnecessary }
+import ./samples { built_on, forgets, indent, printed, unnecessary }
 
 // Each way to remember a total, with a statement that clears it and one that only seems to.
 table Style | body: Str                                        | clearing: Str                                      | mistake: Str {
@@ -186,4 +186,101 @@ test "what a variable was seen to hold is forgotten once it may be out of date" 
   listed =
     "names = ['_t']\ndel names[0]\nself.rows = []\nfor name in names: setattr(self, name, None)"
   expect forgets(account(:none_test, listed)) == "change: total"
+}
+
+test "a memo is built on what its closure reads" {
+  code = """
+    class Member:
+        def __init__(self, salary, years):
+            self.salary = salary
+            self.years = years
+            self._benefit = None
+
+        @property
+        def benefit(self):
+            def pay():
+                return self.salary
+            if self._benefit is None:
+                self._benefit = pay() * self.years
+            return self._benefit
+
+        def promote(self):
+            self.salary += 10
+            self._benefit = None
+
+        def correct(self, amount):
+            self.salary = amount
+    """
+  expect printed("member.py", code) == """
+    Member (member.py:1)
+
+      Figure   Kept by        Built on       And through those
+      benefit  self._benefit  salary, years
+
+      Method   Changes  At       Must clear  Forgets
+      promote  salary   line 16  benefit     -
+      correct  salary   line 20  benefit     benefit
+
+      Paths that forget
+        correct leaves benefit stale:
+          line 20  changes salary
+          line 20  correct returns
+
+    1 remembered figure in 1 class: 1 method forgets, 0 clearings are unnecessary.
+
+    """
+}
+
+test "a memo is built on what's passed to it, unless that's its key" {
+  code = """
+    class Member:
+        def __init__(self, salary, years):
+            self.salary = salary
+            self.years = years
+            self._benefit = None
+            self._factors = \{}
+
+        @property
+        def benefit(self):
+            return self._benefit_on(self.salary)
+
+        def _benefit_on(self, pay):
+            if self._benefit is None:
+                self._benefit = pay * self.years
+            return self._benefit
+
+        def lump_sum(self):
+            return self._factor(self.salary)
+
+        def _factor(self, pay):
+            if pay not in self._factors:
+                self._factors[pay] = pay * self.years / 80
+            return self._factors[pay]
+
+        def promote(self):
+            self.salary += 10
+            self._benefit = None
+
+        def correct(self, amount):
+            self.salary = amount
+    """
+  expect printed("member.py", code) == """
+    Member (member.py:1)
+
+      Figure       Kept by             Built on       And through those
+      _benefit_on  self._benefit       salary, years
+      _factor      self._factors[...]  years
+
+      Method   Changes  At       Must clear   Forgets
+      promote  salary   line 26  _benefit_on  -
+      correct  salary   line 30  _benefit_on  _benefit_on
+
+      Paths that forget
+        correct leaves _benefit_on stale:
+          line 30  changes salary
+          line 30  correct returns
+
+    2 remembered figures in 1 class: 1 method forgets, 0 clearings are unnecessary.
+
+    """
 }
