@@ -87,7 +87,8 @@ def made_up(draw):
             lines, called = f"{lines}\nMember = {called}", "Member"
         decoy = draw.choice(homes)
         before = draw.choice(["", "", "class Member: pass", f"from {decoy} import *", f"from {decoy} import Member"])
-        after = draw.choice(["", "", "", f"from {decoy} import *", f"from {importer.removesuffix('.__init__')} import *"])
+        itself = importer.removesuffix(".__init__")
+        after = draw.choice(["", "", "", f"from {decoy} import *", f"from {itself} import *"])
         modules[importer] = "\n".join([before, lines, USER.replace("BASE", called) if importer == user else after, ""])
         source, name = importer, called
     if draw.random() < 0.3:

@@ -511,7 +511,73 @@ def lent_fields():
         yield Case(numbered(code, at), Demand.EXACT if (home, call) in followed else Demand.MENTION)
 
 
+def memo_inputs():
+    """Gets a field to a memo in each way. Changing it has to be reported just if the answer goes stale."""
+    # `rows` ends up in the answer. `other` is only looked at, or is in the key.
+    local = [
+        "def get(): return repr(self.rows)", "def inner(): return self.rows\ndef get(): return repr(inner())",
+        "def get(rows=self.rows): return repr(rows)", "def inner(): return repr(self.rows)\nget = inner",
+        "def check(): assert self.other\ncheck()\ndef get(): return repr(self.rows)",
+        "text = None\ndef load():\n    nonlocal text\n    text = repr(self.rows)\nload()\nget = lambda: text",
+        "parts = []\ndef load(): parts.extend(self.rows)\nload()\nget = parts.__repr__",
+    ]
+    helpers = [
+        ("", "if self._t is None: self._t = repr(x)\nreturn self._t", "self._t = None"),
+        ("", "if self._t: return self._t\ny = x\nself._t = repr(y)\nreturn self._t if z else 0", "self._t = None"),
+        ("", "def get(): return repr(x)\nif not self._t: self._t = get()\nreturn self._t", "self._t = None"),
+        ("", "if self._t is None: self._t = repr(x() if callable(x) else x)\nreturn self._t", "self._t = None"),
+        ("", "if z not in self._c: self._c[z] = repr(x)\nreturn self._c[z]", "self._c.clear()"),
+        ("", "k = repr(x), z\nif k not in self._c: self._c[k] = repr(x)\nreturn self._c[k]", "self._c.clear()"),
+        ("", "if self._t is None or self._x != x: self._x = x; self._t = repr(x)\nreturn self._t", "self._t = None"),
+        ("", "return self._memo('t', lambda: repr(x))", "self._c.clear()"),
+        ("@remembered", "return repr(x)", "self._t = None"),
+    ]
+    calls = [
+        "return self._on(self.rows, self.other)", "return self._on(z=self.other, x=len(self.rows))",
+        "return self._on(*[self.rows])", "return self._on(**{'x': self.rows})", "return C._on(self, self.rows)",
+        "on = self._on\nreturn on(self.rows)", "return functools.partial(self._on, self.rows)()",
+        "a, b = self.rows, self.other\nassert b\nreturn self._on(a)", "return self._via(self.other, self.rows)",
+        "n = 0\nfor _ in self.rows: n += 1\nreturn self._on(n)", "n = 0\nif self.rows: n = 1\nreturn self._on(n)",
+        "n = 0\nfor _ in [1]:\n    if self.rows: break\n    n += 1\nreturn self._on(n)",
+        "if self.other:\n    n = self.rows\n    return self._on(n)",
+        "n = self.rows\nt = self._on(n)\nn = self.other\nreturn t",
+        "if self.rows: return self._on(1)\nreturn self._on(2)",
+        "box = []\nbox.extend(self.rows)\nreturn self._on(box)",
+        "box = []\nself._fill(box)\nreturn self._on(box)", "return [self._on(n) for n in [self.rows]][0]",
+        "def f(n): return self._on(n)\nreturn f(self.rows)", "return list(map(lambda n: self._on(n), [self.rows]))[0]",
+        "def f(n): return n\nf(self.other)\nreturn self._on(f(self.rows))", "return self._on(self._all())",
+        "match self:\n    case C(rows=n): return self._on(n)",
+        "with contextlib.nullcontext(self.rows) as n: return self._on(n)",
+    ]
+    others = {
+        "_via": "def _via(self, a, b): return self._on(b) if a else 0", "_all": "def _all(self): return self.rows",
+        "_fill": "def _fill(self, box): box.extend(self.rows)",
+        "_memo": define("def _memo(self, k, work)", "if k not in self._c: self._c[k] = work()", "return self._c[k]"),
+    }
+    remembered = define(
+        "def remembered(work)",
+        define("def wrapper(self, *rest, **named)", "if self._t is None: self._t = work(self, *rest, **named)",
+               "return self._t"),
+        "return wrapper",
+    )
+    samples = [(f"{each}\nif self._t is None: self._t = get()\nreturn self._t", "", "self._t = None") for each in local]
+    for decorator, body, clearing in helpers:
+        helper = f"{decorator}\n" + define("def _on(self, x, z=1)", body)
+        handed = ["return self._on(lambda: self.rows)", "return self._on(self._all)"] * ("callable" in body)
+        samples += [(call, helper, clearing) for call in calls + handed]
+    for (getter, helper, clearing), change in itertools.product(samples, ["self.rows = []", "self.other = 2"]):
+        for ending in ["pass", clearing][:1 + ("rows" in change)]:
+            code = define(
+                "class C",
+                "def __init__(self): self.rows, self.other, self._t, self._c = [1], 1, None, {}",
+                "@property", define("def total(self)", getter), helper,
+                *(other for name, other in others.items() if f"self.{name}" in getter + helper),
+                define("def change(self)", change, ending),
+            )
+            yield Case(f"{remembered}\n" * ("remembered" in code) + code + "\n", Demand.EXACT)
+
+
 FAMILIES = [
     library_functions, local_collections, context_managers, generators, callbacks, flags, members,
-    the_object_itself, unknown_code, perhaps_the_object, memos, old_looks, other_references, callers, lent_fields,
+    the_object_itself, unknown_code, perhaps_the_object, memos, old_looks, other_references, callers, lent_fields, memo_inputs,
 ]
