@@ -58,6 +58,10 @@ Figures
   listed as a change to "benefit's flag". So two figures that are worked out apart can't share one.
 - A figure that passes `self` to unknown code, or reads a field by a computed name, is built on every
   field. One that only adds to a field, such as a counter or a log, isn't built on that.
+- A parameter is a part of a memo's key if the key is made from it in any way, or if the memo stores it and
+  compares it with the next. A decorator's memo has all of the method's parameters in its key, or none.
+- A memo is built on all that may have gone into an argument earlier in the caller, and on the tests that choose
+  among different arguments there. It isn't built on a test that only decides whether it's called.
 - Clearing a figure that's built on no field counts as changing it, for those built on it.
 
 Changes and clearings

@@ -146,24 +146,6 @@ The code hasn't changed, so bugs 1 to 9 stand, and the numbers go on from there.
 Unless an example is whole, add it to the end of the first review's `Member`. "Passes" is as it was there. Unless it says
 otherwise, make a `Member`, read `benefit`, call `promote` and read it again: Python gives 63 where 73 is right.
 
-**10. A memo's ingredient is missed if it comes by a closure or a parameter, so a needed clearing is called unnecessary.**
-This file is whole:
-```python
-class Member:
-    salary, years, _benefit = 60, 3, None
-    @property
-    def benefit(self):
-        def pay(): return self.salary
-        if self._benefit is None: self._benefit = pay() + self.years
-        return self._benefit
-    def promote(self):
-        self.salary += 10
-        self._benefit = None
-```
-- Right: `benefit` is built on `salary`, and the clearing is needed (rules 1 and 5). README.md says that it follows closures.
-- Got: built on `years` alone, and "line 10  promote clears benefit, but changes nothing that it's built on". Delete that
-  line, and the file passes. So it does if `benefit` returns `self._benefit_on(self.salary)`, and that helper has the memo.
-
 **11. A property that's made by `.getter`, or from a module's function, hides what it reads. The advice is unsafe too.**
 This file is whole:
 ```python

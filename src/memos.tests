@@ -1,5 +1,5 @@
 // Figures that are remembered by hand-written code.
-import ./samples { built_on, forgets, indent, printed, unnecessary }
+import ./samples { built_on, changes, forgets, guessed, indent, printed, unnecessary }
 
 // Each way to remember a total, with a statement that clears it and one that only seems to.
 table Style | body: Str                                        | clearing: Str                                      | mistake: Str {
@@ -283,4 +283,50 @@ test "a memo is built on what's passed to it, unless that's its key" {
     2 remembered figures in 1 class: 1 method forgets, 0 clearings are unnecessary.
 
     """
+}
+
+const scaled = """
+  class Member:
+      def _scaled(self, pay):
+          if self._b is None: self._b = pay * 2
+          return self._b
+
+  """
+
+test "a memo that only uses its parameter is built on a field like any other" {
+  code = scaled + indent("""
+    @cached_property
+    def lump(self): return self._scaled(self.salary) * 3
+    def promote(self): self.salary += 1; self._b = None; del self.lump
+    """)
+  expect changes(code) == ["promote: salary -> _scaled, lump"]
+}
+
+test "a subclass's arguments count for its own figure" {
+  code = scaled + """
+        def benefit(self): return self._scaled(self.salary)
+    class Officer(Member):
+        def _scaled(self, pay): return super()._scaled(pay + self.bonus)
+    """
+  expect built_on(code) == "_scaled(salary) _scaled(bonus, salary)"
+}
+
+test "a memo may be built on what its argument reads on another object" {
+  code = scaled + indent("""
+    def benefit(self): return self._scaled(self.plan.rate) + self.plan.fee
+    def amend(self, plan): plan.rate = plan.fee = 1
+    """)
+  expect guessed(code) == ["6 rate -> _scaled"]
+}
+
+test "a key stays a key through the methods that pass it on" {
+  code = """
+    class Member:
+        def _factor(self, age, rate):
+            if age not in self._c: self._c[age] = rate * self._factor(age - 1, rate * age)
+            return self._c[age]
+        def factor(self, age): return self._factor(age, self.table[age])
+        def benefit(self): return self.factor(self.age)
+    """
+  expect built_on(code) == "_factor(table)"
 }

@@ -543,6 +543,7 @@ def memo_inputs():
         "n = self.rows\nt = self._on(n)\nn = self.other\nreturn t",
         "if self.rows: return self._on(1)\nreturn self._on(2)",
         "box = []\nbox.extend(self.rows)\nreturn self._on(box)",
+        "box = []\nput = box.extend\nput(self.rows)\nreturn self._on(box)",
         "box = []\nself._fill(box)\nreturn self._on(box)", "return [self._on(n) for n in [self.rows]][0]",
         "def f(n): return self._on(n)\nreturn f(self.rows)", "return list(map(lambda n: self._on(n), [self.rows]))[0]",
         "def f(n): return n\nf(self.other)\nreturn self._on(f(self.rows))", "return self._on(self._all())",
@@ -579,5 +580,6 @@ def memo_inputs():
 
 FAMILIES = [
     library_functions, local_collections, context_managers, generators, callbacks, flags, members,
-    the_object_itself, unknown_code, perhaps_the_object, memos, old_looks, other_references, callers, lent_fields, memo_inputs,
+    the_object_itself, unknown_code, perhaps_the_object, memos, old_looks, other_references, callers,
+    lent_fields, memo_inputs,
 ]

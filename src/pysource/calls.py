@@ -32,6 +32,10 @@ class Walker(LibraryWalker):
     around = None  # if this is a context manager, the steps of its `with`, and the label that ends it
     with_bodies = ()  # those that this code is in, innermost last
 
+    def act(self, node, action):
+        super().act(node, action)
+        self.tracer.note_input(node, action, self.steps[-1])
+
     def evaluate_Call(self, node, is_used=True):
         name, receiver = self.function.module.original_name(node.func), UNKNOWN
         if isinstance(node.func, ast.Attribute):
@@ -143,6 +147,7 @@ class Walker(LibraryWalker):
         else:
             routine = self.tracer.routine(function, bound)
             step, result = Step.call(self.place(node), routine), self.tracer.results[routine]
+            self.tracer.note_input(node, routine, step)
             is_deferred = function.is_generator or (function.is_async and node is not self.awaited)
             self.steps.append(Step.choice([[], [step]]) if is_deferred else step)
             if closure:
@@ -185,7 +190,9 @@ class Walker(LibraryWalker):
     def write_out_manager(self, node, function, bound):
         """Adds the steps of a @contextmanager, with the body of the `with` at its `yield`. The manager runs to
         its end before a `return`, `break` or `continue` takes effect, so there's a copy for each of those."""
-        yielded = self.tracer.results[self.tracer.routine(function, bound)].inside()
+        routine = self.tracer.routine(function, bound)
+        self.tracer.note_input(node, routine, Step.call(self.place(node), routine))
+        yielded = self.tracer.results[routine].inside()
         (_, run_body), self.entering = self.entering, None
         ways, copies = [None], []
         for way in ways:

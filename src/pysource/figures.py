@@ -4,10 +4,10 @@ from dataclasses import dataclass, field
 
 from .classes import FUNCTION_CACHES, PROPERTY_CACHES, Function
 from .guards import CACHE_NAME, Body, memos_in
+from .inputs import Flow, inputs_of, inputs_of_memo, keys_of
 from .slots import FALSY, Mark
 from .syntax import FUNCTIONS, last_name
 from .values import ANY_KEY, Constant, Slot
-
 
 
 @dataclass(eq=False)
@@ -18,6 +18,7 @@ class Figure:
     decorated: Function | None = None
     marks: list = field(default_factory=list)  # any of these means that it has no answer
     calculations: list = field(default_factory=list)  # pairs of a function and some of its statements
+    inputs: list = field(default_factory=list)  # pairs of a function and the other nodes that feed those
     fillers: set = field(default_factory=set)  # the functions that store its answer by hand
     formulas: set = field(default_factory=set)  # dumps of the expressions that are its answer
     index: int = 0  # its position among the class's figures
@@ -65,7 +66,7 @@ class Figure:
     def uses_object(self):
         """Returns whether the calculation may read any field but the figure's own."""
         own = {mark.slot.attribute for mark in self.marks}
-        for function, statements in self.calculations:
+        for function, statements in self.calculations + self.inputs:
             nodes = [node for statement in statements for node in ast.walk(statement)]
             harmless = {node.value for node in nodes if isinstance(node, ast.Attribute) and node.attr in own}
             names = [*function.positional[:1], "super"]
@@ -84,8 +85,8 @@ def find_figures(family):
                 figure.name = f"{function.owner.name}.{function.name}"
         elif not function.is_constructor:
             for memo in memos_in(function, family):
-                for user, slot in _users_of(memo, functions):
-                    _add_memo(figures, memo, user, slot)
+                for user, slot, inputs in _users_of(memo, family):
+                    _add_memo(figures, memo, user, slot).inputs += inputs
 
     found = [figure for figure in figures.values() if not _is_registry(figure)]
     for index, figure in enumerate(found):
@@ -120,7 +121,9 @@ def _decorated_by_hand(function, family):
                 slot = Slot(slot.attribute, Constant(function.name))
             function.is_property |= "property" in map(last_name, inner)
             marks = [Mark(slot if mark.slot == memo.slot else mark.slot, mark.placeholders) for mark in memo.marks]
-            return Figure(function.name, f"@{decorator.name}", slot, function, marks, [(function, function.node.body)])
+            body = function.node.body
+            inputs = [] if keys_of(memo) else inputs_of(function, body, body, set(), family)
+            return Figure(function.name, f"@{decorator.name}", slot, function, marks, [(function, body)], inputs)
     return None
 
 
@@ -133,20 +136,22 @@ def _is_keyed_by_name(decorator_nodes, wrapper):
     return any(isinstance(node, ast.Subscript) and last_name(node.slice) in names for node in wrapper.nodes)
 
 
-def _users_of(memo, functions):
-    """Yields the function that the memo is for, with its slot. A helper that's handed the
+def _users_of(memo, family):
+    """Yields the function that the memo is for, with its slot and its inputs. A helper that's handed the
     calculation, as in `self._memo("years", lambda: ...)`, is for each of its callers."""
     called = {node.func.id for node in memo.function.once(Body).nodes
               if isinstance(node, ast.Call) and isinstance(node.func, ast.Name)}
     if memo.slot.key != ANY_KEY or called.isdisjoint(memo.function.parameters):
-        yield memo.function, memo.slot
+        yield memo.function, memo.slot, inputs_of_memo(memo, family)
         return
-    for function in functions:
+    for function in family.functions():
         body = function.once(Body)
         for name, call in body.called_methods(body.nodes):
             if name == memo.function.name and call.args:
                 key = body.of(call.args[0])
-                yield function, Slot(memo.slot.attribute, key if isinstance(key, Constant) else ANY_KEY)
+                slot = Slot(memo.slot.attribute, key if isinstance(key, Constant) else ANY_KEY)
+                _, keys = function.once(Flow).behind(call.args[:1])
+                yield function, slot, inputs_of(function, [call], function.node.body, keys, family)
 
 
 def _add_memo(figures, memo, user, slot):
@@ -160,6 +165,7 @@ def _add_memo(figures, memo, user, slot):
     figure.calculations.append((user, memo.calculation if user is memo.function else user.node.body))
     figure.fillers |= memo.fillers
     figure.formulas |= set(map(ast.dump, memo.formulas))
+    return figure
 
 
 def _is_registry(figure):

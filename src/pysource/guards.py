@@ -6,7 +6,7 @@ from functools import cached_property
 
 from .classes import Function
 from .slots import FALSY, TRUTHY, Mark, entry_of, marks_of, meaning_of, placeholder_of
-from .syntax import last_name, own_statements, walk_scope
+from .syntax import FUNCTIONS, last_name, own_statements, walk_scope
 from .values import SELF, VARS, Constant, Slot
 
 CACHE_NAME = re.compile("cache|memo(?!r)|remember", re.IGNORECASE)
@@ -93,6 +93,7 @@ class Memo:
     function: Function
     slot: Slot
     marks: list  # any of these makes the function work the value out again
+    guarded: list  # the statements that only run if there's no answer
     calculation: list  # the statements whose reads end up in the stored value
     fillers: set  # the functions that store it
     formulas: list  # the expressions that they store
@@ -178,8 +179,8 @@ def _memos(body, marks, miss, family):
         is_helper = body.function.is_private or _is_returned_by_caller(slot, body.function, family)
         if is_returned or (slot.attribute.startswith("_") and (is_read or is_helper)) or (flags and is_helper):
             yield Memo(
-                body.function, slot, flags + [mark for mark in tested if mark.slot == slot], _calculation(body, miss),
-                fillers,
+                body.function, slot, flags + [mark for mark in tested if mark.slot == slot], miss,
+                _calculation(body, miss), fillers,
                 [value for where, value in own if value and _has_no_variables(where, value)], is_returned,
             )
 
@@ -210,7 +211,8 @@ def _is_state(slot, own, fillers, family):
 
 
 def _has_no_variables(body, value):
-    variables = body.variables + body.function.parameters[1:]
+    closures = [node.name for node in body.nodes if isinstance(node, FUNCTIONS)]
+    variables = body.variables + closures + body.function.parameters[1:]
     return not any(isinstance(node, ast.Name) and node.id in variables for node in ast.walk(value))
 
 

@@ -142,13 +142,14 @@ class Family:
         functions = list(self.members.values())
         for function in functions if len(self.lineage) > 1 else []:
             for node in function.attributes:
-                if skip := self._skip_for(node.value, function):
+                if skip := self.skip_for(node.value, function):
                     if (inherited := self.lookup(node.attr, skip=skip)) and inherited not in functions:
                         functions.append(inherited)
         return functions
 
-    def _skip_for(self, node, function):
+    def skip_for(self, node, function):
+        """Returns where in the lineage `super()` or a class's name starts looking, and None for anything else."""
         if isinstance(node, ast.Call) and last_name(node) == "super":
             return self.lineage.index(function.owner) + 1
         cls = self.project.resolve(function.module, node)
-        return self.lineage.index(cls) if cls in self.lineage else 0
+        return self.lineage.index(cls) if cls in self.lineage else None

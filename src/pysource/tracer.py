@@ -10,7 +10,7 @@ from .classes import ROLES, Class, Function
 from .gaps import gaps_in
 from .hosts import Host, HostWalker
 from .neighbors import closure
-from .syntax import definition_of, local_names
+from .syntax import definition_of, local_names, walk
 from .values import UNKNOWN, Closure, Constant, Owner, Slot, Value, any_of, constant_of, from_outside
 
 
@@ -44,6 +44,9 @@ class Tracer:
         self._methods = {}
         self._nested = {}
         self._flag_readers = {}  # by the figure, a list with the routine that just reads its flag
+        self._input_steps = {  # what's been done at each node of a figure's inputs
+            node: {} for figure in figures for _, nodes in figure.inputs for top in nodes for node in walk(top)
+        }
         self._gaps = gaps_in(family, figures)
 
     def figure_of(self, function):
@@ -112,6 +115,20 @@ class Tracer:
             self.results.append(UNKNOWN)
         return flag
 
+    def note_input(self, node, key, step):
+        """Keeps a step, once for each key, if it's a part of working out what goes into a figure."""
+        if node in self._input_steps:
+            self._input_steps[node][key] = step
+
+    def _routine_for_inputs(self, function, nodes):
+        """Returns the position of a routine that takes any one of the steps which were taken at these nodes."""
+        steps = [step for top in nodes for node in walk(top) for step in self._input_steps[node].values()]
+        place = stet.Place(function.module.file, function.node.lineno)
+        choice = stet.Step.choice([[], *([step] for step in steps)])
+        self._routines.append(stet.Routine(function.name, place, place, [choice]))
+        self.results.append(UNKNOWN)
+        return len(self._routines) - 1
+
     def add_gap(self, place, text):
         self._gaps.append(stet.Gap(place, text))
 
@@ -171,7 +188,8 @@ class Tracer:
 
     def _describe_figure(self, figure):
         routines = [self.routine(each, from_outside(each), statements) for each, statements in figure.calculations]
-        usages = [self.usages.of_code(self, *calculation) for calculation in figure.calculations]
+        routines += [self._routine_for_inputs(*each) for each in figure.inputs]
+        usages = [self.usages.of_code(self, *each) for each in figure.calculations + figure.inputs]
         return stet.Figure(figure.name, figure.kept_by, routines + self._flag_readers.get(figure, []), usages)
 
     def _marks(self):
