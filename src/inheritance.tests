@@ -1,4 +1,4 @@
-import ./samples { built_on, forgets, forgets_in, member }
+import ./samples { built_on, forgets, forgets_in, member, printed }
 
 test "an inherited method forgets the figure that a subclass adds" {
   code =
@@ -170,4 +170,57 @@ test "each of several methods that have the same name is checked" {
     def _(self, x: str): self.name = x
     """)
   expect forgets(code) == "_ (line 7): benefit"
+}
+
+test "a property may be made by getter, or from a module's function" {
+  code = """
+    from functools import cached_property
+
+
+    def years_of(member):
+        return sum(member.periods)
+
+
+    class Person:
+        @property
+        def pay(self):
+            return self.salary
+
+
+    class Member(Person):
+        years = property(years_of)
+
+        @Person.pay.getter
+        def pay(self):
+            return self.salary + self.bonus
+
+        @cached_property
+        def benefit(self):
+            return self.pay * self.years
+
+        def award(self, amount):
+            self.bonus += amount
+            self.__dict__.pop("benefit", None)
+
+        def add(self, period):
+            self.periods.append(period)
+    """
+  expect printed("member.py", code) == """
+    Member (member.py:14)
+
+      Figure   Kept by           Built on                And through those
+      benefit  @cached_property  bonus, periods, salary
+
+      Method  Changes  At       Must clear  Forgets
+      award   bonus    line 26  benefit     -
+      add     periods  line 30  benefit     benefit
+
+      Paths that forget
+        add leaves benefit stale:
+          line 30  changes periods
+          line 30  add returns
+
+    1 remembered figure in 1 class: 1 method forgets, 0 clearings are unnecessary.
+
+    """
 }
