@@ -578,8 +578,67 @@ def memo_inputs():
             yield Case(f"{remembered}\n" * ("remembered" in code) + code + "\n", Demand.EXACT)
 
 
+def properties():
+    """Makes a property in each way, from functions that are written in each kind of place."""
+    around = """\
+def get(m): return m.rows
+def put(m, rows): EFFECT
+def remember(m):
+    if m._x is None: m._x = list(m.rows)
+    return m._x
+@functools.cache
+def cached(m): return list(m.rows)
+class Rules:
+    @staticmethod
+    def get(m): return m.rows
+    put = staticmethod(put)
+exec("def hidden(m): return m.rows")
+class A:
+    _x = None
+    def _get(self): return self.rows
+    @property
+    def x(self): return self.other
+    @x.setter
+    def x(self, rows): EFFECT
+    y = property(get)
+class B(A):
+    @A.x.getter
+    def x(self): return self.rows
+"""
+    setter = "def x(self, rows): EFFECT"
+    settable = [
+        ("A", "@A.x.getter\ndef x(self): return self.rows"), ("B", ""), ("B", f"@B.x.setter\n{setter}"),
+        ("A", f"@A.y.setter\n{setter}"), ("object", f"@B.x.setter\n{setter}"), ("A", "x = A.x.getter(get)"),
+        ("A", "x = B.x"), ("object", "x = property(get, put)"), ("object", "x = property(fset=put, fget=get)"),
+        ("object", f"x = property(get)\n@x.setter\n{setter}"), ("object", "x = property().getter(get).setter(put)"),
+        ("object", "x = property(None, put)\n@x.getter\ndef x(self): return self.rows"),
+        ("object", "z = property(get, put)\nx = z"), ("A", "x = property(A._get, A.x.fset)"),
+        ("A", "x = property(B.x.fget, put)"), ("object", "x = property(Rules.get, Rules.put)"),
+        ("object", "def get(self): return self.other\nx = property(Rules.get, put)"),
+    ]
+    start = "def __init__(self): self.rows, self.other = [1], 1"
+    figure = "@functools.cached_property\ndef total(self): return repr(self.x)"
+
+    def case(base, member, change, effect, demand=Demand.EXACT, step="c.change()"):
+        code = around + define(f"class C({base})", start, member, figure, define("def change(self)", change)) + "\n"
+        code = code.replace("m, rows): EFFECT", f"m, rows): {effect.replace('self', 'm')}").replace("EFFECT", effect)
+        return Case(code, demand, (step,))
+
+    clearing = f"self.rows = rows; {CLEAR}"
+    changes = ["self.rows = [2]", f"self.rows = [2]; {CLEAR}", "self.other = 2"]
+    for base, member in settable:
+        yield from (case(base, member, change, clearing) for change in changes)
+        yield from (case(base, member, "pass", effect, step="c.x = [2]") for effect in ["self.rows = rows", clearing])
+    for made, forget in [("property(remember)", "self._x = None"), ("property(cached)", "cached.cache_clear()"),
+                         ("functools.cached_property(get)", "vars(self).pop('x', 0)")]:
+        for ending in ["pass", forget]:
+            yield case("A", f"x = {made}", f"self.rows = [2]; {CLEAR}; {ending}", "pass")
+    for getter, change in itertools.product(["hidden", "functools.partial(get)", "*[get]", "**{'fget': get}"], changes):
+        yield case("object", f"x = property({getter})", change, "pass", Demand.REPORT)
+
+
 FAMILIES = [
     library_functions, local_collections, context_managers, generators, callbacks, flags, members,
     the_object_itself, unknown_code, perhaps_the_object, memos, old_looks, other_references, callers,
-    lent_fields, memo_inputs,
+    lent_fields, memo_inputs, properties,
 ]
