@@ -53,6 +53,8 @@ Paths
 Figures
 - A lazily set field isn't a figure if it's only given a constant, an empty collection or a
   parameter. Nor is a public one that other methods also work out values for.
+- A member may be made from a module's function by `cached_property`, `lru_cache` or `staticmethod` too. What a
+  factory or `partial` makes for a property is unknown code.
 - A flag guards a figure only if it's named like one, as `_dirty`, `_stale` and `_is_valid` are.
 - Resetting a flag brings the old answer back, unless the method may also work the figure out. It's
   listed as a change to "benefit's flag". So two figures that are worked out apart can't share one.

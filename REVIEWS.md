@@ -146,27 +146,6 @@ The code hasn't changed, so bugs 1 to 9 stand, and the numbers go on from there.
 Unless an example is whole, add it to the end of the first review's `Member`. "Passes" is as it was there. Unless it says
 otherwise, make a `Member`, read `benefit`, call `promote` and read it again: Python gives 63 where 73 is right.
 
-**11. A property that's made by `.getter`, or from a module's function, hides what it reads. The advice is unsafe too.**
-This file is whole:
-```python
-from functools import cached_property
-class Person:
-    salary, bonus = 60, 0
-    @property
-    def pay(self): return self.salary
-class Member(Person):
-    @Person.pay.getter
-    def pay(self): return self.salary + self.bonus
-    @cached_property
-    def benefit(self): return self.pay + 3
-    def promote(self):
-        self.bonus += 10
-        self.__dict__.pop("benefit", None)
-```
-- Right: `benefit` is built on `salary` and `bonus`, and the clearing is needed (rules 1 and 5).
-- Got: "line 13  promote clears benefit, but changes nothing that it's built on". Delete that line, and the file passes.
-  `pay = property(pay_of)` does the same, where `pay_of` is a function in the file.
-
 **13. A loop that's meant to clear every `cached_property`, and clears none, passes.**
 ```python
     def promote(self):

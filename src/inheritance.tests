@@ -1,4 +1,4 @@
-import ./samples { built_on, forgets, forgets_in, member, printed }
+import ./samples { built_on, forgets, forgets_in, gaps, member, printed }
 
 test "an inherited method forgets the figure that a subclass adds" {
   code =
@@ -223,4 +223,22 @@ test "a property may be made by getter, or from a module's function" {
     1 remembered figure in 1 class: 1 method forgets, 0 clearings are unnecessary.
 
     """
+}
+
+test "a getter or a setter that isn't in the files is unknown code that's given the object" {
+  pay = each(
+    "pay = property(library.pay_of)",
+    "@library.Person.pay.setter\ndef pay(self, x): pass",
+    "pay = property(reader('salary'))",
+  )
+  code = "class Member:\n    @cached_property\n    def bonus(self): return self.pay / 10\n"
+  expect built_on(code + samples.indent(pay)) == "bonus(any field)"
+  expect gaps(member("pay = property(None, put)")) == ["6 `put(self, value)` may change any field"]
+}
+
+test "a property's function may be in another file" {
+  code = "from rules import *\n{member("end = property(end_of, set_end)")}"
+  rules = "def end_of(m): return m.left\ndef set_end(m, day): m.left = day"
+  expect forgets_in([("member.py", code[..]), ("rules.py", rules)])
+    == "end (setter): years, benefit"
 }

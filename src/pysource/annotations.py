@@ -48,10 +48,10 @@ def meaning_of(annotation, module, project, owner):
 
 def fields_of(cls, project):
     """Returns the meaning of each field's annotation, leaving out what the class inherits."""
-    written, passed = {}, {}
+    written, passed, modules = {}, {}, {}
     for (name, role), function in cls.members.items():
         if function.is_property and role == "get" and function.returns:
-            written[name] = function.returns
+            written[name], modules[function.returns] = function.returns, function.module
         parameters = annotated_parameters(function.node.args) if function.is_constructor else {}
         for node in own_statements(function.node.body):
             match node:
@@ -62,7 +62,8 @@ def fields_of(cls, project):
                     passed |= {field: parameters[source] for field, source in given if source in parameters}
     statements = own_statements(cls.node.body)
     declared = {last_name(each.target): each.annotation for each in statements if isinstance(each, ast.AnnAssign)}
-    return {name: meaning_of(each, cls.module, project, cls) for name, each in (passed | written | declared).items()}
+    found = passed | written | declared
+    return {name: meaning_of(each, modules.get(each, cls.module), project, cls) for name, each in found.items()}
 
 
 def _fields_given_names(assignment, receiver):

@@ -7,10 +7,10 @@ from functools import cached_property
 from pathlib import PurePath
 
 from .accepting import marks_in
-from .library import CONSTRUCTORS, MUTATORS, PLAIN_DECORATORS
+from .library import CONSTRUCTORS, MUTATORS
 from .syntax import (
-    FUNCTIONS, definition_of, last_name, makes_collection, names_set_by, own_statements, parameters_of, statements_in,
-    walk, walk_scope,
+    FUNCTIONS, last_name, makes_collection, names_set_by, own_statements, parameters_of, statements_in, walk,
+    walk_scope,
 )
 
 # These keep the answer in the object's __dict__, under the method's name.
@@ -218,70 +218,13 @@ class Class:
         self.module = module
         self.name = node.name
 
+        # A MemberReader fills these three in, once the imports can be traced.
         # The keys are a name and one of ROLES. A function that its name doesn't lead to has its line instead.
         self.members = {}
         self.wrapped = set()  # the functions that other members are made from
         self.fields = set()  # the other names that its body gives a value, which hide inherited members
-        for child in own_statements(node.body):
-            match child:
-                case ast.FunctionDef() | ast.AsyncFunctionDef():
-                    self._add_definition(Function(child, module, self))
-                case ast.Assign(targets=targets):
-                    self._add_assignment(targets, child.value)
-                case ast.AnnAssign(value=ast.expr()):
-                    self._add_assignment([child.target], child.value)
-
-        starter = self.members.get(("__init__", "get"))
-        for child in own_statements(starter.node.body if starter else []):
-            match child:
-                case ast.Assign(targets=[target], value=ast.Call(args=[ast.Name() | ast.Attribute(), *_]) as call):
-                    self._add_wrapped(last_name(target), call)
-
-        self.fields -= {name for name, _ in self.members}
         self.collections = _collections(statements_in(node.body))
 
     @cached_property
     def constants(self):
         return _constants(self.node)
-
-    def _add_definition(self, function):
-        key = function.name, next((each for each in function.decorators if each in ROLES), "get")
-        # The earlier one may have been registered somewhere, or be in another branch of an `if`.
-        if (earlier := self.members.get(key)) and "overload" not in earlier.decorators:
-            self.members[earlier.name, f"line {earlier.node.lineno}"] = earlier
-        self.members[key] = function
-
-    def _add_assignment(self, targets, value):
-        for name in (target.id for target in targets if isinstance(target, ast.Name)):
-            if name not in map(last_name, ast.walk(value)):  # `add = logged(Base.add)` still runs the inherited one.
-                self.fields.add(name)
-            if definition := definition_of(value):
-                self.members[name, "get"] = Function(definition, self.module, self, name)
-            elif isinstance(value, ast.Call):
-                self._add_wrapped(name, value)
-            elif isinstance(value, ast.Name):
-                self._add_alias(name, value.id)
-
-    def _add_alias(self, name, original):
-        for role in ROLES:
-            if function := self.members.get((original, role)):
-                # A cache is shared by both names, so it stays one function.
-                if PLAIN_DECORATORS.union(ROLES).issuperset(function.decorators):
-                    self.wrapped.add(function)
-                    function = Function(function.node, self.module, self, name, function.decorators)
-                self.members[name, role] = function
-
-    def _add_wrapped(self, name, call):
-        """Adds a member that's made by a call, as in `years = cached_property(_years)`."""
-        wrapper = self.module.original_name(call)
-        if wrapper == "property":
-            keywords = {each.arg: each.value for each in call.keywords}
-            wrapped = dict(zip(ROLES, map(keywords.get, ("fget", "fset", "fdel")))) | dict(zip(ROLES, call.args))
-        else:
-            wrapped = {"get": call.args[0]} if wrapper in PROPERTY_CACHES | FUNCTION_CACHES and call.args else {}
-        for role, node in wrapped.items():
-            if definition := definition_of(node):
-                self.members[name, role] = Function(definition, self.module, self, name, [wrapper])
-            elif function := self.members.get((last_name(node), "get")):
-                self.members[name, role] = Function(function.node, self.module, self, name, [wrapper])
-                self.wrapped.add(function)

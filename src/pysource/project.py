@@ -5,6 +5,7 @@ from functools import cached_property
 
 from .classes import Class, Function
 from .imports import Imports
+from .members import MemberReader, find_member
 from .syntax import last_name
 
 # These bases bring no fields, and no methods that change any.
@@ -15,20 +16,35 @@ class Project:
     def __init__(self, modules):
         self.modules = modules
         self.classes = [cls for module in modules for cls in module.classes]
-        self.functions = [each for module in modules for each in module.functions]
-        self.functions += [each for cls in self.classes for each in cls.members.values()]
         self.imports = Imports(modules)
         self._definitions = {}
         for module in modules:
             for definition in [*module.classes, *module.functions]:
                 self._definitions.setdefault(definition.name, []).append(definition)
-        self._members = {}  # by a name and one of ROLES
-        for cls in self.classes:
+        self.collections = set().union(*(each.collections for each in [*modules, *self.classes]))
+        self._lineages, self._families, self._read = {}, {}, set()
+
+    def with_members(self, cls):
+        """Returns the class, whose members have been read by then."""
+        if cls not in self._read:
+            self._read.add(cls)
+            MemberReader(cls, self).read()
+        return cls
+
+    @cached_property
+    def functions(self):
+        members = (each for cls in map(self.with_members, self.classes) for each in cls.members.values())
+        return [*(each for module in self.modules for each in module.functions), *members]
+
+    @cached_property
+    def _members(self):
+        """The functions that have each name, by that and one of ROLES."""
+        members = {}
+        for cls in map(self.with_members, self.classes):
             for key, function in cls.members.items():
                 if not function.is_constructor:
-                    self._members.setdefault(key, []).append(function)
-        self.collections = set().union(*(each.collections for each in [*modules, *self.classes]))
-        self._lineages, self._families = {}, {}
+                    members.setdefault(key, []).append(function)
+        return members
 
     def resolve(self, module, node, before=None):
         """Returns the class or function that a name such as `Base` or `base.Base` means in a module.
@@ -99,7 +115,7 @@ class Family:
         self.project = project
         self.lineage = project.lineage(cls)
         self.members, self.collections = {}, set()
-        for ancestor in reversed(self.lineage):
+        for ancestor in map(project.with_members, reversed(self.lineage)):
             self.members = {key: each for key, each in self.members.items() if key[0] not in ancestor.fields}
             self.members |= ancestor.members
             self.collections |= ancestor.collections
@@ -110,10 +126,7 @@ class Family:
 
     def lookup(self, name, role="get", skip=0):
         """Returns the function of that name, leaving out the first `skip` classes of the lineage."""
-        for cls in self.lineage[skip:]:
-            if (name, role) in cls.members or name in cls.fields:
-                return cls.members.get((name, role))
-        return None
+        return find_member(self.lineage[skip:], name, role)
 
     def is_reassigned(self, name):
         """Returns whether a method may give the object an attribute of this name after it's been made."""

@@ -90,6 +90,16 @@ def definition_of(node):
     return None
 
 
+def definition_calling(node, role):
+    """Returns a `def` that passes the object to whatever the expression gives, as a property does in this role."""
+    given = "self, value" if role == "setter" else "self"
+    callee = ast.unparse(node.value if isinstance(node, ast.Starred) else node)
+    definition = _parsed_at(node, f"lambda {given}: ({callee})({given})")
+    if role != "get":
+        definition.body = [ast.copy_location(ast.Expr(definition.body[0].value), node)]
+    return definition
+
+
 def _parsed_at(node, code):
     parsed = ast.parse(code, mode="eval").body
     for each in ast.walk(parsed):

@@ -6,12 +6,14 @@ from dataclasses import replace
 import stet
 
 from .accepting import names_given
-from .classes import ROLES, Class, Function
+from .classes import FUNCTION_CACHES, ROLES, Class, Function
 from .gaps import gaps_in
 from .hosts import Host, HostWalker
 from .neighbors import closure
 from .syntax import definition_of, local_names, walk
-from .values import UNKNOWN, Closure, Constant, Owner, Slot, Value, any_of, constant_of, from_outside
+from .values import (
+    TYPE, UNKNOWN, Closure, Constant, Method, Owner, Slot, Value, any_of, callable_value, constant_of, from_outside,
+)
 
 
 def _name_of(function, role):
@@ -62,9 +64,16 @@ class Tracer:
     def global_value(self, module, node):
         if cls := self.class_value(module, node):
             return cls
+        if figure := self._cached_by(self.family.project.resolve(module, node)):
+            return callable_value(Method(figure.decorated, TYPE.exactly))
         # A switch such as DEBUG may be set either way, so only names are taken as known.
         value = constant_of(module.constants.get(node.id))
         return UNKNOWN if isinstance(value.exactly, Constant) and not isinstance(value.exactly.value, str) else value
+
+    def _cached_by(self, function):
+        """Returns the figure that a member gets from a module's function which has a cache of its own."""
+        is_cache = function and not FUNCTION_CACHES.isdisjoint(function.decorators)
+        return is_cache and next((f for f in self.figures if f.decorated and f.decorated.node is function.node), None)
 
     def nested_function(self, node, outer):
         if node not in self._nested:
