@@ -3,10 +3,13 @@
 
 Each run has a time limit, since one that doesn't end takes all of the machine's memory.
 """
+import itertools
 import os
+import re
 import signal
 import subprocess
 import sys
+import textwrap
 
 SECONDS = int(sys.argv[1]) if len(sys.argv) > 1 else 20  # None takes more than about one.
 
@@ -60,3 +63,68 @@ Member (member.py:8)
 
 1 remembered figure in 1 class: 1 method forgets, 0 clearings are unnecessary.
 """
+
+# Each of these wraps `f`. The name that ends in _N may be repeated, with a number.
+WRAPPERS = [
+    "def wrap_N(f): return lambda: f()",
+    "def wrap_N(f): return lambda: (f(), f())[0]",
+    "def wrap_N(f): return lambda inner=f: inner()",
+    "def wrap_N(f):\n    def wrapper(*given, **named): return inner(*given, **named)\n    inner = f\n    return wrapper",
+    "def wrap_N(f):\n    note = lambda: 0\n    return lambda: (note(), f())[1]",
+    "def wrap_N(*fs): return lambda: [f() for f in fs]",
+    "def wrap_N(f):\n    def make(): return lambda: f()\n    return make()",
+]
+
+
+def times(count, code):
+    return "\n".join(code.replace("_N", f"_{n}").replace("_M", f"_{n + 1}") for n in range(count))
+
+
+# Each has some more functions, and the statements that wrap `$` and then run it by `CALL`.
+SHAPES = [
+    ("", "for _ in x: $ = wrap_0($)\nCALL"),
+    ("", "while x:\n    for _ in x:\n        CALL\n        $ = wrap_0(wrap_1($))"),
+    ("", "for _ in x:\n" + times(8, "    if x[0]: $ = wrap_N($)") + "\nCALL"),
+    ("", times(20, "$ = wrap_0($)") + "\nCALL"),
+    ("", times(20, "if x[0]: $ = wrap_0($)") + "\nCALL"),
+    ("", "[$ := wrap_0($) for _ in x]\nCALL"),
+    ("def both(f, g): return lambda: (f(), g())[0]", "for _ in x: $ = both($, wrap_0($))\nCALL"),
+    ("def deep(f, n): return deep(wrap_0(f), n - 1) if n else f", "$ = deep($, x)\nCALL"),
+    ("def many(f, x):\n    for _ in x: f = wrap_0(f)\n    return f", "for _ in x: $ = many($, x)\nCALL"),
+    (times(30, "def up_N(f): return up_M(up_M(f))") + "\ndef up_30(f): return wrap_0(f)", "$ = up_0($)\nCALL"),
+    (times(30, "def down_N(f, x): return down_M(wrap_0(f), x) if x else down_M(wrap_1(lambda: f()), x)")
+     + "\ndef down_30(f, x): return f", "$ = down_0($, x)\nCALL"),
+]
+CLEAR = "vars(self).pop('benefit', 0)"
+# Only `changes` and `rehires` forget. `waits` runs a harmless function after it has cleared.
+MEMBER = f"""
+class Member:
+    @cached_property
+    def benefit(self):
+        f = lambda: self.salary
+        RUN(f)
+    def changes(self, x):
+        f = lambda: self.salary.append(1)
+        RUN(f)
+    def clears(self, x):
+        f = lambda: (self.salary.append(1), {CLEAR})
+        RUN(f)
+    def waits(self, x):
+        f, g = lambda: self.salary.append(1), lambda: self.name
+        RUN(f)
+        {CLEAR}
+        RUN(g)
+def rehires(self: Member, x):
+    f = lambda: self.salary.append(1)
+    RUN(f)
+"""
+
+for (functions, shape), wrapper in itertools.product(SHAPES, WRAPPERS):
+    def run(match):
+        indent, name = match.groups()
+        return textwrap.indent(shape.replace("$", name).replace("CALL", f"{name}()"), indent)
+
+    code = f"{times(8, wrapper)}\n{functions}\n" + re.sub(r"( +)RUN\((\w)\)", run, MEMBER)
+    report = report_on(code, "--outside")
+    found = set(re.findall(r"^    (\S+) leaves benefit stale", report, re.MULTILINE))
+    assert found == {"changes", "rehires(self)"}, f"{code}\n{report}"
