@@ -25,6 +25,8 @@ None.
 13. A mark excuses only the figures that it names, and only for the changes on its own line.
 14. Without marks, every report is what it was before there were any, and no slower.
 15. A subclass gets the same findings however its base is imported, and wherever the command is run.
+16. A short file gets its report promptly, however often its functions wrap one another. What a wrapped
+    function reads or changes still counts.
 
 ## Other rules
 Paths
@@ -47,6 +49,8 @@ Paths
   `with self._editing():`, that manager's clearing only counts if it's in a `finally`.
 - A context manager that isn't the class's own isn't taken to catch anything, apart from `suppress`.
 - A function that's passed to unknown code, as to `map`, may be given the other arguments or their items.
+- Past three versions of one closure from one call in a method, the rest count as one, which may run any of
+  the functions that they wrap. So a wrapped function's clearing isn't then sure to run.
 - A method or a closure is checked on its own, even if it's private, if it's kept as a callback or
   handed back to the caller. So is a closure that has a decorator, and that's never named again.
 

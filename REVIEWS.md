@@ -24,24 +24,6 @@ class Member:
         self.__dict__.pop("benefit", None)
 ```
 
-**3. A loop that wraps a function uses up all of the machine's memory.** This file is whole:
-```python
-from functools import cached_property
-def logged(step):
-    return lambda x: step(x)
-class Member:
-    @cached_property
-    def benefit(self): return self.salary / 60
-    def adjust(self, rules):
-        step = lambda x: x
-        for rule in rules:
-            step = logged(step)
-        self.salary = step(self.salary)
-```
-- Right: `adjust` forgets `benefit`, and the run exits with 1 within a second.
-- Got: no report. It held 4.7 GB after 10 seconds. Left alone on a machine with 23 GB, its Python process was killed, and
-  the program panicked with exit code 101. **Only try it under `timeout 5`.** The last ticket's note suspected this.
-
 **4. A change is missed when a module's function is passed as a value.**
 ```python
     def _each(self, action):

@@ -310,3 +310,33 @@ test "a class is followed through the module that it's in" {
   rules = "class Periods:\n    @staticmethod\n    def put(rows): rows.append(1)"
   expect samples.forgets_in([("member.py", code[..]), ("rules.py", rules)]) == "f: years, benefit"
 }
+
+test "a function is followed through the wrappers that a loop puts around it" {
+  wrapping = each("for _ in x: g = wrap(g)", "g = lambda inner=g: inner()")
+  wrap = "def wrap(g): return lambda: g()\n"
+  expect forgets(method("g = lambda: self.periods.pop()\n{wrapping}\ng()") + wrap)
+    == "f: years, benefit"
+  expect forgets(method("g = lambda: self.periods\n{wrapping}\ng().pop()") + wrap)
+    == "f: years, benefit"
+}
+
+test "a wrapper that clears still does so inside those that a loop adds" {
+  wrappers = """
+    def wrap(g): return lambda: g()
+    def careful(m, g):
+        def wrapper(): g(); del m.benefit
+        return wrapper
+    """
+  body = "g = careful(self, lambda: self.salary.pop())\nfor _ in x: g = wrap(g)\ng()"
+  expect forgets(method(body) + wrappers) == ""
+}
+
+test "a function that's only wrapped late in a loop still counts" {
+  body = """
+    a = b = c = d = e = g = lambda: 0
+    for _ in x:
+        run(g)
+        g, a, b, c, d, e = wrap(a), b, c, d, e, lambda: self.salary.pop()
+    """
+  expect forgets(method(body) + "def wrap(g): return lambda: g()\ndef run(g): g()") == "f: benefit"
+}

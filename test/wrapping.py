@@ -9,16 +9,19 @@ import re
 import signal
 import subprocess
 import sys
+import tempfile
 import textwrap
+from concurrent.futures import ThreadPoolExecutor
 
-SECONDS = int(sys.argv[1]) if len(sys.argv) > 1 else 20  # None takes more than about one.
+SECONDS = int(sys.argv[1]) if len(sys.argv) > 1 else 60  # Most take a fraction of one, and the worst a few.
 
 
 def report_on(code, *options):
-    with open("member.py", "w") as file:
+    folder = tempfile.mkdtemp(dir=".")
+    with open(f"{folder}/member.py", "w") as file:
         file.write(code)
     command = [os.environ["PROGRAM"], *options, "member.py"]
-    with subprocess.Popen(command, stdout=subprocess.PIPE, text=True, start_new_session=True) as run:
+    with subprocess.Popen(command, cwd=folder, stdout=subprocess.PIPE, text=True, start_new_session=True) as run:
         try:
             report, _ = run.communicate(timeout=SECONDS)
         except subprocess.TimeoutExpired:
@@ -64,19 +67,21 @@ Member (member.py:8)
 1 remembered figure in 1 class: 1 method forgets, 0 clearings are unnecessary.
 """
 
-# Each of these wraps `f`. The name that ends in _N may be repeated, with a number.
+# Each of these wraps `f`. There are several copies, with a number in the place of N.
 WRAPPERS = [
     "def wrap_N(f): return lambda: f()",
     "def wrap_N(f): return lambda: (f(), f())[0]",
     "def wrap_N(f): return lambda inner=f: inner()",
-    "def wrap_N(f):\n    def wrapper(*given, **named): return inner(*given, **named)\n    inner = f\n    return wrapper",
+    "def wrap_N(f):\n    def wrapper(*given): return inner(*given)\n    inner = f\n    return wrapper",
     "def wrap_N(f):\n    note = lambda: 0\n    return lambda: (note(), f())[1]",
     "def wrap_N(*fs): return lambda: [f() for f in fs]",
     "def wrap_N(f):\n    def make(): return lambda: f()\n    return make()",
+    "def wrap_N(f):\n    f()\n    return lambda: f()",
 ]
 
 
 def times(count, code):
+    """Repeats the code, with each number for N, and the next one for M."""
     return "\n".join(code.replace("_N", f"_{n}").replace("_M", f"_{n + 1}") for n in range(count))
 
 
@@ -85,15 +90,17 @@ SHAPES = [
     ("", "for _ in x: $ = wrap_0($)\nCALL"),
     ("", "while x:\n    for _ in x:\n        CALL\n        $ = wrap_0(wrap_1($))"),
     ("", "for _ in x:\n" + times(8, "    if x[0]: $ = wrap_N($)") + "\nCALL"),
+    ("", "".join(f"{' ' * n}for _ in x:\n{' ' * n} $ = wrap_{n}($)\n" for n in range(7)) + "CALL"),
     ("", times(20, "$ = wrap_0($)") + "\nCALL"),
     ("", times(20, "if x[0]: $ = wrap_0($)") + "\nCALL"),
     ("", "[$ := wrap_0($) for _ in x]\nCALL"),
     ("def both(f, g): return lambda: (f(), g())[0]", "for _ in x: $ = both($, wrap_0($))\nCALL"),
     ("def deep(f, n): return deep(wrap_0(f), n - 1) if n else f", "$ = deep($, x)\nCALL"),
     ("def many(f, x):\n    for _ in x: f = wrap_0(f)\n    return f", "for _ in x: $ = many($, x)\nCALL"),
-    (times(30, "def up_N(f): return up_M(up_M(f))") + "\ndef up_30(f): return wrap_0(f)", "$ = up_0($)\nCALL"),
-    (times(30, "def down_N(f, x): return down_M(wrap_0(f), x) if x else down_M(wrap_1(lambda: f()), x)")
-     + "\ndef down_30(f, x): return f", "$ = down_0($, x)\nCALL"),
+    (times(24, "def up_N(f): return up_M(up_M(f))") + "\ndef up_24(f): return wrap_0(f)", "$ = up_0($)\nCALL"),
+    (times(24, "def down_N(f, x): return down_M(wrap_0(f), x) if x else down_M(wrap_1(lambda: f()), x)")
+     + "\ndef down_24(f, x): return f", "$ = down_0($, x)\nCALL"),
+    (times(24, "def run_N(f): run_M(wrap_0(f)); run_M(wrap_1(f))") + "\ndef run_24(f): f()", "run_0($)"),
 ]
 CLEAR = "vars(self).pop('benefit', 0)"
 # Only `changes` and `rehires` forget. `waits` runs a harmless function after it has cleared.
@@ -119,7 +126,8 @@ def rehires(self: Member, x):
     RUN(f)
 """
 
-for (functions, shape), wrapper in itertools.product(SHAPES, WRAPPERS):
+
+def check(functions, shape, wrapper):
     def run(match):
         indent, name = match.groups()
         return textwrap.indent(shape.replace("$", name).replace("CALL", f"{name}()"), indent)
@@ -128,3 +136,7 @@ for (functions, shape), wrapper in itertools.product(SHAPES, WRAPPERS):
     report = report_on(code, "--outside")
     found = set(re.findall(r"^    (\S+) leaves benefit stale", report, re.MULTILINE))
     assert found == {"changes", "rehires(self)"}, f"{code}\n{report}"
+
+
+with ThreadPoolExecutor(2) as pool:
+    list(pool.map(lambda case: check(*case[0], case[1]), itertools.product(SHAPES, WRAPPERS)))

@@ -32,6 +32,38 @@ class Walker(LibraryWalker):
     around = None  # if this is a context manager, the steps of its `with`, and the label that ends it
     with_bodies = ()  # those that this code is in, innermost last
 
+    def __init__(self, tracer, function, bound):
+        super().__init__(tracer, function, bound)
+        self.start = bound
+        # The call that led here, in the method that's being checked. That method's own closures are made just once.
+        self.origin = next((node for node, _ in tracer.calls_in_progress), None)
+        self.made_in = {}  # by a loop's node, the functions that it's been seen to put in each variable
+
+    def knowledge(self):
+        return super().knowledge(), self.tracer.versions.generation
+
+    def repeat(self, node, go_round, finish):
+        """A loop inside another starts with the closures that it made last time, or their rounds would multiply."""
+        made = self.made_in.setdefault(node, {})
+        for name in made.keys() & self.locals.values.keys():
+            self.locals.bind(name, self.locals.get(name).merge(Value(callables=made[name])))
+        before = dict(self.locals.values)
+
+        def note_and_finish():
+            for name, value in before.items():
+                if added := self.locals.get(name).callables - value.callables:
+                    made[name] = added.union(made.get(name, ()))
+            finish()
+
+        super().repeat(node, go_round, note_and_finish)
+
+    def write_out_loop(self, target, values, body, finish):
+        def own_round():
+            self.made_in = {}
+            body()
+
+        super().write_out_loop(target, values, own_round, finish)
+
     def act(self, node, action):
         super().act(node, action)
         self.tracer.note_input(node, action, self.steps[-1])
@@ -65,14 +97,15 @@ class Walker(LibraryWalker):
             return self.call_function(node, function, arguments, keywords)
         if value := self.call_on_object(node, name, receiver, arguments, keywords, is_used):
             return value
+        answer = UNKNOWN
         if not isinstance(node.func, ast.Attribute):
-            self.maybe_call(node, callee, given.wrapped())
+            answer = self.maybe_call(node, callee, given.wrapped())
         # A function that's passed along may be called with the other arguments, or with their items.
         results = self.maybe_call(node, given, given)
         if name not in library.PROMPT_CALLERS:
             self.hand_over(given)
         value = self.call_library(node, name, receiver, arguments, keywords, is_used)
-        return results.wrapped() if name == "map" else value
+        return results.wrapped() if name == "map" else value.merge(answer)
 
     def function_given_something(self, node, arguments):
         """Returns the module's function that's called, if it's handed anything of the object's."""
@@ -89,12 +122,17 @@ class Walker(LibraryWalker):
             value = self.evaluate(default)
             if value.parts or value == SELF:
                 defaults.append((name, Value(value.exactly if value == SELF else None, value.parts)))
-        return callable_value(Closure(self.tracer.nested_function(node, self.function), self.locals, tuple(defaults)))
+            if value.callables:
+                self.locals.bind(default, self.locals.values.get(default, value).merge(value))
+        function, scope = self.tracer.nested_function(node, self.function), self.locals
+        if self.origin:
+            scope = self.tracer.versions.scope_for(function, scope, self.start, self.origin)
+        return callable_value(Closure(function, scope, tuple(defaults)))
 
     def run_FunctionDef(self, node):
         closure = self.evaluate_Lambda(node)
         # If nothing else uses it, then its decorator must have registered it somewhere.
-        if node.decorator_list and node.name not in names_in(self.function.node):
+        if node.decorator_list and node.name not in self.function.names:
             self.hand_over(closure)
         self.assign(ast.Name(node.name), closure)
 
@@ -136,7 +174,10 @@ class Walker(LibraryWalker):
         is_repeated = (node, function) in in_progress
         if any(function is caller for _, caller in in_progress):
             bound = {name: self.settled(node, value, is_repeated) for name, value in bound.items()}
-        bound = self.variables_for(node, function, bound, closure)
+        for name, value in closure.default_functions().items() if closure else ():
+            if name not in [*function.positional[:len(arguments)], *keywords]:
+                bound[name] = value.merge(bound[name]) if None in keywords else value
+        bound = self.variables_for(function, bound, closure)
 
         self.outdate_looks()
         self.tracer.helpers.setdefault(self.function, set()).add(function)
@@ -145,17 +186,17 @@ class Walker(LibraryWalker):
         if function.is_context_manager and self.entering and self.entering[0] is node and not is_repeated:
             result = self.write_out_manager(node, function, bound)
         else:
-            routine = self.tracer.routine(function, bound)
+            routine = self.tracer.versions.settled(lambda: self.tracer.routine(function, bound))
             step, result = Step.call(self.place(node), routine), self.tracer.results[routine]
             self.tracer.note_input(node, routine, step)
             is_deferred = function.is_generator or (function.is_async and node is not self.awaited)
             self.steps.append(Step.choice([[], [step]]) if is_deferred else step)
-            if closure:
-                closure.scope.take_in(self.tracer.left_behind.get(routine, {}))
+            if closure and (parts := self.tracer.left_behind.get(routine)):
+                closure.scope.take_in(parts)
         in_progress.pop()
         return result
 
-    def variables_for(self, node, function, bound, closure):
+    def variables_for(self, function, bound, closure):
         """Returns all that a function starts with, given the parameters that are `bound`."""
         return (closure.captured() if closure else {}) | bound
 

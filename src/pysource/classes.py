@@ -191,6 +191,10 @@ class Function:
         return walk(self.node)
 
     @cached_property
+    def names(self):
+        return {node.id for node in self.nodes if isinstance(node, ast.Name)}
+
+    @cached_property
     def attributes(self):
         return [node for node in self.nodes if isinstance(node, ast.Attribute)]
 

@@ -112,18 +112,21 @@ class ControlWalker:
                 self.leave(done)
             if_false()
 
-    def repeat(self, go_round, finish):
+    def repeat(self, node, go_round, finish):
         """`go_round` adds one round, and is given a label by which to end the loop."""
         with self.block() as broken:
             with self.block() as finished:
                 # A round may see what the one before assigned, so go on until nothing is new.
                 before = None
-                while before != self.locals.values:
-                    before = dict(self.locals.values)
+                while before != (now := self.knowledge()):
+                    before = now
                     with self.recording() as steps, self.round(broken):
                         go_round(finished)
                 self.steps.append(Step.repeat(steps))
             finish()
+
+    def knowledge(self):
+        return dict(self.locals.values)
 
     @contextmanager
     def round(self, broken):
@@ -148,7 +151,7 @@ class ControlWalker:
             self.assign(target, item)
             body()
 
-        self.repeat(go_round, finish)
+        self.repeat(iterable, go_round, finish)
 
     def write_out_loop(self, target, values, body, finish):
         with self.block() as broken:
@@ -194,7 +197,7 @@ class ControlWalker:
             self.require(node.test, True, finished)
             self.run(node.body)
 
-        self.repeat(go_round, lambda: self.run(node.orelse))
+        self.repeat(node, go_round, lambda: self.run(node.orelse))
 
     def run_For(self, node):
         self.for_each(node.target, node.iter, lambda: self.run(node.body), lambda: self.run(node.orelse))

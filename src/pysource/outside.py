@@ -51,7 +51,7 @@ class OutsideTracer(Tracer):
     def _add_callback(self, function, name, bound):
         if (function, name) not in self._callbacks:
             self._callbacks.add((function, name))
-            self._add_check(function, None, name, self.routine(function, bound, is_entry=True))
+            self._add_check(function, None, name, self.entry_routine(function, bound))
 
     def add_gap(self, place, text):
         """What can't be followed is only listed for the class's own methods."""
@@ -93,6 +93,7 @@ class OutsideTracer(Tracer):
             for name, sibling in known.variables[0].scope.home.parent.definitions().items():
                 around.bind(name, callable_value(Closure(sibling, around)))
             bound = around.values | dict.fromkeys(function.parameters, UNKNOWN)
+        self.versions.start_again()
         walker = OutsideWalker(self, function, bound)
         walker.is_entry = True
         walker.hold(holding)

@@ -1,8 +1,6 @@
 """Follows an object through code that's outside its class, and on into the class's own methods."""
 import ast
 import copy
-from collections import defaultdict
-from dataclasses import replace
 
 from stet import Ingredient
 
@@ -13,14 +11,9 @@ from .values import SELF, UNKNOWN, Method, Owner
 
 # The code that runs inside one of the class's public methods has this among its variables.
 JUDGED = "is judged in its class"
-MAX_VERSIONS = 2
 
 
 class OutsideWalker(HoldingWalker):
-    def __init__(self, *arguments):
-        super().__init__(*arguments)
-        self.versions = {}  # of a closure that has too many, by a call's node, a variable and the closure's function
-
     def follows(self, function):
         return not function.is_property
 
@@ -39,24 +32,12 @@ class OutsideWalker(HoldingWalker):
                 each.id = "self" if self.locals.get(each.id) == SELF else {"self": "other"}.get(each.id, each.id)
         return node
 
-    def variables_for(self, node, function, bound, closure):
+    def variables_for(self, function, bound, closure):
         # A caller's closure is the caller's to answer for, wherever it's called.
         is_judged = JUDGED in (closure.scope if closure else self.locals).values
         if not function.is_private and bound.get(function.receiver) == SELF:
             is_judged |= self.tracer.own.is_method(function)
-        variables = super().variables_for(node, function, bound, closure)
-        variables |= {name: self.steadied(node, name, each) for name, each in variables.items() if each.callables}
-        return variables | ({JUDGED: UNKNOWN} if is_judged else {})
-
-    def steadied(self, node, name, value):
-        """A loop with `f = wrap(f)` makes a new version of one closure each time round, and would never be done."""
-        found = defaultdict(set)
-        for each in value.callables:
-            found[each.function].add(each)
-        for function, versions in found.items():
-            if len(versions) > MAX_VERSIONS:
-                found[function] = self.versions.setdefault((node, name, function), versions)
-        return replace(value, callables=frozenset().union(*found.values()))
+        return super().variables_for(function, bound, closure) | ({JUDGED: UNKNOWN} if is_judged else {})
 
     def attribute(self, node, base, name, is_read=True):
         """A variable that's only sometimes the object may still use one of its figures."""

@@ -14,6 +14,7 @@ from .syntax import definition_of, local_names, walk
 from .values import (
     TYPE, UNKNOWN, Closure, Constant, Method, Owner, Slot, Value, any_of, callable_value, constant_of, from_outside,
 )
+from .versions import Versions
 
 
 def _name_of(function, role):
@@ -31,6 +32,7 @@ class Tracer:
         self.new_label = itertools.count().__next__
         self.results = []  # what each routine returns
         self.left_behind = {}  # the parts that a closure's routine adds to the variables around it
+        self.versions = Versions()
         self.calls_in_progress = []  # pairs of a call's node and its function
         self.followed = {}  # the functions that have been walked, each with the positions of its routines
         self.helpers = {}  # the functions that each one calls, even in a branch that a constant rules out
@@ -86,7 +88,7 @@ class Tracer:
         things that are known about its arguments. `statements` are a part of its body to use instead."""
         statements = statements or function.node.body
         is_entry = is_entry and function.is_generator
-        key = function, tuple(bound.items()), tuple(statements), is_entry
+        key = function, tuple(bound.items()), tuple(statements), is_entry, self.versions.generation
         if key in self._positions:
             return self._positions[key]
 
@@ -111,6 +113,11 @@ class Tracer:
         last_line = stet.Place(function.module.file, function.node.end_lineno)
         self._routines[position] = stet.Routine(function.name, walker.place(function.node), last_line, walker.steps)
         return position
+
+    def entry_routine(self, function, bound):
+        """A callback is come upon in the middle of some other walk, but it's only walked once."""
+        with self.versions.settling(False):
+            return self.routine(function, bound, is_entry=True)
 
     def flag_of(self, figure):
         """Returns the figure's flag as an ingredient, which it's built on from now on."""
@@ -153,7 +160,7 @@ class Tracer:
     def _add_method(self, function, name, bound):
         if function not in self._methods:
             self._methods[function] = None
-            routine = self.routine(function, bound, is_entry=True)
+            routine = self.entry_routine(function, bound)
             usage = self.usages.of_code(self, function)
             self._methods[function] = stet.Method(name, routine, usage, function.is_constructor, False)
             self.add_callbacks(self.results[routine])

@@ -7,7 +7,7 @@ from dataclasses import dataclass, field, replace
 
 from . import library
 from .classes import Function
-from .syntax import names_in
+from .syntax import defaults_of
 
 
 @dataclass(frozen=True)
@@ -27,16 +27,22 @@ class Method:
 class Closure:
     """A lambda or a nested function, with the variables of the function around it."""
     function: Function
-    scope: "Locals"
+    scope: "Locals"  # or a MergedScope
     defaults: tuple = ()  # pairs of a parameter and the Value that it was given where it's written
 
     def captured(self):
-        used = set(names_in(self.function.node))
-        return {name: value for name, value in self.scope.values.items() if name in used}
+        return {name: value for name, value in self.scope.values.items() if name in self.function.names}
+
+    def default_functions(self):
+        """Returns the defaults that hold functions, by their parameters. Its scope keeps them, by their nodes."""
+        nodes = defaults_of(self.function.node)
+        values = self.scope.values if nodes else {}
+        return {name: values[node] for name, node in nodes.items() if node in values}
 
     def from_outside(self):
         """Returns its variables in a call that might come from anywhere."""
-        return self.captured() | dict.fromkeys(self.function.parameters, UNKNOWN) | dict(self.defaults)
+        given = dict(self.defaults) | self.default_functions()
+        return self.captured() | dict.fromkeys(self.function.parameters, UNKNOWN) | given
 
 
 @dataclass(frozen=True)
@@ -137,7 +143,8 @@ class Value:
 
 
 def _position(callee):
-    return callee.function.module.file, callee.function.node.lineno, callee.function.node.col_offset
+    node, rank = callee.function.node, callee.scope.rank if isinstance(callee, Closure) else 0
+    return callee.function.module.file, node.lineno, node.col_offset, rank
 
 
 UNKNOWN = Value()
@@ -218,7 +225,10 @@ def from_outside(function):
 
 
 class Locals:
+    _ranks = itertools.count()
+
     def __init__(self, values, shared):
+        self.rank = next(self._ranks)  # puts the versions of a closure in order
         self._shared = shared  # the names that other functions may assign to
         self.values = {}
         self._assignments = []
