@@ -73,5 +73,19 @@ check("unreadable", OTHER + unreadable, 0, "`any field` changes here")
 
 check("unreadable", OTHER + unreadable, 0, "`any field` changes here", "--outside")
 
+# Each of 200 modules takes all the names of 20 others, which take its names in turn.
+os.mkdir("circles")
+for n in range(200):
+    with open(f"circles/m{n}.py", "w") as file:
+        file.writelines(f"from .m{other % 200} import *\n" for other in range(n - 10, n + 11))
+        file.write(f"class D{n}(C):\n    def f(self, x): self.a = len(x)\n" if n else FIGURE)
+check("beside", "", 1, "199 methods forget", "circles")
+
+# A memo's argument comes down a long chain of callers.
+memo = "class C:\n    def _on(self, x):\n        if self._t is None: self._t = x * 2\n        return self._t\n"
+memo += "".join(f"    def _h{n}(self, x): return self._h{n + 1}(x + self.a{n})\n" for n in range(500))
+memo += "    def _h500(self, x): return self._on(x)\n    def total(self): return self._h0(1)\n"
+check("passed", memo + "    def f(self): self.a0 = 1\n", 1, "1 method forgets")
+
 check("choices", FIGURE + "    def f(self, x): return " + "1 if x else " * 400 + "1\n", 2, "nested too deeply")
 check("too_deep", FIGURE + "    def f(self): return " + "1 + " * 100_000 + "1\n", 2, "nested too deeply")

@@ -83,6 +83,14 @@ def _nearness(address, other):
     return len(os.path.commonprefix([address, other]))
 
 
+def _once(traced, key, work):
+    """What's still being traced gives None, which ends a circle of imports."""
+    if key not in traced:
+        traced[key] = None
+        traced[key] = work()
+    return traced[key]
+
+
 class Imports:
     """An address is the parts of the path of a module or a folder, with no `.py` or `__init__`."""
 
@@ -105,6 +113,7 @@ class Imports:
                     self._modules[path] = self._modules.get(path) or module
                 for end in range(1, len(path)):
                     self._modules.setdefault(path[:end], None)
+        self._names = {name for _, name in self._bindings}
         for address in sorted(filter(None, self._modules)):
             self._addresses[address[-1]].append(address)
 
@@ -135,20 +144,17 @@ class Imports:
                 return binding.order[1] >= above.order[1]
             return binding.is_alias() and (rank(binding)[0] < 0 or isinstance(binding.home, ast.ClassDef))
 
-        found = [*self._bindings.get((module, name), ()), *self._bindings.get((module, "*"), ())]
+        stars = self._bindings.get((module, "*"), ()) if name in self._names or name in self._addresses else ()
+        found = [*self._bindings.get((module, name), ()), *stars]
         return sorted((each for each in found if not is_hidden(each)), key=rank, reverse=True)
 
-    # In these, `traced` has what each Binding has given so far for a name. It's None for one that's still being
-    # traced, which ends a circle of imports.
+    # In these, `traced` has what each Binding, and each module's `*`, has given so far for a name.
 
     def _first_of(self, bindings, name, traced):
         """A branch that leads out of the files gives way to an earlier one that doesn't."""
         outside = None
         for binding in bindings:
-            if (binding, name) not in traced:
-                traced[binding, name] = None
-                traced[binding, name] = self._trace(binding, name, traced)
-            found = traced[binding, name]
+            found = _once(traced, (binding, name), lambda: self._trace(binding, name, traced))
             if found and (binding.is_sure or not isinstance(found, Dotted) or self._places_of(found)):
                 return found
             outside = outside or found
@@ -191,10 +197,10 @@ class Imports:
         for place in self._places_of(dotted)[:1]:
             if not (module := self._modules[place]):
                 return self._nearest_inside([place], name, dotted.importer)
-            if self._exported[module] is not None:
-                return self._attribute(dotted, name, traced) if name in self._exported[module] else None
-            if not name.startswith("_"):
-                return self._bound_in(module, module.tree, name, traced)
+            if self._exported[module] is not None and name in self._exported[module]:
+                return _once(traced, (module, name), lambda: self._attribute(dotted, name, traced))
+            if self._exported[module] is None and not name.startswith("_"):
+                return _once(traced, (module, name), lambda: self._bound_in(module, module.tree, name, traced))
         return None
 
     def _nearest_inside(self, places, name, importer):
