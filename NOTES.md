@@ -49,8 +49,8 @@ Paths
   `with self._editing():`, that manager's clearing only counts if it's in a `finally`.
 - A context manager that isn't the class's own isn't taken to catch anything, apart from `suppress`.
 - A function that's passed to unknown code, as to `map`, may be given the other arguments or their items.
-- Past three versions of one closure from one call in a method, the rest count as one, which may run any of
-  the functions that they wrap. So a wrapped function's clearing isn't then sure to run.
+- A closure that a function returns may or may not be what's called, so its clearing isn't sure to run. Past three
+  versions of one closure from one call in a method, the rest count as one, which may run all that they wrap.
 - A method or a closure is checked on its own, even if it's private, if it's kept as a callback or
   handed back to the caller. So is a closure that has a decorator, and that's never named again.
 

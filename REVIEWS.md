@@ -1,4 +1,5 @@
 # Reviews
+A bug is taken out once it's fixed, so the numbers have gaps.
 
 ## 2027-01-09, at 0539d26
 Tried with `stet build`:
