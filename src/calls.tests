@@ -340,3 +340,7 @@ test "a function that's only wrapped late in a loop still counts" {
     """
   expect forgets(method(body) + "def wrap(g): return lambda: g()\ndef run(g): g()") == "f: benefit"
 }
+
+test "the object is still itself after a cast" {
+  expect forgets(method("cast(Member, self).salary = x")) == "f: benefit"
+}

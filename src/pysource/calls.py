@@ -105,7 +105,9 @@ class Walker(LibraryWalker):
         if name not in library.PROMPT_CALLERS:
             self.hand_over(given)
         value = self.call_library(node, name, receiver, arguments, keywords, is_used)
-        return results.wrapped() if name == "map" else value.merge(answer)
+        if callee.callables:
+            value = value.merge(answer)
+        return results.wrapped() if name == "map" else value
 
     def function_given_something(self, node, arguments):
         """Returns the module's function that's called, if it's handed anything of the object's."""
