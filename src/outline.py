@@ -16,7 +16,7 @@ from stet import Outline, Place, Problem
 
 # Each method in a chain of calls takes about ten frames to follow. The work has
 # a thread of its own so that its stack is sure to hold them.
-RECURSION_LIMIT = 20_000
+RECURSION_LIMIT = 24_000
 STACK_BYTES = 256 << 20
 
 

@@ -22,8 +22,8 @@ check("wide", wide, 1, "100 remembered figures in 1 class: 500 methods forget")
 branches = "    def f(self, x):\n        self.a = x\n" + "        if x.next(): print(x)\n" * 5000
 check("branches", FIGURE + branches + "        del self.total\n", 0, "0 methods forget")
 
-chain = "".join(f"    def _h{n}(self): self._h{n + 1}()\n" for n in range(1000))
-check("chain", FIGURE + "    def f(self): self._h0()\n" + chain + "    def _h1000(self): self.a = 1\n", 1, "1 method forgets")
+chain = "".join(f"    def _h{n}(self): self._h{n + 1}()\n" for n in range(2500))
+check("chain", FIGURE + "    def f(self): self._h0()\n" + chain + "    def _h2500(self): self.a = 1\n", 1, "1 method forgets")
 
 cases = "    def f(self, x):\n        if x == 0: pass\n" + "".join(f"        elif x == {n}: self.b = 1\n" for n in range(1, 1000))
 check("cases", FIGURE + cases + "        else: self.a = 1\n", 1, "1 method forgets")

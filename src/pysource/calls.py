@@ -188,7 +188,10 @@ class Walker(LibraryWalker):
         if function.is_context_manager and self.entering and self.entering[0] is node and not is_repeated:
             result = self.write_out_manager(node, function, bound)
         else:
-            routine = self.tracer.versions.settled(lambda: self.tracer.routine(function, bound))
+            if self.tracer.versions.is_settling:
+                routine = self.tracer.routine(function, bound)
+            else:
+                routine = self.tracer.versions.settled(lambda: self.tracer.routine(function, bound))
             step, result = Step.call(self.place(node), routine), self.tracer.results[routine]
             self.tracer.note_input(node, routine, step)
             is_deferred = function.is_generator or (function.is_async and node is not self.awaited)

@@ -48,7 +48,7 @@ class Versions:
     def __init__(self):
         # This goes up when a merged closure that's been followed may do more, which outdates the routines so far.
         self.generation = 0
-        self._is_settling = False
+        self.is_settling = False
         self._added_to = set()  # the MergedScopes that may have grown
         self._exact, self._merged = defaultdict(list), {}
 
@@ -73,8 +73,6 @@ class Versions:
     def settled(self, follow_call):
         """Follows a method's call until no merged closure has grown since it was run. Starting again as soon as one
         grew would take far longer, so the calls inside it are just followed once each time."""
-        if self._is_settling:
-            return follow_call()
         with self.settling(True):
             before = None
             while before != self.generation:
@@ -88,8 +86,8 @@ class Versions:
 
     @contextmanager
     def settling(self, is_settling):
-        outer, self._is_settling = self._is_settling, is_settling
+        outer, self.is_settling = self.is_settling, is_settling
         try:
             yield
         finally:
-            self._is_settling = outer
+            self.is_settling = outer
