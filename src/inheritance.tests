@@ -90,6 +90,13 @@ test "a class from elsewhere isn't taken for one of the same name in the files" 
   expect imported_by(lines, [("other/__init__.py", ""), ("plan/api.py", api)]) == ""
 }
 
+test "import * goes by __all__ only if that's all written out" {
+  names =
+    each("['Plan'] + more", "[]\n__all__ += ['Member']", "[]\ndef add(f): __all__.append(f.name)")
+  api = "from .member import Member\n__all__ = {names}"
+  expect imported_by("from .api import *", [("plan/api.py", api[..])]) == "promote: benefit"
+}
+
 test "a base may be named inside the function that makes the class" {
   code = """
     def make():

@@ -6,7 +6,7 @@ from collections import defaultdict
 from typing import NamedTuple
 
 from .classes import Class
-from .syntax import FUNCTIONS, dotted_names, last_name, own_statements, pairs_of
+from .syntax import FUNCTIONS, dotted_names, last_name, own_statements, pairs_of, statements_in
 
 
 class Dotted(NamedTuple):
@@ -69,7 +69,7 @@ def _given_by(node, module):
 def _exported_by(module):
     """Returns the names in its __all__, or None unless they're all written out."""
     lists = []
-    for node in own_statements(module.body):
+    for node in statements_in(module.body):
         match node:
             case ast.Assign(targets=[target]) | ast.AnnAssign(target=target) | ast.AugAssign(target=target):
                 lists += [getattr(node.value, "elts", [node])] if last_name(target) == "__all__" else []
