@@ -4,28 +4,24 @@
 None.
 
 ## Rules that must always hold
-1. A change makes every figure that's built on it stale, however indirectly.
-2. A method passes only if no path through it leaves a stale figure behind, or uses one, apart from
-   what a `stale-ok:` mark accepts.
-3. A clearing before the change counts only if the figure isn't recalculated in between.
-4. Changing a list or a dictionary in place, as by appending, counts as changing it.
-5. Taking out all the clearings that are called unnecessary for a method never leaves a figure stale,
-   within the limits that README.md gives.
-6. The code that's checked is never run or changed, and a file that can't be read never passes.
-7. No clearing of a figure is called unnecessary for a method that may change it, going by names. Nor
-   is one in a method that's called on another object by any function that may change it.
-8. A method that may change a figure, and never clears it, is always mentioned in the report, however
-   many guesses there are.
-9. Guesses from names never alter the tables, the paths that forget or the exit code.
-10. With `--outside`, a function passes only if, on every path, its changes to a known name's object leave
-    no figure stale and none is used stale, apart from what a mark accepts. Changes to other objects
-    are mentioned.
-11. Deleting the clearings that such a report calls unnecessary never makes one of those functions forget.
-12. Without `--outside`, no such function is checked or mentioned, and no time goes on it.
-13. A mark excuses only the figures that it names, and only for the changes on its own line.
-14. Without marks, every report is what it was before there were any, and no slower.
-15. A subclass gets the same findings however its base is imported, and wherever the command is run.
-16. A short file gets its report promptly, however often its functions wrap one another. What a wrapped
+1. A change makes every figure that's built on it stale, however indirectly. Changing a list or a dictionary
+   in place, as by appending, counts as changing it.
+2. A method passes only if no path through it leaves a stale figure behind, or uses one, apart from what a
+   `stale-ok:` mark accepts. So a clearing before the change counts only if the figure isn't recalculated in
+   between. With `--outside`, the same goes for a function's changes to a known name's object.
+3. A mark excuses only the figures that it names, and only for the changes on its own line.
+4. Taking out all the clearings that are called unnecessary for a method never leaves a figure stale, within
+   the limits that README.md gives. With `--outside`, it never makes a function that's checked forget.
+5. No clearing of a figure is called unnecessary for a method that may change it, going by names. Nor is one
+   in a method that's called on another object by any function that may change it.
+6. A method that may change a figure, and never clears it, is always mentioned in the report, however many
+   guesses there are.
+7. Guesses from names never alter the tables, the paths that forget or the exit code.
+8. With `--outside`, a change to an object that has no known name is mentioned. Without it, no outside code is
+   checked or mentioned, and no time goes on it.
+9. The code that's checked is never run or changed, and a file that can't be read never passes.
+10. A subclass gets the same findings however its base is imported, and wherever the command is run.
+11. A short file gets its report promptly, however often its functions wrap one another. What a wrapped
     function reads or changes still counts.
 
 ## Other rules
@@ -161,7 +157,7 @@ With `--outside`
 - A context manager's clearing doesn't count if the name is assigned inside its `with`.
 - A check needs a listed line if it would forget without it, if it forgets or accepts that figure anyway, or if
   it gives the object or an ingredient to unknown code. It's named without its class in "keep the line".
-- Rules 7 and 8 are about the class's own methods. No guesses are made for these checks.
+- Rules 5 and 6 are about the class's own methods. No guesses are made for these checks.
 - An unchecked change may be in place, or made by a function, a static or class method, or a method of `self`
   that's given the field.
   `x.plan.rate = 1` changes `plan` too. A computed name is listed as `any field`, unless it's only removed.
