@@ -1,4 +1,5 @@
 // What happens as a known name is assigned, with --outside.
+import ./command { run, with_reset }
 import ./samples { after_member, changes, forgets, indent, member, paths }
 
 // The body starts on line 13, and m is annotated.
@@ -143,4 +144,122 @@ test "a figure may be used through a name that only sometimes holds the same obj
 test "a closure that's kept before the name holds anything is still checked" {
   expect faults("m = None\ntimer(lambda: m.periods.pop())\nm = x")
     == "lambda in f(m): years, benefit"
+}
+
+test "clearing one name does nothing for another" {
+  code = """
+
+
+    def transfer(source: Member, target: Member, period):
+        target.periods.append(period)
+        source.periods.remove(period)
+        source.reset()
+    """
+  ran = run(["--outside", "member.py"], [("member.py", with_reset + code)])
+  expect ran.exit_code == 1
+  expect ran.output == """
+    Member (member.py:4)
+
+      Figure   Kept by           Built on       And through those
+      years    @cached_property  periods
+      benefit  @cached_property  salary, years  periods
+
+      Method            Changes  At       Must clear      Forgets
+      transfer(source)  periods  line 24  years, benefit  -
+      transfer(target)  periods  line 23  years, benefit  years, benefit
+
+      Paths that forget
+        transfer(target) leaves years, benefit stale:
+          line 23  changes periods
+          line 25  transfer(target) returns
+
+    2 remembered figures in 1 class: 1 method forgets, 0 clearings are unnecessary.
+
+    """
+}
+
+test "a new object is judged as if its constructor went on" {
+  code = """
+
+
+    def hire(salary, period):
+        m = Member(salary)
+        m.periods.append(period)
+        return m
+
+
+    def quote(salary, rise):
+        m = Member(salary)
+        before = m.benefit
+        m.salary += rise
+        return m.benefit - before
+    """
+  ran = run(["--outside", "member.py"], [("member.py", with_reset + code)])
+  expect ran.exit_code == 1
+  expect ran.output == """
+    Member (member.py:4)
+
+      Figure   Kept by           Built on       And through those
+      years    @cached_property  periods
+      benefit  @cached_property  salary, years  periods
+
+      Method    Changes  At       Must clear  Forgets
+      quote(m)  salary   line 31  benefit     benefit
+
+      Paths that forget
+        quote(m) uses the stale benefit:
+          line 30  recalculates benefit
+          line 31  changes salary
+          line 32  uses benefit
+
+    2 remembered figures in 1 class: 1 method forgets, 0 clearings are unnecessary.
+
+    """
+}
+
+test "clearing in a second loop doesn't count, and a private method is left to its caller" {
+  code = """
+
+
+    class Importer:
+        def __init__(self, members: list[Member]):
+            self.members = members
+
+        def run(self, rise):
+            for m in self.members:
+                m.salary += rise
+            for m in self.members:
+                m.reset()
+
+        def credit(self, by_id: dict[int, Member], rows):
+            for key, period in rows:
+                m = by_id[key]
+                self._store(m, period)
+                m.reset()
+
+        def _store(self, member: Member, period):
+            member.periods.append(period)
+    """
+  ran = run(["member.py", "--outside"], [("member.py", with_reset + code)])
+  expect ran.exit_code == 1
+  expect ran.output == """
+    Member (member.py:4)
+
+      Figure   Kept by           Built on       And through those
+      years    @cached_property  periods
+      benefit  @cached_property  salary, years  periods
+
+      Method              Changes  At       Must clear      Forgets
+      Importer.run(m)     salary   line 28  benefit         benefit
+      Importer.credit(m)  periods  line 39  years, benefit  -
+
+      Paths that forget
+        Importer.run(m) leaves benefit stale:
+          line 27  takes an item from `self.members`
+          line 28  changes salary
+          line 27  lets go of `m`
+
+    2 remembered figures in 1 class: 1 method forgets, 0 clearings are unnecessary.
+
+    """
 }

@@ -1,3 +1,4 @@
+import ./command { run }
 import ./samples { built_on, forgets, forgets_in, gaps, member, printed }
 
 test "an inherited method forgets the figure that a subclass adds" {
@@ -248,4 +249,146 @@ test "a property's function may be in another file" {
   rules = "def end_of(m): return m.left\ndef set_end(m, day): m.left = day"
   expect forgets_in([("member.py", code[..]), ("rules.py", rules)])
     == "end (setter): years, benefit"
+}
+
+const member_module = """
+  from functools import cached_property
+
+
+  class Member:
+      @cached_property
+      def benefit(self):
+          return self.salary / 60
+  """
+
+test "a subclass is checked when its base is passed on by other modules" {
+  clerk = """
+    from ..api import Member
+
+    Base = Member
+
+
+    class Clerk(Base):
+        def demote(self):
+            self.salary -= 1
+    """
+  officer = """
+    from .. import Member
+
+
+    class Officer(Member):
+        def promote(self):
+            self.salary *= 2
+    """
+  ran = run(
+    ["pension"],
+    [
+      ("pension/__init__.py", "from .member import Member"),
+      ("pension/member.py", member_module),
+      ("pension/api.py", "from .member import *"),
+      ("pension/staff/__init__.py", ""),
+      ("pension/staff/clerk.py", clerk),
+      ("pension/staff/officer.py", officer),
+    ],
+  )
+  expect ran.exit_code == 1
+  expect ran.output == """
+    Member (pension/member.py:4)
+
+      Figure   Kept by           Built on  And through those
+      benefit  @cached_property  salary
+
+      No method changes an ingredient.
+
+    Clerk (pension/staff/clerk.py:6)
+
+      Figure   Kept by           Built on  And through those
+      benefit  @cached_property  salary
+
+      Method  Changes  At      Must clear  Forgets
+      demote  salary   line 8  benefit     benefit
+
+      Paths that forget
+        demote leaves benefit stale:
+          line 8  changes salary
+          line 8  demote returns
+
+    Officer (pension/staff/officer.py:4)
+
+      Figure   Kept by           Built on  And through those
+      benefit  @cached_property  salary
+
+      Method   Changes  At      Must clear  Forgets
+      promote  salary   line 6  benefit     benefit
+
+      Paths that forget
+        promote leaves benefit stale:
+          line 6  changes salary
+          line 6  promote returns
+
+    3 remembered figures in 3 classes: 2 methods forget, 0 clearings are unnecessary.
+
+    """
+}
+
+test "a package may be checked from inside its own folder" {
+  officer = """
+    from . import Member
+
+
+    class Officer(Member):
+        def promote(self):
+            self.salary *= 2
+    """
+  service = """
+    from . import Member
+
+
+    def correct(member: Member, amount):
+        member.salary = amount
+    """
+  ran = run(
+    ["--outside", "."],
+    [
+      ("__init__.py", "from .member import Member"),
+      ("member.py", member_module),
+      ("officer.py", officer),
+      ("service.py", service),
+    ],
+  )
+  expect ran.exit_code == 1
+  expect ran.output == """
+    Member (member.py:4)
+
+      Figure   Kept by           Built on  And through those
+      benefit  @cached_property  salary
+
+      Method           Changes  At            Must clear  Forgets
+      correct(member)  salary   service.py:5  benefit     benefit
+
+      Paths that forget
+        correct(member) leaves benefit stale:
+          service.py:5  changes salary
+          service.py:5  correct(member) returns
+
+    Officer (officer.py:4)
+
+      Figure   Kept by           Built on  And through those
+      benefit  @cached_property  salary
+
+      Method           Changes  At            Must clear  Forgets
+      promote          salary   line 6        benefit     benefit
+      correct(member)  salary   service.py:5  benefit     benefit
+
+      Paths that forget
+        promote leaves benefit stale:
+          line 6  changes salary
+          line 6  promote returns
+        correct(member) leaves benefit stale:
+          service.py:5  changes salary
+          service.py:5  correct(member) returns
+
+    2 remembered figures in 2 classes: 3 methods forget, 0 clearings are unnecessary.
+
+    """
 }

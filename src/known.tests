@@ -1,4 +1,5 @@
 // Which names are known to hold an object, and so are checked with --outside.
+import ./command { run, with_reset }
 import ./samples { after_member, changes, forgets, forgets_in, indent, member }
 
 // The function changes the salary of whatever its parameter is.
@@ -189,4 +190,96 @@ test "an annotated field of self is known, and so is what its methods return" {
 test "a starred parameter's items are known" {
   code = "def f(*a: Member, **b: Member):\n    for m in {each("a", "b.values()")}: m.salary = 1"
   expect forgets(after_member(code), outside: true) == "f(m): benefit"
+}
+
+test "functions in another file are checked, through quotes and imports" {
+  code = """
+    from typing import Optional
+    from member import Member as Person
+
+
+    def correct(member: Person, amount, is_final):
+        member.salary = amount
+        if is_final:
+            return
+        member.reset()
+
+
+    def credit(member: Optional["Person"], period):
+        member.periods.append(period)
+        member.reset()
+    """
+  ran = run(["--outside", "member.py", "fix.py"], [("member.py", with_reset), ("fix.py", code)])
+  expect ran.exit_code == 1
+  expect ran.output == """
+    Member (member.py:4)
+
+      Figure   Kept by           Built on       And through those
+      years    @cached_property  periods
+      benefit  @cached_property  salary, years  periods
+
+      Method           Changes  At         Must clear      Forgets
+      correct(member)  salary   fix.py:6   benefit         benefit
+      credit(member)   periods  fix.py:13  years, benefit  -
+
+      Paths that forget
+        correct(member) leaves benefit stale:
+          fix.py:6  changes salary
+          fix.py:7  `is_final` is true
+          fix.py:8  correct(member) returns
+
+    2 remembered figures in 1 class: 1 method forgets, 0 clearings are unnecessary.
+
+    """
+}
+
+test "a function's result is checked under each subclass" {
+  code = """
+
+
+    class Officer(Member):
+        @cached_property
+        def bonus(self):
+            return self.salary / 10
+
+
+    def find(key) -> Member | None:
+        return STAFF.get(key)
+
+
+    def correct(key, amount):
+        member = find(key)
+        member.salary = amount
+        member.reset()
+    """
+  ran = run(["--outside", "member.py"], [("member.py", with_reset + code)])
+  expect ran.exit_code == 1
+  expect ran.output == """
+    Member (member.py:4)
+
+      Figure   Kept by           Built on       And through those
+      years    @cached_property  periods
+      benefit  @cached_property  salary, years  periods
+
+      Method           Changes  At       Must clear  Forgets
+      correct(member)  salary   line 34  benefit     -
+
+    Officer (member.py:22)
+
+      Figure   Kept by           Built on       And through those
+      years    @cached_property  periods
+      benefit  @cached_property  salary, years  periods
+      bonus    @cached_property  salary
+
+      Method           Changes  At       Must clear      Forgets
+      correct(member)  salary   line 34  benefit, bonus  bonus
+
+      Paths that forget
+        correct(member) leaves bonus stale:
+          line 34  changes salary
+          line 35  correct(member) returns
+
+    5 remembered figures in 2 classes: 1 method forgets, 0 clearings are unnecessary.
+
+    """
 }

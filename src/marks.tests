@@ -1,4 +1,5 @@
 // These tests are of the `stale-ok:` comments that accept a finding.
+import ./command { pension_member, run }
 import ./outline { Python, Source }
 import ./samples { forgets, indent, member, method, printed, unnecessary }
 
@@ -170,4 +171,255 @@ test "outside code keeps a line for a figure that it accepts" {
     + "def fix(m: Member, x):\n    m.salary = x  # stale-ok: benefit\n    if x: drop(m)"
   expect forgets(code, true) == ""
   expect unnecessary(code, true) == ["rename: 7 benefit, unaffected, for fix(m)"]
+}
+
+// The start of each whole report on `pension_member`.
+const figure_table = """
+  Member (member.py:4)
+
+    Figure   Kept by           Built on       And through those
+    years    @cached_property  periods
+    benefit  @cached_property  salary, years  periods
+
+  """
+
+test "a mark accepts a figure, and the run passes" {
+  code = """
+    {pension_member}
+        def record_late_pay(self, amount):
+            self.salary = amount  # stale-ok: benefit (frozen at retirement)
+    """
+  ran = run(["member.py"], [("member.py", code)])
+  expect ran.exit_code == 0
+  expect ran.output == """
+    {figure_table}
+      Method           Changes  At       Must clear  Forgets
+      record_late_pay  salary   line 18  benefit     benefit (accepted)
+
+    2 remembered figures in 1 class: 0 methods forget, 0 clearings are unnecessary.
+    1 line is accepted.
+
+    """
+}
+
+test "a mark only accepts the figures that it names" {
+  code = """
+    {pension_member}
+        def add(self, period):
+            self.periods.append(period)  # stale-ok: years
+
+        def drop(self):
+            self.periods.pop()  # noqa: B909  # stale-ok:benefit ,years until the yearly run
+    """
+  ran = run(["member.py"], [("member.py", code)])
+  expect ran.exit_code == 1
+  expect ran.output == """
+    {figure_table}
+      Method  Changes  At       Must clear      Forgets
+      add     periods  line 18  years, benefit  years (accepted), benefit
+      drop    periods  line 21  years, benefit  years (accepted), benefit (accepted)
+
+      Paths that forget
+        add leaves benefit stale:
+          line 18  changes periods
+          line 18  add returns
+
+    2 remembered figures in 1 class: 1 method forgets, 0 clearings are unnecessary.
+    2 lines are accepted.
+
+    """
+}
+
+test "a mark only accepts the changes on its own line" {
+  code = """
+    {pension_member}
+        def correct(self, amount, bonus):
+            self.salary = amount  # stale-ok: benefit
+            if bonus:
+                self.salary += bonus
+    """
+  ran = run(["member.py"], [("member.py", code)])
+  expect ran.exit_code == 1
+  expect ran.output == """
+    {figure_table}
+      Method   Changes  At       Must clear  Forgets
+      correct  salary   line 18  benefit     benefit (accepted)
+      correct  salary   line 20  benefit     benefit
+
+      Paths that forget
+        correct leaves benefit stale:
+          line 20  changes salary
+          line 20  correct returns
+
+    2 remembered figures in 1 class: 1 method forgets, 0 clearings are unnecessary.
+    1 line is accepted.
+
+    """
+}
+
+test "a mark that's quoted, misplaced, misspelt or empty does nothing" {
+  code = """
+    {pension_member}
+        def quoted(self, pay):
+            self.salary = pay["# stale-ok: benefit"]
+
+        def above(self, amount):  # stale-ok: benefit
+            # stale-ok: benefit
+            self.salary = amount
+
+        def misspelt(self, amount):
+            self.salary = amount  # stale-ok: benefits
+
+        def bare(self, amount):
+            self.salary = amount  # stale-ok:
+
+        def other(self, amount):
+            self.salary = amount  # stale-ok: years (not benefit)
+    """
+  ran = run(["member.py"], [("member.py", code)])
+  expect ran.exit_code == 1
+  expect ran.output == """
+    {figure_table}
+      Method    Changes  At       Must clear  Forgets
+      quoted    salary   line 18  benefit     benefit
+      above     salary   line 22  benefit     benefit
+      misspelt  salary   line 25  benefit     benefit
+      bare      salary   line 28  benefit     benefit
+      other     salary   line 31  benefit     benefit
+
+      Paths that forget
+        quoted leaves benefit stale:
+          line 18  changes salary
+          line 18  quoted returns
+        above leaves benefit stale:
+          line 22  changes salary
+          line 22  above returns
+        misspelt leaves benefit stale:
+          line 25  changes salary
+          line 25  misspelt returns
+        bare leaves benefit stale:
+          line 28  changes salary
+          line 28  bare returns
+        other leaves benefit stale:
+          line 31  changes salary
+          line 31  other returns
+
+    2 remembered figures in 1 class: 5 methods forget, 0 clearings are unnecessary.
+
+    """
+}
+
+test "a helper's mark holds in every class, and its line counts once" {
+  code = """
+    {pension_member}
+        def _store(self, amount):
+            self.salary = amount  # stale-ok: benefit
+
+        def correct(self, amount):
+            self._store(amount)
+
+
+    class Officer(Member):
+        @cached_property
+        def tax(self):
+            return self.salary // 5
+    """
+  ran = run(["member.py"], [("member.py", code)])
+  expect ran.exit_code == 1
+  expect ran.output == """
+    {figure_table}
+      Method   Changes  At       Must clear  Forgets
+      correct  salary   line 18  benefit     benefit (accepted)
+
+    Officer (member.py:24)
+
+      Figure   Kept by           Built on       And through those
+      years    @cached_property  periods
+      benefit  @cached_property  salary, years  periods
+      tax      @cached_property  salary
+
+      Method   Changes  At       Must clear    Forgets
+      correct  salary   line 18  benefit, tax  benefit (accepted), tax
+
+      Paths that forget
+        correct leaves tax stale:
+          line 21  calls _store
+          line 18    changes salary
+          line 18    _store returns
+          line 21  correct returns
+
+    5 remembered figures in 2 classes: 1 method forgets, 0 clearings are unnecessary.
+    1 line is accepted.
+
+    """
+}
+
+test "a mark goes on the line that the table gives" {
+  code = """
+    {pension_member}
+        def promote(self, amount, bonus):
+            self.salary = (  # stale-ok: benefit
+                amount + bonus
+            )
+            return self.benefit
+
+        def demote(self, amount, cut):
+            self.salary = (
+                amount - cut
+            )  # stale-ok: benefit
+            return self.benefit
+    """
+  ran = run(["member.py"], [("member.py", code)])
+  expect ran.exit_code == 1
+  expect ran.output == """
+    {figure_table}
+      Method   Changes  At       Must clear  Forgets
+      promote  salary   line 18  benefit     benefit (accepted)
+      demote   salary   line 24  benefit     benefit
+
+      Paths that forget
+        demote uses the stale benefit:
+          line 24  changes salary
+          line 27  uses benefit
+
+    2 remembered figures in 1 class: 1 method forgets, 0 clearings are unnecessary.
+    1 line is accepted.
+
+    """
+}
+
+test "marks hold with --outside, and don't alter what isn't followed" {
+  code = """
+    from member import Member
+
+
+    def index_pay(members: list[Member], rate):
+        for m in members:
+            m.salary *= rate  # stale-ok: benefit
+
+
+    def swap(a: Member, b: Member):
+        a.salary, b.salary = b.salary, a.salary  # stale-ok: benefit
+
+
+    def patch(row, amount):
+        row.salary = amount  # stale-ok: benefit
+    """
+  ran = run(["--outside", "member.py", "fix.py"], [("member.py", pension_member), ("fix.py", code)])
+  expect ran.exit_code == 0
+  expect ran.output == """
+    {figure_table}
+      Method        Changes  At         Must clear  Forgets
+      index_pay(m)  salary   fix.py:6   benefit     benefit (accepted)
+      swap(a)       salary   fix.py:10  benefit     benefit (accepted)
+      swap(b)       salary   fix.py:10  benefit     benefit (accepted)
+
+      Not followed
+        fix.py:14  `salary` changes here, on an object that isn't checked
+
+    2 remembered figures in 1 class: 0 methods forget, 0 clearings are unnecessary.
+    2 lines are accepted.
+    1 thing wasn't followed.
+
+    """
 }

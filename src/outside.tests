@@ -1,4 +1,5 @@
 // How a function with a known name is checked, with --outside.
+import ./command { run, with_reset }
 import ./samples { after_member, changes, forgets, gaps, indent, member, unnecessary }
 
 fn faults(code: Str) -> Text { forgets(after_member(code), outside: true) }
@@ -164,4 +165,98 @@ test "a loop may wrap a closure again and again" {
   wrapping = "def wrap(g): return lambda: g()\n"
   body = "g = lambda: m.periods.append(1)\nfor _ in x: g = wrap(g)\ng()"
   expect faults(wrapping + function(body)).contains("f(m): years, benefit")
+}
+
+test "without the option, a function that forgets isn't mentioned" {
+  code = with_reset + "def correct(member: Member): member.salary = 1"
+  plain = run(["member.py"], [("member.py", code)])
+  expect plain.exit_code == 0 and not plain.output.contains("correct")
+  expect run(["member.py", "--outside"], [("member.py", code)]).exit_code == 1
+}
+
+test "a public method's change is judged there, and its clearings count for the caller" {
+  code = """
+
+        def set_salary(self, amount):
+            self.salary = amount
+
+        def add(self, period):
+            self.periods.append(period)
+            self.reset()
+
+
+    def promote(member: Member, amount):
+        member.set_salary(amount)
+
+
+    def rehire(member: Member, amount, period):
+        member.salary = amount
+        member.add(period)
+    """
+  ran = run(["--outside", "member.py"], [("member.py", with_reset + code)])
+  expect ran.exit_code == 1
+  expect ran.output == """
+    Member (member.py:4)
+
+      Figure   Kept by           Built on       And through those
+      years    @cached_property  periods
+      benefit  @cached_property  salary, years  periods
+
+      Method          Changes  At       Must clear      Forgets
+      set_salary      salary   line 22  benefit         benefit
+      add             periods  line 25  years, benefit  -
+      rehire(member)  salary   line 34  benefit         -
+
+      Paths that forget
+        set_salary leaves benefit stale:
+          line 22  changes salary
+          line 22  set_salary returns
+
+    2 remembered figures in 1 class: 1 method forgets, 0 clearings are unnecessary.
+
+    """
+}
+
+test "a function that's nested too deeply fails the run, and the others are still checked" {
+  deep = "def deep(m, x): return {"m.salary if x else ".repeat(400)}1\n"
+  callers = "def f(m: Member): deep(m, 1)\ndef g(m: Member): m.salary = 1\n"
+  ran = run(["member.py", "--outside"], [("member.py", with_reset + deep + callers)])
+  expect ran.exit_code == 2 and ran.output.contains("g(m) leaves benefit stale")
+  expect ran.errors == ["figures: member.py:21: the code is nested too deeply"]
+}
+
+test "a line that a function needs is to be kept for it" {
+  code = """
+
+        def rename(self, name):
+            self.name = name
+            drop_benefit(self)
+
+
+    def drop_benefit(member):
+        member.__dict__.pop("benefit", None)
+
+
+    def correct(member: Member, amount):
+        member.salary = amount
+        drop_benefit(member)
+    """
+  ran = run(["--outside", "member.py"], [("member.py", with_reset + code)])
+  expect ran.exit_code == 0
+  expect ran.output == """
+    Member (member.py:4)
+
+      Figure   Kept by           Built on       And through those
+      years    @cached_property  periods
+      benefit  @cached_property  salary, years  periods
+
+      Method           Changes  At       Must clear  Forgets
+      correct(member)  salary   line 31  benefit     -
+
+      Unnecessary clearings
+        line 27  rename clears benefit through drop_benefit, but changes nothing that it's built on (keep the line for correct(member))
+
+    2 remembered figures in 1 class: 0 methods forget, 1 clearing is unnecessary.
+
+    """
 }

@@ -1,4 +1,5 @@
 // The changes that --outside only mentions, since it doesn't know whose they are.
+import ./command { run, with_reset }
 import ./samples { after_member, gaps, indent, member }
 
 // Lists them as in "12 salary".
@@ -115,4 +116,51 @@ test "they don't count toward a figure's 20 guesses" {
 test "a change to an object that a known name has let go of is mentioned" {
   code = "def f(m: Member, x):\n    last = m\n    m = x\n    last.salary = 1"
   expect mentioned(after_member(code)) == ["14 salary"]
+}
+
+test "a change to an object that isn't checked is mentioned" {
+  code = """
+
+
+    class Advert:
+        def __init__(self, salary):
+            self.salary = salary
+
+
+    def repost(advert: Advert, amount):
+        advert.salary = amount
+
+
+    def correct(member, amount):
+        member.salary = amount
+        member.name = "corrected"
+
+
+    def credit(by_id: dict[int, Member], key, period):
+        by_id[key].periods.append(period)
+
+
+    first = Member(100)
+    first.salary = 200
+    """
+  ran = run(["--outside", "member.py"], [("member.py", with_reset + code)])
+  expect ran.exit_code == 0
+  expect ran.output == """
+    Member (member.py:4)
+
+      Figure   Kept by           Built on       And through those
+      years    @cached_property  periods
+      benefit  @cached_property  salary, years  periods
+
+      No method changes an ingredient.
+
+      Not followed
+        line 32  `salary` changes here, on an object that isn't checked
+        line 37  `periods` changes here, on an object that isn't checked
+        line 41  `salary` changes here, on an object that isn't checked
+
+    2 remembered figures in 1 class: 0 methods forget, 0 clearings are unnecessary.
+    3 things weren't followed.
+
+    """
 }
