@@ -1,4 +1,5 @@
 // What counts as clearing a figure, and the paths that get past a clearing.
+import ./command { run }
 import ./samples { forgets, member, method }
 
 const clear = "self.__dict__.pop('benefit', None)"
@@ -158,4 +159,67 @@ test "a calculation may rearrange its own ingredients, but not another figure's"
     "@cached_property\ndef first(self):\n    self.periods.sort()\n    return self.periods[0]"
   )
   expect forgets(code) == "first: years, benefit"
+}
+
+test "a raise or a caught exception may skip a clearing, but not one in a finally" {
+  code = """
+    from functools import cached_property
+
+
+    class Member:
+        def __init__(self):
+            self.salary = 60
+
+        @cached_property
+        def benefit(self):
+            return self.salary / 60
+
+        def correct(self, salary):
+            self.salary = salary
+            if salary < 0:
+                raise ValueError(salary)
+            self.__dict__.pop("benefit", None)
+
+        def load(self, salary, day):
+            try:
+                self.salary = salary
+                self.day = int(day)
+                self.__dict__.pop("benefit", None)
+            except ValueError:
+                self.day = None
+
+        def restore(self, salary, day):
+            try:
+                self.salary = salary
+                self.day = int(day)
+            finally:
+                self.__dict__.pop("benefit", None)
+    """
+  ran = run(["member.py"], [("member.py", code)])
+  expect ran.exit_code == 1
+  expect ran.output == """
+    Member (member.py:4)
+
+      Figure   Kept by           Built on  And through those
+      benefit  @cached_property  salary
+
+      Method   Changes  At       Must clear  Forgets
+      correct  salary   line 13  benefit     benefit
+      load     salary   line 20  benefit     benefit
+      restore  salary   line 28  benefit     -
+
+      Paths that forget
+        correct leaves benefit stale:
+          line 13  changes salary
+          line 14  `salary < 0` is true
+          line 15  raises ValueError
+        load leaves benefit stale:
+          line 20  changes salary
+          line 21  `int(day)` raises an exception
+          line 23  catches it
+          line 24  load returns
+
+    1 remembered figure in 1 class: 2 methods forget, 0 clearings are unnecessary.
+
+    """
 }

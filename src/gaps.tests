@@ -1,4 +1,5 @@
 // Other objects, and what the report says that it couldn't follow.
+import ./command { run }
 import ./samples { built_on, forgets, gaps, indent, member, method, unnecessary }
 
 const history = """
@@ -171,4 +172,54 @@ test "a change through a variable that may be the object is reported, or at leas
   expect gaps(method(change))
     == ["8 `m.salary` may change salary", "8 `salary` changes here, and benefit may be built on it"]
   expect unnecessary(method("{change}\nself.name = x\ndel self.benefit")) == []
+}
+
+test "unknown code is listed, and an unknown getter builds a figure on every field" {
+  code = """
+    from functools import cached_property
+
+    import actuary
+    from records import Record, audited
+
+
+    class Member(Record):
+        years = property(actuary.years_of)
+
+        @cached_property
+        def benefit(self):
+            return self.years * self.salary
+
+        @audited
+        def promote(self, salary):
+            self.salary = salary
+            self.__dict__.pop("benefit", None)
+
+        def rename(self, name):
+            self.name = name
+    """
+  ran = run(["member.py"], [("member.py", code)])
+  expect ran.exit_code == 1
+  expect ran.output == """
+    Member (member.py:7)
+
+      Figure   Kept by           Built on           And through those
+      benefit  @cached_property  any field, salary
+
+      Method   Changes  At       Must clear  Forgets
+      promote  salary   line 16  benefit     -
+      rename   name     line 20  benefit     benefit
+
+      Paths that forget
+        rename leaves benefit stale:
+          line 20  changes name
+          line 20  rename returns
+
+      Not followed
+        line 7   the base class `Record` isn't in these files
+        line 15  what @audited adds to promote isn't known
+
+    1 remembered figure in 1 class: 1 method forgets, 0 clearings are unnecessary.
+    2 things weren't followed.
+
+    """
 }

@@ -81,3 +81,38 @@ test "a run with nothing to check doesn't pass" {
 }
 
 test "the code isn't run" { expect run(["exits.py"]).exit_code == 0 }
+
+test "a file that can't be parsed is left out of the report on its folder" {
+  broken = """
+    class Plan:
+        def amend(self)
+            pass
+    """
+  class_code = """
+    from functools import cached_property
+
+
+    class Member:
+        @cached_property
+        def benefit(self):
+            return self.salary / 60
+
+        def promote(self, salary):
+            self.salary = salary
+            del self.benefit
+    """
+  ran = command.run(["plan"], [("plan/broken.py", broken), ("plan/member.py", class_code)])
+  expect ran.exit_code == 2 and ran.errors.any(line => line.contains("plan/broken.py:2"))
+  expect ran.output == """
+    Member (plan/member.py:4)
+
+      Figure   Kept by           Built on  And through those
+      benefit  @cached_property  salary
+
+      Method   Changes  At       Must clear  Forgets
+      promote  salary   line 10  benefit     -
+
+    1 remembered figure in 1 class: 0 methods forget, 0 clearings are unnecessary.
+
+    """
+}

@@ -1,4 +1,5 @@
 // Figures that are remembered by hand-written code.
+import ./command { run }
 import ./samples { built_on, changes, forgets, guessed, indent, printed, unnecessary }
 
 // Each way to remember a total, with a statement that clears it and one that only seems to.
@@ -329,4 +330,70 @@ test "a key stays a key through the methods that pass it on" {
         def benefit(self): return self.factor(self.age)
     """
   expect built_on(code) == "_factor(table)"
+}
+
+test "each kind of memo is named, and judged by its own clearing" {
+  code = """
+    from functools import lru_cache
+
+
+    class Member:
+        def __init__(self):
+            self.periods, self.salary, self.age = [10], 60, 65
+            self._dirty, self._cache = True, \{}
+
+        @lru_cache
+        def years(self):
+            return sum(self.periods)
+
+        def benefit(self):
+            if self._dirty:
+                self._benefit = self.years() * self.salary
+                self._dirty = False
+            return self._benefit
+
+        def factor(self):
+            if "factor" not in self._cache:
+                self._cache["factor"] = 85 - self.age
+            return self._cache["factor"]
+
+        def add(self, years):
+            self.periods.append(years)
+            self.years.cache_clear()
+
+        def promote(self, salary):
+            self.salary = salary
+            self._dirty = True
+            self._cache.pop("factor", None)
+
+        def birthday(self):
+            self.age += 1
+            self._cache.clear()
+    """
+  ran = run(["member.py"], [("member.py", code)])
+  expect ran.exit_code == 1
+  expect ran.output == """
+    Member (member.py:4)
+
+      Figure   Kept by                        Built on       And through those
+      years    @lru_cache                     periods
+      benefit  self._benefit and self._dirty  salary, years  periods
+      factor   self._cache['factor']          age
+
+      Method    Changes  At       Must clear      Forgets
+      add       periods  line 25  years, benefit  benefit
+      promote   salary   line 29  benefit         -
+      birthday  age      line 34  factor          -
+
+      Paths that forget
+        add leaves benefit stale:
+          line 25  changes periods
+          line 26  add returns
+
+      Unnecessary clearings
+        line 31  promote clears factor, but changes nothing that it's built on
+
+    3 remembered figures in 1 class: 1 method forgets, 1 clearing is unnecessary.
+
+    """
 }

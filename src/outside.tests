@@ -260,3 +260,117 @@ test "a line that a function needs is to be kept for it" {
 
     """
 }
+
+test "a function may set a flag, reset it or have a mark" {
+  class_code = """
+    class Member:
+        def __init__(self):
+            self.salary, self._dirty = 60, True
+
+        def benefit(self):
+            if self._dirty:
+                self._benefit = self.salary / 60
+                self._dirty = False
+            return self._benefit
+    """
+  importer_code = """
+    from member import Member
+
+
+    def correct(m: Member, salary):
+        m.salary = salary
+        m._dirty = True
+
+
+    def mark_saved(m: Member):
+        m._dirty = False
+
+
+    def freeze(m: Member, salary):
+        m.salary = salary  # stale-ok: benefit
+    """
+  ran = run(
+    ["--outside", "member.py", "importer.py"],
+    [("member.py", class_code), ("importer.py", importer_code)],
+  )
+  expect ran.exit_code == 1
+  expect ran.output == """
+    Member (member.py:1)
+
+      Figure   Kept by                        Built on                And through those
+      benefit  self._benefit and self._dirty  benefit's flag, salary
+
+      Method         Changes         At              Must clear  Forgets
+      correct(m)     salary          importer.py:5   benefit     -
+      mark_saved(m)  benefit's flag  importer.py:10  benefit     benefit
+      freeze(m)      salary          importer.py:14  benefit     benefit (accepted)
+
+      Paths that forget
+        mark_saved(m) leaves benefit stale:
+          importer.py:10  stores a value for benefit
+          importer.py:10  changes benefit's flag
+          importer.py:10  an old answer for benefit now counts as up to date
+          importer.py:10  mark_saved(m) returns
+
+    1 remembered figure in 1 class: 1 method forgets, 0 clearings are unnecessary.
+    1 line is accepted.
+
+    """
+}
+
+test "a function's change isn't cleared by taking another key out of the cache" {
+  class_code = """
+    class Member:
+        def __init__(self):
+            self.periods, self.salary, self._cache = [10], 60, \{}
+
+        def years(self):
+            if "years" not in self._cache:
+                self._cache["years"] = sum(self.periods)
+            return self._cache["years"]
+
+        def pay(self):
+            if "pay" not in self._cache:
+                self._cache["pay"] = self.salary * 12
+            return self._cache["pay"]
+
+        def add(self, years):
+            self.periods.append(years)
+            self._cache.clear()
+    """
+  importer_code = """
+    from member import Member
+
+
+    def correct(m: Member, salary):
+        m.salary = salary
+        m._cache.pop("years", None)
+    """
+  ran = run(
+    ["--outside", "member.py", "importer.py"],
+    [("member.py", class_code), ("importer.py", importer_code)],
+  )
+  expect ran.exit_code == 1
+  expect ran.output == """
+    Member (member.py:1)
+
+      Figure  Kept by               Built on  And through those
+      years   self._cache['years']  periods
+      pay     self._cache['pay']    salary
+
+      Method      Changes  At             Must clear  Forgets
+      add         periods  line 16        years       -
+      correct(m)  salary   importer.py:5  pay         pay
+
+      Paths that forget
+        correct(m) leaves pay stale:
+          importer.py:5  changes salary
+          importer.py:6  correct(m) returns
+
+      Unnecessary clearings
+        line 17  add clears pay, but changes nothing that it's built on (keep the line for add)
+
+    2 remembered figures in 1 class: 1 method forgets, 1 clearing is unnecessary.
+
+    """
+}

@@ -1,3 +1,4 @@
+import ./command { run }
 import ./samples { indent, member, method, unnecessary }
 
 test "a clearing is unnecessary if nothing that the figure is built on changes" {
@@ -115,4 +116,72 @@ test "a line is to be kept if it also clears a figure that the table says to cle
     "for name in ('years', 'pay'): self._cache.pop(name, None)",
   )
   expect unnecessary("{code}\n        {clearing}") == ["f: 10 years, unaffected, for f"]
+}
+
+test "the report says why each clearing is unnecessary, and counts it for each class" {
+  code = """
+    from functools import cached_property
+
+
+    class Member:
+        def __init__(self):
+            self.salary, self.grade = 60, 1
+
+        @cached_property
+        def benefit(self):
+            return self.salary / 60
+
+        def regrade(self, grade):
+            self.grade = grade
+            self.__dict__.pop("benefit", None)
+
+        def promote(self, salary):
+            self.__dict__.pop("benefit", None)
+            self.salary = salary
+            self.__dict__.pop("benefit", None)
+
+
+    class Retiree(Member):
+        pass
+
+
+    class Officer(Member):
+        @cached_property
+        def benefit(self):
+            return self.salary * self.grade / 60
+    """
+  ran = run(["member.py"], [("member.py", code)])
+  expect ran.exit_code == 0
+  expect ran.output == """
+    Member (member.py:4)
+
+      Figure   Kept by           Built on  And through those
+      benefit  @cached_property  salary
+
+      Method   Changes  At       Must clear  Forgets
+      promote  salary   line 18  benefit     -
+
+      Unnecessary clearings
+        line 14  regrade clears benefit, but changes nothing that it's built on (keep the line for Officer.regrade)
+        line 19  promote clears benefit, but its other clearings are enough
+
+    Retiree (member.py:22)
+
+      The same as Member.
+
+    Officer (member.py:26)
+
+      Figure   Kept by           Built on       And through those
+      benefit  @cached_property  grade, salary
+
+      Method   Changes  At       Must clear  Forgets
+      regrade  grade    line 13  benefit     -
+      promote  salary   line 18  benefit     -
+
+      Unnecessary clearings
+        line 19  promote clears benefit, but its other clearings are enough
+
+    3 remembered figures in 3 classes: 0 methods forget, 5 clearings are unnecessary.
+
+    """
 }
