@@ -7,6 +7,7 @@ from contextlib import contextmanager
 from functools import partial
 
 from pysource.classes import Module
+from pysource.draft import Draft
 from pysource.figures import find_figures
 from pysource.neighbors import Neighbors
 from pysource.project import Project
@@ -51,7 +52,7 @@ def _outline(sources, checks_outside):
     for family, figures in families:
         cls = family.lineage[0]
         with _reporting(problems, cls.module.file, cls.node.lineno):
-            tracer = Tracer(family, figures, neighbors, usages)
+            tracer = Tracer(family, figures, neighbors, usages, Draft())
             described = tracer.describe()
             if described.figures or described.gaps:
                 classes[tracer] = described

@@ -162,7 +162,7 @@ class Walker(LibraryWalker):
             self.outdate_looks()
             self.act(node, Action.reads(Ingredient.figure(figure.index)))
             self.may_fail(node)
-            answer = self.tracer.results[self.tracer.routine(function, from_outside(function))]
+            answer = self.tracer.draft.routines[self.tracer.routine(function, from_outside(function))].result
             return Value(None, answer.parts | {(Ingredient.figure(figure.index), 0)})
         if "classmethod" in function.decorators:
             arguments = [TYPE, *arguments]
@@ -192,12 +192,13 @@ class Walker(LibraryWalker):
                 routine = self.tracer.routine(function, bound)
             else:
                 routine = self.tracer.versions.settled(lambda: self.tracer.routine(function, bound))
-            step, result = Step.call(self.place(node), routine), self.tracer.results[routine]
+            step = Step.call(self.place(node), routine)
+            _, result, left_behind = self.tracer.draft.routines[routine]
             self.tracer.note_input(node, routine, step)
             is_deferred = function.is_generator or (function.is_async and node is not self.awaited)
             self.steps.append(Step.choice([[], [step]]) if is_deferred else step)
-            if closure and (parts := self.tracer.left_behind.get(routine)):
-                closure.scope.take_in(parts)
+            if closure and left_behind:
+                closure.scope.take_in(left_behind)
         in_progress.pop()
         return result
 
@@ -238,7 +239,7 @@ class Walker(LibraryWalker):
         its end before a `return`, `break` or `continue` takes effect, so there's a copy for each of those."""
         routine = self.tracer.routine(function, bound)
         self.tracer.note_input(node, routine, Step.call(self.place(node), routine))
-        yielded = self.tracer.results[routine].inside()
+        yielded = self.tracer.draft.routines[routine].result.inside()
         (_, run_body), self.entering = self.entering, None
         ways, copies = [None], []
         for way in ways:

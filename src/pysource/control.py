@@ -62,7 +62,7 @@ class ControlWalker:
 
     @contextmanager
     def block(self):
-        label = self.tracer.new_label()
+        label = self.tracer.draft.new_label()
         with self.recording() as steps:
             yield label
         self.steps.append(Step.block(label, steps))

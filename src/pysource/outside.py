@@ -16,17 +16,14 @@ def _given_the_object(function, bound):
 
 
 class OutsideTracer(Tracer):
-    """Adds routines to those of the class's own tracer. What it learns on the way is kept apart, so that the
+    """Shares just its Draft with the class's own tracer. All else that it learns is kept apart, so that the
     class's own methods are judged as they are without it."""
     walker_class = OutsideWalker
 
     def __init__(self, own, passed):
         """It adds to `passed` each parameter that's given the object, as a function's node and a name."""
-        super().__init__(own.family, own.figures, own.neighbors, own.usages)
+        super().__init__(own.family, own.figures, own.neighbors, own.usages, own.draft)
         self.own, self.passed = own, passed
-        self.new_label, self.results, self._routines = own.new_label, own.results, own._routines
-        # Outside code may also clear several figures at once, reset a flag, or have a mark.
-        self.cleared_at, self._flag_readers, self.marked = own.cleared_at, own._flag_readers, own.marked
         self._checks = []  # each has a Function, any KnownName and a stet.Method
         self._callbacks = set()
 
@@ -59,16 +56,16 @@ class OutsideTracer(Tracer):
     def check(self, known):
         function = known.function
         first, last = (stet.Place(function.module.file, at) for at in (function.node.lineno, function.node.end_lineno))
-        start = len(self._routines)
+        start = len(self.draft.routines)
         try:
             hosts = self._hosts(function.outer or function)
             walkers = [self._walk(known, holding, host) for host in hosts for holding in known.holdings]
-            self._routines.append(stet.Routine(str(known), first, last, [stet.Step.choice([w.steps for w in walkers])]))
-            self.results.append(any_of([result for walker in walkers for result in walker.results]))
-            self._add_check(function, known, str(known), len(self._routines) - 1)
+            routine = stet.Routine(str(known), first, last, [stet.Step.choice([each.steps for each in walkers])])
+            result = any_of([result for walker in walkers for result in walker.results])
+            self._add_check(function, known, str(known), self.draft.routines.add(routine, result))
         except BaseException:
             # The other functions are still checked, and mustn't use the routines that weren't finished.
-            self._routines[start:] = [each or stet.Routine("", first, last, []) for each in self._routines[start:]]
+            self.draft.routines.abandon(start, stet.Routine("", first, last, []))
             self._positions, self.calls_in_progress = {}, []
             raise
 
@@ -103,7 +100,7 @@ class OutsideTracer(Tracer):
     def _add_check(self, function, known, name, routine):
         is_new = bool(known) and all(each.made_by for each in known.origins_in(self.family))
         self._checks.append((function, known, stet.Method(name, routine, self.usages.of_nothing(), is_new, True)))
-        self.add_callbacks(self.results[routine])
+        self.add_callbacks(self.draft.routines[routine].result)
 
     def checks(self, left_out):
         ordered = sorted(self._checks, key=lambda each: (position_of(each[0]), each[1].rank if each[1] else 0))

@@ -73,7 +73,7 @@ class StoreWalker(ExpressionWalker):
         self.act(node, Action.stores(figure.index))
         function = self.function.outer or self.function
         if isinstance(value.exactly, Constant) and not figure.is_renewed_with(node, function, self.tracer.family):
-            self.change(node, self.tracer.flag_of(figure))
+            self.change(node, self.tracer.draft.flag_of(figure))
             self.remark(node, f"an old answer for {figure.name} now counts as up to date")
 
     def store_answer(self, node, figure, value):
@@ -105,12 +105,11 @@ class StoreWalker(ExpressionWalker):
     def change(self, node, ingredient):
         self.act(node, Action.changes(ingredient))
         self.tracer.changed_at.setdefault(node, set()).add(ingredient)
-        if marks := self.function.module.stale_oks.get(node.lineno):
-            self.tracer.marked[self.function.module.file, node.lineno] = marks
+        self.tracer.draft.note_marks(self.function.module, node.lineno)
 
     def clear(self, node, figure):
         self.act(node, Action.clears(figure.index))
-        self.tracer.cleared_at.setdefault((self.function.module.file, node), set()).add(figure.index)
+        self.tracer.draft.note_clearing(self.function.module, node, figure)
         self.tracer.clearers.add(self.function)
         if figure.is_standalone:
             self.change(node, Ingredient.figure(figure.index))

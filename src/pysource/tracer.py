@@ -1,11 +1,9 @@
 """Describes one class: its figures, and the routines that work them out."""
-import itertools
 from collections import defaultdict
 from dataclasses import replace
 
 import stet
 
-from .accepting import names_given
 from .classes import FUNCTION_CACHES, ROLES, Class, Function
 from .gaps import gaps_in
 from .hosts import Host, HostWalker
@@ -17,6 +15,13 @@ from .values import (
 from .versions import Versions
 
 
+def _left_behind_by(walker, bound):
+    """Returns the parts that a closure's walk has added to each of the variables around it."""
+    added = {name: walker.locals.get(name).parts - bound[name].parts for name in bound}
+    own = local_names(walker.function.node)
+    return {name: parts for name, parts in added.items() if parts and name not in own}
+
+
 def _name_of(function, role):
     return function.name if role == "get" else f"{function.name} ({role})"
 
@@ -24,14 +29,12 @@ def _name_of(function, role):
 class Tracer:
     walker_class = HostWalker
 
-    def __init__(self, family, figures, neighbors, usages):
+    def __init__(self, family, figures, neighbors, usages, draft):
         self.usages = usages
         self.neighbors = neighbors
         self.family = family
         self.figures = figures
-        self.new_label = itertools.count().__next__
-        self.results = []  # what each routine returns
-        self.left_behind = {}  # the parts that a closure's routine adds to the variables around it
+        self.draft = draft
         self.versions = Versions()
         self.calls_in_progress = []  # pairs of a call's node and its function
         self.followed = {}  # the functions that have been walked, each with the positions of its routines
@@ -41,13 +44,9 @@ class Tracer:
         self.found_at = {}  # the class's functions that each node has been seen to look up
         self.asked_of = defaultdict(set)  # by a host's Family, the methods that may have been given the object
         self.changed_at = {}  # the ingredients that each node changes
-        self.cleared_at = {}  # the figures that each node clears, by its file and the node
-        self.marked = {}  # the `stale-ok:` marks of the lines that change something, by the file and the line
-        self._routines = []
         self._positions = {}
         self._methods = {}
         self._nested = {}
-        self._flag_readers = {}  # by the figure, a list with the routine that just reads its flag
         self._input_steps = {  # what's been done at each node of a figure's inputs
             node: {} for figure in figures for _, nodes in figure.inputs for top in nodes for node in walk(top)
         }
@@ -92,9 +91,7 @@ class Tracer:
         if key in self._positions:
             return self._positions[key]
 
-        self._positions[key] = position = len(self._routines)
-        self._routines.append(None)
-        self.results.append(UNKNOWN)
+        self._positions[key] = position = self.draft.routines.reserve()
         self.followed.setdefault(function, []).append(position)
         walker = self.walker_class(self, function, bound)
         walker.is_entry = is_entry
@@ -102,34 +99,19 @@ class Tracer:
             # The function only runs when its one answer is missing.
             walker.act(function.node, stet.Action.finds_empty(figure.index))
         walker.run(statements)
-        if function.outer:
-            added = {name: walker.locals.get(name).parts - bound[name].parts for name in bound}
-            own = local_names(function.node)
-            self.left_behind[position] = {name: parts for name, parts in added.items() if parts and name not in own}
 
         # A function may also run off its end, so what it returns is never sure to be a constant.
         result = any_of(walker.results)
-        self.results[position] = result if isinstance(result.exactly, (Owner, Slot)) else replace(result, exactly=None)
+        result = result if isinstance(result.exactly, (Owner, Slot)) else replace(result, exactly=None)
         last_line = stet.Place(function.module.file, function.node.end_lineno)
-        self._routines[position] = stet.Routine(function.name, walker.place(function.node), last_line, walker.steps)
+        routine = stet.Routine(function.name, walker.place(function.node), last_line, walker.steps)
+        self.draft.routines.finish(position, routine, result, function.outer and _left_behind_by(walker, bound))
         return position
 
     def entry_routine(self, function, bound):
         """A callback is come upon in the middle of some other walk, but it's only walked once."""
         with self.versions.settling(False):
             return self.routine(function, bound, is_entry=True)
-
-    def flag_of(self, figure):
-        """Returns the figure's flag as an ingredient, which it's built on from now on."""
-        flag = stet.Ingredient.field(f"{figure.name}'s flag")
-        if figure not in self._flag_readers:
-            function = figure.calculations[0][0]
-            place = stet.Place(function.module.file, function.node.lineno)
-            self._flag_readers[figure] = [len(self._routines)]
-            steps = [stet.Step.act(place, stet.Action.reads(flag))]
-            self._routines.append(stet.Routine(figure.name, place, place, steps))
-            self.results.append(UNKNOWN)
-        return flag
 
     def note_input(self, node, key, step):
         """Keeps a step, once for each key, if it's a part of working out what goes into a figure."""
@@ -141,9 +123,7 @@ class Tracer:
         steps = [step for top in nodes for node in walk(top) for step in self._input_steps[node].values()]
         place = stet.Place(function.module.file, function.node.lineno)
         choice = stet.Step.choice([[], *([step] for step in steps)])
-        self._routines.append(stet.Routine(function.name, place, place, [choice]))
-        self.results.append(UNKNOWN)
-        return len(self._routines) - 1
+        return self.draft.routines.add(stet.Routine(function.name, place, place, [choice]))
 
     def add_gap(self, place, text):
         self._gaps.append(stet.Gap(place, text))
@@ -163,7 +143,7 @@ class Tracer:
             routine = self.entry_routine(function, bound)
             usage = self.usages.of_code(self, function)
             self._methods[function] = stet.Method(name, routine, usage, function.is_constructor, False)
-            self.add_callbacks(self.results[routine])
+            self.add_callbacks(self.draft.routines[routine].result)
 
     def is_method(self, function):
         return function in self._methods
@@ -206,12 +186,7 @@ class Tracer:
         routines = [self.routine(each, from_outside(each), statements) for each, statements in figure.calculations]
         routines += [self._routine_for_inputs(*each) for each in figure.inputs]
         usages = [self.usages.of_code(self, *each) for each in figure.calculations + figure.inputs]
-        return stet.Figure(figure.name, figure.kept_by, routines + self._flag_readers.get(figure, []), usages)
-
-    def _marks(self):
-        names = [figure.name for figure in self.figures]
-        for (file, line), marks in self.marked.items():
-            yield from (stet.Mark(stet.Place(file, line), name) for mark in marks for name in names_given(mark, names))
+        return stet.Figure(figure.name, figure.kept_by, routines + self.draft.flag_readers_of(figure), usages)
 
     def describe(self):
         return self.describe_with(self.methods() if self.figures else [])
@@ -220,12 +195,8 @@ class Tracer:
         figures = [self._describe_figure(figure) for figure in self.figures]
         cls = self.family.lineage[0]
         place = stet.Place(cls.module.file, cls.node.lineno)
-        joint_clearings = [
-            stet.JointClearing(stet.Place(file, node.lineno), list(cleared))
-            for (file, node), cleared in self.cleared_at.items() if len(cleared) > 1
-        ]
         callees = list(self._callees()) if self.clearers else []
         return stet.Class(
-            cls.name, place, figures, methods, callees, self._routines, joint_clearings, self._gaps, list(unchecked),
-            list(self._marks()),
+            cls.name, place, figures, methods, callees, self.draft.routines.describe(), self.draft.joint_clearings(),
+            self._gaps, list(unchecked), self.draft.marks_for(self.figures),
         )
