@@ -36,7 +36,7 @@ class Walker(LibraryWalker):
         super().__init__(tracer, function, bound)
         self.start = bound
         # The call that led here, in the method that's being checked. That method's own closures are made just once.
-        self.origin = next((node for node, _ in tracer.calls_in_progress), None)
+        self.origin = tracer.call_graph.outermost_call()
         self.made_in = {}  # by a loop's node, the functions that it's been seen to put in each variable
 
     def knowledge(self):
@@ -66,7 +66,7 @@ class Walker(LibraryWalker):
 
     def act(self, node, action):
         super().act(node, action)
-        self.tracer.note_input(node, action, self.steps[-1])
+        self.tracer.sightings.note_input(node, action, self.steps[-1])
 
     def evaluate_Call(self, node, is_used=True):
         name, receiver = self.function.module.original_name(node.func), UNKNOWN
@@ -172,9 +172,9 @@ class Walker(LibraryWalker):
 
     def call_function(self, node, function, arguments, keywords, closure=None):
         bound = _bind(function, arguments, keywords, dict(closure.defaults) if closure else {})
-        in_progress = self.tracer.calls_in_progress
-        is_repeated = (node, function) in in_progress
-        if any(function is caller for _, caller in in_progress):
+        call_graph = self.tracer.call_graph
+        is_repeated = call_graph.is_running_from(node, function)
+        if call_graph.is_running(function):
             bound = {name: self.settled(node, value, is_repeated) for name, value in bound.items()}
         for name, value in closure.default_functions().items() if closure else ():
             if name not in [*function.positional[:len(arguments)], *keywords]:
@@ -182,8 +182,7 @@ class Walker(LibraryWalker):
         bound = self.variables_for(function, bound, closure)
 
         self.outdate_looks()
-        self.tracer.helpers.setdefault(self.function, set()).add(function)
-        in_progress.append((node, function))
+        call_graph.begin_call(self.function, node, function)
         self.failure_count += 1
         if function.is_context_manager and self.entering and self.entering[0] is node and not is_repeated:
             result = self.write_out_manager(node, function, bound)
@@ -194,12 +193,12 @@ class Walker(LibraryWalker):
                 routine = self.tracer.versions.settled(lambda: self.tracer.routine(function, bound))
             step = Step.call(self.place(node), routine)
             _, result, left_behind = self.tracer.draft.routines[routine]
-            self.tracer.note_input(node, routine, step)
+            self.tracer.sightings.note_input(node, routine, step)
             is_deferred = function.is_generator or (function.is_async and node is not self.awaited)
             self.steps.append(Step.choice([[], [step]]) if is_deferred else step)
             if closure and left_behind:
                 closure.scope.take_in(left_behind)
-        in_progress.pop()
+        call_graph.end_call()
         return result
 
     def variables_for(self, function, bound, closure):
@@ -238,7 +237,7 @@ class Walker(LibraryWalker):
         """Adds the steps of a @contextmanager, with the body of the `with` at its `yield`. The manager runs to
         its end before a `return`, `break` or `continue` takes effect, so there's a copy for each of those."""
         routine = self.tracer.routine(function, bound)
-        self.tracer.note_input(node, routine, Step.call(self.place(node), routine))
+        self.tracer.sightings.note_input(node, routine, Step.call(self.place(node), routine))
         yielded = self.tracer.draft.routines[routine].result.inside()
         (_, run_body), self.entering = self.entering, None
         ways, copies = [None], []

@@ -61,7 +61,7 @@ class FieldWalker(StoreWalker):
             value = replace(value.merge(self.supplied(node, base, name)), exactly=value.exactly)
             names = constant_of(self.tracer.family.constants.get(name)).exactly
             return replace(value, exactly=names) if isinstance(names, Items) else value
-        self.tracer.found_at.setdefault(node, set()).add(function)
+        self.tracer.sightings.note_lookup(node, function)
         if function.is_property and owner.is_instance:
             return self.call_method(node, Method(function, owner), [], {})
         if self.tracer.family.is_reassigned(name):
@@ -100,7 +100,7 @@ class FieldWalker(StoreWalker):
         fields = [each for each in node.targets if isinstance(each, ast.Attribute)]
         names = [each for each in [node.value, *node.targets] if isinstance(each, ast.Name)]
         for field, name in itertools.product(fields, names):
-            changed = self.tracer.changed_at.get(field)
+            changed = self.tracer.sightings.changes_at(field)
             if changed and self.tracer.family.collections & {field.attr, name.id}:
                 self.put_into(name, Value(None, frozenset((ingredient, 0) for ingredient in changed)))
 

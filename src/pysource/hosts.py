@@ -24,7 +24,7 @@ class HostWalker(Walker):
             return super().attribute(node, base, name, is_read)
         function = host.family.lookup(name, skip=host.skip)
         if not function:
-            self.tracer.asked_of[host.family].add(name)
+            self.tracer.sightings.note_request(host.family, name)
         return callable_value(Method(function, host)) if function and self.follows(function) else UNKNOWN
 
     def call_method(self, node, method, arguments, keywords):
@@ -34,7 +34,7 @@ class HostWalker(Walker):
         if not has_something([*arguments, *keywords.values()]):
             self.may_fail(node)
             return UNKNOWN
-        self.tracer.asked_of[host.family].add(function.name)
+        self.tracer.sightings.note_request(host.family, function.name)
         is_for_class = "classmethod" in function.decorators
         if function.receiver and (host.is_instance or is_for_class):
             arguments = [Value(Host(host.family, not is_for_class)), *arguments]

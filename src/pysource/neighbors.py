@@ -6,6 +6,7 @@ all the classes in the files.
 import ast
 from collections import defaultdict
 
+from .call_graph import reachable_from
 from .library import MUTATORS
 
 
@@ -34,19 +35,10 @@ class Neighbors:
         changers = {field: f"{f.owner.name}.{name}" for name, f in functions.items() for field in changes[name]}
         self._changers |= changers
         for name in functions:
-            behind = closure(name, uses)
+            behind = reachable_from(name, uses)
             self._changes_itself[name].add(any(changes.get(each) for each in behind))
             if changed := sorted(behind & changers.keys()):
                 self._changers[name] = changers[changed[0]]
-
-
-def closure(start, uses):
-    found, pending = {start}, [start]
-    while pending:
-        new = uses.get(pending.pop(), set()) - found
-        found |= new
-        pending.extend(new)
-    return found
 
 
 def _used_fields(function):

@@ -66,7 +66,8 @@ class OutsideTracer(Tracer):
         except BaseException:
             # The other functions are still checked, and mustn't use the routines that weren't finished.
             self.draft.routines.abandon(start, stet.Routine("", first, last, []))
-            self._positions, self.calls_in_progress = {}, []
+            self._positions = {}
+            self.call_graph.abandon_calls()
             raise
 
     def _hosts(self, function):
@@ -77,9 +78,12 @@ class OutsideTracer(Tracer):
             return
         walked = []
         for family in self.family.project.families_with(function.owner):
-            if not any(all(family.lookup(n) is each.lookup(n) for n in self.asked_of[each]) for each in walked):
+            if not any(self._runs_same_code(family, each) for each in walked):
                 walked.append(family)
                 yield family
+
+    def _runs_same_code(self, family, walked):
+        return all(family.lookup(name) is walked.lookup(name) for name in self.sightings.requests_of(walked))
 
     def _walk(self, known, holding, host):
         function, outermost = known.function, known.function.outer or known.function
@@ -110,7 +114,7 @@ class OutsideTracer(Tracer):
 def _changes_for(own, unchecked):
     """Yields the changes to fields that are named like the class's, which Stet narrows down to its ingredients."""
     stores = {mark.slot.attribute for figure in own.figures for mark in figure.marks}
-    for name in sorted({ANY_FIELD, *own.loaded, *own.family.fields()} - stores):
+    for name in sorted({ANY_FIELD, *own.sightings.loaded_names(), *own.family.fields()} - stores):
         field = stet.Ingredient.any_field if name == ANY_FIELD else stet.Ingredient.field(name)
         for file, line in sorted(unchecked.get(name, ())):
             yield stet.UncheckedChange(stet.Place(file, line), field)

@@ -49,6 +49,6 @@ class OutsideWalker(HoldingWalker):
 
     def change(self, node, ingredient):
         """A public method answers for its own changes, but it can't know that it was passed one of the fields."""
-        judged = self.tracer.own.changed_at.get(node, ()) if JUDGED in self.locals.values else ()
+        judged = self.tracer.own.sightings.changes_at(node) if JUDGED in self.locals.values else ()
         if ingredient not in judged and Ingredient.any_field not in judged:
             super().change(node, ingredient)

@@ -39,7 +39,7 @@ class StoreWalker(ExpressionWalker):
         return [Ingredient.figure(f.index) for f in self.figures_in(slot)] or [Ingredient.field(slot.attribute)]
 
     def load(self, node, slot, is_read=True):
-        self.tracer.loaded.add(slot.attribute)
+        self.tracer.sightings.note_load(slot.attribute)
         ingredients = self.ingredients_in(slot)
         only_looks = self.is_keyed_store(slot) or (self.is_probing and self.figures_in(slot))
         if is_read and not only_looks:
@@ -104,13 +104,13 @@ class StoreWalker(ExpressionWalker):
 
     def change(self, node, ingredient):
         self.act(node, Action.changes(ingredient))
-        self.tracer.changed_at.setdefault(node, set()).add(ingredient)
+        self.tracer.sightings.note_change(node, ingredient)
         self.tracer.draft.note_marks(self.function.module, node.lineno)
 
     def clear(self, node, figure):
         self.act(node, Action.clears(figure.index))
         self.tracer.draft.note_clearing(self.function.module, node, figure)
-        self.tracer.clearers.add(self.function)
+        self.tracer.call_graph.note_clearer(self.function)
         if figure.is_standalone:
             self.change(node, Ingredient.figure(figure.index))
 

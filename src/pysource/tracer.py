@@ -1,14 +1,14 @@
 """Describes one class: its figures, and the routines that work them out."""
-from collections import defaultdict
 from dataclasses import replace
 
 import stet
 
+from .call_graph import CallGraph
 from .classes import FUNCTION_CACHES, ROLES, Class, Function
 from .gaps import gaps_in
 from .hosts import Host, HostWalker
-from .neighbors import closure
-from .syntax import definition_of, local_names, walk
+from .sightings import Sightings
+from .syntax import definition_of, local_names
 from .values import (
     TYPE, UNKNOWN, Closure, Constant, Method, Owner, Slot, Value, any_of, callable_value, constant_of, from_outside,
 )
@@ -36,20 +36,11 @@ class Tracer:
         self.figures = figures
         self.draft = draft
         self.versions = Versions()
-        self.calls_in_progress = []  # pairs of a call's node and its function
-        self.followed = {}  # the functions that have been walked, each with the positions of its routines
-        self.helpers = {}  # the functions that each one calls, even in a branch that a constant rules out
-        self.clearers = set()  # the functions that a clearing is written in
-        self.loaded = set()  # the names of the object's attributes that have been looked at
-        self.found_at = {}  # the class's functions that each node has been seen to look up
-        self.asked_of = defaultdict(set)  # by a host's Family, the methods that may have been given the object
-        self.changed_at = {}  # the ingredients that each node changes
+        self.call_graph = CallGraph()
+        self.sightings = Sightings(figures)
         self._positions = {}
         self._methods = {}
         self._nested = {}
-        self._input_steps = {  # what's been done at each node of a figure's inputs
-            node: {} for figure in figures for _, nodes in figure.inputs for top in nodes for node in walk(top)
-        }
         self._gaps = gaps_in(family, figures)
 
     def figure_of(self, function):
@@ -92,7 +83,7 @@ class Tracer:
             return self._positions[key]
 
         self._positions[key] = position = self.draft.routines.reserve()
-        self.followed.setdefault(function, []).append(position)
+        self.call_graph.note_walk(function, position)
         walker = self.walker_class(self, function, bound)
         walker.is_entry = is_entry
         if (figure := self.figure_of(function)) and len(function.parameters) == 1:
@@ -113,16 +104,10 @@ class Tracer:
         with self.versions.settling(False):
             return self.routine(function, bound, is_entry=True)
 
-    def note_input(self, node, key, step):
-        """Keeps a step, once for each key, if it's a part of working out what goes into a figure."""
-        if node in self._input_steps:
-            self._input_steps[node][key] = step
-
     def _routine_for_inputs(self, function, nodes):
         """Returns the position of a routine that takes any one of the steps which were taken at these nodes."""
-        steps = [step for top in nodes for node in walk(top) for step in self._input_steps[node].values()]
         place = stet.Place(function.module.file, function.node.lineno)
-        choice = stet.Step.choice([[], *([step] for step in steps)])
+        choice = stet.Step.choice([[], *([step] for step in self.sightings.steps_under(nodes))])
         return self.draft.routines.add(stet.Routine(function.name, place, place, [choice]))
 
     def add_gap(self, place, text):
@@ -160,7 +145,7 @@ class Tracer:
         mentioned = {n.attr for f in members for n in f.attributes}
         # Callers come first, so that their helpers have been followed by the time they come up.
         for function in sorted(members, key=lambda f: (f.is_private, f.name in mentioned)):
-            if not function.is_private or function not in self.followed or self.figure_of(function):
+            if not function.is_private or not self.call_graph.has_walked(function) or self.figure_of(function):
                 self._add_method(function, _name_of(function, members[function]), from_outside(function))
         return [self._methods[function] for function in sorted(self._methods, key=self._order_of)]
 
@@ -170,15 +155,8 @@ class Tracer:
 
     def _callees(self):
         """Yields the members that lead to a clearing. The methods have to have been walked."""
-        twins = {function.node: function for function in self.followed}
         for (name, role), member in sorted(self.family.members.items(), key=lambda each: self._order_of(each[1])):
-            # A private one may only have been walked under a second name.
-            function = member if member in self.followed else twins.get(member.node, member)
-            behind = closure(function, self.helpers)
-            if not behind.isdisjoint(self.clearers):
-                # A caller may pass constants that the class's own calls don't, and so reach any helper's clearing.
-                reached = behind if len(function.parameters) > 1 else [function]
-                routines = sorted(routine for each in reached for routine in self.followed[each])
+            if routines := self.call_graph.routines_that_clear_for(member):
                 callers = self.usages.of_callers((name, role if role in ROLES else "get"))
                 yield stet.Callee(_name_of(member, role), routines, callers)
 
@@ -195,7 +173,7 @@ class Tracer:
         figures = [self._describe_figure(figure) for figure in self.figures]
         cls = self.family.lineage[0]
         place = stet.Place(cls.module.file, cls.node.lineno)
-        callees = list(self._callees()) if self.clearers else []
+        callees = list(self._callees()) if self.call_graph.has_clearers() else []
         return stet.Class(
             cls.name, place, figures, methods, callees, self.draft.routines.describe(), self.draft.joint_clearings(),
             self._gaps, list(unchecked), self.draft.marks_for(self.figures),

@@ -137,7 +137,7 @@ class Usages:
             if each.kind == Kind.CHANGES and not isinstance(each.part.source, Parameter):
                 uses.append(self._change(code, each, each.part))
             # The tracer may know which method `getattr(self, name)` is, from the caller's arguments.
-            for method in code.tracer.found_at.get(each.node, ()) if each.part.source == ANY_FIELD else ():
+            for method in code.tracer.sightings.lookups_at(each.node) if each.part.source == ANY_FIELD else ():
                 uses.append(self._position(self._own_code, OwnCode(code.tracer, method, method.receiver), None, True))
         for call in calls:
             if helper := code.helper_for(call):
@@ -169,7 +169,7 @@ class Usages:
 
     def _site(self, code, node, pairs, calls):
         place = stet.Place(code.function.module.file, node.lineno)
-        return self._usage(pairs, calls, site=stet.Site(place, list(code.tracer.changed_at.get(node, ()))))
+        return self._usage(pairs, calls, site=stet.Site(place, list(code.tracer.sightings.changes_at(node))))
 
     def _other_code(self, target):
         """The target's functions run for some other object, so all their attributes go by names."""
