@@ -6,12 +6,11 @@ from concurrent.futures import ThreadPoolExecutor
 from contextlib import contextmanager
 from functools import partial
 
+from pysource.class_tracer import ClassTracer
 from pysource.classes import Module
-from pysource.draft import Draft
 from pysource.figures import find_figures
 from pysource.neighbors import Neighbors
 from pysource.project import Project
-from pysource.tracer import Tracer
 from pysource.usages import Usages
 from stet import Outline, Place, Problem
 
@@ -52,7 +51,7 @@ def _outline(sources, checks_outside):
     for family, figures in families:
         cls = family.lineage[0]
         with _reporting(problems, cls.module.file, cls.node.lineno):
-            tracer = Tracer(family, figures, neighbors, usages, Draft())
+            tracer = ClassTracer(family, figures, neighbors, usages)
             described = tracer.describe()
             if described.figures or described.gaps:
                 classes[tracer] = described

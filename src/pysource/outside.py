@@ -22,7 +22,7 @@ class OutsideTracer(Tracer):
 
     def __init__(self, own, passed):
         """It adds to `passed` each parameter that's given the object, as a function's node and a name."""
-        super().__init__(own.family, own.figures, own.neighbors, own.usages, own.draft)
+        super().__init__(own.family, own.figures, own.neighbors, own.draft)
         self.own, self.passed = own, passed
         self._checks = []  # each has a Function, any KnownName and a stet.Method
         self._callbacks = set()
@@ -66,8 +66,7 @@ class OutsideTracer(Tracer):
         except BaseException:
             # The other functions are still checked, and mustn't use the routines that weren't finished.
             self.draft.routines.abandon(start, stet.Routine("", first, last, []))
-            self._positions = {}
-            self.call_graph.abandon_calls()
+            self.abandon_walks()
             raise
 
     def _hosts(self, function):
@@ -103,7 +102,8 @@ class OutsideTracer(Tracer):
 
     def _add_check(self, function, known, name, routine):
         is_new = bool(known) and all(each.made_by for each in known.origins_in(self.family))
-        self._checks.append((function, known, stet.Method(name, routine, self.usages.of_nothing(), is_new, True)))
+        usage = self.own.usages.of_nothing()
+        self._checks.append((function, known, stet.Method(name, routine, usage, is_new, True)))
         self.add_callbacks(self.draft.routines[routine].result)
 
     def checks(self, left_out):
@@ -121,7 +121,7 @@ def _changes_for(own, unchecked):
 
 
 def add_outside_checks(classes, project, neighbors, reporting):
-    """`classes` has each class's description, by its Tracer. `reporting` surrounds the work on a function."""
+    """`classes` has each class's description, by its ClassTracer. `reporting` surrounds the work on a function."""
     passed = set()
     tracers = {own: OutsideTracer(own, passed) for own in classes if own.figures}
     if not tracers:

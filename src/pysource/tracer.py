@@ -1,17 +1,14 @@
-"""Describes one class: its figures, and the routines that work them out."""
+"""Walks functions for one class, and turns each into a routine for each thing that it may be given."""
 from dataclasses import replace
 
 import stet
 
 from .call_graph import CallGraph
-from .classes import FUNCTION_CACHES, ROLES, Class, Function
-from .gaps import gaps_in
-from .hosts import Host, HostWalker
+from .classes import FUNCTION_CACHES, Class, Function
+from .hosts import Host
 from .sightings import Sightings
 from .syntax import definition_of, local_names
-from .values import (
-    TYPE, UNKNOWN, Closure, Constant, Method, Owner, Slot, Value, any_of, callable_value, constant_of, from_outside,
-)
+from .values import TYPE, UNKNOWN, Constant, Method, Owner, Slot, Value, any_of, callable_value, constant_of
 from .versions import Versions
 
 
@@ -22,26 +19,19 @@ def _left_behind_by(walker, bound):
     return {name: parts for name, parts in added.items() if parts and name not in own}
 
 
-def _name_of(function, role):
-    return function.name if role == "get" else f"{function.name} ({role})"
-
-
 class Tracer:
-    walker_class = HostWalker
+    """A subclass chooses the functions to start from, and has a `walker_class`, `add_callbacks` and `add_gap`."""
 
-    def __init__(self, family, figures, neighbors, usages, draft):
-        self.usages = usages
-        self.neighbors = neighbors
+    def __init__(self, family, figures, neighbors, draft):
         self.family = family
         self.figures = figures
-        self.draft = draft
-        self.versions = Versions()
+        self.neighbors = neighbors
+        self.draft = draft  # Two tracers may share this. Each has its own of all that follows.
         self.call_graph = CallGraph()
         self.sightings = Sightings(figures)
-        self._positions = {}
-        self._methods = {}
-        self._nested = {}
-        self._gaps = gaps_in(family, figures)
+        self.versions = Versions()
+        self._positions = {}  # of the routines, by what each was walked with
+        self._nested = {}  # the closures' Functions, by their nodes
 
     def figure_of(self, function):
         return next((figure for figure in self.figures if figure.decorated is function), None)
@@ -104,77 +94,11 @@ class Tracer:
         with self.versions.settling(False):
             return self.routine(function, bound, is_entry=True)
 
-    def _routine_for_inputs(self, function, nodes):
-        """Returns the position of a routine that takes any one of the steps which were taken at these nodes."""
-        place = stet.Place(function.module.file, function.node.lineno)
-        choice = stet.Step.choice([[], *([step] for step in self.sightings.steps_under(nodes))])
-        return self.draft.routines.add(stet.Routine(function.name, place, place, [choice]))
-
-    def add_gap(self, place, text):
-        self._gaps.append(stet.Gap(place, text))
-
-    def add_callbacks(self, value):
-        """What's kept as a callback may be called at any time, so it's checked on its own."""
-        for callee in value.callees():
-            function = callee.function
-            if isinstance(callee, Closure):
-                self._add_method(function, f"{function.name} in {function.outer.name}", callee.from_outside())
-            elif isinstance(callee.owner, Owner):
-                self._add_method(function, function.name, from_outside(function))
-
-    def _add_method(self, function, name, bound):
-        if function not in self._methods:
-            self._methods[function] = None
-            routine = self.entry_routine(function, bound)
-            usage = self.usages.of_code(self, function)
-            self._methods[function] = stet.Method(name, routine, usage, function.is_constructor, False)
-            self.add_callbacks(self.draft.routines[routine].result)
-
-    def is_method(self, function):
-        return function in self._methods
-
     def calls(self):
         """Returns each function that's been walked, with the variables that it started with."""
         return [(function, dict(bound)) for function, bound, *_ in self._positions]
 
-    def methods(self):
-        """Returns the methods that outside code calls. A private one that the class itself calls
-        is left out, since its callers may do its clearing."""
-        wrapped = {function for cls in self.family.lineage for function in cls.wrapped if function.is_private}
-        members = {function: role for (_, role), function in self.family.members.items() if function not in wrapped}
-        mentioned = {n.attr for f in members for n in f.attributes}
-        # Callers come first, so that their helpers have been followed by the time they come up.
-        for function in sorted(members, key=lambda f: (f.is_private, f.name in mentioned)):
-            if not function.is_private or not self.call_graph.has_walked(function) or self.figure_of(function):
-                self._add_method(function, _name_of(function, members[function]), from_outside(function))
-        return [self._methods[function] for function in sorted(self._methods, key=self._order_of)]
-
-    def _order_of(self, function):
-        lineage = self.family.lineage
-        return -lineage.index(function.owner) if function.owner in lineage else 1, function.node.lineno
-
-    def _callees(self):
-        """Yields the members that lead to a clearing. The methods have to have been walked."""
-        for (name, role), member in sorted(self.family.members.items(), key=lambda each: self._order_of(each[1])):
-            if routines := self.call_graph.routines_that_clear_for(member):
-                callers = self.usages.of_callers((name, role if role in ROLES else "get"))
-                yield stet.Callee(_name_of(member, role), routines, callers)
-
-    def _describe_figure(self, figure):
-        routines = [self.routine(each, from_outside(each), statements) for each, statements in figure.calculations]
-        routines += [self._routine_for_inputs(*each) for each in figure.inputs]
-        usages = [self.usages.of_code(self, *each) for each in figure.calculations + figure.inputs]
-        return stet.Figure(figure.name, figure.kept_by, routines + self.draft.flag_readers_of(figure), usages)
-
-    def describe(self):
-        return self.describe_with(self.methods() if self.figures else [])
-
-    def describe_with(self, methods, unchecked=()):
-        figures = [self._describe_figure(figure) for figure in self.figures]
-        cls = self.family.lineage[0]
-        place = stet.Place(cls.module.file, cls.node.lineno)
-        callees = list(self._callees()) if self.call_graph.has_clearers() else []
-        return stet.Class(
-            cls.name, place, figures, methods, callees, self.draft.routines.describe(), self.draft.joint_clearings(),
-            self._gaps, list(unchecked), self.draft.marks_for(self.figures),
-        )
+    def abandon_walks(self):
+        """Forgets the walks that an exception has cut short, so that no later call is given their routines."""
+        self._positions = {}
+        self.call_graph.abandon_calls()
