@@ -2,7 +2,7 @@
 import ast
 from dataclasses import dataclass, replace
 
-from .calls import Walker, has_something
+from .calls import CallWalker, has_something
 from .values import UNKNOWN, Method, Value, callable_value
 
 
@@ -14,7 +14,7 @@ class Host:
     skip: int = 0
 
 
-class HostWalker(Walker):
+class HostWalker(CallWalker):
     def follows(self, function):
         """A method that runs for some other object goes by names instead."""
         return function.is_for_class

@@ -12,6 +12,10 @@ from .values import ANY_KEY, Constant, Slot, Value
 class StoreWalker(ExpressionWalker):
     is_probing = False  # true in a test that only asks whether an answer is stored
 
+    def act(self, node, action):
+        super().act(node, action)
+        self.tracer.sightings.note_input(node, action, self.steps[-1])
+
     def is_in_constructor(self):
         return self.function.is_constructor
 
