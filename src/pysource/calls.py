@@ -101,10 +101,8 @@ class CallWalker(ClosureWalker):
         if function.is_context_manager and self.is_entering(node) and not is_repeated:
             result = self.write_out_manager(node, function, bound)
         else:
-            if self.tracer.versions.is_settling:
-                routine = self.tracer.routine(function, bound)
-            else:
-                routine = self.tracer.versions.settled(lambda: self.tracer.routine(function, bound))
+            walk = self.tracer.versions.until_stable(self.tracer.routine)
+            routine = walk(function, bound)
             step = Step.call(self.place(node), routine)
             _, result, left_behind = self.tracer.draft.routines[routine]
             self.tracer.sightings.note_input(node, routine, step)

@@ -90,8 +90,7 @@ class Tracer:
         return position
 
     def entry_routine(self, function, bound):
-        """A callback is come upon in the middle of some other walk, but it's only walked once."""
-        with self.versions.settling(False):
+        with self.versions.new_entry():
             return self.routine(function, bound, is_entry=True)
 
     def calls(self):

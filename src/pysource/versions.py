@@ -7,7 +7,8 @@ into one closure, which may do whatever any of them does.
 from collections import defaultdict
 from contextlib import contextmanager
 
-from .values import Closure, any_of
+from .managers import ManagerWalker
+from .values import Closure, Value, any_of
 
 MAX_EXACT = 3
 
@@ -48,7 +49,7 @@ class Versions:
     def __init__(self):
         # This goes up when a merged closure that's been followed may do more, which outdates the routines so far.
         self.generation = 0
-        self.is_settling = False
+        self._is_in_call = False  # true inside a call that `until_stable` may follow again
         self._added_to = set()  # the MergedScopes that may have grown
         self._exact, self._merged = defaultdict(list), {}
 
@@ -56,10 +57,8 @@ class Versions:
         """Keeps the closures of the next walk of a function apart from those of the last."""
         self._exact, self._merged = defaultdict(list), {}
 
-    def scope_for(self, function, scope, start, origin):
-        """Returns the scope of a closure that's made in a walk which had the variables `start`. Only those that
-        come from the same `origin`, which is a call in the method that's being checked, are merged."""
-        key = origin, function, tuple((name, _shape_of(value)) for name, value in start.items())
+    def scope_for(self, key, scope):
+        """Returns the scope that a new version of a closure gets. Only those that have the same key are merged."""
         exact = self._exact[key]
         if scope not in exact and len(exact) < MAX_EXACT:
             exact.append(scope)
@@ -70,24 +69,77 @@ class Versions:
         self._added_to.add(merged)
         return merged
 
-    def settled(self, follow_call):
-        """Follows a method's call until no merged closure has grown since it was run. Starting again as soon as one
-        grew would take far longer, so the calls inside it are just followed once each time."""
-        with self.settling(True):
-            before = None
-            while before != self.generation:
-                before, routine = self.generation, follow_call()
-                added_to, self._added_to = self._added_to, set()
-                if any(each.seen and each.seen != each.merged() for each in added_to):
-                    self.generation += 1
-                    for each in self._merged.values():
-                        each.seen = None
-        return routine
+    def until_stable(self, walk):
+        """Wraps `walk`, so that it follows a method's call until no merged closure has grown since it was run.
+        Starting again as soon as one grew would take far longer, so the calls inside it are just followed once each
+        time. Those get `walk` itself, and so take no more of Python's stack."""
+        def repeated(*arguments):
+            with self._setting_is_in_call(True):
+                before = None
+                while before != self.generation:
+                    before, routine = self.generation, walk(*arguments)
+                    self._note_growth()
+            return routine
+
+        return walk if self._is_in_call else repeated
+
+    def _note_growth(self):
+        added_to, self._added_to = self._added_to, set()
+        if any(each.seen and each.seen != each.merged() for each in added_to):
+            self.generation += 1
+            for each in self._merged.values():
+                each.seen = None
+
+    def new_entry(self):
+        """Surrounds the walk of a method or a callback. That may be come upon inside some other call, but it's only
+        walked once, so each of its own calls has to be followed until it's stable."""
+        return self._setting_is_in_call(False)
 
     @contextmanager
-    def settling(self, is_settling):
-        outer, self.is_settling = self.is_settling, is_settling
+    def _setting_is_in_call(self, is_in_call):
+        outer, self._is_in_call = self._is_in_call, is_in_call
         try:
             yield
         finally:
-            self.is_settling = outer
+            self._is_in_call = outer
+
+
+class VersionWalker(ManagerWalker):
+    def __init__(self, tracer, function, bound):
+        super().__init__(tracer, function, bound)
+        self._start = bound
+        self._origin = tracer.call_graph.outermost_call()  # the call that led here, in the method that's being checked
+        self._made_in = {}  # by a loop's node, the functions that it's been seen to put in each variable
+
+    def scope_for(self, function):
+        """Returns the scope of a closure that's made here. The checked method's own closures are made just once.
+        Others are merged with those that come from the same call in it, and from a walk that started alike."""
+        if not self._origin:
+            return self.locals
+        start = tuple((name, _shape_of(value)) for name, value in self._start.items())
+        return self.tracer.versions.scope_for((self._origin, function, start), self.locals)
+
+    def knowledge(self):
+        return super().knowledge(), self.tracer.versions.generation
+
+    def repeat(self, node, go_round, finish):
+        """A loop inside another starts with the closures that it made last time, or their rounds would multiply."""
+        made = self._made_in.setdefault(node, {})
+        for name in made.keys() & self.locals.values.keys():
+            self.locals.bind(name, self.locals.get(name).merge(Value(callables=made[name])))
+        before = dict(self.locals.values)
+
+        def note_and_finish():
+            for name, value in before.items():
+                if added := self.locals.get(name).callables - value.callables:
+                    made[name] = added.union(made.get(name, ()))
+            finish()
+
+        super().repeat(node, go_round, note_and_finish)
+
+    def write_out_loop(self, target, values, body, finish):
+        def own_round():
+            self._made_in = {}
+            body()
+
+        super().write_out_loop(target, values, own_round, finish)
