@@ -15,7 +15,7 @@ class ClosureWalker(VersionWalker):
             if value.parts or value == SELF:
                 defaults.append((name, Value(value.exactly if value == SELF else None, value.parts)))
             if value.callables:
-                self.locals.bind(default, self.locals.values.get(default, value).merge(value))
+                self.locals.add_function_default(default, value)
         function = self.tracer.nested_function(node, self.function)
         return callable_value(Closure(function, self.scope_for(function), tuple(defaults)))
 

@@ -126,7 +126,7 @@ class ControlWalker:
             finish()
 
     def knowledge(self):
-        return dict(self.locals.values)
+        return self.locals.snapshot()
 
     @contextmanager
     def round(self, broken):

@@ -56,9 +56,7 @@ class HoldingWalker(HostWalker):
 
     def take(self, node, value=UNKNOWN):
         self.act(node, Action.lets_go(self.name))
-        for name, before in list(self.locals.values.items()):
-            if (after := self.left_of(before)) is not before:
-                self.locals.bind(name, after)
+        self.locals.revise(lambda _, before: self.left_of(before))
         self.locals.bind(self.name, SELF if self.start_with(node, self.taken[node]) else self.left_of(value))
 
     def left_of(self, value):

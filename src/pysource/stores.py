@@ -53,10 +53,13 @@ class StoreWalker(ExpressionWalker):
 
     def outdate_looks(self):
         """An answer may be stored now, so a variable that was read from a memo no longer says what's in it."""
-        for name, value in list(self.locals.values.items()):
+        def outdated(_, value):
             if isinstance(slot := value.exactly, Slot) and not self.is_keyed_store(slot):
                 if self.ingredients_in(slot) != [Ingredient.field(slot.attribute)]:
-                    self.locals.bind(name, replace(value, exactly=None))
+                    return replace(value, exactly=None)
+            return value
+
+        self.locals.revise(outdated)
 
     def store(self, node, slot, value):
         spellings = [placeholder_of(value.source)]

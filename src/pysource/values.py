@@ -34,9 +34,9 @@ class Closure:
         return {name: value for name, value in self.scope.values.items() if name in self.function.names}
 
     def default_functions(self):
-        """Returns the defaults that hold functions, by their parameters. Its scope keeps them, by their nodes."""
+        """Returns the defaults that hold functions, by their parameters."""
         nodes = defaults_of(self.function.node)
-        values = self.scope.values if nodes else {}
+        values = self.scope.function_defaults if nodes else {}
         return {name: values[node] for name, node in nodes.items() if node in values}
 
     def from_outside(self):
@@ -230,8 +230,11 @@ class Locals:
     def __init__(self, values, shared):
         self.rank = next(self._ranks)  # puts the versions of a closure in order
         self._shared = shared  # the names that other functions may assign to
-        self.values = {}
-        self._assignments = []
+        self.values = {}  # by the variable's name
+        # The defaults of the closures here that hold functions, by their nodes. If a Closure kept those itself, then
+        # a loop with `f = lambda g=f: g()` would make a new one in each round, for ever.
+        self.function_defaults = {}
+        self._assignments, self._default_assignments = [], []
         for name, value in values.items():
             self.bind(name, value)
 
@@ -244,6 +247,24 @@ class Locals:
         self.values[name] = value
         self._assignments.append((name, value))
 
+    def _bind_default(self, node, value):
+        self.function_defaults[node] = value
+        self._default_assignments.append((node, value))
+
+    def add_function_default(self, node, value):
+        self._bind_default(node, self.function_defaults.get(node, value).merge(value))
+
+    def snapshot(self):
+        """Returns all that's known now, to be compared with what's known later."""
+        return self.values | self.function_defaults
+
+    def revise(self, change):
+        """Replaces each value by what `change` returns for it. That's also given the value's key in a snapshot."""
+        for values, bind in (self.values, self.bind), (self.function_defaults, self._bind_default):
+            for key, value in list(values.items()):
+                if (after := change(key, value)) is not value:
+                    bind(key, after)
+
     def take_in(self, parts):
         """Records the parts that a closure may have put in these variables, by their names."""
         for name in self.values.keys() & parts.keys():
@@ -253,11 +274,14 @@ class Locals:
     def maybe(self):
         """Surrounds code that may be skipped, or left at any point. A variable may then hold what
         it held before, or anything that the code assigned to it."""
-        before, start = dict(self.values), len(self._assignments)
+        values, start = dict(self.values), len(self._assignments)
+        defaults, default_start = dict(self.function_defaults), len(self._default_assignments)
         yield
         for name, value in self._assignments[start:]:
-            before[name] = before.get(name, value).merge(value)
-        self.values = before
+            values[name] = values.get(name, value).merge(value)
+        for node, value in self._default_assignments[default_start:]:
+            defaults[node] = defaults.get(node, value).merge(value)
+        self.values, self.function_defaults = values, defaults
 
     @contextmanager
     def hiding(self, names):

@@ -20,25 +20,39 @@ def _shape_of(value):
     return value.parts, frozenset(each.function if isinstance(each, Closure) else each for each in value.callables)
 
 
+def _merged(tables):
+    values = defaultdict(list)
+    for key, value in dict.fromkeys(each for table in tables for each in table.items()):
+        values[key].append(value)
+    return {key: any_of(each) for key, each in values.items()}
+
+
 class MergedScope:
     """Takes the place of the Locals around several versions of a closure."""
 
     def __init__(self, rank):
         self.rank = rank
         self.scopes = {}  # in order, with no values
-        self.seen = None  # its values when they were first looked at in this generation
+        self.seen = None  # its snapshot when it was first looked at in this generation
 
     @property
     def values(self):
-        values = self.merged()
-        self.seen = self.seen or values
-        return values
+        self._note_look()
+        return _merged(scope.values for scope in self.scopes)
 
-    def merged(self):
-        values = defaultdict(list)
-        for name, value in dict.fromkeys(each for scope in self.scopes for each in scope.values.items()):
-            values[name].append(value)
-        return {name: any_of(each) for name, each in values.items()}
+    @property
+    def function_defaults(self):
+        self._note_look()
+        return _merged(scope.function_defaults for scope in self.scopes)
+
+    def _note_look(self):
+        self.seen = self.seen or self._snapshot()
+
+    def _snapshot(self):
+        return _merged(scope.snapshot() for scope in self.scopes)
+
+    def has_grown(self):
+        return bool(self.seen) and self.seen != self._snapshot()
 
     def take_in(self, parts):
         for scope in self.scopes:
@@ -85,7 +99,7 @@ class Versions:
 
     def _note_growth(self):
         added_to, self._added_to = self._added_to, set()
-        if any(each.seen and each.seen != each.merged() for each in added_to):
+        if any(each.has_grown() for each in added_to):
             self.generation += 1
             for each in self._merged.values():
                 each.seen = None
@@ -109,7 +123,7 @@ class VersionWalker(ManagerWalker):
         super().__init__(tracer, function, bound)
         self._start = bound
         self._origin = tracer.call_graph.outermost_call()  # the call that led here, in the method that's being checked
-        self._made_in = {}  # by a loop's node, the functions that it's been seen to put in each variable
+        self._made_in = {}  # by a loop's node, the functions that it's been seen to put in each variable or default
 
     def scope_for(self, function):
         """Returns the scope of a closure that's made here. The checked method's own closures are made just once.
@@ -125,14 +139,15 @@ class VersionWalker(ManagerWalker):
     def repeat(self, node, go_round, finish):
         """A loop inside another starts with the closures that it made last time, or their rounds would multiply."""
         made = self._made_in.setdefault(node, {})
-        for name in made.keys() & self.locals.values.keys():
-            self.locals.bind(name, self.locals.get(name).merge(Value(callables=made[name])))
-        before = dict(self.locals.values)
+        if made:
+            self.locals.revise(lambda key, value: value.merge(Value(callables=made[key])) if key in made else value)
+        before = self.locals.snapshot()
 
         def note_and_finish():
-            for name, value in before.items():
-                if added := self.locals.get(name).callables - value.callables:
-                    made[name] = added.union(made.get(name, ()))
+            after = self.locals.snapshot()
+            for key, value in before.items():
+                if added := after.get(key, value).callables - value.callables:
+                    made[key] = added.union(made.get(key, ()))
             finish()
 
         super().repeat(node, go_round, note_and_finish)
