@@ -90,19 +90,18 @@ class CallWalker(ClosureWalker):
         is_repeated = call_graph.is_running_from(node, function)
         if call_graph.is_running(function):
             bound = {name: self.passed_to_recursion(node, value, is_repeated) for name, value in bound.items()}
-        for name, value in closure.default_functions().items() if closure else ():
-            if name not in [*function.positional[:len(arguments)], *keywords]:
-                bound[name] = value.merge(bound[name]) if None in keywords else value
-        bound = self.variables_for(function, bound, closure)
+        if closure:
+            bound = closure.from_call(bound, [*function.positional[:len(arguments)], *keywords])
+        walker_class = self.walker_for(function, bound, closure)
 
         self.outdate_looks()
         call_graph.begin_call(self.function, node, function)
         self.failure_count += 1
         if function.is_context_manager and self.is_entering(node) and not is_repeated:
-            result = self.write_out_manager(node, function, bound)
+            result = self.write_out_manager(node, function, bound, walker_class)
         else:
             walk = self.tracer.versions.until_stable(self.tracer.routine)
-            routine = walk(function, bound)
+            routine = walk(function, bound, walker_class)
             step = Step.call(self.place(node), routine)
             _, result, left_behind = self.tracer.draft.routines[routine]
             self.tracer.sightings.note_input(node, routine, step)
@@ -113,9 +112,9 @@ class CallWalker(ClosureWalker):
         call_graph.end_call()
         return result
 
-    def variables_for(self, function, bound, closure):
-        """Returns all that a function starts with, given the parameters that are `bound`."""
-        return (closure.captured() if closure else {}) | bound
+    def walker_for(self, function, bound, closure):
+        """Returns the class of the walker that's to follow a call from here."""
+        return type(self)
 
     def evaluate_Await(self, node, is_used=True):
         self.awaited = node.value

@@ -75,7 +75,7 @@ class ClassTracer(Tracer):
         return self.draft.routines.add(stet.Routine(function.name, place, place, [choice]))
 
     def _describe_figure(self, figure):
-        routines = [self.routine(each, from_outside(each), statements) for each, statements in figure.calculations]
+        routines = [self.routine(each, from_outside(each), statements=part) for each, part in figure.calculations]
         routines += [self._routine_for_inputs(*each) for each in figure.inputs]
         usages = [self.usages.of_code(self, *each) for each in figure.calculations + figure.inputs]
         return stet.Figure(figure.name, figure.kept_by, routines + self.draft.flag_readers_of(figure), usages)

@@ -17,7 +17,7 @@ class ClosureWalker(VersionWalker):
             if value.callables:
                 self.locals.add_function_default(default, value)
         function = self.tracer.nested_function(node, self.function)
-        return callable_value(Closure(function, self.scope_for(function), tuple(defaults)))
+        return callable_value(Closure(function, self.scope_for(function), tuple(defaults), type(self)))
 
     def run_FunctionDef(self, node):
         closure = self.evaluate_Lambda(node)

@@ -39,10 +39,10 @@ class ManagerWalker(GeneratorWalker):
         """Returns whether this call is the manager of a `with`."""
         return self.entering is not None and self.entering[0] is node
 
-    def write_out_manager(self, node, function, bound):
+    def write_out_manager(self, node, function, bound, walker_class):
         """Adds the steps of a @contextmanager, with the body of the `with` at its `yield`. The manager runs to
         its end before a `return`, `break` or `continue` takes effect, so there's a copy for each of those."""
-        routine = self.tracer.routine(function, bound)
+        routine = self.tracer.routine(function, bound, walker_class)
         self.tracer.sightings.note_input(node, routine, Step.call(self.place(node), routine))
         yielded = self.tracer.draft.routines[routine].result.inside()
         (_, run_body), self.entering = self.entering, None
@@ -51,7 +51,7 @@ class ManagerWalker(GeneratorWalker):
             body = self.with_body(way, ways, lambda: run_body(yielded))
             with self.recording() as steps:
                 with self.block() as done:
-                    manager = type(self)(self.tracer, function, bound)
+                    manager = walker_class(self.tracer, function, bound)
                     manager.around = body, done
                     manager.run(function.node.body)
                     self.steps.extend(manager.steps)

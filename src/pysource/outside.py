@@ -5,7 +5,7 @@ from .hosts import Host
 from .known import functions_of, known_names, name_of_check, position_of
 from .mentions import ANY_FIELD
 from .origins import Origins
-from .outside_walker import JUDGED, OutsideWalker
+from .outside_walker import CallerWalker, PublicMethodWalker
 from .tracer import Tracer
 from .unchecked import unchecked_changes
 from .values import SELF, UNKNOWN, Closure, Locals, Owner, Value, any_of, callable_value, from_outside
@@ -18,7 +18,7 @@ def _given_the_object(function, bound):
 class OutsideTracer(Tracer):
     """Shares just its Draft with the class's own tracer. All else that it learns is kept apart, so that the
     class's own methods are judged as they are without it."""
-    walker_class = OutsideWalker
+    walker_class = CallerWalker
 
     def __init__(self, own, passed):
         """It adds to `passed` each parameter that's given the object, as a function's node and a name."""
@@ -27,11 +27,11 @@ class OutsideTracer(Tracer):
         self._checks = []  # each has a Function, any KnownName and a stet.Method
         self._callbacks = set()
 
-    def routine(self, function, bound, statements=None, is_entry=False):
-        if self.figure_of(function) and bound == from_outside(function):
+    def routine(self, function, bound, walker_class=None, statements=None, is_entry=False):
+        if self.figure_of(function) and walker_class is not PublicMethodWalker and bound == from_outside(function):
             return self.own.routine(function, bound)
         self.passed |= _given_the_object(function, bound)
-        return super().routine(function, bound, statements, is_entry)
+        return super().routine(function, bound, walker_class, statements, is_entry)
 
     def add_callbacks(self, value):
         for callee in value.callees():
@@ -39,11 +39,12 @@ class OutsideTracer(Tracer):
             if not isinstance(callee, Closure):
                 if isinstance(callee.owner, Owner) and not self.own.is_method(function):
                     self._add_callback(function, function.name, from_outside(function))
-            elif JUDGED not in callee.scope.values:
-                bound = callee.from_outside()
-                names = [name for name, each in bound.items() if each.parts or each.callables]
-                if name := min(names, key=lambda each: bound[each] != SELF, default=None):
-                    self._add_callback(function, f"{function.name} in {name_of_check(function.outer, name)}", bound)
+                continue
+            bound = callee.from_outside()
+            names = [name for name, each in bound.items() if each.parts or each.callables]
+            if names and callee.maker is not PublicMethodWalker:
+                name = min(names, key=lambda each: bound[each] != SELF)
+                self._add_callback(function, f"{function.name} in {name_of_check(function.outer, name)}", bound)
 
     def _add_callback(self, function, name, bound):
         if (function, name) not in self._callbacks:
@@ -91,10 +92,10 @@ class OutsideTracer(Tracer):
         if function.outer:
             around = Locals(me, ())
             for name, sibling in known.variables[0].scope.home.parent.definitions().items():
-                around.bind(name, callable_value(Closure(sibling, around)))
+                around.bind(name, callable_value(Closure(sibling, around, maker=CallerWalker)))
             bound = around.values | dict.fromkeys(function.parameters, UNKNOWN)
         self.versions.start_again()
-        walker = OutsideWalker(self, function, bound)
+        walker = CallerWalker(self, function, bound)
         walker.is_entry = True
         walker.hold(holding)
         walker.run(function.node.body)

@@ -9,11 +9,10 @@ from .hosts import Host
 from .syntax import walk
 from .values import SELF, UNKNOWN, Method, Owner
 
-# The code that runs inside one of the class's public methods has this among its variables.
-JUDGED = "is judged in its class"
-
 
 class OutsideWalker(HoldingWalker):
+    """Each walk is by one of its two subclasses, which differ in who answers for what the code does."""
+
     def follows(self, function):
         return not function.is_property
 
@@ -32,23 +31,32 @@ class OutsideWalker(HoldingWalker):
                 each.id = "self" if self.locals.get(each.id) == SELF else {"self": "other"}.get(each.id, each.id)
         return node
 
-    def variables_for(self, function, bound, closure):
+    def walker_for(self, function, bound, closure):
+        is_on_object = not function.is_private and bound.get(function.receiver) == SELF
+        if is_on_object and self.tracer.own.is_method(function):
+            return PublicMethodWalker
         # A caller's closure is the caller's to answer for, wherever it's called.
-        is_judged = JUDGED in (closure.scope if closure else self.locals).values
-        if not function.is_private and bound.get(function.receiver) == SELF:
-            is_judged |= self.tracer.own.is_method(function)
-        return super().variables_for(function, bound, closure) | ({JUDGED: UNKNOWN} if is_judged else {})
+        is_in_method = (closure.maker if closure else type(self)) is PublicMethodWalker
+        return PublicMethodWalker if is_in_method else CallerWalker
+
+
+class CallerWalker(OutsideWalker):
+    """Walks the code that the function which is being checked answers for."""
 
     def attribute(self, node, base, name, is_read=True):
         """A variable that's only sometimes the object may still use one of its figures."""
-        function = "" in base.doubts() and JUDGED not in self.locals.values and self.tracer.family.lookup(name)
+        function = "" in base.doubts() and self.tracer.family.lookup(name)
         if function and (self.tracer.figure_of(function) or not function.is_private):
             with self.optional():
                 self.call_method(node, Method(function, SELF.exactly), [], {None: UNKNOWN})
         return super().attribute(node, base, name, is_read)
 
+
+class PublicMethodWalker(OutsideWalker):
+    """Walks the code that runs inside one of the class's public methods, which is judged in its class."""
+
     def change(self, node, ingredient):
         """A public method answers for its own changes, but it can't know that it was passed one of the fields."""
-        judged = self.tracer.own.sightings.changes_at(node) if JUDGED in self.locals.values else ()
+        judged = self.tracer.own.sightings.changes_at(node)
         if ingredient not in judged and Ingredient.any_field not in judged:
             super().change(node, ingredient)

@@ -63,18 +63,18 @@ class Tracer:
             self._nested[node] = Function(definition, outer.module, outer.owner, outer=outer.outer or outer)
         return self._nested[node]
 
-    def routine(self, function, bound, statements=None, is_entry=False):
+    def routine(self, function, bound, walker_class=None, statements=None, is_entry=False):
         """Returns the position of the function's routine. A function has a routine for each set of
         things that are known about its arguments. `statements` are a part of its body to use instead."""
-        statements = statements or function.node.body
+        walker_class, statements = walker_class or self.walker_class, statements or function.node.body
         is_entry = is_entry and function.is_generator
-        key = function, tuple(bound.items()), tuple(statements), is_entry, self.versions.generation
+        key = function, tuple(bound.items()), walker_class, tuple(statements), is_entry, self.versions.generation
         if key in self._positions:
             return self._positions[key]
 
         self._positions[key] = position = self.draft.routines.reserve()
         self.call_graph.note_walk(function, position)
-        walker = self.walker_class(self, function, bound)
+        walker = walker_class(self, function, bound)
         walker.is_entry = is_entry
         if (figure := self.figure_of(function)) and len(function.parameters) == 1:
             # The function only runs when its one answer is missing.

@@ -29,6 +29,7 @@ class Closure:
     function: Function
     scope: "Locals"  # or a MergedScope
     defaults: tuple = ()  # pairs of a parameter and the Value that it was given where it's written
+    maker: type = field(default=None, compare=False)  # the class of the walker that made it, which its scope implies
 
     def captured(self):
         return {name: value for name, value in self.scope.values.items() if name in self.function.names}
@@ -38,6 +39,15 @@ class Closure:
         nodes = defaults_of(self.function.node)
         values = self.scope.function_defaults if nodes else {}
         return {name: values[node] for name, node in nodes.items() if node in values}
+
+    def from_call(self, bound, passed):
+        """Returns its variables in a call that has `bound` its parameters. `passed` names those that were given
+        arguments, and has None if there's no telling which some of them were for."""
+        variables = self.captured() | bound
+        for name, value in self.default_functions().items():
+            if name not in passed:
+                variables[name] = value.merge(bound[name]) if None in passed else value
+        return variables
 
     def from_outside(self):
         """Returns its variables in a call that might come from anywhere."""

@@ -131,7 +131,7 @@ class VersionWalker(ManagerWalker):
         if not self._origin:
             return self.locals
         start = tuple((name, _shape_of(value)) for name, value in self._start.items())
-        return self.tracer.versions.scope_for((self._origin, function, start), self.locals)
+        return self.tracer.versions.scope_for((self._origin, function, type(self), start), self.locals)
 
     def knowledge(self):
         return super().knowledge(), self.tracer.versions.generation
