@@ -78,9 +78,9 @@ class CallWalker(ClosureWalker):
             self.may_fail(node)
             answer = self.tracer.draft.routines[self.tracer.routine(function, from_outside(function))].result
             return Value(None, answer.parts | {(Ingredient.figure(figure.index), 0)})
-        if "classmethod" in function.decorators:
+        if function.is_class_method:
             arguments = [TYPE, *arguments]
-        elif method.owner.is_instance and "staticmethod" not in function.decorators:
+        elif method.owner.is_instance and not function.is_static:
             arguments = [SELF, *arguments]
         return self.call_function(node, function, arguments, keywords)
 

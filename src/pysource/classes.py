@@ -167,12 +167,14 @@ class Function:
         self.is_property = any(name.endswith("property") or name in PROPERTY_CACHES for name in self.decorators)
         self.is_constructor = self.name in CONSTRUCTORS
         self.is_private = self.name == "__setattr__" or (self.name.startswith("_") and not self.name.endswith("__"))
-        self.is_for_class = not self.is_property and not {"staticmethod", "classmethod"}.isdisjoint(self.decorators)
+        self.is_class_method = "classmethod" in self.decorators
+        self.is_static = "staticmethod" in self.decorators
+        self.is_for_class = not self.is_property and (self.is_class_method or self.is_static)  # It needs no object.
         self.is_async = isinstance(node, ast.AsyncFunctionDef)
         self.is_context_manager = any(name.endswith("contextmanager") for name in self.decorators)
         self.positional = [each.arg for each in node.args.posonlyargs + node.args.args]
         self.parameters = parameters_of(node)
-        is_method = owner and not outer and self.positional and "staticmethod" not in self.decorators
+        is_method = owner and not outer and self.positional and not self.is_static
         self.receiver = self.positional[0] if is_method else None  # the name of its `self` or `cls`
         self._worked_out = {}
 

@@ -35,17 +35,15 @@ class HostWalker(CallWalker):
             self.may_fail(node)
             return UNKNOWN
         self.tracer.sightings.note_request(host.family, function.name)
-        is_for_class = "classmethod" in function.decorators
-        if function.receiver and (host.is_instance or is_for_class):
-            arguments = [Value(Host(host.family, not is_for_class)), *arguments]
+        if function.receiver and (host.is_instance or function.is_class_method):
+            arguments = [Value(Host(host.family, not function.is_class_method)), *arguments]
         return self.call_function(node, function, arguments, keywords)
 
     def call_on_object(self, node, name, receiver, arguments, keywords, is_used):
         if name != "super" or not isinstance(me := self.receiver().exactly, Host):
             return super().call_on_object(node, name, receiver, arguments, keywords, is_used)
-        if self.function.owner in me.family.lineage:
-            return Value(replace(me, skip=me.family.lineage.index(self.function.owner) + 1))
-        return UNKNOWN
+        skip = me.family.skip_for_super(self.function)
+        return Value(replace(me, skip=skip)) if skip else UNKNOWN
 
     def receiver(self):
         return self.locals.get((self.function.outer or self.function).receiver)

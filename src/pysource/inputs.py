@@ -240,7 +240,7 @@ def _placed(call, naming, callee, is_unbound):
     if naming is not call.func:
         return [(each, None) for each in _arguments_of(call) if each is not naming]
     signature = callee.node.args
-    names = callee.positional[0 if is_unbound and "classmethod" not in callee.decorators else bool(callee.receiver):]
+    names = callee.positional[0 if is_unbound and not callee.is_class_method else bool(callee.receiver):]
     names += [getattr(signature.vararg, "arg", "")] * len(call.args)
     spread = next((at for at, each in enumerate(call.args) if isinstance(each, ast.Starred)), len(call.args))
     placed = [(node, names[at] if at < spread else None) for at, node in enumerate(call.args)]

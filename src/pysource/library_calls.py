@@ -22,9 +22,8 @@ class LibraryWalker(FieldWalker):
 
     def call_on_object(self, node, name, receiver, arguments, keywords, is_used):
         """Follows a call that works on the object or its stores, and returns None for any other."""
-        owner, lineage = self.function.owner, self.tracer.family.lineage
-        if name == "super" and owner in lineage:
-            return Value(Owner("classmethod" not in self.function.decorators, lineage.index(owner) + 1))
+        if name == "super" and (skip := self.tracer.family.skip_for_super(self.function)):
+            return Value(Owner(not self.function.is_class_method, skip))
         if name == "cache_clear" and isinstance(receiver.exactly, Method):
             figure = self.tracer.figure_of(receiver.exactly.function)
             if figure and not figure.slot:

@@ -12,7 +12,7 @@ from typing import NamedTuple
 from . import library
 from .classes import Class, Function
 from .expressions import ExpressionWalker
-from .syntax import defaults_of, last_name, local_names, makes_collection, parameters_of
+from .syntax import defaults_of, dotted_names, last_name, local_names, makes_collection, parameters_of
 from .values import UNKNOWN, Constant, Items, Value, any_of, by_position, constant_of, library_result
 
 # These are IntEnums since a plain Enum is slow to hash.
@@ -144,7 +144,7 @@ class Mentions(ExpressionWalker):
     def is_self(self, value):
         """A class isn't `self`, whether it's `cls` or it's `type(self)`, which has no parts."""
         is_object = value.exactly == SUPER or (self.is_receiver(value) and bool(value.parts))
-        return is_object and "classmethod" not in self.function.decorators
+        return is_object and not self.function.is_class_method
 
     def touch(self, node, kind, name, base=UNKNOWN):
         self.touches.add(Touch(node, kind, Part(name, Reach.ITSELF, self.is_self(base)), base.exactly))
@@ -220,10 +220,8 @@ class Mentions(ExpressionWalker):
 
     def definitions_named_by(self, node):
         """Returns the functions or classes that `name` or `module.name` may be."""
-        root = node
-        while isinstance(root, ast.Attribute):
-            root = root.value
-        is_global = isinstance(root, ast.Name) and root.id not in self.locals.values
+        names = dotted_names(node)
+        is_global = names and names[0] not in self.locals.values
         return self.project.meanings(self.function.module, node) if is_global else []
 
     def evaluate_Attribute(self, node, is_read=True):
@@ -270,7 +268,7 @@ class Mentions(ExpressionWalker):
             name = module.original_name(node.func)
         else:
             callee = self.evaluate(node.func)
-            if "classmethod" in self.function.decorators and callee.exactly == Parameter(self.function.receiver):
+            if self.function.is_class_method and callee.exactly == Parameter(self.function.receiver):
                 definitions = [self.function.owner]
             elif isinstance(callee.exactly, (Class, Function)):
                 definitions = [callee.exactly]
@@ -303,7 +301,7 @@ class Mentions(ExpressionWalker):
         """Returns whether a call is like `Base.method(self)`."""
         lineage = self.project.lineage(receiver.exactly) if isinstance(receiver.exactly, Class) else []
         method = next(filter(None, (cls.members.get((name, "get")) for cls in lineage)), None)
-        return method and method.receiver and "classmethod" not in method.decorators
+        return method and method.receiver and not method.is_class_method
 
     def call_library(self, node, name, receiver, arguments, keywords):
         if name == "super":

@@ -4,6 +4,7 @@ from typing import NamedTuple
 
 from .annotations import Collection, fields_of, is_none, meaning_of
 from .classes import Class, Function
+from .syntax import dotted_names
 from .variables import Item
 
 
@@ -87,7 +88,7 @@ class Origins:
     def _origin_of(self, node, scope):
         match node:
             case ast.Call(func=ast.Name(id=name)) if cls := _class_of_receiver(scope.find(name)):
-                return Origin(cls, node) if "classmethod" in scope.find(name).scope.function.decorators else None
+                return Origin(cls, node) if scope.find(name).scope.function.is_class_method else None
             case ast.Call() if callee := self._definition_of(node.func, scope):
                 if isinstance(callee, Class):
                     return Origin(callee, node, is_exact=True)
@@ -129,15 +130,12 @@ class Origins:
 
     def _definition_of(self, node, scope):
         """Returns the Class or the Function that an expression names, if that's in the files."""
-        root = node
-        while isinstance(root, ast.Attribute):
-            root = root.value
-        if not isinstance(root, ast.Name):
+        if not (names := dotted_names(node)):
             return None
-        variable = scope.find(root.id)
+        variable = scope.find(names[0])
         if not variable and (found := self.project.resolve(scope.module, node)):
             return found
-        if node is root:
+        if len(names) == 1:
             return variable and variable.definition
         cls = self._class_before_dot(node.value, scope)
         method = cls and self.project.family_of(cls).lookup(node.attr)

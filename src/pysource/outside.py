@@ -87,7 +87,7 @@ class OutsideTracer(Tracer):
 
     def _walk(self, known, holding, host):
         function, outermost = known.function, known.function.outer or known.function
-        me = {outermost.receiver: Value(Host(host, "classmethod" not in outermost.decorators))} if host else {}
+        me = {outermost.receiver: Value(Host(host, not outermost.is_class_method))} if host else {}
         bound = dict.fromkeys(function.parameters, UNKNOWN) | me
         if function.outer:
             around = Locals(me, ())

@@ -163,6 +163,10 @@ class Family:
     def skip_for(self, node, function):
         """Returns where in the lineage `super()` or a class's name starts looking, and None for anything else."""
         if isinstance(node, ast.Call) and last_name(node) == "super":
-            return self.lineage.index(function.owner) + 1
+            return self.skip_for_super(function)
         cls = self.project.resolve(function.module, node)
         return self.lineage.index(cls) if cls in self.lineage else None
+
+    def skip_for_super(self, function):
+        """Returns where `super()` starts looking in a function, or None if its class isn't in the lineage."""
+        return self.lineage.index(function.owner) + 1 if function.owner in self.lineage else None

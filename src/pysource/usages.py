@@ -25,10 +25,10 @@ class OwnCode(NamedTuple):
 
     def _skip_for(self, base):
         """Returns where in the lineage an attribute is first looked for, or None for another object."""
-        lineage = self.tracer.family.lineage
-        if base == SUPER and self.me and self.function.owner in lineage:
-            return lineage.index(self.function.owner) + 1
-        return 0 if base == Parameter(self.me) else lineage.index(base) if base in lineage else None
+        family = self.tracer.family
+        if base == SUPER and self.me:
+            return family.skip_for_super(self.function)
+        return 0 if base == Parameter(self.me) else family.lineage.index(base) if base in family.lineage else None
 
     def helper_for(self, call):
         """Returns the OwnCode that a Call runs, or None if it isn't a call of that kind."""
@@ -38,7 +38,7 @@ class OwnCode(NamedTuple):
         helper = call.target if skip is None else self.tracer.family.lookup(*call.target, skip)
         if not isinstance(helper, Function):
             return None
-        if "classmethod" in helper.decorators:
+        if helper.is_class_method:
             return OwnCode(self.tracer, helper, helper.receiver)
         return OwnCode(self.tracer, helper, self._given_me(call, helper, helper.parameters))
 
@@ -46,7 +46,7 @@ class OwnCode(NamedTuple):
         if isinstance(call.base, Class):
             host, skip = self.tracer.family.project.family_of(call.base), 0
         elif self.host and call.base in (SUPER, Parameter(self.function.receiver)):
-            host, skip = self.host, self.host.lineage.index(self.function.owner) + 1 if call.base == SUPER else 0
+            host, skip = self.host, self.host.skip_for_super(self.function) if call.base == SUPER else 0
         else:
             return None
         if not ((helper := host.lookup(*call.target, skip)) and helper.is_for_class):

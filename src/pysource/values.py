@@ -229,8 +229,8 @@ def constant_of(node):
 def from_outside(function):
     """Returns the arguments of a call that might come from anywhere."""
     bound = dict.fromkeys(function.parameters, UNKNOWN)
-    if function.positional and "staticmethod" not in function.decorators:
-        bound[function.positional[0]] = TYPE if "classmethod" in function.decorators else SELF
+    if function.positional and not function.is_static:
+        bound[function.positional[0]] = TYPE if function.is_class_method else SELF
     return bound
 
 
