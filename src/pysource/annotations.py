@@ -26,11 +26,11 @@ def is_none(node):
     return isinstance(node, ast.Constant) and node.value is None
 
 
-def meaning_of(annotation, module, project, owner):
+def type_of(annotation, module, project, owner):
     """Returns a Class, a Collection, or None if it's anything else. `owner` is any class that it's written in."""
     def class_of(node):
-        meaning = meaning_of(node, module, project, owner)
-        return meaning if isinstance(meaning, Class) else None
+        found = type_of(node, module, project, owner)
+        return found if isinstance(found, Class) else None
 
     match _alternatives(annotation, module):
         case [ast.Name() | ast.Attribute() as name]:
@@ -47,7 +47,7 @@ def meaning_of(annotation, module, project, owner):
 
 
 def fields_of(cls, project):
-    """Returns the meaning of each field's annotation, leaving out what the class inherits."""
+    """Returns the type that each field is annotated with, leaving out what the class inherits."""
     written, passed, modules = {}, {}, {}
     for (name, role), function in cls.members.items():
         if function.is_property and role == "get" and function.returns:
@@ -63,7 +63,7 @@ def fields_of(cls, project):
     statements = own_statements(cls.node.body)
     declared = {last_name(each.target): each.annotation for each in statements if isinstance(each, ast.AnnAssign)}
     found = passed | written | declared
-    return {name: meaning_of(each, modules.get(each, cls.module), project, cls) for name, each in found.items()}
+    return {name: type_of(each, modules.get(each, cls.module), project, cls) for name, each in found.items()}
 
 
 def _fields_given_names(assignment, receiver):

@@ -73,7 +73,7 @@ class Module:
             except ValueError as error:  # Some releases of Python report a zero byte in this way.
                 raise SyntaxError(str(error)) from None
         self.tree, self.body = tree, tree.body
-        self.stale_oks = marks_in(code)
+        self.marks = marks_in(code)  # what follows each `stale-ok:`, by its line
         statements = list(statements_in(tree.body))
         imports = [node for node in statements if isinstance(node, (ast.Import, ast.ImportFrom))]
         self.renamed = {alias.asname: alias.name for node in imports for alias in node.names if alias.asname}

@@ -88,9 +88,9 @@ class ControlWalker:
                 for operand in test.values:
                     self.require(operand, wanted, otherwise)
             case ast.BoolOp():
-                with self.block() as settled:
+                with self.block() as decided:
                     for operand in test.values[:-1]:
-                        self.require(operand, not wanted, settled)
+                        self.require(operand, not wanted, decided)
                     self.require(test.values[-1], wanted, otherwise)
             case _:
                 branches = []

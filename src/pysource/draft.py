@@ -78,7 +78,7 @@ class Draft:
 
     def note_marks(self, module, line):
         """Keeps any `stale-ok:` marks of a line that changes something."""
-        if marks := module.stale_oks.get(line):
+        if marks := module.marks.get(line):
             self._marks[module.file, line] = marks
 
     def marks_for(self, figures):

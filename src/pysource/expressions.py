@@ -140,9 +140,9 @@ class ExpressionWalker(ControlWalker):
         if len(node.values) == 2 and (truth := self.known_truth(node.values[0])) is not None:
             return self.evaluate(node.values[truth == isinstance(node.op, ast.And)])
         outer, self.tested = self.tested, []
-        with self.block() as settled:
+        with self.block() as decided:
             for operand in node.values[:-1]:
-                self.require(operand, isinstance(node.op, ast.And), settled)
+                self.require(operand, isinstance(node.op, ast.And), decided)
             last = self.evaluate(node.values[-1])
         values, self.tested = self.tested, outer
         return any_of([UNKNOWN, *values, last])

@@ -4,8 +4,8 @@ from dataclasses import dataclass, field
 
 from .classes import FUNCTION_CACHES, PROPERTY_CACHES, Function
 from .guards import CACHE_NAME, Body, memos_in
-from .inputs import Flow, inputs_of, inputs_of_memo, keys_of
-from .slots import FALSY, Mark
+from .inputs import Flow, inputs_of, inputs_of_memo, key_parameters_of
+from .slots import FALSY, Sign
 from .syntax import FUNCTIONS, last_name
 from .values import ANY_KEY, Constant, Slot
 
@@ -16,7 +16,7 @@ class Figure:
     kept_by: str
     slot: Slot | None  # where it's stored, or None if it's kept with the function
     decorated: Function | None = None
-    marks: list = field(default_factory=list)  # any of these means that it has no answer
+    signs: list = field(default_factory=list)  # any of these means that it has no answer
     calculations: list = field(default_factory=list)  # pairs of a function and some of its statements
     inputs: list = field(default_factory=list)  # pairs of a function and the other nodes that feed those
     fillers: set = field(default_factory=set)  # the functions that store its answer by hand
@@ -26,17 +26,17 @@ class Figure:
     # cleared because it may have changed.
     is_standalone: bool = False
 
-    def is_emptied_by(self, mark):
-        if self.slot and self.slot.key and mark.slot == Slot(self.slot.attribute):
-            return mark.placeholders <= FALSY
+    def is_emptied_by(self, sign):
+        if self.slot and self.slot.key and sign.slot == Slot(self.slot.attribute):
+            return sign.placeholders <= FALSY
         # One key that's only known at run time leaves the other answers there. And a flag that's
         # missing isn't set.
-        if mark.slot.key == ANY_KEY or not (mark.placeholders or mark.slot == self.slot):
+        if sign.slot.key == ANY_KEY or not (sign.placeholders or sign.slot == self.slot):
             return False
-        return any(own.slot == mark.slot and mark.placeholders <= own.placeholders for own in self.marks)
+        return any(own.slot == sign.slot and sign.placeholders <= own.placeholders for own in self.signs)
 
     def has_flag(self, slot):
-        return slot != self.slot and any(mark.slot == slot for mark in self.marks)
+        return slot != self.slot and any(sign.slot == slot for sign in self.signs)
 
     def is_renewed_with(self, reset, function, family):
         """Returns whether a function that resets the flag, or else each caller of a private one, may also
@@ -65,7 +65,7 @@ class Figure:
 
     def uses_object(self):
         """Returns whether the calculation may read any field but the figure's own."""
-        own = {mark.slot.attribute for mark in self.marks}
+        own = {sign.slot.attribute for sign in self.signs}
         for function, statements in self.calculations + self.inputs:
             nodes = [node for statement in statements for node in ast.walk(statement)]
             harmless = {node.value for node in nodes if isinstance(node, ast.Attribute) and node.attr in own}
@@ -101,7 +101,7 @@ def _decorated(function):
             figure = Figure(function.name, f"@{name}", None, function, calculations=[(function, function.node.body)])
             if name in PROPERTY_CACHES:
                 figure.slot = Slot(function.name)
-                figure.marks = [Mark(figure.slot)]
+                figure.signs = [Sign(figure.slot)]
                 match function.node.body:
                     case [ast.Return(value=ast.expr() as answer)]:
                         figure.formulas = {ast.dump(answer)}
@@ -120,10 +120,10 @@ def _decorated_by_hand(function, family):
             if slot.key and _is_keyed_by_name(inner, memo.function.once(Body)):
                 slot = Slot(slot.attribute, Constant(function.name))
             function.is_property |= "property" in map(last_name, inner)
-            marks = [Mark(slot if mark.slot == memo.slot else mark.slot, mark.placeholders) for mark in memo.marks]
+            signs = [Sign(slot if sign.slot == memo.slot else sign.slot, sign.placeholders) for sign in memo.signs]
             body = function.node.body
-            inputs = [] if keys_of(memo) else inputs_of(function, body, body, set(), family)
-            return Figure(function.name, f"@{decorator.name}", slot, function, marks, [(function, body)], inputs)
+            inputs = [] if key_parameters_of(memo) else inputs_of(function, body, body, set(), family)
+            return Figure(function.name, f"@{decorator.name}", slot, function, signs, [(function, body)], inputs)
     return None
 
 
@@ -155,13 +155,13 @@ def _users_of(memo, family):
 
 
 def _add_memo(figures, memo, user, slot):
-    flags = [mark for mark in memo.marks if mark.slot != memo.slot]
+    flags = [sign for sign in memo.signs if sign.slot != memo.slot]
     kept_by = " and ".join(f"self.{each}" for each in [slot, *(flag.slot for flag in flags)])
     identity = (slot, user if slot.key == ANY_KEY else None)
     figure = figures.setdefault(identity, Figure(str(slot), kept_by, slot))
     if memo.is_returned and not figure.calculations:
         figure.name = user.name
-    figure.marks += flags + [Mark(slot, mark.placeholders) for mark in memo.marks if mark.slot == memo.slot]
+    figure.signs += flags + [Sign(slot, sign.placeholders) for sign in memo.signs if sign.slot == memo.slot]
     figure.calculations.append((user, memo.calculation if user is memo.function else user.node.body))
     figure.fillers |= memo.fillers
     figure.formulas |= set(map(ast.dump, memo.formulas))

@@ -28,7 +28,7 @@ def _strange_decorators(function, figures):
 
 
 def _unknown_caches(family, figures):
-    seen = {mark.slot.attribute for figure in figures for mark in figure.marks}
+    seen = {sign.slot.attribute for figure in figures for sign in figure.signs}
     for function in family.members.values():
         for name in _strange_decorators(function, figures):
             if CACHE_NAME.search(name):

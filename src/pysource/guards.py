@@ -5,7 +5,7 @@ from dataclasses import dataclass
 from functools import cached_property
 
 from .classes import Function
-from .slots import FALSY, TRUTHY, Mark, entry_of, marks_of, meaning_of, placeholder_of
+from .slots import FALSY, TRUTHY, Sign, entry_of, exact_value_of, placeholder_of, signs_of
 from .syntax import FUNCTIONS, last_name, own_statements, walk_scope
 from .values import SELF, VARS, Constant, Slot
 
@@ -21,23 +21,23 @@ class Body:
         self.function = function
         self.nodes = list(walk_scope(function.node.body))
         self.variables = [n.id for n in self.nodes if isinstance(n, ast.Name) and isinstance(n.ctx, ast.Store)]
-        self._meanings = dict.fromkeys(function.positional[:1], SELF.exactly)
+        self._exact_values = dict.fromkeys(function.positional[:1], SELF.exactly)
         for target, value in _assignments(self.nodes):
             if isinstance(target, ast.Name) and (known := self.of(value)):
                 if not isinstance(known, Constant) or self.variables.count(target.id) == 1:
-                    self._meanings.setdefault(target.id, known)
+                    self._exact_values.setdefault(target.id, known)
 
     def of(self, node):
-        return meaning_of(node, self._meanings.get)
+        return exact_value_of(node, self._exact_values.get)
 
-    def marks(self, test, outcome):
-        """Returns the marks that would push the test toward this outcome."""
+    def signs(self, test, outcome):
+        """Returns the signs that would push the test toward this outcome."""
         match test:
             case ast.UnaryOp(op=ast.Not()):
-                return self.marks(test.operand, not outcome)
+                return self.signs(test.operand, not outcome)
             case ast.BoolOp():
-                return [mark for operand in test.values for mark in self.marks(operand, outcome)]
-        return [mark for when, mark in marks_of(test, self._meanings.get) if when == outcome]
+                return [sign for operand in test.values for sign in self.signs(operand, outcome)]
+        return [sign for when, sign in signs_of(test, self._exact_values.get) if when == outcome]
 
     def stores(self, nodes):
         """Yields each slot that the nodes set, with the expression, or None if it's only added to."""
@@ -92,7 +92,7 @@ def _assignments(nodes):
 class Memo:
     function: Function
     slot: Slot
-    marks: list  # any of these makes the function work the value out again
+    signs: list  # any of these makes the function work the value out again
     guarded: list  # the statements that only run if there's no answer
     calculation: list  # the statements whose reads end up in the stored value
     fillers: set  # the functions that store it
@@ -101,12 +101,12 @@ class Memo:
 
 
 def memos_in(function, family):
-    for marks, miss in function.once(_guards):
-        yield from _memos(function.once(Body), marks, miss, family)
+    for signs, miss in function.once(_guards):
+        yield from _memos(function.once(Body), signs, miss, family)
 
 
 def _guards(function):
-    """Returns the marks of each test, with the statements that run if they hold."""
+    """Returns the signs of each test, with the statements that run if they hold."""
     guards, places = [], {}
     for parent in [function.node, *own_statements(function.node.body)]:
         is_nested = parent is not function.node and hasattr(parent, "decorator_list")
@@ -115,10 +115,10 @@ def _guards(function):
             for at, statement in enumerate(block):
                 places[statement] = parent, block, at
                 if isinstance(statement, (ast.If, ast.Try, ast.With)):
-                    for marks, miss, hit in _ways(function.once(Body), statement):
-                        returns_early = marks and hit and isinstance(hit[-1], ast.Return)
-                        guards.append((marks, miss + _following(statement, places) if returns_early else miss))
-    return [(marks, miss) for marks, miss in guards if marks and miss]
+                    for signs, miss, hit in _ways(function.once(Body), statement):
+                        returns_early = signs and hit and isinstance(hit[-1], ast.Return)
+                        guards.append((signs, miss + _following(statement, places) if returns_early else miss))
+    return [(signs, miss) for signs, miss in guards if signs and miss]
 
 
 def _following(node, places):
@@ -133,8 +133,8 @@ def _following(node, places):
 def _ways(body, statement):
     match statement:
         case ast.If(test=test):
-            yield body.marks(test, True), statement.body, statement.orelse
-            yield body.marks(test, False), statement.orelse, statement.body
+            yield body.signs(test, True), statement.body, statement.orelse
+            yield body.signs(test, False), statement.orelse, statement.body
         case ast.Try(body=[first, *_], handlers=[handler]):
             yield _lookups(body, first, [handler.type]), handler.body, statement.body + statement.orelse
         case ast.With(items=[ast.withitem(context_expr=ast.Call(args=caught))], body=[first]):
@@ -142,27 +142,27 @@ def _ways(body, statement):
 
 
 def _lookups(body, statement, caught):
-    """Returns the mark of a statement that fetches a slot, and fails if it's missing."""
+    """Returns the sign of a statement that fetches a slot, and fails if it's missing."""
     names = {last_name(node) for node in walk_scope(list(filter(None, caught)))}
     slot = body.of(getattr(statement, "value", None))
-    return [Mark(slot)] if isinstance(slot, Slot) and names & {"AttributeError", "KeyError"} else []
+    return [Sign(slot)] if isinstance(slot, Slot) and names & {"AttributeError", "KeyError"} else []
 
 
-def _memos(body, marks, miss, family):
+def _memos(body, signs, miss, family):
     nodes = list(walk_scope(miss))
     stores = [(body, slot, value) for slot, value in body.stores(nodes)]
     for helper in _helpers(body, nodes, family):
         stores += [(helper, slot, value) for slot, value in helper.all_stores]
 
-    def resets(mark):
-        opposite = {TRUTHY: "False", FALSY: "True", frozenset({"False"}): "True"}.get(mark.placeholders)
-        return opposite and any(slot == mark.slot and placeholder_of(value) == opposite for _, slot, value in stores)
+    def resets(sign):
+        opposite = {TRUTHY: "False", FALSY: "True", frozenset({"False"}): "True"}.get(sign.placeholders)
+        return opposite and any(slot == sign.slot and placeholder_of(value) == opposite for _, slot, value in stores)
 
-    flags = [mark for mark in marks if FLAG_NAME.search(mark.slot.attribute.lower()) and resets(mark)]
-    tested = [mark for mark in marks if mark not in flags and mark.placeholders != TRUTHY]
+    flags = [sign for sign in signs if FLAG_NAME.search(sign.slot.attribute.lower()) and resets(sign)]
+    tested = [sign for sign in signs if sign not in flags and sign.placeholders != TRUTHY]
     assigned = [slot for _, slot, value in stores if slot.key is None and value is not None]
 
-    for slot in dict.fromkeys(assigned if flags else [mark.slot for mark in tested]):
+    for slot in dict.fromkeys(assigned if flags else [sign.slot for sign in tested]):
         own = [(where, value) for where, stored, value in stores if stored == slot]
         if not any(where.is_worked_out(value) for where, value in own):
             continue
@@ -179,7 +179,7 @@ def _memos(body, marks, miss, family):
         is_helper = body.function.is_private or _is_returned_by_caller(slot, body.function, family)
         if is_returned or (slot.attribute.startswith("_") and (is_read or is_helper)) or (flags and is_helper):
             yield Memo(
-                body.function, slot, flags + [mark for mark in tested if mark.slot == slot], miss,
+                body.function, slot, flags + [sign for sign in tested if sign.slot == slot], miss,
                 _calculation(body, miss), fillers,
                 [value for where, value in own if value and _has_no_variables(where, value)], is_returned,
             )

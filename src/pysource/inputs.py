@@ -154,7 +154,7 @@ def _may_jump(node):
     return isinstance(node, ast.If) and any(isinstance(each, (ast.Break, ast.Continue)) for each in walk_scope([node]))
 
 
-def keys_of(memo):
+def key_parameters_of(memo):
     """Returns the parameters that a memo's key is made from."""
     body, flow = memo.function.once(Body), memo.function.once(Flow)
     keys, remembered = [], set()
@@ -179,7 +179,7 @@ def inputs_of_memo(memo, family):
     # What comes after the answer is stored has no part in it.
     while not [*body.stores(last := list(walk_scope(guarded[-1:]))), *body.called_methods(last)] and guarded:
         guarded.pop()
-    return inputs_of(memo.function, guarded, memo.calculation, keys_of(memo), family)
+    return inputs_of(memo.function, guarded, memo.calculation, key_parameters_of(memo), family)
 
 
 def inputs_of(function, roots, calculation, keys, family):

@@ -6,7 +6,7 @@ from stet import Action, Ingredient
 
 from . import library
 from .fields import FieldWalker
-from .slots import EMPTY, Mark
+from .slots import EMPTY, Sign
 from .syntax import quoted
 from .values import SELF, TYPE, UNKNOWN, VARS, Constant, Method, Owner, Slot, Value, any_of, by_position, library_result
 
@@ -43,7 +43,7 @@ class LibraryWalker(FieldWalker):
         if self.is_store(receiver):
             return self.call_on_store(node, name, receiver, arguments, keywords, is_used)
         if name == "clear" and isinstance(slot := receiver.exactly, Slot):
-            emptied = [f for f in self.figures_in(slot) if f.is_emptied_by(Mark(slot, frozenset({EMPTY})))]
+            emptied = [f for f in self.figures_in(slot) if f.is_emptied_by(Sign(slot, frozenset({EMPTY})))]
             for figure in emptied:
                 self.clear(node, figure)
             return UNKNOWN if emptied else None

@@ -64,7 +64,7 @@ class Call:
         return self.arguments.get(next((key for key in keys if key in self.arguments), None), UNKNOWN)
 
 
-def keys_of(name, function):
+def argument_keys_of(name, function):
     """Returns the keys by which a Call may pass a parameter. `*rest` and `**rest` have none."""
     if name in function.positional:
         return name, function.positional.index(name) + (not function.receiver)
@@ -73,7 +73,9 @@ def keys_of(name, function):
 
 def as_passed(part, function):
     """Returns a Part of a parameter with its keys in place of it, and None for any other Part."""
-    return part._replace(source=keys_of(part.source.name, function)) if isinstance(part.source, Parameter) else None
+    if not isinstance(part.source, Parameter):
+        return None
+    return part._replace(source=argument_keys_of(part.source.name, function))
 
 
 def selected(value, reach, is_on_self=False):

@@ -16,7 +16,7 @@ class Neighbors:
         self._changes_itself = defaultdict(set)  # by a method's name, the answer for each such method
         self._changers = {}
         for family, figures in families:
-            self._add(family, {mark.slot.attribute for figure in figures for mark in figure.marks})
+            self._add(family, {sign.slot.attribute for figure in figures for sign in figure.signs})
 
     def is_mutator(self, name):
         return self._changes_itself.get(name) == {True} and not any(hasattr(kind, name) for kind in (str, dict))

@@ -2,7 +2,7 @@
 import ast
 from typing import NamedTuple
 
-from .annotations import Collection, fields_of, is_none, meaning_of
+from .annotations import Collection, fields_of, is_none, type_of
 from .classes import Class, Function
 from .syntax import dotted_names
 from .variables import Item
@@ -56,8 +56,8 @@ class Origins:
         function = variable.scope.function
         if not function or variable.name in function.shared_names or _class_of_receiver(variable):
             return None
-        meanings = (self._meaning(each, function) for each in variable.annotations)
-        declared = [Origin(each) for each in meanings if isinstance(each, Class)]
+        types = (self._type_of(each, function) for each in variable.annotations)
+        declared = [Origin(each) for each in types if isinstance(each, Class)]
         if variable.is_parameter and not declared:
             return None
         found = {node: self._origins_of(each) for node, each in variable.assignments.items()}
@@ -73,8 +73,8 @@ class Origins:
         lineages = [self.project.lineage(each.cls) if each else [] for each in origins] or [[]]
         return next((cls for cls in lineages[0] if all(cls in each for each in lineages)), None)
 
-    def _meaning(self, annotation, function):
-        return meaning_of(annotation, function.module, self.project, function.owner)
+    def _type_of(self, annotation, function):
+        return type_of(annotation, function.module, self.project, function.owner)
 
     def _origins_of(self, assignment):
         """Returns an Origin for each value that it may give, or None for one that isn't known."""
@@ -92,17 +92,17 @@ class Origins:
             case ast.Call() if callee := self._definition_of(node.func, scope):
                 if isinstance(callee, Class):
                     return Origin(callee, node, is_exact=True)
-                meaning = self._meaning(callee.returns, callee)
+                found = self._type_of(callee.returns, callee)
             case ast.Attribute():
-                meaning = self._annotation_of(node, scope)
+                found = self._annotation_of(node, scope)
             case _:
-                meaning = self._class_of_item(node, scope)
-        return Origin(meaning) if isinstance(meaning, Class) else None
+                found = self._class_of_item(node, scope)
+        return Origin(found) if isinstance(found, Class) else None
 
     def _class_of_item(self, node, scope):
         def collection(named):
-            meaning = self._annotation_of(named, scope)
-            return meaning if isinstance(meaning, Collection) else Collection(None, None)
+            found = self._annotation_of(named, scope)
+            return found if isinstance(found, Collection) else Collection(None, None)
 
         match node:
             case ast.Subscript() if not isinstance(node.slice, ast.Slice):
@@ -116,10 +116,10 @@ class Origins:
         return None
 
     def _annotation_of(self, node, scope):
-        """Returns the meaning of a variable's annotation, or of that of a field of `self`."""
+        """Returns the type that a variable or a field of `self` is annotated with."""
         match node:
             case ast.Name() if (variable := scope.find(node.id)) and variable.annotations:
-                return self._meaning(variable.annotations[0], variable.scope.function)
+                return self._type_of(variable.annotations[0], variable.scope.function)
             case ast.Attribute(value=ast.Name(id=name)) if owner := _class_of_receiver(scope.find(name)):
                 for cls in self.project.lineage(owner):
                     if cls not in self._fields:

@@ -114,7 +114,7 @@ class OutsideTracer(Tracer):
 
 def _changes_for(own, unchecked):
     """Yields the changes to fields that are named like the class's, which Stet narrows down to its ingredients."""
-    stores = {mark.slot.attribute for figure in own.figures for mark in figure.marks}
+    stores = {sign.slot.attribute for figure in own.figures for sign in figure.signs}
     for name in sorted({ANY_FIELD, *own.sightings.loaded_names(), *own.family.fields()} - stores):
         field = stet.Ingredient.any_field if name == ANY_FIELD else stet.Ingredient.field(name)
         for file, line in sorted(unchecked.get(name, ())):

@@ -1,6 +1,6 @@
 """The places where an object may store a figure, and the tests that find them empty.
 
-The functions here take `meaning`, which returns exactly what a local variable holds, or None.
+The functions here take `held_by`, which returns exactly what a local variable holds, or None.
 """
 import ast
 from dataclasses import dataclass
@@ -14,8 +14,8 @@ TRUTHY = frozenset({"True"})
 
 
 @dataclass(frozen=True)
-class Mark:
-    """Says that a slot is missing, or else holds one of some placeholders."""
+class Sign:
+    """A sign that a memo is empty: its slot is missing, or else holds one of some placeholders."""
     slot: Slot
     placeholders: frozenset = frozenset()
 
@@ -38,14 +38,14 @@ def placeholder_of(node):
     return None
 
 
-def meaning_of(node, meaning):
+def exact_value_of(node, held_by):
     """Returns exactly what an expression is, as far as that can be told without evaluating it."""
     def of(inner):
-        return meaning_of(inner, meaning)
+        return exact_value_of(inner, held_by)
 
     match node:
         case ast.Name():
-            return meaning(node.id)
+            return held_by(node.id)
         case ast.Constant():
             return Constant(node.value)
         case ast.NamedExpr():
@@ -71,23 +71,23 @@ def entry_of(container, key):
     return None
 
 
-def marks_of(test, meaning):
-    """Returns what a test without `and`, `or` or `not` shows, as pairs of an outcome and a Mark."""
+def signs_of(test, held_by):
+    """Returns what a test without `and`, `or` or `not` shows, as pairs of an outcome and a Sign."""
     def of(node):
-        return meaning_of(node, meaning)
+        return exact_value_of(node, held_by)
 
     match test:
         case ast.Compare(left=key, ops=[ast.In() | ast.NotIn() as operator], comparators=[container]):
-            marks = [(isinstance(operator, ast.NotIn), Mark(entry_of(of(container), of(key))))]
+            signs = [(isinstance(operator, ast.NotIn), Sign(entry_of(of(container), of(key))))]
         case ast.Call(func=ast.Name(id="hasattr"), args=[base, name]) if of(base) == SELF.exactly:
-            marks = [(False, Mark(entry_of(VARS.exactly, of(name))))]
+            signs = [(False, Sign(entry_of(VARS.exactly, of(name))))]
         case ast.Compare(left=left, ops=[operator], comparators=[right]):
             placeholder = placeholder_of(right)
             # `== "active"` tests a field's state, and not whether it has been worked out.
             is_equality = isinstance(operator, (ast.Eq, ast.NotEq)) and placeholder in ("None", "-1")
             if not placeholder or not (is_equality or isinstance(operator, (ast.Is, ast.IsNot))):
                 return []
-            marks = [(isinstance(operator, (ast.Is, ast.Eq)), Mark(of(left), frozenset({placeholder})))]
+            signs = [(isinstance(operator, (ast.Is, ast.Eq)), Sign(of(left), frozenset({placeholder})))]
         case _:
-            marks = [(False, Mark(of(test), FALSY)), (True, Mark(of(test), TRUTHY))]
-    return [(outcome, mark) for outcome, mark in marks if isinstance(mark.slot, Slot)]
+            signs = [(False, Sign(of(test), FALSY)), (True, Sign(of(test), TRUTHY))]
+    return [(outcome, sign) for outcome, sign in signs if isinstance(sign.slot, Slot)]

@@ -5,7 +5,7 @@ from dataclasses import replace
 from stet import Action, Ingredient
 
 from .expressions import ExpressionWalker
-from .slots import Mark, marks_of, placeholder_of
+from .slots import Sign, placeholder_of, signs_of
 from .values import ANY_KEY, Constant, Slot, Value
 
 
@@ -66,7 +66,7 @@ class StoreWalker(ExpressionWalker):
         if isinstance(value.exactly, Constant):
             spellings.append(repr(value.exactly.value))
         for figure in self.tracer.figures:
-            if any(figure.is_emptied_by(Mark(slot, frozenset({each}))) for each in spellings):
+            if any(figure.is_emptied_by(Sign(slot, frozenset({each}))) for each in spellings):
                 self.clear(node, figure)
             elif figure.has_flag(slot):
                 self.reset_flag(node, figure, value)
@@ -99,7 +99,7 @@ class StoreWalker(ExpressionWalker):
     def remove(self, node, slot, may_be_missing=False):
         """Removing fails if there's nothing there. A figure is then empty, and a field unchanged."""
         for figure in self.figures_in(slot):
-            if figure.is_emptied_by(Mark(slot)):
+            if figure.is_emptied_by(Sign(slot)):
                 self.clear(node, figure)
         if not may_be_missing:
             self.may_fail(node)
@@ -122,8 +122,8 @@ class StoreWalker(ExpressionWalker):
             self.change(node, Ingredient.figure(figure.index))
 
     def outcomes(self, test):
-        marks = marks_of(test, lambda name: self.locals.get(name).exactly)
-        empties = [(outcome, f) for outcome, mark in marks for f in self.tracer.figures if f.is_emptied_by(mark)]
+        signs = signs_of(test, lambda name: self.locals.get(name).exactly)
+        empties = [(outcome, f) for outcome, sign in signs for f in self.tracer.figures if f.is_emptied_by(sign)]
         was_probing, self.is_probing = self.is_probing, bool(empties)
         outcomes = super().outcomes(test)
         self.is_probing = was_probing

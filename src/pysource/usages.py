@@ -8,7 +8,7 @@ import stet
 
 from .callers import Callers
 from .classes import Class, Function
-from .mentions import ANY_FIELD, MODULE, SUPER, Call, Kind, Parameter, Part, Reach, as_passed, keys_of, touched
+from .mentions import ANY_FIELD, MODULE, SUPER, Call, Kind, Parameter, Part, Reach, argument_keys_of, as_passed, touched
 from .sharing import Sharing
 
 
@@ -55,7 +55,7 @@ class OwnCode(NamedTuple):
         return OwnCode(self.tracer, helper, self._given_me(call, helper, parameters), host)
 
     def _given_me(self, call, helper, parameters):
-        given = {call.given(keys_of(name, helper)).exactly: name for name in reversed(parameters)}
+        given = {call.given(argument_keys_of(name, helper)).exactly: name for name in reversed(parameters)}
         return given.get(SUPER) or given.get(Parameter(self.me))
 
     def lends(self, call, passed):
