@@ -414,7 +414,7 @@ fn of_class(class: Class, nodes: [Node], usages: [Usage]) -> Findings {
     built_on,
     verdicts,
     counted_on,
-    gaps: gaps.of(class, nodes, watches, guessed + mentioned),
+    gaps: gaps.of(class, nodes, watches, guessed, mentioned),
     nodes: proof_only(nodes),
     watches: proof_only(watches),
   }

@@ -4,9 +4,16 @@ import ./outline { Class, Gap, Method }
 import ./trail
 import ./watch { Watch }
 
-// The guesses come after the other gaps of their lines.
-pub fn of(class: Class, nodes: [Node], watches: [Watch], guesses: [Gap]) -> List<Gap> {
+// The guesses come after the other gaps of their lines, and the `unchecked` changes come last.
+pub fn of(
+  class: Class,
+  nodes: [Node],
+  watches: [Watch],
+  guesses: [Gap],
+  unchecked: [Gap],
+) -> List<Gap> {
   claim every guess in guesses { result.has(guess) }
+  claim every line in unchecked { result.has(line) }
 
   var gaps = Set.of(class.gaps)
   for figure in class.figures {
@@ -22,7 +29,7 @@ pub fn of(class: Class, nodes: [Node], watches: [Watch], guesses: [Gap]) -> List
     gaps.extend(unknown_calls(method, class, nodes, watches))
   }
 
-  (gaps.keys() + guesses).sorted_by(gap => (gap.place.file, gap.place.line))
+  (gaps.keys() + guesses + unchecked).sorted_by(gap => (gap.place.file, gap.place.line))
 }
 
 // Returns the calls that may make a figure stale which the method never clears.

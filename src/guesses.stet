@@ -3,7 +3,7 @@ part proofs/guesses
 
 import ./findings { Verdict }
 import ./flow { Node }
-import ./names { Change, Reads, Site, Usage }
+import ./names { NameChange, Reads, Site, Usage }
 import ./outline { Class, Gap, Method }
 import ./steps { Place }
 import ./trail
@@ -28,7 +28,7 @@ pub fn of(
   // Each change that may matter to a figure in doubt has its line, or else its method has one.
   claim every verdict in verdicts {
     every doubt in doubts_of(verdict, nodes, usages) {
-      every change: Change {
+      every change: NameChange {
         if is_guess(doubt.0, doubt.1, change, built_on, usages)
             and usages[doubt.0].site is some(site) {
           result.has(line_for(site.place, doubt.1, change.name.text(), class))
@@ -115,7 +115,7 @@ fn add_guesses(
   }
 }
 
-fn Guesses.add(edit self, at: Size, place: Place, changed: Set<Change>, reads: Reads) {
+fn Guesses.add(edit self, at: Size, place: Place, changed: Set<NameChange>, reads: Reads) {
   claim @includes(old self)
   claim every change in changed {
     if names.may_matter(change, reads) { @covers(at, (place, change.name.text())) }
@@ -184,7 +184,7 @@ pub fn line_for(place: Place, figure: Size, name: Str, class: Class) -> Gap {
 pub spec fn is_guess(
   at: Size,
   figure: Size,
-  change: Change,
+  change: NameChange,
   built_on: [Reads],
   usages: [Usage],
 ) -> Bool {

@@ -14,8 +14,9 @@ pub fn Name.text(self) -> Text {
   }
 }
 
-// `is_on_self` says that it's written on the `self` of the function that it's in.
-pub data Change { name: Name, is_on_self: Bool }
+// A change to something of this name. `is_on_self` says that it's written on the `self` of the
+// function that it's in.
+pub data NameChange { name: Name, is_on_self: Bool }
 
 // The names that a figure may be built on. Those in `on_others` are read on other objects, or are
 // a module's variables. `with_own` adds the figure's own fields.
@@ -23,12 +24,12 @@ pub data Reads { on_others: Set<Name>, with_own: Set<Name> }
 
 // A method that changes its own object's field answers for that itself. But anything other than
 // `self` may be the figure's object.
-pub spec fn may_matter(change: Change, reads: Reads) -> Bool {
+pub spec fn may_matter(change: NameChange, reads: Reads) -> Bool {
   may_be_read(change.name, if change.is_on_self { reads.on_others } else { reads.with_own })
 }
 
 // Returns whether the change may matter to a figure that reads these names.
-pub fn matters(change: Change, reads: Reads) -> Bool {
+pub fn matters(change: NameChange, reads: Reads) -> Bool {
   claim result == may_matter(change, reads)
 
   if change.is_on_self {
@@ -63,7 +64,7 @@ fn is_among(changed: Name, reads: Set<Name>) -> Bool {
 // class's own code has a usage with a `site` for each change, and each call on another object.
 pub data Usage {
   reads: List<Name>,
-  changes: List<Change>,
+  changes: List<NameChange>,
   uses: List<Size>,
   implies: List<Size>,
   site: Site?,
@@ -124,7 +125,7 @@ pub spec fn are_reads_of(
   }
 }
 
-pub spec fn is_changed(change: Change, start: Size, links: Links, usages: [Usage]) -> Bool {
+pub spec fn is_changed(change: NameChange, start: Size, links: Links, usages: [Usage]) -> Bool {
   any at in 0..usages.size {
     leads_to([start], at, links, usages) and usages[at].changes.has(change)
   }
@@ -132,7 +133,7 @@ pub spec fn is_changed(change: Change, start: Size, links: Links, usages: [Usage
 
 // The method changes a name that matters, at the end of some chain of calls and special methods.
 pub spec fn may_change(method: Size, reads: Reads, usages: [Usage]) -> Bool {
-  any change: Change {
+  any change: NameChange {
     is_changed(change, method, :named_or_implied, usages) and may_matter(change, reads)
   }
 }
@@ -180,15 +181,15 @@ fn read_by(starts: [Size], links: Links, usages: [Usage]) -> Set<Name> {
 }
 
 // Returns the changes that this usage makes, however indirectly.
-pub fn changed_by(start: Size, links: Links, usages: [Usage]) -> Set<Change> {
-  claim every change: Change {
+pub fn changed_by(start: Size, links: Links, usages: [Usage]) -> Set<NameChange> {
+  claim every change: NameChange {
     result.has(change) == is_changed(change, start, links, usages)
   }
 
-  var found = Set<Change>()
+  var found = Set<NameChange>()
   reached = behind([start], links, usages)
   for at in reached {
-    invariant every change: Change {
+    invariant every change: NameChange {
       found.has(change) == any i in 0..usages.size {
         reached.has(i) and not _rest.has(i) and usages[i].changes.has(change)
       }
@@ -255,7 +256,7 @@ pub fn figures_changed_by(method: Size, built_on: [Reads], usages: [Usage]) -> S
 // Returns a method's usage, with those of its helpers and of their sites.
 pub fn own_code(method: Size, usages: [Usage]) -> Set<Size> {
   // Whatever the method changes, it changes in one of these, or through one of the sites.
-  claim every change: Change {
+  claim every change: NameChange {
     if is_changed(change, method, :named, usages) {
       any at in result {
         usages.get(at) is some(usage)

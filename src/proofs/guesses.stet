@@ -22,7 +22,7 @@ spec fn has_guesses(
   built_on: [Reads],
   usages: [Usage],
 ) -> Bool {
-  every change: Change {
+  every change: NameChange {
     if is_guess(at, figure, change, built_on, usages) and usages[at].site is some(site) {
       found.get(figure) is some(known) and known.covers(at, (site.place, change.name.text()))
     }

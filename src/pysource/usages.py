@@ -117,7 +117,7 @@ class Usages:
                 uses.add(self._position(self._result, kind, part.source.target, part.reach, is_on_self))
             elif not isinstance(part.source, Parameter):
                 (reads if kind == Kind.READS else changes).add(part)
-        changes = [stet.Change(_name(part), part.is_on_self) for part in changes]
+        changes = [stet.NameChange(_name(part), part.is_on_self) for part in changes]
         return stet.Usage(list(map(_name, reads)), changes, list(uses), list(implies), site)
 
     def _own_code(self, code, statements, is_entry):
