@@ -512,16 +512,19 @@ fn note_needs(
   claim needed.includes(old needed)
   claim every watched in watches { has_needs_of(needed, class, verdict, nodes, watched) }
 
+  // Outside code's spare clearings are never reported. Only the lines that are listed for a method
+  // may be deleted, so it does without those if it can.
+  reached = flow.reachable(nodes, [verdict.method.routine])
   spared = if verdict.method.is_outside {
-    spare.for_outside(
-      verdict.method, nodes, watches, verdict.faults.would_forget, verdict.may_change, listed,
+    spare.for_all_figures(
+      reached, verdict.method, nodes, watches, verdict.faults.would_forget, verdict.may_change,
+      listed,
     )
   } else {
     copy verdict.unnecessary
   }
 
   var seen = Set.of(spared.map(clearing => (clearing.place, clearing.figure)))
-  reached = flow.reachable(nodes, [verdict.method.routine])
   for at in reached {
     invariant needed.includes(old needed)
     invariant every key in seen {

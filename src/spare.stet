@@ -63,25 +63,10 @@ pub fn of(
     forgets.has(watched.figure) or is_safe_advice(result, method, nodes, watched)
   }
 
-  var unnecessary = List<Spare>()
+  if method.is_constructor or method.is_outside { return [] }
   reached = flow.reachable(nodes, [method.routine])
-  is_judged =
-    not (method.is_constructor or method.is_outside) and does_more_than_clear(reached, nodes)
-  for figure, watched in watches {
-    invariant every clearing in unnecessary {
-      clearing.figure < figure
-        and not forgets.has(clearing.figure)
-        and not in_doubt.has(clearing.figure)
-    }
-
-    invariant every i in 0..watches.size {
-      forgets.has(i) or is_safe_advice(unnecessary, method, nodes, watches[i])
-    }
-
-    if is_judged and not forgets.has(figure) and not in_doubt.has(figure) {
-      unnecessary.append(spare_in(reached, method, nodes, watched, Set()))
-    }
-  }
+  if not does_more_than_clear(reached, nodes) { return [] }
+  unnecessary = for_all_figures(reached, method, nodes, watches, forgets, in_doubt, Set())
 
   spec unsorted = unnecessary
   sorted = unnecessary.sorted_by(clearing => (clearing.place.file, clearing.place.line))
@@ -94,9 +79,10 @@ pub fn of(
   sorted
 }
 
-// Returns the clearings that outside code doesn't need, which are never reported. Only lines that
-// are `listed` for a method may be deleted, so it does without those if it can.
-pub fn for_outside(
+// Returns the clearings that the method can do without, whether or not they're to be reported. It
+// tries the `listed` lines first.
+pub fn for_all_figures(
+  reached: Set<Size>,
   method: Method,
   nodes: [Node],
   watches: [Watch],
@@ -104,10 +90,13 @@ pub fn for_outside(
   in_doubt: Set<Size>,
   listed: Set<Place>,
 ) -> List<Spare> {
+  proved require reached.has(method.routine) and flow.is_closed(nodes, reached)
   proved require watch.are_whole(watches)
     and faults.forgets_exactly(forgets, method, nodes, watches)
   claim every clearing in result {
-    not forgets.has(clearing.figure) and not in_doubt.has(clearing.figure)
+    clearing.figure < watches.size
+      and not forgets.has(clearing.figure)
+      and not in_doubt.has(clearing.figure)
   }
 
   claim every watched in watches {
@@ -115,7 +104,6 @@ pub fn for_outside(
   }
 
   var spared = List<Spare>()
-  reached = flow.reachable(nodes, [method.routine])
   for figure, watched in watches {
     invariant every clearing in spared {
       clearing.figure < figure
@@ -195,10 +183,6 @@ fn spare_in(
 // Returns those of the lines whose clearing of the figure can be left out, all at the same time. Of
 // two that make each other unnecessary, it's the one that's listed first.
 fn clearings(nodes: [Node], watch: Watch, start: Entry, lines: [Place]) -> List<Place> {
-  claim if search.no_path_harms(nodes, watch, start) and watch.left_out.is_empty() {
-    search.no_path_harms(nodes, Watch { ..watch, left_out: result }, start)
-  }
-
   claim result.is_empty() or search.no_path_harms(nodes, Watch { ..watch, left_out: result }, start)
 
   var spared = List<Place>()
