@@ -1,14 +1,12 @@
 // Checks each method of a class against each of its figures.
-part proofs/findings
-
 import ./callers
-import ./faults { Change, Faults, entry_of }
+import ./faults { Change, Faults }
 import ./flow { Node }
 import ./gaps
 import ./guesses
 import ./ingredients { Ingredients }
 import ./names { Links, Reads, Usage }
-import ./needs { Need, Needs, Reason }
+import ./needs { Needs }
 import ./outline { Class, Gap, Method, Outline }
 import ./runs
 import ./search
@@ -134,35 +132,6 @@ pub proof fn holds_for_the_steps(found: Findings, method: Size, figure: Size) {
   }
 }
 
-// The report on some class says to delete the line, and doesn't say to keep it, in advice that goes
-// for this figure of this class.
-pub spec fn is_to_delete(
-  checked: [Findings],
-  classes: [Class],
-  place: Place,
-  class: Size,
-  figure: Size,
-) -> Bool {
-  any other, found in checked {
-    any verdict in found.verdicts {
-      any clearing in verdict.unnecessary {
-        clearing.place == place
-          and not found.to_keep.has((place, clearing.figure))
-          and needs.speaks_for(classes, place, other, clearing.figure, class, figure)
-      }
-    }
-  }
-}
-
-// Some path through the method clears the figure at this line.
-pub spec fn runs_clearing(place: Place, method: Method, nodes: [Node], watched: Watch) -> Bool {
-  opaque
-  any route: search.Route {
-    at = search.walk(nodes, watched, entry_of(method), route.choices).here.node
-    spare.clears_at(nodes, at, watched.figure) and nodes[at].place == place
-  }
-}
-
 // The guesses are the same too. Only the lines that are to be kept may differ.
 spec fn has_same_verdicts(found: Findings, other: Findings) -> Bool {
   identical(found.verdicts, other.verdicts)
@@ -184,7 +153,7 @@ pub fn of(outline: Outline) -> List<Findings> {
       every watched in found.watches {
         every lines: List<Place> {
           if every line in lines {
-            is_to_delete(result, outline.classes, line, class, watched.figure)
+            needs.is_to_delete(result, outline.classes, line, class, watched.figure)
           } {
             (verdict.faults.forgets.has(watched.figure)
                 or spare.can_do_without(
@@ -205,8 +174,8 @@ pub fn of(outline: Outline) -> List<Findings> {
   claim every class, found in result {
     every watched in found.watches {
       every line: Place {
-        if is_counted_on(line, found, watched) {
-          not is_to_delete(result, outline.classes, line, class, watched.figure)
+        if needs.is_counted_on(line, found, watched) {
+          not needs.is_to_delete(result, outline.classes, line, class, watched.figure)
         }
       }
     }
@@ -217,9 +186,9 @@ pub fn of(outline: Outline) -> List<Findings> {
     every verdict in found.verdicts {
       every watched in found.watches {
         every line: Place {
-          if is_guessed(verdict, watched.figure)
-              and runs_clearing(line, verdict.method, found.nodes, watched) {
-            not is_to_delete(result, outline.classes, line, class, watched.figure)
+          if needs.is_guessed(verdict, watched.figure)
+              and needs.runs_clearing(line, verdict.method, found.nodes, watched) {
+            not needs.is_to_delete(result, outline.classes, line, class, watched.figure)
           }
         }
       }
@@ -237,15 +206,15 @@ pub fn of(outline: Outline) -> List<Findings> {
     }
 
     invariant every i, found in checked {
-      identical(found.class, outline.classes[i]) and has_all_needs(needed, i, found)
+      identical(found.class, outline.classes[i]) and needs.has_all_needs(needed, i, found)
     }
 
     nodes = flow.graph_of(class.routines)
     found = of_class(class, nodes, outline.usages)
     spec before = needed
-    note_class(edit needed, index, found, nodes)
-    prove every i, earlier in checked { has_all_needs(needed, i, earlier) } by {
-      needs_are_kept(before, needed, i, earlier)
+    needs.note_class(edit needed, index, found, nodes)
+    prove every i, earlier in checked { needs.has_all_needs(needed, i, earlier) } by {
+      needs.needs_are_kept(before, needed, i, earlier)
     }
 
     checked.push(found)
@@ -261,78 +230,26 @@ pub fn of(outline: Outline) -> List<Findings> {
     }
 
     invariant every i, each in checked {
-      identical(each.class, outline.classes[i]) and has_all_needs(needed, i, each)
+      identical(each.class, outline.classes[i]) and needs.has_all_needs(needed, i, each)
     }
 
     invariant every i in 0..index {
-      keeps_all(checked[i].to_keep, checked[i].verdicts, needed, i, outline.classes)
+      needs.keeps_all(checked[i].to_keep, checked[i].verdicts, needed, i, outline.classes)
     }
 
-    found.to_keep = lines_to_keep(found.verdicts, needed, index, outline.classes)
+    found.to_keep = needs.lines_to_keep(found.verdicts, needed, index, outline.classes)
   }
 
   prove every class in 0..checked.size {
     every figure: Size {
       every line: Place {
-        not (is_to_delete(checked, outline.classes, line, class, figure)
+        not (needs.is_to_delete(checked, outline.classes, line, class, figure)
           and needed.is_missed(class, line, figure))
       }
     }
   }
 
   checked
-}
-
-pub spec fn is_guessed(verdict: Verdict, figure: Size) -> Bool {
-  not verdict.method.is_constructor and verdict.may_change.has(figure)
-}
-
-pub spec fn is_counted_on(line: Place, found: Findings, watched: Watch) -> Bool {
-  callers.is_line_counted_on(line, found.class.callees, found.counted_on, found.nodes, watched)
-}
-
-fn note_class(edit needed: Needs, class: Size, found: Findings, nodes: [Node]) {
-  proved require identical(nodes, found.nodes)
-  claim needed.includes(old needed) and has_all_needs(needed, class, found)
-
-  // These come first, so that a line is said to be kept for the method that's called.
-  callers.note_needs(edit needed, class, found.class.callees, found.counted_on, nodes)
-  watches = watches_of(found.built_on)
-  listed =
-    Set.of(found.verdicts.flat_map(verdict => verdict.unnecessary).map(spared => spared.place))
-  for at, verdict in found.verdicts {
-    invariant has_needs_of_callers(needed, class, found)
-
-    spec before = needed
-    note_needs(edit needed, class, verdict, nodes, watches, listed)
-    prove every i in 0..at {
-      every watched in watches {
-        has_needs_of(needed, class, found.verdicts[i], nodes, watched)
-      }
-    } by {
-      need_is_kept(before, needed, class, found.verdicts[i], nodes, watched)
-    }
-  }
-}
-
-fn lines_to_keep(
-  verdicts: [Verdict],
-  needed: Needs,
-  class: Size,
-  classes: [Class],
-) -> Map<(Place, Size), Text> {
-  claim keeps_all(result, verdicts, needed, class, classes)
-
-  var lines = Map<(Place, Size), Text>()
-  for verdict in verdicts {
-    for clearing in verdict.unnecessary {
-      if needed.method_for(clearing.place, clearing.figure, class, classes) is some(method) {
-        lines[(clearing.place, clearing.figure)] = method
-      }
-    }
-  }
-
-  lines
 }
 
 fn of_class(class: Class, nodes: [Node], usages: [Usage]) -> Findings {
@@ -429,7 +346,7 @@ fn ingredients_of(class: Class, nodes: [Node]) -> List<Ingredients> {
   class.figures.map(figure => ingredients.of(figure, class.figures, nodes))
 }
 
-fn watches_of(built_on: [Ingredients]) -> List<Watch> {
+pub fn watches_of(built_on: [Ingredients]) -> List<Watch> {
   claim result.size == built_on.size and watch.are_whole(result)
   claim every figure, watched in result { identical(watched, watch.of(figure, built_on)) }
 
@@ -496,92 +413,4 @@ fn judge(
   // Marks have no say here, or deleting a clearing could leave an accepted figure stale more often.
   unnecessary = spare.of(method, nodes, watches, found.would_forget, may_change.union(counted_on))
   Verdict { method, faults: found, unnecessary, may_change }
-}
-
-// Notes the clearings that the method runs and can't spare. `listed` has the lines that are called
-// unnecessary for any of the class's methods.
-fn note_needs(
-  edit needed: Needs,
-  class: Size,
-  verdict: Verdict,
-  nodes: [Node],
-  watches: [Watch],
-  listed: Set<Place>,
-) {
-  proved require watch.are_whole(watches) and is_right(verdict, nodes, watches)
-  claim needed.includes(old needed)
-  claim every watched in watches { has_needs_of(needed, class, verdict, nodes, watched) }
-
-  // Outside code's spare clearings are never reported. Only the lines that are listed for a method
-  // may be deleted, so it does without those if it can.
-  reached = flow.reachable(nodes, [verdict.method.routine])
-  spared = if verdict.method.is_outside {
-    spare.for_all_figures(
-      reached, verdict.method, nodes, watches, verdict.faults.would_forget, verdict.may_change,
-      listed,
-    )
-  } else {
-    copy verdict.unnecessary
-  }
-
-  var seen = Set.of(spared.map(clearing => (clearing.place, clearing.figure)))
-  for at in reached {
-    invariant needed.includes(old needed)
-    invariant every key in seen {
-      if watches.get(key.1) is some(watched) {
-        is_settled(needed, class, key.0, verdict, spared, nodes, watched)
-      }
-    }
-
-    invariant every done in reached {
-      if not _rest.has(done)
-          and nodes.get(done) is some(node)
-          and node.move is :acts(:clears(cleared), _) {
-        seen.has((node.place, cleared))
-      }
-    }
-
-    :acts(:clears(figure), _) = nodes[at].move else continue
-    if not seen.add((nodes[at].place, figure)) { continue }
-    reason = reason_for(verdict, reached, nodes, watches, figure)
-    needed.add(class, Need {
-      place: nodes[at].place,
-      figure,
-      method: verdict.method.name,
-      reason,
-      is_outside: verdict.method.is_outside,
-    })
-  }
-
-  prove every watched in watches { has_needs_of(needed, class, verdict, nodes, watched) } by {
-    settled_lines_are_enough(needed, class, verdict, spared, reached, nodes, watched)
-  }
-}
-
-fn reason_for(
-  verdict: Verdict,
-  reached: Set<Size>,
-  nodes: [Node],
-  watches: [Watch],
-  figure: Size,
-) -> Reason {
-  proved require reached.has(verdict.method.routine) and flow.is_closed(nodes, reached)
-  proved require watch.are_whole(watches)
-  claim if result == :not_judged {
-    figure < watches.size and is_needless(verdict, nodes, watches[figure])
-  }
-
-  watched = watches[figure]
-  if verdict.method.is_constructor {
-    return if spare.can_do_without_any(reached, verdict.method, nodes, watched) {
-      :not_judged
-    } else {
-      :changes
-    }
-  }
-
-  if verdict.may_change.has(figure) { return :changes }
-  if reached.any(at => watched.effect_of(nodes[at]) == :outdates) { return :changes }
-  proof spare.unaffected_needs_no_clearing(reached, verdict.method, nodes, watched)
-  :not_judged
 }

@@ -1,6 +1,15 @@
 // Says when the line of an unnecessary clearing has to stay, for another method, figure or class.
-import ./outline { Class }
+part proofs/needs
+
+import ./callers
+import ./faults { entry_of }
+import ./findings { Findings, Verdict }
+import ./flow { Node }
+import ./outline { Class, Method }
+import ./search
+import ./spare { Spare }
 import ./steps { Place }
+import ./watch { Watch }
 
 // A method or its caller `changes` what's behind the figure, if only going by names. A clearing is
 // `not_judged` in a method that only clears, for example, or in a constructor that has nothing to
@@ -36,6 +45,178 @@ pub fn Needs.add(edit self, class: Size, take need: Need) {
   claim (old need).reason == :not_judged or @is_missed(class, (old need).place, (old need).figure)
 
   @by_line.get_or_insert(need.place, []).push((class, need))
+}
+
+// The report on some class says to delete the line, and doesn't say to keep it, in advice that goes
+// for this figure of this class.
+pub spec fn is_to_delete(
+  checked: [Findings],
+  classes: [Class],
+  place: Place,
+  class: Size,
+  figure: Size,
+) -> Bool {
+  any other, found in checked {
+    any verdict in found.verdicts {
+      any clearing in verdict.unnecessary {
+        clearing.place == place
+          and not found.to_keep.has((place, clearing.figure))
+          and speaks_for(classes, place, other, clearing.figure, class, figure)
+      }
+    }
+  }
+}
+
+// Some path through the method clears the figure at this line.
+pub spec fn runs_clearing(place: Place, method: Method, nodes: [Node], watched: Watch) -> Bool {
+  opaque
+  any route: search.Route {
+    at = search.walk(nodes, watched, entry_of(method), route.choices).here.node
+    spare.clears_at(nodes, at, watched.figure) and nodes[at].place == place
+  }
+}
+
+pub spec fn is_guessed(verdict: Verdict, figure: Size) -> Bool {
+  not verdict.method.is_constructor and verdict.may_change.has(figure)
+}
+
+pub spec fn is_counted_on(line: Place, found: Findings, watched: Watch) -> Bool {
+  callers.is_line_counted_on(line, found.class.callees, found.counted_on, found.nodes, watched)
+}
+
+// Notes each line that one of the class's methods, or a caller of one, can't do without.
+pub fn note_class(edit needed: Needs, class: Size, found: Findings, nodes: [Node]) {
+  proved require identical(nodes, found.nodes)
+  claim needed.includes(old needed) and has_all_needs(needed, class, found)
+
+  // These come first, so that a line is said to be kept for the method that's called.
+  callers.note_needs(edit needed, class, found.class.callees, found.counted_on, nodes)
+  watches = findings.watches_of(found.built_on)
+  listed =
+    Set.of(found.verdicts.flat_map(verdict => verdict.unnecessary).map(spared => spared.place))
+  for at, verdict in found.verdicts {
+    invariant has_needs_of_callers(needed, class, found)
+
+    spec before = needed
+    note_method(edit needed, class, verdict, nodes, watches, listed)
+    prove every i in 0..at {
+      every watched in watches {
+        has_needs_of(needed, class, found.verdicts[i], nodes, watched)
+      }
+    } by {
+      need_is_kept(before, needed, class, found.verdicts[i], nodes, watched)
+    }
+  }
+}
+
+// Notes the clearings that the method runs and can't spare. `listed` has the lines that are called
+// unnecessary for any of the class's methods.
+fn note_method(
+  edit needed: Needs,
+  class: Size,
+  verdict: Verdict,
+  nodes: [Node],
+  watches: [Watch],
+  listed: Set<Place>,
+) {
+  proved require watch.are_whole(watches) and findings.is_right(verdict, nodes, watches)
+  claim needed.includes(old needed)
+  claim every watched in watches { has_needs_of(needed, class, verdict, nodes, watched) }
+
+  // Outside code's spare clearings are never reported. Only the lines that are listed for a method
+  // may be deleted, so it does without those if it can.
+  reached = flow.reachable(nodes, [verdict.method.routine])
+  spared = if verdict.method.is_outside {
+    spare.for_all_figures(
+      reached, verdict.method, nodes, watches, verdict.faults.would_forget, verdict.may_change,
+      listed,
+    )
+  } else {
+    copy verdict.unnecessary
+  }
+
+  var seen = Set.of(spared.map(clearing => (clearing.place, clearing.figure)))
+  for at in reached {
+    invariant needed.includes(old needed)
+    invariant every key in seen {
+      if watches.get(key.1) is some(watched) {
+        is_settled(needed, class, key.0, verdict, spared, nodes, watched)
+      }
+    }
+
+    invariant every done in reached {
+      if not _rest.has(done)
+          and nodes.get(done) is some(node)
+          and node.move is :acts(:clears(cleared), _) {
+        seen.has((node.place, cleared))
+      }
+    }
+
+    :acts(:clears(figure), _) = nodes[at].move else continue
+    if not seen.add((nodes[at].place, figure)) { continue }
+    reason = reason_for(verdict, reached, nodes, watches, figure)
+    needed.add(class, Need {
+      place: nodes[at].place,
+      figure,
+      method: verdict.method.name,
+      reason,
+      is_outside: verdict.method.is_outside,
+    })
+  }
+
+  prove every watched in watches { has_needs_of(needed, class, verdict, nodes, watched) } by {
+    settled_lines_are_enough(needed, class, verdict, spared, reached, nodes, watched)
+  }
+}
+
+fn reason_for(
+  verdict: Verdict,
+  reached: Set<Size>,
+  nodes: [Node],
+  watches: [Watch],
+  figure: Size,
+) -> Reason {
+  proved require reached.has(verdict.method.routine) and flow.is_closed(nodes, reached)
+  proved require watch.are_whole(watches)
+  claim if result == :not_judged {
+    figure < watches.size and is_needless(verdict, nodes, watches[figure])
+  }
+
+  watched = watches[figure]
+  if verdict.method.is_constructor {
+    return if spare.can_do_without_any(reached, verdict.method, nodes, watched) {
+      :not_judged
+    } else {
+      :changes
+    }
+  }
+
+  if verdict.may_change.has(figure) { return :changes }
+  if reached.any(at => watched.effect_of(nodes[at]) == :outdates) { return :changes }
+  proof spare.unaffected_needs_no_clearing(reached, verdict.method, nodes, watched)
+  :not_judged
+}
+
+// Names a method for each of the class's listed clearings whose line has to stay. Every class has
+// to have been noted first.
+pub fn lines_to_keep(
+  verdicts: [Verdict],
+  needed: Needs,
+  class: Size,
+  classes: [Class],
+) -> Map<(Place, Size), Text> {
+  claim keeps_all(result, verdicts, needed, class, classes)
+
+  var lines = Map<(Place, Size), Text>()
+  for verdict in verdicts {
+    for clearing in verdict.unnecessary {
+      if needed.method_for(clearing.place, clearing.figure, class, classes) is some(method) {
+        lines[(clearing.place, clearing.figure)] = method
+      }
+    }
+  }
+
+  lines
 }
 
 // Advice on a class's figure goes for all that the same piece of code clears. In another class, it
@@ -81,7 +262,7 @@ pub spec fn Needs.allow(self, place: Place, listed: Size, class: Size, classes: 
 }
 
 // Names a method that would miss the line, if it were deleted to stop it clearing this figure.
-pub fn Needs.method_for(self, place: Place, figure: Size, class: Size, classes: [Class]) -> Text? {
+fn Needs.method_for(self, place: Place, figure: Size, class: Size, classes: [Class]) -> Text? {
   claim if result is none { @allow(place, figure, class, classes) }
 
   // Deleting `self._cache.clear()` takes away the clearings of all the figures in the cache.

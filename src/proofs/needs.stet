@@ -1,5 +1,5 @@
 // Shows that the needs which are noted include each line that a method can't do without.
-part of findings
+part of needs
 
 spec fn is_needless(verdict: Verdict, nodes: [Node], watched: Watch) -> Bool {
   not is_guessed(verdict, watched.figure)
@@ -51,13 +51,13 @@ spec fn has_needs_of_callers(needed: Needs, class: Size, found: Findings) -> Boo
   }
 }
 
-spec fn has_all_needs(needed: Needs, class: Size, found: Findings) -> Bool {
+pub spec fn has_all_needs(needed: Needs, class: Size, found: Findings) -> Bool {
   has_needs_of_callers(needed, class, found) and every verdict in found.verdicts {
     every watched in found.watches { has_needs_of(needed, class, verdict, found.nodes, watched) }
   }
 }
 
-spec fn keeps_all(
+pub spec fn keeps_all(
   lines: Map<(Place, Size), Text>,
   verdicts: [Verdict],
   needed: Needs,
@@ -84,7 +84,7 @@ proof fn need_is_kept(
   claim has_needs_of(now, class, verdict, nodes, watched)
 }
 
-proof fn needs_are_kept(before: Needs, now: Needs, class: Size, found: Findings) {
+pub proof fn needs_are_kept(before: Needs, now: Needs, class: Size, found: Findings) {
   require now.includes(before), has_all_needs(before, class, found)
   claim has_all_needs(now, class, found)
 
