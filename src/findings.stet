@@ -252,6 +252,20 @@ pub fn of(outline: Outline) -> List<Findings> {
   checked
 }
 
+// The names that each of the class's figures may be built on.
+spec fn names_for(found: Findings, links: Links, usages: [Usage]) -> List<Reads> {
+  names_behind(found.class, watches_of(found.built_on), links, usages)
+}
+
+// The class's figures that the code of this usage may change, going by names.
+spec fn changed_by_names(usage: Size, found: Findings, usages: [Usage]) -> Set<Size> {
+  names.figures_changed_by(usage, names_for(found, :named_or_implied, usages), usages)
+}
+
+spec fn guesses_for(found: Findings, nodes: [Node], usages: [Usage]) -> List<Gap> {
+  guesses.of(found.class, found.verdicts, nodes, names_for(found, :named, usages), usages)
+}
+
 fn of_class(class: Class, nodes: [Node], usages: [Usage]) -> Findings {
   proved require identical(nodes, flow.graph_of(class.routines))
   proved require flow.is_graph_of(nodes, class.routines)
@@ -259,50 +273,22 @@ fn of_class(class: Class, nodes: [Node], usages: [Usage]) -> Findings {
 
   // The guesses are made from this class's names, and none of their lines is lost.
   claim every verdict in result.verdicts {
-    identical(
-      verdict.may_change,
-      names.figures_changed_by(
-        verdict.method.usage,
-        names_behind(class, watches_of(result.built_on), :named_or_implied, usages),
-        usages,
-      ),
-    )
+    identical(verdict.may_change, changed_by_names(verdict.method.usage, result, usages))
   }
 
   claim result.counted_on.size == class.callees.size
   claim every at, callee in class.callees {
-    identical(
-      result.counted_on[at],
-      names.figures_changed_by(
-        callee.callers,
-        names_behind(class, watches_of(result.built_on), :named_or_implied, usages),
-        usages,
-      ),
-    )
+    identical(result.counted_on[at], changed_by_names(callee.callers, result, usages))
   }
 
-  claim every guess in guesses.of(
-    class,
-    result.verdicts,
-    nodes,
-    names_behind(class, watches_of(result.built_on), :named, usages),
-    usages,
-  ) {
-    result.gaps.has(guess)
-  }
+  claim every guess in guesses_for(result, nodes, usages) { result.gaps.has(guess) }
 
   // Nor is a line for a change to an object that isn't checked.
   claim every line in unchecked.of(
     class,
     result.verdicts,
     watches_of(result.built_on),
-    guesses.of(
-      class,
-      result.verdicts,
-      nodes,
-      names_behind(class, watches_of(result.built_on), :named, usages),
-      usages,
-    ),
+    guesses_for(result, nodes, usages),
   ) {
     result.gaps.has(line)
   }
