@@ -7,15 +7,14 @@ has to report each such method, and its unnecessary clearings have to be safe to
 methods it must also raise no false alarm.
 """
 import itertools
-import os
 import random
 import re
-import subprocess
 import sys
 from collections import Counter
 from concurrent.futures import ProcessPoolExecutor
 
 from made_up import FIELDS, FIGURES, METHODS, Accompanied, Enclosed, Inherited, Nested, Sample
+from program import lines_to_delete, numbered, report_on, write
 
 CLASS_COUNT = int(sys.argv[1]) if len(sys.argv) > 1 else 150
 KINDS = [Sample, Nested, Enclosed, Inherited, Accompanied]
@@ -73,13 +72,10 @@ def is_faulty(sample, cls, method, deleted=()):
 
 def reports_on(samples, folder):
     """Returns the program's report on each class, by its name."""
-    os.makedirs(folder, exist_ok=True)
     for sample in samples:
-        with open(f"{folder}/{sample.name}.py", "w") as file:
-            file.write("\n".join(sample.lines) + "\n")
-    run = subprocess.run([os.environ["PROGRAM"], folder], capture_output=True, text=True)
-    assert run.returncode == 1 and not run.stderr, run.stderr
-    reports = {part.split()[0]: part for part in re.split(r"^(?=C\w+ \()", run.stdout, flags=re.MULTILINE) if part}
+        write(f"{folder}/{sample.name}.py", "\n".join(sample.lines) + "\n")
+    whole = report_on(folder, exit_codes=[1])
+    reports = {part.split()[0]: part for part in re.split(r"^(?=C\w+ \()", whole, flags=re.MULTILINE) if part}
     for name, report in reports.items():
         if same := re.search(r"The same as (\w+)", report):
             reports[name] = reports[same[1]]
@@ -89,9 +85,7 @@ def reports_on(samples, folder):
 def check(sample, reports):
     counts = Counter()
     whole = "".join(reports[cls] for cls in sample.inputs)
-    code = "\n".join(f"{at:3} {line}" for at, line in enumerate(sample.lines, 1))
-    # A reader would delete every line that's listed, unless told to keep it.
-    listed = {int(line) for line in re.findall(r"^    line (\d+) +\w+ clears [^(\n]*$", whole, re.MULTILINE)}
+    code, listed = numbered(sample.lines), lines_to_delete(whole)
     constructors = [(cls, "__init__") for cls in sample.inputs if cls != sample.name]
     for cls, method in [*itertools.product(sample.inputs, METHODS), *constructors]:
         report, context = reports[cls], f"{cls}.{method} in\n{code}\n{whole}"

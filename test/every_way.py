@@ -6,11 +6,10 @@ asked for earlier. Each of those has to be reported, and deleting the lines that
 unnecessary mustn't make any other case go stale. To run just some families, name them.
 """
 import itertools
-import os
 import re
-import subprocess
 import sys
 
+from program import lines_to_delete, report_on, write
 from ways import CLEAR, FAMILIES, HEADER, Demand
 
 
@@ -33,13 +32,9 @@ def goes_stale(case, deleted=()):
 
 def reports_on(cases, folder):
     """Returns the program's report on each case's class C."""
-    os.makedirs(folder, exist_ok=True)
     for at, case in enumerate(cases):
-        with open(f"{folder}/case{at}.py", "w") as file:
-            file.write(HEADER + case.code)
-    run = subprocess.run([os.environ["PROGRAM"], folder], capture_output=True, text=True)
-    assert run.returncode in (0, 1) and not run.stderr, run.stderr
-    reports = dict(re.findall(r"^C \(.*case(\d+)\.py:\d+\)\n((?:\n|  .*\n)*)", run.stdout, re.MULTILINE))
+        write(f"{folder}/case{at}.py", HEADER + case.code)
+    reports = dict(re.findall(r"^C \(.*case(\d+)\.py:\d+\)\n((?:\n|  .*\n)*)", report_on(folder), re.MULTILINE))
     return [reports.get(str(at), "") for at in range(len(cases))]
 
 
@@ -50,9 +45,7 @@ def fault_in(case, report):
         return None if is_reported or is_mentioned or case.demand == Demand.SAFE_ADVICE else "a fault was missed"
     if is_reported and case.demand == Demand.EXACT:
         return "a false alarm"
-    to_delete = r"^    line (\d+) +\w+(?: \([\w ]+\))? clears [^(\n]*$"
-    listed = {int(line) for line in re.findall(to_delete, report, re.MULTILINE)}
-    return "a line was needed" if goes_stale(case, listed) else None
+    return "a line was needed" if goes_stale(case, lines_to_delete(report)) else None
 
 
 failures = []

@@ -6,16 +6,15 @@ a wrong answer, or leaves one behind, has to be reported, even after the lines t
 out. A simple one must raise no false alarm.
 """
 import itertools
-import os
 import random
 import re
-import subprocess
 import sys
 from collections import Counter
 from concurrent.futures import ProcessPoolExecutor
 
 from against_python import MAX_COINS, without
 from made_up import FIELDS, FIGURES, Sample, indented
+from program import lines_to_delete, numbered, report_on, write
 
 CLASS_COUNT = int(sys.argv[1]) if len(sys.argv) > 1 else 150
 FUNCTIONS = ["f0", "f1", "f2", "f3"]
@@ -155,13 +154,9 @@ def is_faulty(sample, function, deleted=()):
 
 def check(seed):
     sample, counts = Corrected(f"C{seed}", random.Random(seed)), Counter()
-    with open(f"{sample.name}.py", "w") as file:
-        file.write("\n".join(sample.lines) + "\n")
-    run = subprocess.run([os.environ["PROGRAM"], "--outside", f"{sample.name}.py"], capture_output=True, text=True)
-    report = run.stdout
-    context = "\n".join(f"{at:3} {line}" for at, line in enumerate(sample.lines, 1)) + "\n" + report
-    assert run.returncode in (0, 1) and not run.stderr, f"{run.stderr}\n{context}"
-    listed = {int(line) for line in re.findall(r"^    line (\d+) +\w+ clears [^(\n]*$", report, re.MULTILINE)}
+    write(f"{sample.name}.py", "\n".join(sample.lines) + "\n")
+    report = report_on("--outside", f"{sample.name}.py")
+    context, listed = f"{numbered(sample.lines)}\n{report}", lines_to_delete(report)
     counts.update(deleted=len(listed), kept=report.count("(keep the line for Importer"))
     for function in FUNCTIONS:
         is_reported = re.search(rf"^    Importer\w+\.{function}\(\w+\) (leaves|uses)", report, re.MULTILINE)

@@ -12,6 +12,8 @@ import subprocess
 import sys
 from pathlib import Path
 
+from program import report_on, write
+
 COUNT = int(sys.argv[1]) if len(sys.argv) > 1 else 30
 PACKAGES = ["hr", "hr.staff", "payroll", "payroll.staff"]
 MEMBER = """\
@@ -103,10 +105,8 @@ def real_figure(top, user):
 
 
 def findings(folder, paths):
-    command = [os.environ["PROGRAM"], "--outside", *paths]
-    run = subprocess.run(command, cwd=folder, capture_output=True, text=True, timeout=60)
-    assert run.returncode in (0, 1) and not run.stderr, run.stderr
-    report = "".join(re.findall(r"^Officer \(.*\n((?:\n|  .*\n)*)", run.stdout, re.MULTILINE))
+    whole = report_on("--outside", *paths, folder=folder, seconds=60)
+    report = "".join(re.findall(r"^Officer \(.*\n((?:\n|  .*\n)*)", whole, re.MULTILINE))
     paths = re.findall(r"^    (\S+) leaves (.*) stale", report, re.MULTILINE)
     return {(method, *sorted(figures.split(", "))) for method, figures in paths}
 
@@ -117,8 +117,7 @@ for seed in range(COUNT):
     modules, user = made_up(draw)
     paths = [name.replace(".", "/") + ".py" for name in modules]
     for path, code in zip(paths, modules.values()):
-        (top / path).parent.mkdir(parents=True, exist_ok=True)
-        (top / path).write_text(code)
+        write(top / path, code)
     runs = [(top, ["hr", "payroll"]), (top / "hr", [".", "../payroll"]), (top / "payroll/staff", [top / "hr", ".."]),
             (top / "hr/staff", [os.path.relpath(top / path, top / "hr/staff") for path in reversed(paths)])]
     found = [findings(folder, named) for folder, named in runs]

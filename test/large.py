@@ -1,16 +1,14 @@
 #!/usr/bin/env python3
 """Runs the built program, $PROGRAM, on large and deep input."""
-import os
-import subprocess
+from program import run, write
 
 FIGURE = "class C:\n    @cached_property\n    def total(self): return self.a\n"
 
 
 def check(name, code, exit_code, text, *options):
-    with open(f"{name}.py", "w") as file:
-        file.write(code)
-    run = subprocess.run([os.environ["PROGRAM"], *options, f"{name}.py"], capture_output=True, text=True, timeout=120)
-    assert run.returncode == exit_code and text in run.stdout + run.stderr, (name, run.returncode, run.stdout[-300:], run.stderr)
+    write(f"{name}.py", code)
+    exited_with, output, errors = run(*options, f"{name}.py", seconds=120)
+    assert exited_with == exit_code and text in output + errors, (name, exited_with, output[-300:], errors)
 
 
 wide = "class C:\n    @cached_property\n    def g0(self): return self.f0\n"
@@ -74,11 +72,9 @@ check("unreadable", OTHER + unreadable, 0, "`any field` changes here")
 check("unreadable", OTHER + unreadable, 0, "`any field` changes here", "--outside")
 
 # Each of 200 modules takes all the names of 20 others, which take its names in turn.
-os.mkdir("circles")
 for n in range(200):
-    with open(f"circles/m{n}.py", "w") as file:
-        file.writelines(f"from .m{other % 200} import *\n" for other in range(n - 10, n + 11))
-        file.write(f"class D{n}(C):\n    def f(self, x): self.a = len(x)\n" if n else FIGURE)
+    imports = "".join(f"from .m{other % 200} import *\n" for other in range(n - 10, n + 11))
+    write(f"circles/m{n}.py", imports + (f"class D{n}(C):\n    def f(self, x): self.a = len(x)\n" if n else FIGURE))
 check("beside", "", 1, "199 methods forget", "circles")
 
 # A memo's argument comes down a long chain of callers.

@@ -8,12 +8,13 @@ that's left uncleared must be mentioned.
 """
 import ast
 import itertools
-import os
 import random
 import re
-import subprocess
 import sys
 from concurrent.futures import ThreadPoolExecutor
+
+from made_up import indented
+from program import lines_to_delete, numbered, report_on, write
 
 SAMPLE_COUNT = int(sys.argv[1]) if len(sys.argv) > 1 else 120
 FIGURES, METHODS = ["x", "y"], [f"m{n}" for n in range(8)]
@@ -43,10 +44,6 @@ class Member:
         self.current = Period()
         self.current.owner = self
         self.periods, self.by_id = [self.current], {1: self.current}"""
-
-
-def indented(lines):
-    return ["    " + line for line in lines]
 
 
 class Sample:
@@ -208,15 +205,14 @@ class Sample:
 
 def check(seed):
     sample = Sample(seed)
-    with open(f"other{seed}.py", "w") as file:
-        file.write("\n".join(sample.lines) + "\n")
-    run = subprocess.run([os.environ["PROGRAM"], file.name], capture_output=True, text=True)
-    context = "\n".join(f"{at:3} {line}" for at, line in enumerate(sample.lines, 1)) + f"\n{run.stdout}{run.stderr}"
-    assert run.returncode == 0 and "No method changes an ingredient" in run.stdout, context
+    write(f"other{seed}.py", "\n".join(sample.lines) + "\n")
+    whole = report_on(f"other{seed}.py", exit_codes=[0])
+    context = f"{numbered(sample.lines)}\n{whole}"
+    assert "No method changes an ingredient" in whole, context
 
-    listed = {int(line) for line in re.findall(r"^    line (\d+) +\w+ clears [^(\n]*$", run.stdout, re.MULTILINE)}
+    listed = lines_to_delete(whole)
     clearings = {at for at, line in enumerate(sample.lines, 1) if "self.__dict__.pop" in line}
-    reports = dict(zip(sample.classes, run.stdout.split("\nOfficer (")))
+    reports = dict(zip(sample.classes, whole.split("\nOfficer (")))
     needed = forgotten = 0
     for cls, method in itertools.product(sample.classes, METHODS):
         stale = sample.stale_after(cls, method, [])

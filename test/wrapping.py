@@ -4,31 +4,21 @@
 Each run has a time limit, since one that doesn't end takes all of the machine's memory.
 """
 import itertools
-import os
 import re
-import signal
-import subprocess
 import sys
 import tempfile
 import textwrap
 from concurrent.futures import ThreadPoolExecutor
 
+from program import report_on, write
+
 SECONDS = int(sys.argv[1]) if len(sys.argv) > 1 else 60  # Most take a fraction of one, and the worst a few.
 
 
-def report_on(code, *options):
+def report_in_time(code, *options):
     folder = tempfile.mkdtemp(dir=".")
-    with open(f"{folder}/member.py", "w") as file:
-        file.write(code)
-    command = [os.environ["PROGRAM"], *options, "member.py"]
-    with subprocess.Popen(command, cwd=folder, stdout=subprocess.PIPE, text=True, start_new_session=True) as run:
-        try:
-            report, _ = run.communicate(timeout=SECONDS)
-        except subprocess.TimeoutExpired:
-            os.killpg(run.pid, signal.SIGKILL)
-            sys.exit(f"no report after {SECONDS} s on:\n{code}")
-    assert run.returncode == 1, code
-    return report
+    write(f"{folder}/member.py", code)
+    return report_on(*options, "member.py", exit_codes=[1], folder=folder, seconds=SECONDS)
 
 
 LOOP = """\
@@ -50,7 +40,7 @@ class Member:
             step = logged(step)
         self.salary = step(self.salary)
 """
-assert report_on(LOOP) == """\
+assert report_in_time(LOOP) == """\
 Member (member.py:8)
 
   Figure   Kept by           Built on  And through those
@@ -133,7 +123,7 @@ def check(functions, shape, wrapper):
         return textwrap.indent(shape.replace("$", name).replace("CALL", f"{name}()"), indent)
 
     code = f"{times(8, wrapper)}\n{functions}\n" + re.sub(r"( +)RUN\((\w)\)", run, MEMBER)
-    report = report_on(code, "--outside")
+    report = report_in_time(code, "--outside")
     found = set(re.findall(r"^    (\S+) leaves benefit stale", report, re.MULTILINE))
     assert found == {"changes", "rehires(self)"}, f"{code}\n{report}"
 
