@@ -12,9 +12,9 @@ import sys
 from collections import Counter
 from concurrent.futures import ProcessPoolExecutor
 
-from against_python import MAX_COINS, without
 from made_up import FIELDS, FIGURES, Sample, indented
 from program import lines_to_delete, numbered, report_on, write
+from trials import coins, without
 
 CLASS_COUNT = int(sys.argv[1]) if len(sys.argv) > 1 else 150
 FUNCTIONS = ["f0", "f1", "f2", "f3"]
@@ -106,7 +106,7 @@ class Items:
 
 
 def is_faulty(sample, function, deleted=()):
-    """Runs the function, without the deleted lines, in every way that it can go in MAX_COINS tosses."""
+    """Runs the function, without the deleted lines, in each way that the coins can send it."""
     names = {}
     exec("import functools", names)
     exec("\n".join(without(deleted, sample.lines)), names)
@@ -126,15 +126,8 @@ def is_faulty(sample, function, deleted=()):
             reads[figure](member)
         return member
 
-    pending = [[]]
-    while pending:
-        planned, tossed, wrong = pending.pop(), [], []
-
-        def coin():
-            if len(planned) <= len(tossed) < MAX_COINS:
-                pending.append(tossed + [True])
-            tossed.append(len(tossed) < len(planned) and planned[len(tossed)])
-            return tossed[-1]
+    for coin in coins():
+        wrong = []
 
         def expect(answer, key, figure):
             wrong.append(answer != right_answer(objects[key], figure))

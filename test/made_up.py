@@ -1,4 +1,4 @@
-"""Makes up classes for against_python.py. They run with the names that it gives them, such as `coin`."""
+"""Makes up classes for the scripts here. They run with the names that trials.py gives them, such as `coin`."""
 import itertools
 
 FIELDS, FIGURES = ["a", "b", "c"], ["x", "y", "z"]
@@ -267,3 +267,6 @@ class Accompanied(Nested):
         # An lru_cache is shared by all the objects, which the program doesn't count on.
         ways += [self.clear(figure)] * 3 * (not self.is_plain or "cache_clear" not in self.clear(figure))
         return [self.rng.choice(ways).replace("self", "twin")]
+
+
+KINDS = [Sample, Nested, Enclosed, Inherited, Accompanied]

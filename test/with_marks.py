@@ -11,8 +11,8 @@ import sys
 from collections import Counter
 from concurrent.futures import ProcessPoolExecutor
 
-from against_python import KINDS, is_faulty, reports_on
-from made_up import FIGURES, METHODS, Sample
+from made_up import FIGURES, KINDS, METHODS, Sample
+from trials import is_faulty, reports_on
 
 CLASS_COUNT = int(sys.argv[1]) if len(sys.argv) > 1 else 100
 ROW = re.compile(r"^  (\w+) +(\S.*?)  +line (\d+)  +(\S.*?)  +(\S.*)$", re.MULTILINE)
