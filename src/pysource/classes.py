@@ -9,8 +9,8 @@ from pathlib import PurePath
 from .accepting import marks_in
 from .library import CONSTRUCTORS, MUTATORS
 from .syntax import (
-    FUNCTIONS, last_name, makes_collection, names_set_by, own_statements, parameters_of, statements_in, walk,
-    walk_scope,
+    FUNCTIONS, last_name, local_names, makes_collection, names_set_by, own_statements, parameters_of, statements_in,
+    walk, walk_scope,
 )
 
 # These keep the answer in the object's __dict__, under the method's name.
@@ -195,6 +195,10 @@ class Function:
     @cached_property
     def names(self):
         return {node.id for node in self.nodes if isinstance(node, ast.Name)}
+
+    @cached_property
+    def local_names(self):
+        return local_names(self.node)
 
     @cached_property
     def attributes(self):

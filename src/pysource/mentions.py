@@ -115,6 +115,7 @@ class Mentions(ExpressionWalker):
     def __init__(self, function, project):
         super().__init__(None, function, {})
         self.project = project
+        self.receiver = Parameter(function.receiver)
         self.touches = set()
         self.calls = {}  # by the node, the target and the base
         self.globals = set()
@@ -129,7 +130,7 @@ class Mentions(ExpressionWalker):
 
     def run_body(self, node, bound):
         """Walks a function or a lambda, and returns its result."""
-        names = local_names(node)
+        names = self.function.local_names if node is self.function.node else local_names(node)
         defaults = {name: self.evaluate(default).parts for name, default in defaults_of(node).items()}
         outer, self.results = self.results, []
         with self.locals.maybe(), self.locals.hiding(names):
@@ -141,7 +142,7 @@ class Mentions(ExpressionWalker):
         return Value(None, any_of(results).parts)
 
     def is_receiver(self, value):
-        return value.exactly == Parameter(self.function.receiver)
+        return value.exactly == self.receiver
 
     def is_self(self, value):
         """A class isn't `self`, whether it's `cls` or it's `type(self)`, which has no parts."""
@@ -270,7 +271,7 @@ class Mentions(ExpressionWalker):
             name = module.original_name(node.func)
         else:
             callee = self.evaluate(node.func)
-            if self.function.is_class_method and callee.exactly == Parameter(self.function.receiver):
+            if self.function.is_class_method and self.is_receiver(callee):
                 definitions = [self.function.owner]
             elif isinstance(callee.exactly, (Class, Function)):
                 definitions = [callee.exactly]

@@ -7,7 +7,7 @@ from .call_graph import CallGraph
 from .classes import FUNCTION_CACHES, Class, Function
 from .hosts import Host
 from .sightings import Sightings
-from .syntax import definition_of, local_names
+from .syntax import definition_of
 from .values import TYPE, UNKNOWN, Constant, Method, Owner, Slot, Value, any_of, callable_value, constant_of
 from .versions import Versions
 
@@ -15,8 +15,7 @@ from .versions import Versions
 def _left_behind_by(walker, bound):
     """Returns the parts that a closure's walk has added to each of the variables around it."""
     added = {name: walker.locals.get(name).parts - bound[name].parts for name in bound}
-    own = local_names(walker.function.node)
-    return {name: parts for name, parts in added.items() if parts and name not in own}
+    return {name: parts for name, parts in added.items() if parts and name not in walker.function.local_names}
 
 
 class Tracer:

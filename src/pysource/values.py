@@ -284,8 +284,8 @@ class Locals:
     def maybe(self):
         """Surrounds code that may be skipped, or left at any point. A variable may then hold what
         it held before, or anything that the code assigned to it."""
-        values, start = dict(self.values), len(self._assignments)
-        defaults, default_start = dict(self.function_defaults), len(self._default_assignments)
+        values, start = self.values.copy(), len(self._assignments)
+        defaults, default_start = self.function_defaults.copy(), len(self._default_assignments)
         yield
         for name, value in self._assignments[start:]:
             values[name] = values.get(name, value).merge(value)
