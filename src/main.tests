@@ -14,6 +14,7 @@ const member = """
   """
 
 const example: [u8] = embed "../examples/member.py"
+const example_importer: [u8] = embed "../examples/importer.py"
 const example_report: [u8] = embed "../examples/member.txt"
 
 fn project() -> FakeDisk {
@@ -25,6 +26,7 @@ fn project() -> FakeDisk {
     concat([member.replace("class Plain:", "    def set(self): self.salary = 1\nclass Plain:")])
   disk.files["officer.py"] = concat([member, "\nclass Officer(Member): pass"])
   disk.files["examples/member.py"] = copy example
+  disk.files["examples/importer.py"] = copy example_importer
   disk.files["docs/README"] = []
   disk.files["broken.py"] = copy "x = 1\ndef f(:\n".bytes
   disk.files["binary.py"] = [0xff, 0xfe, 0]
@@ -37,6 +39,18 @@ fn run(take arguments: List<Text>) -> Run { command.run_on(project(), arguments)
 test "the example's whole report" {
   ran = run(["examples/member.py"])
   expect ran.exit_code == 1 and ran.output.bytes == example_report
+}
+
+test "the example's rows with --outside are those that README.md shows" {
+  ran = run(["--outside", "examples/member.py", "examples/importer.py"])
+  rows = ran.output.lines()
+  expect ran.exit_code == 1
+  expect rows.has(
+    "  correct(member)  salary   examples/importer.py:5   benefit                    benefit"
+  )
+  expect rows.has(
+    "  Importer.run(m)  salary   examples/importer.py:11  benefit                    benefit"
+  )
 }
 
 test "a folder's Python files are each read once" {
