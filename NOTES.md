@@ -26,23 +26,19 @@ None.
 
 ## Other rules
 Paths
-- Using a figure between a change and its clearing is a fault.
-- A `raise` or an `assert` is a path. So is a call that fails inside a `try` which catches it. A call
-  that fails and that nothing catches isn't.
-- A private helper that the class calls is judged as a part of each caller, and not on its own.
+- A `raise` or an `assert` is a path. So is a call that fails inside a `try` which catches it.
 - Every branch may be taken, unless its test is of a constant, such as a helper's `clear=False`. So
   `if changed: clear()` is reported, even if `changed` is set beside each change.
-- Any figure may be remembered when a method starts, except in a constructor.
 - The caller may use any figure at a `yield`. Other tasks aren't assumed to at an `await`.
 - Of several methods with one name, a call goes to the last. The others are checked on their own.
 - `__getattr__` is followed for a name that the class never assigns.
 - `raise NotImplementedError` stands for a subclass's code, and counts as a return.
 - For each change and figure, one short path is shown to each `return` or `raise`, and to each line
   that's the first to use the stale figure. Exceptions that come out of helpers share one path.
-- A helper's generator runs where it's called, and may stop at any `yield` as if it returned there. Its
-  `finally` still runs, but no `except` does, and its caller goes on. That can fault a caller which uses
-  it all up. A context manager doesn't stop at its `yield`. If the generator stops inside
-  `with self._editing():`, that manager's clearing only counts if it's in a `finally`.
+- When a helper's generator stops at a `yield`, no `except` of its own runs, and its caller goes on. That can
+  fault a caller which uses it all up.
+- A context manager doesn't stop at its `yield`. If a generator stops inside `with self._editing():`, that
+  manager's clearing only counts if it's in a `finally`.
 - A context manager that isn't the class's own isn't taken to catch anything, apart from `suppress`.
 - A function that's passed to unknown code, as to `map`, may be given the other arguments or their items.
 - A closure that a function returns may or may not be what's called, so its clearing isn't sure to run. Past three
@@ -55,7 +51,6 @@ Figures
   parameter. Nor is a public one that other methods also work out values for.
 - A member may be made from a module's function by `cached_property`, `lru_cache` or `staticmethod` too. What a
   factory or `partial` makes for a property is unknown code.
-- A flag guards a figure only if it's named like one, as `_dirty`, `_stale` and `_is_valid` are.
 - Resetting a flag brings the old answer back, unless the method may also work the figure out. It's
   listed as a change to "benefit's flag". So two figures that are worked out apart can't share one.
 - A figure that passes `self` to unknown code, or reads a field by a computed name, is built on every
@@ -67,8 +62,6 @@ Figures
 - Clearing a figure that's built on no field counts as changing it, for those built on it.
 
 Changes and clearings
-- Without `--outside`, one class's methods aren't checked against another's figures. A change to another
-  object is only mentioned, under "Not followed".
 - A field changes as a whole: `self.plan.name = x` makes a figure that reads `self.plan.rate` stale.
 - After `self.rows = rows`, `rows` is a name for the field, if either is seen to hold a collection.
 - The body of a class that's defined inside a method isn't followed.
@@ -82,8 +75,7 @@ Changes and clearings
 - A change through a variable that's only sometimes `self`, as in `m = other or self`, is treated like
   one by unknown code. But in `for m in (self, spouse)`, it counts.
 - `self.history.record(x)` is a change if every method named `record` in the files changes its object.
-- `setattr` with a computed name changes every field. Removing a computed name, or one computed key
-  of a cache, clears nothing.
+- Removing a computed name, or one computed key of a cache, clears nothing.
 - Setting a figure by hand makes those built on it stale, and isn't a clearing, unless it's set by
   the very expression that the figure uses. So `self.x = None` doesn't clear a `cached_property`.
 - `del self.x` counts though it raises if `x` isn't remembered. Inside a `try`, it may skip the rest.
@@ -98,10 +90,6 @@ Changes and clearings
 Marks
 - The names end at the first one that no comma follows. So `stale-ok: benefit (frozen, years ago)` only names
   `benefit`. A name that's no figure's doesn't end them.
-- A name has to be spelled just as the report has it, as in `Member.benefit` or `_cache['years']`.
-- Accepting a figure doesn't accept those that it's built on, or those that are built on it.
-- A constructor's row is shown if it forgets a figure or accepts one.
-- Clearings are judged as if there were no marks, so none of an accepted figure's is listed for that method.
 - Each mark in a comment counts, as both do in `# stale-ok: years (frozen)  # stale-ok: benefit (paid out)`.
 
 Going by names
@@ -144,7 +132,6 @@ With `--outside`
   `self`, of a known name or of an annotated field counts as a function.
 - A comprehension's variable may be a known name. So may a nested function's, whose check is named
   `inner(m)`. A nested function counts as private.
-- A parameter with no annotation is never known, whatever the function assigns to it.
 - A member's own private method is judged on its own if only outside code calls it.
 - A private function is only spared for the parameter that's followed, and only if it never assigns to it.
 - A method of `self` may be any subclass's version of it.
@@ -162,7 +149,6 @@ With `--outside`
   that's given the field.
   `x.plan.rate = 1` changes `plan` too. A computed name is listed as `any field`, unless it's only removed.
   For a figure that's built on every field, the names are those of the class's own fields.
-- A function that can't be followed, as when it's nested hundreds deep, is named on standard error.
 
 Files
 - `import *` goes by `__all__` if that's written out. A circle of imports is followed once round, as if each
@@ -170,6 +156,5 @@ Files
 - `Base = Member` is followed for a class or a module, and not for a function, or if the name is declared `global`.
 - In a folder, hidden folders and site-packages are skipped. A link to a Python file mustn't lead
   outside it.
-- A file or a class that can't be read, as when it's nested hundreds deep, is named on standard
-  error, and the rest are still checked. Finding no Python file is an error too.
-- Unnecessary clearings don't change the exit code.
+- A file, a class or an outside function that can't be read, as when it's nested hundreds deep, is named on
+  standard error, and the rest are still checked. Finding no Python file is an error too.
