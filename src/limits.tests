@@ -1,4 +1,4 @@
-// The limits that README.md states, which the owner has accepted. test/run.sh has the one on links.
+// Those of README.md's limits that the owner has accepted. test/run.sh has the one on links.
 import ./samples { changes, forgets, guessed, indent, method, unnecessary }
 
 // A class whose memo has this test, and whose method f has this body.
